@@ -1,0 +1,99 @@
+// The catalog server, which lists the albums and issues download links. API.md has its protocol.
+import error
+import json { Json }
+import web
+import ./original { Original }
+
+pub type Catalog { api: web.Client }
+
+pub type Id = Text where not it.is_empty(), "can't be empty"
+
+pub data ListedPicture { id: Id, name: Text, caption: Text = "", original: Original }
+
+// The ids of what an album holds, or the top level, in the photographer's order.
+pub data Contents { albums: List<Id> = [], pictures: List<Id> = [] }
+
+// The whole library. `contents` or else `unlisted` has an entry for each album in `titles`.
+pub data Listing {
+  top: Contents = Contents {},
+  titles: Map<Id, Text> = Map(),
+  contents: Map<Id, Contents> = Map(),
+  unlisted: Map<Id, Text> = Map(),  // why each of these albums couldn't be listed
+  pictures: Map<Id, ListedPicture> = Map(),
+}
+
+data ListedAlbum { id: Id, title: Text }
+data Page is Json { albums: List<ListedAlbum>, pictures: List<ListedPicture>, next: Text? }
+
+pub fn from_settings() -> Catalog {
+  api = web.from_env(url: "CATALOG_URL", bearer: "CATALOG_TOKEN")
+  retry = web.Retry {
+    max_attempts: 5,
+    statuses: [429, 500, 502, 503, 504],
+    first_delay: 1s,
+    max_delay: 30s,
+    time_limit: 10m,
+  }
+
+  Catalog { api: web.Client { ..api, timeout: 30s, retry } }
+}
+
+// Lists each album once, even if it's in several others or inside itself. One album's failure
+// doesn't hide the rest, so this only fails if the top level can't be listed.
+pub fn Catalog.list(self) -> Listing {
+  var listing = Listing {}, waiting = Deque<Id>()
+  listing.top = listing.add(@pages(none), edit waiting)
+  while waiting.pop_front() is some(id) {
+    pages = @pages(id) catch e {
+      _ = @page(none, none)  // If the catalog is down, don't wait for it at every album in turn.
+      listing.unlisted[id] = e.operator_message()
+      continue
+    }
+
+    contents = listing.add(pages, edit waiting)
+    listing.contents[id] = contents
+  }
+
+  listing
+}
+
+// Records what one album's pages name, and queues the albums that haven't been seen before.
+fn Listing.add(edit self, pages: [Page], edit waiting: Deque<Id>) -> Contents {
+  var contents = Contents {}
+  for page in pages {
+    for album in page.albums {
+      if not @titles.has(album.id) { waiting.push_back(album.id) }
+      @titles[album.id] = album.title
+      contents.albums.push(album.id)
+    }
+
+    for picture in page.pictures {
+      @pictures[picture.id] = picture
+      contents.pictures.push(picture.id)
+    }
+  }
+
+  contents
+}
+
+// Every page of an album, or of the top level if `album` is none.
+fn Catalog.pages(self, album: Id?) -> List<Page> {
+  var pages = List<Page>(), cursors = Set<Text>(), cursor: Text? = none
+  loop {
+    page = @page(album, cursor)
+    cursor = page.next
+    pages.push(page)
+    next = cursor else return pages
+    if cursors.has(next) {
+      fail error.new(502, "the catalog's pages go round in a circle")
+    }
+
+    cursors.add(next)
+  }
+}
+
+fn Catalog.page(self, album: Id?, cursor: Text?) -> Page {
+  path: Url = if album is some(id) { "/albums/{id}" } else { "/library" }
+  if cursor is some(at) { return @api.get_json<Page>("{path}?cursor={at}") }
+  @api.get_json<Page>(path)
+}
