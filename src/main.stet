@@ -1,4 +1,4 @@
-// portfolio
+// portfolio FOLDER
 //
 // Copies a photographer's library from a sharing service. CATALOG_URL says where its catalog is,
 // and CATALOG_TOKEN is her token.
@@ -6,18 +6,36 @@ import cli
 import io
 import system
 import ./catalog
+import ./home
 
-// Copies your whole library from the sharing service.
-data Options is cli.Cli {}
+// Copies your whole library from the sharing service into FOLDER, or brings that copy up to date.
+data Options { folder: cli.File }
+
+Options is cli.Cli { folder as "FOLDER" }
 
 // The ways that a run can end early. Each one holds the message for the user.
 type Failure = bad_setting(Text) | stopped(Text)
 
-fn run() -> u8 {
+fn run(options: Options) -> u8 {
   service = catalog.from_settings() catch e { fail Failure.bad_setting("{e}") }
+  copy_library(service, options) catch e {
+    match e {
+      Failure(failure) => fail failure
+      home.Unusable(unusable) => fail Failure.stopped(unusable.reason)
+      io.Error(disk) => fail Failure.stopped(disk.unquoted())
+    }
+  }
+}
+
+fn copy_library(service: catalog.Catalog, options: Options) -> u8 {
+  folder = home.open(options.folder.path())
+  var library = folder.load()
   listing = service.list() catch e {
     fail Failure.stopped("can't list the library: {e.operator_message()}")
   }
+
+  library.merge(listing)
+  folder.save(library)
 
   pictures = listing.pictures.size.with_noun("picture", "pictures")
   Console.print("Found {pictures} in {listing.titles.size.with_noun("album", "albums")}.")
@@ -25,8 +43,8 @@ fn run() -> u8 {
 }
 
 fn main() -> u8 {
-  _ = cli.read<Options>("portfolio") catch e { return cli.report(e) }
-  run() catch failure {
+  options = cli.read<Options>("portfolio") catch e { return cli.report(e) }
+  run(options) catch failure {
     match failure {
       :bad_setting(message) => io.report(2, "portfolio: {system.unquoted_line(message)}")
       :stopped(message) => io.report(3, "portfolio: {system.unquoted_line(message)}")

@@ -1,7 +1,8 @@
 // These tests run the real main against the fake service, on a simulated disk, network and clock.
+import tasks
 import server/scenarios {
-  Behavior, CommandResult, Peers, checkpoint, peer_address, run_command, set_peer,
-  set_peer_behavior,
+  Behavior, CommandResult, Peers, checkpoint, peer_address, read_file, run_command, set_peer,
+  set_peer_behavior, write_file,
 }
 import ./fake_service { FakeAlbum, Service }
 
@@ -12,7 +13,7 @@ fn with_service(scene: fn()) {
   scenarios.run(main, autostart: false, settings: variables, scene)
 }
 
-fn copy_home() -> CommandResult { run_command("") }
+fn copy_home() -> CommandResult { run_command("home") }
 
 // ## Listing
 
@@ -55,9 +56,30 @@ test "a catalog that's down, endless or garbled stops the run" {
 
 test "a token that's refused or empty is reported" {
   with_service(() => {
-    refused = run_command("CATALOG_TOKEN=wrong")
+    refused = run_command("CATALOG_TOKEN=wrong home")
     expect refused.exit_code == 3 and refused.stderr.contains("401")
-    empty = run_command("CATALOG_TOKEN=")
+    empty = run_command("CATALOG_TOKEN= home")
     expect empty.exit_code == 2 and empty.stderr.contains("CATALOG_TOKEN")
+  })
+}
+
+// ## The folder
+
+test "a damaged record is reported, and not overwritten" {
+  with_service(() => {
+    expect copy_home().exit_code == 0
+    write_file("home/.portfolio/library.json", "\{")
+    run = copy_home()
+    expect run.exit_code == 3 and run.stderr.contains("library.json is damaged")
+    expect read_file("home/.portfolio/library.json") == "\{"
+  })
+}
+
+test "of several runs at once, one does the work and the others say that it's busy" {
+  with_service(() => {
+    set_peer("catalog", :slow(1s))
+    runs = simulate(only: [], () => tasks.map_index(3, _ => copy_home()))
+    expect runs.count(run => run.exit_code == 0) == 1
+    expect runs.count(run => run.exit_code == 3 and run.stderr.contains("another run")) == 2
   })
 }

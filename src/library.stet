@@ -1,0 +1,82 @@
+// What the local copy knows of the library. It's saved between runs, and nothing ever leaves it
+// because the service has stopped listing it.
+import json { Json }
+import ./catalog { Contents, Id, Listing }
+import ./original { Original }
+
+// A file in pictures/, and the original that it was found to be.
+pub data SavedFile { name: Text, original: Original }
+
+pub data Picture {
+  name: Text,
+  caption: Text,
+  original: Original,           // the latest version that the catalog has named
+  files: List<SavedFile> = [],  // the versions that are here, including replaced ones
+  is_removed: Bool = false,
+}
+
+pub data Album {
+  title: Text = "",
+  contents: Contents = Contents {},
+  former: Contents = Contents {},  // what it once held, and is now nowhere on the service
+  is_removed: Bool = false,
+}
+
+pub type Library {
+  pub readonly top: Album = Album {},
+  pub readonly albums: Map<Id, Album> = Map(),
+  pub readonly pictures: Map<Id, Picture> = Map(),
+}
+
+pub Library is Json { is_saved = true }
+
+pub fn Library.new() -> Library { Library {} }
+
+// The file that holds the picture's latest version, if that's here.
+pub fn Picture.file(self) -> Text? {
+  (try @files.first_where(file => file.original == @original)).name
+}
+
+pub fn Picture.needs_download(self) -> Bool { not @is_removed and @file() is none }
+
+// Takes in what the catalog lists today.
+pub fn Library.merge(edit self, listing: Listing) {
+  @merge_pictures(listing)
+  @top.relist(listing.top, listing)
+  for id, title in listing.titles {
+    edit album = @albums.get_or_insert(id, Album {})
+    album.title = title
+    album.is_removed = false
+    if listing.contents.get(id) is some(contents) { album.relist(contents, listing) }
+  }
+
+  // What wasn't seen may be in an album that couldn't be listed.
+  if listing.unlisted.is_empty() {
+    for id in @albums.keys() { @albums[id].is_removed = not listing.titles.has(id) }
+    for id in @pictures.keys() { @pictures[id].is_removed = not listing.pictures.has(id) }
+  }
+}
+
+fn Library.merge_pictures(edit self, listing: Listing) {
+  for id, listed in listing.pictures {
+    fresh = Picture { name: listed.name, caption: listed.caption, original: listed.original }
+    edit picture = @pictures.get_or_insert(id, fresh)
+    picture.name = listed.name
+    picture.caption = listed.caption
+    picture.original = listed.original
+    picture.is_removed = false
+  }
+}
+
+// What has moved to another album is only shown there. What has left the service stays here.
+fn Album.relist(edit self, contents: Contents, listing: Listing) {
+  @former = Contents {
+    albums: (@former.albums + @contents.albums).filter(id => not listing.titles.has(id)),
+    pictures: (@former.pictures + @contents.pictures).filter(id => not listing.pictures.has(id)),
+  }
+
+  @contents = contents
+}
+
+// Records that a file has been found to hold this version of the picture.
+pub fn Library.add_file(edit self, id: Id, file: SavedFile) { @pictures[id].files.push(file) }

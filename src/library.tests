@@ -1,0 +1,64 @@
+import ./catalog { ListedPicture }
+
+fn version(digit: Str) -> Original { Original { size: 1, sha256: digit.repeat(64) } }
+
+// A listing with these albums at the top level, each with these pictures.
+fn listing_of(albums: [(Str, List<Id>)], original: Original = version("1")) -> Listing {
+  var listing = Listing {}
+  for (album, pictures) in albums {
+    listing.top.albums.push(album)
+    listing.titles[album] = album
+    listing.contents[album] = Contents { pictures }
+    for id in pictures {
+      listing.pictures[id] = ListedPicture { id, name: id, caption: "of {id}", original }
+    }
+  }
+
+  listing
+}
+
+// Album "a" holds "p", which has been downloaded, and "q", which hasn't.
+fn sample() -> Library {
+  var library = Library.new()
+  library.merge(listing_of([("a", ["p", "q"])]))
+  library.add_file("p", SavedFile { name: "p.jpg", original: version("1") })
+  library
+}
+
+test "a removed picture stays in its album until it comes back" {
+  var library = sample()
+  for _ in 0..2 { library.merge(listing_of([("a", ["q"])])) }
+  expect library.pictures["p"].is_removed and library.pictures["p"].file() == "p.jpg"
+  expect library.pictures["p"].caption == "of p"
+  expect library.albums["a"].former.pictures == ["p"]
+
+  library.merge(listing_of([("a", ["p", "q"])]))
+  expect library == sample()
+}
+
+test "a removed album stays, and a moved picture is only in its new album" {
+  var library = sample()
+  library.merge(listing_of([("a", ["p"]), ("b", ["q"])]))
+  expect library.albums["a"].former.pictures.is_empty()
+
+  library.merge(listing_of([("b", ["q"])]))
+  expect library.top.former.albums == ["a"] and library.albums["a"].is_removed
+  expect library.albums["a"].contents.pictures == ["p"]
+}
+
+test "an album that can't be listed is left as it was" {
+  var library = sample(), listing = listing_of([("a", [])])
+  listing.contents.clear()
+  listing.unlisted["a"] = "it's broken"
+  library.merge(listing)
+  expect library == sample()
+}
+
+test "a replaced picture needs downloading, unless that version is already here" {
+  var library = sample()
+  library.merge(listing_of([("a", ["p"])], version("2")))
+  expect library.pictures["p"].needs_download() and library.pictures["p"].files.size == 1
+
+  library.merge(listing_of([("a", ["p"])], version("1")))
+  expect not library.pictures["p"].needs_download()
+}
