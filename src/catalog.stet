@@ -22,6 +22,14 @@ pub data Listing {
   pictures: Map<Id, ListedPicture> = Map(),
 }
 
+// A link to one version of a picture, which the file server calls `etag`.
+pub data Link { url: Text, etag: Text, original: Original }
+pub type Offer = original(Link) | preview | gone
+pub Offer is Json { tag = :member("kind") }
+
+pub type Positive = Int where it >= 1
+pub data Batch is Json { lifetime_seconds: Positive, max_batch: Positive, links: Map<Text, Offer> }
+
 data ListedAlbum { id: Id, title: Text }
 data Page is Json { albums: List<ListedAlbum>, pictures: List<ListedPicture>, next: Text? }
 
@@ -36,6 +44,10 @@ pub fn from_settings() -> Catalog {
   }
 
   Catalog { api: web.Client { ..api, timeout: 30s, retry } }
+}
+
+pub fn Catalog.links(self, pictures: [Id]) -> Batch {
+  @api.post_json<Batch>("/links", json.object().put("pictures", pictures).finish(), effect: :reads)
 }
 
 // Lists each album once, even if it's in several others or inside itself. One album's failure
@@ -93,7 +105,10 @@ fn Catalog.pages(self, album: Id?) -> List<Page> {
 }
 
 fn Catalog.page(self, album: Id?, cursor: Text?) -> Page {
-  path: Url = if album is some(id) { "/albums/{id}" } else { "/library" }
-  if cursor is some(at) { return @api.get_json<Page>("{path}?cursor={at}") }
-  @api.get_json<Page>(path)
+  match (album, cursor) {
+    (none, none) => @api.get_json<Page>("/library")
+    (none, some(at)) => @api.get_json<Page>("/library?cursor={at}")
+    (some(id), none) => @api.get_json<Page>("/albums/{id}")
+    (some(id), some(at)) => @api.get_json<Page>("/albums/{id}?cursor={at}")
+  }
 }

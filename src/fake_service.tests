@@ -4,7 +4,10 @@ import json
 import sha256
 import server/scenarios { FakeResponse, PeerRequest, Peers }
 
-pub data FakePicture { name: Text, bytes: Text, caption: Text = "" }
+// How the service treats one picture. `sends` has it send other bytes as if they were the original.
+pub type Quirk = usual | preview_only | gone | no_link | linked_to(Text) | sends(Text) | status(Int)
+
+pub data FakePicture { name: Text, bytes: Text, caption: Text = "", quirk: Quirk = :usual }
 pub data FakeAlbum { title: Text, albums: List<Text> = [], pictures: List<Text> = [] }
 
 // The album with the id "top" is the top level.
@@ -12,6 +15,10 @@ pub shared data Service {
   albums: Map<Text, FakeAlbum> = Map(),
   pictures: Map<Text, FakePicture> = Map(),
   broken_albums: Set<Text> = Set(),
+  files_url: Text = "",
+  lifetime_seconds: Int = 60,
+  max_batch: Int = 5,
+  bytes_sent: Int = 0,
 }
 
 const page_size = 2
@@ -36,6 +43,7 @@ pub fn Service.sample() -> Service {
 
 pub Service is Peers {
   fn respond(edit self, request: PeerRequest) -> FakeResponse {
+    if request.peer == "files" { return @file(request) }
     if request.header("authorization") != "Bearer test-token" {
       return FakeResponse { status: 401 }
     }
@@ -43,6 +51,7 @@ pub Service is Peers {
     match request.route {
       ["GET", "library"] => @page("top", request)
       ["GET", "albums", id] => @page(id, request)
+      ["POST", "links"] => @links(request)
       else => FakeResponse { status: 404 }
     }
   }
@@ -51,6 +60,8 @@ pub Service is Peers {
 pub fn Service.put_album(edit self, id: Str, album: FakeAlbum) { @albums[id] = album }
 pub fn Service.put_picture(edit self, id: Str, picture: FakePicture) { @pictures[id] = picture }
 pub fn Service.break_album(edit self, id: Str) { @broken_albums.add(id) }
+pub fn Service.set_quirk(edit self, id: Str, quirk: Quirk) { @pictures[id].quirk = quirk }
+pub fn Service.set_files_url(edit self, url: Str) { @files_url = url }
 
 // ## The catalog server
 
@@ -78,11 +89,61 @@ fn Service.picture_json(self, id: Str) -> Text {
     .put("id", id)
     .put("name", picture.name)
     .put("caption", picture.caption)
-    .object(
-      "original",
-      json.object().put("size", picture.bytes.size).put("sha256", hash(picture.bytes)),
-    )
+    .raw("original", original_json(picture))
     .finish()
 }
 
-pub fn hash(bytes: Str) -> Text { codec.hex(sha256.sha256(bytes)) }
+fn original_json(picture: FakePicture) -> Text {
+  json.object().put("size", picture.bytes.size).put("sha256", hash(picture.bytes)).finish()
+}
+
+data LinkRequest is json.Json { pictures: List<Text> }
+
+fn Service.links(edit self, request: PeerRequest) -> FakeResponse {
+  asked = json.try_decode<LinkRequest>(request.body) else panic("a malformed request for links")
+  expect 1 <= asked.pictures.size <= @max_batch
+
+  var links = json.object()
+  for id in asked.pictures {
+    if @offer_json(id, request.at) is some(offer) { links = links.raw(id, offer) }
+  }
+
+  terms = json.object().put("lifetime_seconds", @lifetime_seconds).put("max_batch", @max_batch)
+  FakeResponse { body: terms.object("links", links).finish() }
+}
+
+fn Service.offer_json(self, id: Str, now: Moment) -> Text? {
+  picture = @pictures.get(id) else return `{"kind": "gone"}`
+  url = match picture.quirk {
+    :preview_only => return `{"kind": "preview", "url": "https://previews.example/small.jpg"}`
+    :gone => return `{"kind": "gone"}`
+    :no_link => return none
+    :linked_to(elsewhere) => elsewhere
+    else => "{@files_url}/{id}?expires={now.ms() + @lifetime_seconds * 1000}"
+  }
+
+  json.object()
+    .put("kind", "original")
+    .put("url", url)
+    .put("etag", etag(picture))
+    .raw("original", original_json(picture))
+    .finish()
+}
+
+// ## The file server
+
+fn Service.file(edit self, request: PeerRequest) -> FakeResponse {
+  expect request.header("authorization") is none  // The token is only for the catalog.
+  expires = (request.query.get("expires") else "").to_int() else panic("a link that wasn't issued")
+  if request.at.ms() >= expires { return FakeResponse { status: 403 } }
+
+  picture = @pictures.get(request.route[1]) else return FakeResponse { status: 404 }
+  if picture.quirk is :status(status) { return FakeResponse { status } }
+  body = if picture.quirk is :sends(other) { other } else { picture.bytes }
+  @bytes_sent += body.size
+  FakeResponse { headers: [("etag", etag(picture))], body }
+}
+
+fn etag(picture: FakePicture) -> Text { "\"{hash(picture.bytes).first_bytes(8)}\"" }
+
+fn hash(bytes: Str) -> Text { codec.hex(sha256.sha256(bytes)) }

@@ -1,12 +1,17 @@
 // The folder that holds the local copy. No other module uses files.
+import codec
 import io
 import json
-import ./library { Library }
+import sha256
+import ./library { Library, SavedFile }
+import ./names { Names, SafeName }
+import ./original { Original }
 
 const record_file = ".portfolio/library.json"
+const parts_folder = ".portfolio/parts"
 
 // The folder is locked for as long as this is kept.
-pub type Home { folder: io.Folder, lock: io.Lock }
+pub type Home { folder: io.Folder, lock: io.Lock, picture_names: Names }
 
 // Why the folder can't be used.
 pub data Unusable { reason: Text }
@@ -17,8 +22,9 @@ pub fn open(path: Path) -> Home {
     fail Unusable { reason: "another run is using the folder" }
   }
 
-  folder.make_folders(".portfolio")
-  Home { folder, lock }
+  folder.make_folders(parts_folder)
+  folder.make_folders("pictures")
+  Home { folder, lock, picture_names: Names.of(folder.list_names("pictures")) }
 }
 
 pub fn Home.load(self) -> Library {
@@ -29,3 +35,61 @@ pub fn Home.load(self) -> Library {
 }
 
 pub fn Home.save(self, library: Library) { @folder.save(record_file, json.encode(library)) }
+
+// ## Unfinished downloads
+
+// The first `size` bytes of one original. Its file is named for that original's checksum, so each
+// version of a picture has a part of its own.
+pub type Part { file: io.File, pub readonly original: Original, pub readonly size: Size }
+
+fn part_path(original: Original) -> Text { "{parts_folder}/{original.sha256}" }
+
+pub fn Home.open_part(self, original: Original) -> Part {
+  file = @folder.open_to_write(part_path(original), durable: false)
+  size = file.size()
+  Part { file, original, size }
+}
+
+pub fn Part.add(edit self, bytes: [u8]) {
+  @file.write_at(@size, bytes)
+  @size += bytes.size
+}
+
+pub fn Part.clear(edit self) {
+  @file.resize(0)
+  @size = 0
+}
+
+// ## Pictures
+
+// Moves a part into pictures/, under a name that's free. If its bytes aren't the original's, it's
+// thrown away, and the result is none.
+pub fn Home.keep(edit self, take part: Part, wanted: SafeName) -> SavedFile? {
+  Part { file, original, .. } = take part
+  path = part_path(original)
+  found = @examine(path)
+  if found != original {
+    @folder.remove(path)
+    return none
+  }
+
+  file.sync()
+  file.close()
+  loop {
+    // The name may have been taken since the folder was listed.
+    name = @picture_names.reserve(wanted)
+    @folder.rename_new(path, "pictures/{name}") catch io.Error { reason: :exists, .. } { continue }
+    return SavedFile { name, original }
+  }
+}
+
+// The size and checksum of what's on the disk.
+fn Home.examine(self, path: Str) -> Original {
+  var hash = sha256.Sha256.new(), size = 0
+  @folder.open(path).read_with(bytes => {
+    hash.add(bytes)
+    size += bytes.size
+  })
+
+  Original { size, sha256: codec.hex(hash.digest()) }
+}

@@ -1,11 +1,13 @@
 // portfolio FOLDER
 //
 // Copies a photographer's library from a sharing service. CATALOG_URL says where its catalog is,
-// and CATALOG_TOKEN is her token.
+// CATALOG_TOKEN is her token, and FILES_URL says where the files are.
 import cli
 import io
 import system
 import ./catalog
+import ./download { Downloader }
+import ./file_server { FileServer }
 import ./home
 
 // Copies your whole library from the sharing service into FOLDER, or brings that copy up to date.
@@ -18,7 +20,8 @@ type Failure = bad_setting(Text) | stopped(Text)
 
 fn run(options: Options) -> u8 {
   service = catalog.from_settings() catch e { fail Failure.bad_setting("{e}") }
-  copy_library(service, options) catch e {
+  server = file_server.from_settings() catch e { fail Failure.bad_setting("{e}") }
+  copy_library(service, server, options) catch e {
     match e {
       Failure(failure) => fail failure
       home.Unusable(unusable) => fail Failure.stopped(unusable.reason)
@@ -27,8 +30,8 @@ fn run(options: Options) -> u8 {
   }
 }
 
-fn copy_library(service: catalog.Catalog, options: Options) -> u8 {
-  folder = home.open(options.folder.path())
+fn copy_library(service: catalog.Catalog, server: FileServer, options: Options) -> u8 {
+  var folder = home.open(options.folder.path())
   var library = folder.load()
   listing = service.list() catch e {
     fail Failure.stopped("can't list the library: {e.operator_message()}")
@@ -39,7 +42,16 @@ fn copy_library(service: catalog.Catalog, options: Options) -> u8 {
 
   pictures = listing.pictures.size.with_noun("picture", "pictures")
   Console.print("Found {pictures} in {listing.titles.size.with_noun("album", "albums")}.")
-  if listing.unlisted.is_empty() { 0 } else { 1 }
+
+  var downloader = Downloader(service, server)
+  outcome = downloader.fetch_all(edit folder, edit library)
+  folder.save(library)
+  for id, problem in outcome.problems {
+    io.print_error("{library.pictures[id].name}: {problem.explanation()}")
+  }
+
+  Console.print("Downloaded {outcome.downloaded}.")
+  if listing.unlisted.is_empty() and outcome.problems.is_empty() { 0 } else { 1 }
 }
 
 fn main() -> u8 {

@@ -1,25 +1,47 @@
 // These tests run the real main against the fake service, on a simulated disk, network and clock.
 import tasks
 import server/scenarios {
-  Behavior, CommandResult, Peers, checkpoint, peer_address, read_file, run_command, set_peer,
-  set_peer_behavior, write_file,
+  Behavior, CommandResult, Peers, checkpoint, main_host, peer_address, read_file, run_command,
+  set_peer, set_peer_behavior, wait, write_file,
 }
-import ./fake_service { FakeAlbum, Service }
+import ./fake_service { FakeAlbum, FakePicture, Quirk, Service }
 
 with scenarios, Peers = Service.sample()
 
 fn with_service(scene: fn()) {
-  variables: [Str] = ["CATALOG_URL={peer_address("catalog")}", "CATALOG_TOKEN=test-token"]
+  Peers.set_files_url(peer_address("files"))
+  variables: [Str] = [
+    "CATALOG_URL={peer_address("catalog")}",
+    "CATALOG_TOKEN=test-token",
+    "FILES_URL={peer_address("files")}",
+  ]
   scenarios.run(main, autostart: false, settings: variables, scene)
 }
 
 fn copy_home() -> CommandResult { run_command("home") }
 
+// Each file in pictures/, as "name: contents", in order of name.
+fn saved_pictures() -> List<Text> {
+  paths = main_host().edit_disk(disk => disk.files.keys())
+  paths.sorted().filter_map(path => {
+    name = try path.cut_text("home/pictures/").1
+    "{name}: {try read_file(path)}"
+  })
+}
+
+const sample_pictures: List<Text> = [
+  "aurora.jpg: northern lights",
+  "cat.jpg: a cat",
+  "geyser.jpg: a geyser",
+  "puffin.jpg: a puffin",
+]
+
 // ## Listing
 
 test "nested albums are listed to their last page" {
   with_service(() => {
-    expect copy_home() == CommandResult { stdout: "Found 4 pictures in 3 albums.\n" }
+    run = copy_home()
+    expect run.exit_code == 0 and run.stdout.starts_with("Found 4 pictures in 3 albums.\n")
   })
 }
 
@@ -81,5 +103,75 @@ test "of several runs at once, one does the work and the others say that it's bu
     runs = simulate(only: [], () => tasks.map_index(3, _ => copy_home()))
     expect runs.count(run => run.exit_code == 0) == 1
     expect runs.count(run => run.exit_code == 3 and run.stderr.contains("another run")) == 2
+  })
+}
+
+// ## Downloading
+
+test "a picture in several albums is downloaded once, and not again" {
+  with_service(() => {
+    since = checkpoint()
+    for _ in 0..2 {
+      expect copy_home().exit_code == 0
+      expect saved_pictures() == sample_pictures
+      expect since.outgoing_calls("GET /puffin").size == 1
+      expect Peers.bytes_sent == 36
+    }
+  })
+}
+
+test "clashing names overwrite neither each other nor her own file" {
+  with_service(() => {
+    write_file("home/pictures/cat.jpg", "her own")
+    Peers.put_picture("puffin", FakePicture { name: "CAT.jpg", bytes: "a puffin" })
+    Peers.put_picture("geyser", FakePicture { name: "../cat.jpg", bytes: "a geyser" })
+    Peers.put_picture("aurora", FakePicture { name: "cat.jpg", bytes: "" })
+    expect copy_home().exit_code == 0
+    expect saved_pictures() == [
+      "CAT (3).jpg: a puffin",
+      "_cat.jpg: a geyser",
+      "cat (2).jpg: a cat",
+      "cat (4).jpg: ",
+      "cat.jpg: her own",
+    ]
+  })
+}
+
+test "a file that she adds during the run isn't overwritten" {
+  with_service(() => {
+    set_peer("files", :slow(2s))
+    _ = tasks.all(
+      () => copy_home(),
+      () => {
+        wait(1s)
+        write_file("home/pictures/cat.jpg", "hers")
+      },
+    )
+    expect saved_pictures().has("cat.jpg: hers") and saved_pictures().has("cat (2).jpg: a cat")
+  })
+}
+
+table Trouble  | quirk: Quirk                               | reason: Str {
+  preview      | :preview_only                              | "only offers a reduced preview"
+  smaller      | :sends("cat")                              | "sent something else"
+  larger       | :sends("a larger cat")                     | "sent something else"
+  damaged      | :sends("a cow")                            | "sent something else"
+  gone         | :gone                                      | "removed from the service"
+  no_link      | :no_link                                   | "issued no link"
+  elsewhere    | :linked_to("http://elsewhere.example/cat") | "doesn't lead to FILES_URL"
+  not_found    | :status(404)                               | "refused its link, with status 404"
+  server_error | :status(500)                               | "the file server failed"
+}
+
+test "nothing but the original is saved, and the next run tries again" {
+  with_service(() => {
+    trouble = each(Trouble.all)
+    Peers.set_quirk("cat", trouble.quirk)
+    run = copy_home()
+    expect run.exit_code == 1 and run.stderr.contains(trouble.reason)
+    expect saved_pictures() == sample_pictures.filter(file => not file.starts_with("cat"))
+
+    Peers.set_quirk("cat", :usual)
+    expect copy_home().exit_code == 0 and saved_pictures() == sample_pictures
   })
 }
