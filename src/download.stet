@@ -1,26 +1,28 @@
 // Downloads the originals that aren't here yet, one after another.
-import ./catalog { Catalog, Id, Link }
+import ./catalog { Catalog, Id }
 import ./file_server { FileServer }
 import ./home { Home }
 import ./library { Library }
+import ./links { Links, Wanted }
 import ./names
+import ./pace { Meter }
 import ./problem { Problem }
 
-pub type Downloader { catalog: Catalog, server: FileServer }
+pub type Downloader { links: Links, server: FileServer, meter: Meter }
 
 pub data Outcome { downloaded: Size = 0, problems: Map<Id, Problem> = Map() }
 
 pub fn Downloader.new(catalog: Catalog, server: FileServer) -> Downloader {
-  Downloader { catalog, server }
+  Downloader { links: Links(catalog), server, meter: Meter() }
 }
 
 // One picture's problem doesn't stop the others, but a failure of the disk does.
 pub fn Downloader.fetch_all(edit self, edit folder: Home, edit library: Library) -> Outcome {
   var outcome = Outcome {}
-  queue = library.pictures.keys().filter(id => library.pictures[id].needs_download())
-  for id in queue {
-    @fetch(id, edit folder, edit library) catch Problem(problem) {
-      outcome.problems[id] = problem
+  queue = queue_of(library)
+  for at, wanted in queue {
+    @fetch(queue[at..], edit folder, edit library) catch Problem(problem) {
+      outcome.problems[wanted.id] = problem
       continue
     }
 
@@ -30,25 +32,22 @@ pub fn Downloader.fetch_all(edit self, edit folder: Home, edit library: Library)
   outcome
 }
 
-fn Downloader.fetch(edit self, id: Id, edit folder: Home, edit library: Library) {
-  link = @link_for(id)
+fn queue_of(library: Library) -> List<Wanted> {
+  library.pictures.filter_map((id, picture) => {
+    if picture.needs_download() { Wanted { id, size: picture.original.size } } else { none }
+  })
+}
+
+// Downloads the first picture in `queue`.
+fn Downloader.fetch(edit self, queue: [Wanted], edit folder: Home, edit library: Library) {
+  id = queue[0].id
+  link = @links.first_of(queue, @meter)
   var part = folder.open_part(library.pictures[id].original)
+  started = Clock.monotonic()
   @server.receive(link, edit part)
+  @meter.record(part.size, Clock.monotonic() - started)
 
   name = names.for_picture(library.pictures[id].name)
   file = folder.keep(part, name) else fail Problem.not_the_original
   library.add_file(id, file)
-}
-
-fn Downloader.link_for(self, id: Id) -> Link {
-  batch = @catalog.links([id]) catch e {
-    fail Problem.unavailable("can't get a link: {e.operator_message()}")
-  }
-
-  offer = batch.links.get(id) else fail Problem.no_link
-  match offer {
-    :original(link) => link
-    :preview => fail Problem.preview_only
-    :gone => fail Problem.gone
-  }
 }

@@ -5,7 +5,15 @@ import sha256
 import server/scenarios { FakeResponse, PeerRequest, Peers }
 
 // How the service treats one picture. `sends` has it send other bytes as if they were the original.
-pub type Quirk = usual | preview_only | gone | no_link | linked_to(Text) | sends(Text) | status(Int)
+pub type Quirk =
+  | usual
+  | preview_only
+  | gone
+  | no_link
+  | fails_batch
+  | linked_to(Text)
+  | sends(Text)
+  | status(Int)
 
 pub data FakePicture { name: Text, bytes: Text, caption: Text = "", quirk: Quirk = :usual }
 pub data FakeAlbum { title: Text, albums: List<Text> = [], pictures: List<Text> = [] }
@@ -18,7 +26,10 @@ pub shared data Service {
   files_url: Text = "",
   lifetime_seconds: Int = 60,
   max_batch: Int = 5,
+  bytes_per_second: Int = 1_000_000,
   bytes_sent: Int = 0,
+  batches: List<Int> = [],  // how many links each batch asked for
+  expired_uses: Int = 0,
 }
 
 const page_size = 2
@@ -62,6 +73,16 @@ pub fn Service.put_picture(edit self, id: Str, picture: FakePicture) { @pictures
 pub fn Service.break_album(edit self, id: Str) { @broken_albums.add(id) }
 pub fn Service.set_quirk(edit self, id: Str, quirk: Quirk) { @pictures[id].quirk = quirk }
 pub fn Service.set_files_url(edit self, url: Str) { @files_url = url }
+pub fn Service.set_speed(edit self, bytes_per_second: Int) { @bytes_per_second = bytes_per_second }
+
+// Replaces the library with `count` pictures of that size, at the top level.
+pub fn Service.fill(edit self, count: Int, size: Int) {
+  ids = List.filled_by(count, index => "p{index}")
+  @albums["top"] = FakeAlbum { title: "", pictures: ids }
+  for id in ids {
+    @pictures[id] = FakePicture { name: "{id}.jpg", bytes: id.pad_end(size) }
+  }
+}
 
 // ## The catalog server
 
@@ -102,6 +123,10 @@ data LinkRequest is json.Json { pictures: List<Text> }
 fn Service.links(edit self, request: PeerRequest) -> FakeResponse {
   asked = json.try_decode<LinkRequest>(request.body) else panic("a malformed request for links")
   expect 1 <= asked.pictures.size <= @max_batch
+  @batches.push(asked.pictures.size)
+  if asked.pictures.any(id => @pictures.get(id)?.quirk == :fails_batch) {
+    return FakeResponse { status: 400 }
+  }
 
   var links = json.object()
   for id in asked.pictures {
@@ -135,13 +160,20 @@ fn Service.offer_json(self, id: Str, now: Moment) -> Text? {
 fn Service.file(edit self, request: PeerRequest) -> FakeResponse {
   expect request.header("authorization") is none  // The token is only for the catalog.
   expires = (request.query.get("expires") else "").to_int() else panic("a link that wasn't issued")
-  if request.at.ms() >= expires { return FakeResponse { status: 403 } }
+  if request.at.ms() >= expires {
+    @expired_uses += 1
+    return FakeResponse { status: 403 }
+  }
 
   picture = @pictures.get(request.route[1]) else return FakeResponse { status: 404 }
   if picture.quirk is :status(status) { return FakeResponse { status } }
   body = if picture.quirk is :sends(other) { other } else { picture.bytes }
   @bytes_sent += body.size
-  FakeResponse { headers: [("etag", etag(picture))], body }
+  FakeResponse {
+    headers: [("etag", etag(picture))],
+    body,
+    delay_ms: body.size * 1000 / @bytes_per_second,
+  }
 }
 
 fn etag(picture: FakePicture) -> Text { "\"{hash(picture.bytes).first_bytes(8)}\"" }

@@ -175,3 +175,46 @@ test "nothing but the original is saved, and the next run tries again" {
     expect copy_home().exit_code == 0 and saved_pictures() == sample_pictures
   })
 }
+
+// ## Batches of links
+
+// Links last a minute, and at most five are issued at a time.
+table Line | bytes_per_second: Int | batches: List<Int> {
+  fast     | 1000                  | [1, 5, 4]
+  middling | 110                   | [1, 3, 3, 3]
+  slow     | 40                    | [1, 1, 1, 1, 1, 1, 1, 1, 1, 1]
+}
+
+test "batches are sized from the speed, so that no link expires or goes unused" {
+  with_service(() => {
+    line = each(Line.all)
+    Peers.fill(count: 10, size: 1000)
+    Peers.set_speed(line.bytes_per_second)
+    expect copy_home().exit_code == 0
+    expect Peers.batches == line.batches and Peers.expired_uses == 0
+  })
+}
+
+test "when the line slows down, links are renewed before they expire" {
+  with_service(() => {
+    Peers.fill(count: 10, size: 1000)
+    Peers.set_speed(500)
+    (run, _) = tasks.all(
+      () => copy_home(),
+      () => {
+        wait(3s)
+        Peers.set_speed(40)
+      },
+    )
+    expect run.exit_code == 0 and Peers.expired_uses == 0
+    expect Peers.batches.starts_with([1, 5]) and Peers.batches.last() == 1
+  })
+}
+
+test "a picture that makes its batch fail doesn't take the others with it" {
+  with_service(() => {
+    Peers.set_quirk("geyser", :fails_batch)
+    expect copy_home().exit_code == 1
+    expect saved_pictures() == sample_pictures.filter(file => not file.starts_with("geyser"))
+  })
+}

@@ -1,0 +1,53 @@
+// Asks for download links just before they're needed, and holds the latest batch of them.
+import ./catalog { Batch, Catalog, Id, Link }
+import ./pace { Meter }
+import ./problem { Problem }
+
+// A picture that's waiting to be downloaded.
+pub data Wanted { id: Id, size: Size }
+
+// A link's age is counted from before it was asked for, so it's never older than it seems, and the
+// servers' clocks don't matter.
+data Held { batch: Batch, asked_at: MonotonicTime }
+
+pub type Links { catalog: Catalog, held: Held? = none }
+
+pub fn Links.new(catalog: Catalog) -> Links { Links { catalog } }
+
+// A link to the first picture in `queue`. If that takes a new batch, it also has links to as many
+// of the next pictures as there should be time for.
+pub fn Links.first_of(edit self, queue: [Wanted], meter: Meter) -> Link {
+  id = queue[0].id
+  if not @has_fresh(id) { @renew(queue, meter) }
+
+  offer = @held?.batch.links.get(id) else fail Problem.no_link
+  match offer {
+    :original(link) => link
+    :preview => fail Problem.preview_only
+    :gone => fail Problem.gone
+  }
+}
+
+// How long the latest links last.
+fn Links.lifetime(self) -> Duration { Duration.from_seconds(@held?.batch.lifetime_seconds else 0) }
+
+fn Links.has_fresh(self, id: Id) -> Bool {
+  held = @held else return false
+  held.batch.links.has(id) and pace.is_fresh(Clock.monotonic() - held.asked_at, @lifetime())
+}
+
+fn Links.renew(edit self, queue: [Wanted], meter: Meter) {
+  // Until the catalog has stated its terms, it's asked for one link.
+  allowed = queue.first_items(@held?.batch.max_batch else 1)
+  count = pace.batch_size(allowed.map(wanted => wanted.size), meter.batch_bytes(@lifetime()))
+
+  asked_at = Clock.monotonic()
+  batch = @catalog.links(allowed[..count].map(wanted => wanted.id)) catch e {
+    // Another picture may be what the catalog can't handle, or its terms may have changed.
+    @held = none
+    if count > 1 { return @renew(queue, meter) }
+    fail Problem.unavailable("can't get a link: {e.operator_message()}")
+  }
+
+  @held = Held { batch, asked_at }
+}
