@@ -1,7 +1,7 @@
 // Downloads the originals that aren't here yet, one after another.
 import ./catalog { Catalog, Id }
 import ./file_server { FileServer }
-import ./home { Home }
+import ./home { Home, Part }
 import ./library { Library }
 import ./links { Links, Wanted }
 import ./names
@@ -41,13 +41,19 @@ fn queue_of(library: Library) -> List<Wanted> {
 // Downloads the first picture in `queue`.
 fn Downloader.fetch(edit self, queue: [Wanted], edit folder: Home, edit library: Library) {
   id = queue[0].id
-  link = @links.first_of(queue, @meter)
   var part = folder.open_part(library.pictures[id].original)
-  started = Clock.monotonic()
-  @server.receive(link, edit part)
-  @meter.record(part.size, Clock.monotonic() - started)
+  while not part.is_full() { @fetch_piece(queue, edit part) }
 
   name = names.for_picture(library.pictures[id].name)
   file = folder.keep(part, name) else fail Problem.not_the_original
   library.add_file(id, file)
+}
+
+fn Downloader.fetch_piece(edit self, queue: [Wanted], edit part: Part) {
+  link = @links.first_of(queue, @meter)
+  if link.original != part.original { fail Problem.other_version }
+
+  (had, started) = (part.size, Clock.monotonic())
+  @server.receive(link, @meter.piece_bytes(@links.lifetime()), edit part)
+  @meter.record(part.size - had, Clock.monotonic() - started)
 }

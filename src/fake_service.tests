@@ -11,6 +11,7 @@ pub type Quirk =
   | gone
   | no_link
   | fails_batch
+  | ignores_ranges
   | linked_to(Text)
   | sends(Text)
   | status(Int)
@@ -167,13 +168,27 @@ fn Service.file(edit self, request: PeerRequest) -> FakeResponse {
 
   picture = @pictures.get(request.route[1]) else return FakeResponse { status: 404 }
   if picture.quirk is :status(status) { return FakeResponse { status } }
-  body = if picture.quirk is :sends(other) { other } else { picture.bytes }
-  @bytes_sent += body.size
-  FakeResponse {
-    headers: [("etag", etag(picture))],
-    body,
-    delay_ms: body.size * 1000 / @bytes_per_second,
+  bytes = if picture.quirk is :sends(other) { other } else { picture.bytes }
+
+  var response = FakeResponse { headers: [("etag", etag(picture))], body: bytes }
+  if request.header("if-range") == etag(picture) and picture.quirk is not :ignores_ranges {
+    (first, last) = range_of(request) else panic("a malformed range")
+    if first >= bytes.size { return FakeResponse { status: 416 } }
+    end = min(last + 1, bytes.size)
+    response.status = 206
+    response.headers.push(("content-range", "bytes {first}-{end - 1}/{bytes.size}"))
+    response.body = bytes[first..end]
   }
+
+  @bytes_sent += response.body.size
+  response.delay_ms = response.body.size * 1000 / @bytes_per_second
+  response
+}
+
+fn range_of(request: PeerRequest) -> (Int, Int)? {
+  header = try request.header("range")
+  (first, last) = (try header.strip_prefix("bytes=")).cut('-')
+  (try first.to_int(), try last?.to_int())
 }
 
 fn etag(picture: FakePicture) -> Text { "\"{hash(picture.bytes).first_bytes(8)}\"" }

@@ -6,6 +6,7 @@ import system
 import web
 import ./catalog { Link }
 import ./home { Part }
+import ./pieces { Head }
 import ./problem { Problem }
 
 pub type FileServer { address: Url }
@@ -16,20 +17,43 @@ pub fn from_settings() -> FileServer {
   }
 }
 
-// Writes the file to the part as it arrives.
-pub fn FileServer.receive(self, link: Link, edit part: Part) {
-  var call = @open(link)
-  part.clear()
+// Asks for up to `max_bytes` more, and writes them to the part as they arrive. If the transfer
+// breaks off, the part keeps what came.
+pub fn FileServer.receive(self, link: Link, max_bytes: Size, edit part: Part) {
+  require link.original == part.original and not part.is_full()
+
+  last = min(part.size + max_bytes, part.original.size) - 1
+  var call = @open(link, "bytes={part.size}-{last}")
+  span = pieces.place(head_of(call.response), link, part.size)
+  if span.start < part.size { part.clear() }
 
   var bytes = List<u8>()
   while (call.next(edit bytes) catch e { fail problem_of(e) }) {
-    if bytes.size > part.original.size - part.size { fail Problem.not_the_original }
+    if bytes.size > span.end - part.size { fail Problem.not_the_original }
     part.add(bytes)
+  }
+
+  if part.size < span.end {
+    fail Problem.unavailable("the file server's response was cut short")
   }
 }
 
-fn FileServer.open(self, link: Link) -> web.Call {
-  request = web.Request { timeout: 30s, max_body: system.no_limit }
+fn head_of(response: web.Response) -> Head {
+  Head {
+    status: response.status,
+    etag: response.header("etag"),
+    content_range: response.header("content-range"),
+    content_length: response.content_length(),
+  }
+}
+
+fn FileServer.open(self, link: Link, range: Str) -> web.Call {
+  request = web.Request {
+    headers: [("range", range), ("if-range", link.etag)],
+    timeout: 30s,
+    max_body: system.no_limit,
+  }
+
   web.open(
     request,
     forever,

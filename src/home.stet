@@ -44,11 +44,14 @@ pub type Part { file: io.File, pub readonly original: Original, pub readonly siz
 
 fn part_path(original: Original) -> Text { "{parts_folder}/{original.sha256}" }
 
+// Carries on from whatever an earlier run left.
 pub fn Home.open_part(self, original: Original) -> Part {
   file = @folder.open_to_write(part_path(original), durable: false)
   size = file.size()
   Part { file, original, size }
 }
+
+pub fn Part.is_full(self) -> Bool { @size >= @original.size }
 
 pub fn Part.add(edit self, bytes: [u8]) {
   @file.write_at(@size, bytes)

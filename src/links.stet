@@ -29,7 +29,9 @@ pub fn Links.first_of(edit self, queue: [Wanted], meter: Meter) -> Link {
 }
 
 // How long the latest links last.
-fn Links.lifetime(self) -> Duration { Duration.from_seconds(@held?.batch.lifetime_seconds else 0) }
+pub fn Links.lifetime(self) -> Duration {
+  Duration.from_seconds(@held?.batch.lifetime_seconds else 0)
+}
 
 fn Links.has_fresh(self, id: Id) -> Bool {
   held = @held else return false

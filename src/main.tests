@@ -1,8 +1,8 @@
 // These tests run the real main against the fake service, on a simulated disk, network and clock.
 import tasks
 import server/scenarios {
-  Behavior, CommandResult, Peers, checkpoint, main_host, peer_address, read_file, run_command,
-  set_peer, set_peer_behavior, wait, write_file,
+  Behavior, CommandResult, Peers, checkpoint, last_as_reply, main_host, peer_address, read_file,
+  run_command, set_peer, set_peer_behavior, start_command, wait, write_file,
 }
 import ./fake_service { FakeAlbum, FakePicture, Quirk, Service }
 
@@ -216,5 +216,66 @@ test "a picture that makes its batch fail doesn't take the others with it" {
     Peers.set_quirk("geyser", :fails_batch)
     expect copy_home().exit_code == 1
     expect saved_pictures() == sample_pictures.filter(file => not file.starts_with("geyser"))
+  })
+}
+
+// ## Large files
+
+const large_size = 300_000
+
+// No two pieces of this are alike, in it or in another version.
+fn large_bytes(version: Str) -> Text {
+  List.filled_by(large_size / 1000, line => "{version} {line}".pad_end(1000)).join("")
+}
+
+// The library is just one picture, which takes longer to download than a link lasts.
+fn with_large_picture(scene: fn()) {
+  with_service(() => {
+    Peers.put_album("top", FakeAlbum { title: "", pictures: ["large"] })
+    Peers.put_picture("large", FakePicture { name: "large.tif", bytes: large_bytes("v1") })
+    Peers.set_speed(3000)
+    scene()
+  })
+}
+
+fn has_large(file: Str, version: Str) -> Bool {
+  read_file("home/pictures/{file}") == large_bytes(version)
+}
+
+test "a link is renewed midway through a large file" {
+  with_large_picture(() => {
+    expect copy_home().exit_code == 0 and has_large("large.tif", "v1")
+    expect Peers.batches == [1, 1] and Peers.expired_uses == 0
+    expect Peers.bytes_sent == large_size
+  })
+}
+
+test "a run that's killed is resumed by the next" {
+  with_large_picture(() => {
+    first = start_command("home")
+    wait(50s)
+    first.signal(:kill)
+    expect saved_pictures().is_empty()
+
+    since = checkpoint()
+    expect copy_home().exit_code == 0 and has_large("large.tif", "v1")
+    expect last_as_reply(since.outgoing_calls("GET /large")[..1])
+      .header("range")
+      .starts_with("bytes=131072-")
+  })
+}
+
+test "a file server that stops honoring ranges has the file start again" {
+  with_large_picture(() => {
+    (run, _) = tasks.all(
+      () => copy_home(),
+      () => {
+        wait(10s)
+        Peers.set_quirk("large", :ignores_ranges)
+        Peers.set_speed(100_000)
+      },
+    )
+    expect run.exit_code == 0 and has_large("large.tif", "v1")
+    expect Peers.bytes_sent == 65_536 + large_size
   })
 }

@@ -1,5 +1,7 @@
 // Measures the speed, and works out how much to ask for while links last.
 
+const min_piece_bytes = 64 << 10
+
 // Each transfer halves the weight of those before it, so the speed follows a line that changes.
 pub type Meter { bytes: F64 = 0.0, seconds: F64 = 0.0 }
 
@@ -19,6 +21,12 @@ fn Meter.bytes_in(self, time: Duration) -> Size {
 
 // A batch is planned to take half of its links' life, which leaves room for the line to slow down.
 pub fn Meter.batch_bytes(self, lifetime: Duration) -> Size { @bytes_in(lifetime / 2) }
+
+// A piece is planned to take a fifth of its link's life, so one that starts while the link is fresh
+// ends before it expires.
+pub fn Meter.piece_bytes(self, lifetime: Duration) -> Size {
+  max(@bytes_in(lifetime / 5), min_piece_bytes)
+}
 
 // A link isn't used for a new request in the last quarter of its life.
 pub fn is_fresh(age: Duration, lifetime: Duration) -> Bool { age < lifetime * 3 / 4 }
