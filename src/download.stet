@@ -1,12 +1,20 @@
 // Downloads the originals that aren't here yet, one after another.
+import backoff { Backoff }
 import ./catalog { Catalog, Id }
 import ./file_server { FileServer }
 import ./home { Home, Part }
-import ./library { Library }
+import ./library { Library, Picture, SavedFile }
 import ./links { Links, Wanted }
 import ./names
 import ./pace { Meter }
 import ./problem { Problem }
+
+const max_outages_in_a_row = 5  // pictures, before the run stops
+const max_starts = 3            // of one picture, in one run
+
+// These count the requests in a row that get a download no further.
+const max_refusals = 3
+const max_failures = 6
 
 pub type Downloader { links: Links, server: FileServer, meter: Meter }
 
@@ -16,44 +24,98 @@ pub fn Downloader.new(catalog: Catalog, server: FileServer) -> Downloader {
   Downloader { links: Links(catalog), server, meter: Meter() }
 }
 
-// One picture's problem doesn't stop the others, but a failure of the disk does.
+// One picture's problem doesn't stop the others, but a lasting outage or a failure of the disk
+// does.
 pub fn Downloader.fetch_all(edit self, edit folder: Home, edit library: Library) -> Outcome {
-  var outcome = Outcome {}
+  var outcome = Outcome {}, outages_in_a_row = 0
   queue = queue_of(library)
   for at, wanted in queue {
+    if outages_in_a_row == max_outages_in_a_row { break }
     @fetch(queue[at..], edit folder, edit library) catch Problem(problem) {
+      if problem.is_outage() { library.count_outage(wanted.id) }
+      outages_in_a_row = if problem.is_outage() { outages_in_a_row + 1 } else { 0 }
       outcome.problems[wanted.id] = problem
       continue
     }
 
+    outages_in_a_row = 0
     outcome.downloaded += 1
   }
 
   outcome
 }
 
+// Pictures that have met outages go last. Otherwise a few that always make a server fail could stop
+// every run before it reached the rest.
 fn queue_of(library: Library) -> List<Wanted> {
-  library.pictures.filter_map((id, picture) => {
+  waiting = library.pictures.filter_map((id, picture) => {
     if picture.needs_download() { Wanted { id, size: picture.original.size } } else { none }
   })
+
+  waiting.sorted_by(wanted => library.pictures[wanted.id].outages)
 }
 
 // Downloads the first picture in `queue`.
 fn Downloader.fetch(edit self, queue: [Wanted], edit folder: Home, edit library: Library) {
   id = queue[0].id
-  var part = folder.open_part(library.pictures[id].original)
-  while not part.is_full() { @fetch_piece(queue, edit part) }
+  var starts = 0
+  while library.pictures[id].needs_download() {
+    starts += 1
+    file = @fetch_version(queue, library.pictures[id], edit folder) catch Problem(problem) {
+      if problem.remedy() is not :start_over or starts == max_starts { fail problem }
+      continue
+    }
 
-  name = names.for_picture(library.pictures[id].name)
-  file = folder.keep(part, name) else fail Problem.not_the_original
-  library.add_file(id, file)
+    library.add_file(id, file)
+  }
 }
 
-fn Downloader.fetch_piece(edit self, queue: [Wanted], edit part: Part) {
+fn Downloader.fetch_version(
+  edit self,
+  queue: [Wanted],
+  picture: Picture,
+  edit folder: Home,
+) -> SavedFile {
+  var part = folder.open_part(picture.original)
+  @fill(queue, edit part)
+  folder.keep(part, names.for_picture(picture.name)) else fail Problem.not_the_original
+}
+
+// Keeps going for as long as it gets further, however often the transfer breaks.
+fn Downloader.fill(edit self, queue: [Wanted], edit part: Part) {
+  var pause = Backoff.new(max_attempts: max_failures, first_delay: 2s, max_delay: 1m)
+  var furthest = part.size, refusals = 0
+  while not part.is_full() {
+    setback = @fetch_piece(queue, edit part)
+    if part.size > furthest {
+      (furthest, refusals) = (part.size, 0)
+      pause.reset()
+    }
+
+    problem = setback else continue
+    match problem.remedy() {
+      :new_link => {
+        refusals += 1
+        if refusals == max_refusals { fail problem }
+        @links.discard()
+      }
+      :wait(at_least) => if not pause.wait(at_least) { fail problem }
+      :start_over | :give_up => fail problem
+    }
+  }
+}
+
+// Returns what went wrong with the transfer, if anything. It may have got further even so.
+fn Downloader.fetch_piece(edit self, queue: [Wanted], edit part: Part) -> Problem? {
   link = @links.first_of(queue, @meter)
   if link.original != part.original { fail Problem.other_version }
 
   (had, started) = (part.size, Clock.monotonic())
-  @server.receive(link, @meter.piece_bytes(@links.lifetime()), edit part)
-  @meter.record(part.size - had, Clock.monotonic() - started)
+  var setback: Problem? = none
+  @server.receive(link, @meter.piece_bytes(@links.lifetime()), edit part) catch Problem(problem) {
+    setback = problem
+  }
+
+  if part.size > had { @meter.record(part.size - had, Clock.monotonic() - started) }
+  setback
 }

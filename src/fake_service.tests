@@ -12,6 +12,8 @@ pub type Quirk =
   | no_link
   | fails_batch
   | ignores_ranges
+  | cut_after(Int)
+  | ignores_ranges_and_cuts
   | linked_to(Text)
   | sends(Text)
   | status(Int)
@@ -31,6 +33,7 @@ pub shared data Service {
   bytes_sent: Int = 0,
   batches: List<Int> = [],  // how many links each batch asked for
   expired_uses: Int = 0,
+  revoked_before: Int = 0,  // links that expire before this time, in milliseconds, don't work
 }
 
 const page_size = 2
@@ -75,6 +78,10 @@ pub fn Service.break_album(edit self, id: Str) { @broken_albums.add(id) }
 pub fn Service.set_quirk(edit self, id: Str, quirk: Quirk) { @pictures[id].quirk = quirk }
 pub fn Service.set_files_url(edit self, url: Str) { @files_url = url }
 pub fn Service.set_speed(edit self, bytes_per_second: Int) { @bytes_per_second = bytes_per_second }
+
+pub fn Service.revoke_links(edit self, now_ms: Int) {
+  @revoked_before = now_ms + @lifetime_seconds * 1000
+}
 
 // Replaces the library with `count` pictures of that size, at the top level.
 pub fn Service.fill(edit self, count: Int, size: Int) {
@@ -161,7 +168,7 @@ fn Service.offer_json(self, id: Str, now: Moment) -> Text? {
 fn Service.file(edit self, request: PeerRequest) -> FakeResponse {
   expect request.header("authorization") is none  // The token is only for the catalog.
   expires = (request.query.get("expires") else "").to_int() else panic("a link that wasn't issued")
-  if request.at.ms() >= expires {
+  if request.at.ms() >= expires or expires < @revoked_before {
     @expired_uses += 1
     return FakeResponse { status: 403 }
   }
@@ -171,13 +178,25 @@ fn Service.file(edit self, request: PeerRequest) -> FakeResponse {
   bytes = if picture.quirk is :sends(other) { other } else { picture.bytes }
 
   var response = FakeResponse { headers: [("etag", etag(picture))], body: bytes }
-  if request.header("if-range") == etag(picture) and picture.quirk is not :ignores_ranges {
+  if request.header("if-range") == etag(picture)
+      and picture.quirk is not :ignores_ranges | :ignores_ranges_and_cuts {
     (first, last) = range_of(request) else panic("a malformed range")
     if first >= bytes.size { return FakeResponse { status: 416 } }
     end = min(last + 1, bytes.size)
     response.status = 206
     response.headers.push(("content-range", "bytes {first}-{end - 1}/{bytes.size}"))
     response.body = bytes[first..end]
+  }
+
+  limit = match picture.quirk {
+    :cut_after(size) => size
+    :ignores_ranges_and_cuts => bytes.size / 2
+    else => bytes.size
+  }
+
+  if response.body.size > limit {
+    response.headers.push(("content-length", "{response.body.size}"))
+    response.body.truncate(limit)
   }
 
   @bytes_sent += response.body.size
@@ -193,4 +212,4 @@ fn range_of(request: PeerRequest) -> (Int, Int)? {
 
 fn etag(picture: FakePicture) -> Text { "\"{hash(picture.bytes).first_bytes(8)}\"" }
 
-fn hash(bytes: Str) -> Text { codec.hex(sha256.sha256(bytes)) }
+pub fn hash(bytes: Str) -> Text { codec.hex(sha256.sha256(bytes)) }

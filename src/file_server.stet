@@ -9,6 +9,8 @@ import ./home { Part }
 import ./pieces { Head }
 import ./problem { Problem }
 
+const max_retry_after = 10m
+
 pub type FileServer { address: Url }
 
 pub fn from_settings() -> FileServer {
@@ -33,9 +35,7 @@ pub fn FileServer.receive(self, link: Link, max_bytes: Size, edit part: Part) {
     part.add(bytes)
   }
 
-  if part.size < span.end {
-    fail Problem.unavailable("the file server's response was cut short")
-  }
+  if part.size < span.end { fail Problem.files_down("its response was cut short", 0s) }
 }
 
 fn head_of(response: web.Response) -> Head {
@@ -67,9 +67,7 @@ fn FileServer.open(self, link: Link, range: Str) -> web.Call {
 }
 
 fn problem_of(result: web.SendResult) -> Problem {
-  if result is :response(response) and response.status < 500 and response.status is not 408 | 429 {
-    return :refused(response.status)
-  }
-
-  :unavailable("the file server failed: {result.describe()}")
+  :response(response) = result else return :files_down(result.describe(), 0s)
+  if response.status < 500 and response.status is not 408 | 429 { return :refused(response.status) }
+  :files_down(result.describe(), response.retry_after(Clock.now(), max_retry_after) else 0s)
 }

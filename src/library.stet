@@ -13,6 +13,7 @@ pub data Picture {
   original: Original,           // the latest version that the catalog has named
   files: List<SavedFile> = [],  // the versions that are here, including replaced ones
   is_removed: Bool = false,
+  outages: Size = 0,  // how many runs have given up on it because a server was down
 }
 
 pub data Album {
@@ -80,3 +81,5 @@ fn Album.relist(edit self, contents: Contents, listing: Listing) {
 
 // Records that a file has been found to hold this version of the picture.
 pub fn Library.add_file(edit self, id: Id, file: SavedFile) { @pictures[id].files.push(file) }
+
+pub fn Library.count_outage(edit self, id: Id) { @pictures[id].outages += 1 }

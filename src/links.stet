@@ -28,6 +28,11 @@ pub fn Links.first_of(edit self, queue: [Wanted], meter: Meter) -> Link {
   }
 }
 
+// Call this if a link didn't work, so that the next one is new.
+pub fn Links.discard(edit self) {
+  if edit @held is some(held) { held.batch.links.clear() }
+}
+
 // How long the latest links last.
 pub fn Links.lifetime(self) -> Duration {
   Duration.from_seconds(@held?.batch.lifetime_seconds else 0)
@@ -48,7 +53,7 @@ fn Links.renew(edit self, queue: [Wanted], meter: Meter) {
     // Another picture may be what the catalog can't handle, or its terms may have changed.
     @held = none
     if count > 1 { return @renew(queue, meter) }
-    fail Problem.unavailable("can't get a link: {e.operator_message()}")
+    fail Problem.catalog_down(e.operator_message())
   }
 
   @held = Held { batch, asked_at }

@@ -4,7 +4,7 @@ import server/scenarios {
   Behavior, CommandResult, Peers, checkpoint, last_as_reply, main_host, peer_address, read_file,
   run_command, set_peer, set_peer_behavior, start_command, wait, write_file,
 }
-import ./fake_service { FakeAlbum, FakePicture, Quirk, Service }
+import ./fake_service { FakeAlbum, FakePicture, Quirk, Service, hash }
 
 with scenarios, Peers = Service.sample()
 
@@ -277,5 +277,70 @@ test "a file server that stops honoring ranges has the file start again" {
     )
     expect run.exit_code == 0 and has_large("large.tif", "v1")
     expect Peers.bytes_sent == 65_536 + large_size
+  })
+}
+
+// ## Setbacks
+
+test "a link that stops working early is replaced, and the file is resumed" {
+  with_large_picture(() => {
+    (run, _) = tasks.all(
+      () => copy_home(),
+      () => {
+        wait(10s)
+        Peers.revoke_links(checkpoint().at)
+      },
+    )
+    expect run.exit_code == 0 and has_large("large.tif", "v1")
+    expect Peers.expired_uses == 1 and Peers.bytes_sent == large_size
+  })
+}
+
+test "a transfer that keeps breaking is resumed for as long as it gets further" {
+  with_large_picture(() => {
+    Peers.set_quirk("large", :cut_after(10_000))
+    expect copy_home().exit_code == 0 and has_large("large.tif", "v1")
+    expect Peers.bytes_sent == large_size
+  })
+}
+
+test "a transfer that never gets further is given up" {
+  with_service(() => {
+    Peers.set_quirk("cat", each(Quirk.cut_after(0), :ignores_ranges_and_cuts))
+    run = copy_home()
+    expect run.exit_code == 1 and run.stderr.contains("cat.jpg: the file server failed")
+  })
+}
+
+test "a part that was damaged on the disk is downloaded again" {
+  with_service(() => {
+    write_file("home/.portfolio/parts/{hash("a cat")}", each("??", "?????", "a cat and more"))
+    expect copy_home().exit_code == 0 and saved_pictures() == sample_pictures
+  })
+}
+
+test "a busy file server is left alone for as long as it asks" {
+  with_service(() => {
+    busy = Behavior { response: :status(429), headers: [("retry-after", "120")] }
+    set_peer_behavior("files", busy)
+    since = checkpoint()
+    (run, _) = tasks.all(
+      () => copy_home(),
+      () => {
+        wait(119s)
+        expect since.outgoing_calls("GET /cat").size == 1
+        set_peer_behavior("files", Behavior {})
+      },
+    )
+    expect run.exit_code == 0 and Peers.expired_uses == 0
+  })
+}
+
+test "an outage stops the run, and pictures that always fail don't hold up the next" {
+  with_service(() => {
+    Peers.fill(count: 7, size: 2)
+    for index in 0..5 { Peers.set_quirk("p{index}", :status(503)) }
+    expect copy_home().exit_code == 1 and saved_pictures().is_empty()
+    expect copy_home().exit_code == 1 and saved_pictures() == ["p5.jpg: p5", "p6.jpg: p6"]
   })
 }

@@ -1,4 +1,4 @@
-// Why a picture's original couldn't be downloaded.
+// Why a picture's original couldn't be downloaded, and what to do about it.
 pub type Problem =
   | preview_only
   | gone
@@ -8,7 +8,24 @@ pub type Problem =
   | other_version
   | wrong_piece
   | not_the_original
-  | unavailable(detail: Text)
+  | files_down(detail: Text, retry_after: Duration)
+  | catalog_down(detail: Text)
+  | not_tried
+
+pub type Remedy = new_link | wait(at_least: Duration) | start_over | give_up
+
+pub fn Problem.remedy(self) -> Remedy {
+  match self {
+    :refused(_) | :other_version | :wrong_piece => :new_link
+    :files_down(_, retry_after) => :wait(retry_after)
+    :not_the_original => :start_over  // A power cut may have damaged what was here.
+    :catalog_down(_) => :give_up      // Its client has already tried again.
+    :preview_only | :gone | :no_link | :foreign_link | :not_tried => :give_up
+  }
+}
+
+// Whether the next picture would probably fare no better.
+pub fn Problem.is_outage(self) -> Bool { self is :files_down(_, _) | :catalog_down(_) }
 
 pub fn Problem.explanation(self) -> Text {
   match self {
@@ -20,6 +37,8 @@ pub fn Problem.explanation(self) -> Text {
     :other_version => "the file server has a different version from the catalog"
     :wrong_piece => "the file server sent the wrong piece of it"
     :not_the_original => "the file server sent something else, such as a preview or a damaged file"
-    :unavailable(detail) => detail
+    :files_down(detail, _) => "the file server failed: {detail}"
+    :catalog_down(detail) => "the catalog failed to issue a link: {detail}"
+    :not_tried => "the run ended before its turn"
   }
 }
