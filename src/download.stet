@@ -62,6 +62,7 @@ fn Downloader.fetch(edit self, queue: [Wanted], edit folder: Home, edit library:
   while library.pictures[id].needs_download() {
     starts += 1
     file = @fetch_version(queue, library.pictures[id], edit folder) catch Problem(problem) {
+      if problem is :replaced(original) { library.replace_original(id, original) }
       if problem.remedy() is not :start_over or starts == max_starts { fail problem }
       continue
     }
@@ -78,7 +79,8 @@ fn Downloader.fetch_version(
 ) -> SavedFile {
   var part = folder.open_part(picture.original)
   @fill(queue, edit part)
-  folder.keep(part, names.for_picture(picture.name)) else fail Problem.not_the_original
+  name = names.for_picture(picture.name).with_version(picture.files.size + 1)
+  folder.keep(part, name) else fail Problem.not_the_original
 }
 
 // Keeps going for as long as it gets further, however often the transfer breaks.
@@ -108,7 +110,7 @@ fn Downloader.fill(edit self, queue: [Wanted], edit part: Part) {
 // Returns what went wrong with the transfer, if anything. It may have got further even so.
 fn Downloader.fetch_piece(edit self, queue: [Wanted], edit part: Part) -> Problem? {
   link = @links.first_of(queue, @meter)
-  if link.original != part.original { fail Problem.other_version }
+  if link.original != part.original { fail Problem.replaced(link.original) }
 
   (had, started) = (part.size, Clock.monotonic())
   var setback: Problem? = none

@@ -74,6 +74,7 @@ pub Service is Peers {
 
 pub fn Service.put_album(edit self, id: Str, album: FakeAlbum) { @albums[id] = album }
 pub fn Service.put_picture(edit self, id: Str, picture: FakePicture) { @pictures[id] = picture }
+pub fn Service.replace(edit self, id: Str, bytes: Str) { @pictures[id].bytes = bytes }
 pub fn Service.break_album(edit self, id: Str) { @broken_albums.add(id) }
 pub fn Service.set_quirk(edit self, id: Str, quirk: Quirk) { @pictures[id].quirk = quirk }
 pub fn Service.set_files_url(edit self, url: Str) { @files_url = url }

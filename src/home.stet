@@ -63,6 +63,20 @@ pub fn Part.clear(edit self) {
   @size = 0
 }
 
+// Removes the parts that no run will finish, as their pictures were replaced or removed.
+pub fn Home.remove_stale_parts(self, library: Library) {
+  var wanted = Set<Text>()
+  for _, picture in library.pictures {
+    if picture.needs_download() { wanted.add(picture.original.sha256) }
+  }
+
+  for part in @folder.list(parts_folder) {
+    if part.stat.size == 0 or not wanted.has(part.name) {
+      @folder.remove("{parts_folder}/{part.name}", durable: false)
+    }
+  }
+}
+
 // ## Pictures
 
 // Moves a part into pictures/, under a name that's free. If its bytes aren't the original's, it's

@@ -83,3 +83,8 @@ fn Album.relist(edit self, contents: Contents, listing: Listing) {
 pub fn Library.add_file(edit self, id: Id, file: SavedFile) { @pictures[id].files.push(file) }
 
 pub fn Library.count_outage(edit self, id: Id) { @pictures[id].outages += 1 }
+
+// Records that a link named a newer version than the listing did.
+pub fn Library.replace_original(edit self, id: Id, original: Original) {
+  @pictures[id].original = original
+}

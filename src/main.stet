@@ -46,6 +46,7 @@ fn copy_library(service: catalog.Catalog, server: FileServer, options: Options) 
   var downloader = Downloader(service, server)
   outcome = downloader.fetch_all(edit folder, edit library)
   folder.save(library)
+  folder.remove_stale_parts(library)
   for id, problem in outcome.problems {
     io.print_error("{library.pictures[id].name}: {problem.explanation()}")
   }

@@ -20,14 +20,18 @@ fn with_service(scene: fn()) {
 
 fn copy_home() -> CommandResult { run_command("home") }
 
-// Each file in pictures/, as "name: contents", in order of name.
-fn saved_pictures() -> List<Text> {
+// The names of the files in one of the copy's folders, in order.
+fn files_in(folder: Str) -> List<Text> {
   paths = main_host().edit_disk(disk => disk.files.keys())
-  paths.sorted().filter_map(path => {
-    name = try path.cut_text("home/pictures/").1
-    "{name}: {try read_file(path)}"
-  })
+  paths.sorted().filter_map(path => copy try path.cut_text("home/{folder}/").1)
 }
+
+// Each file in pictures/, as "name: contents".
+fn saved_pictures() -> List<Text> {
+  files_in("pictures").map(name => "{name}: {text_of("pictures/{name}")}")
+}
+
+fn text_of(path: Str) -> Text { read_file("home/{path}") else panic("a file is missing") }
 
 const sample_pictures: List<Text> = [
   "aurora.jpg: northern lights",
@@ -342,5 +346,62 @@ test "an outage stops the run, and pictures that always fail don't hold up the n
     for index in 0..5 { Peers.set_quirk("p{index}", :status(503)) }
     expect copy_home().exit_code == 1 and saved_pictures().is_empty()
     expect copy_home().exit_code == 1 and saved_pictures() == ["p5.jpg: p5", "p6.jpg: p6"]
+  })
+}
+
+// ## Replaced originals
+
+test "a replaced original is saved beside the earlier one" {
+  with_service(() => {
+    expect copy_home().exit_code == 0
+    Peers.replace("cat", "a CAT")
+    expect copy_home().exit_code == 0
+    expect text_of("pictures/cat.jpg") == "a cat"
+    expect text_of("pictures/cat (version 2).jpg") == "a CAT"
+
+    Peers.replace("cat", "a cat")
+    expect copy_home().stdout.contains("Downloaded 0")
+  })
+}
+
+test "an original that's replaced during its download starts again as the new version" {
+  with_large_picture(() => {
+    // At 50 s it's the renewed link that shows the change, and otherwise it's the ETag.
+    delay = each(1s, 30s, 50s, 70s)
+    (run, _) = tasks.all(
+      () => copy_home(),
+      () => {
+        wait(delay)
+        Peers.replace("large", large_bytes("v2"))
+      },
+    )
+    expect run.exit_code == 0 and has_large("large.tif", "v2")
+    expect files_in("pictures") == ["large.tif"] and files_in(".portfolio/parts").is_empty()
+  })
+}
+
+test "a part of an earlier version isn't resumed by the next run" {
+  with_large_picture(() => {
+    first = start_command("home")
+    wait(50s)
+    first.signal(:kill)
+    Peers.replace("large", large_bytes("v2"))
+
+    sent = Peers.bytes_sent
+    expect copy_home().exit_code == 0 and has_large("large.tif", "v2")
+    expect Peers.bytes_sent - sent == large_size and files_in(".portfolio/parts").is_empty()
+  })
+}
+
+test "pieces aren't joined into a picture even if the file server hides the change" {
+  with_large_picture(() => {
+    (run, _) = tasks.all(
+      () => copy_home(),
+      () => {
+        wait(30s)
+        Peers.set_quirk("large", :sends(large_bytes("v2")))
+      },
+    )
+    expect run.exit_code == 1 and saved_pictures().is_empty()
   })
 }

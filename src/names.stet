@@ -17,6 +17,11 @@ pub fn for_picture(name: Str) -> SafeName {
   SafeName { stem: safe_stem(name), extension: "" }
 }
 
+// The name for a picture's later version, as in "IMG_1 (version 2).jpg".
+pub fn SafeName.with_version(self, version: Int) -> SafeName {
+  if version == 1 { self } else { SafeName { ..self, stem: "{@stem} (version {version})" } }
+}
+
 pub fn for_page(title: Str) -> SafeName { SafeName { stem: safe_stem(title), extension: ".html" } }
 
 fn is_extension(text: Str) -> Bool {

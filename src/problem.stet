@@ -1,10 +1,13 @@
 // Why a picture's original couldn't be downloaded, and what to do about it.
+import ./original { Original }
+
 pub type Problem =
   | preview_only
   | gone
   | no_link
   | foreign_link
   | refused(status: u16)
+  | replaced(by: Original)
   | other_version
   | wrong_piece
   | not_the_original
@@ -18,6 +21,7 @@ pub fn Problem.remedy(self) -> Remedy {
   match self {
     :refused(_) | :other_version | :wrong_piece => :new_link
     :files_down(_, retry_after) => :wait(retry_after)
+    :replaced(_) => :start_over
     :not_the_original => :start_over  // A power cut may have damaged what was here.
     :catalog_down(_) => :give_up      // Its client has already tried again.
     :preview_only | :gone | :no_link | :foreign_link | :not_tried => :give_up
@@ -34,6 +38,7 @@ pub fn Problem.explanation(self) -> Text {
     :no_link => "the catalog issued no link for it"
     :foreign_link => "its link doesn't lead to FILES_URL"
     :refused(status) => "the file server refused its link, with status {status}"
+    :replaced(_) => "it was replaced while it was being downloaded"
     :other_version => "the file server has a different version from the catalog"
     :wrong_piece => "the file server sent the wrong piece of it"
     :not_the_original => "the file server sent something else, such as a preview or a damaged file"
