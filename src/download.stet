@@ -9,6 +9,7 @@ import ./names
 import ./pace { Meter }
 import ./problem { Problem }
 
+const save_interval = 1m        // A later run has to read any picture that the saved record lacks.
 const max_outages_in_a_row = 5  // pictures, before the run stops
 const max_starts = 3            // of one picture, in one run
 
@@ -27,10 +28,15 @@ pub fn Downloader.new(catalog: Catalog, server: FileServer) -> Downloader {
 // One picture's problem doesn't stop the others, but a lasting outage or a failure of the disk
 // does.
 pub fn Downloader.fetch_all(edit self, edit folder: Home, edit library: Library) -> Outcome {
-  var outcome = Outcome {}, outages_in_a_row = 0
+  var outcome = Outcome {}, outages_in_a_row = 0, saved_at = Clock.monotonic()
   queue = queue_of(library)
   for at, wanted in queue {
     if outages_in_a_row == max_outages_in_a_row { break }
+    if Clock.monotonic() - saved_at >= save_interval {
+      folder.save(library)
+      saved_at = Clock.monotonic()
+    }
+
     @fetch(queue[at..], edit folder, edit library) catch Problem(problem) {
       if problem.is_outage() { library.count_outage(wanted.id) }
       outages_in_a_row = if problem.is_outage() { outages_in_a_row + 1 } else { 0 }

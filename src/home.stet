@@ -79,6 +79,16 @@ pub fn Home.remove_stale_parts(self, library: Library) {
 
 // ## Pictures
 
+// The size of each file in pictures/, by name.
+pub fn Home.picture_sizes(self) -> Map<Text, Int> {
+  files = @folder.list("pictures").filter(entry => entry.stat.kind is :file)
+  Map.of(files, file => (file.name, file.stat.size))
+}
+
+pub fn Home.sync_picture_names(self) { @folder.sync("pictures") }
+
+pub fn Home.examine_picture(self, name: Str) -> Original { @examine("pictures/{name}") }
+
 // Moves a part into pictures/, under a name that's free. If its bytes aren't the original's, it's
 // thrown away, and the result is none.
 pub fn Home.keep(edit self, take part: Part, wanted: SafeName) -> SavedFile? {
@@ -90,7 +100,12 @@ pub fn Home.keep(edit self, take part: Part, wanted: SafeName) -> SavedFile? {
     return none
   }
 
-  file.sync()
+  // After a failed sync, the bytes would read back well next time without being on the disk.
+  file.sync() catch e {
+    @folder.remove(path)
+    fail e
+  }
+
   file.close()
   loop {
     // The name may have been taken since the folder was listed.

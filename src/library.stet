@@ -82,6 +82,11 @@ fn Album.relist(edit self, contents: Contents, listing: Listing) {
 // Records that a file has been found to hold this version of the picture.
 pub fn Library.add_file(edit self, id: Id, file: SavedFile) { @pictures[id].files.push(file) }
 
+// Records that a file is no longer on the disk as it was saved.
+pub fn Library.forget_file(edit self, id: Id, name: Str) {
+  @pictures[id].files.retain(file => file.name != name)
+}
+
 pub fn Library.count_outage(edit self, id: Id) { @pictures[id].outages += 1 }
 
 // Records that a link named a newer version than the listing did.

@@ -1,4 +1,4 @@
-// portfolio FOLDER
+// portfolio [--verify] FOLDER
 //
 // Copies a photographer's library from a sharing service. CATALOG_URL says where its catalog is,
 // CATALOG_TOKEN is her token, and FILES_URL says where the files are.
@@ -9,9 +9,13 @@ import ./catalog
 import ./download { Downloader }
 import ./file_server { FileServer }
 import ./home
+import ./inventory
 
 // Copies your whole library from the sharing service into FOLDER, or brings that copy up to date.
-data Options { folder: cli.File }
+data Options {
+  folder: cli.File,
+  verify: Bool,  // also read every saved picture, and download any that has changed
+}
 
 Options is cli.Cli { folder as "FOLDER" }
 
@@ -37,7 +41,11 @@ fn copy_library(service: catalog.Catalog, server: FileServer, options: Options) 
     fail Failure.stopped("can't list the library: {e.operator_message()}")
   }
 
+  // Files are sought both as the versions that the last run wanted, and as those listed now.
+  inventory.forget_lost_files(folder, edit library, options.verify)
+  inventory.adopt_found_files(folder, edit library)
   library.merge(listing)
+  inventory.adopt_found_files(folder, edit library)
   folder.save(library)
 
   pictures = listing.pictures.size.with_noun("picture", "pictures")

@@ -1,8 +1,8 @@
 // These tests run the real main against the fake service, on a simulated disk, network and clock.
 import tasks
 import server/scenarios {
-  Behavior, CommandResult, Peers, checkpoint, last_as_reply, main_host, peer_address, read_file,
-  run_command, set_peer, set_peer_behavior, start_command, wait, write_file,
+  Behavior, CommandResult, Peers, checkpoint, last_as_reply, main_host, peer_address, power_loss,
+  read_file, remove_file, run_command, set_peer, set_peer_behavior, start_command, wait, write_file,
 }
 import ./fake_service { FakeAlbum, FakePicture, Quirk, Service, hash }
 
@@ -403,5 +403,87 @@ test "pieces aren't joined into a picture even if the file server hides the chan
       },
     )
     expect run.exit_code == 1 and saved_pictures().is_empty()
+  })
+}
+
+// ## Changes on the disk
+
+test "a picture that was deleted or edited is downloaded again, and the edit is kept" {
+  with_service(() => {
+    expect copy_home().exit_code == 0
+    remove_file("home/pictures/geyser.jpg")
+    write_file("home/pictures/cat.jpg", "cropped")
+    expect copy_home().exit_code == 0
+    expect text_of("pictures/geyser.jpg") == "a geyser"
+    expect text_of("pictures/cat.jpg") == "cropped" and text_of("pictures/cat (2).jpg") == "a cat"
+  })
+}
+
+test "--verify notices damage that leaves the size alone" {
+  with_service(() => {
+    expect copy_home().exit_code == 0
+    write_file("home/pictures/cat.jpg", "a cow")
+    expect run_command("--verify home").stdout.contains("Downloaded 1")
+    expect text_of("pictures/cat (2).jpg") == "a cat"
+  })
+}
+
+test "nothing is downloaded again after a file is renamed or the record is lost" {
+  with_service(() => {
+    expect copy_home().exit_code == 0
+    remove_file("home/pictures/cat.jpg")
+    write_file("home/pictures/Tibbles.jpg", "a cat")
+    if each(false, true) { remove_file("home/.portfolio/library.json") }
+    run = copy_home()
+    expect run.exit_code == 0 and run.stdout.contains("Downloaded 0") and Peers.bytes_sent == 36
+  })
+}
+
+// ## Crashes and faults
+
+test "whatever fails, only originals are saved, and the next run finishes without repeats" {
+  with_service(() => {
+    _ = simulate(() => copy_home())
+    saved = saved_pictures()
+    expect saved.all(file => sample_pictures.has(file))
+
+    since = checkpoint()
+    expect copy_home().exit_code == 0
+    for file in saved {
+      expect since.outgoing_calls("GET /{file.cut('.').0}").is_empty()
+    }
+
+    power_loss()
+    expect saved_pictures() == sample_pictures
+  })
+}
+
+test "whatever fails in a later run, nothing that was saved is lost" {
+  with_service(() => {
+    expect copy_home().exit_code == 0
+    Peers.replace("cat", "a CAT")
+    Peers.put_album("iceland", FakeAlbum { title: "Ísland", pictures: ["aurora"] })
+    _ = simulate(() => copy_home())
+    expect sample_pictures.all(file => saved_pictures().has(file))
+
+    expect copy_home().exit_code == 0
+    expect saved_pictures() == (sample_pictures + ["cat (version 2).jpg: a CAT"]).sorted()
+  })
+}
+
+test "whatever fails while a large original is replaced, each saved file is one whole version" {
+  set_time_limit(120s)
+  with_large_picture(() => {
+    _ = simulate(
+      () => tasks.all(
+        () => copy_home(),
+        () => {
+          wait(30s)
+          Peers.replace("large", large_bytes("v2"))
+        },
+      )
+    )
+    expect copy_home().exit_code == 0
+    expect files_in("pictures") == ["large.tif"] and has_large("large.tif", "v2")
   })
 }
