@@ -3,12 +3,18 @@ import codec
 import io
 import json
 import sha256
+import unicode
 import ./library { Library, SavedFile }
 import ./names { Names, SafeName }
 import ./original { Original }
 
 const record_file = ".portfolio/library.json"
 const parts_folder = ".portfolio/parts"
+
+// The files at the top of the copy, which every run rewrites.
+pub table Summary | path: Str {
+  front_page      | "index.html"
+}
 
 // The folder is locked for as long as this is kept.
 pub type Home { folder: io.Folder, lock: io.Lock, picture_names: Names }
@@ -22,7 +28,18 @@ pub fn open(path: Path) -> Home {
     fail Unusable { reason: "another run is using the folder" }
   }
 
+  if not folder.exists(".portfolio") {
+    for summary in Summary.all {
+      if folder.exists(summary.path) {
+        fail Unusable {
+          reason: "the folder has its own {summary.path}, which would be overwritten",
+        }
+      }
+    }
+  }
+
   folder.make_folders(parts_folder)
+  folder.make_folders("albums")
   folder.make_folders("pictures")
   Home { folder, lock, picture_names: Names.of(folder.list_names("pictures")) }
 }
@@ -124,4 +141,42 @@ fn Home.examine(self, path: Str) -> Original {
   })
 
   Original { size, sha256: codec.hex(hash.digest()) }
+}
+
+// ## Indexes and summaries
+
+// The names in albums/: the pages that this program wrote, and whatever else is there.
+pub data AlbumFiles { pages: List<Text> = [], others: List<Text> = [] }
+
+// A page starts with a line that's made from its name, so a copy that someone has saved under
+// another name isn't taken for the program's own.
+fn stamp(name: Str) -> Text {
+  key = codec.hex(sha256.sha256(unicode.name_key(name)))
+  "<!-- portfolio rewrites this page. {key.first_bytes(16)} -->\n"
+}
+
+pub fn Home.list_albums(self) -> AlbumFiles {
+  var files = AlbumFiles {}
+  for entry in @folder.list("albums") {
+    mark = stamp(entry.name)
+    is_page = entry.stat.kind is :file
+      and @folder.open("albums/{entry.name}").read_exact(0, mark.size) == copy mark.bytes
+    if is_page { files.pages.push(entry.name) } else { files.others.push(entry.name) }
+  }
+
+  files
+}
+
+pub fn Home.save_page(self, name: Str, page: Str) {
+  @save_if_changed("albums/{name}", stamp(name) + page)
+}
+
+pub fn Home.remove_page(self, name: Str) { @folder.remove("albums/{name}") }
+
+pub fn Home.save_summary(self, summary: Summary, text: Str) { @save_if_changed(summary.path, text) }
+
+// Most pages are the same from run to run, and reading one is much quicker than saving it.
+fn Home.save_if_changed(self, path: Str, text: Str) {
+  if @folder.exists(path) and @folder.read(path) == text.bytes { return }
+  @folder.save(path, text)
 }

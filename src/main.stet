@@ -10,6 +10,7 @@ import ./download { Downloader }
 import ./file_server { FileServer }
 import ./home
 import ./inventory
+import ./publish
 
 // Copies your whole library from the sharing service into FOLDER, or brings that copy up to date.
 data Options {
@@ -54,6 +55,7 @@ fn copy_library(service: catalog.Catalog, server: FileServer, options: Options) 
   var downloader = Downloader(service, server)
   outcome = downloader.fetch_all(edit folder, edit library)
   folder.save(library)
+  publish.write_indexes(folder, library)
   folder.remove_stale_parts(library)
   for id, problem in outcome.problems {
     io.print_error("{library.pictures[id].name}: {problem.explanation()}")

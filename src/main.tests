@@ -487,3 +487,111 @@ test "whatever fails while a large original is replaced, each saved file is one 
     expect files_in("pictures") == ["large.tif"] and has_large("large.tif", "v2")
   })
 }
+
+// ## Indexes
+
+// Where a page's links lead, and its second headings, in order. The navigation is left out.
+fn outline(page: Str) -> List<Text> {
+  html = text_of(page)
+  body = html.cut_text("</nav>").1 else panic("a page has no navigation")
+  body.split('<').filter_map(tag => {
+    if tag.strip_prefix("h2>") is some(heading) { return copy heading }
+    copy (try tag.cut_text("href='").1).cut('\'').0
+  })
+}
+
+test "the indexes keep the albums' nesting and order" {
+  with_service(() => {
+    expect copy_home().exit_code == 0
+    expect outline("index.html")
+      == ["./albums/Travel.html", "./albums/Best.html", "./pictures/cat.jpg"]
+    expect outline("albums/Travel.html") == ["./../albums/Iceland.html"]
+    expect outline("albums/Best.html") == ["./../pictures/puffin.jpg"]
+    expect outline("albums/Iceland.html")
+      == ["./../pictures/puffin.jpg", "./../pictures/geyser.jpg", "./../pictures/aurora.jpg"]
+    expect text_of("albums/Best.html").contains("Lunch time")
+  })
+}
+
+test "a renamed and reordered album gets a new page, with nothing downloaded" {
+  with_service(() => {
+    expect copy_home().exit_code == 0
+    Peers.put_album("iceland", FakeAlbum {
+      title: "North",
+      pictures: ["aurora", "puffin", "geyser"],
+    })
+
+    expect copy_home().stdout.contains("Downloaded 0")
+    expect files_in("albums") == ["Best.html", "North.html", "Travel.html"]
+    expect outline("albums/Travel.html") == ["./../albums/North.html"]
+    expect outline("albums/North.html")
+      == ["./../pictures/aurora.jpg", "./../pictures/puffin.jpg", "./../pictures/geyser.jpg"]
+  })
+}
+
+test "removed pictures and albums stay in the copy and its indexes" {
+  with_service(() => {
+    expect copy_home().exit_code == 0
+    Peers.put_album("top", FakeAlbum { title: "", albums: ["travel"] })
+    Peers.put_album("iceland", FakeAlbum { title: "Iceland", pictures: ["aurora"] })
+    expect copy_home().exit_code == 0 and saved_pictures() == sample_pictures
+
+    gone = "No longer on the service"
+    expect outline("index.html")
+      == ["./albums/Travel.html", gone, "./albums/Best.html", "./pictures/cat.jpg"]
+    expect outline("albums/Iceland.html")
+      == ["./../pictures/aurora.jpg", gone, "./../pictures/puffin.jpg", "./../pictures/geyser.jpg"]
+    expect text_of("albums/Best.html").contains("Lunch time")
+  })
+}
+
+test "an earlier version is never shown as the picture" {
+  with_service(() => {
+    expect copy_home().exit_code == 0
+    Peers.put_picture("puffin", FakePicture {
+      name: "puffin.jpg",
+      bytes: "new",
+      quirk: :preview_only,
+    })
+
+    expect copy_home().exit_code == 1
+    page = text_of("albums/Best.html")
+    expect page.contains("Missing")
+      and page.contains("earlier version")
+      and not page.contains("<img")
+  })
+}
+
+test "pages overwrite neither each other nor her own files" {
+  with_service(() => {
+    expect copy_home().exit_code == 0
+    her_copy = text_of("albums/Best.html")
+    write_file("home/albums/Trips.html", her_copy)
+    Peers.put_album("travel", FakeAlbum { title: "Trips", albums: ["iceland"] })
+    Peers.put_album("best", FakeAlbum { title: "trips", pictures: ["puffin"] })
+    expect copy_home().exit_code == 0
+    expect files_in("albums") == ["Iceland.html", "Trips (2).html", "Trips.html", "trips (3).html"]
+    expect text_of("albums/Trips.html") == her_copy
+  })
+}
+
+test "a folder that has its own index.html is refused" {
+  with_service(() => {
+    write_file("home/index.html", "her site")
+    expect copy_home().exit_code == 3 and text_of("index.html") == "her site"
+  })
+}
+
+test "names and captions can't break a page" {
+  with_service(() => {
+    Peers.put_picture("cat", FakePicture {
+      name: "#1 100%'.jpg",
+      bytes: "a cat",
+      caption: "<script>",
+    })
+
+    expect copy_home().exit_code == 0
+    expect outline("index.html").last() == "./pictures/%231%20100%25%27.jpg"
+    expect text_of("index.html").contains("&lt;script&gt;")
+  })
+}
