@@ -17,9 +17,12 @@ const max_starts = 3            // of one picture, in one run
 const max_refusals = 3
 const max_failures = 6
 
-pub type Downloader { links: Links, server: FileServer, meter: Meter }
-
-pub data Outcome { downloaded: Size = 0, problems: Map<Id, Problem> = Map() }
+pub type Downloader {
+  links: Links,
+  server: FileServer,
+  meter: Meter,
+  pub readonly downloaded: Size = 0,
+}
 
 pub fn Downloader.new(catalog: Catalog, server: FileServer) -> Downloader {
   Downloader { links: Links(catalog), server, meter: Meter() }
@@ -27,8 +30,12 @@ pub fn Downloader.new(catalog: Catalog, server: FileServer) -> Downloader {
 
 // One picture's problem doesn't stop the others, but a lasting outage or a failure of the disk
 // does.
-pub fn Downloader.fetch_all(edit self, edit folder: Home, edit library: Library) -> Outcome {
-  var outcome = Outcome {}, outages_in_a_row = 0, saved_at = Clock.monotonic()
+pub fn Downloader.fetch_all(
+  edit self,
+  edit folder: Home,
+  edit library: Library,
+) -> Map<Id, Problem> {
+  var problems = Map<Id, Problem>(), outages_in_a_row = 0, saved_at = Clock.monotonic()
   queue = queue_of(library)
   for at, wanted in queue {
     if outages_in_a_row == max_outages_in_a_row { break }
@@ -40,15 +47,14 @@ pub fn Downloader.fetch_all(edit self, edit folder: Home, edit library: Library)
     @fetch(queue[at..], edit folder, edit library) catch Problem(problem) {
       if problem.is_outage() { library.count_outage(wanted.id) }
       outages_in_a_row = if problem.is_outage() { outages_in_a_row + 1 } else { 0 }
-      outcome.problems[wanted.id] = problem
+      problems[wanted.id] = problem
       continue
     }
 
     outages_in_a_row = 0
-    outcome.downloaded += 1
   }
 
-  outcome
+  problems
 }
 
 // Pictures that have met outages go last. Otherwise a few that always make a server fail could stop
@@ -73,7 +79,9 @@ fn Downloader.fetch(edit self, queue: [Wanted], edit folder: Home, edit library:
       continue
     }
 
+    Console.print("Saved {file.name} ({(queue.size - 1).with_commas()} to go)")
     library.add_file(id, file)
+    @downloaded += 1
   }
 }
 

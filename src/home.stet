@@ -14,6 +14,7 @@ const parts_folder = ".portfolio/parts"
 // The files at the top of the copy, which every run rewrites.
 pub table Summary | path: Str {
   front_page      | "index.html"
+  report          | "report.txt"
 }
 
 // The folder is locked for as long as this is kept.

@@ -11,6 +11,7 @@ import ./file_server { FileServer }
 import ./home
 import ./inventory
 import ./publish
+import ./report { Troubles }
 
 // Copies your whole library from the sharing service into FOLDER, or brings that copy up to date.
 data Options {
@@ -47,22 +48,22 @@ fn copy_library(service: catalog.Catalog, server: FileServer, options: Options) 
   inventory.adopt_found_files(folder, edit library)
   library.merge(listing)
   inventory.adopt_found_files(folder, edit library)
-  folder.save(library)
 
   pictures = listing.pictures.size.with_noun("picture", "pictures")
   Console.print("Found {pictures} in {listing.titles.size.with_noun("album", "albums")}.")
 
-  var downloader = Downloader(service, server)
-  outcome = downloader.fetch_all(edit folder, edit library)
-  folder.save(library)
-  publish.write_indexes(folder, library)
-  folder.remove_stale_parts(library)
-  for id, problem in outcome.problems {
-    io.print_error("{library.pictures[id].name}: {problem.explanation()}")
-  }
+  // If the downloads are cut short, no earlier run's report is left to call the copy complete.
+  var troubles = Troubles { unlisted: listing.unlisted }
+  publish.save_all(folder, library, troubles)
 
-  Console.print("Downloaded {outcome.downloaded}.")
-  if listing.unlisted.is_empty() and outcome.problems.is_empty() { 0 } else { 1 }
+  var downloader = Downloader(service, server)
+  troubles.problems = downloader.fetch_all(edit folder, edit library)
+  publish.save_all(folder, library, troubles)
+  folder.remove_stale_parts(library)
+
+  Console.print("Downloaded {downloader.downloaded}. {report.verdict(library, troubles)}")
+  if report.is_complete(library, troubles) { return 0 }
+  io.report(1, "portfolio: report.txt in the folder says what's missing, and why")
 }
 
 fn main() -> u8 {

@@ -2,7 +2,8 @@
 import tasks
 import server/scenarios {
   Behavior, CommandResult, Peers, checkpoint, last_as_reply, main_host, peer_address, power_loss,
-  read_file, remove_file, run_command, set_peer, set_peer_behavior, start_command, wait, write_file,
+  read_file, remove_file, run_command, set_disk_fault, set_peer, set_peer_behavior, start_command,
+  wait, write_file,
 }
 import ./fake_service { FakeAlbum, FakePicture, Quirk, Service, hash }
 
@@ -172,7 +173,7 @@ test "nothing but the original is saved, and the next run tries again" {
     trouble = each(Trouble.all)
     Peers.set_quirk("cat", trouble.quirk)
     run = copy_home()
-    expect run.exit_code == 1 and run.stderr.contains(trouble.reason)
+    expect run.exit_code == 1 and text_of("report.txt").contains(trouble.reason)
     expect saved_pictures() == sample_pictures.filter(file => not file.starts_with("cat"))
 
     Peers.set_quirk("cat", :usual)
@@ -312,7 +313,8 @@ test "a transfer that never gets further is given up" {
   with_service(() => {
     Peers.set_quirk("cat", each(Quirk.cut_after(0), :ignores_ranges_and_cuts))
     run = copy_home()
-    expect run.exit_code == 1 and run.stderr.contains("cat.jpg: the file server failed")
+    expect run.exit_code == 1
+      and text_of("report.txt").contains("cat.jpg (id cat): the file server failed")
   })
 }
 
@@ -593,5 +595,91 @@ test "names and captions can't break a page" {
     expect copy_home().exit_code == 0
     expect outline("index.html").last() == "./pictures/%231%20100%25%27.jpg"
     expect text_of("index.html").contains("&lt;script&gt;")
+  })
+}
+
+// ## The report
+
+// The report, without the line that has its time.
+fn report_lines() -> List<Text> {
+  text_of("report.txt")
+    .lines()
+    .filter(line => not line.starts_with("Checked at 2027"))
+    .map(line => copy line)
+}
+
+test "a complete copy says so" {
+  with_service(() => {
+    expect copy_home() == CommandResult {
+      stdout: """
+        Found 4 pictures in 3 albums.
+        Saved cat.jpg (3 to go)
+        Saved puffin.jpg (2 to go)
+        Saved geyser.jpg (1 to go)
+        Saved aurora.jpg (0 to go)
+        Downloaded 4. The copy is complete.
+
+        """,
+    }
+
+    expect report_lines() == ["The copy is complete."]
+  })
+}
+
+test "the report names what's missing, where it belongs and why" {
+  with_service(() => {
+    Peers.set_quirk("puffin", :preview_only)
+    Peers.set_quirk("geyser", :gone)
+    expect copy_home().exit_code == 1
+    Peers.put_album("iceland", FakeAlbum { title: "Iceland", pictures: ["puffin"] })
+    expect copy_home().exit_code == 1
+    Peers.break_album("best")
+    expect copy_home().exit_code == 1
+
+    expect report_lines().join("\n") == """
+      The copy is incomplete: 1 picture is missing, and 1 album couldn't be listed.
+
+      Missing pictures:
+        puffin.jpg (id puffin, in Best, Iceland): the service only offers a reduced preview
+
+      Albums that couldn't be listed, and are shown as they last were:
+        Best (id best): the peer responded with 500
+
+      Removed from the service, and its last version isn't here:
+        geyser.jpg (id geyser)
+
+      Removed from the service, and kept here:
+        pictures/aurora.jpg
+      """
+  })
+}
+
+test "a run that's killed leaves no report that calls the copy complete" {
+  with_service(() => {
+    expect copy_home().exit_code == 0
+    Peers.replace("cat", "a CAT")
+    set_peer("files", :stall)
+    run = start_command("home")
+    wait(5s)
+    run.signal(:kill)
+    expect report_lines().has("  cat.jpg (id cat): the run ended before it was downloaded")
+  })
+}
+
+test "a full disk stops the run and says so" {
+  with_service(() => {
+    set_peer("files", :slow(2s))
+    (run, _) = tasks.all(
+      () => copy_home(),
+      () => {
+        wait(3s)
+        set_disk_fault(:full)
+      },
+    )
+    expect run.exit_code == 3 and run.stderr.contains("full")
+    expect report_lines()[0].contains("incomplete")
+
+    set_disk_fault(:ok)
+    expect copy_home().exit_code == 0 and saved_pictures() == sample_pictures
   })
 }

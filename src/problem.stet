@@ -44,6 +44,6 @@ pub fn Problem.explanation(self) -> Text {
     :not_the_original => "the file server sent something else, such as a preview or a damaged file"
     :files_down(detail, _) => "the file server failed: {detail}"
     :catalog_down(detail) => "the catalog failed to issue a link: {detail}"
-    :not_tried => "the run ended before its turn"
+    :not_tried => "the run ended before it was downloaded"
   }
 }

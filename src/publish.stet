@@ -2,8 +2,16 @@
 import ./home { Home }
 import ./library { Library }
 import ./pages
+import ./report { Troubles }
 
-pub fn write_indexes(folder: Home, library: Library) {
+// Saves the record, and then all that's made from it.
+pub fn save_all(folder: Home, library: Library, troubles: Troubles) {
+  folder.save(library)
+  folder.save_summary(:report, report.text(library, troubles, Clock.now()))
+  write_indexes(folder, library)
+}
+
+fn write_indexes(folder: Home, library: Library) {
   in_albums = folder.list_albums()
   page_names = pages.name_pages(library, in_albums.others)
 

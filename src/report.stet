@@ -1,0 +1,75 @@
+// Says what's missing from the copy, and why.
+import printf
+import ./catalog { Id }
+import ./library { Library }
+import ./problem { Problem }
+
+// What went wrong in one run. A picture with no file is missing whether or not it's named here.
+pub data Troubles {
+  unlisted: Map<Id, Text> = Map(),  // why each of these albums couldn't be listed
+  problems: Map<Id, Problem> = Map(),
+}
+
+// The pictures that are on the service, as far as is known, and whose originals aren't here.
+fn missing(library: Library) -> List<Id> {
+  library.pictures.keys().filter(id => library.pictures[id].needs_download())
+}
+
+pub fn is_complete(library: Library, troubles: Troubles) -> Bool {
+  troubles.unlisted.is_empty() and missing(library).is_empty()
+}
+
+pub fn verdict(library: Library, troubles: Troubles) -> Text {
+  if is_complete(library, troubles) { return "The copy is complete." }
+
+  var gaps = List<Text>()
+  count = missing(library).size
+  if count > 0 {
+    gaps.push(count.with_noun("picture is missing", "pictures are missing"))
+  }
+
+  if not troubles.unlisted.is_empty() {
+    gaps.push("{troubles.unlisted.size.with_noun("album", "albums")} couldn't be listed")
+  }
+
+  "The copy is incomplete: {gaps.join(", and ")}."
+}
+
+pub fn text(library: Library, troubles: Troubles, now: Moment) -> Text {
+  places = albums_by_picture(library)
+  missing_lines = missing(library).map(id => {
+    problem = troubles.problems.get(id) else Problem.not_tried
+    albums = if places.get(id) is some(titles) { ", in {titles.join(", ")}" } else { "" }
+    "{library.pictures[id].name} (id {id}{albums}): {problem.explanation()}"
+  })
+
+  unlisted_lines = troubles.unlisted.map((id, why) => "{library.albums[id].title} (id {id}): {why}")
+
+  var kept = List<Text>(), lost = List<Text>()
+  for id, picture in library.pictures {
+    if not picture.is_removed { continue }
+    for file in picture.files { kept.push("pictures/{file.name}") }
+    if picture.file() is none { lost.push("{picture.name} (id {id})") }
+  }
+
+  "{verdict(library, troubles)}\nChecked at {now}.\n"
+    + section("Missing pictures", missing_lines)
+    + section("Albums that couldn't be listed, and are shown as they last were", unlisted_lines)
+    + section("Removed from the service, and its last version isn't here", lost)
+    + section("Removed from the service, and kept here", kept)
+}
+
+fn albums_by_picture(library: Library) -> Map<Id, List<Text>> {
+  var titles = Map<Id, List<Text>>()
+  for _, album in library.albums {
+    if album.is_removed { continue }
+    for id in album.contents.pictures { titles.get_or_insert(id, []).push(album.title) }
+  }
+
+  titles
+}
+
+fn section(heading: Str, lines: [Text]) -> Text {
+  if lines.is_empty() { return "" }
+  "\n{heading}:\n" + lines.map(line => "  {printf.replace_control_chars(line)}\n").join("")
+}
