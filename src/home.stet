@@ -15,6 +15,7 @@ const parts_folder = ".portfolio/parts"
 pub table Summary | path: Str {
   front_page      | "index.html"
   report          | "report.txt"
+  captions        | "captions.csv"
 }
 
 // The folder is locked for as long as this is kept.

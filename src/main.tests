@@ -1,4 +1,5 @@
 // These tests run the real main against the fake service, on a simulated disk, network and clock.
+import csv
 import tasks
 import server/scenarios {
   Behavior, CommandResult, Peers, checkpoint, last_as_reply, main_host, peer_address, power_loss,
@@ -681,5 +682,24 @@ test "a full disk stops the run and says so" {
 
     set_disk_fault(:ok)
     expect copy_home().exit_code == 0 and saved_pictures() == sample_pictures
+  })
+}
+
+// ## Captions
+
+test "captions follow the service, and outlast their pictures' removal" {
+  with_service(() => {
+    Peers.set_quirk("geyser", :preview_only)
+    expect copy_home().exit_code == 1
+    caption = "Tibbles, \"the boss\"\nÍsafjörður"
+    Peers.put_picture("cat", FakePicture { name: "=boss.jpg", bytes: "a cat", caption })
+    Peers.put_album("top", FakeAlbum { title: "", pictures: ["cat"] })
+    expect copy_home().stdout.contains("Downloaded 0")
+
+    rows = csv.rows(text_of("captions.csv").trim_prefix("\u{feff}"), ',')
+    expect rows.size == 5 and rows[0] == ["file", "name", "caption", "on_service", "id", "sha256"]
+    expect rows[1] == ["pictures/cat.jpg", "'=boss.jpg", caption, "yes", "cat", hash("a cat")]
+    expect rows[2][..4] == ["pictures/puffin.jpg", "puffin.jpg", "Lunch time", "no"]
+    expect rows[3] == ["", "geyser.jpg", "", "no", "geyser", ""]
   })
 }

@@ -1,4 +1,5 @@
 // Writes the files that describe the copy. They're all made afresh from the record.
+import ./captions
 import ./home { Home }
 import ./library { Library }
 import ./pages
@@ -8,6 +9,7 @@ import ./report { Troubles }
 pub fn save_all(folder: Home, library: Library, troubles: Troubles) {
   folder.save(library)
   folder.save_summary(:report, report.text(library, troubles, Clock.now()))
+  folder.save_summary(:captions, captions.table_of(library))
   write_indexes(folder, library)
 }
 
