@@ -24,6 +24,13 @@ pub fn from_settings() -> FileServer {
 pub fn FileServer.receive(self, link: Link, max_bytes: Size, edit part: Part) {
   require link.original == part.original and not part.is_full()
 
+  // Nothing is written unless the response has the ETag of this part's version.
+  claim before Part.add(_, _) {
+    any FileServer.open(_, _, _) returned call { call.response.header("etag") == link.etag }
+  }
+
+  claim FileServer.open.calls.size <= 1
+
   last = min(part.size + max_bytes, part.original.size) - 1
   var call = @open(link, "bytes={part.size}-{last}")
   span = pieces.place(head_of(call.response), link, part.size)

@@ -111,6 +111,14 @@ pub fn Home.examine_picture(self, name: Str) -> Original { @examine("pictures/{n
 // Moves a part into pictures/, under a name that's free. If its bytes aren't the original's, it's
 // thrown away, and the result is none.
 pub fn Home.keep(edit self, take part: Part, wanted: SafeName) -> SavedFile? {
+  // What's moved is the file that was just read, and found to have the original's size and
+  // checksum.
+  claim before io.Folder.rename_new(_, from, _, _, _) {
+    last Home.examine(_, from) returned found and found == (old part).original
+  }
+
+  claim if succeeds and result is some(saved) { saved.original == (old part).original }
+
   Part { file, original, .. } = take part
   path = part_path(original)
   found = @examine(path)

@@ -42,6 +42,18 @@ pub fn Picture.needs_download(self) -> Bool { not @is_removed and @file() is non
 
 // Takes in what the catalog lists today.
 pub fn Library.merge(edit self, listing: Listing) {
+  // No picture or file is forgotten, and a picture that isn't listed keeps its caption.
+  claim every id, was in old @pictures {
+    @pictures.get(id) is some(now)
+      and now.files == was.files
+      and (listing.pictures.has(id) or now.caption == was.caption)
+  }
+
+  // Whatever is listed is wanted, in the version that's listed.
+  claim every id, listed in listing.pictures {
+    @pictures.get(id) is some(now) and not now.is_removed and now.original == listed.original
+  }
+
   @merge_pictures(listing)
   @top.relist(listing.top, listing)
   for id, title in listing.titles {

@@ -13,6 +13,30 @@ import ./inventory
 import ./publish
 import ./report { Troubles }
 
+// Nothing in pictures/ is ever written to, replaced, moved or removed. A file only gets there by
+// `rename_new`, which replaces nothing, and only `Home.keep` calls that.
+claim never uses files except [
+  files.read,
+  io.Folder.open_or_create,
+  io.Folder.lock,
+  io.Folder.make_folders,
+  io.Folder.sync,
+  io.Folder.save,
+  io.Folder.remove,
+  io.Folder.rename_new,
+  io.Folder.open_to_write,
+  io.File.write_at,
+  io.File.resize,
+  io.File.sync,
+  io.File.close,
+]
+
+claim never uses io.Folder.rename_new except [home.Home.keep]
+claim before io.Folder.save(_, path, _, _, _) { not path.starts_with("pictures/") }
+claim before io.Folder.remove(_, path, _) { not path.starts_with("pictures/") }
+claim before io.Folder.open_to_write(_, path, _, _, _) { not path.starts_with("pictures/") }
+claim before io.Folder.rename_new(_, path, _, _, _) { not path.starts_with("pictures/") }
+
 // Copies your whole library from the sharing service into FOLDER, or brings that copy up to date.
 data Options {
   folder: cli.File,
@@ -37,6 +61,8 @@ fn run(options: Options) -> u8 {
 }
 
 fn copy_library(service: catalog.Catalog, server: FileServer, options: Options) -> u8 {
+  claim if succeeds and result == 0 { last report.is_complete(_, _) returned true }
+
   var folder = home.open(options.folder.path())
   var library = folder.load()
   listing = service.list() catch e {

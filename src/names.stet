@@ -65,6 +65,9 @@ pub fn Names.has(self, name: Str) -> Bool { @keys.has(unicode.name_key(name)) }
 
 // Returns `wanted` if it's free, or else the same with a number, as in "IMG_1 (2).jpg".
 pub fn Names.reserve(edit self, wanted: SafeName) -> Text {
+  claim not (old self).has(result) and @has(result)
+  claim every key in old @keys { @keys.has(key) }
+
   var name = "{wanted.stem}{wanted.extension}"
   wanted_key = unicode.name_key(name)
   while @has(name) {

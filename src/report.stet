@@ -16,7 +16,13 @@ fn missing(library: Library) -> List<Id> {
 }
 
 pub fn is_complete(library: Library, troubles: Troubles) -> Bool {
-  troubles.unlisted.is_empty() and missing(library).is_empty()
+  claim result
+    == (troubles.unlisted.is_empty() and every _, picture in library.pictures {
+      picture.is_removed or picture.files.any(file => file.original == picture.original)
+    })
+
+  troubles.unlisted.is_empty()
+    and not library.pictures.any((_, picture) => picture.needs_download())
 }
 
 pub fn verdict(library: Library, troubles: Troubles) -> Text {
