@@ -48,9 +48,15 @@ pub fn open(path: Path) -> Home {
 
 pub fn Home.load(self) -> Library {
   saved = @folder.read(record_file) catch io.Error { reason: :missing, .. } { return Library.new() }
-  json.decode_saved<Library>(saved) catch e {
+  library = json.decode_saved<Library>(saved) catch e {
     fail Unusable { reason: "{record_file} is damaged, or from a newer version: {e}" }
   }
+
+  if not library.is_consistent() {
+    fail Unusable { reason: "{record_file} is damaged: an album names an unknown id" }
+  }
+
+  library
 }
 
 pub fn Home.save(self, library: Library) { @folder.save(record_file, json.encode(library)) }

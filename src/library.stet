@@ -40,6 +40,16 @@ pub fn Picture.file(self) -> Text? {
 
 pub fn Picture.needs_download(self) -> Bool { not @is_removed and @file() is none }
 
+// Whether all that the albums name is in the record, as it is unless the saved file was damaged.
+pub fn Library.is_consistent(self) -> Bool {
+  @knows_all_in(@top) and @albums.all((_, album) => @knows_all_in(album))
+}
+
+fn Library.knows_all_in(self, album: Album) -> Bool {
+  (album.contents.albums + album.former.albums).all(id => @albums.has(id))
+    and (album.contents.pictures + album.former.pictures).all(id => @pictures.has(id))
+}
+
 // Takes in what the catalog lists today.
 pub fn Library.merge(edit self, listing: Listing) {
   // No picture or file is forgotten, and a picture that isn't listed keeps its caption.

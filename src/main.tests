@@ -96,10 +96,11 @@ test "a token that's refused or empty is reported" {
 test "a damaged record is reported, and not overwritten" {
   with_service(() => {
     expect copy_home().exit_code == 0
-    write_file("home/.portfolio/library.json", "\{")
+    damaged = each("\{", `{"top": {"contents": {"pictures": ["unknown"]}}}`)
+    write_file("home/.portfolio/library.json", damaged)
     run = copy_home()
     expect run.exit_code == 3 and run.stderr.contains("library.json is damaged")
-    expect read_file("home/.portfolio/library.json") == "\{"
+    expect read_file("home/.portfolio/library.json") == damaged
   })
 }
 
