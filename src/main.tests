@@ -2,9 +2,9 @@
 import csv
 import tasks
 import server/scenarios {
-  Behavior, CommandResult, Peers, checkpoint, last_as_reply, main_host, peer_address, power_loss,
-  read_file, remove_file, run_command, set_disk_fault, set_peer, set_peer_behavior, start_command,
-  wait, write_file,
+  Behavior, CommandResult, PeerResponse, Peers, checkpoint, count_writes_containing, last_as_reply,
+  main_host, peer_address, power_loss, read_file, remove_file, run_command, set_disk_fault,
+  set_peer, set_peer_behavior, start_command, wait, write_file,
 }
 import ./fake_service { FakeAlbum, FakePicture, Quirk, Service, hash }
 
@@ -702,5 +702,61 @@ test "captions follow the service, and outlast their pictures' removal" {
     expect rows[1] == ["pictures/cat.jpg", "'=boss.jpg", caption, "yes", "cat", hash("a cat")]
     expect rows[2][..4] == ["pictures/puffin.jpg", "puffin.jpg", "Lunch time", "no"]
     expect rows[3] == ["", "geyser.jpg", "", "no", "geyser", ""]
+  })
+}
+
+// ## Secrets
+
+test "the token and the links only go to their own servers, even when calls fail" {
+  with_service(() => {
+    since = checkpoint()
+    set_peer("files", each(PeerResponse.status(403), :drop, :stall))
+    expect copy_home().exit_code == 1
+    expect since.places_reached("test-token") == [:peer("catalog")]
+    expect since.places_reached("expires=") == [:peer("files")]
+    expect count_writes_containing("test-token") == 0 and count_writes_containing("expires=") == 0
+  })
+}
+
+// ## Against a model
+
+type Slot = a | b | c  // With so few, the changes often meet the same picture, name or contents.
+type Change = upload(id: Slot, name: Slot, bytes: Slot) | remove(Slot) | withhold(Slot) | run
+type Changes = List<Change> where it.size <= 12
+
+// The model is the set of versions that were ever on offer during a run.
+test "after any changes, the copy has each version that a run could get, once" (changes: Changes) {
+  with_service(() => {
+    var online = Map<Slot, Slot>(), withheld = Set<Slot>(), model = Set<(Slot, Slot)>()
+    for change in changes + [Change.run] {
+      match change {
+        :upload(id, name, bytes) => {
+          online[id] = bytes
+          _ = withheld.swap_remove(id)
+          Peers.put_picture(id.name, FakePicture { name: "{name}.jpg", bytes: bytes.name })
+        }
+        :remove(id) => _ = online.swap_remove(id)
+        :withhold(id) => if online.has(id) {
+          withheld.add(id)
+          Peers.set_quirk(id.name, :preview_only)
+        }
+        :run => {
+          ids = online.keys().map(id => copy id.name)
+          Peers.put_album("best", FakeAlbum { title: "Best", pictures: ids.reversed() })
+          Peers.put_album("top", FakeAlbum { title: "", albums: ["best"], pictures: ids })
+          for id, bytes in online {
+            if not withheld.has(id) { model.add((id, bytes)) }
+          }
+
+          earlier = saved_pictures()
+          is_whole = online.all((id, bytes) => model.has((id, bytes)))
+          expect copy_home().exit_code == if is_whole { 0 } else { 1 }
+          expect earlier.all(file => saved_pictures().has(file))
+          expect files_in("pictures").map(name => text_of("pictures/{name}")).sorted()
+            == model.map(version => copy version.1.name).sorted()
+          expect Peers.bytes_sent == model.size
+        }
+      }
+    }
   })
 }
