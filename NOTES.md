@@ -17,3 +17,33 @@
 5. A picture that's removed from the service stays in my copy, with its caption.
 6. If anything is missing, I'm told what and why. A run never calls an incomplete copy complete.
 7. I can stop a run at any moment, or lose power, and the next run carries on from there.
+
+## Other rules
+- A picture is known by its id. The same bytes uploaded twice are two pictures, with two files.
+- A file keeps the name that it was first given, even if its picture is renamed on the service. The
+  pages and captions.csv show the new name.
+- A name that's taken, ignoring case, gets a number, as in `IMG_1 (2).jpg`. A replaced original's
+  new version is `IMG_1 (version 2).jpg`. Characters that some disks refuse become `_`, and a name is
+  cut to 180 bytes before its extension.
+- A saved picture that's deleted or changes size is downloaded again, and the changed file is left
+  alone. One that's renamed within pictures/ is recognized by its checksum, if it's the latest version.
+- The album pages are all directly in albums/, and their links give the nesting. A renamed album's
+  old page is removed. Other files in albums/ are left alone.
+- Every run rewrites the pages, captions.csv and report.txt, so edits to them are lost. A folder that
+  has its own index.html, captions.csv or report.txt, and no .portfolio/, is refused.
+- In captions.csv, a cell that a spreadsheet could run as a formula starts with a `'`.
+- A removed picture or album moves to the end of its album's page, under "No longer on the service".
+  If it was never downloaded, the report says so, but that doesn't make the copy incomplete.
+- An album that can't be listed keeps its last listing, and nothing is reported as removed in that
+  run. Until it can be listed, a picture that has moved into it is shown as having left the service.
+- If the catalog can't be reached while the library is being listed, the run stops, and the last
+  run's report stays. A report gives its own time.
+- Pictures are downloaded one at a time. One is left for the next run after three refused links or six
+  failed requests in a row that get it no further, or after three starts that end in a replacement or
+  the wrong bytes. Retry-After is obeyed for up to ten minutes.
+- A run stops downloading once five pictures in a row have failed because a server is down. The next
+  run tries those last.
+- After a power cut, the one download that was under way may have to start again.
+- Only one run can use a folder at a time. A second exits with 3 at once.
+- A damaged .portfolio/library.json stops the run. If it's deleted, the next run recognizes the saved
+  pictures again. The files of removed pictures stay, but leave the pages and captions.csv.

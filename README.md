@@ -1,2 +1,59 @@
 # Whole Portfolio, Safely Home
-Downloads a photographer's whole library from a sharing service. API.md has the service's protocol.
+`portfolio FOLDER` downloads a photographer's whole library from a sharing service. It asks for the
+service's short-lived links just in time, in batches sized from the measured speed, and renews them
+midway through large files. Stop it whenever you like. The next run carries on, and also picks up
+replaced originals and renamed albums. API.md has the service's protocol.
+
+## Running it
+Build it with `stet build`, which writes tmp/main. To try it on the demo service, which needs Python
+and stops by itself after ten minutes:
+
+    python3 demo/service.py &
+    sleep 1
+    export CATALOG_URL=http://127.0.0.1:8701 CATALOG_TOKEN=demo FILES_URL=http://127.0.0.1:8702
+    tmp/main tmp/photos
+
+One of the demo's pictures only has a preview, so that run reports it as missing. Add `--verify` to
+also read every saved picture, and download again any that has changed on the disk.
+
+| Setting | What it is |
+|-|-|
+| `CATALOG_URL` | The catalog server. It has to be https, unless it's on this machine |
+| `CATALOG_TOKEN` | Your token, which is sent only to the catalog |
+| `FILES_URL` | The file server. A link that isn't at or below this address isn't followed |
+
+| In FOLDER | What it holds |
+|-|-|
+| index.html, albums/ | A page for the library and for each album, with its albums, pictures and captions in order |
+| pictures/ | Each original, once |
+| captions.csv | Each picture's file, name, caption and checksum |
+| report.txt | What's missing and why, and what has been removed from the service |
+| .portfolio/ | The record of the library, and unfinished downloads |
+
+It exits with 0 if the copy is complete, 1 if something is missing, 2 for a wrong option or setting,
+and 3 if it couldn't list the library or use the folder.
+
+## What's proved
+- The program never writes to, replaces, moves or removes a file in pictures/.
+- A download is only moved into pictures/ after it has been read back, and found to have the size and
+  SHA-256 that it was meant to have. That check runs on every download. That those come from the
+  catalog's entry for the right picture, and that the reading is right, are only tested.
+- No bytes are added to a download unless their response had the ETag that the link named. That the
+  link is for the same version as the download is checked at run time.
+- Taking in a new listing forgets no picture or saved file, and a picture that's no longer listed
+  keeps its caption. Every listed picture is then wanted, in the listed version.
+- A run only exits with 0 after finding that every album was listed, and that the record has a file
+  for the latest version of every picture that isn't marked as removed. That the record matches the
+  disk is only tested.
+- A name that's handed out differs from those already handed out or found in its folder.
+- A batch is the most pictures that fit its budget, out of those that the catalog allows, and at
+  least one. Working out the budget from the speed is only tested.
+
+## What's only tested
+Downloading each picture once, resuming, renewing links, retries, safe file names, the pages, the
+captions and the report. The tests run the whole program against a fake service, compare it with a
+model, and add kills, power cuts, disk errors and network faults. test/run.py runs the built program
+against the demo service. It has never met a real service.
+
+By hand, on the loopback address, 50,000 small pictures took 70 s, and a second run 1.3 s. A 5 GB
+file was killed halfway, and resumed.
