@@ -16,6 +16,7 @@ pub type Quirk =
   | ignores_ranges_and_cuts
   | linked_to(Text)
   | sends(Text)
+  | sends_with_no_length(Text)
   | status(Int)
 
 pub data FakePicture { name: Text, bytes: Text, caption: Text = "", quirk: Quirk = :usual }
@@ -176,6 +177,13 @@ fn Service.file(edit self, request: PeerRequest) -> FakeResponse {
 
   picture = @pictures.get(request.route[1]) else return FakeResponse { status: 404 }
   if picture.quirk is :status(status) { return FakeResponse { status } }
+  if picture.quirk is :sends_with_no_length(other) {
+    return FakeResponse {
+      headers: [("etag", etag(picture)), ("transfer-encoding", "chunked")],
+      body: "{other.size.hex(1)}\r\n{other}\r\n0\r\n\r\n",
+    }
+  }
+
   bytes = if picture.quirk is :sends(other) { other } else { picture.bytes }
 
   var response = FakeResponse { headers: [("etag", etag(picture))], body: bytes }

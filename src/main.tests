@@ -91,6 +91,14 @@ test "a token that's refused or empty is reported" {
   })
 }
 
+test "a missing folder or file server is a mistake in the command" {
+  with_service(() => {
+    expect run_command("").exit_code == 2
+    run = run_command("FILES_URL= home")
+    expect run.exit_code == 2 and run.stderr.contains("FILES_URL")
+  })
+}
+
 // ## The folder
 
 test "a damaged record is reported, and not overwritten" {
@@ -162,6 +170,8 @@ table Trouble  | quirk: Quirk                               | reason: Str {
   preview      | :preview_only                              | "only offers a reduced preview"
   smaller      | :sends("cat")                              | "sent something else"
   larger       | :sends("a larger cat")                     | "sent something else"
+  short_stream | :sends_with_no_length("cat")               | "its response was cut short"
+  long_stream  | :sends_with_no_length("a larger cat")      | "sent something else"
   damaged      | :sends("a cow")                            | "sent something else"
   gone         | :gone                                      | "removed from the service"
   no_link      | :no_link                                   | "issued no link"

@@ -12,6 +12,8 @@ test file_name {
   ".."               => "untitled"
   ""                 => "untitled"
   "Nul.tar.gz"       => "_Nul.tar.gz"
+  "COM1.jpg"         => "_COM1.jpg"
+  "comb.jpg"         => "comb.jpg"
 }
 
 expect file_name("é".repeat(500) + ".jpg") == "é".repeat(90) + ".jpg"
