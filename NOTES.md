@@ -31,7 +31,8 @@
   old page is removed. Other files in albums/ are left alone.
 - Every run rewrites the pages, captions.csv and report.txt, so edits to them are lost. A folder that
   has its own index.html, captions.csv or report.txt, and no .portfolio/, is refused.
-- In captions.csv, a cell that a spreadsheet could run as a formula starts with a `'`.
+- In captions.csv, a `'` is put before whatever a spreadsheet could run as a formula, even partway
+  through a cell or a file's name.
 - A removed picture or album moves to the end of its album's page, under "No longer on the service".
   If it was never downloaded, the report says so, but that doesn't make the copy incomplete.
 - An album that can't be listed keeps its last listing, and nothing is reported as removed in that

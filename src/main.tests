@@ -7,6 +7,7 @@ import server/scenarios {
   set_peer, set_peer_behavior, start_command, wait, write_file,
 }
 import ./fake_service { FakeAlbum, FakePicture, Quirk, Service, hash }
+import ./visitor { Tile, caption_rows, page_at, text_of }
 
 with scenarios, Peers = Service.sample()
 
@@ -32,8 +33,6 @@ fn files_in(folder: Str) -> List<Text> {
 fn saved_pictures() -> List<Text> {
   files_in("pictures").map(name => "{name}: {text_of("pictures/{name}")}")
 }
-
-fn text_of(path: Str) -> Text { read_file("home/{path}") else panic("a file is missing") }
 
 const sample_pictures: List<Text> = [
   "aurora.jpg: northern lights",
@@ -607,6 +606,27 @@ test "names and captions can't break a page" {
     expect copy_home().exit_code == 0
     expect outline("index.html").last() == "./pictures/%231%20100%25%27.jpg"
     expect text_of("index.html").contains("&lt;script&gt;")
+  })
+}
+
+test "whatever a picture and its album are called, links lead to it, with its caption" (
+  title: Text,
+  name: Text,
+  caption: Text,
+) {
+  with_service(() => {
+    Peers.put_album("top", FakeAlbum { title: "", albums: ["best"] })
+    Peers.put_album("best", FakeAlbum { title, pictures: ["cat"] })
+    Peers.put_picture("cat", FakePicture { name, bytes: "a cat", caption })
+    expect copy_home().exit_code == 0
+
+    album = page_at(page_at("index.html").current.albums[0].path)
+    expect album.title == if title.is_blank() { "Untitled" } else { title }
+
+    path = "pictures/{files_in("pictures")[0]}"
+    expect album.current.pictures == [Tile { name, caption, path }] and text_of(path) == "a cat"
+    row = caption_rows()[0]
+    expect row.path == path and row.name == name and row.caption == caption
   })
 }
 

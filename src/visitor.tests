@@ -1,0 +1,98 @@
+// Reads the copy as its owner would, from its pages, captions.csv and report.txt. It calls none of
+// the program's code, and never looks in .portfolio/.
+import csv
+import html
+import server/scenarios { read_file }
+
+// Paths are from the top of the copy.
+pub data AlbumLink { title: Text, path: Text }
+pub data Tile { name: Text, caption: Text, path: Text?, earlier_versions: List<Text> = [] }
+pub data Shelf { albums: List<AlbumLink> = [], pictures: List<Tile> = [] }
+pub data Page { title: Text, is_removed: Bool, current: Shelf, former: Shelf }
+
+pub data Row { path: Text?, name: Text, caption: Text, on_service: Text, id: Text, sha256: Text }
+
+// The first line, and the lines under each heading.
+pub data Report { verdict: Text, sections: Map<Text, List<Text>> = Map() }
+
+pub fn text_of(path: Str) -> Text { read_file("home/{path}") else panic("a file is missing") }
+
+pub fn page_at(path: Str) -> Page {
+  source = text_of(path)
+  (current, former) = after(source, "</h1>").cut_text("<h2>No longer on the service</h2>")
+  Page {
+    title: html.unescape(between(source, "<h1>", "</h1>")),
+    is_removed: current.contains("This album is no longer on the service."),
+    current: shelf_in(current, path),
+    former: if former is some(part) { shelf_in(part, path) } else { Shelf {} },
+  }
+}
+
+fn shelf_in(source: Str, page: Str) -> Shelf {
+  albums = all_between(between(source, "<ul>", "</ul>"), "<li>", "</li>")
+  pictures = all_between(between(source, "<ol>", "</ol>"), "<li>", "</li>")
+  Shelf {
+    albums: albums.map(item => AlbumLink {
+      title: html.unescape(between(item, "'>", "</a>")),
+      path: links_in(item, page)[0],
+    }),
+    pictures: pictures.map(item => tile_in(item, page)),
+  }
+}
+
+fn tile_in(item: Str, page: Str) -> Tile {
+  small_print = between(item, "<small>", "</small>")
+  Tile {
+    name: html.unescape(small_print.cut_text(" · <a ").0),
+    caption: html.unescape(between(item, "<p>", "</p>")),
+    path: links_in(item.cut_text("<p>").0, page).first(),
+    earlier_versions: links_in(small_print, page),
+  }
+}
+
+// Where each link leads, from the page at that path.
+fn links_in(source: Str, page: Str) -> List<Text> {
+  all_between(source, "href='", "'").map(href => {
+    var path = page.split('/').map(name => copy name)
+    _ = path.pop()
+    for step in html.unescape(href).split('/') {
+      expect not step.has('#') and not step.has('?')
+      match step {
+        "." => {}
+        ".." => expect path.pop() is not none
+        else => path.push(copy step.percent_decode() else panic("a link is garbled"))
+      }
+    }
+
+    path.join("/")
+  })
+}
+
+pub fn caption_rows() -> List<Row> {
+  rows = csv.rows(text_of("captions.csv").trim_prefix("\u{feff}"), ',')
+  expect rows[0] == ["file", "name", "caption", "on_service", "id", "sha256"]
+  rows[1..].map(row => {
+    cells = row.map(cell => csv.unescape_formula(cell))
+    [file, name, caption, on_service, id, sha256] = cells else panic("a row has the wrong cells")
+    Row { path: if file.is_empty() { none } else { file }, name, caption, on_service, id, sha256 }
+  })
+}
+
+pub fn read_report() -> Report {
+  source = text_of("report.txt")
+  paragraphs = source.split_text("\n\n").map(paragraph => paragraph.lines())
+  var report = Report { verdict: paragraphs[0][0] }
+  for lines in paragraphs[1..] {
+    report.sections[lines[0]] = lines[1..].map(line => copy line.trim())
+  }
+
+  report
+}
+
+fn after(source: Str, mark: Str) -> Str { source.cut_text(mark).1 else panic("a page lacks a tag") }
+
+fn between(source: Str, start: Str, end: Str) -> Text { copy after(source, start).cut_text(end).0 }
+
+fn all_between(source: Str, start: Str, end: Str) -> List<Text> {
+  source.split_text(start).list()[1..].map(rest => copy rest.cut_text(end).0)
+}
