@@ -32,7 +32,8 @@ pub shared data Service {
   max_batch: Int = 5,
   bytes_per_second: Int = 1_000_000,
   bytes_sent: Int = 0,
-  batches: List<Int> = [],  // how many links each batch asked for
+  file_requests: List<Text> = [],  // the picture that each one was for
+  batches: List<Int> = [],         // how many links each batch asked for
   expired_uses: Int = 0,
   revoked_before: Int = 0,  // links that expire before this time, in milliseconds, don't work
 }
@@ -80,6 +81,17 @@ pub fn Service.break_album(edit self, id: Str) { @broken_albums.add(id) }
 pub fn Service.set_quirk(edit self, id: Str, quirk: Quirk) { @pictures[id].quirk = quirk }
 pub fn Service.set_files_url(edit self, url: Str) { @files_url = url }
 pub fn Service.set_speed(edit self, bytes_per_second: Int) { @bytes_per_second = bytes_per_second }
+
+pub fn Service.take_file_requests(edit self) -> List<Text> { replace(edit @file_requests, []) }
+
+pub fn Service.put_library(
+  edit self,
+  albums: Map<Text, FakeAlbum>,
+  pictures: Map<Text, FakePicture>,
+  broken_albums: Set<Text>,
+) {
+  (@albums, @pictures, @broken_albums) = (albums, pictures, broken_albums)
+}
 
 pub fn Service.revoke_links(edit self, now_ms: Int) {
   @revoked_before = now_ms + @lifetime_seconds * 1000
@@ -175,6 +187,7 @@ fn Service.file(edit self, request: PeerRequest) -> FakeResponse {
     return FakeResponse { status: 403 }
   }
 
+  @file_requests.push(request.route[1])
   picture = @pictures.get(request.route[1]) else return FakeResponse { status: 404 }
   if picture.quirk is :status(status) { return FakeResponse { status } }
   if picture.quirk is :sends_with_no_length(other) {

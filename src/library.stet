@@ -73,6 +73,9 @@ pub fn Library.merge(edit self, listing: Listing) {
     if listing.contents.get(id) is some(contents) { album.relist(contents, listing) }
   }
 
+  // An album that was removed, or couldn't be listed, may also have lost something that's now back.
+  for id in @albums.keys() { @albums[id].unmark_listed(listing) }
+
   // What wasn't seen may be in an album that couldn't be listed.
   if listing.unlisted.is_empty() {
     for id in @albums.keys() { @albums[id].is_removed = not listing.titles.has(id) }
@@ -93,12 +96,15 @@ fn Library.merge_pictures(edit self, listing: Listing) {
 
 // What has moved to another album is only shown there. What has left the service stays here.
 fn Album.relist(edit self, contents: Contents, listing: Listing) {
-  @former = Contents {
-    albums: (@former.albums + @contents.albums).filter(id => not listing.titles.has(id)),
-    pictures: (@former.pictures + @contents.pictures).filter(id => not listing.pictures.has(id)),
-  }
-
+  @former.albums += @contents.albums
+  @former.pictures += @contents.pictures
   @contents = contents
+  @unmark_listed(listing)
+}
+
+fn Album.unmark_listed(edit self, listing: Listing) {
+  @former.albums.retain(id => not listing.titles.has(id))
+  @former.pictures.retain(id => not listing.pictures.has(id))
 }
 
 // Records that a file has been found to hold this version of the picture.

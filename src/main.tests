@@ -3,11 +3,13 @@ import csv
 import tasks
 import server/scenarios {
   Behavior, CommandResult, PeerResponse, Peers, checkpoint, count_writes_containing, last_as_reply,
-  main_host, peer_address, power_loss, read_file, remove_file, run_command, set_disk_fault,
-  set_peer, set_peer_behavior, start_command, wait, write_file,
+  peer_address, power_loss, read_file, remove_file, run_command, set_disk_fault, set_peer,
+  set_peer_behavior, start_command, wait, write_file,
 }
+import ./comparison
 import ./fake_service { FakeAlbum, FakePicture, Quirk, Service, hash }
-import ./visitor { Tile, caption_rows, page_at, text_of }
+import ./model as library_model { Model, World }
+import ./visitor { Tile, caption_rows, files_in, page_at, text_of }
 
 with scenarios, Peers = Service.sample()
 
@@ -22,12 +24,6 @@ fn with_service(scene: fn()) {
 }
 
 fn copy_home() -> CommandResult { run_command("home") }
-
-// The names of the files in one of the copy's folders, in order.
-fn files_in(folder: Str) -> List<Text> {
-  paths = main_host().edit_disk(disk => disk.files.keys())
-  paths.sorted().filter_map(path => copy try path.cut_text("home/{folder}/").1)
-}
 
 // Each file in pictures/, as "name: contents".
 fn saved_pictures() -> List<Text> {
@@ -789,4 +785,38 @@ test "after any changes, the copy has each version that a run could get, once" (
       }
     }
   })
+}
+
+type Day = List<library_model.Change> where it.size <= 4
+type Days = List<Day> where it.size <= 6
+
+// Runs the program on the first day's library, and again after each day's changes.
+fn expect_like_model(days: [Day]) {
+  with_service(() => {
+    var world = World.new(), model = Model {}
+    for changes in [[]] + days {
+      world.broken_albums.clear()
+      for change in changes { world.apply(change) }
+      Peers.put_library(world.albums, world.pictures, world.broken_albums)
+
+      earlier = saved_pictures()
+      run = copy_home()
+      model.list(world)
+      downloads = model.download(world)
+      expect Peers.take_file_requests().sorted() == downloads.sorted()
+      expect run.exit_code == if model.is_complete() { 0 } else { 1 }
+      expect run.stdout.ends_with("Downloaded {downloads.size}. {comparison.verdict(model)}\n")
+      expect earlier.all(file => saved_pictures().has(file))
+      comparison.expect_copy_to_match(model, world)
+    }
+  })
+}
+
+test "as albums and pictures change, the pages, captions and report follow the model" (days: Days) {
+  expect_like_model(days)
+}
+
+test "a picture that comes back isn't still shown as gone in a removed or unlisted album" {
+  neglect = each(library_model.Change.remove_album(:c), :fail_to_list(:c))
+  expect_like_model([[:remove_picture(:r)], [neglect, :add_picture(:r, :top)]])
 }

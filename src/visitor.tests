@@ -2,7 +2,7 @@
 // the program's code, and never looks in .portfolio/.
 import csv
 import html
-import server/scenarios { read_file }
+import server/scenarios { main_host, read_file }
 
 // Paths are from the top of the copy.
 pub data AlbumLink { title: Text, path: Text }
@@ -15,7 +15,17 @@ pub data Row { path: Text?, name: Text, caption: Text, on_service: Text, id: Tex
 // The first line, and the lines under each heading.
 pub data Report { verdict: Text, sections: Map<Text, List<Text>> = Map() }
 
+// The names of the files in one of the copy's folders, in order.
+pub fn files_in(folder: Str) -> List<Text> {
+  paths = main_host().edit_disk(disk => disk.files.keys())
+  paths.sorted().filter_map(path => copy try path.cut_text("home/{folder}/").1)
+}
+
 pub fn text_of(path: Str) -> Text { read_file("home/{path}") else panic("a file is missing") }
+
+pub fn Tile.paths(self) -> List<Text> {
+  if @path is some(latest) { @earlier_versions + [latest] } else { @earlier_versions }
+}
 
 pub fn page_at(path: Str) -> Page {
   source = text_of(path)

@@ -1,0 +1,139 @@
+// Compares the copy on the disk with the model of it.
+import ./fake_service { hash }
+import ./model { Model, World }
+import ./visitor { Row, Shelf, caption_rows, files_in, page_at, read_report, text_of }
+
+pub fn expect_copy_to_match(model: Model, world: World) {
+  rows = Map.of(caption_rows(), row => (row.id, row))
+  expect_captions(model, rows)
+  tour = tour_pages(model, rows)
+  expect_report(model, world, tour)
+}
+
+fn expect_captions(model: Model, rows: Map<Text, Row>) {
+  expect caption_rows().map(row => row.id).sorted() == model.pictures.keys().sorted()
+  for id, picture in model.pictures {
+    row = rows[id]
+    expect row.name == picture.name and row.caption == picture.caption
+    expect row.on_service == if picture.is_removed { "no" } else { "yes" }
+    if picture.is_here() {
+      expect row.path is some(path) and text_of(path) == picture.latest
+      expect row.sha256 == hash(picture.latest)
+    } else {
+      expect row.path is none and row.sha256.is_empty()
+    }
+  }
+}
+
+// What has been reached so far by following links from index.html.
+data Tour {
+  pages: Map<Text, Text> = Map(),  // each album's page
+  files: Map<Text, Text> = Map(),  // whose each file is
+}
+
+fn tour_pages(model: Model, rows: Map<Text, Row>) -> Tour {
+  var tour = Tour {}
+  tour.visit("top", "index.html", model, rows)
+
+  // Each album has one page of its own, and every file that was ever saved can be reached.
+  expect tour.pages.size == model.albums.size
+  expect tour.pages.values().sorted() == paths_in("albums") + ["index.html"]
+  expect tour.files.keys().sorted() == paths_in("pictures")
+  expect tour.files.size == model.pictures.values().sum(picture => picture.saved.size)
+  tour
+}
+
+fn paths_in(folder: Str) -> List<Text> { files_in(folder).map(name => "{folder}/{name}") }
+
+fn Tour.visit(edit self, id: Str, path: Str, model: Model, rows: Map<Text, Row>) {
+  if @pages.get(id) is some(known) {
+    expect path == known
+    return
+  }
+
+  @pages[id] = path
+  (page, album) = (page_at(path), model.albums[id])
+  expect page.title == album.title and page.is_removed == album.is_removed
+  @look_over(page.current, album.listed, model, rows)
+  @look_over(page.former, album.former, model, rows)
+}
+
+fn Tour.look_over(edit self, shelf: Shelf, ids: [Text], model: Model, rows: Map<Text, Row>) {
+  pictures = ids.filter(id => model.pictures.has(id))
+  expect shelf.pictures.size == pictures.size
+  for at, id in pictures {
+    (tile, picture) = (shelf.pictures[at], model.pictures[id])
+    expect tile.name == picture.name and tile.caption == picture.caption
+    expect tile.path == rows[id].path
+    expect tile.earlier_versions.map(path => text_of(path))
+      == picture.saved.filter(bytes => bytes != picture.latest)
+    for path in tile.paths() { expect @files.get_or_insert(path, id) == id }
+  }
+
+  albums = ids.filter(id => model.albums.has(id))
+  expect shelf.albums.map(link => link.title) == albums.map(id => model.albums[id].title)
+  for at, id in albums { @visit(id, shelf.albums[at].path, model, rows) }
+}
+
+fn expect_report(model: Model, world: World, tour: Tour) {
+  var sections = Map<Text, List<Text>>()
+  for id in model.missing() {
+    homes = model.albums.filter_map((home, album) => {
+      if home != "top" and not album.is_removed and album.listed.has(id) {
+        album.title
+      } else {
+        none
+      }
+    })
+
+    place = if homes.is_empty() { "" } else { ", in {homes.sorted().join(", ")}" }
+    reason = if world.pictures[id].quirk is :gone {
+      "it was removed from the service before it could be downloaded"
+    } else {
+      "the service only offers a reduced preview"
+    }
+
+    sections.get_or_insert("Missing pictures:", [])
+      .push("{model.pictures[id].name} (id {id}{place}): {reason}")
+  }
+
+  for id in model.unlisted {
+    sections.get_or_insert("Albums that couldn't be listed, and are shown as they last were:", [])
+      .push("{model.albums[id].title} (id {id}): the peer responded with 500")
+  }
+
+  for id, picture in model.pictures {
+    if not picture.is_removed or picture.is_here() { continue }
+    sections.get_or_insert("Removed from the service, and its last version isn't here:", [])
+      .push("{picture.name} (id {id})")
+  }
+
+  for path, id in tour.files {
+    if not model.pictures[id].is_removed { continue }
+    sections.get_or_insert("Removed from the service, and kept here:", []).push(path)
+  }
+
+  report = read_report()
+  expect report.verdict == verdict(model)
+  expect report.sections.keys() == sections.keys()
+  for heading, lines in sections {
+    expect report.sections[heading].map(line => with_albums_sorted(line)).sorted() == lines.sorted()
+  }
+}
+
+pub fn verdict(model: Model) -> Text {
+  if model.is_complete() { return "The copy is complete." }
+  (missing, unlisted) = (model.missing().size, model.unlisted.size)
+  pictures = if missing == 1 { "1 picture is missing" } else { "{missing} pictures are missing" }
+  albums = "{unlisted} album{if unlisted == 1 { "" } else { "s" }} couldn't be listed"
+  if unlisted == 0 { return "The copy is incomplete: {pictures}." }
+  if missing == 0 { return "The copy is incomplete: {albums}." }
+  "The copy is incomplete: {pictures}, and {albums}."
+}
+
+// No rule gives the order of a missing picture's albums.
+fn with_albums_sorted(line: Str) -> Text {
+  (picture, some(rest)) = line.cut_text(", in ") else return copy line
+  (titles, some(reason)) = rest.cut(')') else panic("a line of the report is garbled")
+  "{picture}, in {titles.split_text(", ").list().sorted().join(", ")}){reason}"
+}

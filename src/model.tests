@@ -1,0 +1,188 @@
+// A library that changes from day to day, and a plain model of what its copy should then hold. It's
+// written from SPEC.md and NOTES.md, and calls none of the program's code.
+import ./fake_service { FakeAlbum, FakePicture }
+
+// ## The library on the service
+
+// With so few, the changes often meet the same picture, album, name or contents.
+pub type PictureId = p | q | r | s
+pub type AlbumId = a | b | c
+pub type Place = top | a | b | c
+pub type Word = dawn | dusk | noon
+
+pub type Change =
+  | add_picture(PictureId, to: Place)  // It stays wherever else it is.
+  | move_picture(PictureId, to: Place)
+  | remove_picture(PictureId)
+  | replace_picture(PictureId, bytes: Word)
+  | describe_picture(PictureId, name: Word, caption: Word)
+  | withhold_or_release(PictureId)
+  | add_album(AlbumId, to: Place)  // That may be itself, or an album inside it.
+  | move_album(AlbumId, to: Place)
+  | remove_album(AlbumId)
+  | rename_album(AlbumId, title: Word)
+  | reorder(Place)
+  | fail_to_list(AlbumId)  // for the rest of the day
+
+// The album with the id "top" is the top level. What can't be reached from it isn't listed.
+pub data World {
+  albums: Map<Text, FakeAlbum>,
+  pictures: Map<Text, FakePicture>,
+  broken_albums: Set<Text> = Set(),
+}
+
+pub fn World.new() -> World {
+  World {
+    albums: Map.of_pairs([
+      ("top", FakeAlbum { title: "Library", albums: ["a", "b"], pictures: ["p"] }),
+      ("a", FakeAlbum { title: "dawn", albums: ["c"], pictures: ["q"] }),
+      ("b", FakeAlbum { title: "B" }),
+      ("c", FakeAlbum { title: "C", pictures: ["r", "q", "s"] }),
+    ]),
+    pictures: Map.of_pairs([
+      ("p", FakePicture { name: "dawn.jpg", bytes: "dawn", caption: "First light" }),
+      ("q", FakePicture { name: "q.raw", bytes: "dusk", caption: "Last light" }),
+      ("r", FakePicture { name: "r.jpg", bytes: "noon" }),
+      ("s", FakePicture { name: "s.jpg", bytes: "night", quirk: :preview_only }),
+    ]),
+  }
+}
+
+pub fn World.apply(edit self, change: Change) {
+  match change {
+    :add_picture(id, to) => {
+      @albums[to.name].pictures.push_unique(id.name)
+      if @pictures[id.name].quirk is :gone { @pictures[id.name].quirk = :usual }
+    }
+    :move_picture(id, to) => {
+      @take_out(id.name)
+      @apply(:add_picture(id, to))
+    }
+    :remove_picture(id) => {
+      @take_out(id.name)
+      @pictures[id.name].quirk = :gone
+    }
+    :replace_picture(id, bytes) => @pictures[id.name].bytes = bytes.name
+    :describe_picture(id, name, caption) => {
+      @pictures[id.name].name = "{name}.jpg"
+      @pictures[id.name].caption = "<{id}> at {caption}, \"again\""
+    }
+    :withhold_or_release(id) => {
+      edit quirk = @pictures[id.name].quirk
+      if quirk is :usual { quirk = :preview_only } else if quirk is :preview_only { quirk = :usual }
+    }
+    :add_album(id, to) => @albums[to.name].albums.push_unique(id.name)
+    :move_album(id, to) => {
+      @take_out(id.name)
+      @apply(:add_album(id, to))
+    }
+    :remove_album(id) => @take_out(id.name)
+    :rename_album(id, title) => @albums[id.name].title = title.name
+    :reorder(place) => {
+      @albums[place.name].albums.reverse()
+      @albums[place.name].pictures.reverse()
+    }
+    :fail_to_list(id) => @broken_albums.add(id.name)
+  }
+}
+
+fn World.take_out(edit self, id: Str) {
+  for place in Place.all {
+    @albums[place.name].albums.retain(other => other != id)
+    @albums[place.name].pictures.retain(other => other != id)
+  }
+}
+
+// Adds the ids of this album, and of all the albums and pictures that a listing finds below it.
+fn World.find_from(self, album: Str, edit found: Set<Text>) {
+  if found.has(album) { return }
+  found.add(album)
+  if @broken_albums.has(album) { return }
+  found.extend(@albums[album].pictures)
+  for inner in @albums[album].albums { @find_from(inner, edit found) }
+}
+
+// ## What the copy should hold
+
+// Its lists have the ids of both albums and pictures.
+pub data ModelAlbum {
+  title: Text = "",
+  listed: List<Text> = [],  // when it could last be listed
+  former: List<Text> = [],
+  is_removed: Bool = false,
+}
+
+pub data ModelPicture {
+  name: Text = "",
+  caption: Text = "",
+  latest: Text = "",       // the bytes of its latest version
+  saved: List<Text> = [],  // the bytes of each version that has been downloaded
+  is_removed: Bool = false,
+}
+
+pub data Model {
+  albums: Map<Text, ModelAlbum> = Map(),
+  pictures: Map<Text, ModelPicture> = Map(),
+  unlisted: List<Text> = [],
+}
+
+pub fn ModelPicture.is_here(self) -> Bool { @saved.has(@latest) }
+
+pub fn Model.missing(self) -> List<Text> {
+  @pictures.keys().filter(id => not @pictures[id].is_removed and not @pictures[id].is_here())
+}
+
+pub fn Model.is_complete(self) -> Bool { @missing().is_empty() and @unlisted.is_empty() }
+
+pub fn Model.list(edit self, world: World) {
+  var found = Set<Text>()
+  world.find_from("top", edit found)
+  @unlisted = found.keys().filter(id => world.broken_albums.has(id))
+
+  for id in found {
+    if world.albums.get(id) is some(online) {
+      edit album = @albums.get_or_insert(id, ModelAlbum {})
+      album.title = online.title
+      if not @unlisted.has(id) {
+        album.former += album.listed
+        album.listed = online.albums + online.pictures
+      }
+    } else {
+      online = world.pictures[id]
+      edit picture = @pictures.get_or_insert(id, ModelPicture {})
+      (picture.name, picture.caption, picture.latest) = (online.name, online.caption, online.bytes)
+    }
+  }
+
+  // Nothing that was found is shown as gone. Nothing else is newly called removed either, if it
+  // could be in an album that wasn't listed.
+  for id in @albums.keys() {
+    edit album = @albums[id]
+    album.former.retain(item => not found.has(item))
+    album.is_removed = not found.has(id) and (album.is_removed or @unlisted.is_empty())
+  }
+
+  for id in @pictures.keys() {
+    edit picture = @pictures[id]
+    picture.is_removed = not found.has(id) and (picture.is_removed or @unlisted.is_empty())
+  }
+}
+
+// Returns the ids of the pictures that have to be downloaded.
+pub fn Model.download(edit self, world: World) -> List<Text> {
+  var downloads = List<Text>()
+  for id in @missing() {
+    online = world.pictures[id]
+    if online.quirk is not :usual { continue }
+
+    // If it wasn't in today's listing, its link may name a newer version.
+    edit picture = @pictures[id]
+    picture.latest = online.bytes
+    if not picture.is_here() {
+      picture.saved.push(online.bytes)
+      downloads.push(id)
+    }
+  }
+
+  downloads
+}
