@@ -74,7 +74,11 @@ fn Downloader.fetch(edit self, queue: [Wanted], edit folder: Home, edit library:
   while library.pictures[id].needs_download() {
     starts += 1
     file = @fetch_version(queue, library.pictures[id], edit folder) catch Problem(problem) {
-      if problem is :replaced(original) { library.replace_original(id, original) }
+      if problem is :replaced(original) {
+        library.replace_original(id, original)
+        folder.save(library)  // If this run is stopped, the next has to know which file to seek.
+      }
+
       if problem.remedy() is not :start_over or starts == max_starts { fail problem }
       continue
     }

@@ -34,6 +34,8 @@ pub shared data Service {
   bytes_sent: Int = 0,
   file_requests: List<Text> = [],  // the picture that each one was for
   batches: List<Int> = [],         // how many links each batch asked for
+  files_until_hang: Int? = none,
+  has_hung: Bool = false,
   expired_uses: Int = 0,
   revoked_before: Int = 0,  // links that expire before this time, in milliseconds, don't work
 }
@@ -79,6 +81,11 @@ pub fn Service.put_picture(edit self, id: Str, picture: FakePicture) { @pictures
 pub fn Service.replace(edit self, id: Str, bytes: Str) { @pictures[id].bytes = bytes }
 pub fn Service.break_album(edit self, id: Str) { @broken_albums.add(id) }
 pub fn Service.set_quirk(edit self, id: Str, quirk: Quirk) { @pictures[id].quirk = quirk }
+
+pub fn Service.hang_after(edit self, files: Int?) {
+  (@files_until_hang, @has_hung) = (files, false)
+}
+
 pub fn Service.set_files_url(edit self, url: Str) { @files_url = url }
 pub fn Service.set_speed(edit self, bytes_per_second: Int) { @bytes_per_second = bytes_per_second }
 
@@ -185,6 +192,12 @@ fn Service.file(edit self, request: PeerRequest) -> FakeResponse {
   if request.at.ms() >= expires or expires < @revoked_before {
     @expired_uses += 1
     return FakeResponse { status: 403 }
+  }
+
+  if @files_until_hang is some(files) {
+    @has_hung = files == 0
+    if @has_hung { return FakeResponse { status: 503, delay_ms: 60_000 } }
+    @files_until_hang = files - 1
   }
 
   @file_requests.push(request.route[1])

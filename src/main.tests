@@ -4,7 +4,7 @@ import tasks
 import server/scenarios {
   Behavior, CommandResult, PeerResponse, Peers, checkpoint, count_writes_containing, last_as_reply,
   peer_address, power_loss, read_file, remove_file, run_command, set_disk_fault, set_peer,
-  set_peer_behavior, start_command, wait, write_file,
+  set_peer_behavior, start_command, wait, wait_for, write_file,
 }
 import ./comparison
 import ./fake_service { FakeAlbum, FakePicture, Quirk, Service, hash }
@@ -494,6 +494,35 @@ test "whatever fails while a large original is replaced, each saved file is one 
     )
     expect copy_home().exit_code == 0
     expect files_in("pictures") == ["large.tif"] and has_large("large.tif", "v2")
+  })
+}
+
+// The file server hangs after sending that many files, and the run is killed while it waits.
+fn kill_run_after(files: Int) {
+  Peers.hang_after(files)
+  run = start_command("home")
+  wait_for(5m, () => Peers.has_hung or run.exit_code() is not none)
+  if Peers.has_hung { run.signal(:kill) }
+  Peers.hang_after(none)
+}
+
+test "a version that only a link named is found after a kill, even if it's then removed" {
+  with_service(() => {
+    Peers.set_quirk("puffin", :preview_only)
+    Peers.set_quirk("geyser", :preview_only)
+    expect copy_home().exit_code == 1
+
+    Peers.break_album("best")
+    Peers.break_album("iceland")
+    Peers.put_picture("puffin", FakePicture { name: "puffin.jpg", bytes: "a PUFFIN" })
+    Peers.set_quirk("geyser", :usual)
+    kill_run_after(1)
+    expect saved_pictures().has("puffin.jpg: a PUFFIN")
+
+    Peers.put_album("top", FakeAlbum { title: "" })
+    expect copy_home().exit_code == 0
+    expect page_at("albums/Best.html").current.pictures
+      == [Tile { name: "puffin.jpg", caption: "Lunch time", path: "pictures/puffin.jpg" }]
   })
 }
 
