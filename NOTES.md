@@ -19,7 +19,8 @@
 7. I can stop a run at any moment, or lose power, and the next run carries on from there.
 
 ## Other rules
-- A picture is known by its id. The same bytes uploaded twice are two pictures, with two files.
+- A picture is known by its id. The same bytes uploaded twice are two pictures, with two files. A
+  download that a run didn't get to save is finished for whichever of them comes first.
 - A file keeps the name that it was first given, even if its picture is renamed on the service. The
   pages and captions.csv show the new name.
 - A name that's taken, ignoring case, gets a number, as in `IMG_1 (2).jpg`. A replaced original's

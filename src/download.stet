@@ -6,6 +6,7 @@ import ./home { Home, Part }
 import ./library { Library, Picture, SavedFile }
 import ./links { Links, Wanted }
 import ./names
+import ./original { Original }
 import ./pace { Meter }
 import ./problem { Problem }
 
@@ -21,6 +22,7 @@ pub type Downloader {
   links: Links,
   server: FileServer,
   meter: Meter,
+  twins: Set<Original> = Set(),  // the versions that several pictures lack
   pub readonly downloaded: Size = 0,
 }
 
@@ -37,6 +39,7 @@ pub fn Downloader.fetch_all(
 ) -> Map<Id, Problem> {
   var problems = Map<Id, Problem>(), outages_in_a_row = 0, saved_at = Clock.monotonic()
   queue = queue_of(library)
+  @twins = twins_in(library)
   for at, wanted in queue {
     if outages_in_a_row == max_outages_in_a_row { break }
     if Clock.monotonic() - saved_at >= save_interval {
@@ -67,6 +70,10 @@ fn queue_of(library: Library) -> List<Wanted> {
   waiting.sorted_by(wanted => library.pictures[wanted.id].outages)
 }
 
+fn twins_in(library: Library) -> Set<Original> {
+  Set.of(library.sought().filter((_, ids) => ids.size > 1).keys())
+}
+
 // Downloads the first picture in `queue`.
 fn Downloader.fetch(edit self, queue: [Wanted], edit folder: Home, edit library: Library) {
   id = queue[0].id
@@ -77,6 +84,7 @@ fn Downloader.fetch(edit self, queue: [Wanted], edit folder: Home, edit library:
       if problem is :replaced(original) {
         library.replace_original(id, original)
         folder.save(library)  // If this run is stopped, the next has to know which file to seek.
+        @twins = twins_in(library)
       }
 
       if problem.remedy() is not :start_over or starts == max_starts { fail problem }
@@ -98,7 +106,8 @@ fn Downloader.fetch_version(
   var part = folder.open_part(picture.original)
   @fill(queue, edit part)
   name = names.for_picture(picture.name).with_version(picture.files.size + 1)
-  folder.keep(part, name) else fail Problem.not_the_original
+  twin: Id? = if @twins.has(picture.original) { queue[0].id } else { none }
+  folder.keep(part, name, twin) else fail Problem.not_the_original
 }
 
 // Keeps going for as long as it gets further, however often the transfer breaks.

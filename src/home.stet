@@ -4,6 +4,7 @@ import io
 import json
 import sha256
 import unicode
+import ./catalog { Id }
 import ./library { Library, SavedFile }
 import ./names { Names, SafeName }
 import ./original { Original }
@@ -88,7 +89,8 @@ pub fn Part.clear(edit self) {
   @size = 0
 }
 
-// Removes the parts that no run will finish, as their pictures were replaced or removed.
+// Removes the parts that no run will finish, as their pictures were replaced or removed. The notes
+// of owners go too, so the record has to be saved first.
 pub fn Home.remove_stale_parts(self, library: Library) {
   var wanted = Set<Text>()
   for _, picture in library.pictures {
@@ -114,9 +116,17 @@ pub fn Home.sync_picture_names(self) { @folder.sync("pictures") }
 
 pub fn Home.examine_picture(self, name: Str) -> Original { @examine("pictures/{name}") }
 
+// A checksum can't say which twin a file is for, so a note says that until the record does.
+fn owner_note(name: Str) -> Text { "{parts_folder}/{codec.hex(sha256.sha256(name))}.owner" }
+
+pub fn Home.noted_owner(self, name: Str) -> Text? {
+  note = @folder.read(owner_note(name)) catch io.Error { reason: :missing, .. } { return none }
+  note.into_text()
+}
+
 // Moves a part into pictures/, under a name that's free. If its bytes aren't the original's, it's
-// thrown away, and the result is none.
-pub fn Home.keep(edit self, take part: Part, wanted: SafeName) -> SavedFile? {
+// thrown away, and the result is none. `twin` is the picture's id, if another has the same bytes.
+pub fn Home.keep(edit self, take part: Part, wanted: SafeName, twin: Id?) -> SavedFile? {
   // What's moved is the file that was just read, and found to have the original's size and
   // checksum.
   claim before io.Folder.rename_new(_, from, _, _, _) {
@@ -143,6 +153,7 @@ pub fn Home.keep(edit self, take part: Part, wanted: SafeName) -> SavedFile? {
   loop {
     // The name may have been taken since the folder was listed.
     name = @picture_names.reserve(wanted)
+    if twin is some(id) { @folder.save(owner_note(name), id) }
     @folder.rename_new(path, "pictures/{name}") catch io.Error { reason: :exists, .. } { continue }
     return SavedFile { name, original }
   }

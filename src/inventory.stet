@@ -2,11 +2,11 @@
 import ./catalog { Id }
 import ./home { Home }
 import ./library { Library, SavedFile }
-import ./original { Original }
 
 // Stops counting on files that have been deleted or changed, so that they're downloaded again. The
 // files themselves are left alone. Unless `verify` is set, only a change of size is noticed.
-pub fn forget_lost_files(folder: Home, edit library: Library, verify: Bool) {
+// Returns the pictures that have lost one.
+pub fn forget_lost_files(folder: Home, edit library: Library, verify: Bool) -> Set<Id> {
   sizes = folder.picture_sizes()
   var lost = List<(Id, Text)>()
   for id, picture in library.pictures {
@@ -18,25 +18,29 @@ pub fn forget_lost_files(folder: Home, edit library: Library, verify: Bool) {
   }
 
   for (id, name) in lost { library.forget_file(id, name) }
+  Set.of(lost.map(((id, _)) => id))
 }
 
 // Recognizes originals that are here but not in the record, by their checksums. That's how a file
 // is found again if it was renamed, or if its run was stopped before it had saved the record.
-pub fn adopt_found_files(folder: Home, edit library: Library) {
-  var recorded = Set<Text>(), sought_sizes = Set<Int>(), sought = Map<Original, Deque<Id>>()
-  for id, picture in library.pictures {
+pub fn adopt_found_files(folder: Home, edit library: Library, lost: Set<Id> = Set()) {
+  var recorded = Set<Text>(), sought = library.sought()
+  for _, picture in library.pictures {
     for file in picture.files { recorded.add(file.name) }
-    if picture.file() is none {
-      sought_sizes.add(picture.original.size)
-      sought.get_or_insert(picture.original, Deque()).push_back(id)
-    }
   }
 
+  sought_sizes = Set.of(sought.map((original, _) => Int(original.size)))
   for name, size in folder.picture_sizes() {
     if recorded.has(name) or not sought_sizes.has(size) { continue }
     original = folder.examine_picture(name)
     edit ids = sought.get(original) else continue
-    library.add_file(ids.pop_front() else continue, SavedFile { name, original })
+    if ids.is_empty() { continue }
+
+    // Among twins, it's for the one that it was downloaded for, or else one that has just lost its
+    // file.
+    owner = if ids.size > 1 { folder.noted_owner(name) } else { none }
+    at = ids.find_where(id => id == owner) else ids.find_where(id => lost.has(id)) else 0
+    library.add_file(ids.remove(at), SavedFile { name, original })
   }
 
   folder.sync_picture_names()  // That run may have been stopped before it had done this, too.

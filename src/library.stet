@@ -40,6 +40,17 @@ pub fn Picture.file(self) -> Text? {
 
 pub fn Picture.needs_download(self) -> Bool { not @is_removed and @file() is none }
 
+// The pictures whose latest versions aren't here, by those versions. Pictures with the same bytes
+// are twins, and share an entry.
+pub fn Library.sought(self) -> Map<Original, List<Id>> {
+  var sought = Map<Original, List<Id>>()
+  for id, picture in @pictures {
+    if picture.file() is none { sought.get_or_insert(picture.original, []).push(id) }
+  }
+
+  sought
+}
+
 // Whether all that the albums name is in the record, as it is unless the saved file was damaged.
 pub fn Library.is_consistent(self) -> Bool {
   @knows_all_in(@top) and @albums.all((_, album) => @knows_all_in(album))

@@ -70,8 +70,8 @@ fn copy_library(service: catalog.Catalog, server: FileServer, options: Options) 
   }
 
   // Files are sought both as the versions that the last run wanted, and as those listed now.
-  inventory.forget_lost_files(folder, edit library, options.verify)
-  inventory.adopt_found_files(folder, edit library)
+  lost = inventory.forget_lost_files(folder, edit library, options.verify)
+  inventory.adopt_found_files(folder, edit library, lost)
   library.merge(listing)
   inventory.adopt_found_files(folder, edit library)
 

@@ -8,7 +8,7 @@ import server/scenarios {
 }
 import ./comparison
 import ./fake_service { FakeAlbum, FakePicture, Quirk, Service, hash }
-import ./model as library_model { Model, World }
+import ./model as library_model { Few, Model, World }
 import ./visitor { Tile, caption_rows, files_in, page_at, text_of }
 
 with scenarios, Peers = Service.sample()
@@ -497,13 +497,19 @@ test "whatever fails while a large original is replaced, each saved file is one 
   })
 }
 
-// The file server hangs after sending that many files, and the run is killed while it waits.
-fn kill_run_after(files: Int) {
+// The file server hangs after sending that many files. If the run asks for another, it's killed,
+// and the result is none.
+fn run_until_hang(files: Int?) -> CommandResult? {
   Peers.hang_after(files)
   run = start_command("home")
   wait_for(5m, () => Peers.has_hung or run.exit_code() is not none)
-  if Peers.has_hung { run.signal(:kill) }
   Peers.hang_after(none)
+  exit_code = run.exit_code() else {
+    run.signal(:kill)
+    return none
+  }
+
+  CommandResult { exit_code, stdout: run.stdout(), stderr: run.stderr() }
 }
 
 test "a version that only a link named is found after a kill, even if it's then removed" {
@@ -516,13 +522,57 @@ test "a version that only a link named is found after a kill, even if it's then 
     Peers.break_album("iceland")
     Peers.put_picture("puffin", FakePicture { name: "puffin.jpg", bytes: "a PUFFIN" })
     Peers.set_quirk("geyser", :usual)
-    kill_run_after(1)
-    expect saved_pictures().has("puffin.jpg: a PUFFIN")
+    expect run_until_hang(1) is none and saved_pictures().has("puffin.jpg: a PUFFIN")
 
     Peers.put_album("top", FakeAlbum { title: "" })
     expect copy_home().exit_code == 0
     expect page_at("albums/Best.html").current.pictures
       == [Tile { name: "puffin.jpg", caption: "Lunch time", path: "pictures/puffin.jpg" }]
+  })
+}
+
+// The cat only has a preview, and the puffin has the same bytes.
+fn with_twins(scene: fn()) {
+  with_service(() => {
+    Peers.set_quirk("cat", :preview_only)
+    Peers.replace("puffin", "a cat")
+    scene()
+  })
+}
+
+test "a file that's found again isn't given to another picture with the same bytes" {
+  with_twins(() => {
+    if each(true, false) {
+      expect run_until_hang(1) is none
+    } else {
+      expect copy_home().exit_code == 1
+      remove_file("home/pictures/puffin.jpg")
+      write_file("home/pictures/Lunch.jpg", "a cat")
+    }
+
+    expect copy_home().exit_code == 1
+    expect Peers.file_requests == ["puffin", "geyser", "aurora"]
+    expect caption_rows().filter(row => row.path is none).map(row => row.id) == ["cat"]
+    expect files_in(".portfolio/parts").is_empty()
+  })
+}
+
+test "whatever fails, a saved picture whose twin is missing isn't downloaded again" {
+  with_twins(() => {
+    Peers.put_album("top", FakeAlbum { title: "", pictures: ["cat", "puffin"] })
+    _ = simulate(() => copy_home())
+    is_saved = not saved_pictures().is_empty()
+    has_whole_part = read_file("home/.portfolio/parts/{hash("a cat")}") == "a cat"
+    _ = Peers.take_file_requests()
+    run = copy_home()
+    expect Peers.file_requests.size == if is_saved { 0 } else { 1 }
+
+    // A download that wasn't saved is known by its checksum alone, so it's the cat's original too.
+    if has_whole_part {
+      expect run.exit_code == 0 and saved_pictures() == ["cat.jpg: a cat", "puffin.jpg: a cat"]
+    } else {
+      expect run.exit_code == 1 and saved_pictures() == ["puffin.jpg: a cat"]
+    }
   })
 }
 
@@ -819,30 +869,45 @@ test "after any changes, the copy has each version that a run could get, once" (
 type Day = List<library_model.Change> where it.size <= 4
 type Days = List<Day> where it.size <= 6
 
-// Runs the program on the first day's library, and again after each day's changes.
-fn expect_like_model(days: [Day]) {
+// Runs the program on the first day's library, again after each day's changes, and once more.
+fn expect_like_model(days: [List<library_model.Change>], first_killed_after: Few? = none) {
   with_service(() => {
-    var world = World.new(), model = Model {}
-    for changes in [[]] + days {
-      world.broken_albums.clear()
-      for change in changes { world.apply(change) }
-      Peers.put_library(world.albums, world.pictures, world.broken_albums)
-
-      earlier = saved_pictures()
-      run = copy_home()
-      model.list(world)
-      downloads = model.download(world)
-      expect Peers.take_file_requests().sorted() == downloads.sorted()
-      expect run.exit_code == if model.is_complete() { 0 } else { 1 }
-      expect run.stdout.ends_with("Downloaded {downloads.size}. {comparison.verdict(model)}\n")
-      expect earlier.all(file => saved_pictures().has(file))
-      comparison.expect_copy_to_match(model, world)
+    var world = World { ..World.new(), files_until_hang: first_killed_after }, model = Model {}
+    expect_run_like_model(world, edit model)
+    for changes in days + [[]] {
+      world.start_day(changes)
+      expect_run_like_model(world, edit model)
     }
   })
 }
 
-test "as albums and pictures change, the pages, captions and report follow the model" (days: Days) {
-  expect_like_model(days)
+fn expect_run_like_model(world: World, edit model: Model) {
+  Peers.put_library(world.albums, world.pictures, world.broken_albums)
+  earlier = saved_pictures()
+  run = run_until_hang(world.files_until_hang)
+  model.list(world)
+  downloads = model.download(world)
+  expect Peers.take_file_requests() == downloads.ids
+  expect earlier.all(file => saved_pictures().has(file))
+  expect (run is none) == downloads.is_killed
+
+  finished = run else return
+  expect finished.exit_code == if model.is_complete() { 0 } else { 1 }
+  expect finished.stdout.ends_with("Downloaded {downloads.ids.size}. {comparison.verdict(model)}\n")
+  comparison.expect_copy_to_match(model, world)
+}
+
+test "as albums and pictures change, the pages, captions and report follow the model" (
+  days: Days,
+  first_killed_after: Few?,
+) {
+  expect_like_model(days, first_killed_after)
+}
+
+// Drawn lists are mostly short, and some mistakes take many changes to show.
+test "they also follow the model through a busy week" (week: [[library_model.Change; 10]; 7]) {
+  set_time_limit(120s)
+  expect_like_model(week.map(day => copy day[..]))
 }
 
 test "a picture that comes back isn't still shown as gone in a removed or unlisted album" {

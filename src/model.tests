@@ -9,6 +9,7 @@ pub type PictureId = p | q | r | s
 pub type AlbumId = a | b | c
 pub type Place = top | a | b | c
 pub type Word = dawn | dusk | noon
+pub type Few = Int where 0 <= it <= 2
 
 pub type Change =
   | add_picture(PictureId, to: Place)  // It stays wherever else it is.
@@ -22,13 +23,15 @@ pub type Change =
   | remove_album(AlbumId)
   | rename_album(AlbumId, title: Word)
   | reorder(Place)
-  | fail_to_list(AlbumId)  // for the rest of the day
+  | fail_to_list(AlbumId)   // for the rest of the day
+  | hang_after(files: Few)  // The day's run is killed when it asks for the next file.
 
 // The album with the id "top" is the top level. What can't be reached from it isn't listed.
 pub data World {
   albums: Map<Text, FakeAlbum>,
   pictures: Map<Text, FakePicture>,
   broken_albums: Set<Text> = Set(),
+  files_until_hang: Int? = none,
 }
 
 pub fn World.new() -> World {
@@ -48,7 +51,13 @@ pub fn World.new() -> World {
   }
 }
 
-pub fn World.apply(edit self, change: Change) {
+pub fn World.start_day(edit self, changes: [Change]) {
+  @broken_albums.clear()
+  @files_until_hang = none
+  for change in changes { @apply(change) }
+}
+
+fn World.apply(edit self, change: Change) {
   match change {
     :add_picture(id, to) => {
       @albums[to.name].pictures.push_unique(id.name)
@@ -83,6 +92,7 @@ pub fn World.apply(edit self, change: Change) {
       @albums[place.name].pictures.reverse()
     }
     :fail_to_list(id) => @broken_albums.add(id.name)
+    :hang_after(files) => @files_until_hang = files
   }
 }
 
@@ -168,9 +178,11 @@ pub fn Model.list(edit self, world: World) {
   }
 }
 
-// Returns the ids of the pictures that have to be downloaded.
-pub fn Model.download(edit self, world: World) -> List<Text> {
-  var downloads = List<Text>()
+// The ids of the pictures that a run downloads, and whether it's then killed.
+pub data Downloads { ids: List<Text> = [], is_killed: Bool = false }
+
+pub fn Model.download(edit self, world: World) -> Downloads {
+  var ids = List<Text>()
   for id in @missing() {
     online = world.pictures[id]
     if online.quirk is not :usual { continue }
@@ -178,11 +190,11 @@ pub fn Model.download(edit self, world: World) -> List<Text> {
     // If it wasn't in today's listing, its link may name a newer version.
     edit picture = @pictures[id]
     picture.latest = online.bytes
-    if not picture.is_here() {
-      picture.saved.push(online.bytes)
-      downloads.push(id)
-    }
+    if picture.is_here() { continue }
+    if ids.size == world.files_until_hang { return Downloads { ids, is_killed: true } }
+    picture.saved.push(online.bytes)
+    ids.push(id)
   }
 
-  downloads
+  Downloads { ids }
 }
