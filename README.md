@@ -42,9 +42,12 @@ and 3 if it couldn't list the library or use the folder.
   link is for the same version as the download is checked at run time.
 - Taking in a new listing forgets no picture or saved file, and a picture that's no longer listed
   keeps its caption. Every listed picture is then wanted, in the listed version.
-- A run only exits with 0 after finding that every album was listed, and that the record has a file
-  for the latest version of every picture that isn't marked as removed. That the record matches the
-  disk is only tested.
+- `main` only returns 0 if this run's listing has no album that couldn't be listed, and the record
+  that this run saved last has a file for every picture in that listing. The file is recorded as the
+  version that was listed, or one that the picture's link has named since. That the record matches
+  the disk is only tested.
+- "The copy is complete." is only worked out from the record that was just saved, and from this
+  listing's unlisted albums.
 - A name that's handed out differs from those already handed out or found in its folder.
 - A batch is the most pictures that fit its budget, out of those that the catalog allows, and at
   least one. Working out the budget from the speed is only tested.

@@ -30,6 +30,14 @@ pub fn Downloader.new(catalog: Catalog, server: FileServer) -> Downloader {
   Downloader { links: Links(catalog), server, meter: Meter() }
 }
 
+// A picture's latest version has only changed if one of its links named another.
+spec fn follows_links(was: Library, now: Library) -> Bool {
+  every id, earlier in was.pictures {
+    now.pictures.get(id) is some(later)
+      and (later.original == earlier.original or links.was_linked(id, later.original))
+  }
+}
+
 // One picture's problem doesn't stop the others, but a lasting outage or a failure of the disk
 // does.
 pub fn Downloader.fetch_all(
@@ -37,10 +45,14 @@ pub fn Downloader.fetch_all(
   edit folder: Home,
   edit library: Library,
 ) -> Map<Id, Problem> {
+  claim follows_links(old library, library)
+
   var problems = Map<Id, Problem>(), outages_in_a_row = 0, saved_at = Clock.monotonic()
   queue = queue_of(library)
   @twins = twins_in(library)
   for at, wanted in queue {
+    invariant follows_links(old library, library)
+
     if outages_in_a_row == max_outages_in_a_row { break }
     if Clock.monotonic() - saved_at >= save_interval {
       folder.save(library)
@@ -76,9 +88,13 @@ fn twins_in(library: Library) -> Set<Original> {
 
 // Downloads the first picture in `queue`.
 fn Downloader.fetch(edit self, queue: [Wanted], edit folder: Home, edit library: Library) {
+  claim follows_links(old library, library)
+
   id = queue[0].id
   var starts = 0
   while library.pictures[id].needs_download() {
+    invariant follows_links(old library, library)
+
     starts += 1
     file = @fetch_version(queue, library.pictures[id], edit folder) catch Problem(problem) {
       if problem is :replaced(original) {
@@ -103,6 +119,8 @@ fn Downloader.fetch_version(
   picture: Picture,
   edit folder: Home,
 ) -> SavedFile {
+  claim if fails Problem(:replaced(version)) { links.was_linked(queue[0].id, version) }
+
   var part = folder.open_part(picture.original)
   @fill(queue, edit part)
   name = names.for_picture(picture.name).with_version(picture.files.size + 1)
@@ -112,6 +130,8 @@ fn Downloader.fetch_version(
 
 // Keeps going for as long as it gets further, however often the transfer breaks.
 fn Downloader.fill(edit self, queue: [Wanted], edit part: Part) {
+  claim if fails Problem(:replaced(version)) { links.was_linked(queue[0].id, version) }
+
   var pause = Backoff.new(max_attempts: max_failures, first_delay: 2s, max_delay: 1m)
   var furthest = part.size, refusals = 0
   while not part.is_full() {
@@ -136,6 +156,9 @@ fn Downloader.fill(edit self, queue: [Wanted], edit part: Part) {
 
 // Returns what went wrong with the transfer, if anything. It may have got further even so.
 fn Downloader.fetch_piece(edit self, queue: [Wanted], edit part: Part) -> Problem? {
+  claim if fails Problem(:replaced(version)) { links.was_linked(queue[0].id, version) }
+  claim if succeeds { result is not some(:replaced(_)) }
+
   link = @links.first_of(queue, @meter)
   if link.original != part.original { fail Problem.replaced(link.original) }
 

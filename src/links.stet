@@ -1,5 +1,6 @@
 // Asks for download links just before they're needed, and holds the latest batch of them.
 import ./catalog { Batch, Catalog, Id, Link }
+import ./original { Original }
 import ./pace { Meter }
 import ./problem { Problem }
 
@@ -28,6 +29,13 @@ pub fn Links.first_of(edit self, queue: [Wanted], meter: Meter) -> Link {
   }
 }
 
+// Whether a link that was fetched for the picture has named this version.
+pub spec fn was_linked(id: Id, version: Original) -> Bool {
+  any Links.first_of(_, queue, _) returned link {
+    queue.size > 0 and queue[0].id == id and link.original == version
+  }
+}
+
 // Call this if a link didn't work, so that the next one is new.
 pub fn Links.discard(edit self) {
   if edit @held is some(held) { held.batch.links.clear() }
@@ -44,6 +52,8 @@ fn Links.has_fresh(self, id: Id) -> Bool {
 }
 
 fn Links.renew(edit self, queue: [Wanted], meter: Meter) {
+  claim if fails { fails Problem(:catalog_down(_)) }
+
   // Until the catalog has stated its terms, it's asked for one link.
   allowed = queue.first_items(@held?.batch.max_batch else 1)
   count = pace.batch_size(allowed.map(wanted => wanted.size), meter.batch_bytes(@lifetime()))

@@ -12,6 +12,7 @@ import ./home
 import ./inventory
 import ./publish
 import ./report { Troubles }
+import ./rules
 
 // Nothing in pictures/ is ever written to, replaced, moved or removed. A file only gets there by
 // `rename_new`, which replaces nothing, and only `Home.keep` calls that.
@@ -37,6 +38,15 @@ claim before io.Folder.remove(_, path, _) { not path.starts_with("pictures/") }
 claim before io.Folder.open_to_write(_, path, _, _, _) { not path.starts_with("pictures/") }
 claim before io.Folder.rename_new(_, path, _, _, _) { not path.starts_with("pictures/") }
 
+// The report and the last line of output judge the record that was just saved, and know of every
+// album that wasn't listed.
+claim before report.verdict(record, troubles) {
+  last catalog.Catalog.list returned listing
+    and identical(troubles.unlisted, listing.unlisted)
+    and last home.Home.save(_, saved) returned _
+    and identical(record, saved)
+}
+
 // Copies your whole library from the sharing service into FOLDER, or brings that copy up to date.
 data Options {
   folder: cli.File,
@@ -61,7 +71,7 @@ fn run(options: Options) -> u8 {
 }
 
 fn copy_library(service: catalog.Catalog, server: FileServer, options: Options) -> u8 {
-  claim if succeeds and result == 0 { last report.is_complete(_, _) returned true }
+  claim if succeeds and result == 0 { rules.has_saved_whole_copy() }
 
   var folder = home.open(options.folder.path())
   var library = folder.load()
@@ -93,6 +103,8 @@ fn copy_library(service: catalog.Catalog, server: FileServer, options: Options) 
 }
 
 fn main() -> u8 {
+  claim if result == 0 { rules.has_saved_whole_copy() }
+
   options = cli.read<Options>("portfolio") catch e { return cli.report(e) }
   run(options) catch failure {
     match failure {

@@ -26,6 +26,8 @@ pub fn is_complete(library: Library, troubles: Troubles) -> Bool {
 }
 
 pub fn verdict(library: Library, troubles: Troubles) -> Text {
+  claim (result == "The copy is complete.") == is_complete(library, troubles)
+
   if is_complete(library, troubles) { return "The copy is complete." }
 
   var gaps = List<Text>()

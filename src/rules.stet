@@ -1,0 +1,23 @@
+// The terms in which main.stet claims the rules of NOTES.md. They speak of what a run has read from
+// the catalog and saved in the folder, so no function can meet them with values of its own.
+import ./catalog { Catalog, Listing }
+import ./home { Home }
+import ./library { Library }
+import ./links
+
+// The listing left out no album, and the record has a file for each picture in it. That file holds
+// the version that was listed, or one that the picture's link has named since.
+pub spec fn is_whole(record: Library, listing: Listing) -> Bool {
+  listing.unlisted.is_empty() and every id, listed in listing.pictures {
+    record.pictures.get(id) is some(picture)
+      and (picture.original == listed.original or links.was_linked(id, picture.original))
+      and picture.files.any(file => file.original == picture.original)
+  }
+}
+
+// The record that this run saved last is whole, by this run's listing.
+pub spec fn has_saved_whole_copy() -> Bool {
+  last Catalog.list returned listing
+    and last Home.save(_, record) returned _
+    and is_whole(record, listing)
+}
