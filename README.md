@@ -46,6 +46,9 @@ and 3 if it couldn't list the library or use the folder.
   that this run saved last has a file for every picture in that listing. The file is recorded as the
   version that was listed, or one that the picture's link has named since. That the record matches
   the disk is only tested.
+- A listing has read the top level, and has every album and picture that was named in an album that
+  it read. Each of those albums was read too, as far as a page with no `next`, or else is marked as
+  unlisted. Asking for the right page, and parsing it, are only tested.
 - "The copy is complete." is only worked out from the record that was just saved, and from this
   listing's unlisted albums.
 - A name that's handed out differs from those already handed out or found in its folder.

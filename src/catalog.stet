@@ -53,9 +53,26 @@ pub fn Catalog.links(self, pictures: [Id]) -> Batch {
 // Lists each album once, even if it's in several others or inside itself. One album's failure
 // doesn't hide the rest, so this only fails if the top level can't be listed.
 pub fn Catalog.list(self) -> Listing {
+  // The top level has been read, and each album that's named has been either read or reported.
+  claim if succeeds { was_read(none) }
+  claim if succeeds {
+    every id, _ in result.titles { was_read(id) or result.unlisted.has(id) }
+  }
+
+  // Nothing that the catalog named is left out.
+  claim if succeeds {
+    every Catalog.pages(_, _) returned pages { pages.all(page => result.has_all_on(page)) }
+  }
+
   var listing = Listing {}, waiting = Deque<Id>()
   listing.top = listing.add(@pages(none), edit waiting)
   while waiting.pop_front() is some(id) {
+    invariant every album, _ in listing.titles {
+      was_read(album) or listing.unlisted.has(album) or waiting.has(album)
+    }
+
+    invariant every Catalog.pages(_, _) returned seen { seen.all(page => listing.has_all_on(page)) }
+
     pages = @pages(id) catch e {
       _ = @page(none, none)  // If the catalog is down, don't wait for it at every album in turn.
       listing.unlisted[id] = e.operator_message()
@@ -69,8 +86,25 @@ pub fn Catalog.list(self) -> Listing {
   listing
 }
 
+spec fn was_read(album: Id?) -> Bool {
+  any Catalog.pages(_, asked) returned _ { asked == album }
+}
+
+spec fn Listing.has_all_on(self, page: Page) -> Bool {
+  page.albums.all(album => @titles.has(album.id))
+    and page.pictures.all(picture => @pictures.has(picture.id))
+}
+
 // Records what one album's pages name, and queues the albums that haven't been seen before.
 fn Listing.add(edit self, pages: [Page], edit waiting: Deque<Id>) -> Contents {
+  claim pages.all(page => @has_all_on(page))
+  claim every id, _ in old @pictures { @pictures.has(id) }
+  claim every id, _ in old @titles { @titles.has(id) }
+  claim every id, _ in @titles { (old @titles).has(id) or waiting.has(id) }
+  claim every id: Id {
+    if (old waiting).has(id) { waiting.has(id) }
+  }
+
   var contents = Contents {}
   for page in pages {
     for album in page.albums {
@@ -90,6 +124,10 @@ fn Listing.add(edit self, pages: [Page], edit waiting: Deque<Id>) -> Contents {
 
 // Every page of an album, or of the top level if `album` is none.
 fn Catalog.pages(self, album: Id?) -> List<Page> {
+  claim if succeeds {
+    result.size == Catalog.page.calls.size and result.last() is some(end) and end.next is none
+  }
+
   var pages = List<Page>(), cursors = Set<Text>(), cursor: Text? = none
   loop {
     page = @page(album, cursor)
