@@ -38,8 +38,13 @@ and 3 if it couldn't list the library or use the folder.
 - A download is only moved into pictures/ after it has been read back, and found to have the size and
   SHA-256 that it was meant to have. That check runs on every download. That those come from the
   catalog's entry for the right picture, and that the reading is right, are only tested.
-- No bytes are added to a download unless their response had the ETag that the link named. That the
-  link is for the same version as the download is checked at run time.
+- No bytes are added to a download unless their response had the ETag that the link named. That link
+  names the same version as the download. That the bytes are written in the right place is only
+  tested, and checked by the reading back.
+- The file server is never asked for a version that the record had when the downloads began, nor for
+  a picture that this run has already saved, however many albums it's in. Every request uses a link
+  that was looked up for that picture. That a broken transfer resumes without repeating bytes, and
+  that the lookup finds the right link, are only tested.
 - Taking in a new listing forgets no picture or saved file, and a picture that's no longer listed
   keeps its caption. Every listed picture is then wanted, in the listed version.
 - `main` only returns 0 if this run's listing has no album that couldn't be listed, and the record
@@ -56,7 +61,7 @@ and 3 if it couldn't list the library or use the folder.
   least one. Working out the budget from the speed is only tested.
 
 ## What's only tested
-Downloading each picture once, resuming, renewing links, retries, safe file names, the pages, the
+Resuming, renewing links, retries, safe file names, the pages, the
 captions and the report. The tests run the whole program against a fake service, compare it with a
 model, and add kills, power cuts, disk errors and network faults. test/run.py runs the built program
 against the demo service. It has never met a real service.

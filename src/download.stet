@@ -9,6 +9,7 @@ import ./names
 import ./original { Original }
 import ./pace { Meter }
 import ./problem { Problem }
+import ./rules
 
 const save_interval = 1m        // A later run has to read any picture that the saved record lacks.
 const max_outages_in_a_row = 5  // pictures, before the run stops
@@ -30,14 +31,6 @@ pub fn Downloader.new(catalog: Catalog, server: FileServer) -> Downloader {
   Downloader { links: Links(catalog), server, meter: Meter() }
 }
 
-// A picture's latest version has only changed if one of its links named another.
-spec fn follows_links(was: Library, now: Library) -> Bool {
-  every id, earlier in was.pictures {
-    now.pictures.get(id) is some(later)
-      and (later.original == earlier.original or links.was_linked(id, later.original))
-  }
-}
-
 // One picture's problem doesn't stop the others, but a lasting outage or a failure of the disk
 // does.
 pub fn Downloader.fetch_all(
@@ -47,11 +40,19 @@ pub fn Downloader.fetch_all(
 ) -> Map<Id, Problem> {
   claim follows_links(old library, library)
 
+  // A download only starts for a version that the record lacks, and for a picture that hasn't been
+  // downloaded already.
+  claim before Downloader.fetch_version(_, queue, picture, _) {
+    not rules.holds(old library, queue[0].id, picture.original) and not was_downloaded(queue[0].id)
+  }
+
   var problems = Map<Id, Problem>(), outages_in_a_row = 0, saved_at = Clock.monotonic()
   queue = queue_of(library)
   @twins = twins_in(library)
   for at, wanted in queue {
     invariant follows_links(old library, library)
+    invariant only_fills_gaps(old library, library)
+    invariant knows_downloads(library)
 
     if outages_in_a_row == max_outages_in_a_row { break }
     if Clock.monotonic() - saved_at >= save_interval {
@@ -89,11 +90,22 @@ fn twins_in(library: Library) -> Set<Original> {
 // Downloads the first picture in `queue`.
 fn Downloader.fetch(edit self, queue: [Wanted], edit folder: Home, edit library: Library) {
   claim follows_links(old library, library)
+  claim only_fills_gaps(old library, library)
+  claim knows_downloads(library)
+  claim before Downloader.fetch_version(_, asked, picture, _) {
+    asked == queue
+      and (old library).pictures[queue[0].id].needs_download()
+      and not rules.holds(old library, queue[0].id, picture.original)
+      and not Downloader.fetch_version returned _
+  }
 
   id = queue[0].id
   var starts = 0
   while library.pictures[id].needs_download() {
     invariant follows_links(old library, library)
+    invariant only_fills_gaps(old library, library)
+    invariant knows_downloads(library)
+    invariant every Downloader.fetch_version(_, asked, _, _) returned _ { asked == queue }
 
     starts += 1
     file = @fetch_version(queue, library.pictures[id], edit folder) catch Problem(problem) {
@@ -119,6 +131,15 @@ fn Downloader.fetch_version(
   picture: Picture,
   edit folder: Home,
 ) -> SavedFile {
+  // Every request uses a link that was fetched for this picture, and that names this version.
+  claim before FileServer.open(_, link, _) {
+    link.original == picture.original
+      and last Links.first_of(_, asked, _) returned given
+      and asked == queue
+      and given == link
+  }
+
+  claim if succeeds { result.original == picture.original }
   claim if fails Problem(:replaced(version)) { links.was_linked(queue[0].id, version) }
 
   var part = folder.open_part(picture.original)
@@ -170,4 +191,36 @@ fn Downloader.fetch_piece(edit self, queue: [Wanted], edit part: Part) -> Proble
 
   if part.size > had { @meter.record(part.size - had, Clock.monotonic() - started) }
   setback
+}
+
+// ## Terms for the claims
+
+// A picture's latest version has only changed if one of its links named another.
+spec fn follows_links(was: Library, now: Library) -> Bool {
+  every id, earlier in was.pictures {
+    now.pictures.get(id) is some(later)
+      and (later.original == earlier.original or links.was_linked(id, later.original))
+  }
+}
+
+spec fn was_downloaded(id: Id) -> Bool {
+  any Downloader.fetch_version(_, queue, _, _) returned _ { queue.size > 0 and queue[0].id == id }
+}
+
+// Whatever has been downloaded is no longer wanted.
+spec fn knows_downloads(record: Library) -> Bool {
+  every Downloader.fetch_version(_, queue, _, _) returned _ {
+    queue.size > 0
+      and record.pictures.get(queue[0].id) is some(picture)
+      and not picture.needs_download()
+  }
+}
+
+// No file has been forgotten, and no picture that wasn't wanted has changed.
+spec fn only_fills_gaps(was: Library, now: Library) -> Bool {
+  every id, earlier in was.pictures {
+    now.pictures.get(id) is some(later)
+      and later.files.starts_with(earlier.files)
+      and (earlier.needs_download() or later == earlier)
+  }
 }

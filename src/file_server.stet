@@ -23,6 +23,7 @@ pub fn from_settings() -> FileServer {
 // breaks off, the part keeps what came.
 pub fn FileServer.receive(self, link: Link, max_bytes: Size, edit part: Part) {
   require link.original == part.original and not part.is_full()
+  proved require link.original == part.original
 
   // Nothing is written unless the response has the ETag of this part's version.
   claim before Part.add(_, _) {

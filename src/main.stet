@@ -38,6 +38,18 @@ claim before io.Folder.remove(_, path, _) { not path.starts_with("pictures/") }
 claim before io.Folder.open_to_write(_, path, _, _, _) { not path.starts_with("pictures/") }
 claim before io.Folder.rename_new(_, path, _, _, _) { not path.starts_with("pictures/") }
 
+// The file server is only asked for a picture by way of `fetch_all`, which downloads none that it
+// has, and none twice. That's called once, with the record that was just saved.
+claim never uses FileServer.open except [Downloader.fetch_version]
+claim never uses Downloader.fetch_version except [Downloader.fetch_all]
+claim never uses network except [catalog.Catalog.list, catalog.Catalog.links, FileServer.receive]
+
+claim before Downloader.fetch_all(_, _, record) {
+  not Downloader.fetch_all called
+    and last home.Home.save(_, saved) returned _
+    and identical(record, saved)
+}
+
 // The report and the last line of output judge the record that was just saved, and know of every
 // album that wasn't listed.
 claim before report.verdict(record, troubles) {

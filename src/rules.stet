@@ -1,9 +1,15 @@
 // The terms in which main.stet claims the rules of NOTES.md. They speak of what a run has read from
 // the catalog and saved in the folder, so no function can meet them with values of its own.
-import ./catalog { Catalog, Listing }
+import ./catalog { Catalog, Id, Listing }
 import ./home { Home }
 import ./library { Library }
 import ./links
+import ./original { Original }
+
+// The record has a file for this version of the picture.
+pub spec fn holds(record: Library, id: Id, version: Original) -> Bool {
+  record.pictures.get(id) is some(picture) and picture.files.any(file => file.original == version)
+}
 
 // The listing left out no album, and the record has a file for each picture in it. That file holds
 // the version that was listed, or one that the picture's link has named since.
