@@ -45,8 +45,11 @@ and 3 if it couldn't list the library or use the folder.
   a picture that this run has already saved, however many albums it's in. Every request uses a link
   that was looked up for that picture. That a broken transfer resumes without repeating bytes, and
   that the lookup finds the right link, are only tested.
-- Taking in a new listing forgets no picture or saved file, and a picture that's no longer listed
-  keeps its caption. Every listed picture is then wanted, in the listed version.
+- Every record that a run saves has each picture of the one that it loaded, and one that's no longer
+  listed keeps its caption. A saved file is only forgotten if it was found to be missing or changed,
+  so a later run doesn't download it again. Every listed picture is wanted, in the listed version.
+  That a saved record loads as it was, and that a file which a stopped run didn't record is found
+  again, are only tested.
 - `main` only returns 0 if this run's listing has no album that couldn't be listed, and the record
   that this run saved last has a file for every picture in that listing. The file is recorded as the
   version that was listed, or one that the picture's link has named since. That the record matches

@@ -39,6 +39,8 @@ pub fn Downloader.fetch_all(
   edit library: Library,
 ) -> Map<Id, Problem> {
   claim follows_links(old library, library)
+  claim library.builds_on(old library)
+  claim before Home.save(_, record) { record.builds_on(old library) }
 
   // A download only starts for a version that the record lacks, and for a picture that hasn't been
   // downloaded already.
@@ -53,6 +55,7 @@ pub fn Downloader.fetch_all(
     invariant follows_links(old library, library)
     invariant only_fills_gaps(old library, library)
     invariant knows_downloads(library)
+    invariant library.builds_on(old library)
 
     if outages_in_a_row == max_outages_in_a_row { break }
     if Clock.monotonic() - saved_at >= save_interval {
@@ -92,6 +95,8 @@ fn Downloader.fetch(edit self, queue: [Wanted], edit folder: Home, edit library:
   claim follows_links(old library, library)
   claim only_fills_gaps(old library, library)
   claim knows_downloads(library)
+  claim library.builds_on(old library)
+  claim before Home.save(_, record) { record.builds_on(old library) }
   claim before Downloader.fetch_version(_, asked, picture, _) {
     asked == queue
       and (old library).pictures[queue[0].id].needs_download()
@@ -105,6 +110,7 @@ fn Downloader.fetch(edit self, queue: [Wanted], edit folder: Home, edit library:
     invariant follows_links(old library, library)
     invariant only_fills_gaps(old library, library)
     invariant knows_downloads(library)
+    invariant library.builds_on(old library)
     invariant every Downloader.fetch_version(_, asked, _, _) returned _ { asked == queue }
 
     starts += 1

@@ -1,29 +1,65 @@
 // Brings the record into line with what's really in pictures/.
-import ./catalog { Id }
+import ./catalog { Id, Listing }
 import ./home { Home }
 import ./library { Library, SavedFile }
+import ./rules
+
+// The record as it stands today, from the one that was loaded, the disk and the listing.
+pub fn take_stock(folder: Home, take loaded: Library, listing: Listing, verify: Bool) -> Library {
+  claim if succeeds { rules.keeps(old loaded, result, listing) }
+  claim if succeeds {
+    every id, listed in listing.pictures {
+      result.pictures.get(id) is some(now)
+        and not now.is_removed
+        and now.original == listed.original
+    }
+  }
+
+  // Files are sought both as the versions that the last run wanted, and as those listed now.
+  var library = loaded
+  lost = forget_lost_files(folder, edit library, verify)
+  adopt_found_files(folder, edit library, lost)
+  prove rules.keeps(old loaded, library, Listing {})
+  library.merge(listing)
+  prove rules.keeps(old loaded, library, listing)
+  adopt_found_files(folder, edit library)
+  library
+}
 
 // Stops counting on files that have been deleted or changed, so that they're downloaded again. The
 // files themselves are left alone. Unless `verify` is set, only a change of size is noticed.
 // Returns the pictures that have lost one.
-pub fn forget_lost_files(folder: Home, edit library: Library, verify: Bool) -> Set<Id> {
+fn forget_lost_files(folder: Home, edit library: Library, verify: Bool) -> Set<Id> {
+  claim rules.keeps(old library, library, Listing {})
+
   sizes = folder.picture_sizes()
-  var lost = List<(Id, Text)>()
+  var lost = List<(Id, SavedFile)>()
   for id, picture in library.pictures {
+    invariant every entry in lost { rules.was_found_lost(entry.1) }
+
     for file in picture.files {
+      invariant every entry in lost { rules.was_found_lost(entry.1) }
+
       is_intact = sizes.get(file.name) == file.original.size
         and (not verify or folder.examine_picture(file.name) == file.original)
-      if not is_intact { lost.push((id, file.name)) }
+      if not is_intact { lost.push((id, file)) }
     }
   }
 
-  for (id, name) in lost { library.forget_file(id, name) }
+  for (id, file) in lost {
+    invariant rules.keeps(old library, library, Listing {})
+
+    library.forget_file(id, file)
+  }
+
   Set.of(lost.map(((id, _)) => id))
 }
 
 // Recognizes originals that are here but not in the record, by their checksums. That's how a file
 // is found again if it was renamed, or if its run was stopped before it had saved the record.
-pub fn adopt_found_files(folder: Home, edit library: Library, lost: Set<Id> = Set()) {
+fn adopt_found_files(folder: Home, edit library: Library, lost: Set<Id> = Set()) {
+  claim library.builds_on(old library)
+
   var recorded = Set<Text>(), sought = library.sought()
   for _, picture in library.pictures {
     for file in picture.files { recorded.add(file.name) }
@@ -31,6 +67,8 @@ pub fn adopt_found_files(folder: Home, edit library: Library, lost: Set<Id> = Se
 
   sought_sizes = Set.of(sought.map((original, _) => Int(original.size)))
   for name, size in folder.picture_sizes() {
+    invariant library.builds_on(old library)
+
     if recorded.has(name) or not sought_sizes.has(size) { continue }
     original = folder.examine_picture(name)
     edit ids = sought.get(original) else continue

@@ -51,6 +51,15 @@ pub fn Library.sought(self) -> Map<Original, List<Id>> {
   sought
 }
 
+// It has every picture that `earlier` had, with the same caption and all the same files.
+pub spec fn Library.builds_on(self, earlier: Library) -> Bool {
+  every id, was in earlier.pictures {
+    @pictures.get(id) is some(now)
+      and now.caption == was.caption
+      and every file in was.files { now.files.has(file) }
+  }
+}
+
 // Whether all that the albums name is in the record, as it is unless the saved file was damaged.
 pub fn Library.is_consistent(self) -> Bool {
   @knows_all_in(@top) and @albums.all((_, album) => @knows_all_in(album))
@@ -122,8 +131,8 @@ fn Album.unmark_listed(edit self, listing: Listing) {
 pub fn Library.add_file(edit self, id: Id, file: SavedFile) { @pictures[id].files.push(file) }
 
 // Records that a file is no longer on the disk as it was saved.
-pub fn Library.forget_file(edit self, id: Id, name: Str) {
-  @pictures[id].files.retain(file => file.name != name)
+pub fn Library.forget_file(edit self, id: Id, lost: SavedFile) {
+  @pictures[id].files.retain(file => file != lost)
 }
 
 pub fn Library.count_outage(edit self, id: Id) { @pictures[id].outages += 1 }

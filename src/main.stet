@@ -38,6 +38,19 @@ claim before io.Folder.remove(_, path, _) { not path.starts_with("pictures/") }
 claim before io.Folder.open_to_write(_, path, _, _, _) { not path.starts_with("pictures/") }
 claim before io.Folder.rename_new(_, path, _, _, _) { not path.starts_with("pictures/") }
 
+// `take_stock` keeps all that was loaded, but for files that the disk has lost, and nothing is
+// dropped after that. So a removed picture keeps its caption, and a saved one isn't wanted again.
+claim before inventory.take_stock(_, record, listing, _) {
+  last home.Home.load returned loaded
+    and identical(record, loaded)
+    and last catalog.Catalog.list returned listed
+    and identical(listing, listed)
+}
+
+claim before home.Home.save(_, record) {
+  last inventory.take_stock returned stock and record.builds_on(stock)
+}
+
 // The file server is only asked for a picture by way of `fetch_all`, which downloads none that it
 // has, and none twice. That's called once, with the record that was just saved.
 claim never uses FileServer.open except [Downloader.fetch_version]
@@ -86,17 +99,12 @@ fn copy_library(service: catalog.Catalog, server: FileServer, options: Options) 
   claim if succeeds and result == 0 { rules.has_saved_whole_copy() }
 
   var folder = home.open(options.folder.path())
-  var library = folder.load()
+  loaded = folder.load()
   listing = service.list() catch e {
     fail Failure.stopped("can't list the library: {e.operator_message()}")
   }
 
-  // Files are sought both as the versions that the last run wanted, and as those listed now.
-  lost = inventory.forget_lost_files(folder, edit library, options.verify)
-  inventory.adopt_found_files(folder, edit library, lost)
-  library.merge(listing)
-  inventory.adopt_found_files(folder, edit library)
-
+  var library = inventory.take_stock(folder, loaded, listing, options.verify)
   pictures = listing.pictures.size.with_noun("picture", "pictures")
   Console.print("Found {pictures} in {listing.titles.size.with_noun("album", "albums")}.")
 

@@ -2,7 +2,7 @@
 // the catalog and saved in the folder, so no function can meet them with values of its own.
 import ./catalog { Catalog, Id, Listing }
 import ./home { Home }
-import ./library { Library }
+import ./library { Library, SavedFile }
 import ./links
 import ./original { Original }
 
@@ -26,4 +26,22 @@ pub spec fn has_saved_whole_copy() -> Bool {
   last Catalog.list returned listing
     and last Home.save(_, record) returned _
     and is_whole(record, listing)
+}
+
+// The disk was found to lack this file, or to have other bytes under its name.
+pub spec fn was_found_lost(file: SavedFile) -> Bool {
+  (any Home.picture_sizes returned sizes { sizes.get(file.name) != file.original.size })
+    or any Home.examine_picture(_, name) returned found {
+      name == file.name and found != file.original
+    }
+}
+
+// `record` has every picture that `loaded` had, with each of its files that the disk still has. One
+// that isn't listed has kept its caption.
+pub spec fn keeps(loaded: Library, record: Library, listing: Listing) -> Bool {
+  every id, was in loaded.pictures {
+    record.pictures.get(id) is some(now)
+      and (listing.pictures.has(id) or now.caption == was.caption)
+      and every file in was.files { now.files.has(file) or was_found_lost(file) }
+  }
 }
