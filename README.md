@@ -38,6 +38,8 @@ and 3 if it couldn't list the library or use the folder.
 - A download is only moved into pictures/ after it has been read back, and found to have the size and
   SHA-256 that it was meant to have. That check runs on every download. That those come from the
   catalog's entry for the right picture, and that the reading is right, are only tested.
+- A file only enters the record as the version that it has just been read and found to be, whether
+  it was downloaded or found in pictures/.
 - No bytes are added to a download unless their response had the ETag that the link named. That link
   names the same version as the download. That the bytes are written in the right place is only
   tested, and checked by the reading back.

@@ -134,6 +134,9 @@ pub fn Home.keep(edit self, take part: Part, wanted: SafeName, twin: Id?) -> Sav
   }
 
   claim if succeeds and result is some(saved) { saved.original == (old part).original }
+  claim if succeeds and result is some(saved) {
+    last io.Folder.rename_new(_, _, to, _, _) returned _ and to == "pictures/{saved.name}"
+  }
 
   Part { file, original, .. } = take part
   path = part_path(original)

@@ -28,6 +28,12 @@ pub type Library {
   pub readonly albums: Map<Id, Album> = Map(),
   pub readonly pictures: Map<Id, Picture> = Map(),
 }
+  // Only `add_file` gives a picture a file.
+  claim every method except [add_file] {
+    every id, now in @pictures {
+      every file in now.files { (old @pictures).get(id) is some(was) and was.files.has(file) }
+    }
+  }
 
 pub Library is Json { is_saved = true }
 
@@ -135,7 +141,13 @@ pub fn Library.forget_file(edit self, id: Id, lost: SavedFile) {
   @pictures[id].files.retain(file => file != lost)
 }
 
-pub fn Library.count_outage(edit self, id: Id) { @pictures[id].outages += 1 }
+pub fn Library.count_outage(edit self, id: Id) {
+  claim every each_id, was in old @pictures {
+    @pictures.get(each_id) is some(now) and now == Picture { ..was, outages: now.outages }
+  }
+
+  @pictures[id].outages += 1
+}
 
 // Records that a link named a newer version than the listing did.
 pub fn Library.replace_original(edit self, id: Id, original: Original) {

@@ -10,6 +10,7 @@ import ./download { Downloader }
 import ./file_server { FileServer }
 import ./home
 import ./inventory
+import ./library { Library }
 import ./publish
 import ./report { Troubles }
 import ./rules
@@ -49,6 +50,14 @@ claim before inventory.take_stock(_, record, listing, _) {
 
 claim before home.Home.save(_, record) {
   last inventory.take_stock returned stock and record.builds_on(stock)
+}
+
+// A file only enters the record as the version that it was just read and found to be.
+claim before Library.add_file(_, _, file) {
+  (last home.Home.keep returned kept and kept == file)
+    or (last home.Home.examine_picture(_, name) returned found
+      and name == file.name
+      and found == file.original)
 }
 
 // The file server is only asked for a picture by way of `fetch_all`, which downloads none that it
