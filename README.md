@@ -62,6 +62,9 @@ and 3 if it couldn't list the library or use the folder.
 - "The copy is complete." is only worked out from the record that was just saved, and from this
   listing's unlisted albums.
 - A name that's handed out differs from those already handed out or found in its folder.
+- No two albums get the same name for their pages, and no page replaces a file in albums/ that was
+  found to be someone else's. Only the program's own pages are removed. Telling the two apart is
+  only tested.
 - A batch is the most pictures that fit its budget, out of those that the catalog allows, and at
   least one. Working out the budget from the speed is only tested.
 

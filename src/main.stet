@@ -39,6 +39,10 @@ claim before io.Folder.remove(_, path, _) { not path.starts_with("pictures/") }
 claim before io.Folder.open_to_write(_, path, _, _, _) { not path.starts_with("pictures/") }
 claim before io.Folder.rename_new(_, path, _, _, _) { not path.starts_with("pictures/") }
 
+// Pages are only saved or removed by `write_indexes`, which leaves her own files alone.
+claim never uses home.Home.save_page except [publish.write_indexes]
+claim never uses home.Home.remove_page except [publish.write_indexes]
+
 // `take_stock` keeps all that was loaded, but for files that the disk has lost, and nothing is
 // dropped after that. So a removed picture keeps its caption, and a saved one isn't wanted again.
 claim before inventory.take_stock(_, record, listing, _) {

@@ -57,7 +57,13 @@ pub type Names {
   clashes: Map<Text, Size> = Map(),  // so that many files with one name don't each count from 2
 }
 
+pub spec fn is_same(name: Str, other: Str) -> Bool {
+  unicode.name_key(name) == unicode.name_key(other)
+}
+
 pub fn Names.of(in_use: [Text]) -> Names {
+  claim every name in in_use { result.has(name) }
+
   Names { keys: Set.of(in_use.map(name => unicode.name_key(name))) }
 }
 

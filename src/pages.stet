@@ -13,9 +13,26 @@ type Site { library: read Library, page_names: read Map<Id, Text>, root: Href }
 // The name of each album's page in albums/. If titles clash, the album that was seen first keeps
 // the plain name.
 pub fn name_pages(library: Library, in_use: [Text]) -> Map<Id, Text> {
+  claim are_free(result, in_use)
+
   var taken = Names.of(in_use), page_names = Map<Id, Text>()
-  for id, album in library.albums { page_names[id] = taken.reserve(names.for_page(album.title)) }
+  for id, album in library.albums {
+    invariant every name in in_use { taken.has(name) }
+    invariant every _, name in page_names { taken.has(name) }
+    invariant are_free(page_names, in_use)
+
+    page_names[id] = taken.reserve(names.for_page(album.title))
+  }
+
   page_names
+}
+
+// No page has the name of a file that's in use, or of another page.
+spec fn are_free(page_names: Map<Id, Text>, in_use: [Text]) -> Bool {
+  every id, name in page_names {
+    not in_use.any(other => names.is_same(other, name))
+      and every other_id, other in page_names { id == other_id or not names.is_same(name, other) }
+  }
 }
 
 pub fn front_page(library: Library, page_names: Map<Id, Text>) -> Text {

@@ -2,6 +2,7 @@
 import ./captions
 import ./home { Home }
 import ./library { Library }
+import ./names
 import ./pages
 import ./report { Troubles }
 
@@ -14,6 +15,16 @@ pub fn save_all(folder: Home, library: Library, troubles: Troubles) {
 }
 
 fn write_indexes(folder: Home, library: Library) {
+  // None of her own files in albums/ is overwritten or removed.
+  claim before Home.save_page(_, name, _) {
+    last Home.list_albums returned files
+      and not files.others.any(other => names.is_same(other, name))
+  }
+
+  claim before Home.remove_page(_, name) {
+    last Home.list_albums returned files and files.pages.has(name)
+  }
+
   in_albums = folder.list_albums()
   page_names = pages.name_pages(library, in_albums.others)
 
