@@ -17,6 +17,9 @@ pub type Quirk =
   | linked_to(Text)
   | sends(Text)
   | sends_with_no_length(Text)
+  | other_etag
+  | wrong_piece
+  | replaced_before_each_request
   | status(Int)
 
 pub data FakePicture { name: Text, bytes: Text, caption: Text = "", quirk: Quirk = :usual }
@@ -201,6 +204,11 @@ fn Service.file(edit self, request: PeerRequest) -> FakeResponse {
   }
 
   @file_requests.push(request.route[1])
+  if edit @pictures.get(request.route[1]) is some(unsettled)
+      and unsettled.quirk is :replaced_before_each_request {
+    unsettled.bytes += "!"
+  }
+
   picture = @pictures.get(request.route[1]) else return FakeResponse { status: 404 }
   if picture.quirk is :status(status) { return FakeResponse { status } }
   if picture.quirk is :sends_with_no_length(other) {
@@ -221,6 +229,12 @@ fn Service.file(edit self, request: PeerRequest) -> FakeResponse {
     response.status = 206
     response.headers.push(("content-range", "bytes {first}-{end - 1}/{bytes.size}"))
     response.body = bytes[first..end]
+  }
+
+  if picture.quirk is :other_etag { response.headers[0].1 = "\"other\"" }
+  if picture.quirk is :wrong_piece {
+    response.headers[1].1 = "bytes 1-{bytes.size - 1}/{bytes.size}"
+    response.body = bytes[1..]
   }
 
   limit = match picture.quirk {

@@ -205,6 +205,12 @@ pub fn Home.remove_page(self, name: Str) { @folder.remove("albums/{name}") }
 
 pub fn Home.save_summary(self, summary: Summary, text: Str) { @save_if_changed(summary.path, text) }
 
+// A file that already looks right may be from a run that was stopped before it had synced its name.
+pub fn Home.sync_pages_and_summaries(self) {
+  @folder.sync("albums")
+  @folder.sync("")
+}
+
 // Most pages are the same from run to run, and reading one is much quicker than saving it.
 fn Home.save_if_changed(self, path: Str, text: Str) {
   if @folder.exists(path) and @folder.read(path) == text.bytes { return }

@@ -171,6 +171,8 @@ table Trouble  | quirk: Quirk                               | reason: Str {
   gone         | :gone                                      | "removed from the service"
   no_link      | :no_link                                   | "issued no link"
   elsewhere    | :linked_to("http://elsewhere.example/cat") | "doesn't lead to FILES_URL"
+  other_etag   | :other_etag                                | "has a different version"
+  wrong_piece  | :wrong_piece                               | "sent the wrong piece"
   not_found    | :status(404)                               | "refused its link, with status 404"
   server_error | :status(500)                               | "the file server failed"
 }
@@ -386,6 +388,18 @@ test "an original that's replaced during its download starts again as the new ve
     )
     expect run.exit_code == 0 and has_large("large.tif", "v2")
     expect files_in("pictures") == ["large.tif"] and files_in(".portfolio/parts").is_empty()
+  })
+}
+
+test "an original that keeps being replaced is reported, and left for the next run" {
+  with_service(() => {
+    Peers.set_quirk("cat", :replaced_before_each_request)
+    expect copy_home().exit_code == 1
+    expect text_of("report.txt").contains("(id cat): it was replaced while it was being downloaded")
+    expect saved_pictures() == sample_pictures.filter(file => not file.starts_with("cat"))
+
+    Peers.put_picture("cat", FakePicture { name: "cat.jpg", bytes: "a cat" })
+    expect copy_home().exit_code == 0 and saved_pictures() == sample_pictures
   })
 }
 
@@ -913,4 +927,32 @@ test "they also follow the model through a busy week" (week: [[library_model.Cha
 test "a picture that comes back isn't still shown as gone in a removed or unlisted album" {
   neglect = each(library_model.Change.remove_album(:c), :fail_to_list(:c))
   expect_like_model([[:remove_picture(:r)], [neglect, :add_picture(:r, :top)]])
+}
+
+test "whatever fails on a day of changes, only a whole copy is called complete, and it's finished" {
+  set_time_limit(120s)
+  with_service(() => {
+    var world = World.new(), model = Model {}
+    expect_run_like_model(world, edit model)
+    world.start_day([
+      :rename_album(:a, :dusk),
+      :move_album(:c, :b),
+      :remove_picture(:r),
+      :replace_picture(:q, :noon),
+      :withhold_or_release(:s),
+    ])
+    Peers.put_library(world.albums, world.pictures, world.broken_albums)
+    model.list(world)
+    _ = model.download(world)
+
+    run = simulate(() => copy_home())
+    if run.exit_code == 0 {
+      power_loss()
+      comparison.expect_copy_to_match(model, world)
+    }
+
+    expect copy_home().exit_code == 0
+    power_loss()
+    comparison.expect_copy_to_match(model, world)
+  })
 }

@@ -12,6 +12,7 @@ pub fn save_all(folder: Home, library: Library, troubles: Troubles) {
   folder.save_summary(:report, report.text(library, troubles, Clock.now()))
   folder.save_summary(:captions, captions.table_of(library))
   write_indexes(folder, library)
+  folder.sync_pages_and_summaries()
 }
 
 fn write_indexes(folder: Home, library: Library) {
