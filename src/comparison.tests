@@ -72,7 +72,15 @@ fn Tour.look_over(edit self, shelf: Shelf, ids: [Text], model: Model, rows: Map<
 
   albums = ids.filter(id => model.albums.has(id))
   expect shelf.albums.map(link => link.title) == albums.map(id => model.albums[id].title)
+  expect shelf.albums.map(link => link.counts) == albums.map(id => counts_in(id, model))
   for at, id in albums { @visit(id, shelf.albums[at].path, model, rows) }
+}
+
+fn counts_in(album: Str, model: Model) -> Text {
+  listed = model.albums[album].listed
+  albums = listed.count(id => model.albums.has(id))
+  pictures = (listed.size - albums).with_noun("picture", "pictures")
+  if albums == 0 { pictures } else { "{pictures}, {albums.with_noun("album", "albums")}" }
 }
 
 fn expect_report(model: Model, world: World, tour: Tour) {

@@ -360,6 +360,44 @@ test "an outage stops the run, and pictures that always fail don't hold up the n
   })
 }
 
+test "outages that aren't in a row don't stop the run" {
+  with_service(() => {
+    Peers.fill(count: 12, size: 3)
+    for index in 0..12 by 2 { Peers.set_quirk("p{index}", :status(503)) }
+    expect copy_home().exit_code == 1 and saved_pictures().size == 6
+  })
+}
+
+test "a file server that asks for a day's rest gets ten minutes" {
+  with_service(() => {
+    busy = Behavior { response: :status(429), headers: [("retry-after", "86400")] }
+    set_peer_behavior("files", busy)
+    run = start_command("home")
+    wait(5s)
+    set_peer_behavior("files", Behavior {})
+    wait(9m)
+    expect Peers.file_requests.is_empty()
+    expect run.wait_for_exit(3m) == 0
+  })
+}
+
+test "a large file that a run gave up on is resumed by the next" {
+  with_large_picture(() => {
+    (run, _) = tasks.all(
+      () => copy_home(),
+      () => {
+        wait(30s)
+        Peers.set_quirk("large", :status(503))
+      },
+    )
+    expect run.exit_code == 1 and 0 < Peers.bytes_sent < large_size
+
+    Peers.set_quirk("large", :usual)
+    expect copy_home().exit_code == 0 and has_large("large.tif", "v1")
+    expect Peers.bytes_sent == large_size
+  })
+}
+
 // ## Replaced originals
 
 test "a replaced original is saved beside the earlier one" {
@@ -456,6 +494,7 @@ test "nothing is downloaded again after a file is renamed or the record is lost"
     expect copy_home().exit_code == 0
     remove_file("home/pictures/cat.jpg")
     write_file("home/pictures/Tibbles.jpg", "a cat")
+    if each(false, true) { write_file("home/pictures/Tibbles copy.jpg", "a cat") }
     if each(false, true) { remove_file("home/.portfolio/library.json") }
     run = copy_home()
     expect run.exit_code == 0 and run.stdout.contains("Downloaded 0") and Peers.bytes_sent == 36
@@ -542,6 +581,19 @@ test "a version that only a link named is found after a kill, even if it's then 
     expect copy_home().exit_code == 0
     expect page_at("albums/Best.html").current.pictures
       == [Tile { name: "puffin.jpg", caption: "Lunch time", path: "pictures/puffin.jpg" }]
+  })
+}
+
+test "a long run saves its record as it goes" {
+  with_service(() => {
+    Peers.fill(count: 10, size: 1000)
+    Peers.set_speed(100)
+    run = start_command("home")
+    wait(5s)
+    at_first = text_of(".portfolio/library.json")
+    wait(80s)
+    expect run.exit_code() is none and text_of(".portfolio/library.json") != at_first
+    expect run.wait_for_exit(1m) == 0
   })
 }
 
@@ -677,10 +729,13 @@ test "pages overwrite neither each other nor her own files" {
   })
 }
 
-test "a folder that has its own index.html is refused" {
+test "a folder that has its own index.html, captions.csv or report.txt is refused" {
   with_service(() => {
-    write_file("home/index.html", "her site")
-    expect copy_home().exit_code == 3 and text_of("index.html") == "her site"
+    name = each("index.html", "captions.csv", "report.txt")
+    write_file("home/{name}", "her own")
+    for _ in 0..2 {
+      expect copy_home().exit_code == 3 and text_of(name) == "her own"
+    }
   })
 }
 
@@ -955,4 +1010,14 @@ test "whatever fails on a day of changes, only a whole copy is called complete, 
     power_loss()
     comparison.expect_copy_to_match(model, world)
   })
+}
+
+test "a picture whose link makes it another's twin keeps its file after a kill" {
+  expect_like_model(
+    [
+      [:withhold_or_release(:p), :hang_after(1)],
+      [:replace_picture(:r, :dawn), :withhold_or_release(:s), :fail_to_list(:c), :hang_after(1)],
+    ],
+    first_killed_after: 0,
+  )
 }

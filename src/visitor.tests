@@ -5,7 +5,7 @@ import html
 import server/scenarios { main_host, read_file }
 
 // Paths are from the top of the copy.
-pub data AlbumLink { title: Text, path: Text }
+pub data AlbumLink { title: Text, path: Text, counts: Text }
 pub data Tile { name: Text, caption: Text, path: Text?, earlier_versions: List<Text> = [] }
 pub data Shelf { albums: List<AlbumLink> = [], pictures: List<Tile> = [] }
 pub data Page { title: Text, is_removed: Bool, current: Shelf, former: Shelf }
@@ -29,6 +29,9 @@ pub fn Tile.paths(self) -> List<Text> {
 
 pub fn page_at(path: Str) -> Page {
   source = text_of(path)
+  navigation = between(source, "<nav>", "</nav>").replace("\"", "'")
+  expect links_in(navigation, path) == ["index.html", "report.txt"]
+
   (current, former) = after(source, "</h1>").cut_text("<h2>No longer on the service</h2>")
   Page {
     title: html.unescape(between(source, "<h1>", "</h1>")),
@@ -45,12 +48,16 @@ fn shelf_in(source: Str, page: Str) -> Shelf {
     albums: albums.map(item => AlbumLink {
       title: html.unescape(between(item, "'>", "</a>")),
       path: links_in(item, page)[0],
+      counts: between(item, "<small>", "</small>"),
     }),
     pictures: pictures.map(item => tile_in(item, page)),
   }
 }
 
 fn tile_in(item: Str, page: Str) -> Tile {
+  // What's shown is the file that it leads to.
+  expect all_between(item, "src='", "'").all(shown => shown == between(item, "href='", "'"))
+
   small_print = between(item, "<small>", "</small>")
   Tile {
     name: html.unescape(small_print.cut_text(" · <a ").0),
