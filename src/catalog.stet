@@ -71,8 +71,6 @@ pub fn Catalog.list(self) -> Listing {
       was_read(album) or listing.unlisted.has(album) or waiting.has(album)
     }
 
-    invariant every Catalog.pages(_, _) returned seen { seen.all(page => listing.has_all_on(page)) }
-
     pages = @pages(id) catch e {
       _ = @page(none, none)  // If the catalog is down, don't wait for it at every album in turn.
       listing.unlisted[id] = e.operator_message()

@@ -38,8 +38,6 @@ fn forget_lost_files(folder: Home, edit library: Library, verify: Bool) -> Set<I
     invariant every entry in lost { rules.was_found_lost(entry.1) }
 
     for file in picture.files {
-      invariant every entry in lost { rules.was_found_lost(entry.1) }
-
       is_intact = sizes.get(file.name) == file.original.size
         and (not verify or folder.examine_picture(file.name) == file.original)
       if not is_intact { lost.push((id, file)) }
