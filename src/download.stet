@@ -137,12 +137,14 @@ fn Downloader.fetch_version(
   picture: Picture,
   edit folder: Home,
 ) -> SavedFile {
-  // Every request uses a link that was fetched for this picture, and that names this version.
+  // Every request uses a link that was fetched for this picture, and that names this version. None
+  // comes after the download has been kept.
   claim before FileServer.open(_, link, _) {
     link.original == picture.original
       and last Links.first_of(_, asked, _) returned given
       and asked == queue
       and given == link
+      and not Home.keep called
   }
 
   claim if succeeds { result.original == picture.original }

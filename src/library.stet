@@ -110,6 +110,12 @@ pub fn Library.merge(edit self, listing: Listing) {
 }
 
 fn Library.merge_pictures(edit self, listing: Listing) {
+  claim every id, was in old @pictures {
+    @pictures.get(id) is some(now)
+      and now.files == was.files
+      and (listing.pictures.has(id) or now.caption == was.caption)
+  }
+
   for id, listed in listing.pictures {
     fresh = Picture { name: listed.name, caption: listed.caption, original: listed.original }
     edit picture = @pictures.get_or_insert(id, fresh)

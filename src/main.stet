@@ -39,9 +39,23 @@ claim before io.Folder.remove(_, path, _) { not path.starts_with("pictures/") }
 claim before io.Folder.open_to_write(_, path, _, _, _) { not path.starts_with("pictures/") }
 claim before io.Folder.rename_new(_, path, _, _, _) { not path.starts_with("pictures/") }
 
-// Pages are only saved or removed by `write_indexes`, which leaves her own files alone.
-claim never uses home.Home.save_page except [publish.write_indexes]
-claim never uses home.Home.remove_page except [publish.write_indexes]
+// Nothing in albums/ is replaced or removed unless it's one of the program's own pages.
+claim before io.Folder.save(_, path, _, _, _) {
+  if path.starts_with("albums/") {
+    last home.Home.list_albums returned files
+      and not files.others.any(name => path == "albums/{name}")
+  }
+}
+
+claim before io.Folder.remove(_, path, _) {
+  if path.starts_with("albums/") {
+    last home.Home.list_albums returned files and files.pages.any(name => path == "albums/{name}")
+  }
+}
+
+// Bytes only reach a download by way of `receive`, which checks their version.
+claim never uses io.File.write_at except [home.Part.add]
+claim never uses home.Part.add except [FileServer.receive]
 
 // `take_stock` keeps all that was loaded, but for files that the disk has lost, and nothing is
 // dropped after that. So a removed picture keeps its caption, and a saved one isn't wanted again.
