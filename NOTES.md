@@ -35,6 +35,7 @@
 - In captions.csv, a `'` is put before whatever a spreadsheet could run as a formula, even partway
   through a cell or a file's name.
 - A removed picture or album moves to the end of its album's page, under "No longer on the service".
+  If it comes back anywhere, it leaves that list on every page.
   If it was never downloaded, the report says so, but that doesn't make the copy incomplete.
 - An album that can't be listed keeps its last listing, and nothing is reported as removed in that
   run. Until it can be listed, a picture that has moved into it is shown as having left the service.

@@ -34,45 +34,65 @@ It exits with 0 if the copy is complete, 1 if something is missing, 2 for a wron
 and 3 if it couldn't list the library or use the folder.
 
 ## What's proved
-- The program never writes to, replaces, moves or removes a file in pictures/.
-- A download is only moved into pictures/ after it has been read back, and found to have the size and
-  SHA-256 that it was meant to have. That check runs on every download. That those come from the
-  catalog's entry for the right picture, and that the reading is right, are only tested.
-- A file only enters the record as the version that it has just been read and found to be, whether
-  it was downloaded or found in pictures/.
+The numbers are those of the rules in NOTES.md. The proofs are about the *record*, which is the
+program's list of pictures and their files, and about what a run asks of the servers and the disk.
+They'd also hold of a program that never downloaded anything, so that it finishes is only tested.
+
+**Each picture is downloaded once (1).**
+- A picture is never requested in a version that the record had for it when the downloads began, or
+  again once this run has saved it, however many albums it's in.
+- A saved file only leaves the record if it was found to be missing or changed.
+- Only tested: that the record loads as it was saved, that a file which a stopped run didn't record
+  is found again, and that a broken transfer resumes without repeating bytes.
+
+**Versions aren't joined, and only originals are kept (2, 3).**
 - No bytes are added to a download unless their response had the ETag that the link named. That link
-  names the same version as the download. That the bytes are written in the right place is only
-  tested, and checked by the reading back.
-- The file server is never asked for a version that the record had when the downloads began, nor for
-  a picture that this run has already saved, however many albums it's in. Every request uses a link
-  that was looked up for that picture. That a broken transfer resumes without repeating bytes, and
-  that the lookup finds the right link, are only tested.
-- Every record that a run saves has each picture of the one that it loaded, and one that's no longer
-  listed keeps its caption. A saved file is only forgotten if it was found to be missing or changed,
-  so a later run doesn't download it again. Every listed picture is wanted, in the listed version.
-  That a saved record loads as it was, and that a file which a stopped run didn't record is found
-  again, are only tested.
+  was looked up for this picture, and names the version that's being downloaded.
+- A download is only moved into pictures/ after it has been read back, and found to have the size and
+  SHA-256 that it was meant to have. That check runs on every download.
+- A file only enters the record as the version that it was read and found to be.
+- Only tested: that the lookup finds the right link, that bytes are written at the right place, and
+  that the reading and hashing are right.
+
+**Nothing is overwritten (4).**
+- The program never writes to, replaces, moves or removes a file in pictures/.
+- A name that's handed out differs from those already handed out or found in its folder, so no two
+  albums are given the same page.
+- In albums/, no file that was found to be someone else's is replaced, and only those found to be the
+  program's pages are removed.
+- Only tested: telling those two apart, refusing a folder that has its own index.html, captions.csv
+  or report.txt, and that names are safe on any disk.
+
+**Removed pictures stay (5).**
+- Every record that a run saves has each picture of the one that it loaded, and a picture that's no
+  longer listed keeps its caption.
+- Only tested: that the pages and captions.csv show it.
+
+**An incomplete copy isn't called complete (6).**
 - `main` only returns 0 if this run's listing has no album that couldn't be listed, and the record
   that this run saved last has a file for every picture in that listing. The file is recorded as the
-  version that was listed, or one that the picture's link has named since. That the record matches
-  the disk is only tested.
-- A listing has read the top level, and has every album and picture that was named in an album that
-  it read. Each of those albums was read too, as far as a page with no `next`, or else is marked as
-  unlisted. Asking for the right page, and parsing it, are only tested.
-- "The copy is complete." is only worked out from the record that was just saved, and from this
-  listing's unlisted albums.
-- A name that's handed out differs from those already handed out or found in its folder.
-- No two albums get the same name for their pages, and no page replaces a file in albums/ that was
-  found to be someone else's. Only the program's own pages are removed. Telling the two apart is
-  only tested.
-- A batch is the most pictures that fit its budget, out of those that the catalog allows, and at
-  least one. Working out the budget from the speed is only tested.
+  version that was listed, or one that the picture's link has named since.
+- A listing has read the top level, and has the id of every album and picture in each album that it
+  read. Each of those albums was read too, as far as a page with no `next`, or is marked as unlisted.
+- The verdict is always worked out from the record that was saved last, and this listing's unlisted
+  albums. It's "The copy is complete." just when there are none of those, and the record has the
+  latest version of every picture that isn't marked as removed.
+- Only tested: asking for the right page and taking each picture's details from it, that the record
+  matches the disk, that the verdict is what's printed, and the rest of the report.
+
+**Batches.** A batch is the most pictures that fit its budget, out of those that the catalog allows,
+and at least one. Working out the budget from the speed is only tested.
 
 ## What's only tested
-Resuming, renewing links, retries, safe file names, the pages, the
-captions and the report. The tests run the whole program against a fake service, compare it with a
-model, and add kills, power cuts, disk errors and network faults. test/run.py runs the built program
-against the demo service. It has never met a real service.
+All of rule 7, about stopping and resuming. Also renewing links, retries, that the token and links
+don't leak, and all that's in the pages, captions.csv and report.txt.
+- The tests run the whole program against a fake service, and add kills, power cuts, disk errors and
+  network faults. The large file's simulation tries about a quarter of its single faults.
+- Drawn days add, move, replace, withhold and remove pictures, nest, move, rename, reorder, remove and
+  fail to list albums, and kill runs. After each run that ends, the test follows every link from
+  index.html, and compares the pages, captions.csv, report.txt and the downloads with a plain model.
+  That library has three albums and four pictures.
+- test/run.py runs the built program against the demo service. It has never met a real service.
 
 By hand, on the loopback address, 50,000 small pictures took 70 s, and a second run 1.3 s. A 5 GB
 file was killed halfway, and resumed.
