@@ -51,8 +51,9 @@ They'd also hold of a program that never downloaded anything, so that it finishe
 - A download is only moved into pictures/ after it has been read back, and found to have the size and
   SHA-256 that it was meant to have. That check runs on every download.
 - A file only enters the record as the version that it was read and found to be.
-- Only tested: that the lookup finds the right link, that bytes are written at the right place, and
-  that the reading and hashing are right.
+- Only tested: that the lookup finds the right link, that bytes are written at the right place, that
+  a whole download which an earlier run left is copied unchanged, and that the reading and hashing
+  are right.
 
 **Nothing is overwritten (4).**
 - The program never writes to, replaces, moves or removes a file in pictures/.

@@ -72,7 +72,15 @@ fn part_path(original: Original) -> Text { "{parts_folder}/{original.sha256}" }
 
 // Carries on from whatever an earlier run left.
 pub fn Home.open_part(self, original: Original) -> Part {
-  file = @folder.open_to_write(part_path(original), durable: false)
+  path = part_path(original)
+
+  // A whole part may be from a run whose sync failed, and that was stopped before it could remove
+  // it. Its bytes then read back well, but only a new copy of them is sure to reach the disk.
+  if @folder.stat(path)?.size == original.size {
+    @folder.save_with(path, add => @folder.open(path).read_with(add))
+  }
+
+  file = @folder.open_to_write(path, durable: false)
   size = file.size()
   Part { file, original, size }
 }

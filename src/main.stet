@@ -24,6 +24,7 @@ claim never uses files except [
   io.Folder.make_folders,
   io.Folder.sync,
   io.Folder.save,
+  io.Folder.save_with,
   io.Folder.remove,
   io.Folder.rename_new,
   io.Folder.open_to_write,
@@ -35,6 +36,7 @@ claim never uses files except [
 
 claim never uses io.Folder.rename_new except [home.Home.keep]
 claim before io.Folder.save(_, path, _, _, _) { not path.starts_with("pictures/") }
+claim before io.Folder.save_with(_, path, _, _, _) { path.starts_with(".portfolio/parts/") }
 claim before io.Folder.remove(_, path, _) { not path.starts_with("pictures/") }
 claim before io.Folder.open_to_write(_, path, _, _, _) { not path.starts_with("pictures/") }
 claim before io.Folder.rename_new(_, path, _, _, _) { not path.starts_with("pictures/") }
@@ -53,7 +55,9 @@ claim before io.Folder.remove(_, path, _) {
   }
 }
 
-// Bytes only reach a download by way of `receive`, which checks their version.
+// Bytes only reach a download by way of `receive`, which checks their version. `open_part` only
+// copies those that are there.
+claim never uses io.Folder.save_with except [home.Home.open_part]
 claim never uses io.File.write_at except [home.Part.add]
 claim never uses home.Part.add except [FileServer.receive]
 

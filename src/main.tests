@@ -334,6 +334,13 @@ test "a part that was damaged on the disk is downloaded again" {
   })
 }
 
+test "a whole part that an earlier run left isn't downloaded again" {
+  with_large_picture(() => {
+    write_file("home/.portfolio/parts/{hash(large_bytes("v1"))}", large_bytes("v1"))
+    expect copy_home().exit_code == 0 and has_large("large.tif", "v1") and Peers.bytes_sent == 0
+  })
+}
+
 test "a busy file server is left alone for as long as it asks" {
   with_service(() => {
     busy = Behavior { response: :status(429), headers: [("retry-after", "120")] }
@@ -620,6 +627,20 @@ test "a file that's found again isn't given to another picture with the same byt
     expect Peers.file_requests == ["puffin", "geyser", "aurora"]
     expect caption_rows().filter(row => row.path is none).map(row => row.id) == ["cat"]
     expect files_in(".portfolio/parts").is_empty()
+  })
+}
+
+test "a part whose sync failed just before a kill is saved for good by the next run" {
+  with_service(() => {
+    Peers.put_album("top", FakeAlbum { title: "", pictures: ["cat"] })
+    faults = "error(Disk.sync_yielding, 18, failed(other)), crash(FileControl.remove_in, 1), "
+      + "late_power_loss(after_failed_sync, 1)"
+    _ = simulate(replay: faults, () => copy_home())
+    expect read_file("home/.portfolio/parts/{hash("a cat")}") == "a cat"
+
+    expect copy_home().exit_code == 0 and Peers.file_requests == ["cat"]
+    power_loss()
+    expect saved_pictures() == ["cat.jpg: a cat"]
   })
 }
 
