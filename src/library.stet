@@ -116,6 +116,10 @@ fn Library.merge_pictures(edit self, listing: Listing) {
       and (listing.pictures.has(id) or now.caption == was.caption)
   }
 
+  claim every id, listed in listing.pictures {
+    @pictures.get(id) is some(now) and not now.is_removed and now.original == listed.original
+  }
+
   for id, listed in listing.pictures {
     fresh = Picture { name: listed.name, caption: listed.caption, original: listed.original }
     edit picture = @pictures.get_or_insert(id, fresh)
