@@ -35,25 +35,32 @@ claim never uses files except [
 ]
 
 claim never uses io.Folder.rename_new except [home.Home.keep]
-claim before io.Folder.save(_, path, _, _, _) { not path.starts_with("pictures/") }
+claim before io.Folder.rename_new(_, path, _, _, _) { path.starts_with(".portfolio/parts/") }
+claim before io.Folder.open_to_write(_, path, _, _, _) { path.starts_with(".portfolio/parts/") }
 claim before io.Folder.save_with(_, path, _, _, _) { path.starts_with(".portfolio/parts/") }
-claim before io.Folder.remove(_, path, _) { not path.starts_with("pictures/") }
-claim before io.Folder.open_to_write(_, path, _, _, _) { not path.starts_with("pictures/") }
-claim before io.Folder.rename_new(_, path, _, _, _) { not path.starts_with("pictures/") }
 
-// Nothing in albums/ is replaced or removed unless it's one of the program's own pages.
+// Only the program's own files are replaced or removed. In albums/, those are its pages.
 claim before io.Folder.save(_, path, _, _, _) {
-  if path.starts_with("albums/") {
-    last home.Home.list_albums returned files
-      and not files.others.any(name => path == "albums/{name}")
-  }
+  path.starts_with(".portfolio/")
+    or path is "index.html" | "captions.csv" | "report.txt"
+    or (path.starts_with("albums/")
+      and last home.Home.list_albums returned files
+      and not files.others.any(name => path == "albums/{name}"))
 }
 
 claim before io.Folder.remove(_, path, _) {
-  if path.starts_with("albums/") {
-    last home.Home.list_albums returned files and files.pages.any(name => path == "albums/{name}")
-  }
+  path.starts_with(".portfolio/parts/")
+    or (last home.Home.list_albums returned files
+      and files.pages.any(name => path == "albums/{name}"))
 }
+
+// Those paths all start at the top of the copy, since no other folder is opened.
+claim never uses io.Folder.open_or_create except [home.open]
+claim before io.Folder.open_or_create(_) { not io.Folder.open_or_create called }
+claim never uses io.Folder.open_to_read
+claim never uses io.Folder.open_to_edit except [io.Folder.open_or_create]
+claim never uses io.Folder.subfolder
+claim never uses io.Folder.with_parent
 
 // Bytes only reach a download by way of `receive`, which checks their version. `open_part` only
 // copies those that are there.
