@@ -750,6 +750,15 @@ test "pages overwrite neither each other nor her own files" {
   })
 }
 
+test "her copy of a page is kept, even if its name differs only in case" {
+  with_service(() => {
+    expect copy_home().exit_code == 0
+    hers = text_of("albums/Best.html") + "her notes"
+    write_file("home/albums/best.html", hers)
+    expect copy_home().exit_code == 0 and read_file("home/albums/best.html") == hers
+  })
+}
+
 test "a folder that has its own index.html, captions.csv or report.txt is refused" {
   with_service(() => {
     name = each("index.html", "captions.csv", "report.txt")
