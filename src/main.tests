@@ -759,6 +759,21 @@ test "her copy of a page is kept, even if its name differs only in case" {
   })
 }
 
+// These names are as close to a page's as they can be, without looking the same.
+test "no copy that she makes of a page is touched, whatever its album is called next" {
+  with_service(() => {
+    Peers.put_album("best", FakeAlbum { title: "Été", pictures: ["puffin"] })
+    expect copy_home().exit_code == 0
+    name = each("été.html", "ÉTÉ.html", "Été.HTML", " Été.html", "Été.html ", "Ete.html", "Été")
+    hers = text_of("albums/Été.html") + "her notes"
+    write_file("home/albums/{name}", hers)
+
+    Peers.put_album("best", FakeAlbum { title: each("Été", "été", "Hiver"), pictures: ["puffin"] })
+    expect copy_home().exit_code == 0 and read_file("home/albums/{name}") == hers
+    expect files_in("albums").size == 4
+  })
+}
+
 test "a folder that has its own index.html, captions.csv or report.txt is refused" {
   with_service(() => {
     name = each("index.html", "captions.csv", "report.txt")
