@@ -186,23 +186,32 @@ fn Home.examine(self, path: Str) -> Original {
 // The names in albums/: the pages that this program wrote, and whatever else is there.
 pub data AlbumFiles { pages: List<Text> = [], others: List<Text> = [] }
 
-// A page starts with a line that's made from its name, so a copy that someone has saved under
-// another name isn't taken for the program's own.
-fn stamp(name: Str) -> Text {
-  key = codec.hex(sha256.sha256(unicode.name_key(name)))
-  "<!-- portfolio rewrites this page. {key.first_bytes(16)} -->\n"
+// A page starts with lines that are made from its name, so a copy that someone has saved under
+// another name isn't taken for the program's own. Some disks change how an accent is written.
+fn stamp(name: Str) -> Text { "{loose_stamp(name)}<!-- {digest(unicode.nfc(name))} -->\n" }
+
+// Earlier releases only wrote this line, which ignores case.
+fn loose_stamp(name: Str) -> Text {
+  "<!-- portfolio rewrites this page. {digest(unicode.name_key(name))} -->\n"
 }
+
+fn digest(name: Str) -> Text { copy codec.hex(sha256.sha256(name)).first_bytes(16) }
 
 pub fn Home.list_albums(self) -> AlbumFiles {
   var files = AlbumFiles {}
   for entry in @folder.list("albums") {
-    mark = stamp(entry.name)
-    is_page = entry.stat.kind is :file
-      and @folder.open("albums/{entry.name}").read_exact(0, mark.size) == copy mark.bytes
+    is_page = entry.stat.kind is :file and @is_stamped(entry.name)
     if is_page { files.pages.push(entry.name) } else { files.others.push(entry.name) }
   }
 
   files
+}
+
+fn Home.is_stamped(self, name: Str) -> Bool {
+  file = @folder.open("albums/{name}")
+  [stamp(name), "{loose_stamp(name)}<!doctype"].any(
+    mark => file.read_exact(0, mark.size) == copy mark.bytes
+  )
 }
 
 pub fn Home.save_page(self, name: Str, page: Str) {

@@ -774,6 +774,24 @@ test "no copy that she makes of a page is touched, whatever its album is called 
   })
 }
 
+test "a page is still the program's if an earlier release wrote it, or the disk respelled it" {
+  with_service(() => {
+    Peers.put_album("best", FakeAlbum { title: "Été", pictures: ["puffin"] })
+    expect copy_home().exit_code == 0
+    page = text_of("albums/Été.html")
+    remove_file("home/albums/Été.html")
+    if each(true, false) {
+      first_line = "<!-- portfolio rewrites this page. {hash("été.html").first_bytes(16)} -->"
+      write_file("home/albums/Été.html", "{first_line}\n<!doctype html>")
+    } else {
+      write_file("home/albums/E\u{301}te\u{301}.html", page)
+    }
+
+    expect copy_home().exit_code == 0 and text_of("albums/Été.html") == page
+    expect files_in("albums").size == 3
+  })
+}
+
 test "a folder that has its own index.html, captions.csv or report.txt is refused" {
   with_service(() => {
     name = each("index.html", "captions.csv", "report.txt")
