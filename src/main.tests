@@ -802,6 +802,14 @@ test "a folder that has its own index.html, captions.csv or report.txt is refuse
   })
 }
 
+test "a first run whose token is refused doesn't let the next overwrite her index.html" {
+  with_service(() => {
+    expect run_command("CATALOG_TOKEN=wrong home").exit_code == 3
+    write_file("home/index.html", "her own")
+    expect copy_home().exit_code == 3 and text_of("index.html") == "her own"
+  })
+}
+
 test "names and captions can't break a page" {
   with_service(() => {
     Peers.put_picture("cat", FakePicture {
