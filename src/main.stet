@@ -62,6 +62,10 @@ claim never uses io.Folder.open_to_edit except [io.Folder.open_or_create]
 claim never uses io.Folder.subfolder
 claim never uses io.Folder.with_parent
 
+// Nothing is put in the folder until the library has been listed, so a run that fails before that
+// leaves no sign that the folder's files are the program's.
+claim before io.Folder.make_folders(_, _, _, _) { catalog.Catalog.list returned _ }
+
 // Bytes only reach a download by way of `receive`, which checks their version. `open_part` only
 // copies those that are there.
 claim never uses io.Folder.save_with except [home.Home.open_part]

@@ -810,6 +810,20 @@ test "a first run whose token is refused doesn't let the next overwrite her inde
   })
 }
 
+test "her index.html, captions.csv or report.txt is safe until a run has listed the library" {
+  with_service(() => {
+    name = each("index.html", "captions.csv", "report.txt")
+    set_peer("catalog", each(PeerResponse.slow(2s), :status(503), :stall))
+    first = start_command("home")
+    wait(1s)
+    write_file("home/{name}", "her own")
+    if each(true, false) { first.signal(:kill) } else { expect first.wait_for_exit(10m) == 3 }
+
+    set_peer("catalog", :ok)
+    expect copy_home().exit_code == 3 and text_of(name) == "her own"
+  })
+}
+
 test "names and captions can't break a page" {
   with_service(() => {
     Peers.put_picture("cat", FakePicture {
