@@ -31,7 +31,8 @@
 - The album pages are all directly in albums/, and their links give the nesting. A renamed album's
   old page is removed. Other files in albums/ are left alone.
 - Every run rewrites the pages, captions.csv and report.txt, so edits to them are lost. A folder that
-  has its own index.html, captions.csv or report.txt, and no .portfolio/, is refused.
+  has its own index.html, captions.csv or report.txt, and no .portfolio/, is refused. Nothing is put
+  in a folder until the library has been listed.
 - In captions.csv, a `'` is put before whatever a spreadsheet could run as a formula, even partway
   through a cell or a file's name.
 - A removed picture or album moves to the end of its album's page, under "No longer on the service".

@@ -31,9 +31,15 @@ pub fn open(path: Path) -> Home {
     fail Unusable { reason: "another run is using the folder" }
   }
 
-  if not folder.exists(".portfolio") {
+  Home { folder, lock, picture_names: Names.of([]) }
+}
+
+// Call this just before the first write. Once .portfolio/ is there, the summaries' names are the
+// program's.
+pub fn Home.move_in(edit self) {
+  if not @folder.exists(".portfolio") {
     for summary in Summary.all {
-      if folder.exists(summary.path) {
+      if @folder.exists(summary.path) {
         fail Unusable {
           reason: "the folder has its own {summary.path}, which would be overwritten",
         }
@@ -41,10 +47,10 @@ pub fn open(path: Path) -> Home {
     }
   }
 
-  folder.make_folders(parts_folder)
-  folder.make_folders("albums")
-  folder.make_folders("pictures")
-  Home { folder, lock, picture_names: Names.of(folder.list_names("pictures")) }
+  @folder.make_folders(parts_folder)
+  @folder.make_folders("albums")
+  @folder.make_folders("pictures")
+  @picture_names = Names.of(@folder.list_names("pictures"))
 }
 
 pub fn Home.load(self) -> Library {

@@ -146,6 +146,7 @@ fn copy_library(service: catalog.Catalog, server: FileServer, options: Options) 
     fail Failure.stopped("can't list the library: {e.operator_message()}")
   }
 
+  folder.move_in()
   var library = inventory.take_stock(folder, loaded, listing, options.verify)
   pictures = listing.pictures.size.with_noun("picture", "pictures")
   Console.print("Found {pictures} in {listing.titles.size.with_noun("album", "albums")}.")
