@@ -116,6 +116,14 @@ test "of several runs at once, one does the work and the others say that it's bu
   })
 }
 
+// A network disk may make one in every folder.
+test "someone else's folder among the parts doesn't stop a run" {
+  with_service(() => {
+    write_file("home/.portfolio/parts/@eaDir/thumbnail", "small")
+    expect copy_home().exit_code == 0
+  })
+}
+
 // ## Downloading
 
 test "a picture in several albums is downloaded once, and not again" {
