@@ -124,6 +124,25 @@ test "someone else's folder among the parts doesn't stop a run" {
   })
 }
 
+test "wherever someone else puts a folder, it's left alone and the copy is made" {
+  with_service(() => {
+    if each(false, true) { expect copy_home().exit_code == 0 }
+    place = each(
+      "@eaDir",
+      ".portfolio/@eaDir",
+      ".portfolio/parts/@eaDir",
+      "albums/@eaDir",
+      "albums/Trips.html",
+      "pictures/@eaDir",
+      "pictures/cat (version 2).jpg",
+    )
+    write_file("home/{place}/thumbnail", "a CAT")
+    Peers.replace("cat", "a CAT")
+    Peers.put_album("travel", FakeAlbum { title: "Trips", albums: ["iceland"] })
+    expect copy_home().exit_code == 0 and text_of("{place}/thumbnail") == "a CAT"
+  })
+}
+
 // ## Downloading
 
 test "a picture in several albums is downloaded once, and not again" {
