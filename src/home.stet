@@ -112,6 +112,7 @@ pub fn Home.remove_stale_parts(self, library: Library) {
   }
 
   for part in @folder.list(parts_folder) {
+    if part.stat.kind is not :file { continue }
     if part.stat.size == 0 or not wanted.has(part.name) {
       @folder.remove("{parts_folder}/{part.name}", durable: false)
     }
