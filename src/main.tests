@@ -954,6 +954,17 @@ test "a run that's killed leaves no report that calls the copy complete" {
   })
 }
 
+test "a run that can't write its pages leaves no report that calls the copy complete" {
+  with_service(() => {
+    set_peer("files", :slow(2s))
+    run = start_command("home")
+    wait(1s)
+    remove_file("home/index.html")
+    write_file("home/index.html/in the way", "")
+    expect run.wait_for_exit(1m) == 3 and report_lines()[0] != "The copy is complete."
+  })
+}
+
 test "a full disk stops the run and says so" {
   with_service(() => {
     set_peer("files", :slow(2s))
