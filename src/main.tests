@@ -1123,9 +1123,10 @@ test "whatever fails on a day of changes, only a whole copy is called complete, 
     model.list(world)
     _ = model.download(world)
 
+    // The day before's report said that a picture was missing.
     run = simulate(() => copy_home())
-    if run.exit_code == 0 {
-      power_loss()
+    if run.exit_code == 0 { power_loss() }
+    if run.exit_code == 0 or report_lines()[0] == "The copy is complete." {
       comparison.expect_copy_to_match(model, world)
     }
 

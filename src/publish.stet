@@ -8,6 +8,15 @@ import ./report { Troubles }
 
 // Saves the record, and then all that's made from it.
 pub fn save_all(folder: Home, library: Library, troubles: Troubles) {
+  // A report only calls the copy complete once the captions and pages are safely on the disk.
+  claim before Home.save_summary(_, summary, _) {
+    if summary is :report and report.is_complete(library, troubles) {
+      Home.save_summary(summary: :captions) returned _
+        and after write_indexes(_, _) returned _ { Home.sync_pages_and_summaries returned _ }
+        and write_indexes returned _
+    }
+  }
+
   folder.save(library)
   folder.save_summary(:report, report.text(library, troubles, Clock.now()))
   folder.save_summary(:captions, captions.table_of(library))
