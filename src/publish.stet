@@ -18,10 +18,14 @@ pub fn save_all(folder: Home, library: Library, troubles: Troubles) {
   }
 
   folder.save(library)
-  folder.save_summary(:report, report.text(library, troubles, Clock.now()))
+  report_text = report.text(library, troubles, Clock.now())
+
+  // Bad news goes first, in case the last report called the copy complete.
+  if not report.is_complete(library, troubles) { folder.save_summary(:report, report_text) }
   folder.save_summary(:captions, captions.table_of(library))
   write_indexes(folder, library)
   folder.sync_pages_and_summaries()
+  folder.save_summary(:report, report_text)
 }
 
 fn write_indexes(folder: Home, library: Library) {
