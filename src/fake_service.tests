@@ -25,6 +25,9 @@ pub type Quirk =
 pub data FakePicture { name: Text, bytes: Text, caption: Text = "", quirk: Quirk = :usual }
 pub data FakeAlbum { title: Text, albums: List<Text> = [], pictures: List<Text> = [] }
 
+// How the file server treats one request, whichever picture it's for.
+pub data Transfer { ignores_range: Bool = false, cut_after: Size? = none }
+
 // The album with the id "top" is the top level.
 pub shared data Service {
   albums: Map<Text, FakeAlbum> = Map(),
@@ -37,6 +40,7 @@ pub shared data Service {
   bytes_sent: Int = 0,
   file_requests: List<Text> = [],  // the picture that each one was for
   batches: List<Int> = [],         // how many links each batch asked for
+  transfers: List<Transfer> = [],  // for the next requests, in turn
   files_until_hang: Int? = none,
   has_hung: Bool = false,
   expired_uses: Int = 0,
@@ -92,6 +96,7 @@ pub fn Service.hang_after(edit self, files: Int?) {
 pub fn Service.set_files_url(edit self, url: Str) { @files_url = url }
 pub fn Service.set_speed(edit self, bytes_per_second: Int) { @bytes_per_second = bytes_per_second }
 
+pub fn Service.plan_transfers(edit self, transfers: List<Transfer>) { @transfers = transfers }
 pub fn Service.take_file_requests(edit self) -> List<Text> { replace(edit @file_requests, []) }
 
 pub fn Service.put_library(
@@ -220,8 +225,10 @@ fn Service.file(edit self, request: PeerRequest) -> FakeResponse {
 
   bytes = if picture.quirk is :sends(other) { other } else { picture.bytes }
 
+  transfer = if @transfers.is_empty() { Transfer {} } else { @transfers.remove(0) }
   var response = FakeResponse { headers: [("etag", etag(picture))], body: bytes }
   if request.header("if-range") == etag(picture)
+      and not transfer.ignores_range
       and picture.quirk is not :ignores_ranges | :ignores_ranges_and_cuts {
     (first, last) = range_of(request) else panic("a malformed range")
     if first >= bytes.size { return FakeResponse { status: 416 } }
@@ -240,7 +247,7 @@ fn Service.file(edit self, request: PeerRequest) -> FakeResponse {
   limit = match picture.quirk {
     :cut_after(size) => size
     :ignores_ranges_and_cuts => bytes.size / 2
-    else => bytes.size
+    else => transfer.cut_after else bytes.size
   }
 
   if response.body.size > limit {

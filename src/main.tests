@@ -7,7 +7,7 @@ import server/scenarios {
   set_peer_behavior, start_command, wait, wait_for, write_file,
 }
 import ./comparison
-import ./fake_service { FakeAlbum, FakePicture, Quirk, Service, hash }
+import ./fake_service { FakeAlbum, FakePicture, Quirk, Service, Transfer, hash }
 import ./model as library_model { Few, Model, World }
 import ./visitor { Tile, caption_rows, files_in, page_at, text_of }
 
@@ -318,6 +318,14 @@ test "a file server that stops honoring ranges has the file start again" {
     )
     expect run.exit_code == 0 and has_large("large.tif", "v1")
     expect Peers.bytes_sent == 65_536 + large_size
+  })
+}
+
+test "a large file is finished even if every third response is the whole file, and is cut off" {
+  with_large_picture(() => {
+    whole = Transfer { ignores_range: true, cut_after: 10_000 }
+    Peers.plan_transfers(List.filled_by(60, at => if at % 3 == 2 { whole } else { Transfer {} }))
+    expect copy_home().exit_code == 0 and has_large("large.tif", "v1")
   })
 }
 
