@@ -39,6 +39,7 @@ pub shared data Service {
   bytes_per_second: Int = 1_000_000,
   bytes_sent: Int = 0,
   file_requests: List<Text> = [],  // the picture that each one was for
+  range_starts: List<Int> = [],
   batches: List<Int> = [],         // how many links each batch asked for
   transfers: List<Transfer> = [],  // for the next requests, in turn
   files_until_hang: Int? = none,
@@ -209,6 +210,8 @@ fn Service.file(edit self, request: PeerRequest) -> FakeResponse {
   }
 
   @file_requests.push(request.route[1])
+  (first, last) = range_of(request) else panic("a malformed range")
+  @range_starts.push(first)
   if edit @pictures.get(request.route[1]) is some(unsettled)
       and unsettled.quirk is :replaced_before_each_request {
     unsettled.bytes += "!"
@@ -230,7 +233,6 @@ fn Service.file(edit self, request: PeerRequest) -> FakeResponse {
   if request.header("if-range") == etag(picture)
       and not transfer.ignores_range
       and picture.quirk is not :ignores_ranges | :ignores_ranges_and_cuts {
-    (first, last) = range_of(request) else panic("a malformed range")
     if first >= bytes.size { return FakeResponse { status: 416 } }
     end = min(last + 1, bytes.size)
     response.status = 206

@@ -30,6 +30,7 @@ pub fn FileServer.receive(self, link: Link, max_bytes: Size, edit part: Part) {
     any FileServer.open(_, _, _) returned call { call.response.header("etag") == link.etag }
   }
 
+  claim part.size >= old part.size  // Whatever the response is, the download loses no ground.
   claim FileServer.open.calls.size <= 1
 
   last = min(part.size + max_bytes, part.original.size) - 1

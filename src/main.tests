@@ -329,6 +329,24 @@ test "a large file is finished even if every third response is the whole file, a
   })
 }
 
+type Offset = Int where 0 <= it <= large_size
+type Mishaps = List<(Bool, Offset)> where it.size <= 5  // After six, it's left for the next run.
+
+test "however the responses are cut off, no byte that has arrived is asked for again" (
+  mishaps: Mishaps,
+) {
+  with_large_picture(() => {
+    Peers.set_speed(100_000)
+    Peers.plan_transfers(mishaps.map(((ignores_range, size)) => Transfer {
+      ignores_range,
+      cut_after: size,
+    }))
+
+    expect copy_home().exit_code == 0 and has_large("large.tif", "v1")
+    expect Peers.range_starts.is_sorted()
+  })
+}
+
 // ## Setbacks
 
 test "a link that stops working early is replaced, and the file is resumed" {
