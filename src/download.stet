@@ -162,11 +162,12 @@ fn Downloader.fill(edit self, queue: [Wanted], edit part: Part) {
   claim if fails Problem(:replaced(version)) { links.was_linked(queue[0].id, version) }
 
   var pause = Backoff.new(max_attempts: max_failures, first_delay: 2s, max_delay: 1m)
-  var furthest = part.size, refusals = 0
+  var refusals = 0
   while not part.is_full() {
+    had = part.size
     setback = @fetch_piece(queue, edit part)
-    if part.size > furthest {
-      (furthest, refusals) = (part.size, 0)
+    if part.size > had {
+      refusals = 0
       pause.reset()
     }
 

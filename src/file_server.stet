@@ -36,12 +36,14 @@ pub fn FileServer.receive(self, link: Link, max_bytes: Size, edit part: Part) {
   last = min(part.size + max_bytes, part.original.size) - 1
   var call = @open(link, "bytes={part.size}-{last}")
   span = pieces.place(head_of(call.response), link, part.size)
-  if span.start < part.size { part.clear() }
 
-  var bytes = List<u8>()
+  // If the server sends the whole file, the bytes that are already here are passed over.
+  var at = span.start, bytes = List<u8>()
   while (call.next(edit bytes) catch e { fail problem_of(e) }) {
-    if bytes.size > span.end - part.size { fail Problem.not_the_original }
-    part.add(bytes)
+    if bytes.size > span.end - at { fail Problem.not_the_original }
+    known = part.size - at
+    if bytes.size > known { part.add(bytes[known..]) }
+    at += bytes.size
   }
 
   if part.size < span.end { fail Problem.files_down("its response was cut short", 0s) }

@@ -98,11 +98,6 @@ pub fn Part.add(edit self, bytes: [u8]) {
   @size += bytes.size
 }
 
-pub fn Part.clear(edit self) {
-  @file.resize(0)
-  @size = 0
-}
-
 // Removes the parts that no run will finish, as their pictures were replaced or removed. The notes
 // of owners go too, so the record has to be saved first.
 pub fn Home.remove_stale_parts(self, library: Library) {

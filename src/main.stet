@@ -29,7 +29,6 @@ claim never uses files except [
   io.Folder.rename_new,
   io.Folder.open_to_write,
   io.File.write_at,
-  io.File.resize,
   io.File.sync,
   io.File.close,
 ]

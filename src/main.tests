@@ -306,7 +306,7 @@ test "a run that's killed is resumed by the next" {
   })
 }
 
-test "a file server that stops honoring ranges has the file start again" {
+test "a file server that stops honoring ranges still finishes the file" {
   with_large_picture(() => {
     (run, _) = tasks.all(
       () => copy_home(),
