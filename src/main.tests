@@ -3,8 +3,8 @@ import csv
 import tasks
 import server/scenarios {
   Behavior, CommandResult, PeerResponse, Peers, checkpoint, count_writes_containing, last_as_reply,
-  peer_address, power_loss, read_file, remove_file, run_command, set_disk_fault, set_peer,
-  set_peer_behavior, start_command, wait, wait_for, write_file,
+  main_host, peer_address, power_loss, read_file, remove_file, run_command, set_disk_fault,
+  set_peer, set_peer_behavior, start_command, wait, wait_for, write_file,
 }
 import ./comparison
 import ./fake_service { FakeAlbum, FakePicture, Quirk, Service, Transfer, hash }
@@ -558,6 +558,33 @@ test "nothing is downloaded again after a file is renamed or the record is lost"
     if each(false, true) { remove_file("home/.portfolio/library.json") }
     run = copy_home()
     expect run.exit_code == 0 and run.stdout.contains("Downloaded 0") and Peers.bytes_sent == 36
+  })
+}
+
+// ## A small disk
+
+fn leave_free(bytes: Int) {
+  main_host().edit_disk(disk => { disk.free_bytes = bytes })
+}
+
+fn leave_part(version: Str, size: Int) {
+  write_file("home/.portfolio/parts/{hash(large_bytes(version))}", large_bytes(version)[..size])
+}
+
+test "a part of a replaced version doesn't keep the disk full for good" {
+  with_large_picture(() => {
+    leave_part("v0", 200_000)
+    leave_free(200_000)
+    _ = copy_home()
+    expect copy_home().exit_code == 0 and has_large("large.tif", "v1")
+  })
+}
+
+test "a whole part that an earlier run left doesn't need twice its room" {
+  with_large_picture(() => {
+    leave_part("v1", large_size)
+    leave_free(100_000)
+    expect copy_home().exit_code == 0 and has_large("large.tif", "v1")
   })
 }
 
