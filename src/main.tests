@@ -588,6 +588,19 @@ test "a whole part that an earlier run left doesn't need twice its room" {
   })
 }
 
+// The first run may find the disk full, but then it has to make room.
+test "whatever parts are left, a disk with room for the copy gets it within two runs" {
+  with_large_picture(() => {
+    (stale, wanted) = (each(0, 100_000, large_size - 1), each(0, 100_000, large_size))
+    leave_part("v0", stale)
+    leave_part("v1", wanted)
+    leave_free(max(large_size + 20_000 - stale - wanted, 0))
+    _ = copy_home()
+    expect copy_home().exit_code == 0 and has_large("large.tif", "v1")
+    if wanted < large_size { expect Peers.range_starts.all(start => start >= wanted) }
+  })
+}
+
 // ## Crashes and faults
 
 test "whatever fails, only originals are saved, and the next run finishes without repeats" {
