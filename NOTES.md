@@ -49,6 +49,9 @@
   run tries those last.
 - After a power cut, the one download that was under way may have to start again.
 - A download that was whole when its run stopped is copied afresh, which briefly takes twice its room.
+  If there isn't room, it's downloaded again.
+- A full disk stops the run. It then clears the unfinished downloads of replaced and removed
+  pictures, so the next run may have room.
 - Only one run can use a folder at a time. A second exits with 3 at once.
 - A damaged .portfolio/library.json stops the run. If it's deleted, the next run recognizes the saved
   pictures again. The files of removed pictures stay, but leave the pages and captions.csv.

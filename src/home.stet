@@ -11,6 +11,7 @@ import ./original { Original }
 
 const record_file = ".portfolio/library.json"
 const parts_folder = ".portfolio/parts"
+const note_extension = ".owner"
 
 // The files at the top of the copy, which every run rewrites.
 pub table Summary | path: Str {
@@ -81,9 +82,15 @@ pub fn Home.open_part(self, original: Original) -> Part {
   path = part_path(original)
 
   // A whole part may be from a run whose sync failed, and that was stopped before it could remove
-  // it. Its bytes then read back well, but only a new copy of them is sure to reach the disk.
+  // it. Its bytes then read back well, but only a new copy of them is sure to reach the disk. If
+  // there's no room for one, the download starts again.
   if @folder.stat(path)?.size == original.size {
-    @folder.save_with(path, add => @folder.open(path).read_with(add))
+    @folder.save_with(
+      path,
+      add => @folder.open(path).read_with(add),
+    ) catch io.Error { reason: :full, .. } {
+      @folder.remove(path)
+    }
   }
 
   file = @folder.open_to_write(path, durable: false)
@@ -98,8 +105,7 @@ pub fn Part.add(edit self, bytes: [u8]) {
   @size += bytes.size
 }
 
-// Removes the parts that no run will finish, as their pictures were replaced or removed. The notes
-// of owners go too, so the record has to be saved first.
+// Removes the parts that no run will finish, as their pictures were replaced or removed.
 pub fn Home.remove_stale_parts(self, library: Library) {
   var wanted = Set<Text>()
   for _, picture in library.pictures {
@@ -107,7 +113,7 @@ pub fn Home.remove_stale_parts(self, library: Library) {
   }
 
   for part in @folder.list(parts_folder) {
-    if part.stat.kind is not :file { continue }
+    if part.stat.kind is not :file or part.name.ends_with(note_extension) { continue }
     if part.stat.size == 0 or not wanted.has(part.name) {
       @folder.remove("{parts_folder}/{part.name}", durable: false)
     }
@@ -127,11 +133,20 @@ pub fn Home.sync_picture_names(self) { @folder.sync("pictures") }
 pub fn Home.examine_picture(self, name: Str) -> Original { @examine("pictures/{name}") }
 
 // A checksum can't say which twin a file is for, so a note says that until the record does.
-fn owner_note(name: Str) -> Text { "{parts_folder}/{codec.hex(sha256.sha256(name))}.owner" }
+fn owner_note(name: Str) -> Text {
+  "{parts_folder}/{codec.hex(sha256.sha256(name))}{note_extension}"
+}
 
 pub fn Home.noted_owner(self, name: Str) -> Text? {
   note = @folder.read(owner_note(name)) catch io.Error { reason: :missing, .. } { return none }
   note.into_text()
+}
+
+// The record has to be saved first.
+pub fn Home.remove_owner_notes(self) {
+  for name in @folder.list_names(parts_folder) {
+    if name.ends_with(note_extension) { @folder.remove("{parts_folder}/{name}", durable: false) }
+  }
 }
 
 // Moves a part into pictures/, under a name that's free. If its bytes aren't the original's, it's

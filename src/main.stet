@@ -150,14 +150,20 @@ fn copy_library(service: catalog.Catalog, server: FileServer, options: Options) 
   pictures = listing.pictures.size.with_noun("picture", "pictures")
   Console.print("Found {pictures} in {listing.titles.size.with_noun("album", "albums")}.")
 
-  // If the downloads are cut short, no earlier run's report is left to call the copy complete.
-  var troubles = Troubles { unlisted: listing.unlisted }
-  publish.save_all(folder, library, troubles)
+  var troubles = Troubles { unlisted: listing.unlisted }, downloader = Downloader(service, server)
+  {
+    // If the downloads are cut short, no earlier run's report is left to call the copy complete.
+    publish.save_all(folder, library, troubles)
+    troubles.problems = downloader.fetch_all(edit folder, edit library)
+    publish.save_all(folder, library, troubles)
+  } catch io.Error(e) {
+    // Parts aren't cleared sooner, since a link may name a version that the listing didn't.
+    if e.reason is :full { folder.remove_stale_parts(library) }
+    fail e
+  }
 
-  var downloader = Downloader(service, server)
-  troubles.problems = downloader.fetch_all(edit folder, edit library)
-  publish.save_all(folder, library, troubles)
   folder.remove_stale_parts(library)
+  folder.remove_owner_notes()
 
   Console.print("Downloaded {downloader.downloaded}. {report.verdict(library, troubles)}")
   if report.is_complete(library, troubles) { return 0 }
