@@ -601,6 +601,19 @@ test "whatever parts are left, a disk with room for the copy gets it within two 
   })
 }
 
+// On a FAT32 disk, it's 4 GB.
+fn limit_files_to(bytes: Int) {
+  main_host().edit_disk(disk => { disk.max_file_size = bytes })
+}
+
+test "a file that's too large for the disk doesn't hold up the others" {
+  with_service(() => {
+    Peers.replace("cat", large_bytes("v1"))
+    limit_files_to(100_000)
+    expect copy_home().exit_code == 1 and saved_pictures().size == 3
+  })
+}
+
 // ## Crashes and faults
 
 test "whatever fails, only originals are saved, and the next run finishes without repeats" {
