@@ -614,6 +614,27 @@ test "a file that's too large for the disk doesn't hold up the others" {
   })
 }
 
+type NearLimit = Int where 19_998 <= it <= 20_002
+type NearLimits = List<NearLimit> where it.size <= 7
+
+test "all that the disk can hold is saved, and the rest is reported until it can" (
+  sizes: NearLimits,
+) {
+  with_service(() => {
+    Peers.fill(count: sizes.size, size: 2)
+    for at, size in sizes { Peers.replace("p{at}", "p{at}".pad_end(size)) }
+    limit_files_to(20_000)
+    expect copy_home().exit_code == if sizes.all(size => size <= 20_000) { 0 } else { 1 }
+    for at, size in sizes {
+      expect files_in("pictures").has("p{at}.jpg") == (size <= 20_000)
+      expect text_of("report.txt").contains("(id p{at}): it's too large") == (size > 20_000)
+    }
+
+    limit_files_to(30_000)
+    expect copy_home().exit_code == 0 and files_in("pictures").size == sizes.size
+  })
+}
+
 // ## Crashes and faults
 
 test "whatever fails, only originals are saved, and the next run finishes without repeats" {
