@@ -52,6 +52,8 @@
   If there isn't room, it's downloaded again.
 - A full disk stops the run. It then clears the unfinished downloads of replaced and removed
   pictures, so the next run may have room.
+- A file that's too large for the kind of disk, as 4 GB is for FAT32, is reported as missing. What
+  did fit is kept, so it resumes if the folder is moved to another disk.
 - Only one run can use a folder at a time. A second exits with 3 at once.
 - A damaged .portfolio/library.json stops the run. If it's deleted, the next run recognizes the saved
   pictures again. The files of removed pictures stay, but leave the pages and captions.csv.

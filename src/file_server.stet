@@ -1,5 +1,6 @@
 // The server that holds the files. It never gets the catalog's token.
 import error
+import io
 import net
 import settings
 import system
@@ -42,7 +43,10 @@ pub fn FileServer.receive(self, link: Link, max_bytes: Size, edit part: Part) {
   while (call.next(edit bytes) catch e { fail problem_of(e) }) {
     if bytes.size > span.end - at { fail Problem.not_the_original }
     known = part.size - at
-    if bytes.size > known { part.add(bytes[known..]) }
+    if bytes.size > known {
+      part.add(bytes[known..]) catch io.Error { reason: :too_large, .. } { fail Problem.too_large }
+    }
+
     at += bytes.size
   }
 

@@ -11,6 +11,7 @@ pub type Problem =
   | other_version
   | wrong_piece
   | not_the_original
+  | too_large
   | files_down(detail: Text, retry_after: Duration)
   | catalog_down(detail: Text)
   | not_tried
@@ -24,7 +25,7 @@ pub fn Problem.remedy(self) -> Remedy {
     :replaced(_) => :start_over
     :not_the_original => :start_over  // A power cut may have damaged what was here.
     :catalog_down(_) => :give_up      // Its client has already tried again.
-    :preview_only | :gone | :no_link | :foreign_link | :not_tried => :give_up
+    :preview_only | :gone | :no_link | :foreign_link | :too_large | :not_tried => :give_up
   }
 }
 
@@ -42,6 +43,7 @@ pub fn Problem.explanation(self) -> Text {
     :other_version => "the file server has a different version from the catalog"
     :wrong_piece => "the file server sent the wrong piece of it"
     :not_the_original => "the file server sent something else, such as a preview or a damaged file"
+    :too_large => "it's too large a file for this kind of disk"
     :files_down(detail, _) => "the file server failed: {detail}"
     :catalog_down(detail) => "the catalog failed to issue a link: {detail}"
     :not_tried => "the run ended before it was downloaded"
