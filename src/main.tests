@@ -771,6 +771,16 @@ test "a part whose sync failed just before a kill is saved for good by the next 
   })
 }
 
+test "a download that was whole when its run stopped is kept, though its picture is removed" {
+  with_service(() => {
+    Peers.set_quirk("cat", :status(503))
+    expect copy_home().exit_code == 1
+    write_file("home/.portfolio/parts/{hash("a cat")}", "a cat")
+    Peers.put_album("top", FakeAlbum { title: "" })
+    expect copy_home().exit_code == 0 and saved_pictures() == sample_pictures
+  })
+}
+
 test "whatever fails, a saved picture whose twin is missing isn't downloaded again" {
   with_twins(() => {
     Peers.put_album("top", FakeAlbum { title: "", pictures: ["cat", "puffin"] })
