@@ -781,6 +781,26 @@ test "a download that was whole when its run stopped is kept, though its picture
   })
 }
 
+test "whatever fails, an original that has all arrived is kept after it leaves the service" {
+  with_service(() => {
+    Peers.put_album("top", FakeAlbum { title: "", pictures: ["cat"] })
+    is_replaced = each(false, true)
+    _ = simulate(() => copy_home())
+    has_arrived = read_file("home/.portfolio/parts/{hash("a cat")}") == "a cat"
+      or saved_pictures().has("cat.jpg: a cat")
+
+    Peers.replace("cat", "a CAT")
+    if not is_replaced { Peers.put_album("top", FakeAlbum { title: "" }) }
+    expect copy_home().exit_code == 0
+    power_loss()
+
+    page = page_at("index.html")
+    shown = (page.current.pictures + page.former.pictures).flat_map(tile => tile.paths())
+    expect shown.count(path => text_of(path) == "a cat") == if has_arrived { 1 } else { 0 }
+    expect shown.size == files_in("pictures").size
+  })
+}
+
 test "whatever fails, a saved picture whose twin is missing isn't downloaded again" {
   with_twins(() => {
     Peers.put_album("top", FakeAlbum { title: "", pictures: ["cat", "puffin"] })
