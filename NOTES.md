@@ -49,7 +49,8 @@
   run tries those last.
 - After a power cut, the one download that was under way may have to start again.
 - A download that was whole when its run stopped is copied afresh, which briefly takes twice its room.
-  If there isn't room, it's downloaded again.
+  It's saved even if it has since left the service. If there isn't room, it's thrown away, and
+  downloaded again if it can be.
 - A full disk stops the run. It then clears the unfinished downloads of replaced and removed
   pictures, so the next run may have room.
 - A file that's too large for the kind of disk, as 4 GB is for FAT32, is reported as missing. What

@@ -5,7 +5,6 @@ import ./file_server { FileServer }
 import ./home { Home, Part }
 import ./library { Library, Picture, SavedFile }
 import ./links { Links, Wanted }
-import ./names
 import ./original { Original }
 import ./pace { Meter }
 import ./problem { Problem }
@@ -152,9 +151,8 @@ fn Downloader.fetch_version(
 
   var part = folder.open_part(picture.original)
   @fill(queue, edit part)
-  name = names.for_picture(picture.name).with_version(picture.files.size + 1)
   twin: Id? = if @twins.has(picture.original) { queue[0].id } else { none }
-  folder.keep(part, name, twin) else fail Problem.not_the_original
+  folder.keep(part, picture.next_file_name(), twin) else fail Problem.not_the_original
 }
 
 // Keeps going for as long as it gets further, however often the transfer breaks.

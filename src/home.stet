@@ -77,6 +77,10 @@ pub type Part { file: io.File, pub readonly original: Original, pub readonly siz
 
 fn part_path(original: Original) -> Text { "{parts_folder}/{original.sha256}" }
 
+pub fn Home.has_whole_part(self, original: Original) -> Bool {
+  @folder.stat(part_path(original))?.size == original.size
+}
+
 // Carries on from whatever an earlier run left.
 pub fn Home.open_part(self, original: Original) -> Part {
   path = part_path(original)
@@ -84,7 +88,7 @@ pub fn Home.open_part(self, original: Original) -> Part {
   // A whole part may be from a run whose sync failed, and that was stopped before it could remove
   // it. Its bytes then read back well, but only a new copy of them is sure to reach the disk. If
   // there's no room for one, the download starts again.
-  if @folder.stat(path)?.size == original.size {
+  if @has_whole_part(original) {
     @folder.save_with(
       path,
       add => @folder.open(path).read_with(add),
@@ -107,11 +111,7 @@ pub fn Part.add(edit self, bytes: [u8]) {
 
 // Removes the parts that no run will finish, as their pictures were replaced or removed.
 pub fn Home.remove_stale_parts(self, library: Library) {
-  var wanted = Set<Text>()
-  for _, picture in library.pictures {
-    if picture.needs_download() { wanted.add(picture.original.sha256) }
-  }
-
+  wanted = library.wanted_checksums()
   for part in @folder.list(parts_folder) {
     if part.stat.kind is not :file or part.name.ends_with(note_extension) { continue }
     if part.stat.size == 0 or not wanted.has(part.name) {
@@ -150,7 +150,7 @@ pub fn Home.remove_owner_notes(self) {
 }
 
 // Moves a part into pictures/, under a name that's free. If its bytes aren't the original's, it's
-// thrown away, and the result is none. `twin` is the picture's id, if another has the same bytes.
+// thrown away, and the result is none. `twin` is the picture's id, if another may share its bytes.
 pub fn Home.keep(edit self, take part: Part, wanted: SafeName, twin: Id?) -> SavedFile? {
   // What's moved is the file that was just read, and found to have the original's size and
   // checksum.

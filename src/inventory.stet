@@ -2,10 +2,16 @@
 import ./catalog { Id, Listing }
 import ./home { Home }
 import ./library { Library, SavedFile }
+import ./original { Original }
 import ./rules
 
 // The record as it stands today, from the one that was loaded, the disk and the listing.
-pub fn take_stock(folder: Home, take loaded: Library, listing: Listing, verify: Bool) -> Library {
+pub fn take_stock(
+  edit folder: Home,
+  take loaded: Library,
+  listing: Listing,
+  verify: Bool,
+) -> Library {
   claim if succeeds { rules.keeps(old loaded, result, listing) }
   claim if succeeds {
     every id, listed in listing.pictures {
@@ -20,9 +26,11 @@ pub fn take_stock(folder: Home, take loaded: Library, listing: Listing, verify: 
   lost = forget_lost_files(folder, edit library, verify)
   adopt_found_files(folder, edit library, lost)
   prove rules.keeps(old loaded, library, Listing {})
+  sought = library.sought()
   library.merge(listing)
   prove rules.keeps(old loaded, library, listing)
   adopt_found_files(folder, edit library)
+  keep_last_copies(edit folder, edit library, sought)
   library
 }
 
@@ -80,4 +88,31 @@ fn adopt_found_files(folder: Home, edit library: Library, lost: Set<Id> = Set())
   }
 
   folder.sync_picture_names()  // That run may have been stopped before it had done this, too.
+}
+
+// A download may have been whole when its run stopped. If that version has since left the service,
+// this is the only copy of it. `sought` is what that run's record lacked.
+fn keep_last_copies(edit folder: Home, edit library: Library, sought: Map<Original, List<Id>>) {
+  claim library.builds_on(old library)
+  claim wants_the_same(old library, library)
+
+  wanted = library.wanted_checksums()
+  for original, ids in sought {
+    invariant library.builds_on(old library)
+    invariant wants_the_same(old library, library)
+
+    if wanted.has(original.sha256) or not folder.has_whole_part(original) { continue }
+    id = ids[0]
+    part = folder.open_part(original)
+    file = folder.keep(part, library.pictures[id].next_file_name(), id) else continue
+    library.add_file(id, file)
+  }
+}
+
+spec fn wants_the_same(was: Library, now: Library) -> Bool {
+  every id, earlier in was.pictures {
+    now.pictures.get(id) is some(later)
+      and later.original == earlier.original
+      and later.is_removed == earlier.is_removed
+  }
 }

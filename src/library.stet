@@ -2,6 +2,7 @@
 // because the service has stopped listing it.
 import json { Json }
 import ./catalog { Contents, Id, Listing }
+import ./names { SafeName }
 import ./original { Original }
 
 // A file in pictures/, and the original that it was found to be.
@@ -45,6 +46,20 @@ pub fn Picture.file(self) -> Text? {
 }
 
 pub fn Picture.needs_download(self) -> Bool { not @is_removed and @file() is none }
+
+pub fn Picture.next_file_name(self) -> SafeName {
+  names.for_picture(@name).with_version(@files.size + 1)
+}
+
+// The checksums of the versions that are still to be downloaded.
+pub fn Library.wanted_checksums(self) -> Set<Text> {
+  var wanted = Set<Text>()
+  for _, picture in @pictures {
+    if picture.needs_download() { wanted.add(picture.original.sha256) }
+  }
+
+  wanted
+}
 
 // The pictures whose latest versions aren't here, by those versions. Pictures with the same bytes
 // are twins, and share an entry.

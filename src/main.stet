@@ -146,7 +146,7 @@ fn copy_library(service: catalog.Catalog, server: FileServer, options: Options) 
   }
 
   folder.move_in()
-  var library = inventory.take_stock(folder, loaded, listing, options.verify)
+  var library = inventory.take_stock(edit folder, loaded, listing, options.verify)
   pictures = listing.pictures.size.with_noun("picture", "pictures")
   Console.print("Found {pictures} in {listing.titles.size.with_noun("album", "albums")}.")
 
