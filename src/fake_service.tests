@@ -28,6 +28,16 @@ pub data FakeAlbum { title: Text, albums: List<Text> = [], pictures: List<Text> 
 // How the file server treats one request, whichever picture it's for.
 pub data Transfer { ignores_range: Bool = false, cut_after: Size? = none }
 
+// The service is too busy for that many calls of one kind, once it has answered `after` of them.
+// The kind is "library", "albums", "links" or "files".
+pub data Rush {
+  kind: Text,
+  calls: Int,
+  after: Int = 0,
+  status: Int = 429,
+  retry_after: Int? = none,
+}
+
 // The album with the id "top" is the top level.
 pub shared data Service {
   albums: Map<Text, FakeAlbum> = Map(),
@@ -42,6 +52,9 @@ pub shared data Service {
   range_starts: List<Int> = [],
   batches: List<Int> = [],         // how many links each batch asked for
   transfers: List<Transfer> = [],  // for the next requests, in turn
+  rush: Rush? = none,
+  resting_until: Map<Text, Int> = Map(),  // when each server's Retry-After ends, in milliseconds
+  early_calls: Int = 0,
   files_until_hang: Int? = none,
   has_hung: Bool = false,
   expired_uses: Int = 0,
@@ -70,6 +83,7 @@ pub fn Service.sample() -> Service {
 
 pub Service is Peers {
   fn respond(edit self, request: PeerRequest) -> FakeResponse {
+    if @busy_response(request) is some(response) { return response }
     if request.peer == "files" { return @file(request) }
     if request.header("authorization") != "Bearer test-token" {
       return FakeResponse { status: 401 }
@@ -98,6 +112,7 @@ pub fn Service.set_files_url(edit self, url: Str) { @files_url = url }
 pub fn Service.set_speed(edit self, bytes_per_second: Int) { @bytes_per_second = bytes_per_second }
 
 pub fn Service.plan_transfers(edit self, transfers: List<Transfer>) { @transfers = transfers }
+pub fn Service.set_rush(edit self, rush: Rush) { @rush = rush }
 pub fn Service.take_file_requests(edit self) -> List<Text> { replace(edit @file_requests, []) }
 
 pub fn Service.put_library(
@@ -120,6 +135,20 @@ pub fn Service.fill(edit self, count: Int, size: Int) {
   for id in ids {
     @pictures[id] = FakePicture { name: "{id}.jpg", bytes: id.pad_end(size) }
   }
+}
+
+fn Service.busy_response(edit self, request: PeerRequest) -> FakeResponse? {
+  if request.at.ms() < (@resting_until.get(request.peer) else 0) { @early_calls += 1 }
+  edit rush = @rush else return none
+  if rush.kind != (if request.peer == "files" { "files" } else { request.route[1] }) { return none }
+  rush.after -= 1
+  if rush.after >= 0 or rush.calls == 0 { return none }
+
+  rush.calls -= 1
+  status = rush.status
+  seconds = rush.retry_after else return FakeResponse { status }
+  @resting_until[request.peer] = request.at.ms() + seconds * 1000
+  FakeResponse { status, headers: [("retry-after", "{seconds}")] }
 }
 
 // ## The catalog server

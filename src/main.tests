@@ -7,7 +7,7 @@ import server/scenarios {
   set_peer, set_peer_behavior, start_command, wait, wait_for, write_file,
 }
 import ./comparison
-import ./fake_service { FakeAlbum, FakePicture, Quirk, Service, Transfer, hash }
+import ./fake_service { FakeAlbum, FakePicture, Quirk, Rush, Service, Transfer, hash }
 import ./model as library_model { Few, Model, World }
 import ./visitor { Tile, caption_rows, files_in, page_at, text_of }
 
@@ -408,6 +408,20 @@ test "a busy file server is left alone for as long as it asks" {
       },
     )
     expect run.exit_code == 0 and Peers.expired_uses == 0
+  })
+}
+
+test "a catalog that's busy once, with an unusual status, doesn't end the run" {
+  with_service(() => {
+    Peers.set_rush(Rush { kind: "library", calls: 1, status: 529 })
+    expect copy_home().exit_code == 0
+  })
+}
+
+test "giving up on one picture doesn't cut a server's rest short" {
+  with_service(() => {
+    Peers.set_rush(Rush { kind: each("files", "links"), calls: 6, retry_after: 400 })
+    expect start_command("home").wait_for_exit(2h) == 1 and Peers.early_calls == 0
   })
 }
 
