@@ -425,6 +425,29 @@ test "giving up on one picture doesn't cut a server's rest short" {
   })
 }
 
+test "any call that finds a server busy is tried again" {
+  with_service(() => {
+    kind = each("library", "albums", "links", "files")
+    Peers.set_rush(Rush { kind, calls: 2, status: each(429, 500, 501, 503, 507, 529, 599) })
+    expect copy_home().exit_code == 0 and saved_pictures() == sample_pictures
+  })
+}
+
+test "however long a server is busy, no call comes before its Retry-After has passed" {
+  with_service(() => {
+    Peers.set_rush(Rush {
+      kind: each("albums", "links", "files"),
+      calls: each(2, 7),
+      after: each(0, 1),
+      status: each(429, 500, 503),
+      retry_after: each(45, 600),
+    })
+
+    _ = start_command("home").wait_for_exit(2h)
+    expect Peers.early_calls == 0
+  })
+}
+
 test "an outage stops the run, and pictures that always fail don't hold up the next" {
   with_service(() => {
     Peers.fill(count: 7, size: 2)
