@@ -44,7 +44,8 @@
   run's report stays. A report gives its own time.
 - Pictures are downloaded one at a time. One is left for the next run after three refused links or six
   failed requests in a row that get it no further, or after three starts that end in a replacement or
-  the wrong bytes. Retry-After is obeyed for up to ten minutes.
+  the wrong bytes. Retry-After is obeyed for up to ten minutes, and also holds back the next picture
+  or album.
 - A run stops downloading once five pictures in a row have failed because a server is down. The next
   run tries those last.
 - After a power cut, the one download that was under way may have to start again.

@@ -1,8 +1,10 @@
 // The catalog server, which lists the albums and issues download links. API.md has its protocol.
 import error
 import json { Json }
+import tasks
 import web
 import ./original { Original }
+import ./pace { max_retry_after }
 
 pub type Catalog { api: web.Client }
 
@@ -37,7 +39,7 @@ pub fn from_settings() -> Catalog {
   api = web.from_env(url: "CATALOG_URL", bearer: "CATALOG_TOKEN")
   retry = web.Retry {
     max_attempts: 5,
-    statuses: [429, 500, 502, 503, 504],
+    statuses: [u16(429)] + List.filled_by(100, offset => u16(500 + offset)),
     first_delay: 1s,
     max_delay: 30s,
     time_limit: 10m,
@@ -45,6 +47,9 @@ pub fn from_settings() -> Catalog {
 
   Catalog { api: web.Client { ..api, timeout: 30s, retry } }
 }
+
+// How long to leave the catalog alone, once its client has given up on a call.
+pub fn rest_after(failure: error.Error) -> Duration { min(failure.wait(), max_retry_after) }
 
 pub fn Catalog.links(self, pictures: [Id]) -> Batch {
   @api.post_json<Batch>("/links", json.object().put("pictures", pictures).finish(), effect: :reads)
@@ -72,6 +77,7 @@ pub fn Catalog.list(self) -> Listing {
     }
 
     pages = @pages(id) catch e {
+      _ = tasks.sleep(rest_after(e))
       _ = @page(none, none)  // If the catalog is down, don't wait for it at every album in turn.
       listing.unlisted[id] = e.operator_message()
       continue

@@ -1,5 +1,6 @@
 // Downloads the originals that aren't here yet, one after another.
 import backoff { Backoff }
+import tasks
 import ./catalog { Catalog, Id }
 import ./file_server { FileServer }
 import ./home { Home, Part }
@@ -57,6 +58,9 @@ pub fn Downloader.fetch_all(
     invariant library.builds_on(old library)
 
     if outages_in_a_row == max_outages_in_a_row { break }
+
+    // A server's Retry-After outlasts the picture that it was sent for.
+    if outages_in_a_row > 0 { _ = tasks.sleep(problems[queue[at - 1].id].rest()) }
     if Clock.monotonic() - saved_at >= save_interval {
       folder.save(library)
       saved_at = Clock.monotonic()

@@ -7,10 +7,9 @@ import system
 import web
 import ./catalog { Link }
 import ./home { Part }
+import ./pace { max_retry_after }
 import ./pieces { Head }
 import ./problem { Problem }
-
-const max_retry_after = 10m
 
 pub type FileServer { address: Url }
 

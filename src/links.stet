@@ -1,4 +1,5 @@
 // Asks for download links just before they're needed, and holds the latest batch of them.
+import tasks
 import ./catalog { Batch, Catalog, Id, Link }
 import ./original { Original }
 import ./pace { Meter }
@@ -52,7 +53,7 @@ fn Links.has_fresh(self, id: Id) -> Bool {
 }
 
 fn Links.renew(edit self, queue: [Wanted], meter: Meter) {
-  claim if fails { fails Problem(:catalog_down(_)) }
+  claim if fails { fails Problem(:catalog_down(_, _)) }
 
   // Until the catalog has stated its terms, it's asked for one link.
   allowed = queue.first_items(@held?.batch.max_batch else 1)
@@ -62,8 +63,10 @@ fn Links.renew(edit self, queue: [Wanted], meter: Meter) {
   batch = @catalog.links(allowed[..count].map(wanted => wanted.id)) catch e {
     // Another picture may be what the catalog can't handle, or its terms may have changed.
     @held = none
-    if count > 1 { return @renew(queue, meter) }
-    fail Problem.catalog_down(e.operator_message())
+    rest = catalog.rest_after(e)
+    if count == 1 { fail Problem.catalog_down(e.operator_message(), rest) }
+    _ = tasks.sleep(rest)
+    return @renew(queue, meter)
   }
 
   @held = Held { batch, asked_at }

@@ -1,5 +1,6 @@
 // Measures the speed, and works out how much to ask for while links last.
 
+pub const max_retry_after = 10m
 const min_piece_bytes = 64 << 10
 
 // Each transfer halves the weight of those before it, so the speed follows a line that changes.

@@ -13,7 +13,7 @@ pub type Problem =
   | not_the_original
   | too_large
   | files_down(detail: Text, retry_after: Duration)
-  | catalog_down(detail: Text)
+  | catalog_down(detail: Text, retry_after: Duration)
   | not_tried
 
 pub type Remedy = new_link | wait(at_least: Duration) | start_over | give_up
@@ -24,13 +24,21 @@ pub fn Problem.remedy(self) -> Remedy {
     :files_down(_, retry_after) => :wait(retry_after)
     :replaced(_) => :start_over
     :not_the_original => :start_over  // A power cut may have damaged what was here.
-    :catalog_down(_) => :give_up      // Its client has already tried again.
+    :catalog_down(_, _) => :give_up   // Its client has already tried again.
     :preview_only | :gone | :no_link | :foreign_link | :too_large | :not_tried => :give_up
   }
 }
 
 // Whether the next picture would probably fare no better.
-pub fn Problem.is_outage(self) -> Bool { self is :files_down(_, _) | :catalog_down(_) }
+pub fn Problem.is_outage(self) -> Bool { self is :files_down(_, _) | :catalog_down(_, _) }
+
+// How long a server asked to be left alone.
+pub fn Problem.rest(self) -> Duration {
+  match self {
+    :files_down(_, retry_after) | :catalog_down(_, retry_after) => retry_after
+    else => 0s
+  }
+}
 
 pub fn Problem.explanation(self) -> Text {
   match self {
@@ -45,7 +53,7 @@ pub fn Problem.explanation(self) -> Text {
     :not_the_original => "the file server sent something else, such as a preview or a damaged file"
     :too_large => "it's too large a file for this kind of disk"
     :files_down(detail, _) => "the file server failed: {detail}"
-    :catalog_down(detail) => "the catalog failed to issue a link: {detail}"
+    :catalog_down(detail, _) => "the catalog failed to issue a link: {detail}"
     :not_tried => "the run ended before it was downloaded"
   }
 }
