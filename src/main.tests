@@ -914,6 +914,17 @@ test "removed pictures and albums stay in the copy and its indexes" {
   })
 }
 
+test "a picture that moved into an album that can't be listed isn't said to have left" {
+  with_service(() => {
+    expect copy_home().exit_code == 0
+    Peers.put_album("top", FakeAlbum { title: "", albums: ["travel", "best"] })
+    Peers.put_album("best", FakeAlbum { title: "Best", pictures: ["cat"] })
+    Peers.break_album("best")
+    expect copy_home().exit_code == 1 and outline("index.html").has("./pictures/cat.jpg")
+    expect not outline("index.html").has("No longer on the service")
+  })
+}
+
 test "an earlier version is never shown as the picture" {
   with_service(() => {
     expect copy_home().exit_code == 0
