@@ -55,7 +55,8 @@ fn Tour.visit(edit self, id: Str, path: Str, model: Model, rows: Map<Text, Row>)
   (page, album) = (page_at(path), model.albums[id])
   expect page.title == album.title and page.is_removed == album.is_removed
   @look_over(page.current, album.listed, model, rows)
-  @look_over(page.former, album.former, model, rows)
+  @look_over(page.unseen, album.former.filter(item => not model.has_left(item)), model, rows)
+  @look_over(page.former, album.former.filter(item => model.has_left(item)), model, rows)
 }
 
 fn Tour.look_over(edit self, shelf: Shelf, ids: [Text], model: Model, rows: Map<Text, Row>) {

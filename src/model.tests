@@ -142,6 +142,11 @@ pub fn Model.missing(self) -> List<Text> {
   @pictures.keys().filter(id => not @pictures[id].is_removed and not @pictures[id].is_here())
 }
 
+// Whether a listing of every album has shown that this album or picture isn't on the service.
+pub fn Model.has_left(self, id: Str) -> Bool {
+  if @albums.get(id) is some(album) { album.is_removed } else { @pictures[id].is_removed }
+}
+
 pub fn Model.is_complete(self) -> Bool { @missing().is_empty() and @unlisted.is_empty() }
 
 pub fn Model.list(edit self, world: World) {
