@@ -39,7 +39,8 @@
   If it comes back anywhere, it leaves that list on every page.
   If it was never downloaded, the report says so, but that doesn't make the copy incomplete.
 - An album that can't be listed keeps its last listing, and nothing is reported as removed in that
-  run. Until it can be listed, a picture that has moved into it is shown as having left the service.
+  run. Until it can be listed, whatever goes missing from other albums is shown there under
+  "Removed, or moved to an album that couldn't be listed".
 - If the catalog can't be reached while the library is being listed, the run stops, and the last
   run's report stays. A report gives its own time.
 - Pictures are downloaded one at a time. One is left for the next run after three refused links or six

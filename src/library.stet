@@ -20,7 +20,7 @@ pub data Picture {
 pub data Album {
   title: Text = "",
   contents: Contents = Contents {},
-  former: Contents = Contents {},  // what it once held, and is now nowhere on the service
+  former: Contents = Contents {},  // what it once held, and no listed album has now
   is_removed: Bool = false,
 }
 

@@ -54,11 +54,12 @@ fn Site.page(self, title: Str, album: Album) -> Text {
     ""
   }
 
-  former: Html = if album.former == Contents {} {
-    ""
-  } else {
-    "<h2>No longer on the service</h2>\n{@contents(album.former)}"
-  }
+  unseen: Html = @former(
+    "<h2>Removed, or moved to an album that couldn't be listed</h2>",
+    album,
+    is_removed: false,
+  )
+  removed: Html = @former("<h2>No longer on the service</h2>", album, is_removed: true)
 
   page: Html = """
     <!doctype html>
@@ -68,9 +69,18 @@ fn Site.page(self, title: Str, album: Album) -> Text {
     {style}
     <nav><a href="{@root}/index.html">Library</a> <a href="{@root}/report.txt">Report</a></nav>
     <h1>{title}</h1>
-    {notice}{@contents(album.contents)}{former}
+    {notice}{@contents(album.contents)}{unseen}{removed}
     """
   page.into_text()
+}
+
+fn Site.former(self, heading: Html, album: Album, is_removed: Bool) -> Html {
+  contents = Contents {
+    albums: album.former.albums.filter(id => @library.albums[id].is_removed == is_removed),
+    pictures: album.former.pictures.filter(id => @library.pictures[id].is_removed == is_removed),
+  }
+
+  if contents == Contents {} { "" } else { "{heading}\n{@contents(contents)}" }
 }
 
 fn Site.contents(self, contents: Contents) -> Html {
