@@ -8,6 +8,18 @@
   missing, and asked for again on the next run.
 - **Should a replaced original be kept?** It is, under the name that it had, and the new one is
   saved beside it. So the copy only ever grows.
+- **Should removed pictures' captions outlast a lost record?** They don't. If a damaged
+  .portfolio/library.json is deleted, the next run rewrites captions.csv and the pages without them,
+  which bends rule 5. So copy those first. A run could set the old ones aside instead.
+- **Should a large download outlast a power cut?** It may not, which bends rule 7. Its pieces aren't
+  synced, so it resumes only if the system had written them. Syncing each would be slower, and would
+  need a record of which syncs had failed.
+- **Should the record remember versions whose files are gone?** It doesn't. An earlier version that's
+  away during one run stays off the pages when it's put back. And versions are numbered by how many
+  are here, so a third can be called `IMG_1 (version 2) (2).jpg`.
+- **Should one garbled entry fail its whole album?** It does, and at the top level it stops the run.
+  That includes `"caption": null`, which API.md doesn't allow, and a page of over 16 MB. The entry
+  could be reported alone instead.
 
 ## Rules that must always hold
 1. A picture that's in several of my albums is downloaded once, and not again on a later run.
@@ -28,6 +40,7 @@
   cut to 180 bytes before its extension.
 - A saved picture that's deleted or changes size is downloaded again, and the changed file is left
   alone. One that's renamed within pictures/ is recognized by its checksum, if it's the latest version.
+  If its new name isn't UTF-8, the links to it don't work.
 - The album pages are all directly in albums/, and their links give the nesting. A renamed album's
   old page is removed. Other files in albums/ are left alone.
 - Every run rewrites the pages, captions.csv and report.txt, so edits to them are lost. A folder that
@@ -42,7 +55,8 @@
   run. Until it can be listed, whatever goes missing from other albums is shown there under
   "Removed, or moved to an album that couldn't be listed".
 - If the catalog can't be reached while the library is being listed, the run stops, and the last
-  run's report stays. A report gives its own time.
+  run's report stays. A report gives its own time, and only calls the copy complete once the pages
+  and captions.csv are written.
 - Pictures are downloaded one at a time. One is left for the next run after three refused links or six
   failed requests in a row that get it no further, or after three starts that end in a replacement or
   the wrong bytes. Retry-After is obeyed for up to ten minutes, and also holds back the next picture

@@ -42,8 +42,9 @@ They'd also hold of a program that never downloaded anything, so that it finishe
 - A picture is never requested in a version that the record had for it when the downloads began, or
   again once this run has saved it, however many albums it's in.
 - A saved file only leaves the record if it was found to be missing or changed.
+- No response from the file server makes an unfinished download shorter.
 - Only tested: that the record loads as it was saved, that a file which a stopped run didn't record
-  is found again, and that a broken transfer resumes without repeating bytes.
+  is found again, and that a broken transfer asks only for the bytes that it lacks.
 
 **Versions aren't joined, and only originals are kept (2, 3).**
 - No bytes are added to a download unless their response had the ETag that the link named. That link
@@ -56,7 +57,8 @@ They'd also hold of a program that never downloaded anything, so that it finishe
   are right.
 
 **Nothing is overwritten (4).**
-- The program never writes to, replaces, moves or removes a file in pictures/.
+- The program never writes to, replaces, moves or removes a file in pictures/. Outside albums/ and
+  .portfolio/, it removes nothing, and only replaces index.html, captions.csv and report.txt.
 - A name that's handed out differs from those already handed out or found in its folder, so no two
   albums are given the same page.
 - In albums/, no file that was found to be someone else's is replaced, and only those found to be the
@@ -67,7 +69,8 @@ They'd also hold of a program that never downloaded anything, so that it finishe
 **Removed pictures stay (5).**
 - Every record that a run saves has each picture of the one that it loaded, and a picture that's no
   longer listed keeps its caption.
-- Only tested: that the pages and captions.csv show it.
+- Only tested: that the pages and captions.csv show it, and that a whole download which a stopped
+  run left is saved even after its picture has been removed.
 
 **An incomplete copy isn't called complete (6).**
 - `main` only returns 0 if this run's listing has no album that couldn't be listed, and the record
@@ -78,6 +81,8 @@ They'd also hold of a program that never downloaded anything, so that it finishe
 - The verdict is always worked out from the record that was saved last, and this listing's unlisted
   albums. It's "The copy is complete." just when there are none of those, and the record has the
   latest version of every picture that isn't marked as removed.
+- When that's the verdict, report.txt is only written after the steps that write captions.csv and the
+  pages have succeeded.
 - Only tested: asking for the right page and taking each picture's details from it, that the record
   matches the disk, that the verdict is what's printed, and the rest of the report.
 
@@ -85,8 +90,8 @@ They'd also hold of a program that never downloaded anything, so that it finishe
 and at least one. Working out the budget from the speed is only tested.
 
 ## What's only tested
-All of rule 7, about stopping and resuming. Also renewing links, retries, that the token and links
-don't leak, and all that's in the pages, captions.csv and report.txt.
+All of rule 7, about stopping and resuming. Also renewing links, retries, small disks, that the
+token and links don't leak, and all that's in the pages, captions.csv and report.txt.
 - The tests run the whole program against a fake service, and add kills, power cuts, disk errors and
   network faults. The large file's simulation tries about a quarter of its single faults.
 - Drawn days add, move, replace, withhold and remove pictures, nest, move, rename, reorder, remove and

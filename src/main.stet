@@ -104,6 +104,10 @@ claim before Downloader.fetch_all(_, _, record) {
     and identical(record, saved)
 }
 
+// `save_all` claims that a report of a complete copy comes after the pages, and nothing else writes
+// a report.
+claim never uses home.Home.save_summary except [publish.save_all]
+
 // The report and the last line of output judge the record that was just saved, and know of every
 // album that wasn't listed.
 claim before report.verdict(record, troubles) {
