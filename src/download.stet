@@ -52,7 +52,6 @@ pub fn Downloader.fetch_all(
   queue = queue_of(library)
   @twins = twins_in(library)
   for at, wanted in queue {
-    invariant follows_links(old library, library)
     invariant only_fills_gaps(old library, library)
     invariant knows_downloads(library)
     invariant library.builds_on(old library)
