@@ -23,7 +23,17 @@ pub type Quirk =
   | status(Int)
 
 pub data FakePicture { name: Text, bytes: Text, caption: Text = "", quirk: Quirk = :usual }
-pub data FakeAlbum { title: Text, albums: List<Text> = [], pictures: List<Text> = [] }
+
+// An entry has this JSON in place of one of its fields, or lacks the field if that's none.
+pub data Flaw { field: Field, value: Text? }
+pub type Field = whole_entry | id | title | name | caption | original | size | sha256
+
+pub data FakeAlbum {
+  title: Text,
+  albums: List<Text> = [],
+  pictures: List<Text> = [],
+  flaws: Map<Text, Flaw> = Map(),  // in its entries for these albums and pictures
+}
 
 // How the file server treats one request, whichever picture it's for.
 pub data Transfer { ignores_range: Bool = false, cut_after: Size? = none }
@@ -80,6 +90,35 @@ pub fn Service.sample() -> Service {
     ]),
   }
 }
+
+// The library is one album, Wedding, with the pictures p0 to p4.
+pub fn Service.hold_wedding(edit self) {
+  @albums = Map.of_pairs([
+    ("top", FakeAlbum { title: "", albums: ["w"] }),
+    ("w", FakeAlbum { title: "Wedding" }),
+  ])
+  for number in 0..5 { @upload(number, "w") }
+}
+
+pub fn Service.upload(edit self, number: Int, album: Str) {
+  @albums[album].pictures.push("p{number}")
+  @pictures["p{number}"] = FakePicture {
+    name: "IMG_{number}.jpg",
+    bytes: "picture {number}",
+    caption: "cap {number}",
+  }
+}
+
+pub fn Service.remove(edit self, id: Str) {
+  for album in @albums.keys() { @albums[album].pictures.retain(other => other != id) }
+  @pictures[id].quirk = :gone
+}
+
+pub fn Service.garble(edit self, album: Str, id: Str, flaw: Flaw) {
+  @albums[album].flaws[id] = flaw
+}
+
+pub fn Service.mend(edit self, album: Str) { @albums[album].flaws.clear() }
 
 pub Service is Peers {
   fn respond(edit self, request: PeerRequest) -> FakeResponse {
@@ -160,29 +199,47 @@ fn Service.page(self, id: Str, request: PeerRequest) -> FakeResponse {
   end = min(start + page_size, album.pictures.size)
 
   children = if start == 0 { album.albums } else { List<Text>() }
+  pictures = album.pictures[start..end]
   var page = json.object()
-    .raw_list("albums", children.map(child => @album_json(child)))
-    .raw_list("pictures", album.pictures[start..end].map(picture => @picture_json(picture)))
+    .raw_list("albums", children.map(child => @album_json(child, album.flaws.get(child))))
+    .raw_list("pictures", pictures.map(picture => @picture_json(picture, album.flaws.get(picture))))
   if end < album.pictures.size { page = page.put("next", "{end}") }
   FakeResponse { body: page.finish() }
 }
 
-fn Service.album_json(self, id: Str) -> Text {
-  json.object().put("id", id).put("title", @albums[id].title).finish()
+fn Service.album_json(self, id: Str, flaw: Flaw?) -> Text {
+  entry_json([(Field.id, json.quote(id)), (:title, json.quote(@albums[id].title))], flaw)
 }
 
-fn Service.picture_json(self, id: Str) -> Text {
+fn Service.picture_json(self, id: Str, flaw: Flaw?) -> Text {
   picture = @pictures[id]
-  json.object()
-    .put("id", id)
-    .put("name", picture.name)
-    .put("caption", picture.caption)
-    .raw("original", original_json(picture))
-    .finish()
+  fields = [
+    (Field.id, json.quote(id)),
+    (Field.name, json.quote(picture.name)),
+    (Field.caption, json.quote(picture.caption)),
+    (Field.original, original_json(picture, flaw)),
+  ]
+  entry_json(fields, flaw)
 }
 
-fn original_json(picture: FakePicture) -> Text {
-  json.object().put("size", picture.bytes.size).put("sha256", hash(picture.bytes)).finish()
+fn original_json(picture: FakePicture, flaw: Flaw? = none) -> Text {
+  fields = [(Field.size, "{picture.bytes.size}"), (Field.sha256, json.quote(hash(picture.bytes)))]
+  object_json(fields, flaw)
+}
+
+fn entry_json(fields: [(Field, Text)], flaw: Flaw?) -> Text {
+  if flaw is some(Flaw { field: :whole_entry, value }) { return value else "\{\}" }
+  object_json(fields, flaw)
+}
+
+fn object_json(fields: [(Field, Text)], flaw: Flaw?) -> Text {
+  var object = json.object()
+  for (field, usual) in fields {
+    value: Text? = if flaw?.field == field { flaw?.value } else { usual }
+    if value is some(sent) { object = object.raw(field.name, sent) }
+  }
+
+  object.finish()
 }
 
 data LinkRequest is json.Json { pictures: List<Text> }

@@ -7,7 +7,7 @@ import server/scenarios {
   set_peer, set_peer_behavior, start_command, wait, wait_for, write_file,
 }
 import ./comparison
-import ./fake_service { FakeAlbum, FakePicture, Quirk, Rush, Service, Transfer, hash }
+import ./fake_service { FakeAlbum, FakePicture, Flaw, Quirk, Rush, Service, Transfer, hash }
 import ./model as library_model { Few, Model, World }
 import ./visitor { Tile, caption_rows, files_in, page_at, text_of }
 
@@ -36,6 +36,18 @@ const sample_pictures: List<Text> = [
   "geyser.jpg: a geyser",
   "puffin.jpg: a puffin",
 ]
+
+fn with_wedding(scene: fn()) {
+  with_service(() => {
+    Peers.hold_wedding()
+    scene()
+  })
+}
+
+// How the page shows that picture of the wedding, if its file is as it was saved.
+fn wedding_tile(number: Int) -> Tile {
+  Tile { name: "IMG_{number}.jpg", caption: "cap {number}", path: "pictures/IMG_{number}.jpg" }
+}
 
 // ## Listing
 
@@ -91,6 +103,63 @@ test "a missing folder or file server is a mistake in the command" {
     expect run_command("").exit_code == 2
     run = run_command("FILES_URL= home")
     expect run.exit_code == 2 and run.stderr.contains("FILES_URL")
+  })
+}
+
+// ## Entries that can't be read
+
+test "a null caption counts as left out, in an album or at the top level" {
+  with_wedding(() => {
+    Peers.upload(5, "top")
+    Peers.garble("w", "p2", Flaw { field: :caption, value: "null" })
+    Peers.garble("top", "p5", Flaw { field: :caption, value: "null" })
+    expect copy_home().exit_code == 0 and files_in("pictures").size == 6
+    expect caption_rows().filter(row => row.caption.is_empty()).map(row => row.id) == ["p5", "p2"]
+  })
+}
+
+test "a malformed checksum only holds back its own picture, until it's put right" {
+  with_wedding(() => {
+    Peers.garble("w", "p2", Flaw { field: :sha256, value: `"xyz"` })
+    expect copy_home().exit_code == 1 and Peers.take_file_requests() == ["p0", "p1", "p3", "p4"]
+    expect report_lines().join("\n") == """
+      The copy is incomplete: 1 entry can't be read.
+
+      Entries in the catalog that can't be read:
+        Wedding (id w), picture 3 (id p2): "original.sha256": must be a checksum of 64 hex digits in lower case
+      """
+
+    Peers.mend("w")
+    expect copy_home().exit_code == 0 and Peers.file_requests == ["p2"]
+    expect page_at("albums/Wedding.html").current.pictures == List.filled_by(5, wedding_tile)
+  })
+}
+
+test "while an entry has no id, new pictures are downloaded and none is called removed" {
+  with_wedding(() => {
+    expect copy_home().exit_code == 0
+    Peers.garble("w", "p1", Flaw { field: :id, value: none })
+    Peers.remove("p3")
+    Peers.upload(5, "w")
+    expect copy_home().exit_code == 1 and saved_pictures().has("IMG_5.jpg: picture 5")
+    expect report_lines().join("\n") == """
+      The copy is incomplete: 1 entry can't be read.
+
+      Entries in the catalog that can't be read:
+        Wedding (id w), picture 2: "id": is needed
+      """
+
+    expect caption_rows().map(row => row.on_service) == List.filled(6, "yes")
+    expect page_at("albums/Wedding.html").unseen.pictures == [wedding_tile(1), wedding_tile(3)]
+  })
+}
+
+test "an album whose title can't be read still has its pictures downloaded" {
+  with_wedding(() => {
+    Peers.garble("top", "w", Flaw { field: :title, value: "null" })
+    expect copy_home().exit_code == 1 and files_in("pictures").size == 5
+    expect files_in("albums") == ["Untitled.html"]
+    expect text_of("report.txt").contains(`The top level, album 1 (id w): "title"`)
   })
 }
 
