@@ -54,6 +54,15 @@ fn Tour.visit(edit self, id: Str, path: Str, model: Model, rows: Map<Text, Row>)
   @pages[id] = path
   (page, album) = (page_at(path), model.albums[id])
   expect page.title == album.title and page.is_removed == album.is_removed
+  if page.unseen_heading is some(heading) {
+    expect heading
+      == if model.garbled.is_empty() {
+        "Removed, or moved to an album that couldn't be listed"
+      } else {
+        "Not found in the catalog, which has entries that can't be read"
+      }
+  }
+
   @look_over(page.current, album.listed, model, rows)
   @look_over(page.unseen, album.former.filter(item => not model.has_left(item)), model, rows)
   @look_over(page.former, album.former.filter(item => model.has_left(item)), model, rows)
@@ -111,6 +120,11 @@ fn expect_report(model: Model, world: World, tour: Tour) {
       .push("{model.albums[id].title} (id {id}): the peer responded with 500")
   }
 
+  for (album, id) in model.garbled {
+    sections.get_or_insert("Entries in the catalog that can't be read:", [])
+      .push(garbled_line(album, id, model, world))
+  }
+
   for id, picture in model.pictures {
     if not picture.is_removed or picture.is_here() { continue }
     sections.get_or_insert("Removed from the service, and its last version isn't here:", [])
@@ -130,14 +144,30 @@ fn expect_report(model: Model, world: World, tour: Tour) {
   }
 }
 
+fn garbled_line(album: Str, id: Str, model: Model, world: World) -> Text {
+  online = world.albums[album]
+  place = if album == "top" { "The top level" } else { "{model.albums[album].title} (id {album})" }
+  (kind, ids) = if world.albums.has(id) {
+    ("album", online.albums)
+  } else {
+    ("picture", online.pictures)
+  }
+
+  at = ids.find(id) else panic("an entry isn't in its album")
+  field = online.flaws[id].field
+  named = if field is :id { "" } else { " (id {id})" }
+  "{place}, {kind} {at + 1}{named}: \"{field}\": is needed"
+}
+
 pub fn verdict(model: Model) -> Text {
   if model.is_complete() { return "The copy is complete." }
-  (missing, unlisted) = (model.missing().size, model.unlisted.size)
-  pictures = if missing == 1 { "1 picture is missing" } else { "{missing} pictures are missing" }
-  albums = "{unlisted} album{if unlisted == 1 { "" } else { "s" }} couldn't be listed"
-  if unlisted == 0 { return "The copy is incomplete: {pictures}." }
-  if missing == 0 { return "The copy is incomplete: {albums}." }
-  "The copy is incomplete: {pictures}, and {albums}."
+  gaps = [
+    (model.missing().size, "picture is missing", "pictures are missing"),
+    (model.unlisted.size, "album couldn't be listed", "albums couldn't be listed"),
+    (model.garbled.size, "entry can't be read", "entries can't be read"),
+  ]
+  phrases = gaps.filter(gap => gap.0 > 0).map(((count, one, many)) => count.with_noun(one, many))
+  "The copy is incomplete: {phrases.join(", and ")}."
 }
 
 // No rule gives the order of a missing picture's albums.

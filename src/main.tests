@@ -7,9 +7,9 @@ import server/scenarios {
   set_peer, set_peer_behavior, start_command, wait, wait_for, write_file,
 }
 import ./comparison
-import ./fake_service { FakeAlbum, FakePicture, Flaw, Quirk, Rush, Service, Transfer, hash }
+import ./fake_service { FakeAlbum, FakePicture, Field, Flaw, Quirk, Rush, Service, Transfer, hash }
 import ./model as library_model { Few, Model, World }
-import ./visitor { Tile, caption_rows, files_in, page_at, text_of }
+import ./visitor { Tile, caption_rows, files_in, page_at, read_report, text_of }
 
 with scenarios, Peers = Service.sample()
 
@@ -161,6 +161,69 @@ test "an album whose title can't be read still has its pictures downloaded" {
     expect files_in("albums") == ["Untitled.html"]
     expect text_of("report.txt").contains(`The top level, album 1 (id w): "title"`)
   })
+}
+
+// No field of an entry may hold any of these.
+table Oddity | value: Text? {
+  left_out   | none
+  null       | "null"
+  negative   | "-1"
+  huge       | "1e999"
+  flag       | "true"
+  list       | `[["w"]]`
+  repeats    | `{"id": "w", "id": "w"}`
+}
+
+test "whatever is wrong with an entry, the others come home, and what was saved can be reached" (
+  entry: Entry,
+  field: Field,
+  oddity: Oddity,
+  was_saved: Bool,
+) {
+  with_wedding(() => {
+    Peers.upload(5, "top")
+    if was_saved { expect copy_home().exit_code == 0 }
+    Peers.upload(6, "top")
+    Peers.garble(entry.album, entry.name, Flaw { field, value: oddity.value })
+    exit_code = copy_home().exit_code
+
+    has_id = field is not :whole_entry | :id
+    is_garbled = match field {
+      :whole_entry | :id => true
+      :title => entry is :w
+      :caption => entry is not :w and oddity is not :left_out | :null
+      :name | :original | :size | :sha256 => entry is not :w
+    }
+
+    expect exit_code == if is_garbled { 1 } else { 0 }
+    lines = read_report().sections.values().flat_map(lines => lines)
+    expect lines.size == if is_garbled { 1 } else { 0 }
+    expect lines.all(line => line.contains("(id {entry}):") == has_id)
+
+    is_held_back = is_garbled and not was_saved and not (entry is :w and has_id)
+    numbers = [0, 1, 2, 3, 4, 5, 6].filter(number => not (is_held_back and entry.holds(number)))
+    expect tiles_from("index.html").filter_map(tile => tile.path).sorted()
+      == numbers.map(number => "pictures/IMG_{number}.jpg")
+    expect caption_rows().all(row => row.on_service == "yes")
+  })
+}
+
+table Entry | album: Str {
+  w         | "top"
+  p5        | "top"
+  p0        | "w"
+  p4        | "w"
+}
+
+fn Entry.holds(self, number: Int) -> Bool {
+  if self is :w { number < 5 } else { @name == "p{number}" }
+}
+
+// The pictures on that page and the pages below it, but for those that are shown as removed.
+fn tiles_from(path: Str) -> List<Tile> {
+  page = page_at(path)
+  below = (page.current.albums + page.unseen.albums).flat_map(album => tiles_from(album.path))
+  page.current.pictures + page.unseen.pictures + below
 }
 
 // ## The folder

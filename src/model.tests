@@ -1,6 +1,6 @@
 // A library that changes from day to day, and a plain model of what its copy should then hold. It's
 // written from SPEC.md and NOTES.md, and calls none of the program's code.
-import ./fake_service { FakeAlbum, FakePicture }
+import ./fake_service { FakeAlbum, FakePicture, Field, Flaw }
 
 // ## The library on the service
 
@@ -23,7 +23,8 @@ pub type Change =
   | remove_album(AlbumId)
   | rename_album(AlbumId, title: Word)
   | reorder(Place)
-  | fail_to_list(AlbumId)   // for the rest of the day
+  | fail_to_list(AlbumId)  // for the rest of the day
+  | garble(Place, entry: Few, loses_id: Bool)  // for the rest of the day
   | hang_after(files: Few)  // The day's run is killed when it asks for the next file.
 
 // The album with the id "top" is the top level. What can't be reached from it isn't listed.
@@ -53,6 +54,7 @@ pub fn World.new() -> World {
 
 pub fn World.start_day(edit self, changes: [Change]) {
   @broken_albums.clear()
+  for place in Place.all { @albums[place.name].flaws.clear() }
   @files_until_hang = none
   for change in changes { @apply(change) }
 }
@@ -92,6 +94,11 @@ fn World.apply(edit self, change: Change) {
       @albums[place.name].pictures.reverse()
     }
     :fail_to_list(id) => @broken_albums.add(id.name)
+    :garble(place, entry, loses_id) => {
+      id = @entries_in(place.name).get(entry) else return
+      field: Field = if loses_id { :id } else if @albums.has(id) { :title } else { :name }
+      @albums[place.name].flaws[id] = Flaw { field, value: none }
+    }
     :hang_after(files) => @files_until_hang = files
   }
 }
@@ -103,20 +110,30 @@ fn World.take_out(edit self, id: Str) {
   }
 }
 
+fn World.entries_in(self, album: Str) -> List<Text> {
+  @albums[album].albums + @albums[album].pictures
+}
+
+// The ids that can be read in the album's entries.
+fn World.named_in(self, album: Str) -> List<Text> {
+  @entries_in(album).filter(id => @albums[album].flaws.get(id)?.field != :id)
+}
+
 // Adds the ids of this album, and of all the albums and pictures that a listing finds below it.
 fn World.find_from(self, album: Str, edit found: Set<Text>) {
   if found.has(album) { return }
   found.add(album)
   if @broken_albums.has(album) { return }
-  found.extend(@albums[album].pictures)
-  for inner in @albums[album].albums { @find_from(inner, edit found) }
+  named = @named_in(album)
+  found.extend(named.filter(id => @pictures.has(id)))
+  for inner in named.filter(id => @albums.has(id)) { @find_from(inner, edit found) }
 }
 
 // ## What the copy should hold
 
 // Its lists have the ids of both albums and pictures.
 pub data ModelAlbum {
-  title: Text = "",
+  title: Text = "Untitled",
   listed: List<Text> = [],  // when it could last be listed
   former: List<Text> = [],
   is_removed: Bool = false,
@@ -134,6 +151,7 @@ pub data Model {
   albums: Map<Text, ModelAlbum> = Map(),
   pictures: Map<Text, ModelPicture> = Map(),
   unlisted: List<Text> = [],
+  garbled: List<(Text, Text)> = [],  // the album and the id of each entry that can't be read
 }
 
 pub fn ModelPicture.is_here(self) -> Bool { @saved.has(@latest) }
@@ -147,39 +165,51 @@ pub fn Model.has_left(self, id: Str) -> Bool {
   if @albums.get(id) is some(album) { album.is_removed } else { @pictures[id].is_removed }
 }
 
-pub fn Model.is_complete(self) -> Bool { @missing().is_empty() and @unlisted.is_empty() }
+fn Model.has_seen_all(self) -> Bool { @unlisted.is_empty() and @garbled.is_empty() }
+
+pub fn Model.is_complete(self) -> Bool { @missing().is_empty() and @has_seen_all() }
 
 pub fn Model.list(edit self, world: World) {
   var found = Set<Text>()
   world.find_from("top", edit found)
   @unlisted = found.keys().filter(id => world.broken_albums.has(id))
 
+  opened = found.keys().filter(id => world.albums.has(id) and not @unlisted.has(id))
+  entries = opened.flat_map(album => world.entries_in(album).map(id => (copy album, copy id)))
+  @garbled = entries.filter(((album, id)) => world.albums[album].flaws.has(id))
+
+  // Without an entry that can be read, the copy keeps what it knew of an album or a picture.
   for id in found {
+    is_described = id == "top" or entries.any(entry => entry.1 == id and not @garbled.has(entry))
     if world.albums.get(id) is some(online) {
       edit album = @albums.get_or_insert(id, ModelAlbum {})
-      album.title = online.title
-      if not @unlisted.has(id) {
-        album.former += album.listed
-        album.listed = online.albums + online.pictures
-      }
-    } else {
+      if is_described { album.title = online.title }
+    } else if is_described {
       online = world.pictures[id]
       edit picture = @pictures.get_or_insert(id, ModelPicture {})
       (picture.name, picture.caption, picture.latest) = (online.name, online.caption, online.bytes)
     }
   }
 
+  for id in opened {
+    listed = world.named_in(id).filter(inner => @albums.has(inner) or @pictures.has(inner))
+    edit album = @albums[id]
+    album.former += album.listed
+    album.listed = listed
+  }
+
   // Nothing that was found is shown as gone. Nothing else is newly called removed either, if it
-  // could be in an album that wasn't listed.
+  // could be in an album that wasn't listed, or behind an entry that can't be read.
+  has_seen_all = @has_seen_all()
   for id in @albums.keys() {
     edit album = @albums[id]
     album.former.retain(item => not found.has(item))
-    album.is_removed = not found.has(id) and (album.is_removed or @unlisted.is_empty())
+    album.is_removed = not found.has(id) and (album.is_removed or has_seen_all)
   }
 
   for id in @pictures.keys() {
     edit picture = @pictures[id]
-    picture.is_removed = not found.has(id) and (picture.is_removed or @unlisted.is_empty())
+    picture.is_removed = not found.has(id) and (picture.is_removed or has_seen_all)
   }
 }
 

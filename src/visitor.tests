@@ -8,7 +8,15 @@ import server/scenarios { main_host, read_file }
 pub data AlbumLink { title: Text, path: Text, counts: Text }
 pub data Tile { name: Text, caption: Text, path: Text?, earlier_versions: List<Text> = [] }
 pub data Shelf { albums: List<AlbumLink> = [], pictures: List<Tile> = [] }
-pub data Page { title: Text, is_removed: Bool, current: Shelf, unseen: Shelf, former: Shelf }
+
+pub data Page {
+  title: Text,
+  is_removed: Bool,
+  current: Shelf,
+  unseen_heading: Text?,
+  unseen: Shelf,
+  former: Shelf,
+}
 
 pub data Row { path: Text?, name: Text, caption: Text, on_service: Text, id: Text, sha256: Text }
 
@@ -33,12 +41,12 @@ pub fn page_at(path: Str) -> Page {
   expect links_in(navigation, path) == ["index.html", "report.txt"]
 
   (rest, former) = after(source, "</h1>").cut_text("<h2>No longer on the service</h2>")
-  (current, unseen) =
-    rest.cut_text("<h2>Removed, or moved to an album that couldn't be listed</h2>")
+  (current, unseen) = rest.cut_text("<h2>")
   Page {
     title: html.unescape(between(source, "<h1>", "</h1>")),
     is_removed: current.contains("This album is no longer on the service."),
     current: shelf_in(current, path),
+    unseen_heading: unseen.map(part => html.unescape(part.cut_text("</h2>").0)),
     unseen: if unseen is some(part) { shelf_in(part, path) } else { Shelf {} },
     former: if former is some(part) { shelf_in(part, path) } else { Shelf {} },
   }
