@@ -22,7 +22,7 @@ One page of the top level, or of an album. Both lists are in the photographer's 
 }
 ```
 - If `next` is there, the same call with `?cursor=NEXT` gives the next page.
-- `albums` and `pictures` are required, even if they're empty. `caption` may be left out.
+- `albums` and `pictures` are required, even if they're empty. `caption` may be left out, or null.
 - An id isn't empty, and stays the same when its album or picture is renamed, moved or replaced.
 - A picture or an album may be in several albums.
 - `original` describes the full-size file, never a preview. `sha256` is in lower case.

@@ -17,9 +17,6 @@
 - **Should the record remember versions whose files are gone?** It doesn't. An earlier version that's
   away during one run stays off the pages when it's put back. And versions are numbered by how many
   are here, so a third can be called `IMG_1 (version 2) (2).jpg`.
-- **Should one garbled entry fail its whole album?** It does, and at the top level it stops the run.
-  That includes `"caption": null`, which API.md doesn't allow, and a page of over 16 MB. The entry
-  could be reported alone instead.
 
 ## Rules that must always hold
 1. A picture that's in several of my albums is downloaded once, and not again on a later run.
@@ -29,6 +26,7 @@
 5. A picture that's removed from the service stays in my copy, with its caption.
 6. If anything is missing, I'm told what and why. A run never calls an incomplete copy complete.
 7. I can stop a run at any moment, or lose power, and the next run carries on from there.
+8. One bad entry never keeps another picture from coming home.
 
 ## Other rules
 - A picture is known by its id. The same bytes uploaded twice are two pictures, with two files. A
@@ -54,6 +52,13 @@
 - An album that can't be listed keeps its last listing, and nothing is reported as removed in that
   run. Until it can be listed, whatever goes missing from other albums is shown there under
   "Removed, or moved to an album that couldn't be listed".
+- A picture's or album's entry that can't be read is reported alone, and makes the copy incomplete.
+  Nothing is newly called removed in that run, and whatever goes missing from an album is shown there
+  under "Not found in the catalog, which has entries that can't be read".
+- If such an entry's id can be read, it counts as on the service, and keeps its place and its last
+  details. An album's pictures are then still downloaded, and a new album is called "Untitled". With
+  no id, what the copy had for it goes under that heading, unless another album lists it.
+- A catalog page that's wholly unreadable, or over 16 MB, fails its album, or the run at the top level.
 - If the catalog can't be reached while the library is being listed, the run stops, and the last
   run's report stays. A report gives its own time, and only calls the copy complete once the pages
   and captions.csv are written.

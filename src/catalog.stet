@@ -1,6 +1,6 @@
 // The catalog server, which lists the albums and issues download links. API.md has its protocol.
 import error
-import json { Json }
+import json { Json, RawJson }
 import tasks
 import web
 import ./original { Original }
@@ -10,19 +10,32 @@ pub type Catalog { api: web.Client }
 
 pub type Id = Text where not it.is_empty(), "can't be empty"
 
-pub data ListedPicture { id: Id, name: Text, caption: Text = "", original: Original }
+pub data ListedPicture is Json { id: Id, name: Text, caption: Text?, original: Original }
+
+// An entry that can't be read. `album` is none at the top level, and `number` counts from 1 among
+// its albums or its pictures.
+pub data Garbled { album: Id?, kind: Kind, number: Int, flaw: Flaw }
+pub type Kind = album | picture
+pub data Flaw { id: Id?, reason: Text }
 
 // The ids of what an album holds, or the top level, in the photographer's order.
 pub data Contents { albums: List<Id> = [], pictures: List<Id> = [] }
 
-// The whole library. `contents` or else `unlisted` has an entry for each album in `titles`.
+// The whole library. `contents` or else `unlisted` has an entry for each album in `titles`. A title
+// or a picture is none if only its id could be read.
 pub data Listing {
   top: Contents = Contents {},
-  titles: Map<Id, Text> = Map(),
+  titles: Map<Id, Text?> = Map(),
   contents: Map<Id, Contents> = Map(),
   unlisted: Map<Id, Text> = Map(),  // why each of these albums couldn't be listed
-  pictures: Map<Id, ListedPicture> = Map(),
+  pictures: Map<Id, ListedPicture?> = Map(),
+  garbled: List<Garbled> = [],
 }
+
+pub spec fn Listing.describes(self, picture: Id) -> Bool { @pictures.get(picture) is some(some(_)) }
+
+// If it isn't, then what it doesn't name may still be on the service.
+pub fn Listing.is_full(self) -> Bool { @unlisted.is_empty() and @garbled.is_empty() }
 
 // A link to one version of a picture, which the file server calls `etag`.
 pub data Link { url: Text, etag: Text, original: Original }
@@ -32,8 +45,13 @@ pub Offer is Json { tag = :member("kind") }
 pub type Positive = Int where it >= 1
 pub data Batch is Json { lifetime_seconds: Positive, max_batch: Positive, links: Map<Text, Offer> }
 
-data ListedAlbum { id: Id, title: Text }
-data Page is Json { albums: List<ListedAlbum>, pictures: List<ListedPicture>, next: Text? }
+data ListedAlbum is Json { id: Id, title: Text }
+data Named is Json { id: Id }
+
+// Each entry is read by itself, so that one can't spoil the page.
+data RawPage is Json { albums: List<RawJson>, pictures: List<RawJson>, next: Text? }
+data Page { albums: List<Entry<ListedAlbum>>, pictures: List<Entry<ListedPicture>>, next: Text? }
+type Entry<T> = readable(T) | garbled(Flaw)
 
 pub fn from_settings() -> Catalog {
   api = web.from_env(url: "CATALOG_URL", bearer: "CATALOG_TOKEN")
@@ -70,7 +88,7 @@ pub fn Catalog.list(self) -> Listing {
   }
 
   var listing = Listing {}, waiting = Deque<Id>()
-  listing.top = listing.add(@pages(none), edit waiting)
+  listing.top = listing.add(none, @pages(none), edit waiting)
   while waiting.pop_front() is some(id) {
     invariant every album, _ in listing.titles {
       was_read(album) or listing.unlisted.has(album) or waiting.has(album)
@@ -83,7 +101,7 @@ pub fn Catalog.list(self) -> Listing {
       continue
     }
 
-    contents = listing.add(pages, edit waiting)
+    contents = listing.add(id, pages, edit waiting)
     listing.contents[id] = contents
   }
 
@@ -95,12 +113,18 @@ spec fn was_read(album: Id?) -> Bool {
 }
 
 spec fn Listing.has_all_on(self, page: Page) -> Bool {
-  page.albums.all(album => @titles.has(album.id))
-    and page.pictures.all(picture => @pictures.has(picture.id))
+  page.albums.all(entry => match entry {
+    :readable(album) => @titles.has(album.id)
+    :garbled(flaw) => not @garbled.is_empty() and (flaw.id is not some(id) or @titles.has(id))
+  })
+    and page.pictures.all(entry => match entry {
+      :readable(picture) => @describes(picture.id)
+      :garbled(_) => not @garbled.is_empty()
+    })
 }
 
 // Records what one album's pages name, and queues the albums that haven't been seen before.
-fn Listing.add(edit self, pages: [Page], edit waiting: Deque<Id>) -> Contents {
+fn Listing.add(edit self, album: Id?, pages: [Page], edit waiting: Deque<Id>) -> Contents {
   claim pages.all(page => @has_all_on(page))
   claim every id, _ in old @pictures { @pictures.has(id) }
   claim every id, _ in old @titles { @titles.has(id) }
@@ -110,17 +134,35 @@ fn Listing.add(edit self, pages: [Page], edit waiting: Deque<Id>) -> Contents {
   }
 
   var contents = Contents {}
-  for page in pages {
-    for album in page.albums {
-      if not @titles.has(album.id) { waiting.push_back(album.id) }
-      @titles[album.id] = album.title
-      contents.albums.push(album.id)
+  for at, entry in pages.flat_map(page => page.albums) {
+    if entry is :garbled(flaw) {
+      @garbled.push(Garbled { album, kind: :album, number: at + 1, flaw })
     }
 
-    for picture in page.pictures {
-      @pictures[picture.id] = picture
-      contents.pictures.push(picture.id)
+    id = match entry {
+      :readable(listed) => listed.id
+      :garbled(flaw) => flaw.id else continue
     }
+
+    if not @titles.has(id) { waiting.push_back(id) }
+    edit title = @titles.get_or_insert(id, none)
+    if entry is :readable(listed) { title = listed.title }
+    contents.albums.push(id)
+  }
+
+  for at, entry in pages.flat_map(page => page.pictures) {
+    if entry is :garbled(flaw) {
+      @garbled.push(Garbled { album, kind: :picture, number: at + 1, flaw })
+    }
+
+    id = match entry {
+      :readable(listed) => listed.id
+      :garbled(flaw) => flaw.id else continue
+    }
+
+    edit picture = @pictures.get_or_insert(id, none)
+    if entry is :readable(listed) { picture = listed }
+    contents.pictures.push(id)
   }
 
   contents
@@ -147,10 +189,24 @@ fn Catalog.pages(self, album: Id?) -> List<Page> {
 }
 
 fn Catalog.page(self, album: Id?, cursor: Text?) -> Page {
-  match (album, cursor) {
-    (none, none) => @api.get_json<Page>("/library")
-    (none, some(at)) => @api.get_json<Page>("/library?cursor={at}")
-    (some(id), none) => @api.get_json<Page>("/albums/{id}")
-    (some(id), some(at)) => @api.get_json<Page>("/albums/{id}?cursor={at}")
+  raw = match (album, cursor) {
+    (none, none) => @api.get_json<RawPage>("/library")
+    (none, some(at)) => @api.get_json<RawPage>("/library?cursor={at}")
+    (some(id), none) => @api.get_json<RawPage>("/albums/{id}")
+    (some(id), some(at)) => @api.get_json<RawPage>("/albums/{id}?cursor={at}")
   }
+
+  Page {
+    albums: raw.albums.map(entry => read_entry<ListedAlbum>(entry)),
+    pictures: raw.pictures.map(entry => read_entry<ListedPicture>(entry)),
+    next: raw.next,
+  }
+}
+
+fn read_entry<T: Json + Owned>(raw: RawJson) -> Entry<T> {
+  listed = raw.decode<T>() catch e {
+    return :garbled(Flaw { id: json.try_decode<Named>(raw.text())?.id, reason: "{e}" })
+  }
+
+  :readable(listed)
 }

@@ -13,13 +13,7 @@ pub fn take_stock(
   verify: Bool,
 ) -> Library {
   claim if succeeds { rules.keeps(old loaded, result, listing) }
-  claim if succeeds {
-    every id, listed in listing.pictures {
-      result.pictures.get(id) is some(now)
-        and not now.is_removed
-        and now.original == listed.original
-    }
-  }
+  claim if succeeds { result.wants_all_in(listing) }
 
   // Files are sought both as the versions that the last run wanted, and as those listed now.
   var library = loaded

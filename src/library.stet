@@ -81,6 +81,15 @@ pub spec fn Library.builds_on(self, earlier: Library) -> Bool {
   }
 }
 
+// Whatever is listed is wanted, in the version that's listed.
+pub spec fn Library.wants_all_in(self, listing: Listing) -> Bool {
+  every id, entry in listing.pictures {
+    if entry is some(listed) {
+      @pictures.get(id) is some(now) and not now.is_removed and now.original == listed.original
+    }
+  }
+}
+
 // Whether all that the albums name is in the record, as it is unless the saved file was damaged.
 pub fn Library.is_consistent(self) -> Bool {
   @knows_all_in(@top) and @albums.all((_, album) => @knows_all_in(album))
@@ -97,28 +106,27 @@ pub fn Library.merge(edit self, listing: Listing) {
   claim every id, was in old @pictures {
     @pictures.get(id) is some(now)
       and now.files == was.files
-      and (listing.pictures.has(id) or now.caption == was.caption)
+      and (listing.describes(id) or now.caption == was.caption)
   }
 
-  // Whatever is listed is wanted, in the version that's listed.
-  claim every id, listed in listing.pictures {
-    @pictures.get(id) is some(now) and not now.is_removed and now.original == listed.original
-  }
+  claim @wants_all_in(listing)
 
   @merge_pictures(listing)
-  @top.relist(listing.top, listing)
+  @top.relist(known_part(listing.top, @pictures), listing)
   for id, title in listing.titles {
-    edit album = @albums.get_or_insert(id, Album {})
-    album.title = title
+    edit album = @albums.get_or_insert(id, Album { title: "Untitled" })
+    if title is some(readable) { album.title = readable }
     album.is_removed = false
-    if listing.contents.get(id) is some(contents) { album.relist(contents, listing) }
+    if listing.contents.get(id) is some(contents) {
+      album.relist(known_part(contents, @pictures), listing)
+    }
   }
 
   // An album that was removed, or couldn't be listed, may also have lost something that's now back.
   for id in @albums.keys() { @albums[id].unmark_listed(listing) }
 
-  // What wasn't seen may be in an album that couldn't be listed.
-  if listing.unlisted.is_empty() {
+  // What wasn't seen may be in an album that couldn't be listed, or an entry that can't be read.
+  if listing.is_full() {
     for id in @albums.keys() { @albums[id].is_removed = not listing.titles.has(id) }
     for id in @pictures.keys() { @pictures[id].is_removed = not listing.pictures.has(id) }
   }
@@ -128,21 +136,28 @@ fn Library.merge_pictures(edit self, listing: Listing) {
   claim every id, was in old @pictures {
     @pictures.get(id) is some(now)
       and now.files == was.files
-      and (listing.pictures.has(id) or now.caption == was.caption)
+      and (listing.describes(id) or now.caption == was.caption)
   }
 
-  claim every id, listed in listing.pictures {
-    @pictures.get(id) is some(now) and not now.is_removed and now.original == listed.original
-  }
+  claim @wants_all_in(listing)
 
-  for id, listed in listing.pictures {
-    fresh = Picture { name: listed.name, caption: listed.caption, original: listed.original }
-    edit picture = @pictures.get_or_insert(id, fresh)
-    picture.name = listed.name
-    picture.caption = listed.caption
-    picture.original = listed.original
-    picture.is_removed = false
+  for id, entry in listing.pictures {
+    if entry is some(listed) {
+      caption = listed.caption else ""
+      fresh = Picture { name: listed.name, caption, original: listed.original }
+      edit picture = @pictures.get_or_insert(id, fresh)
+      picture.name = listed.name
+      picture.caption = caption
+      picture.original = listed.original
+    }
+
+    if edit @pictures.get(id) is some(named) { named.is_removed = false }
   }
+}
+
+// There's nothing to show for a picture whose entry has never been read.
+fn known_part(contents: Contents, pictures: Map<Id, Picture>) -> Contents {
+  Contents { ..contents, pictures: contents.pictures.filter(id => pictures.has(id)) }
 }
 
 // What has moved to another album is only shown there. What has left the service stays here.

@@ -109,10 +109,11 @@ claim before Downloader.fetch_all(_, _, record) {
 claim never uses home.Home.save_summary except [publish.save_all]
 
 // The report and the last line of output judge the record that was just saved, and know of every
-// album that wasn't listed.
+// album that wasn't listed, and every entry that wasn't read.
 claim before report.verdict(record, troubles) {
   last catalog.Catalog.list returned listing
     and identical(troubles.unlisted, listing.unlisted)
+    and identical(troubles.garbled, listing.garbled)
     and last home.Home.save(_, saved) returned _
     and identical(record, saved)
 }
@@ -154,7 +155,8 @@ fn copy_library(service: catalog.Catalog, server: FileServer, options: Options) 
   pictures = listing.pictures.size.with_noun("picture", "pictures")
   Console.print("Found {pictures} in {listing.titles.size.with_noun("album", "albums")}.")
 
-  var troubles = Troubles { unlisted: listing.unlisted }, downloader = Downloader(service, server)
+  var troubles = Troubles { unlisted: listing.unlisted, garbled: listing.garbled }
+  var downloader = Downloader(service, server)
   {
     // If the downloads are cut short, no earlier run's report is left to call the copy complete.
     publish.save_all(folder, library, troubles)

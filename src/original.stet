@@ -2,7 +2,7 @@
 import json { Json }
 
 // A SHA-256 hash, in lower-case hex.
-pub type Checksum = Text where is_checksum(it), "must be 64 hex digits in lower case"
+pub type Checksum = Text where is_checksum(it), "must be a checksum of 64 hex digits in lower case"
 
 // One version of a picture's full-size file, as the catalog describes it.
 pub data Original is Json { size: Size, sha256: Checksum }

@@ -3,6 +3,7 @@ import markup
 import ./catalog { Contents, Id }
 import ./library { Album, Library, Picture }
 import ./names { Names }
+import ./report { Troubles }
 
 const style: Html = embed "style.html"
 const shown_by_browsers: List<Text> = ["jpg", "jpeg", "png", "gif", "webp", "avif"]
@@ -35,30 +36,37 @@ spec fn are_free(page_names: Map<Id, Text>, in_use: [Text]) -> Bool {
   }
 }
 
-pub fn front_page(library: Library, page_names: Map<Id, Text>) -> Text {
-  Site { library, page_names, root: "./" }.page("Library", library.top)
+pub fn front_page(library: Library, page_names: Map<Id, Text>, troubles: Troubles) -> Text {
+  Site { library, page_names, root: "./" }.page("Library", library.top, troubles)
 }
 
-pub fn album_page(library: Library, page_names: Map<Id, Text>, album: Album) -> Text {
-  Site { library, page_names, root: "./../" }.page(title_of(album), album)
+pub fn album_page(
+  library: Library,
+  page_names: Map<Id, Text>,
+  album: Album,
+  troubles: Troubles,
+) -> Text {
+  Site { library, page_names, root: "./../" }.page(title_of(album), album, troubles)
 }
 
 fn title_of(album: Album) -> Text {
   if album.title.is_blank() { "Untitled" } else { album.title }
 }
 
-fn Site.page(self, title: Str, album: Album) -> Text {
+fn Site.page(self, title: Str, album: Album, troubles: Troubles) -> Text {
   notice: Html = if album.is_removed {
     "<p class='notice'>This album is no longer on the service.</p>\n"
   } else {
     ""
   }
 
-  unseen: Html = @former(
-    "<h2>Removed, or moved to an album that couldn't be listed</h2>",
-    album,
-    is_removed: false,
-  )
+  doubt: Html = if troubles.garbled.is_empty() {
+    "<h2>Removed, or moved to an album that couldn't be listed</h2>"
+  } else {
+    "<h2>Not found in the catalog, which has entries that can't be read</h2>"
+  }
+
+  unseen: Html = @former(doubt, album, is_removed: false)
   removed: Html = @former("<h2>No longer on the service</h2>", album, is_removed: true)
 
   page: Html = """

@@ -12,7 +12,7 @@ pub fn save_all(folder: Home, library: Library, troubles: Troubles) {
   claim before Home.save_summary(_, summary, _) {
     if summary is :report and report.is_complete(library, troubles) {
       Home.save_summary(summary: :captions) returned _
-        and after write_indexes(_, _) returned _ { Home.sync_pages_and_summaries returned _ }
+        and after write_indexes(_, _, _) returned _ { Home.sync_pages_and_summaries returned _ }
         and write_indexes returned _
     }
   }
@@ -23,12 +23,12 @@ pub fn save_all(folder: Home, library: Library, troubles: Troubles) {
   // Bad news goes first, in case the last report called the copy complete.
   if not report.is_complete(library, troubles) { folder.save_summary(:report, report_text) }
   folder.save_summary(:captions, captions.table_of(library))
-  write_indexes(folder, library)
+  write_indexes(folder, library, troubles)
   folder.sync_pages_and_summaries()
   folder.save_summary(:report, report_text)
 }
 
-fn write_indexes(folder: Home, library: Library) {
+fn write_indexes(folder: Home, library: Library, troubles: Troubles) {
   // None of her own files in albums/ is overwritten or removed.
   claim before Home.save_page(_, name, _) {
     last Home.list_albums returned files
@@ -49,8 +49,8 @@ fn write_indexes(folder: Home, library: Library) {
   }
 
   for id, album in library.albums {
-    folder.save_page(page_names[id], pages.album_page(library, page_names, album))
+    folder.save_page(page_names[id], pages.album_page(library, page_names, album, troubles))
   }
 
-  folder.save_summary(:front_page, pages.front_page(library, page_names))
+  folder.save_summary(:front_page, pages.front_page(library, page_names, troubles))
 }

@@ -1,12 +1,13 @@
 // Says what's missing from the copy, and why.
 import printf
-import ./catalog { Id }
+import ./catalog { Garbled, Id }
 import ./library { Library }
 import ./problem { Problem }
 
 // What went wrong in one run. A picture with no file is missing whether or not it's named here.
 pub data Troubles {
   unlisted: Map<Id, Text> = Map(),  // why each of these albums couldn't be listed
+  garbled: List<Garbled> = [],
   problems: Map<Id, Problem> = Map(),
 }
 
@@ -17,11 +18,14 @@ fn missing(library: Library) -> List<Id> {
 
 pub fn is_complete(library: Library, troubles: Troubles) -> Bool {
   claim result
-    == (troubles.unlisted.is_empty() and every _, picture in library.pictures {
-      picture.is_removed or picture.files.any(file => file.original == picture.original)
-    })
+    == (troubles.unlisted.is_empty()
+      and troubles.garbled.is_empty()
+      and every _, picture in library.pictures {
+        picture.is_removed or picture.files.any(file => file.original == picture.original)
+      })
 
   troubles.unlisted.is_empty()
+    and troubles.garbled.is_empty()
     and not library.pictures.any((_, picture) => picture.needs_download())
 }
 
@@ -40,6 +44,10 @@ pub fn verdict(library: Library, troubles: Troubles) -> Text {
     gaps.push("{troubles.unlisted.size.with_noun("album", "albums")} couldn't be listed")
   }
 
+  if not troubles.garbled.is_empty() {
+    gaps.push("{troubles.garbled.size.with_noun("entry", "entries")} can't be read")
+  }
+
   "The copy is incomplete: {gaps.join(", and ")}."
 }
 
@@ -52,6 +60,7 @@ pub fn text(library: Library, troubles: Troubles, now: Moment) -> Text {
   })
 
   unlisted_lines = troubles.unlisted.map((id, why) => "{library.albums[id].title} (id {id}): {why}")
+  garbled_lines = troubles.garbled.map(entry => garbled_line(library, entry))
 
   var kept = List<Text>(), lost = List<Text>()
   for id, picture in library.pictures {
@@ -63,8 +72,20 @@ pub fn text(library: Library, troubles: Troubles, now: Moment) -> Text {
   "{verdict(library, troubles)}\nChecked at {now}.\n"
     + section("Missing pictures", missing_lines)
     + section("Albums that couldn't be listed, and are shown as they last were", unlisted_lines)
+    + section("Entries in the catalog that can't be read", garbled_lines)
     + section("Removed from the service, and its last version isn't here", lost)
     + section("Removed from the service, and kept here", kept)
+}
+
+fn garbled_line(library: Library, entry: Garbled) -> Text {
+  place = if entry.album is some(id) {
+    "{library.albums[id].title} (id {id})"
+  } else {
+    "The top level"
+  }
+
+  named = if entry.flaw.id is some(id) { " (id {id})" } else { "" }
+  "{place}, {entry.kind} {entry.number}{named}: {entry.flaw.reason}"
 }
 
 fn albums_by_picture(library: Library) -> Map<Id, List<Text>> {

@@ -11,14 +11,18 @@ pub spec fn holds(record: Library, id: Id, version: Original) -> Bool {
   record.pictures.get(id) is some(picture) and picture.files.any(file => file.original == version)
 }
 
-// The listing left out no album, and the record has a file for each picture in it. That file holds
-// the version that was listed, or one that the picture's link has named since.
+// The listing left out no album or entry, and the record has a file for each picture in it. That
+// file holds the version that was listed, or one that the picture's link has named since.
 pub spec fn is_whole(record: Library, listing: Listing) -> Bool {
-  listing.unlisted.is_empty() and every id, listed in listing.pictures {
-    record.pictures.get(id) is some(picture)
-      and (picture.original == listed.original or links.was_linked(id, picture.original))
-      and picture.files.any(file => file.original == picture.original)
-  }
+  listing.unlisted.is_empty()
+    and listing.garbled.is_empty()
+    and every id, entry in listing.pictures {
+      if entry is some(listed) {
+        record.pictures.get(id) is some(picture)
+          and (picture.original == listed.original or links.was_linked(id, picture.original))
+          and picture.files.any(file => file.original == picture.original)
+      }
+    }
 }
 
 // The record that this run saved last is whole, by this run's listing.
@@ -41,7 +45,7 @@ pub spec fn was_found_lost(file: SavedFile) -> Bool {
 pub spec fn keeps(loaded: Library, record: Library, listing: Listing) -> Bool {
   every id, was in loaded.pictures {
     record.pictures.get(id) is some(now)
-      and (listing.pictures.has(id) or now.caption == was.caption)
+      and (listing.describes(id) or now.caption == was.caption)
       and every file in was.files { now.files.has(file) or was_found_lost(file) }
   }
 }
