@@ -730,6 +730,50 @@ test "nothing is downloaded again after a file is renamed or the record is lost"
   })
 }
 
+// ## Losing the record
+
+const record = "home/.portfolio/library.json"
+const first_recovery = "captions (before recovery).csv"
+
+// The second picture of the wedding was saved, and has since left the service.
+fn with_removed_picture(scene: fn()) {
+  with_wedding(() => {
+    expect copy_home().exit_code == 0
+    Peers.remove("p1")
+    expect copy_home().exit_code == 0
+    scene()
+  })
+}
+
+// The tables that runs have set aside.
+fn recoveries() -> List<Text> {
+  paths = main_host().edit_disk(disk => disk.files.keys())
+  names = paths.sorted().filter_map(path => copy try path.cut_text("home/").1)
+  names.filter(name => name.starts_with("captions ("))
+}
+
+test "when a damaged record is deleted, the next run keeps the old captions" {
+  with_removed_picture(() => {
+    captions = text_of("captions.csv")
+    write_file(record, text_of(".portfolio/library.json")[..40])
+    stopped = copy_home()
+    expect stopped.exit_code == 3 and stopped.stderr.contains("You can delete it")
+    expect stopped.stderr.contains(first_recovery) and recoveries().is_empty()
+
+    remove_file(record)
+    run = copy_home()
+    expect run.exit_code == 0 and run.stdout.contains("Downloaded 0")
+    expect text_of(first_recovery) == captions and captions.contains("cap 1")
+    expect run.stdout.contains(first_recovery)
+    expect copy_home().exit_code == 0 and recoveries() == [first_recovery]
+
+    remove_file(record)
+    second = "captions (before recovery) (2).csv"
+    expect copy_home().stdout.contains(second) and recoveries() == [second, first_recovery]
+    expect text_of(first_recovery) == captions
+  })
+}
+
 // ## A small disk
 
 fn leave_free(bytes: Int) {
