@@ -774,6 +774,55 @@ test "when a damaged record is deleted, the next run keeps the old captions" {
   })
 }
 
+test "whatever fails after the record is lost, the old captions are kept, once and unchanged" {
+  set_time_limit(120s)
+  with_removed_picture(() => {
+    captions = text_of("captions.csv")
+    write_file("home/Captions (before recovery).csv", "her own")
+    remove_file(record)
+    power_loss()
+    _ = simulate(() => copy_home())
+    expect (recoveries() + ["captions.csv"]).any(name => read_file("home/{name}") == captions)
+
+    expect copy_home().exit_code == 0
+    power_loss()
+    expect recoveries().map(name => text_of(name)) == [captions]
+    expect text_of("Captions (before recovery).csv") == "her own"
+  })
+}
+
+type Mishap = remove_picture | lose_record | damage_record | run | run_refused | run_killed
+type History = List<Mishap> where it.size <= 10
+
+test "however often the record is lost, no caption is, and no table that was set aside changes" (
+  history: History,
+) {
+  with_wedding(() => {
+    expect copy_home().exit_code == 0
+    var kept = Map<Text, Text>()
+    for at, mishap in history + [Mishap.lose_record, :run] {
+      match mishap {
+        :remove_picture => Peers.remove("p{at % 5}")
+        :lose_record => if read_file(record) is not none { remove_file(record) }
+        :damage_record => write_file(record, "\{")
+        :run => _ = copy_home()
+        :run_refused => _ = run_command("CATALOG_TOKEN=wrong home")
+        :run_killed => {
+          Peers.upload(5 + at, "w")
+          _ = run_until_hang(0)
+        }
+      }
+
+      for name in recoveries() { _ = kept.get_or_insert(name, text_of(name)) }
+      expect kept.all((name, captions) => text_of(name) == captions)
+      tables = kept.values() + [text_of("captions.csv")]
+      for number in 0..5 {
+        expect tables.any(captions => captions.contains(",cap {number},"))
+      }
+    }
+  })
+}
+
 // ## A small disk
 
 fn leave_free(bytes: Int) {
