@@ -8,9 +8,6 @@
   missing, and asked for again on the next run.
 - **Should a replaced original be kept?** It is, under the name that it had, and the new one is
   saved beside it. So the copy only ever grows.
-- **Should removed pictures' captions outlast a lost record?** They don't. If a damaged
-  .portfolio/library.json is deleted, the next run rewrites captions.csv and the pages without them,
-  which bends rule 5. So copy those first. A run could set the old ones aside instead.
 - **Should a large download outlast a power cut?** It may not, which bends rule 7. Its pieces aren't
   synced, so it resumes only if the system had written them. Syncing each would be slower, and would
   need a record of which syncs had failed.
@@ -27,6 +24,7 @@
 6. If anything is missing, I'm told what and why. A run never calls an incomplete copy complete.
 7. I can stop a run at any moment, or lose power, and the next run carries on from there.
 8. One bad entry never keeps another picture from coming home.
+9. A removed picture's caption outlasts the loss of the record, wherever a run is stopped.
 
 ## Other rules
 - A picture is known by its id. The same bytes uploaded twice are two pictures, with two files. A
@@ -77,5 +75,9 @@
 - A file that's too large for the kind of disk, as 4 GB is for FAT32, is reported as missing. What
   did fit is kept, so it resumes if the folder is moved to another disk.
 - Only one run can use a folder at a time. A second exits with 3 at once.
-- A damaged .portfolio/library.json stops the run. If it's deleted, the next run recognizes the saved
-  pictures again. The files of removed pictures stay, but leave the pages and captions.csv.
+- A damaged .portfolio/library.json stops the run, which says that it can be deleted. The next run
+  then recognizes the saved pictures again. The files of removed pictures and earlier versions stay,
+  but leave the pages, captions.csv and the report.
+- A run that finds captions.csv and .portfolio/, but no record, renames that table to
+  `captions (before recovery).csv` before it saves a record, and prints the name. A taken name gets a
+  number. No run changes or removes such a file.

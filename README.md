@@ -27,6 +27,7 @@ also read every saved picture, and download again any that has changed on the di
 | index.html, albums/ | A page for the library and for each album, with its albums, pictures and captions in order |
 | pictures/ | Each original, once |
 | captions.csv | Each picture's file, name, caption and checksum |
+| captions (before recovery).csv | The captions as they were, if the record was ever lost |
 | report.txt | What's missing and why, and what has been removed from the service |
 | .portfolio/ | The record of the library, and unfinished downloads |
 

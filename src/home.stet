@@ -11,6 +11,7 @@ import ./original { Original }
 
 const record_file = ".portfolio/library.json"
 const parts_folder = ".portfolio/parts"
+const recovery_file = "captions (before recovery).csv"
 const note_extension = ".owner"
 
 // The files at the top of the copy, which every run rewrites.
@@ -57,14 +58,37 @@ pub fn Home.move_in(edit self) {
 pub fn Home.load(self) -> Library {
   saved = @folder.read(record_file) catch io.Error { reason: :missing, .. } { return Library.new() }
   library = json.decode_saved<Library>(saved) catch e {
-    fail Unusable { reason: "{record_file} is damaged, or from a newer version: {e}" }
+    fail damaged_record("is damaged, or from a newer version: {e}")
   }
 
   if not library.is_consistent() {
-    fail Unusable { reason: "{record_file} is damaged: an album names an unknown id" }
+    fail damaged_record("is damaged: an album names an unknown id")
   }
 
   library
+}
+
+fn damaged_record(detail: Str) -> Unusable {
+  Unusable {
+    reason: "{record_file} {detail}. You can delete it. The next run will then keep captions.csv "
+      + "as \"{recovery_file}\", and recognize the pictures that are on the service. Removed "
+      + "pictures and earlier versions will stay in pictures/, but no longer be shown or checked.",
+  }
+}
+
+// Without a record, only captions.csv has the captions of removed pictures, so call this before the
+// first save. Returns the table's new name, if it had to be kept.
+pub fn Home.set_captions_aside(self) -> Text? {
+  path = Summary.captions.path
+  if @folder.exists(record_file) or @folder.stat(path)?.kind != :file { return none }
+
+  // Moving it takes no room, and a run that's stopped leaves neither half a copy nor a second one.
+  var taken = Names.of(@folder.list_names())
+  loop {
+    name = taken.reserve(names.for_picture(recovery_file))
+    @folder.rename_new(path, name) catch io.Error { reason: :exists, .. } { continue }
+    return name
+  }
 }
 
 pub fn Home.save(self, library: Library) { @folder.save(record_file, json.encode(library)) }

@@ -16,7 +16,7 @@ import ./report { Troubles }
 import ./rules
 
 // Nothing in pictures/ is ever written to, replaced, moved or removed. A file only gets there by
-// `rename_new`, which replaces nothing, and only `Home.keep` calls that.
+// `rename_new`, which replaces nothing, and only moves a download or captions.csv.
 claim never uses files except [
   files.read,
   io.Folder.open_or_create,
@@ -33,8 +33,12 @@ claim never uses files except [
   io.File.close,
 ]
 
-claim never uses io.Folder.rename_new except [home.Home.keep]
-claim before io.Folder.rename_new(_, path, _, _, _) { path.starts_with(".portfolio/parts/") }
+claim never uses io.Folder.rename_new except [home.Home.keep, home.Home.set_captions_aside]
+
+claim before io.Folder.rename_new(_, path, _, _, _) {
+  path.starts_with(".portfolio/parts/") or path == "captions.csv"
+}
+
 claim before io.Folder.open_to_write(_, path, _, _, _) { path.starts_with(".portfolio/parts/") }
 claim before io.Folder.save_with(_, path, _, _, _) { path.starts_with(".portfolio/parts/") }
 
@@ -152,6 +156,10 @@ fn copy_library(service: catalog.Catalog, server: FileServer, options: Options) 
 
   folder.move_in()
   var library = inventory.take_stock(edit folder, loaded, listing, options.verify)
+  if folder.set_captions_aside() is some(name) {
+    Console.print("There's no record of the library, so the old captions are kept in {name}")
+  }
+
   pictures = listing.pictures.size.with_noun("picture", "pictures")
   Console.print("Found {pictures} in {listing.titles.size.with_noun("album", "albums")}.")
 
