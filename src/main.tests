@@ -9,7 +9,7 @@ import server/scenarios {
 import ./comparison
 import ./fake_service { FakeAlbum, FakePicture, Field, Flaw, Quirk, Rush, Service, Transfer, hash }
 import ./model as library_model { Few, Model, World }
-import ./visitor { Tile, caption_rows, files_in, page_at, read_report, text_of }
+import ./visitor { Row, Tile, caption_rows, files_in, page_at, read_report, text_of }
 
 with scenarios, Peers = Service.sample()
 
@@ -820,6 +820,79 @@ test "however often the record is lost, no caption is, and no table that was set
         expect tables.any(captions => captions.contains(",cap {number},"))
       }
     }
+  })
+}
+
+// ## Files that can't be downloaded again
+
+fn verify_home() -> CommandResult { run_command("--verify home") }
+
+fn lost_files() -> List<Text> {
+  read_report().sections.get("Files that aren't as they were saved:") else []
+}
+
+fn row_of(id: Str) -> Row {
+  caption_rows().first_where(row => row.id == id) else panic("a picture has no row")
+}
+
+test "a removed picture's damaged file makes the copy incomplete until it's restored" {
+  with_removed_picture(() => {
+    write_file("home/pictures/IMG_1.jpg", "??cture 1")
+    for command in ["--verify home", "home"] {
+      expect run_command(command).exit_code == 1 and row_of("p1").path is none
+      expect report_lines().join("\n") == """
+        The copy is incomplete: 1 removed picture is damaged.
+
+        Files that aren't as they were saved:
+          pictures/IMG_1.jpg is changed (id p1, removed from the service): restore it, or take it out of pictures/
+
+        Removed from the service, and its last version isn't here:
+          IMG_1.jpg (id p1)
+        """
+    }
+
+    write_file("home/pictures/IMG_1.jpg", "picture 1")
+    expect verify_home().exit_code == 0 and lost_files().is_empty()
+    expect page_at("albums/Wedding.html").former.pictures == [wedding_tile(1)]
+    expect row_of("p1").path == "pictures/IMG_1.jpg"
+  })
+}
+
+test "once the damaged file is deleted, it's only reported, and its caption stays" {
+  with_removed_picture(() => {
+    write_file("home/pictures/IMG_1.jpg", "??cture 1")
+    expect verify_home().exit_code == 1
+    remove_file("home/pictures/IMG_1.jpg")
+    expect copy_home().exit_code == 0
+    expect lost_files() == ["pictures/IMG_1.jpg is absent (id p1, removed from the service)"]
+    expect page_at("albums/Wedding.html").former.pictures
+      == [Tile { ..wedding_tile(1), path: none }]
+    expect row_of("p1").caption == "cap 1"
+  })
+}
+
+test "an earlier version that's away for a run comes back to its page" {
+  with_wedding(() => {
+    expect copy_home().exit_code == 0
+    Peers.replace("p0", "second")
+    expect copy_home().exit_code == 0
+    remove_file("home/pictures/IMG_0.jpg")
+    expect copy_home().exit_code == 0
+    expect lost_files() == ["pictures/IMG_0.jpg is absent (id p0, an earlier version)"]
+
+    write_file("home/pictures/IMG_0.jpg", "picture 0")
+    expect copy_home().exit_code == 0 and lost_files().is_empty()
+    expect page_at("albums/Wedding.html").current.pictures[0].paths()
+      == ["pictures/IMG_0.jpg", "pictures/IMG_0 (version 2).jpg"]
+  })
+}
+
+test "an absent file's name is kept for it, so restoring it overwrites nothing" {
+  with_removed_picture(() => {
+    remove_file("home/pictures/IMG_1.jpg")
+    Peers.upload(5, "w")
+    Peers.put_picture("p5", FakePicture { name: "IMG_1.jpg", bytes: "picture 5" })
+    expect copy_home().exit_code == 0 and row_of("p5").path == "pictures/IMG_1 (2).jpg"
   })
 }
 
