@@ -8,6 +8,7 @@ import server/scenarios {
 }
 import ./comparison
 import ./fake_service { FakeAlbum, FakePicture, Field, Flaw, Quirk, Rush, Service, Transfer, hash }
+import ./files_model { Event, FilesModel }
 import ./model as library_model { Few, Model, World }
 import ./visitor { Row, Tile, caption_rows, files_in, page_at, read_report, text_of }
 
@@ -894,6 +895,30 @@ test "an absent file's name is kept for it, so restoring it overwrites nothing" 
     Peers.put_picture("p5", FakePicture { name: "IMG_1.jpg", bytes: "picture 5" })
     expect copy_home().exit_code == 0 and row_of("p5").path == "pictures/IMG_1 (2).jpg"
   })
+}
+
+data Visit { events: [Event; 3], verify: Bool }
+
+test "whatever she does to the files, each run reports and offers them as the model does" (
+  visits: [Visit; 8],
+) {
+  set_time_limit(120s)
+  with_service(() => {
+    var model = FilesModel.new()
+    expect_run_like_files_model(edit model, verify: false)
+    for visit in visits {
+      for event in visit.events { model.apply(event) }
+      expect_run_like_files_model(edit model, visit.verify)
+    }
+  })
+}
+
+fn expect_run_like_files_model(edit model: FilesModel, verify: Bool) {
+  top = FakeAlbum { title: "", pictures: model.listed() }
+  Peers.put_library(Map.of_pairs([("top", top)]), model.pictures, Set())
+  before = files_model.on_disk()
+  run = if verify { verify_home() } else { copy_home() }
+  model.expect_run(before, verify, run.exit_code)
 }
 
 // ## A small disk

@@ -1,0 +1,180 @@
+// Two pictures whose files she damages, takes away and restores, and a plain model of what each run
+// should make of that. It's written from NOTES.md, and calls none of the program's code.
+import server/scenarios { read_file, remove_file, write_file }
+import ./fake_service { FakePicture }
+import ./model { Word }
+import ./visitor { caption_rows, files_in, page_at, read_report, text_of }
+
+pub type PictureId = p | q
+
+// One of the versions that have been saved, counting round and round.
+pub type Pick = Int where 0 <= it <= 5
+
+pub type Event =
+  | replace(PictureId, Word)
+  | remove_or_bring_back(PictureId)
+  | withhold_or_release(PictureId)
+  | damage(Pick, keeps_size: Bool)
+  | take_out(Pick)
+  | restore(Pick, is_renamed: Bool)
+
+// No two versions have the same bytes, but they all have the same size.
+data Version { id: Text, bytes: Text, file: Text, is_lost: Bool = false }
+
+pub data FilesModel {
+  pictures: Map<Text, FakePicture>,  // as the service has them
+  latest: Map<Text, Text> = Map(),   // the bytes that each was last listed with
+  versions: List<Version> = [],      // in the order that they were first saved
+}
+
+// The pictures have one name, so their files compete for it.
+pub fn FilesModel.new() -> FilesModel {
+  FilesModel {
+    pictures: Map.of(
+      PictureId.all,
+      id => (copy id.name, FakePicture { name: "IMG.jpg", bytes: "{id} dawn", caption: "of {id}" }),
+    ),
+  }
+}
+
+pub fn FilesModel.listed(self) -> List<Text> { @pictures.keys().filter(id => not @is_removed(id)) }
+
+fn FilesModel.is_removed(self, id: Str) -> Bool { @pictures[id].quirk is :gone }
+
+pub fn FilesModel.apply(edit self, event: Event) {
+  match event {
+    :replace(id, word) => @pictures[id.name].bytes = "{id} {word}"
+    :remove_or_bring_back(id) => {
+      edit quirk = @pictures[id.name].quirk
+      quirk = if quirk is :gone { :usual } else { :gone }
+    }
+    :withhold_or_release(id) => {
+      edit quirk = @pictures[id.name].quirk
+      if quirk is :usual { quirk = :preview_only } else if quirk is :preview_only { quirk = :usual }
+    }
+    :damage(pick, keeps_size) =>
+      write_file(path_of(@picked(pick).file), if keeps_size { "??????" } else { "?" })
+    :take_out(pick) => take_out(@picked(pick).file)
+    :restore(pick, is_renamed) => {
+      version = @picked(pick)
+      take_out(version.file)
+      write_file(
+        path_of(if is_renamed { "Her {version.bytes}" } else { version.file }),
+        version.bytes,
+      )
+    }
+  }
+}
+
+fn FilesModel.picked(self, pick: Pick) -> Version { @versions[pick % @versions.size] }
+
+fn path_of(file: Str) -> Text { "home/pictures/{file}" }
+
+fn take_out(file: Str) {
+  if read_file(path_of(file)) is not none { remove_file(path_of(file)) }
+}
+
+// The bytes of each file in pictures/.
+pub fn on_disk() -> Map<Text, Text> {
+  Map.of(files_in("pictures"), file => (copy file, text_of("pictures/{file}")))
+}
+
+// Checks a run that has just ended. `before` is what was on the disk when it began.
+pub fn FilesModel.expect_run(edit self, before: Map<Text, Text>, verify: Bool, exit_code: Int) {
+  @look_over(before, verify)
+  for id in @listed() { @latest[id] = @pictures[id].bytes }
+  @expect_downloads(before)
+
+  is_missing = @listed().any(id => @path_of_latest(id) is none)
+  is_damaged = @versions.any(
+    version => @is_removed(version.id) and @is_latest(version) and @is_changed(version)
+  )
+  expect exit_code == if is_missing or is_damaged { 1 } else { 0 }
+  expect (read_report().verdict == "The copy is complete.") == (exit_code == 0)
+  @expect_lost_files_named()
+  @expect_only_good_files_offered()
+}
+
+fn FilesModel.look_over(edit self, disk: Map<Text, Text>, verify: Bool) {
+  for edit version in @versions {
+    found = disk.get(version.file)
+    if found?.size != version.bytes.size or (verify and found != version.bytes) {
+      version.is_lost = true
+    }
+  }
+
+  for file, bytes in disk {
+    if @is_in_use(file) { continue }
+    at = @versions.find_where(version => version.is_lost and version.bytes == bytes) else continue
+    @versions[at].file = file
+    @versions[at].is_lost = false
+  }
+}
+
+fn FilesModel.expect_downloads(edit self, before: Map<Text, Text>) {
+  after = on_disk()
+  expect before.all((file, bytes) => after.get(file) == bytes)
+
+  new_files = after.filter((file, _) => not before.has(file))
+  wanted = @listed().filter(id => @pictures[id].quirk is :usual and @path_of_latest(id) is none)
+  expect new_files.values().sorted() == wanted.map(id => @latest[id])
+
+  // A file that only she can bring back still has its name.
+  for version in @versions {
+    if @is_removed(version.id) or not @is_latest(version) { expect not new_files.has(version.file) }
+  }
+
+  for file, bytes in new_files {
+    version = Version { id: bytes[..1], bytes, file }
+    match @versions.find_where(known => known.bytes == bytes) {
+      some(at) => @versions[at] = version
+      none => @versions.push(version)
+    }
+  }
+}
+
+fn FilesModel.expect_lost_files_named(self) {
+  lines = @versions.filter(version => version.is_lost).map(version => {
+    state = if @is_changed(version) { "changed" } else { "absent" }
+    start = "pictures/{version.file} is {state} (id {version.id}"
+    if not @is_latest(version) { return "{start}, an earlier version)" }
+    if not @is_removed(version.id) { return "{start}, not yet downloaded again)" }
+    advice = if @is_changed(version) { ": restore it, or take it out of pictures/" } else { "" }
+    "{start}, removed from the service){advice}"
+  })
+
+  reported = read_report().sections.get("Files that aren't as they were saved:") else []
+  expect reported.sorted() == lines.sorted()
+}
+
+fn FilesModel.expect_only_good_files_offered(self) {
+  page = page_at("index.html")
+  tiles = Map.of(page.current.pictures + page.former.pictures, tile => (tile.caption, tile))
+  expect caption_rows().size == 2
+  for row in caption_rows() {
+    tile = tiles["of {row.id}"]
+    expect row.path == @path_of_latest(row.id) and tile.path == row.path
+
+    earlier = @versions.filter(
+      version => version.id == row.id and not version.is_lost and not @is_latest(version)
+    )
+    expect tile.earlier_versions.sorted()
+      == earlier.map(version => "pictures/{version.file}").sorted()
+  }
+}
+
+fn FilesModel.is_latest(self, version: Version) -> Bool { @latest[version.id] == version.bytes }
+
+fn FilesModel.is_in_use(self, file: Str) -> Bool {
+  @versions.any(version => version.file == file and not version.is_lost)
+}
+
+fn FilesModel.is_changed(self, version: Version) -> Bool {
+  version.is_lost and on_disk().has(version.file) and not @is_in_use(version.file)
+}
+
+fn FilesModel.path_of_latest(self, id: Str) -> Text? {
+  version =
+    try @versions.first_where(version => version.bytes == @latest[id] and not version.is_lost)
+  "pictures/{version.file}"
+}
