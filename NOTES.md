@@ -11,9 +11,6 @@
 - **Should a large download outlast a power cut?** It may not, which bends rule 7. Its pieces aren't
   synced, so it resumes only if the system had written them. Syncing each would be slower, and would
   need a record of which syncs had failed.
-- **Should the record remember versions whose files are gone?** It doesn't. An earlier version that's
-  away during one run stays off the pages when it's put back. And versions are numbered by how many
-  are here, so a third can be called `IMG_1 (version 2) (2).jpg`.
 
 ## Rules that must always hold
 1. A picture that's in several of my albums is downloaded once, and not again on a later run.
@@ -25,6 +22,7 @@
 7. I can stop a run at any moment, or lose power, and the next run carries on from there.
 8. One bad entry never keeps another picture from coming home.
 9. A removed picture's caption outlasts the loss of the record, wherever a run is stopped.
+10. Once a run finds my only copy of a picture damaged, I'm told until I've dealt with it.
 
 ## Other rules
 - A picture is known by its id. The same bytes uploaded twice are two pictures, with two files. A
@@ -35,8 +33,12 @@
   new version is `IMG_1 (version 2).jpg`. Characters that some disks refuse become `_`, and a name is
   cut to 180 bytes before its extension.
 - A saved picture that's deleted or changes size is downloaded again, and the changed file is left
-  alone. One that's renamed within pictures/ is recognized by its checksum, if it's the latest version.
+  alone. One that's renamed or put back in pictures/, under any name, is recognized by its checksum.
   If its new name isn't UTF-8, the links to it don't work.
+- Until a lost file's version is here again, every report names it as absent or changed, and the pages
+  and captions.csv don't offer it. That goes by its name, so a damaged file that's renamed is absent.
+- A changed file of a removed picture's last version makes the copy incomplete. Absent files of
+  removed pictures, and earlier versions, are only reported. No download is given their names.
 - The album pages are all directly in albums/, and their links give the nesting. A renamed album's
   old page is removed. Other files in albums/ are left alone.
 - Every run rewrites the pages, captions.csv and report.txt, so edits to them are lost. A folder that

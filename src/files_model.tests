@@ -19,7 +19,7 @@ pub type Event =
   | restore(Pick, is_renamed: Bool)
 
 // No two versions have the same bytes, but they all have the same size.
-data Version { id: Text, bytes: Text, file: Text, is_lost: Bool = false }
+data Version { id: Text, bytes: Text, file: Text, is_lost: Bool = false, is_absent: Bool = false }
 
 pub data FilesModel {
   pictures: Map<Text, FakePicture>,  // as the service has them
@@ -87,7 +87,7 @@ pub fn FilesModel.expect_run(edit self, before: Map<Text, Text>, verify: Bool, e
 
   is_missing = @listed().any(id => @path_of_latest(id) is none)
   is_damaged = @versions.any(
-    version => @is_removed(version.id) and @is_latest(version) and @is_changed(version)
+    version => @is_removed(version.id) and @is_latest(version) and version.is_changed()
   )
   expect exit_code == if is_missing or is_damaged { 1 } else { 0 }
   expect (read_report().verdict == "The copy is complete.") == (exit_code == 0)
@@ -98,6 +98,7 @@ pub fn FilesModel.expect_run(edit self, before: Map<Text, Text>, verify: Bool, e
 fn FilesModel.look_over(edit self, disk: Map<Text, Text>, verify: Bool) {
   for edit version in @versions {
     found = disk.get(version.file)
+    if found is none { version.is_absent = true }
     if found?.size != version.bytes.size or (verify and found != version.bytes) {
       version.is_lost = true
     }
@@ -106,8 +107,13 @@ fn FilesModel.look_over(edit self, disk: Map<Text, Text>, verify: Bool) {
   for file, bytes in disk {
     if @is_in_use(file) { continue }
     at = @versions.find_where(version => version.is_lost and version.bytes == bytes) else continue
-    @versions[at].file = file
-    @versions[at].is_lost = false
+    @versions[at] = Version { id: @versions[at].id, bytes, file }
+  }
+
+  // What has an absent file's name is a bad copy of it, unless it's another original.
+  for at in 0..@versions.size {
+    file = @versions[at].file
+    if disk.has(file) and not @is_in_use(file) { @versions[at].is_absent = false }
   }
 }
 
@@ -135,11 +141,11 @@ fn FilesModel.expect_downloads(edit self, before: Map<Text, Text>) {
 
 fn FilesModel.expect_lost_files_named(self) {
   lines = @versions.filter(version => version.is_lost).map(version => {
-    state = if @is_changed(version) { "changed" } else { "absent" }
+    state = if version.is_changed() { "changed" } else { "absent" }
     start = "pictures/{version.file} is {state} (id {version.id}"
     if not @is_latest(version) { return "{start}, an earlier version)" }
     if not @is_removed(version.id) { return "{start}, not yet downloaded again)" }
-    advice = if @is_changed(version) { ": restore it, or take it out of pictures/" } else { "" }
+    advice = if version.is_changed() { ": restore it, or take it out of pictures/" } else { "" }
     "{start}, removed from the service){advice}"
   })
 
@@ -169,9 +175,7 @@ fn FilesModel.is_in_use(self, file: Str) -> Bool {
   @versions.any(version => version.file == file and not version.is_lost)
 }
 
-fn FilesModel.is_changed(self, version: Version) -> Bool {
-  version.is_lost and on_disk().has(version.file) and not @is_in_use(version.file)
-}
+fn Version.is_changed(self) -> Bool { @is_lost and not @is_absent }
 
 fn FilesModel.path_of_latest(self, id: Str) -> Text? {
   version =

@@ -152,6 +152,9 @@ pub fn Home.picture_sizes(self) -> Map<Text, Int> {
   Map.of(files, file => (file.name, file.stat.size))
 }
 
+// No download is given one of these names, so that she can put their files back.
+pub fn Home.hold_picture_names(edit self, held: [Text]) { @picture_names.hold(held) }
+
 pub fn Home.sync_picture_names(self) { @folder.sync("pictures") }
 
 pub fn Home.examine_picture(self, name: Str) -> Original { @examine("pictures/{name}") }

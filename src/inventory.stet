@@ -17,21 +17,24 @@ pub fn take_stock(
 
   // Files are sought both as the versions that the last run wanted, and as those listed now.
   var library = loaded
-  lost = forget_lost_files(folder, edit library, verify)
-  adopt_found_files(folder, edit library, lost)
+  just_lost = find_lost_files(folder, edit library, verify)
+  sizes = folder.picture_sizes()
+  adopt_found_files(folder, edit library, sizes, just_lost)
   prove rules.keeps(old loaded, library, Listing {})
   sought = library.sought()
   library.merge(listing)
   prove rules.keeps(old loaded, library, listing)
-  adopt_found_files(folder, edit library)
+  adopt_found_files(folder, edit library, sizes)
+  library.classify_losses(sizes)
+  folder.hold_picture_names(library.names_to_restore())
   keep_last_copies(edit folder, edit library, sought)
   library
 }
 
-// Stops counting on files that have been deleted or changed, so that they're downloaded again. The
-// files themselves are left alone. Unless `verify` is set, only a change of size is noticed.
-// Returns the pictures that have lost one.
-fn forget_lost_files(folder: Home, edit library: Library, verify: Bool) -> Set<Id> {
+// Stops counting on files that have been deleted or changed, so that they're downloaded again or
+// reported. The files themselves are left alone. Unless `verify` is set, only a change of size is
+// noticed. Returns the pictures that have lost one.
+fn find_lost_files(folder: Home, edit library: Library, verify: Bool) -> Set<Id> {
   claim rules.keeps(old library, library, Listing {})
 
   sizes = folder.picture_sizes()
@@ -49,24 +52,27 @@ fn forget_lost_files(folder: Home, edit library: Library, verify: Bool) -> Set<I
   for (id, file) in lost {
     invariant rules.keeps(old library, library, Listing {})
 
-    library.forget_file(id, file)
+    library.lose_file(id, file)
   }
 
   Set.of(lost.map(((id, _)) => id))
 }
 
 // Recognizes originals that are here but not in the record, by their checksums. That's how a file
-// is found again if it was renamed, or if its run was stopped before it had saved the record.
-fn adopt_found_files(folder: Home, edit library: Library, lost: Set<Id> = Set()) {
+// is found again if it was renamed or restored, or if its run was stopped before it had saved the
+// record.
+fn adopt_found_files(
+  folder: Home,
+  edit library: Library,
+  sizes: Map<Text, Int>,
+  just_lost: Set<Id> = Set(),
+) {
   claim library.builds_on(old library)
 
-  var recorded = Set<Text>(), sought = library.sought()
-  for _, picture in library.pictures {
-    for file in picture.files { recorded.add(file.name) }
-  }
-
+  recorded = library.file_names()
+  var sought = library.sought()
   sought_sizes = Set.of(sought.map((original, _) => Int(original.size)))
-  for name, size in folder.picture_sizes() {
+  for name, size in sizes {
     invariant library.builds_on(old library)
 
     if recorded.has(name) or not sought_sizes.has(size) { continue }
@@ -74,11 +80,18 @@ fn adopt_found_files(folder: Home, edit library: Library, lost: Set<Id> = Set())
     edit ids = sought.get(original) else continue
     if ids.is_empty() { continue }
 
-    // Among twins, it's for the one that it was downloaded for, or else one that has just lost its
-    // file.
+    // Among twins, it's for the one that it was downloaded for, or else one that had it under this
+    // name, has just lost a file, or has ever had it.
+    file = SavedFile { name, original }
     owner = if ids.size > 1 { folder.noted_owner(name) } else { none }
-    at = ids.find_where(id => id == owner) else ids.find_where(id => lost.has(id)) else 0
-    library.add_file(ids.remove(at), SavedFile { name, original })
+    at = ids.find_where(id => id == owner)
+      else ids.find_where(id => library.pictures[id].lost.any(lost => lost.file == file))
+      else ids.find_where(id => just_lost.has(id))
+      else ids.find_where(
+        id => library.pictures[id].lost.any(lost => lost.file.original == original)
+      )
+      else 0
+    library.add_file(ids.remove(at), file)
   }
 
   folder.sync_picture_names()  // That run may have been stopped before it had done this, too.

@@ -8,11 +8,16 @@ import ./original { Original }
 // A file in pictures/, and the original that it was found to be.
 pub data SavedFile { name: Text, original: Original }
 
+// A file that's no longer as it was saved. It's remembered until that version is here again.
+pub data LostFile { file: SavedFile, loss: Loss }
+pub type Loss = absent | changed
+
 pub data Picture {
   name: Text,
   caption: Text,
   original: Original,           // the latest version that the catalog has named
   files: List<SavedFile> = [],  // the versions that are here, including replaced ones
+  lost: List<LostFile> = [],
   is_removed: Bool = false,
   outages: Size = 0,  // how many runs have given up on it because a server was down
 }
@@ -47,6 +52,11 @@ pub fn Picture.file(self) -> Text? {
 
 pub fn Picture.needs_download(self) -> Bool { not @is_removed and @file() is none }
 
+// Whether it has left the service, and the file of its last version has been changed.
+pub fn Picture.is_damaged(self) -> Bool {
+  @is_removed and @lost.any(lost => lost.file.original == @original and lost.loss is :changed)
+}
+
 pub fn Picture.next_file_name(self) -> SafeName {
   names.for_picture(@name).with_version(@files.size + 1)
 }
@@ -61,15 +71,43 @@ pub fn Library.wanted_checksums(self) -> Set<Text> {
   wanted
 }
 
-// The pictures whose latest versions aren't here, by those versions. Pictures with the same bytes
-// are twins, and share an entry.
+// The pictures whose latest or lost versions aren't here, by those versions. Pictures with the same
+// bytes are twins, and share an entry.
 pub fn Library.sought(self) -> Map<Original, List<Id>> {
   var sought = Map<Original, List<Id>>()
   for id, picture in @pictures {
     if picture.file() is none { sought.get_or_insert(picture.original, []).push(id) }
+    for lost in picture.lost {
+      version = lost.file.original
+      if version != picture.original { sought.get_or_insert(version, []).push(id) }
+    }
   }
 
   sought
+}
+
+// The names of the files that are as they were saved.
+pub fn Library.file_names(self) -> Set<Text> {
+  var file_names = Set<Text>()
+  for _, picture in @pictures {
+    for file in picture.files { file_names.add(file.name) }
+  }
+
+  file_names
+}
+
+// The names of the lost files that won't be downloaded again.
+pub fn Library.names_to_restore(self) -> List<Text> {
+  var to_restore = List<Text>()
+  for _, picture in @pictures {
+    for lost in picture.lost {
+      if picture.is_removed or lost.file.original != picture.original {
+        to_restore.push(lost.file.name)
+      }
+    }
+  }
+
+  to_restore
 }
 
 // It has every picture that `earlier` had, with the same caption and all the same files.
@@ -174,11 +212,31 @@ fn Album.unmark_listed(edit self, listing: Listing) {
 }
 
 // Records that a file has been found to hold this version of the picture.
-pub fn Library.add_file(edit self, id: Id, file: SavedFile) { @pictures[id].files.push(file) }
+pub fn Library.add_file(edit self, id: Id, file: SavedFile) {
+  edit picture = @pictures[id]
+  picture.files.push(file)
+  picture.lost.retain(lost => lost.file.original != file.original)
+}
 
-// Records that a file is no longer on the disk as it was saved.
-pub fn Library.forget_file(edit self, id: Id, lost: SavedFile) {
-  @pictures[id].files.retain(file => file != lost)
+// Records that a file is no longer on the disk as it was saved. `classify_losses` says how.
+pub fn Library.lose_file(edit self, id: Id, file: SavedFile) {
+  edit picture = @pictures[id]
+  picture.files.retain(other => other != file)
+  picture.lost.push(LostFile { file, loss: :changed })
+}
+
+// A lost file is absent if its name isn't among `sizes`, and stays so if another original takes it.
+pub fn Library.classify_losses(edit self, sizes: Map<Text, Int>) {
+  in_use = @file_names()
+  for id in @pictures.keys() {
+    for edit lost in @pictures[id].lost {
+      if not sizes.has(lost.file.name) {
+        lost.loss = :absent
+      } else if not in_use.has(lost.file.name) {
+        lost.loss = :changed
+      }
+    }
+  }
 }
 
 pub fn Library.count_outage(edit self, id: Id) {

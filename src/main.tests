@@ -872,6 +872,15 @@ test "once the damaged file is deleted, it's only reported, and its caption stay
   })
 }
 
+test "a removed picture's file counts as changed if another picture's is moved over it" {
+  with_removed_picture(() => {
+    remove_file("home/pictures/IMG_2.jpg")
+    write_file("home/pictures/IMG_1.jpg", "picture 2")
+    expect verify_home().exit_code == 1 and copy_home().exit_code == 1
+    expect lost_files()[0].starts_with("pictures/IMG_1.jpg is changed")
+  })
+}
+
 test "an earlier version that's away for a run comes back to its page" {
   with_wedding(() => {
     expect copy_home().exit_code == 0
@@ -1114,6 +1123,36 @@ test "a file that's found again isn't given to another picture with the same byt
     expect Peers.file_requests == ["puffin", "geyser", "aurora"]
     expect caption_rows().filter(row => row.path is none).map(row => row.id) == ["cat"]
     expect files_in(".portfolio/parts").is_empty()
+  })
+}
+
+test "a restored or renamed file goes back to the twin that had it" {
+  with_wedding(() => {
+    Peers.replace("p3", "picture 1")
+    expect copy_home().exit_code == 0
+    Peers.remove("p1")
+    Peers.remove("p3")
+    remove_file("home/pictures/IMG_1.jpg")
+    is_away = each(false, true)
+    if not is_away { expect copy_home().exit_code == 0 }
+    remove_file("home/pictures/IMG_3.jpg")
+    if is_away { expect copy_home().exit_code == 0 }
+
+    path = if is_away { "pictures/IMG_3.jpg" } else { "pictures/Rings.jpg" }
+    write_file("home/{path}", "picture 1")
+    expect copy_home().exit_code == 0 and row_of("p3").path == path and row_of("p1").path is none
+  })
+}
+
+test "a download isn't taken for another picture's lost version after a kill" {
+  with_removed_picture(() => {
+    Peers.replace("p0", "second")
+    expect copy_home().exit_code == 0
+    remove_file("home/pictures/IMG_0.jpg")
+    for number in [5, 6] { Peers.upload(number, "w") }
+    Peers.replace("p5", "picture 0")
+    expect run_until_hang(1) is none
+    expect copy_home().stdout.contains("Downloaded 1") and row_of("p5").path == "pictures/IMG_5.jpg"
   })
 }
 

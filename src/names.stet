@@ -69,6 +69,8 @@ pub fn Names.of(in_use: [Text]) -> Names {
 
 pub fn Names.has(self, name: Str) -> Bool { @keys.has(unicode.name_key(name)) }
 
+pub fn Names.hold(edit self, held: [Text]) { @keys.add_all(Names.of(held).keys) }
+
 // Returns `wanted` if it's free, or else the same with a number, as in "IMG_1 (2).jpg".
 pub fn Names.reserve(edit self, wanted: SafeName) -> Text {
   claim not (old self).has(result) and @has(result)

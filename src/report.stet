@@ -1,7 +1,7 @@
 // Says what's missing from the copy, and why.
 import printf
 import ./catalog { Garbled, Id }
-import ./library { Library }
+import ./library { Library, LostFile, Picture }
 import ./problem { Problem }
 
 // What went wrong in one run. A picture with no file is missing whether or not it's named here.
@@ -21,12 +21,18 @@ pub fn is_complete(library: Library, troubles: Troubles) -> Bool {
     == (troubles.unlisted.is_empty()
       and troubles.garbled.is_empty()
       and every _, picture in library.pictures {
-        picture.is_removed or picture.files.any(file => file.original == picture.original)
+        if picture.is_removed {
+          every lost in picture.lost {
+            lost.loss is :absent or lost.file.original != picture.original
+          }
+        } else {
+          picture.files.any(file => file.original == picture.original)
+        }
       })
 
   troubles.unlisted.is_empty()
     and troubles.garbled.is_empty()
-    and not library.pictures.any((_, picture) => picture.needs_download())
+    and not library.pictures.any((_, picture) => picture.needs_download() or picture.is_damaged())
 }
 
 pub fn verdict(library: Library, troubles: Troubles) -> Text {
@@ -38,6 +44,11 @@ pub fn verdict(library: Library, troubles: Troubles) -> Text {
   count = missing(library).size
   if count > 0 {
     gaps.push(count.with_noun("picture is missing", "pictures are missing"))
+  }
+
+  damaged = library.pictures.count((_, picture) => picture.is_damaged())
+  if damaged > 0 {
+    gaps.push(damaged.with_noun("removed picture is damaged", "removed pictures are damaged"))
   }
 
   if not troubles.unlisted.is_empty() {
@@ -62,18 +73,20 @@ pub fn text(library: Library, troubles: Troubles, now: Moment) -> Text {
   unlisted_lines = troubles.unlisted.map((id, why) => "{library.albums[id].title} (id {id}): {why}")
   garbled_lines = troubles.garbled.map(entry => garbled_line(library, entry))
 
-  var kept = List<Text>(), lost = List<Text>()
+  var kept = List<Text>(), lacking = List<Text>(), lost_lines = List<Text>()
   for id, picture in library.pictures {
+    for lost in picture.lost { lost_lines.push(lost_line(id, picture, lost)) }
     if not picture.is_removed { continue }
     for file in picture.files { kept.push("pictures/{file.name}") }
-    if picture.file() is none { lost.push("{picture.name} (id {id})") }
+    if picture.file() is none { lacking.push("{picture.name} (id {id})") }
   }
 
   "{verdict(library, troubles)}\nChecked at {now}.\n"
     + section("Missing pictures", missing_lines)
     + section("Albums that couldn't be listed, and are shown as they last were", unlisted_lines)
     + section("Entries in the catalog that can't be read", garbled_lines)
-    + section("Removed from the service, and its last version isn't here", lost)
+    + section("Files that aren't as they were saved", lost_lines)
+    + section("Removed from the service, and its last version isn't here", lacking)
     + section("Removed from the service, and kept here", kept)
 }
 
@@ -86,6 +99,14 @@ fn garbled_line(library: Library, entry: Garbled) -> Text {
 
   named = if entry.flaw.id is some(id) { " (id {id})" } else { "" }
   "{place}, {entry.kind} {entry.number}{named}: {entry.flaw.reason}"
+}
+
+fn lost_line(id: Id, picture: Picture, lost: LostFile) -> Text {
+  start = "pictures/{lost.file.name} is {lost.loss} (id {id}"
+  if lost.file.original != picture.original { return "{start}, an earlier version)" }
+  if not picture.is_removed { return "{start}, not yet downloaded again)" }
+  advice = if picture.is_damaged() { ": restore it, or take it out of pictures/" } else { "" }
+  "{start}, removed from the service){advice}"
 }
 
 fn albums_by_picture(library: Library) -> Map<Id, List<Text>> {
