@@ -897,6 +897,24 @@ test "an earlier version that's away for a run comes back to its page" {
   })
 }
 
+test "a new version's number follows the highest, though an earlier version is away" {
+  with_wedding(() => {
+    expect copy_home().exit_code == 0
+    Peers.replace("p0", "second")
+    expect copy_home().exit_code == 0
+    remove_file("home/pictures/IMG_0.jpg")
+    expect copy_home().exit_code == 0
+    expect lost_files() == ["pictures/IMG_0.jpg is absent (id p0, an earlier version)"]
+
+    Peers.replace("p0", "third")
+    expect copy_home().exit_code == 0 and row_of("p0").path == "pictures/IMG_0 (version 3).jpg"
+    write_file("home/pictures/IMG_0.jpg", "picture 0")
+    expect copy_home().exit_code == 0 and lost_files().is_empty()
+    expect page_at("albums/Wedding.html").current.pictures[0].paths()
+      == ["IMG_0", "IMG_0 (version 2)", "IMG_0 (version 3)"].map(stem => "pictures/{stem}.jpg")
+  })
+}
+
 test "an absent file's name is kept for it, so restoring it overwrites nothing" {
   with_removed_picture(() => {
     remove_file("home/pictures/IMG_1.jpg")
