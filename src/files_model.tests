@@ -136,6 +136,15 @@ fn FilesModel.expect_downloads(edit self, before: Map<Text, Text>) {
       some(at) => @versions[at] = version
       none => @versions.push(version)
     }
+
+    // A version is numbered for good when it's first saved.
+    number = @versions.filter(other => other.id == version.id).find(version)
+    label = match number else panic("a version is unknown") {
+      0 => ""
+      earlier => " (version {earlier + 1})"
+    }
+
+    expect file.starts_with("IMG{label}") and file.contains("version") == not label.is_empty()
   }
 }
 
@@ -164,8 +173,7 @@ fn FilesModel.expect_only_good_files_offered(self) {
     earlier = @versions.filter(
       version => version.id == row.id and not version.is_lost and not @is_latest(version)
     )
-    expect tile.earlier_versions.sorted()
-      == earlier.map(version => "pictures/{version.file}").sorted()
+    expect tile.earlier_versions == earlier.map(version => "pictures/{version.file}")
   }
 }
 
