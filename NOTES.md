@@ -32,6 +32,8 @@
 - A name that's taken, ignoring case, gets a number, as in `IMG_1 (2).jpg`. A replaced original's
   new version is `IMG_1 (version 2).jpg`. Characters that some disks refuse become `_`, and a name is
   cut to 180 bytes before its extension.
+- A new version's number follows the highest that its picture has had here, and a version that's
+  downloaded again keeps its number. Without a record of the numbers, they're read from the names.
 - A saved picture that's deleted or changes size is downloaded again, and the changed file is left
   alone. One that's renamed or put back in pictures/, under any name, is recognized by its checksum.
   If its new name isn't UTF-8, the links to it don't work.

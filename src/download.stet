@@ -155,7 +155,8 @@ fn Downloader.fetch_version(
   var part = folder.open_part(picture.original)
   @fill(queue, edit part)
   twin: Id? = if @twins.has(picture.original) { queue[0].id } else { none }
-  folder.keep(part, picture.next_file_name(), twin) else fail Problem.not_the_original
+  folder.keep(part, picture.file_name_for(picture.original), twin)
+    else fail Problem.not_the_original
 }
 
 // Keeps going for as long as it gets further, however often the transfer breaks.

@@ -57,7 +57,7 @@ pub fn Home.move_in(edit self) {
 
 pub fn Home.load(self) -> Library {
   saved = @folder.read(record_file) catch io.Error { reason: :missing, .. } { return Library.new() }
-  library = json.decode_saved<Library>(saved) catch e {
+  var library = json.decode_saved<Library>(saved) catch e {
     fail damaged_record("is damaged, or from a newer version: {e}")
   }
 
@@ -65,6 +65,7 @@ pub fn Home.load(self) -> Library {
     fail damaged_record("is damaged: an album names an unknown id")
   }
 
+  library.fill_in_numbers()
   library
 }
 

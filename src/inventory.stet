@@ -111,7 +111,7 @@ fn keep_last_copies(edit folder: Home, edit library: Library, sought: Map<Origin
     if wanted.has(original.sha256) or not folder.has_whole_part(original) { continue }
     id = ids[0]
     part = folder.open_part(original)
-    file = folder.keep(part, library.pictures[id].next_file_name(), id) else continue
+    file = folder.keep(part, library.pictures[id].file_name_for(original), id) else continue
     library.add_file(id, file)
   }
 }

@@ -3,7 +3,7 @@
 import json { Json }
 import ./catalog { Contents, Id, Listing }
 import ./names { SafeName }
-import ./original { Original }
+import ./original { Checksum, Original }
 
 // A file in pictures/, and the original that it was found to be.
 pub data SavedFile { name: Text, original: Original }
@@ -18,6 +18,7 @@ pub data Picture {
   original: Original,           // the latest version that the catalog has named
   files: List<SavedFile> = [],  // the versions that are here, including replaced ones
   lost: List<LostFile> = [],
+  numbers: Map<Checksum, Size> = Map(),  // of each version that has ever been here
   is_removed: Bool = false,
   outages: Size = 0,  // how many runs have given up on it because a server was down
 }
@@ -57,8 +58,27 @@ pub fn Picture.is_damaged(self) -> Bool {
   @is_removed and @lost.any(lost => lost.file.original == @original and lost.loss is :changed)
 }
 
-pub fn Picture.next_file_name(self) -> SafeName {
-  names.for_picture(@name).with_version(@files.size + 1)
+// The files of the other versions that are here, oldest first.
+pub fn Picture.earlier_files(self) -> List<SavedFile> {
+  @files.filter(file => file.original != @original).sorted_by(file => @number_of(file.original))
+}
+
+pub fn Picture.file_name_for(self, version: Original) -> SafeName {
+  names.for_picture(@name).with_version(@number_of(version))
+}
+
+// A version keeps its number, and a new one's follows the highest.
+fn Picture.number_of(self, version: Original) -> Size {
+  @numbers.get(version.sha256) else (@numbers.values().max() else 0) + 1
+}
+
+// A file may have been saved under a record that's since been lost, so its name has the last word.
+fn Picture.note_number(edit self, file: SavedFile) {
+  if @numbers.has(file.original.sha256) { return }
+  @numbers[file.original.sha256] = match names.for_picture(@name).version_in(file.name) {
+    some(number) => number
+    none => @number_of(file.original)
+  }
 }
 
 // The checksums of the versions that are still to be downloaded.
@@ -138,6 +158,14 @@ fn Library.knows_all_in(self, album: Album) -> Bool {
     and (album.contents.pictures + album.former.pictures).all(id => @pictures.has(id))
 }
 
+// Earlier releases didn't record the versions' numbers.
+pub fn Library.fill_in_numbers(edit self) {
+  for id in @pictures.keys() {
+    edit picture = @pictures[id]
+    for file in copy picture.files { picture.note_number(file) }
+  }
+}
+
 // Takes in what the catalog lists today.
 pub fn Library.merge(edit self, listing: Listing) {
   // No picture or file is forgotten, and a picture that isn't listed keeps its caption.
@@ -215,6 +243,7 @@ fn Album.unmark_listed(edit self, listing: Listing) {
 pub fn Library.add_file(edit self, id: Id, file: SavedFile) {
   edit picture = @pictures[id]
   picture.files.push(file)
+  picture.note_number(file)
   picture.lost.retain(lost => lost.file.original != file.original)
 }
 

@@ -22,6 +22,12 @@ pub fn SafeName.with_version(self, version: Int) -> SafeName {
   if version == 1 { self } else { SafeName { ..self, stem: "{@stem} (version {version})" } }
 }
 
+// The number that `with_version` put in a file's name. The picture's own name may look like one.
+pub fn SafeName.version_in(self, file: Str) -> u32? {
+  label = try file.trim_prefix(@stem).split_text(" (version ").list()[1..].last()
+  u32.of(try label.cut(')').0.parse_digits(10))
+}
+
 pub fn for_page(title: Str) -> SafeName { SafeName { stem: safe_stem(title), extension: ".html" } }
 
 fn is_extension(text: Str) -> Bool {

@@ -108,9 +108,7 @@ fn Site.album_item(self, id: Id) -> Html {
 }
 
 fn Site.picture_item(self, picture: Picture) -> Html {
-  earlier = picture.files
-    .filter(file => file.original != picture.original)
-    .map(file => @earlier_version(file.name))
+  earlier = picture.earlier_files().map(file => @earlier_version(file.name))
   "<li>{@tile(picture)}<p>{picture.caption}</p><p><small>{picture.name}{earlier}</small></p></li>\n"
 }
 
