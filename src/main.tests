@@ -1,5 +1,6 @@
 // These tests run the real main against the fake service, on a simulated disk, network and clock.
 import csv
+import file_details
 import json
 import tasks
 import server/scenarios {
@@ -995,6 +996,21 @@ fn expect_run_like_files_model(edit model: FilesModel, verify: Bool) {
   before = files_model.on_disk()
   run = if verify { verify_home() } else { copy_home() }
   model.expect_run(before, verify, run.exit_code)
+}
+
+// ## Files that can't be read
+
+test "an unreadable picture is downloaded again, and an unreadable file of hers is left alone" {
+  with_wedding(() => {
+    expect copy_home().exit_code == 0
+    write_file("home/albums/notes.txt", "her own")
+    file_details.chmod("home/pictures/IMG_0.jpg", 0)
+    file_details.chmod("home/albums/notes.txt", 0)
+    Peers.upload(5, "w")
+    expect verify_home().exit_code == 0 and text_of("albums/notes.txt") == "her own"
+    for name in ["IMG_0", "IMG_0 (2)"] { expect text_of("pictures/{name}.jpg") == "picture 0" }
+    expect row_of("p0").path == "pictures/IMG_0 (2).jpg" and row_of("p5").path is not none
+  })
 }
 
 // ## A small disk
