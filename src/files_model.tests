@@ -1,5 +1,6 @@
 // Two pictures whose files she damages, takes away and restores, and a plain model of what each run
 // should make of that. It's written from NOTES.md, and calls none of the program's code.
+import file_details
 import server/scenarios { read_file, remove_file, write_file }
 import ./fake_service { FakePicture }
 import ./model { Word }
@@ -15,6 +16,7 @@ pub type Event =
   | remove_or_bring_back(PictureId)
   | withhold_or_release(PictureId)
   | damage(Pick, keeps_size: Bool)
+  | lock_or_unlock(Pick)  // She takes away its read permission, or gives it back.
   | take_out(Pick)
   | restore(Pick, is_renamed: Bool)
 
@@ -25,6 +27,7 @@ pub data FilesModel {
   pictures: Map<Text, FakePicture>,  // as the service has them
   latest: Map<Text, Text> = Map(),   // the bytes that each was last listed with
   versions: List<Version> = [],      // in the order that they were first saved
+  locked: Set<Text> = Set(),
 }
 
 // The pictures have one name, so their files compete for it.
@@ -54,10 +57,16 @@ pub fn FilesModel.apply(edit self, event: Event) {
     }
     :damage(pick, keeps_size) =>
       write_file(path_of(@picked(pick).file), if keeps_size { "??????" } else { "?" })
-    :take_out(pick) => take_out(@picked(pick).file)
+    :lock_or_unlock(pick) => {
+      file = @picked(pick).file
+      if not on_disk().has(file) { return }
+      if @locked.has(file) { _ = @locked.swap_remove(file) } else { @locked.add(file) }
+      file_details.chmod("home/pictures/{file}", if @locked.has(file) { 0 } else { 0x1a4 })
+    }
+    :take_out(pick) => @take_out(@picked(pick).file)
     :restore(pick, is_renamed) => {
       version = @picked(pick)
-      take_out(version.file)
+      @take_out(version.file)
       write_file(
         path_of(if is_renamed { "Her {version.bytes}" } else { version.file }),
         version.bytes,
@@ -70,7 +79,8 @@ fn FilesModel.picked(self, pick: Pick) -> Version { @versions[pick % @versions.s
 
 fn path_of(file: Str) -> Text { "home/pictures/{file}" }
 
-fn take_out(file: Str) {
+fn FilesModel.take_out(edit self, file: Str) {
+  _ = @locked.swap_remove(file)
   if read_file(path_of(file)) is not none { remove_file(path_of(file)) }
 }
 
@@ -99,13 +109,12 @@ fn FilesModel.look_over(edit self, disk: Map<Text, Text>, verify: Bool) {
   for edit version in @versions {
     found = disk.get(version.file)
     if found is none { version.is_absent = true }
-    if found?.size != version.bytes.size or (verify and found != version.bytes) {
-      version.is_lost = true
-    }
+    is_good = found == version.bytes and not @locked.has(version.file)
+    if found?.size != version.bytes.size or (verify and not is_good) { version.is_lost = true }
   }
 
   for file, bytes in disk {
-    if @is_in_use(file) { continue }
+    if @is_in_use(file) or @locked.has(file) { continue }
     at = @versions.find_where(version => version.is_lost and version.bytes == bytes) else continue
     @versions[at] = Version { id: @versions[at].id, bytes, file }
   }

@@ -2,6 +2,7 @@
 import csv
 import file_details
 import json
+import system
 import tasks
 import server/scenarios {
   Behavior, CommandResult, PeerResponse, Peers, checkpoint, count_writes_containing, last_as_reply,
@@ -1010,6 +1011,43 @@ test "an unreadable picture is downloaded again, and an unreadable file of hers 
     expect verify_home().exit_code == 0 and text_of("albums/notes.txt") == "her own"
     for name in ["IMG_0", "IMG_0 (2)"] { expect text_of("pictures/{name}.jpg") == "picture 0" }
     expect row_of("p0").path == "pictures/IMG_0 (2).jpg" and row_of("p5").path is not none
+  })
+}
+
+// A removed picture, an earlier version, files of hers and a stopped run's leavings are all there,
+// and a new picture is waiting.
+fn with_every_kind_of_file(scene: fn()) {
+  with_removed_picture(() => {
+    Peers.replace("p0", "second")
+    expect copy_home().exit_code == 0
+    write_file("home/pictures/hers.jpg", "her photo")
+    write_file("home/albums/notes.txt", "her own")
+    write_file("home/.portfolio/parts/{hash("picture 5")}", each("pict", "picture 5"))
+    Peers.upload(5, "w")
+    scene()
+  })
+}
+
+test "whichever file but the record can't be read, the new picture comes home" {
+  with_every_kind_of_file(() => {
+    paths = main_host().edit_disk(disk => disk.files.keys()).sorted()
+    path = each(paths.filter(path => path != record))
+    (before, verify) = (read_file(path), each(false, true))
+    is_hers = path.starts_with("home/pictures/") or path.starts_with("home/albums/")
+
+    // On a failing disk, even looking a name up may fail.
+    is_hidden = is_hers and each(false, true)
+    if is_hidden {
+      main_host().edit_disk(disk => disk.denied.push(path))
+    } else {
+      file_details.chmod(system.any_path(path), 0)
+    }
+
+    run = if verify { verify_home() } else { copy_home() }
+    is_damaged = path == "home/pictures/IMG_1.jpg" and (verify or is_hidden)
+    expect run.exit_code == if is_damaged { 1 } else { 0 }
+    expect row_of("p5").path is some(saved) and text_of(saved) == "picture 5"
+    if is_hers { expect read_file(path) == before }
   })
 }
 
