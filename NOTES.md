@@ -20,7 +20,7 @@
 5. A picture that's removed from the service stays in my copy, with its caption.
 6. If anything is missing, I'm told what and why. A run never calls an incomplete copy complete.
 7. I can stop a run at any moment, or lose power, and the next run carries on from there.
-8. One bad entry never keeps another picture from coming home.
+8. One bad entry or unreadable file never keeps another picture from coming home.
 9. A removed picture's caption outlasts the loss of the record, wherever a run is stopped.
 10. Once a run finds my only copy of a picture damaged, I'm told until I've dealt with it.
 
@@ -41,6 +41,11 @@
   and captions.csv don't offer it. That goes by its name, so a damaged file that's renamed is absent.
 - A changed file of a removed picture's last version makes the copy incomplete. Absent files of
   removed pictures, and earlier versions, are only reported. No download is given their names.
+- A picture's file that can't be read counts as changed, though only --verify reads it.
+  Any other unreadable file in pictures/ or albums/ counts as mine, even one of the album pages.
+- An unreadable index.html, captions.csv or report.txt is rewritten, and an unfinished download that
+  has lost its permissions starts again. An unreadable record or folder stops the run, and so does a
+  disk error in .portfolio/.
 - The album pages are all directly in albums/, and their links give the nesting. A renamed album's
   old page is removed. Other files in albums/ are left alone.
 - Every run rewrites the pages, captions.csv and report.txt, so edits to them are lost. A folder that

@@ -3,10 +3,11 @@ import ./fake_service { hash }
 import ./model { Model, World }
 import ./visitor { Row, Shelf, caption_rows, files_in, page_at, read_report, text_of }
 
-pub fn expect_copy_to_match(model: Model, world: World) {
+// A page that the run couldn't read counts as hers, so a run with faults may leave one behind.
+pub fn expect_copy_to_match(model: Model, world: World, had_faults: Bool = false) {
   rows = Map.of(caption_rows(), row => (row.id, row))
   expect_captions(model, rows)
-  tour = tour_pages(model, rows)
+  tour = tour_pages(model, rows, had_faults)
   expect_report(model, world, tour)
 }
 
@@ -31,13 +32,15 @@ data Tour {
   files: Map<Text, Text> = Map(),  // whose each file is
 }
 
-fn tour_pages(model: Model, rows: Map<Text, Row>) -> Tour {
+fn tour_pages(model: Model, rows: Map<Text, Row>, had_faults: Bool) -> Tour {
   var tour = Tour {}
   tour.visit("top", "index.html", model, rows)
 
   // Each album has one page of its own, and every file that was ever saved can be reached.
   expect tour.pages.size == model.albums.size
-  expect tour.pages.values().sorted() == paths_in("albums") + ["index.html"]
+  reached = tour.pages.values().sorted()
+  pages = paths_in("albums").filter(path => reached.has(path) or not had_faults)
+  expect reached == pages + ["index.html"]
   expect tour.files.keys().sorted() == paths_in("pictures")
   expect tour.files.size == model.pictures.values().sum(picture => picture.saved.size)
   tour

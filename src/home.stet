@@ -112,17 +112,19 @@ pub fn Home.open_part(self, original: Original) -> Part {
 
   // A whole part may be from a run whose sync failed, and that was stopped before it could remove
   // it. Its bytes then read back well, but only a new copy of them is sure to reach the disk. If
-  // there's no room for one, the download starts again.
+  // there's no room for one, the download starts again, as it does if a part may not be opened.
   if @has_whole_part(original) {
-    @folder.save_with(
-      path,
-      add => @folder.open(path).read_with(add),
-    ) catch io.Error { reason: :full, .. } {
+    @folder.save_with(path, add => @folder.open(path).read_with(add)) catch io.Error { reason: :full
+        | :denied, .. } {
       @folder.remove(path)
     }
   }
 
-  file = @folder.open_to_write(path, durable: false)
+  file = @folder.open_to_write(path, durable: false) catch io.Error { reason: :denied, .. } {
+    @folder.remove(path)
+    @folder.open_to_write(path, durable: false)
+  }
+
   size = file.size()
   Part { file, original, size }
 }
@@ -147,10 +149,19 @@ pub fn Home.remove_stale_parts(self, library: Library) {
 
 // ## Pictures
 
-// The size of each file in pictures/, by name.
-pub fn Home.picture_sizes(self) -> Map<Text, Int> {
-  files = @folder.list("pictures").filter(entry => entry.stat.kind is :file)
-  Map.of(files, file => (file.name, file.stat.size))
+// The size of each file in pictures/, by name. It's none for one that can't even be looked up.
+pub fn Home.picture_sizes(self) -> Map<Text, Int?> {
+  var sizes = Map<Text, Int?>()
+  for name in @folder.list_names("pictures") {
+    found = @folder.stat("pictures/{name}") catch _ {
+      sizes[name] = none
+      continue
+    }
+
+    if found is some(stat) and stat.kind is :file { sizes[name] = stat.size }
+  }
+
+  sizes
 }
 
 // No download is given one of these names, so that she can put their files back.
@@ -158,7 +169,10 @@ pub fn Home.hold_picture_names(edit self, held: [Text]) { @picture_names.hold(he
 
 pub fn Home.sync_picture_names(self) { @folder.sync("pictures") }
 
-pub fn Home.examine_picture(self, name: Str) -> Original { @examine("pictures/{name}") }
+// The result is none if the file can't be read.
+pub fn Home.examine_picture(self, name: Str) -> Original? {
+  @examine("pictures/{name}") catch _ { none }
+}
 
 // A checksum can't say which twin a file is for, so a note says that until the record does.
 fn owner_note(name: Str) -> Text {
@@ -166,7 +180,10 @@ fn owner_note(name: Str) -> Text {
 }
 
 pub fn Home.noted_owner(self, name: Str) -> Text? {
-  note = @folder.read(owner_note(name)) catch io.Error { reason: :missing, .. } { return none }
+  note = @folder.read(owner_note(name)) catch io.Error { reason: :missing | :denied, .. } {
+    return none
+  }
+
   note.into_text()
 }
 
@@ -228,7 +245,8 @@ fn Home.examine(self, path: Str) -> Original {
 
 // ## Indexes and summaries
 
-// The names in albums/: the pages that this program wrote, and whatever else is there.
+// The names in albums/: the pages that this program wrote, and whatever else is there, including
+// all that can't be read.
 pub data AlbumFiles { pages: List<Text> = [], others: List<Text> = [] }
 
 // A page starts with lines that are made from its name, so a copy that someone has saved under
@@ -244,37 +262,41 @@ fn digest(name: Str) -> Text { copy codec.hex(sha256.sha256(name)).first_bytes(1
 
 pub fn Home.list_albums(self) -> AlbumFiles {
   var files = AlbumFiles {}
-  for entry in @folder.list("albums") {
-    is_page = entry.stat.kind is :file and @is_stamped(entry.name)
-    if is_page { files.pages.push(entry.name) } else { files.others.push(entry.name) }
+  for name in @folder.list_names("albums") {
+    is_page = @is_stamped(name) catch _ { false }
+    if is_page { files.pages.push(name) } else { files.others.push(name) }
   }
 
   files
 }
 
 fn Home.is_stamped(self, name: Str) -> Bool {
+  if @folder.stat("albums/{name}")?.kind != :file { return false }
   file = @folder.open("albums/{name}")
   [stamp(name), "{loose_stamp(name)}<!doctype"].any(
     mark => file.read_exact(0, mark.size) == copy mark.bytes
   )
 }
 
+// Most pages are the same from run to run, and reading one is much quicker than saving it.
 pub fn Home.save_page(self, name: Str, page: Str) {
-  @save_if_changed("albums/{name}", stamp(name) + page)
+  (path, text) = ("albums/{name}", stamp(name) + page)
+  if (@folder.read(path) catch _ { [] }) != text.bytes { @folder.save(path, text) }
 }
 
 pub fn Home.remove_page(self, name: Str) { @folder.remove("albums/{name}") }
 
-pub fn Home.save_summary(self, summary: Summary, text: Str) { @save_if_changed(summary.path, text) }
+pub fn Home.save_summary(self, summary: Summary, text: Str) {
+  saved = @folder.read(summary.path) catch e {
+    if e.reason is :denied { @folder.remove(summary.path) }  // A save would be denied too.
+    []
+  }
+
+  if saved != text.bytes { @folder.save(summary.path, text) }
+}
 
 // A file that already looks right may be from a run that was stopped before it had synced its name.
 pub fn Home.sync_pages_and_summaries(self) {
   @folder.sync("albums")
   @folder.sync("")
-}
-
-// Most pages are the same from run to run, and reading one is much quicker than saving it.
-fn Home.save_if_changed(self, path: Str, text: Str) {
-  if @folder.exists(path) and @folder.read(path) == text.bytes { return }
-  @folder.save(path, text)
 }

@@ -31,9 +31,9 @@ pub fn take_stock(
   library
 }
 
-// Stops counting on files that have been deleted or changed, so that they're downloaded again or
-// reported. The files themselves are left alone. Unless `verify` is set, only a change of size is
-// noticed. Returns the pictures that have lost one.
+// Stops counting on files that have been deleted, changed or made unreadable, so that they're
+// downloaded again or reported. The files themselves are left alone. Unless `verify` is set, only a
+// change of size is noticed. Returns the pictures that have lost one.
 fn find_lost_files(folder: Home, edit library: Library, verify: Bool) -> Set<Id> {
   claim rules.keeps(old library, library, Listing {})
 
@@ -43,7 +43,8 @@ fn find_lost_files(folder: Home, edit library: Library, verify: Bool) -> Set<Id>
     invariant every entry in lost { rules.was_found_lost(entry.1) }
 
     for file in picture.files {
-      is_intact = sizes.get(file.name) == file.original.size
+      is_intact = sizes.get(file.name) is some(size)
+        and size == file.original.size
         and (not verify or folder.examine_picture(file.name) == file.original)
       if not is_intact { lost.push((id, file)) }
     }
@@ -64,7 +65,7 @@ fn find_lost_files(folder: Home, edit library: Library, verify: Bool) -> Set<Id>
 fn adopt_found_files(
   folder: Home,
   edit library: Library,
-  sizes: Map<Text, Int>,
+  sizes: Map<Text, Int?>,
   just_lost: Set<Id> = Set(),
 ) {
   claim library.builds_on(old library)
@@ -75,8 +76,8 @@ fn adopt_found_files(
   for name, size in sizes {
     invariant library.builds_on(old library)
 
-    if recorded.has(name) or not sought_sizes.has(size) { continue }
-    original = folder.examine_picture(name)
+    if recorded.has(name) or not sought_sizes.has(size else continue) { continue }
+    original = folder.examine_picture(name) else continue
     edit ids = sought.get(original) else continue
     if ids.is_empty() { continue }
 

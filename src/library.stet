@@ -255,7 +255,7 @@ pub fn Library.lose_file(edit self, id: Id, file: SavedFile) {
 }
 
 // A lost file is absent if its name isn't among `sizes`, and stays so if another original takes it.
-pub fn Library.classify_losses(edit self, sizes: Map<Text, Int>) {
+pub fn Library.classify_losses(edit self, sizes: Map<Text, Int?>) {
   in_use = @file_names()
   for id in @pictures.keys() {
     for edit lost in @pictures[id].lost {

@@ -53,6 +53,7 @@ claim before io.Folder.save(_, path, _, _, _) {
 
 claim before io.Folder.remove(_, path, _) {
   path.starts_with(".portfolio/parts/")
+    or path is "index.html" | "captions.csv" | "report.txt"
     or (last home.Home.list_albums returned files
       and files.pages.any(name => path == "albums/{name}"))
 }

@@ -2,6 +2,7 @@
 import csv
 import file_details
 import json
+import sim { Sim }
 import system
 import tasks
 import server/scenarios {
@@ -1788,7 +1789,7 @@ test "whatever fails on a day of changes, only a whole copy is called complete, 
     run = simulate(() => copy_home())
     if run.exit_code == 0 { power_loss() }
     if run.exit_code == 0 or report_lines()[0] == "The copy is complete." {
-      comparison.expect_copy_to_match(model, world)
+      comparison.expect_copy_to_match(model, world, had_faults: Sim.has_faults())
     }
 
     expect copy_home().exit_code == 0

@@ -32,9 +32,11 @@ pub spec fn has_saved_whole_copy() -> Bool {
     and is_whole(record, listing)
 }
 
-// The disk was found to lack this file, or to have other bytes under its name.
+// The disk was found to lack this file, or to have other bytes under its name, or unreadable ones.
 pub spec fn was_found_lost(file: SavedFile) -> Bool {
-  (any Home.picture_sizes returned sizes { sizes.get(file.name) != file.original.size })
+  (any Home.picture_sizes returned sizes {
+    sizes.get(file.name) is not some(size) or size != file.original.size
+  })
     or any Home.examine_picture(_, name) returned found {
       name == file.name and found != file.original
     }
