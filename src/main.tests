@@ -863,6 +863,15 @@ test "a removed picture's damaged file makes the copy incomplete until it's rest
   })
 }
 
+// It's killed as it reads the last picture.
+test "damage that --verify found is reported by the next run, though it was stopped" {
+  with_removed_picture(() => {
+    write_file("home/pictures/IMG_1.jpg", "??cture 1")
+    expect simulate(replay: "crash(Disk.read_at_yielding, 9)", () => verify_home()).exit_code == 137
+    expect copy_home().exit_code == 1 and lost_files().size == 1
+  })
+}
+
 test "once the damaged file is deleted, it's only reported, and its caption stays" {
   with_removed_picture(() => {
     write_file("home/pictures/IMG_1.jpg", "??cture 1")
