@@ -872,6 +872,26 @@ test "damage that --verify found is reported by the next run, though it was stop
   })
 }
 
+test "whatever stops --verify once it's past a damaged file, the next run reports that file" {
+  set_time_limit(120s)
+  with_removed_picture(() => {
+    // A read of this many bytes shows that the run has got to the next picture.
+    Peers.replace("p2", "x".repeat(77))
+    expect copy_home().exit_code == 0
+    write_file("home/pictures/IMG_1.jpg", "??cture 1")
+    power_loss()
+
+    earlier = Disk.read_at_yielding.calls.size
+    _ = simulate(() => verify_home())
+    is_past = Disk.read_at_yielding.calls[earlier..].any(call => call.result is some(:ok(77)))
+    expect is_past or Sim.has_faults()
+    if is_past { expect copy_home().exit_code == 1 and lost_files().size == 1 }
+
+    write_file("home/pictures/IMG_1.jpg", "picture 1")
+    expect copy_home().exit_code == 0 and files_in(".portfolio/parts").is_empty()
+  })
+}
+
 test "once the damaged file is deleted, it's only reported, and its caption stays" {
   with_removed_picture(() => {
     write_file("home/pictures/IMG_1.jpg", "??cture 1")
