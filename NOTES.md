@@ -41,6 +41,7 @@
   and captions.csv don't offer it. That goes by its name, so a damaged file that's renamed is absent.
 - A changed file of a removed picture's last version makes the copy incomplete. Absent files of
   removed pictures, and earlier versions, are only reported. No download is given their names.
+- If --verify is stopped, the next run reads again any file that it had found damaged.
 - A picture's file that can't be read counts as changed, though only --verify reads it.
   Any other unreadable file in pictures/ or albums/ counts as mine, even one of the album pages.
 - An unreadable index.html, captions.csv or report.txt is rewritten, and an unfinished download that

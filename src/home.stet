@@ -12,7 +12,10 @@ import ./original { Original }
 const record_file = ".portfolio/library.json"
 const parts_folder = ".portfolio/parts"
 const recovery_file = "captions (before recovery).csv"
-const note_extension = ".owner"
+
+// A note is a small file among the parts, which says something about a picture's file until the
+// record does.
+type Note = owner | damaged
 
 // The files at the top of the copy, which every run rewrites.
 pub table Summary | path: Str {
@@ -22,7 +25,12 @@ pub table Summary | path: Str {
 }
 
 // The folder is locked for as long as this is kept.
-pub type Home { folder: io.Folder, lock: io.Lock, picture_names: Names }
+pub type Home {
+  folder: io.Folder,
+  lock: io.Lock,
+  picture_names: Names,
+  earlier_notes: Set<Text> = Set(),
+}
 
 // Why the folder can't be used.
 pub data Unusable { reason: Text }
@@ -53,6 +61,7 @@ pub fn Home.move_in(edit self) {
   @folder.make_folders("albums")
   @folder.make_folders("pictures")
   @picture_names = Names.of(@folder.list_names("pictures"))
+  @earlier_notes = Set.of(@note_paths())
 }
 
 pub fn Home.load(self) -> Library {
@@ -140,7 +149,7 @@ pub fn Part.add(edit self, bytes: [u8]) {
 pub fn Home.remove_stale_parts(self, library: Library) {
   wanted = library.wanted_checksums()
   for part in @folder.list(parts_folder) {
-    if part.stat.kind is not :file or part.name.ends_with(note_extension) { continue }
+    if part.stat.kind is not :file or is_note(part.name) { continue }
     if part.stat.size == 0 or not wanted.has(part.name) {
       @folder.remove("{parts_folder}/{part.name}", durable: false)
     }
@@ -174,24 +183,37 @@ pub fn Home.examine_picture(self, name: Str) -> Original? {
   @examine("pictures/{name}") catch _ { none }
 }
 
-// A checksum can't say which twin a file is for, so a note says that until the record does.
-fn owner_note(name: Str) -> Text {
-  "{parts_folder}/{codec.hex(sha256.sha256(name))}{note_extension}"
+fn note_path(note: Note, name: Str) -> Text {
+  "{parts_folder}/{codec.hex(sha256.sha256(name))}.{note.name}"
 }
 
+fn is_note(name: Str) -> Bool { Note.all.any(note => name.ends_with(".{note.name}")) }
+
+fn Home.note_paths(self) -> List<Text> {
+  @folder.list_names(parts_folder).filter(is_note).map(name => "{parts_folder}/{name}")
+}
+
+// A checksum can't say which twin a file is for.
 pub fn Home.noted_owner(self, name: Str) -> Text? {
-  note = @folder.read(owner_note(name)) catch io.Error { reason: :missing | :denied, .. } {
+  note = @folder.read(note_path(:owner, name)) catch io.Error { reason: :missing | :denied, .. } {
     return none
   }
 
   note.into_text()
 }
 
+// Reading every picture can take hours, so a run may well be stopped before it saves what it found.
+pub fn Home.note_damage(self, name: Str) {
+  if not @has_noted_damage(name) { @folder.save(note_path(:damaged, name), "") }
+}
+
+pub fn Home.has_noted_damage(self, name: Str) -> Bool {
+  not @earlier_notes.is_empty() and @earlier_notes.has(note_path(:damaged, name))
+}
+
 // The record has to be saved first.
-pub fn Home.remove_owner_notes(self) {
-  for name in @folder.list_names(parts_folder) {
-    if name.ends_with(note_extension) { @folder.remove("{parts_folder}/{name}", durable: false) }
-  }
+pub fn Home.remove_notes(self) {
+  for path in @note_paths() { @folder.remove(path, durable: false) }
 }
 
 // Moves a part into pictures/, under a name that's free. If its bytes aren't the original's, it's
@@ -226,7 +248,7 @@ pub fn Home.keep(edit self, take part: Part, wanted: SafeName, twin: Id?) -> Sav
   loop {
     // The name may have been taken since the folder was listed.
     name = @picture_names.reserve(wanted)
-    if twin is some(id) { @folder.save(owner_note(name), id) }
+    if twin is some(id) { @folder.save(note_path(:owner, name), id) }
     @folder.rename_new(path, "pictures/{name}") catch io.Error { reason: :exists, .. } { continue }
     return SavedFile { name, original }
   }

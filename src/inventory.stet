@@ -32,8 +32,9 @@ pub fn take_stock(
 }
 
 // Stops counting on files that have been deleted, changed or made unreadable, so that they're
-// downloaded again or reported. The files themselves are left alone. Unless `verify` is set, only a
-// change of size is noticed. Returns the pictures that have lost one.
+// downloaded again or reported. The files themselves are left alone. Unless `verify` is set, a file
+// of the right size is only read if a stopped run found it damaged. Returns the pictures that have
+// lost one.
 fn find_lost_files(folder: Home, edit library: Library, verify: Bool) -> Set<Id> {
   claim rules.keeps(old library, library, Listing {})
 
@@ -43,10 +44,13 @@ fn find_lost_files(folder: Home, edit library: Library, verify: Bool) -> Set<Id>
     invariant every entry in lost { rules.was_found_lost(entry.1) }
 
     for file in picture.files {
-      is_intact = sizes.get(file.name) is some(size)
-        and size == file.original.size
-        and (not verify or folder.examine_picture(file.name) == file.original)
-      if not is_intact { lost.push((id, file)) }
+      if sizes.get(file.name) is not some(size) or size != file.original.size {
+        lost.push((id, file))
+      } else if (verify or folder.has_noted_damage(file.name))
+          and folder.examine_picture(file.name) != file.original {
+        folder.note_damage(file.name)
+        lost.push((id, file))
+      }
     }
   }
 

@@ -178,7 +178,7 @@ fn copy_library(service: catalog.Catalog, server: FileServer, options: Options) 
   }
 
   folder.remove_stale_parts(library)
-  folder.remove_owner_notes()
+  folder.remove_notes()
 
   Console.print("Downloaded {downloader.downloaded}. {report.verdict(library, troubles)}")
   if report.is_complete(library, troubles) { return 0 }

@@ -869,6 +869,7 @@ test "damage that --verify found is reported by the next run, though it was stop
     write_file("home/pictures/IMG_1.jpg", "??cture 1")
     expect simulate(replay: "crash(Disk.read_at_yielding, 9)", () => verify_home()).exit_code == 137
     expect copy_home().exit_code == 1 and lost_files().size == 1
+    expect files_in(".portfolio/parts").is_empty()
   })
 }
 
@@ -888,7 +889,7 @@ test "whatever stops --verify once it's past a damaged file, the next run report
     if is_past { expect copy_home().exit_code == 1 and lost_files().size == 1 }
 
     write_file("home/pictures/IMG_1.jpg", "picture 1")
-    expect copy_home().exit_code == 0 and files_in(".portfolio/parts").is_empty()
+    expect copy_home().exit_code == 0
   })
 }
 
