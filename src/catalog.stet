@@ -113,59 +113,98 @@ spec fn was_read(album: Id?) -> Bool {
 }
 
 spec fn Listing.has_all_on(self, page: Page) -> Bool {
-  page.albums.all(entry => match entry {
+  page.albums.all(entry => @has_album(entry)) and page.pictures.all(entry => @has_picture(entry))
+}
+
+spec fn Listing.has_album(self, entry: Entry<ListedAlbum>) -> Bool {
+  match entry {
     :readable(album) => @titles.has(album.id)
     :garbled(flaw) => not @garbled.is_empty() and (flaw.id is not some(id) or @titles.has(id))
-  })
-    and page.pictures.all(entry => match entry {
-      :readable(picture) => @describes(picture.id)
-      :garbled(_) => not @garbled.is_empty()
-    })
+  }
+}
+
+spec fn Listing.has_picture(self, entry: Entry<ListedPicture>) -> Bool {
+  match entry {
+    :readable(picture) => @describes(picture.id)
+    :garbled(_) => not @garbled.is_empty()
+  }
+}
+
+spec fn Listing.includes(self, earlier: Listing) -> Bool {
+  @garbled.size >= earlier.garbled.size
+    and (every id, _ in earlier.titles { @titles.has(id) })
+    and every id, picture in earlier.pictures { picture is none or @describes(id) }
 }
 
 // Records what one album's pages name, and queues the albums that haven't been seen before.
 fn Listing.add(edit self, album: Id?, pages: [Page], edit waiting: Deque<Id>) -> Contents {
   claim pages.all(page => @has_all_on(page))
-  claim every id, _ in old @pictures { @pictures.has(id) }
-  claim every id, _ in old @titles { @titles.has(id) }
+  claim @includes(old self)
   claim every id, _ in @titles { (old @titles).has(id) or waiting.has(id) }
   claim every id: Id {
     if (old waiting).has(id) { waiting.has(id) }
   }
 
-  var contents = Contents {}
-  for at, entry in pages.flat_map(page => page.albums) {
-    if entry is :garbled(flaw) {
-      @garbled.push(Garbled { album, kind: :album, number: at + 1, flaw })
-    }
+  albums = @add_albums(album, pages.flat_map(page => page.albums), edit waiting)
+  pictures = @add_pictures(album, pages.flat_map(page => page.pictures))
+  Contents { albums, pictures }
+}
 
-    id = match entry {
-      :readable(listed) => listed.id
-      :garbled(flaw) => flaw.id else continue
+// An album whose id can be read is listed, so that a bad title doesn't hold back its pictures.
+fn Listing.add_albums(
+  edit self,
+  album: Id?,
+  entries: [Entry<ListedAlbum>],
+  edit waiting: Deque<Id>,
+) -> List<Id> {
+  claim entries.all(entry => @has_album(entry)) and @includes(old self)
+  claim every id, _ in @titles { (old @titles).has(id) or waiting.has(id) }
+  claim every id: Id {
+    if (old waiting).has(id) { waiting.has(id) }
+  }
+
+  var ids = List<Id>()
+  for at, entry in entries {
+    invariant entries[..at].all(done => @has_album(done)) and @includes(old self)
+
+    (id, title): (Id, Text?) = match entry {
+      :readable(listed) => (listed.id, listed.title)
+      :garbled(flaw) => {
+        @garbled.push(Garbled { album, kind: :album, number: at + 1, flaw })
+        (flaw.id else continue, none)
+      }
     }
 
     if not @titles.has(id) { waiting.push_back(id) }
-    edit title = @titles.get_or_insert(id, none)
-    if entry is :readable(listed) { title = listed.title }
-    contents.albums.push(id)
+    if title is not none or not @titles.has(id) { @titles[id] = title }
+    ids.push(id)
   }
 
-  for at, entry in pages.flat_map(page => page.pictures) {
-    if entry is :garbled(flaw) {
-      @garbled.push(Garbled { album, kind: :picture, number: at + 1, flaw })
-    }
+  ids
+}
 
-    id = match entry {
-      :readable(listed) => listed.id
-      :garbled(flaw) => flaw.id else continue
-    }
+fn Listing.add_pictures(edit self, album: Id?, entries: [Entry<ListedPicture>]) -> List<Id> {
+  claim entries.all(entry => @has_picture(entry)) and @includes(old self)
 
-    edit picture = @pictures.get_or_insert(id, none)
-    if entry is :readable(listed) { picture = listed }
-    contents.pictures.push(id)
+  var ids = List<Id>()
+  for at, entry in entries {
+    invariant entries[..at].all(done => @has_picture(done)) and @includes(old self)
+
+    match entry {
+      :readable(listed) => {
+        @pictures[listed.id] = listed
+        ids.push(listed.id)
+      }
+      :garbled(flaw) => {
+        @garbled.push(Garbled { album, kind: :picture, number: at + 1, flaw })
+        id = flaw.id else continue
+        if not @pictures.has(id) { @pictures[id] = none }
+        ids.push(id)
+      }
+    }
   }
 
-  contents
+  ids
 }
 
 // Every page of an album, or of the top level if `album` is none.

@@ -89,6 +89,16 @@ fn damaged_record(detail: Str) -> Unusable {
 // Without a record, only captions.csv has the captions of removed pictures, so call this before the
 // first save. Returns the table's new name, if it had to be kept.
 pub fn Home.set_captions_aside(self) -> Text? {
+  claim if succeeds {
+    (any io.Folder.exists(_, path) returned true { path == ".portfolio/library.json" })
+      or (any io.Folder.stat(_, path) returned found {
+        path == "captions.csv" and found?.kind != :file
+      })
+      or any io.Folder.rename_new(_, from, to, _, _) returned _ {
+        from == "captions.csv" and result == to
+      }
+  }
+
   path = Summary.captions.path
   if @folder.exists(record_file) or @folder.stat(path)?.kind != :file { return none }
 

@@ -13,6 +13,7 @@ pub fn take_stock(
   verify: Bool,
 ) -> Library {
   claim if succeeds { rules.keeps(old loaded, result, listing) }
+  claim if succeeds { result.remembers_all_in(old loaded) }
   claim if succeeds { result.wants_all_in(listing) }
 
   // Files are sought both as the versions that the last run wanted, and as those listed now.
@@ -25,9 +26,12 @@ pub fn take_stock(
   library.merge(listing)
   prove rules.keeps(old loaded, library, listing)
   adopt_found_files(folder, edit library, sizes)
+  prove rules.keeps(old loaded, library, listing)
   library.classify_losses(sizes)
+  prove rules.keeps(old loaded, library, listing)
   folder.hold_picture_names(library.names_to_restore())
   keep_last_copies(edit folder, edit library, sought)
+  prove rules.keeps(old loaded, library, listing)
   library
 }
 
@@ -37,6 +41,7 @@ pub fn take_stock(
 // lost one.
 fn find_lost_files(folder: Home, edit library: Library, verify: Bool) -> Set<Id> {
   claim rules.keeps(old library, library, Listing {})
+  claim library.remembers_all_in(old library)
 
   sizes = folder.picture_sizes()
   var lost = List<(Id, SavedFile)>()
@@ -56,6 +61,7 @@ fn find_lost_files(folder: Home, edit library: Library, verify: Bool) -> Set<Id>
 
   for (id, file) in lost {
     invariant rules.keeps(old library, library, Listing {})
+    invariant library.remembers_all_in(old library)
 
     library.lose_file(id, file)
   }

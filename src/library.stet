@@ -132,11 +132,25 @@ pub fn Library.names_to_restore(self) -> List<Text> {
 
 // It has every picture that `earlier` had, with the same caption and all the same files.
 pub spec fn Library.builds_on(self, earlier: Library) -> Bool {
-  every id, was in earlier.pictures {
+  @remembers_all_in(earlier) and every id, was in earlier.pictures {
     @pictures.get(id) is some(now)
       and now.caption == was.caption
       and every file in was.files { now.files.has(file) }
   }
+}
+
+// No version that has ever been here is forgotten.
+pub spec fn Library.remembers_all_in(self, earlier: Library) -> Bool {
+  every id, was in earlier.pictures {
+    @pictures.get(id) is some(now) and every version: Original {
+      if was.remembers(version) { now.remembers(version) }
+    }
+  }
+}
+
+// It has a file for this version, or knows that it has lost one.
+pub spec fn Picture.remembers(self, version: Original) -> Bool {
+  @files.any(file => file.original == version) or @lost.any(lost => lost.file.original == version)
 }
 
 // Whatever is listed is wanted, in the version that's listed.
@@ -172,10 +186,18 @@ pub fn Library.merge(edit self, listing: Listing) {
   claim every id, was in old @pictures {
     @pictures.get(id) is some(now)
       and now.files == was.files
+      and now.lost == was.lost
       and (listing.describes(id) or now.caption == was.caption)
   }
 
   claim @wants_all_in(listing)
+
+  // Nothing is newly called removed if it could be in an album or an entry that wasn't read.
+  claim if not listing.unlisted.is_empty() or not listing.garbled.is_empty() {
+    every id, now in @pictures {
+      if now.is_removed { (old @pictures).get(id) is some(was) and was.is_removed }
+    }
+  }
 
   @merge_pictures(listing)
   @top.relist(known_part(listing.top, @pictures), listing)
@@ -202,6 +224,7 @@ fn Library.merge_pictures(edit self, listing: Listing) {
   claim every id, was in old @pictures {
     @pictures.get(id) is some(now)
       and now.files == was.files
+      and now.lost == was.lost
       and (listing.describes(id) or now.caption == was.caption)
   }
 
@@ -256,15 +279,25 @@ pub fn Library.lose_file(edit self, id: Id, file: SavedFile) {
 
 // A lost file is absent if its name isn't among `sizes`, and stays so if another original takes it.
 pub fn Library.classify_losses(edit self, sizes: Map<Text, Int?>) {
+  claim @builds_on(old self)
+
   in_use = @file_names()
   for id in @pictures.keys() {
-    for edit lost in @pictures[id].lost {
-      if not sizes.has(lost.file.name) {
-        lost.loss = :absent
-      } else if not in_use.has(lost.file.name) {
-        lost.loss = :changed
+    invariant @builds_on(old self)
+
+    edit picture = @pictures[id]
+    picture.lost = picture.lost.map(lost => {
+      name = lost.file.name
+      loss: Loss = if not sizes.has(name) {
+        :absent
+      } else if in_use.has(name) {
+        lost.loss
+      } else {
+        :changed
       }
-    }
+
+      LostFile { file: lost.file, loss }
+    })
   }
 }
 

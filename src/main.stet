@@ -89,6 +89,11 @@ claim before home.Home.save(_, record) {
   last inventory.take_stock returned stock and record.builds_on(stock)
 }
 
+// If there was no record, the old captions are set aside before a new one hides that, and before
+// they're rewritten.
+claim before home.Home.save(_, _) { home.Home.set_captions_aside returned _ }
+claim before home.Home.save_summary(_, _, _) { home.Home.set_captions_aside returned _ }
+
 // A file only enters the record as the version that it was just read and found to be.
 claim before Library.add_file(_, _, file) {
   (last home.Home.keep returned kept and kept == file)

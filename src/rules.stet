@@ -25,11 +25,21 @@ pub spec fn is_whole(record: Library, listing: Listing) -> Bool {
     }
 }
 
-// The record that this run saved last is whole, by this run's listing.
+// The record doesn't say that the last version of any removed picture has been changed.
+pub spec fn is_undamaged(record: Library) -> Bool {
+  every _, picture in record.pictures {
+    every lost in picture.lost {
+      not (picture.is_removed and lost.file.original == picture.original and lost.loss is :changed)
+    }
+  }
+}
+
+// The record that this run saved last is whole, by this run's listing, and undamaged.
 pub spec fn has_saved_whole_copy() -> Bool {
   last Catalog.list returned listing
     and last Home.save(_, record) returned _
     and is_whole(record, listing)
+    and is_undamaged(record)
 }
 
 // The disk was found to lack this file, or to have other bytes under its name, or unreadable ones.
@@ -43,7 +53,7 @@ pub spec fn was_found_lost(file: SavedFile) -> Bool {
 }
 
 // `record` has every picture that `loaded` had, with each of its files that the disk still has. One
-// that isn't listed has kept its caption.
+// whose entry wasn't read has kept its caption.
 pub spec fn keeps(loaded: Library, record: Library, listing: Listing) -> Bool {
   every id, was in loaded.pictures {
     record.pictures.get(id) is some(now)
