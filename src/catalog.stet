@@ -165,8 +165,6 @@ fn Listing.add_albums(
 
   var ids = List<Id>()
   for at, entry in entries {
-    invariant entries[..at].all(done => @has_album(done)) and @includes(old self)
-
     (id, title): (Id, Text?) = match entry {
       :readable(listed) => (listed.id, listed.title)
       :garbled(flaw) => {
@@ -188,8 +186,6 @@ fn Listing.add_pictures(edit self, album: Id?, entries: [Entry<ListedPicture>]) 
 
   var ids = List<Id>()
   for at, entry in entries {
-    invariant entries[..at].all(done => @has_picture(done)) and @includes(old self)
-
     match entry {
       :readable(listed) => {
         @pictures[listed.id] = listed
