@@ -89,6 +89,9 @@ fn damaged_record(detail: Str) -> Unusable {
 // Without a record, only captions.csv has the captions of removed pictures, so call this before the
 // first save. Returns the table's new name, if it had to be kept.
 pub fn Home.set_captions_aside(self) -> Text? {
+  claim before io.Folder.rename_new(_, from, _, _, _) { from == "captions.csv" }
+
+  // There was a record, or no table, or else the table has been moved.
   claim if succeeds {
     (any io.Folder.exists(_, path) returned true { path == ".portfolio/library.json" })
       or (any io.Folder.stat(_, path) returned found {
@@ -133,8 +136,8 @@ pub fn Home.open_part(self, original: Original) -> Part {
   // it. Its bytes then read back well, but only a new copy of them is sure to reach the disk. If
   // there's no room for one, the download starts again, as it does if a part may not be opened.
   if @has_whole_part(original) {
-    @folder.save_with(path, add => @folder.open(path).read_with(add)) catch io.Error { reason: :full
-        | :denied, .. } {
+    @folder.save_with(path, add => @folder.open(path).read_with(add)) catch io.Error(e) {
+      if e.reason is not :full | :denied { fail e }
       @folder.remove(path)
     }
   }

@@ -796,6 +796,15 @@ test "whatever fails after the record is lost, the old captions are kept, once a
   })
 }
 
+test "the old captions are kept even if they can't be read" {
+  with_removed_picture(() => {
+    captions = text_of("captions.csv")
+    file_details.chmod("home/captions.csv", 0)
+    remove_file(record)
+    expect copy_home().exit_code == 0 and text_of(first_recovery) == captions
+  })
+}
+
 type Mishap = remove_picture | lose_record | damage_record | run | run_refused | run_killed
 type History = List<Mishap> where it.size <= 10
 
