@@ -1,16 +1,11 @@
 # Notes
 
 ## Open questions
-- **Which service is it?** SPEC.md names none and gives no protocol, so API.md defines one. It takes
-  it that the catalog gives each original's size and SHA-256. Without a checksum from the service,
-  rules 2 and 3 would rest on the file server's word alone.
-- **Should a preview be saved when no original is offered?** It isn't. The picture is reported as
-  missing, and asked for again on the next run.
-- **Should a replaced original be kept?** It is, under the name that it had, and the new one is
-  saved beside it. So the copy only ever grows.
-- **Should a large download outlast a power cut?** It may not, which bends rule 7. Its pieces aren't
-  synced, so it resumes only if the system had written them. Syncing each would be slower, and would
-  need a record of which syncs had failed.
+- **Should damage be remembered after the record is deleted?** It isn't, which bends rule 10. Only
+  the record knows a removed picture's checksum once its file is damaged, so the next run takes that
+  file for one of mine. The message for a damaged record warns that such files will go unchecked.
+- **Should a damaged file that I rename within pictures/ still make the copy incomplete?** It doesn't.
+  It's known by its name, so every report then calls it absent, and the run exits with 0.
 
 ## Rules that must always hold
 1. A picture that's in several of my albums is downloaded once, and not again on a later run.
@@ -25,6 +20,8 @@
 10. Once a run finds my only copy of a picture damaged, I'm told until I've dealt with it.
 
 ## Other rules
+- A preview is never saved. Its picture is reported as missing, and asked for again on the next run.
+- A replaced original is kept under the name that it had, and the new one is saved beside it.
 - A picture is known by its id. The same bytes uploaded twice are two pictures, with two files. A
   download that a run didn't get to save is finished for whichever of them comes first.
 - A file keeps the name that it was first given, even if its picture is renamed on the service. The
@@ -38,7 +35,7 @@
   alone. One that's renamed or put back in pictures/, under any name, is recognized by its checksum.
   If its new name isn't UTF-8, the links to it don't work.
 - Until a lost file's version is here again, every report names it as absent or changed, and the pages
-  and captions.csv don't offer it. That goes by its name, so a damaged file that's renamed is absent.
+  and captions.csv don't offer it.
 - A changed file of a removed picture's last version makes the copy incomplete. Absent files of
   removed pictures, and earlier versions, are only reported. No download is given their names.
 - If --verify is stopped, the next run reads again any file that it had found damaged.
@@ -66,7 +63,8 @@
 - If such an entry's id can be read, it counts as on the service, and keeps its place and its last
   details. An album's pictures are then still downloaded, and a new album is called "Untitled". With
   no id, what the copy had for it goes under that heading, unless another album lists it.
-- A catalog page that's wholly unreadable, or over 16 MB, fails its album, or the run at the top level.
+- A catalog page that's wholly unreadable, or over 16 MB, fails its album, or at the top level
+  the run.
 - If the catalog can't be reached while the library is being listed, the run stops, and the last
   run's report stays. A report gives its own time, and only calls the copy complete once the pages
   and captions.csv are written.
@@ -76,7 +74,6 @@
   or album.
 - A run stops downloading once five pictures in a row have failed because a server is down. The next
   run tries those last.
-- After a power cut, the one download that was under way may have to start again.
 - A download that was whole when its run stopped is copied afresh, which briefly takes twice its room.
   It's saved even if it has since left the service. If there isn't room, it's thrown away, and
   downloaded again if it can be.

@@ -2,7 +2,8 @@
 `portfolio FOLDER` downloads a photographer's whole library from a sharing service. It asks for the
 service's short-lived links just in time, in batches sized from the measured speed, and renews them
 midway through large files. Stop it whenever you like. The next run carries on, and also picks up
-replaced originals and renamed albums. API.md has the service's protocol.
+replaced originals and renamed albums. A power cut may restart the one download that was under way.
+API.md has the service's protocol.
 
 ## Running it
 Build it with `stet build`, which writes tmp/main. To try it on the demo service, which needs Python
@@ -14,7 +15,8 @@ and stops by itself after ten minutes:
     tmp/main tmp/photos
 
 One of the demo's pictures only has a preview, so that run reports it as missing. Add `--verify` to
-also read every saved picture, and download again any that has changed on the disk.
+also read every saved picture, and download again any that has changed on the disk or can't be read.
+If the service no longer has it, every report names its file until you restore it.
 
 | Setting | What it is |
 |-|-|
@@ -28,11 +30,12 @@ also read every saved picture, and download again any that has changed on the di
 | pictures/ | Each original, once |
 | captions.csv | Each picture's file, name, caption and checksum |
 | captions (before recovery).csv | The captions as they were, if the record was ever lost |
-| report.txt | What's missing and why, and what has been removed from the service |
+| report.txt | What's missing and why, which files are absent or changed, and what has been removed from the service |
 | .portfolio/ | The record of the library, and unfinished downloads |
 
-It exits with 0 if the copy is complete, 1 if something is missing, 2 for a wrong option or setting,
-and 3 if it couldn't list the library or use the folder.
+It exits with 0 if the copy is complete, and 1 if something is missing, an entry in the catalog can't
+be read, or a removed picture's file is damaged. It exits with 2 for a wrong option or setting, and 3
+if it couldn't list the library or use the folder.
 
 ## What's proved
 The numbers are those of the rules in NOTES.md. The proofs are about the *record*, which is the
@@ -42,7 +45,7 @@ They'd also hold of a program that never downloaded anything, so that it finishe
 **Each picture is downloaded once (1).**
 - A picture is never requested in a version that the record had for it when the downloads began, or
   again once this run has saved it, however many albums it's in.
-- A saved file only leaves the record if it was found to be missing or changed.
+- The record only stops counting on a saved file if it was found to be absent, changed or unreadable.
 - No response from the file server makes an unfinished download shorter.
 - Only tested: that the record loads as it was saved, that a file which a stopped run didn't record
   is found again, and that a broken transfer asks only for the bytes that it lacks.
@@ -59,7 +62,8 @@ They'd also hold of a program that never downloaded anything, so that it finishe
 
 **Nothing is overwritten (4).**
 - The program never writes to, replaces, moves or removes a file in pictures/. Outside albums/ and
-  .portfolio/, it removes nothing, and only replaces index.html, captions.csv and report.txt.
+  .portfolio/, it only replaces or removes index.html, captions.csv and report.txt, and only moves
+  captions.csv. So it never changes a file such as `captions (before recovery).csv`.
 - A name that's handed out differs from those already handed out or found in its folder, so no two
   albums are given the same page.
 - In albums/, no file that was found to be someone else's is replaced, and only those found to be the
@@ -67,39 +71,58 @@ They'd also hold of a program that never downloaded anything, so that it finishe
 - Only tested: telling those two apart, refusing a folder that has its own index.html, captions.csv
   or report.txt, and that names are safe on any disk.
 
-**Removed pictures stay (5).**
+**Removed pictures stay (5, 9).**
 - Every record that a run saves has each picture of the one that it loaded, and a picture that's no
   longer listed keeps its caption.
-- Only tested: that the pages and captions.csv show it, and that a whole download which a stopped
-  run left is saved even after its picture has been removed.
+- Taking in a listing that has an unlisted album or an unreadable entry marks no picture as removed.
+- No record or captions.csv is saved until the run has found that there's a record, found that
+  there's no captions.csv, or moved that table to a free name.
+- Only tested: that the pages and captions.csv show a removed picture, that the move outlasts a kill
+  or a power cut, and that a whole download which a stopped run left is saved even after its picture
+  has been removed.
+
+**A damaged file isn't forgotten (10).**
+- Every record that a run saves still knows each version that the loaded one had a file for, or had
+  lost. It either has a file for that version, or lists it as lost.
+- `main` never returns 0 if the record that it saved last says that a removed picture's last version
+  is changed.
+- Only tested: noticing the damage, telling absent from changed, that a stopped `--verify` passes on
+  what it found, and that the report names the file.
 
 **An incomplete copy isn't called complete (6).**
-- `main` only returns 0 if this run's listing has no album that couldn't be listed, and the record
-  that this run saved last has a file for every picture in that listing. The file is recorded as the
-  version that was listed, or one that the picture's link has named since.
-- A listing has read the top level, and has the id of every album and picture in each album that it
-  read. Each of those albums was read too, as far as a page with no `next`, or is marked as unlisted.
+- `main` only returns 0 if this run's listing has no album that couldn't be listed and no entry that
+  couldn't be read, and the record that this run saved last has a file for every picture in that
+  listing. The file is recorded as the version that was listed, or one that the picture's link has
+  named since.
+- A listing has read the top level, and has every album and picture whose entry could be read, in each
+  album that it read. If any entry couldn't be, it has at least one to report. Each album whose id
+  could be read was read too, as far as a page with no `next`, or is marked as unlisted.
 - The verdict is always worked out from the record that was saved last, and this listing's unlisted
-  albums. It's "The copy is complete." just when there are none of those, and the record has the
-  latest version of every picture that isn't marked as removed.
+  albums and unreadable entries. It's "The copy is complete." just when there are none of those, the
+  record has the latest version of every picture that isn't marked as removed, and it doesn't say
+  that the last version of a removed one is changed.
 - When that's the verdict, report.txt is only written after the steps that write captions.csv and the
   pages have succeeded.
-- Only tested: asking for the right page and taking each picture's details from it, that the record
+- Only tested: asking for the right page and reading each entry in it, that the record
   matches the disk, that the verdict is what's printed, and the rest of the report.
 
 **Batches.** A batch is the most pictures that fit its budget, out of those that the catalog allows,
 and at least one. Working out the budget from the speed is only tested.
 
 ## What's only tested
-All of rule 7, about stopping and resuming. Also renewing links, retries, small disks, that the
+All of rule 7, about stopping and resuming, and that the other pictures come home despite a bad entry
+or an unreadable file (8). Also the versions' numbers, renewing links, retries, small disks, that the
 token and links don't leak, and all that's in the pages, captions.csv and report.txt.
 - The tests run the whole program against a fake service, and add kills, power cuts, disk errors and
   network faults. The large file's simulation tries about a quarter of its single faults.
 - Drawn days add, move, replace, withhold and remove pictures, nest, move, rename, reorder, remove and
-  fail to list albums, and kill runs. After each run that ends, the test follows every link from
-  index.html, and compares the pages, captions.csv, report.txt and the downloads with a plain model.
-  That library has three albums and four pictures.
+  fail to list albums, garble entries, and kill runs. After each run that ends, the test follows every
+  link from index.html, and compares the pages, captions.csv, report.txt and the downloads with a
+  plain model. That library has three albums and four pictures.
+- A second model has two pictures, whose files are damaged, made unreadable, taken out and restored
+  while the service replaces, withholds and removes them. Unreadable files are only tried on the
+  simulated disk.
 - test/run.py runs the built program against the demo service. It has never met a real service.
 
-By hand, on the loopback address, 50,000 small pictures took 70 s, and a second run 1.3 s. A 5 GB
+By hand, on the loopback address, 50,000 small pictures took 55 s, and a second run 1.2 s. A 5 GB
 file was killed halfway, and resumed.
