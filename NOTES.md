@@ -1,11 +1,9 @@
 # Notes
 
 ## Open questions
-- **Should damage be remembered after the record is deleted?** It isn't, which bends rule 10. Only
-  the record knows a removed picture's checksum once its file is damaged, so the next run takes that
-  file for one of mine. The message for a damaged record warns that such files will go unchecked.
-- **Should a damaged file that I rename within pictures/ still make the copy incomplete?** It doesn't.
-  It's known by its name, so every report then calls it absent, and the run exits with 0.
+- **Should an export use its own good copy of a picture that FOLDER has lost?** It doesn't. If that
+  picture gets a new position, name or folder, its old file stays, but its new row has no file, and
+  the export is incomplete until I put the picture back in pictures/.
 
 ## Rules that must always hold
 1. A picture that's in several of my albums is downloaded once, and not again on a later run.
@@ -18,6 +16,9 @@
 8. One bad entry or unreadable file never keeps another picture from coming home.
 9. A removed picture's caption outlasts the loss of the record, wherever a run is stopped.
 10. Once a run finds my only copy of a picture damaged, I'm told until I've dealt with it.
+11. Wherever an export is stopped, each picture that it has put in place is my whole original.
+12. An export never destroys a file that I added or edited, or the last good copy of a picture.
+13. An export never calls itself complete while a picture is missing from it.
 
 ## Other rules
 - A preview is never saved. Its picture is reported as missing, and asked for again on the next run.
@@ -38,6 +39,7 @@
   and captions.csv don't offer it.
 - A changed file of a removed picture's last version makes the copy incomplete. Absent files of
   removed pictures, and earlier versions, are only reported. No download is given their names.
+- A damaged file is known by its name. If I rename it within pictures/, it counts as absent.
 - If --verify is stopped, the next run reads again any file that it had found damaged.
 - A picture's file that can't be read counts as changed, though only --verify reads it.
   Any other unreadable file in pictures/ or albums/ counts as mine, even one of the album pages.
@@ -84,7 +86,31 @@
 - Only one run can use a folder at a time. A second exits with 3 at once.
 - A damaged .portfolio/library.json stops the run, which says that it can be deleted. The next run
   then recognizes the saved pictures again. The files of removed pictures and earlier versions stay,
-  but leave the pages, captions.csv and the report.
+  but leave the pages, captions.csv and the report. Any damage to them is then forgotten.
 - A run that finds captions.csv and .portfolio/, but no record, renames that table to
   `captions (before recovery).csv` before it saves a record, and prints the name. A taken name gets a
   number. No run changes or removes such a file.
+
+## Other rules for exports
+- A picture's name is made safe as in pictures/, and its position is then put before it. In each
+  folder, captions.csv gets its name first, then the pictures, and then the albums.
+- A picture that an album lists twice has two positions. An album that it lists twice has one folder.
+- An album also counts as not listed if the last download never reached it, as when its parent
+  couldn't be listed. A download that stops before it saves the record doesn't count as the last one,
+  and a record from an earlier release counts as fully listed.
+- With --removed, a removed picture that was never downloaded makes the export incomplete.
+- A picture that's renamed or put back in pictures/ is recognized by its checksum. Another picture's
+  file never stands in for it, even with the same bytes.
+- A picture that's too large for DEST's kind of disk is missing, and the rest go on.
+- Every export reads each of its pictures in FOLDER, even if DEST has it. Damage is noted in
+  .portfolio/, and reaches the report with the next download. If FOLDER is read-only, the export says
+  that it can't note the damage, and goes on.
+- A file in DEST is the export's if it has the path and the bytes that an export wrote, or was about
+  to write when it was stopped. Any other is mine, as is a link or a file that can't be read. So if I
+  edit a captions.csv, the export's becomes `captions (2).csv`.
+- A file that got a number goes back to its plain name once that's free, unless it's a last good copy.
+- A renamed or moved album gets a new folder, and so do the albums in it. If the old one still holds
+  a file of mine or a last good copy, it stays, and no other album is given it.
+- DEST's hidden folder is .portfolio-export/. If its manifest.json is lost or damaged, DEST no longer
+  counts as an export. A folder of the export's that can't be read or changed stops it with 3.
+- DEST may be exported to with --removed one time and without it the next.
