@@ -18,6 +18,11 @@ pub data Garbled { album: Id?, kind: Kind, number: Int, flaw: Flaw }
 pub type Kind = album | picture
 pub data Flaw { id: Id?, reason: Text }
 
+pub fn Garbled.description(self) -> Text {
+  named = if @flaw.id is some(id) { " (id {id})" } else { "" }
+  "{@kind} {@number}{named}: {@flaw.reason}"
+}
+
 // The ids of what an album holds, or the top level, in the photographer's order.
 pub data Contents { albums: List<Id> = [], pictures: List<Id> = [] }
 

@@ -28,6 +28,7 @@ pub data Album {
   contents: Contents = Contents {},
   former: Contents = Contents {},  // what it once held, and no listed album has now
   is_removed: Bool = false,
+  gaps: List<Text> = [],  // each reason why the last download may not have seen all that's in it
 }
 
 pub type Library {
@@ -217,6 +218,26 @@ pub fn Library.merge(edit self, listing: Listing) {
   if listing.is_full() {
     for id in @albums.keys() { @albums[id].is_removed = not listing.titles.has(id) }
     for id in @pictures.keys() { @pictures[id].is_removed = not listing.pictures.has(id) }
+  }
+
+  @note_gaps(listing)
+}
+
+fn Library.note_gaps(edit self, listing: Listing) {
+  @top.gaps.clear()
+  for id in @albums.keys() {
+    edit album = @albums[id]
+    album.gaps.clear()
+    if listing.unlisted.get(id) is some(why) {
+      album.gaps.push("couldn't list it: {why}")
+    } else if not album.is_removed and not listing.titles.has(id) {
+      album.gaps.push("couldn't list it: it wasn't in the part of the catalog that could be read")
+    }
+  }
+
+  for entry in listing.garbled {
+    edit album = if entry.album is some(id) { @albums[id] } else { @top }
+    album.gaps.push("couldn't read the entry for its {entry.description()}")
   }
 }
 

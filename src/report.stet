@@ -97,8 +97,7 @@ fn garbled_line(library: Library, entry: Garbled) -> Text {
     "The top level"
   }
 
-  named = if entry.flaw.id is some(id) { " (id {id})" } else { "" }
-  "{place}, {entry.kind} {entry.number}{named}: {entry.flaw.reason}"
+  "{place}, {entry.description()}"
 }
 
 fn lost_line(id: Id, picture: Picture, lost: LostFile) -> Text {
