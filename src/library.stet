@@ -82,6 +82,11 @@ fn Picture.note_number(edit self, file: SavedFile) {
   }
 }
 
+// The top level has no id.
+pub fn Library.album(self, id: Id?) -> read Album {
+  if id is some(known) { @albums[known] } else { @top }
+}
+
 // The checksums of the versions that are still to be downloaded.
 pub fn Library.wanted_checksums(self) -> Set<Text> {
   var wanted = Set<Text>()

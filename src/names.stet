@@ -30,6 +30,13 @@ pub fn SafeName.version_in(self, file: Str) -> u32? {
 
 pub fn for_page(title: Str) -> SafeName { SafeName { stem: safe_stem(title), extension: ".html" } }
 
+pub fn for_folder(title: Str) -> SafeName { SafeName { stem: safe_stem(title), extension: "" } }
+
+// As in "007 IMG_1.jpg". The positions up to `last` all have as many digits, so they sort in order.
+pub fn SafeName.with_position(self, position: Size, last: Size) -> SafeName {
+  SafeName { ..self, stem: "{position.zero_pad(max(3, "{last}".size))} {@stem}" }
+}
+
 fn is_extension(text: Str) -> Bool {
   1 <= text.size <= max_extension_bytes and text.bytes.all(b => b.is_letter() or b.is_digit())
 }

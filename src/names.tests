@@ -26,6 +26,18 @@ test "a clashing name gets a number that's free" {
   expect names.reserve(for_page("café")) == "café.html"
 }
 
+fn name_at(position: Size, last: Size) -> Text {
+  var names = Names.of([])
+  names.reserve(for_picture("a.jpg").with_position(position, last))
+}
+
+test name_at {
+  1, 1       => "001 a.jpg"
+  999, 999   => "999 a.jpg"
+  1, 1000    => "0001 a.jpg"
+  1000, 1000 => "1000 a.jpg"
+}
+
 test "any name becomes one visible file in its folder" (name: Text) {
   file = file_name(name)
   expect 1 <= file.size <= 200
