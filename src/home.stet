@@ -1,4 +1,4 @@
-// The folder that holds the local copy. No other module uses files.
+// The folder that holds the local copy. No other module uses its files.
 import codec
 import io
 import json
@@ -35,8 +35,19 @@ pub type Home {
 // Why the folder can't be used.
 pub data Unusable { reason: Text }
 
-pub fn open(path: Path) -> Home {
-  folder = io.Folder.open_or_create(path)
+pub fn open(path: Path) -> Home { locked(io.Folder.open_or_create(path)) }
+
+// Like `open`, for a folder that has to have a record already.
+pub fn open_recorded(path: Path) -> Home {
+  found = locked(io.Folder.open_to_edit(path))
+  if not found.folder.exists(record_file) {
+    fail Unusable { reason: "there's no record of a library in {found.folder.name}" }
+  }
+
+  found
+}
+
+fn locked(take folder: io.Folder) -> Home {
   lock = folder.lock(wait: 0s) catch io.Error { reason: :busy, .. } {
     fail Unusable { reason: "another run is using the folder" }
   }
@@ -193,7 +204,14 @@ pub fn Home.sync_picture_names(self) { @folder.sync("pictures") }
 
 // The result is none if the file can't be read.
 pub fn Home.examine_picture(self, name: Str) -> Original? {
-  @examine("pictures/{name}") catch _ { none }
+  examine(@folder, "pictures/{name}") catch _ { none }
+}
+
+// Passes on as much of the file as can be read, so the caller has to check what it got.
+pub fn Home.read_picture(self, name: Str, add: fn([u8]) fails io.Error) {
+  file = @folder.open("pictures/{name}") catch _ { return }
+  var at: Size = 0
+  while (file.next_at(edit at) catch _ { none }) is some(bytes) { add(bytes) }
 }
 
 fn note_path(note: Note, name: Str) -> Text {
@@ -235,7 +253,7 @@ pub fn Home.keep(edit self, take part: Part, wanted: SafeName, twin: Id?) -> Sav
   // What's moved is the file that was just read, and found to have the original's size and
   // checksum.
   claim before io.Folder.rename_new(_, from, _, _, _) {
-    last Home.examine(_, from) returned found and found == (old part).original
+    last examine(_, from) returned found and found == (old part).original
   }
 
   claim if succeeds and result is some(saved) { saved.original == (old part).original }
@@ -245,7 +263,7 @@ pub fn Home.keep(edit self, take part: Part, wanted: SafeName, twin: Id?) -> Sav
 
   Part { file, original, .. } = take part
   path = part_path(original)
-  found = @examine(path)
+  found = examine(@folder, path)
   if found != original {
     @folder.remove(path)
     return none
@@ -268,9 +286,9 @@ pub fn Home.keep(edit self, take part: Part, wanted: SafeName, twin: Id?) -> Sav
 }
 
 // The size and checksum of what's on the disk.
-fn Home.examine(self, path: Str) -> Original {
+pub fn examine(folder: io.Folder, path: Str) -> Original {
   var hash = sha256.Sha256.new(), size = 0
-  @folder.open(path).read_with(bytes => {
+  folder.open(path).read_with(bytes => {
     hash.add(bytes)
     size += bytes.size
   })

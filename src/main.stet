@@ -1,12 +1,15 @@
 // portfolio [--verify] FOLDER
+// portfolio --export DEST FOLDER
 //
 // Copies a photographer's library from a sharing service. CATALOG_URL says where its catalog is,
-// CATALOG_TOKEN is her token, and FILES_URL says where the files are.
+// CATALOG_TOKEN is her token, and FILES_URL says where the files are. An export needs none of
+// those, since it only reads the copy.
 import cli
 import io
 import system
 import ./catalog
 import ./download { Downloader }
+import ./export
 import ./file_server { FileServer }
 import ./home
 import ./inventory
@@ -15,60 +18,8 @@ import ./publish
 import ./report { Troubles }
 import ./rules
 
-// Nothing in pictures/ is ever written to, replaced, moved or removed. A file only gets there by
-// `rename_new`, which replaces nothing, and only moves a download or captions.csv.
-claim never uses files except [
-  files.read,
-  io.Folder.open_or_create,
-  io.Folder.lock,
-  io.Folder.make_folders,
-  io.Folder.sync,
-  io.Folder.save,
-  io.Folder.save_with,
-  io.Folder.remove,
-  io.Folder.rename_new,
-  io.Folder.open_to_write,
-  io.File.write_at,
-  io.File.sync,
-  io.File.close,
-]
-
-claim never uses io.Folder.rename_new except [home.Home.keep, home.Home.set_captions_aside]
-
-claim before io.Folder.rename_new(_, path, _, _, _) {
-  path.starts_with(".portfolio/parts/") or path == "captions.csv"
-}
-
-claim before io.Folder.open_to_write(_, path, _, _, _) { path.starts_with(".portfolio/parts/") }
-claim before io.Folder.save_with(_, path, _, _, _) { path.starts_with(".portfolio/parts/") }
-
-// Only the program's own files are replaced or removed. In albums/, those are its pages.
-claim before io.Folder.save(_, path, _, _, _) {
-  path.starts_with(".portfolio/")
-    or path is "index.html" | "captions.csv" | "report.txt"
-    or (path.starts_with("albums/")
-      and last home.Home.list_albums returned files
-      and not files.others.any(name => path == "albums/{name}"))
-}
-
-claim before io.Folder.remove(_, path, _) {
-  path.starts_with(".portfolio/parts/")
-    or path is "index.html" | "captions.csv" | "report.txt"
-    or (last home.Home.list_albums returned files
-      and files.pages.any(name => path == "albums/{name}"))
-}
-
-// Those paths all start at the top of the copy, since no other folder is opened.
-claim never uses io.Folder.open_or_create except [home.open]
-claim before io.Folder.open_or_create(_) { not io.Folder.open_or_create called }
-claim never uses io.Folder.open_to_read
-claim never uses io.Folder.open_to_edit except [io.Folder.open_or_create]
-claim never uses io.Folder.subfolder
-claim never uses io.Folder.with_parent
-
-// Nothing is put in the folder until the library has been listed, so a run that fails before that
-// leaves no sign that the folder's files are the program's.
-claim before io.Folder.make_folders(_, _, _, _) { catalog.Catalog.list returned _ }
+// A download and an export each have their own claims about what they do to files.
+claim never uses files except [run, export.run]
 
 // Bytes only reach a download by way of `receive`, which checks their version. `open_part` only
 // copies those that are there.
@@ -131,15 +82,71 @@ claim before report.verdict(record, troubles) {
 // Copies your whole library from the sharing service into FOLDER, or brings that copy up to date.
 data Options {
   folder: cli.File,
-  verify: Bool,  // also read every saved picture, and download any that has changed
-}
+  verify: Bool,       // also read every saved picture, and download any that has changed
+  export: cli.File?,  // download nothing, and copy the albums from FOLDER into real folders in DEST
+} where export is none or not verify, "--verify doesn't go with --export"
 
-Options is cli.Cli { folder as "FOLDER" }
+Options is cli.Cli { folder as "FOLDER", export as "--export DEST" }
 
 // The ways that a run can end early. Each one holds the message for the user.
 type Failure = bad_setting(Text) | stopped(Text)
 
 fn run(options: Options) -> u8 {
+  // Nothing in pictures/ is ever written to, replaced, moved or removed. A file only gets there by
+  // `rename_new`, which replaces nothing, and only moves a download or captions.csv.
+  claim never uses files except [
+    files.read,
+    io.Folder.open_or_create,
+    io.Folder.lock,
+    io.Folder.make_folders,
+    io.Folder.sync,
+    io.Folder.save,
+    io.Folder.save_with,
+    io.Folder.remove,
+    io.Folder.rename_new,
+    io.Folder.open_to_write,
+    io.File.write_at,
+    io.File.sync,
+    io.File.close,
+  ]
+
+  claim never uses io.Folder.rename_new except [home.Home.keep, home.Home.set_captions_aside]
+
+  claim before io.Folder.rename_new(_, path, _, _, _) {
+    path.starts_with(".portfolio/parts/") or path == "captions.csv"
+  }
+
+  claim before io.Folder.open_to_write(_, path, _, _, _) { path.starts_with(".portfolio/parts/") }
+  claim before io.Folder.save_with(_, path, _, _, _) { path.starts_with(".portfolio/parts/") }
+
+  // Only the program's own files are replaced or removed. In albums/, those are its pages.
+  claim before io.Folder.save(_, path, _, _, _) {
+    path.starts_with(".portfolio/")
+      or path is "index.html" | "captions.csv" | "report.txt"
+      or (path.starts_with("albums/")
+        and last home.Home.list_albums returned files
+        and not files.others.any(name => path == "albums/{name}"))
+  }
+
+  claim before io.Folder.remove(_, path, _) {
+    path.starts_with(".portfolio/parts/")
+      or path is "index.html" | "captions.csv" | "report.txt"
+      or (last home.Home.list_albums returned files
+        and files.pages.any(name => path == "albums/{name}"))
+  }
+
+  // Those paths all start at the top of the copy, since no other folder is opened.
+  claim never uses io.Folder.open_or_create except [home.open]
+  claim before io.Folder.open_or_create(_) { not io.Folder.open_or_create called }
+  claim never uses io.Folder.open_to_read
+  claim never uses io.Folder.open_to_edit except [io.Folder.open_or_create]
+  claim never uses io.Folder.subfolder
+  claim never uses io.Folder.with_parent
+
+  // Nothing is put in the folder until the library has been listed, so a run that fails before that
+  // leaves no sign that the folder's files are the program's.
+  claim before io.Folder.make_folders(_, _, _, _) { catalog.Catalog.list returned _ }
+
   service = catalog.from_settings() catch e { fail Failure.bad_setting("{e}") }
   server = file_server.from_settings() catch e { fail Failure.bad_setting("{e}") }
   copy_library(service, server, options) catch e {
@@ -190,11 +197,24 @@ fn copy_library(service: catalog.Catalog, server: FileServer, options: Options) 
   io.report(1, "portfolio: report.txt in the folder says what's missing, and why")
 }
 
+fn run_export(options: Options, to: Path) -> u8 {
+  is_complete = export.run(options.folder.path(), to) catch e {
+    match e {
+      home.Unusable(unusable) => fail Failure.stopped(unusable.reason)
+      io.Error(disk) => fail Failure.stopped(disk.unquoted())
+    }
+  }
+
+  if is_complete { 0 } else { 1 }
+}
+
 fn main() -> u8 {
-  claim if result == 0 { rules.has_saved_whole_copy() }
+  claim if result == 0 { rules.has_saved_whole_copy() or export.run returned true }
 
   options = cli.read<Options>("portfolio") catch e { return cli.report(e) }
-  run(options) catch failure {
+  {
+    if options.export is some(to) { run_export(options, to.path()) } else { run(options) }
+  } catch failure {
     match failure {
       :bad_setting(message) => io.report(2, "portfolio: {system.unquoted_line(message)}")
       :stopped(message) => io.report(3, "portfolio: {system.unquoted_line(message)}")

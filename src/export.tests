@@ -1,0 +1,180 @@
+// These tests run the real main with no settings and no service, on a simulated disk.
+import file_details
+import io
+import json
+import server/scenarios { CommandResult, main_host, remove_file, run_command, write_file }
+import ./exported { exported, files_below, has_folder, rows_in, tables }
+import ./fake_service { hash }
+import ./main
+
+with scenarios
+
+// A record as the release before exports wrote it.
+data OldRecord is json.Json {
+  top: OldAlbum,
+  albums: Map<Text, OldAlbum>,
+  pictures: Map<Text, OldPicture>,
+}
+
+data OldAlbum {
+  title: Text,
+  contents: Ids = Ids {},
+  former: Ids = Ids {},
+  is_removed: Bool = false,
+}
+
+data Ids { albums: List<Text> = [], pictures: List<Text> = [] }
+data OldFile { name: Text, original: Version }
+data Version { size: Int, sha256: Text }
+
+data OldPicture {
+  name: Text,
+  caption: Text,
+  original: Version,
+  files: List<OldFile>,
+  lost: List<OldFile> = [],
+  numbers: Map<Text, Int>,
+  is_removed: Bool = false,
+  outages: Int = 0,
+}
+
+// Saves each version's file, from its name and bytes. The last is the latest.
+fn saved_picture(name: Str, caption: Str, versions: [(Str, Str)]) -> OldPicture {
+  var files = List<OldFile>(), numbers = Map<Text, Int>()
+  for at, (file, bytes) in versions {
+    write_file("copy/pictures/{file}", bytes)
+    files.push(OldFile { name: file, original: Version { size: bytes.size, sha256: hash(bytes) } })
+    numbers[hash(bytes)] = at + 1
+  }
+
+  OldPicture { name, caption, original: files[files.size - 1].original, files, numbers }
+}
+
+fn OldRecord.save(self) {
+  write_file("copy/.portfolio/library.json", json.encode(self))
+}
+
+// The folder `copy` of the ticket's cases.
+fn with_copy(scene: fn(edit OldRecord)) {
+  scenarios.run(main.main, autostart: false, () => {
+    retouched = [("IMG_0 (2).jpg", "four"), ("IMG_0 (version 2).jpg", "four, retouched")]
+    var record = OldRecord {
+      top: OldAlbum {
+        title: "",
+        contents: Ids { albums: ["c", "b"], pictures: ["t"] },
+        former: Ids { albums: ["o"] },
+      },
+      albums: Map.of_pairs([
+        ("c", OldAlbum { title: "Clients", contents: Ids { albums: ["w1", "w2"] } }),
+        ("b", OldAlbum { title: "Best: 2026", contents: Ids { albums: ["b"], pictures: ["p0"] } }),
+        ("o", OldAlbum { title: "Old", contents: Ids { pictures: ["p5"] }, is_removed: true }),
+        (
+          "w1",
+          OldAlbum {
+            title: "Wedding",
+            contents: Ids { pictures: ["p2", "p0", "p1"] },
+            former: Ids { pictures: ["p3"] },
+          },
+        ),
+        ("w2", OldAlbum { title: "Wedding", contents: Ids { pictures: ["p4"] } }),
+      ]),
+      pictures: Map.of_pairs([
+        ("t", saved_picture("me.jpg", "Self-portrait", [("me.jpg", "me")])),
+        ("p0", saved_picture("IMG_0.jpg", "cap 0", [("IMG_0.jpg", "zero")])),
+        ("p5", saved_picture("old.jpg", "cap 5", [("old.jpg", "five")])),
+        ("p2", saved_picture("IMG_2.jpg", "cap 2", [("IMG_2.jpg", "two")])),
+        ("p3", saved_picture("IMG_3.jpg", "cap 3", [("IMG_3.jpg", "three")])),
+        ("p1", saved_picture("IMG_1.jpg", "=cap 1", [("IMG_1.jpg", "one")])),
+        ("p4", saved_picture("IMG_0.jpg", "cap 4", retouched)),
+      ]),
+    }
+
+    for id in ["p3", "p5"] { record.pictures[id].is_removed = true }
+    record.save()
+    scene(edit record)
+  })
+}
+
+fn export_all() -> CommandResult { run_command("--export out copy") }
+
+const whole_export: List<Text> = [
+  "001 me.jpg: me",
+  "Best_ 2026/001 IMG_0.jpg: zero",
+  "Clients/Wedding (2)/001 IMG_0.jpg: four, retouched",
+  "Clients/Wedding/001 IMG_2.jpg: two",
+  "Clients/Wedding/002 IMG_0.jpg: zero",
+  "Clients/Wedding/003 IMG_1.jpg: one",
+]
+
+// Expects the command to exit with that code and message, and to change nothing.
+fn expect_refusal(command: Str, exit_code: Int, message: Str) {
+  disk_now = main_host().edit_disk(disk => (disk.files, disk.folders))
+  run = run_command(command)
+  expect run.exit_code == exit_code and run.stdout == "" and run.stderr.contains(message)
+  expect main_host().edit_disk(disk => (disk.files, disk.folders)) == disk_now
+}
+
+// ## A first export
+
+test "each album becomes a folder, with its pictures in order and their captions" {
+  with_copy((edit _) => {
+    before = files_below("copy")
+    stdout = """
+      Wrote 001 me.jpg
+      Wrote Clients/Wedding/001 IMG_2.jpg
+      Wrote Clients/Wedding/002 IMG_0.jpg
+      Wrote Clients/Wedding/003 IMG_1.jpg
+      Wrote Clients/Wedding (2)/001 IMG_0.jpg
+      Wrote Best_ 2026/001 IMG_0.jpg
+      Exported 6. The export is complete.
+
+      """
+    expect export_all() == CommandResult { stdout }
+    expect exported() == whole_export and tables().size == 5
+    expect rows_in("Clients/Wedding/captions.csv") == [
+      "1,001 IMG_2.jpg,IMG_2.jpg,cap 2",
+      "2,002 IMG_0.jpg,IMG_0.jpg,cap 0",
+      "3,003 IMG_1.jpg,IMG_1.jpg,'=cap 1",
+    ]
+    expect rows_in("Clients/captions.csv").is_empty()
+    expect files_below("copy") == before and not has_folder("copy/.portfolio/parts")
+  })
+}
+
+test "nothing is written without a usable record" {
+  with_copy((edit _) => {
+    expect_refusal("--export out elsewhere", 3, "elsewhere")
+    write_file("copy/.portfolio/library.json", "\{")
+    expect_refusal("--export out copy", 3, "is damaged")
+    remove_file("copy/.portfolio/library.json")
+    expect_refusal("--export out copy", 3, "no record")
+  })
+}
+
+test "nothing is written if either folder is inside the other, however it's spelled" {
+  with_copy((edit _) => {
+    file_details.make_symlink("copy/pictures", "shortcut")
+    for path in ["copy", "copy/out", "./copy/../copy/out", "shortcut/out", "."] {
+      expect_refusal("--export {path} copy", 3, "inside each other")
+    }
+  })
+}
+
+test "nothing is written if either folder is in use" {
+  with_copy((edit _) => {
+    io.make_folders("out")
+    _lock = if each(false, true) { io.lock("out/") } else { io.lock("copy/") }
+    expect_refusal("--export out copy", 3, "another run")
+  })
+}
+
+test "a folder that has anything of hers is refused" {
+  with_copy((edit _) => {
+    write_file(each("out/.hidden", "out/Clients/notes.txt", "out"), "her own")
+    expect_refusal("--export out copy", 3, "out")
+  })
+}
+
+test "--verify doesn't go with --export" {
+  with_copy((edit _) => expect_refusal("--verify --export out copy", 2, "--verify"))
+}
