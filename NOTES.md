@@ -103,8 +103,8 @@
   file never stands in for it, even with the same bytes.
 - A picture that's too large for DEST's kind of disk is missing, and the rest go on.
 - Every export reads each of its pictures in FOLDER, even if DEST has it. Damage is noted in
-  .portfolio/, and reaches the report with the next download. If FOLDER is read-only, the export says
-  that it can't note the damage, and goes on.
+  .portfolio/, and reaches the report with the next download. If the note can't be written, as in
+  a read-only FOLDER, the export says so and goes on, unless the disk is full.
 - A file in DEST is the export's if it has the path and the bytes that an export wrote, or was about
   to write when it was stopped. Any other is mine, as is a link or a file that can't be read. So if I
   edit a captions.csv, the export's becomes `captions (2).csv`.

@@ -6,14 +6,18 @@ import ./dest { Dest }
 import ./home { Home }
 import ./layout { Slot }
 import ./library { Library, Picture }
+import ./original { Original }
+import ./problem { Problem }
+import ./sources { Sources }
 
 // Returns whether the export is complete.
 pub fn run(home_path: Path, dest_path: Path) -> Bool {
-  // The local copy is only read. `Dest` can only reach its own folder.
+  // The local copy is only read, but for notes of damage. `Dest` can only reach its own folder.
   claim never uses files except [
     files.read,
     io.Folder.open_to_edit,
     io.Folder.lock,
+    Home.leave_damage_note,
     dest.open,
     Dest.make_folder,
     Dest.put,
@@ -21,25 +25,32 @@ pub fn run(home_path: Path, dest_path: Path) -> Bool {
   ]
 
   dest.check_apart(dest_path, home_path)
-  source = home.open_recorded(home_path)
-  library = source.load()
+  local = home.open_recorded(home_path)
+  library = local.load()
+  var sources = Sources(local, library)
   out = dest.open(dest_path)
   plan = layout.plan(library)
 
   var count = 0, is_complete = true
   for folder in plan {
     if not folder.path.is_empty() { out.make_folder(folder.path) }
+    for gap in library.album(folder.album).gaps {
+      place = if folder.path.is_empty() { "the top level" } else { folder.path }
+      warn("{place} may lack something, since the last download {gap}")
+      is_complete = false
+    }
+
     var rows = List<(Picture, Text?)>()
     for slot in folder.slots {
       picture = library.pictures[slot.picture]
-      if copy_picture(source, library, out, slot) {
+      if copy_picture(local, edit sources, out, slot, picture.original) is some(why) {
+        warn("{slot.path} is missing: {why}")
+        is_complete = false
+        rows.push((picture, none))
+      } else {
         Console.print("Wrote {slot.path}")
         count += 1
         rows.push((picture, layout.split(slot.path).1))
-      } else {
-        warn("{slot.path} is missing")
-        is_complete = false
-        rows.push((picture, none))
       }
     }
 
@@ -47,15 +58,31 @@ pub fn run(home_path: Path, dest_path: Path) -> Bool {
   }
 
   out.sync(plan.map(folder => folder.path))
-  Console.print(
-    "Exported {count}. The export is {if is_complete { "complete" } else { "incomplete" }}."
-  )
+  verdict = if is_complete { "complete" } else { "incomplete" }
+  Console.print("Exported {count}. The export is {verdict}.")
   is_complete
 }
 
-fn copy_picture(source: Home, library: Library, out: Dest, slot: Slot) -> Bool {
-  picture = library.pictures[slot.picture]
-  out.put_picture(slot.path, picture.original, source, picture.file() else return false)
+// Returns why the picture is missing, if it is.
+fn copy_picture(
+  local: Home,
+  edit sources: Sources,
+  out: Dest,
+  slot: Slot,
+  original: Original,
+) -> Text? {
+  name = match sources.find(slot.picture, original) {
+    :intact(name) => name
+    :lost(why) => return why
+  }
+
+  is_whole = out.put_picture(
+    slot.path, original, local, name,
+  ) catch io.Error { reason: :too_large, .. } {
+    return Problem.too_large.explanation()
+  }
+
+  if is_whole { none } else { sources.give_up_on(slot.picture, original, name) }
 }
 
 fn warn(message: Str) {

@@ -178,3 +178,91 @@ test "a folder that has anything of hers is refused" {
 test "--verify doesn't go with --export" {
   with_copy((edit _) => expect_refusal("--verify --export out copy", 2, "--verify"))
 }
+
+// ## What's missing
+
+// The files of the local copy, but for the notes of damage.
+fn copy_without_notes() -> Map<Text, Text> {
+  files_below("copy").filter((path, _) => not path.ends_with(".damaged"))
+}
+
+fn notes() -> Int { files_below("copy").size - copy_without_notes().size }
+
+test "a picture that's absent, changed or unreadable keeps its row, and the rest go on" {
+  with_copy((edit _) => {
+    state = each("is absent", "is changed", "can't be read")
+    match state {
+      "is absent" => remove_file("copy/pictures/IMG_0.jpg")
+      "is changed" => write_file("copy/pictures/IMG_0.jpg", each("zer0", "zero!", ""))
+      else => file_details.chmod("copy/pictures/IMG_0.jpg", 0)
+    }
+
+    before = files_below("copy")
+    run = export_all()
+    expect run.exit_code == 1 and run.stdout.ends_with("Exported 4. The export is incomplete.\n")
+    expect run.stderr.lines() == [
+      "portfolio: Clients/Wedding/002 IMG_0.jpg is missing: pictures/IMG_0.jpg {state}",
+      "portfolio: Best_ 2026/001 IMG_0.jpg is missing: pictures/IMG_0.jpg {state}",
+    ]
+    expect exported() == whole_export.filter(file => not file.ends_with("zero"))
+    expect rows_in("Clients/Wedding/captions.csv")[1] == "2,,IMG_0.jpg,cap 0"
+    expect copy_without_notes() == before and notes() == 1
+  })
+}
+
+test "a picture that hasn't been downloaded is missing, and its earlier version isn't used" {
+  with_copy((edit record) => {
+    _ = record.pictures["p4"].files.pop()
+    record.save()
+    remove_file("copy/pictures/IMG_0 (version 2).jpg")
+    run = export_all()
+    expect run.exit_code == 1 and run.stderr.contains("it hasn't been downloaded")
+    expect rows_in("Clients/Wedding (2)/captions.csv") == ["1,,IMG_0.jpg,cap 4"]
+    expect exported().size == 5 and notes() == 0
+  })
+}
+
+test "a picture that's renamed, or that a stopped download didn't record, is recognized" {
+  with_copy((edit record) => {
+    record.pictures["p1"].files.clear()
+    record.save()
+    io.rename("copy/pictures/IMG_2.jpg", "copy/pictures/favorite.jpg")
+    expect export_all().exit_code == 0 and exported() == whole_export
+  })
+}
+
+test "without pictures/, every picture is missing" {
+  with_copy((edit _) => {
+    io.remove_tree("copy/pictures")
+    run = export_all()
+    expect run.exit_code == 1 and run.stderr.lines().size == 6 and tables().size == 5
+  })
+}
+
+test "damage in a read-only copy doesn't hold back the other pictures" {
+  with_copy((edit _) => {
+    write_file("copy/pictures/me.jpg", "ME")
+    file_details.chmod("copy/.portfolio", 0x16d)
+    run = export_all()
+    expect run.exit_code == 1 and run.stderr.contains("can't be noted")
+    expect exported() == whole_export[1..]
+  })
+}
+
+test "a picture that's too large for the disk is missing, but a full disk stops the export" {
+  with_copy((edit record) => {
+    record.pictures["t"] = saved_picture("me.jpg", "", [("me.jpg", "x".repeat(50_000))])
+    record.save()
+    if each(false, true) {
+      main_host().edit_disk(disk => { disk.max_file_size = 20_000 })
+      run = export_all()
+      expect run.exit_code == 1 and run.stderr.contains("too large")
+      expect exported() == whole_export[1..]
+    } else {
+      main_host().edit_disk(disk => { disk.free_bytes = 20_000 })
+      expect export_all().exit_code == 3 and exported().is_empty()
+    }
+
+    expect notes() == 0 and files_below("out").all((_, text) => not text.contains("xxx"))
+  })
+}

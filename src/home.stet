@@ -238,6 +238,12 @@ pub fn Home.note_damage(self, name: Str) {
   if not @has_noted_damage(name) { @folder.save(note_path(:damaged, name), "") }
 }
 
+// Like `note_damage`, for a run that hasn't moved in and won't save the record.
+pub fn Home.leave_damage_note(self, name: Str) {
+  @folder.make_folders(parts_folder)
+  @note_damage(name)
+}
+
 pub fn Home.has_noted_damage(self, name: Str) -> Bool {
   not @earlier_notes.is_empty() and @earlier_notes.has(note_path(:damaged, name))
 }

@@ -1846,3 +1846,42 @@ test "a picture whose link makes it another's twin keeps its file after a kill" 
     first_killed_after: 0,
   )
 }
+
+// ## Exports after downloads
+
+fn export_home() -> CommandResult { run_command("--export out home") }
+
+test "an export is incomplete if the last download couldn't list an album, or read an entry" {
+  with_service(() => {
+    expect copy_home().exit_code == 0
+    is_unlisted = each(false, true)
+    if is_unlisted {
+      Peers.break_album("best")
+    } else {
+      Peers.garble("top", "cat", Flaw { field: :name, value: "null" })
+    }
+
+    expect copy_home().exit_code == 1
+    since = checkpoint()
+    run = export_home()
+    expect run.exit_code == 1 and run.stdout.ends_with("Exported 5. The export is incomplete.\n")
+    expect since.outgoing_calls("GET").is_empty() and run.stderr.lines().size == 1
+    expect run.stderr.starts_with(
+      if is_unlisted {
+        "portfolio: Best may lack something, since the last download couldn't list it: "
+      } else {
+        "portfolio: the top level may lack something, since the last download couldn't read the entry for its picture 1 (id cat): "
+      }
+    )
+  })
+}
+
+test "a picture that an export found damaged is downloaded again, as after --verify" {
+  with_wedding(() => {
+    expect copy_home().exit_code == 0
+    write_file("home/pictures/IMG_1.jpg", "??cture 1")
+    expect export_home().exit_code == 1
+    power_loss()
+    expect copy_home().exit_code == 0 and row_of("p1").path == "pictures/IMG_1 (2).jpg"
+  })
+}

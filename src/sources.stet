@@ -1,0 +1,82 @@
+// Finds the file in pictures/ that really holds a version of a picture, and notes any damage.
+import io
+import ./catalog { Id }
+import ./home { Home }
+import ./library { Library }
+import ./original { Original }
+
+pub type Source = intact(name: Text) | lost(why: Text)
+
+// It remembers its answers, so that a picture in several albums is only checked once.
+pub type Sources {
+  folder: read Home,
+  library: read Library,
+  sizes: Map<Text, Int?>,
+  // the files that aren't in the record and haven't been read, by size
+  strays: Map<Int, List<Text>>,
+  recognized: Map<Original, Text> = Map(),  // those that have been read
+  answers: Map<(Id, Original), Source> = Map(),
+}
+
+pub fn Sources.new(folder: Home, library: Library) -> Sources {
+  sizes = folder.picture_sizes() catch io.Error { reason: :missing, .. } { Map() }
+  recorded = library.file_names()
+  var strays = Map<Int, List<Text>>()
+  for name, size in sizes {
+    if not recorded.has(name) { strays.get_or_insert(size else continue, []).push(name) }
+  }
+
+  Sources { folder, library, sizes, strays }
+}
+
+pub fn Sources.find(edit self, id: Id, version: Original) -> Source {
+  if @answers.get((id, version)) is some(known) { return known }
+  var source = @check_recorded(id, version)
+  if source is :lost(_) and @recognize(version) is some(name) { source = :intact(name) }
+  @answers[(id, version)] = source
+  source
+}
+
+// For a file that was found intact, but whose copy wasn't. Returns the reason to give.
+pub fn Sources.give_up_on(edit self, id: Id, version: Original, name: Str) -> Text {
+  why = @note(name, "changed, or couldn't be read, as it was copied")
+  @answers[(id, version)] = :lost(why)
+  why
+}
+
+fn Sources.check_recorded(self, id: Id, version: Original) -> Source {
+  picture = @library.pictures.get(id) else return :lost("the record no longer has it")
+  file = picture.files.first_where(file => file.original == version) else {
+    lost = picture.lost.first_where(lost => lost.file.original == version)
+      else return :lost("it hasn't been downloaded")
+    return :lost("pictures/{lost.file.name} is {lost.loss}")
+  }
+
+  if not @sizes.has(file.name) { return :lost(@note(file.name, "is absent")) }
+  match @folder.examine_picture(file.name) {
+    some(found) if found == version => :intact(file.name)
+    some(_) => :lost(@note(file.name, "is changed"))
+    none => :lost(@note(file.name, "can't be read"))
+  }
+}
+
+// Notes the damage for the next download, and returns the reason to give. The local copy may be on
+// a disk that's read-only or failing, and its other pictures are still wanted.
+fn Sources.note(self, name: Str, state: Str) -> Text {
+  why = "pictures/{name} {state}"
+  @folder.leave_damage_note(name) catch io.Error(e) {
+    if e.reason is :full { fail e }
+    return "{why}, and that can't be noted: {e.unquoted()}"
+  }
+
+  why
+}
+
+// A file may have been renamed or restored, or saved by a download that was then stopped.
+fn Sources.recognize(edit self, version: Original) -> Text? {
+  for name in @strays.swap_remove(version.size) else [] {
+    @recognized[@folder.examine_picture(name) else continue] = name
+  }
+
+  @recognized.get(version)
+}
