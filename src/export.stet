@@ -4,14 +4,15 @@ import printf
 import ./captions
 import ./dest { Dest }
 import ./home { Home }
-import ./layout { Slot }
+import ./layout { Folder, Slot }
 import ./library { Library, Picture }
 import ./original { Original }
 import ./problem { Problem }
+import ./selection
 import ./sources { Sources }
 
 // Returns whether the export is complete.
-pub fn run(home_path: Path, dest_path: Path) -> Bool {
+pub fn run(home_path: Path, dest_path: Path, album: Text?, with_removed: Bool) -> Bool {
   // The local copy is only read, but for notes of damage. `Dest` can only reach its own folder.
   claim never uses files except [
     files.read,
@@ -27,16 +28,16 @@ pub fn run(home_path: Path, dest_path: Path) -> Bool {
   dest.check_apart(dest_path, home_path)
   local = home.open_recorded(home_path)
   library = local.load()
+  chosen = selection.choose(library, album, with_removed)
   var sources = Sources(local, library)
   out = dest.open(dest_path)
-  plan = layout.plan(library)
+  plan = layout.plan(library, chosen)
 
   var count = 0, is_complete = true
   for folder in plan {
     if not folder.path.is_empty() { out.make_folder(folder.path) }
     for gap in library.album(folder.album).gaps {
-      place = if folder.path.is_empty() { "the top level" } else { folder.path }
-      warn("{place} may lack something, since the last download {gap}")
+      warn("{name_of(folder, library)} may lack something, since the last download {gap}")
       is_complete = false
     }
 
@@ -83,6 +84,11 @@ fn copy_picture(
   }
 
   if is_whole { none } else { sources.give_up_on(slot.picture, original, name) }
+}
+
+fn name_of(folder: Folder, library: Library) -> Text {
+  id = folder.album else return "the top level"
+  if folder.path.is_empty() { library.albums[id].title } else { folder.path }
 }
 
 fn warn(message: Str) {

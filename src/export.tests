@@ -175,8 +175,84 @@ test "a folder that has anything of hers is refused" {
   })
 }
 
-test "--verify doesn't go with --export" {
-  with_copy((edit _) => expect_refusal("--verify --export out copy", 2, "--verify"))
+test "--verify doesn't go with --export, and the export's options need it" {
+  with_copy((edit _) => {
+    expect_refusal("--verify --export out copy", 2, "--verify doesn't go with --export")
+    for option in ["--album w1", "--removed"] {
+      expect_refusal("{option} copy", 2, "need --export")
+    }
+  })
+}
+
+// ## One album, and what's removed
+
+test "a title that several albums have is refused, with their ids and parents" {
+  with_copy((edit record) => {
+    command = "--export out --album Wedding copy"
+    expect_refusal(command, 2, "id w1, in Clients (id c); id w2, in Clients (id c)\n")
+
+    record.top.contents.albums.push("w2")
+    record.save()
+    expect_refusal(command, 2, "id w2, in the top level and Clients (id c)\n")
+  })
+}
+
+test "a name is an id before it's a title, and has to be exact" {
+  with_copy((edit record) => {
+    for name in ["clients", "Client", "W1"] {
+      expect_refusal("--export out --album {name} copy", 2, "no album")
+    }
+
+    record.albums["c"].title = "b"
+    record.save()
+    expect run_command("--export out --album b copy").exit_code == 0
+    expect exported() == ["001 IMG_0.jpg: zero"] and tables() == ["captions.csv"]
+  })
+}
+
+test "a removed album only counts with --removed" {
+  with_copy((edit record) => {
+    for name in ["o", "Old"] {
+      expect_refusal("--export out --album {name} copy", 2, "no album")
+    }
+
+    expect run_command("--export out --album Old --removed copy").exit_code == 0
+    expect exported() == ["001 old.jpg: five"]
+
+    record.albums["o"].title = "Clients"
+    record.save()
+    expect_refusal("--export other --album Clients --removed copy", 2, "several albums")
+    expect run_command("--export other --album Clients copy").exit_code == 0
+  })
+}
+
+test "an album's export has its removed pictures last, and reveals nothing else" {
+  with_copy((edit _) => {
+    stdout = """
+      Wrote 001 IMG_2.jpg
+      Wrote 002 IMG_0.jpg
+      Wrote 003 IMG_1.jpg
+      Wrote 004 IMG_3.jpg
+      Exported 4. The export is complete.
+
+      """
+    expect run_command("--export out --album w1 --removed copy") == CommandResult { stdout }
+    for word in ["w2", "Best", "Old", "me.jpg", "Clients", "copy"] {
+      expect files_below("out").all((path, text) => not (path + text).contains(word))
+    }
+  })
+}
+
+test "with --removed, what's unaccounted for comes before what's removed, as on the page" {
+  with_copy((edit record) => {
+    record.albums["w1"].contents.pictures = ["p0"]
+    record.albums["w1"].former.pictures = ["p3", "p2", "p5", "p1"]
+    record.save()
+    expect run_command("--export out --removed copy").exit_code == 0
+    expect rows_in("Clients/Wedding/captions.csv").map(row => copy row.split(',').list()[2])
+      == ["IMG_0.jpg", "IMG_2.jpg", "IMG_1.jpg", "IMG_3.jpg", "old.jpg"]
+    expect exported().has("Old/001 old.jpg: five")
+  })
 }
 
 // ## What's missing
@@ -207,6 +283,28 @@ test "a picture that's absent, changed or unreadable keeps its row, and the rest
     expect exported() == whole_export.filter(file => not file.ends_with("zero"))
     expect rows_in("Clients/Wedding/captions.csv")[1] == "2,,IMG_0.jpg,cap 0"
     expect copy_without_notes() == before and notes() == 1
+  })
+}
+
+test "a changed picture and one that only has its earlier version are both named" {
+  with_copy((edit _) => {
+    write_file("copy/pictures/IMG_0.jpg", "zer0")
+    remove_file("copy/pictures/IMG_0 (version 2).jpg")
+    stdout = """
+      Wrote Wedding/001 IMG_2.jpg
+      Wrote Wedding/003 IMG_1.jpg
+      Exported 2. The export is incomplete.
+
+      """
+    stderr = """
+      portfolio: Wedding/002 IMG_0.jpg is missing: pictures/IMG_0.jpg is changed
+      portfolio: Wedding (2)/001 IMG_0.jpg is missing: pictures/IMG_0 (version 2).jpg is absent
+
+      """
+    expect run_command("--export out --album Clients copy")
+      == CommandResult { exit_code: 1, stdout, stderr }
+    expect rows_in("Wedding/captions.csv")[1] == "2,,IMG_0.jpg,cap 0"
+    expect rows_in("Wedding (2)/captions.csv") == ["1,,IMG_0.jpg,cap 4"]
   })
 }
 

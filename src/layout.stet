@@ -2,6 +2,7 @@
 import ./catalog { Id }
 import ./library { Library }
 import ./names { Names }
+import ./selection { Selection }
 
 // One folder of an export. Paths start at DEST, whose own is empty.
 pub data Folder {
@@ -27,10 +28,11 @@ pub fn split(path: Str) -> (Str, Str) {
 }
 
 // Each folder comes before those inside it, which are in their album's order.
-pub fn plan(library: Library) -> List<Folder> {
-  var folders = List<Folder>(), waiting: List<Pending> = [Pending { path: "", route: [] }]
+pub fn plan(library: Library, selection: Selection) -> List<Folder> {
+  route: List<Id> = if selection.album is some(id) { [id] } else { [] }
+  var folders = List<Folder>(), waiting: List<Pending> = [Pending { path: "", route }]
   while waiting.pop() is some(next) {
-    (folder, children) = lay_out(library, next)
+    (folder, children) = lay_out(library, selection, next)
     folders.push(folder)
     waiting += children.reversed()
   }
@@ -38,9 +40,9 @@ pub fn plan(library: Library) -> List<Folder> {
   folders
 }
 
-fn lay_out(library: Library, here: Pending) -> (Folder, List<Pending>) {
+fn lay_out(library: Library, selection: Selection, here: Pending) -> (Folder, List<Pending>) {
   album = here.route.last()
-  contents = library.album(album).contents
+  contents = selection.contents_of(library, library.album(album))
   var taken = Names.of([])
   captions = join(here.path, taken.reserve(names.for_picture("captions.csv")))
 

@@ -87,6 +87,14 @@ pub fn Library.album(self, id: Id?) -> read Album {
   if id is some(known) { @albums[known] } else { @top }
 }
 
+// What the album once held, and is known to have left the service, or else isn't known to have.
+pub fn Library.former_part(self, album: Album, is_removed: Bool) -> Contents {
+  Contents {
+    albums: album.former.albums.filter(id => @albums[id].is_removed == is_removed),
+    pictures: album.former.pictures.filter(id => @pictures[id].is_removed == is_removed),
+  }
+}
+
 // The checksums of the versions that are still to be downloaded.
 pub fn Library.wanted_checksums(self) -> Set<Text> {
   var wanted = Set<Text>()

@@ -1,5 +1,5 @@
 // portfolio [--verify] FOLDER
-// portfolio --export DEST FOLDER
+// portfolio --export DEST [--album NAME] [--removed] FOLDER
 //
 // Copies a photographer's library from a sharing service. CATALOG_URL says where its catalog is,
 // CATALOG_TOKEN is her token, and FILES_URL says where the files are. An export needs none of
@@ -17,6 +17,7 @@ import ./library { Library }
 import ./publish
 import ./report { Troubles }
 import ./rules
+import ./selection
 
 // A download and an export each have their own claims about what they do to files.
 claim never uses files except [run, export.run]
@@ -84,9 +85,15 @@ data Options {
   folder: cli.File,
   verify: Bool,       // also read every saved picture, and download any that has changed
   export: cli.File?,  // download nothing, and copy the albums from FOLDER into real folders in DEST
-} where export is none or not verify, "--verify doesn't go with --export"
+  album: Text?,       // export only the album with this id or title
+  removed: Bool,      // also export what has left the service
+}
+  where export is none or not verify, "--verify doesn't go with --export",
+    export is not none or (album is none and not removed), "--album and --removed need --export"
 
-Options is cli.Cli { folder as "FOLDER", export as "--export DEST" }
+Options is cli.Cli {
+  folder as "FOLDER", export as "--export DEST", album as "--album NAME"
+}
 
 // The ways that a run can end early. Each one holds the message for the user.
 type Failure = bad_setting(Text) | stopped(Text)
@@ -198,8 +205,9 @@ fn copy_library(service: catalog.Catalog, server: FileServer, options: Options) 
 }
 
 fn run_export(options: Options, to: Path) -> u8 {
-  is_complete = export.run(options.folder.path(), to) catch e {
+  is_complete = export.run(options.folder.path(), to, options.album, options.removed) catch e {
     match e {
+      selection.Unclear(unclear) => fail Failure.bad_setting(unclear.message)
       home.Unusable(unusable) => fail Failure.stopped(unusable.reason)
       io.Error(disk) => fail Failure.stopped(disk.unquoted())
     }

@@ -1876,6 +1876,17 @@ test "an export is incomplete if the last download couldn't list an album, or re
   })
 }
 
+test "an album's export is only held to its own listing, which its parent's failure prevents" {
+  with_service(() => {
+    expect copy_home().exit_code == 0
+    Peers.break_album("travel")
+    expect copy_home().exit_code == 1
+    expect run_command("--export best --album Best home").exit_code == 0
+    run = run_command("--export out --album Iceland home")
+    expect run.exit_code == 1 and run.stderr.starts_with("portfolio: Iceland may lack something")
+  })
+}
+
 test "a picture that an export found damaged is downloaded again, as after --verify" {
   with_wedding(() => {
     expect copy_home().exit_code == 0

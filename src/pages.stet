@@ -83,11 +83,7 @@ fn Site.page(self, title: Str, album: Album, troubles: Troubles) -> Text {
 }
 
 fn Site.former(self, heading: Html, album: Album, is_removed: Bool) -> Html {
-  contents = Contents {
-    albums: album.former.albums.filter(id => @library.albums[id].is_removed == is_removed),
-    pictures: album.former.pictures.filter(id => @library.pictures[id].is_removed == is_removed),
-  }
-
+  contents = @library.former_part(album, is_removed)
   if contents == Contents {} { "" } else { "{heading}\n{@contents(contents)}" }
 }
 
