@@ -1,15 +1,28 @@
-// The folder that an export is written to.
+// The folder that an export is written to. A file is entered in its manifest before it's put in
+// place, so wherever an export is stopped, the next can tell the program's files from hers.
 import io
+import json
+import unicode
+import ./catalog { Id }
 import ./home { Home, Unusable }
+import ./layout
+import ./manifest { AlbumFolder, Manifest, Written }
+import ./names { Names }
 import ./original { Original }
 
 const own_folder = ".portfolio-export"
+const manifest_file = ".portfolio-export/manifest.json"
 
 // Each file is written here, and moved once it's whole.
 const draft_file = ".portfolio-export/draft"
 
 // The folder is locked for as long as this is kept.
-pub type Dest { folder: io.Folder, lock: io.Lock }
+pub type Dest {
+  folder: io.Folder,
+  lock: io.Lock,
+  pub readonly manifest: Manifest,
+  pub readonly intact: Map<Text, Written> = Map(),  // the files that are here as they were written
+}
 
 pub fn check_apart(path: Path, home_path: Path) {
   if io.is_within(path, home_path) or io.is_within(home_path, path) {
@@ -17,36 +30,112 @@ pub fn check_apart(path: Path, home_path: Path) {
   }
 }
 
-pub fn open(path: Path) -> Dest {
+// The folder has to be missing, empty, or an export of `album`.
+pub fn open(path: Path, album: Id?) -> Dest {
   folder = io.Folder.open_or_create(path)
   lock = folder.lock(wait: 0s) catch io.Error { reason: :busy, .. } {
     fail Unusable { reason: "another run is using {folder.name}" }
   }
 
-  if not folder.list_names().is_empty() { fail Unusable { reason: "{folder.name} isn't empty" } }
+  manifest = load(folder) else Manifest { album, files: Map(), albums: Map() }
+  if manifest.album != album {
+    other = if manifest.album is some(id) { "the album with id {id}" } else { "the whole library" }
+    fail Unusable { reason: "{folder.name} is an export of {other}" }
+  }
+
   folder.make_folders(own_folder)
-  Dest { folder, lock }
+  folder.remove(draft_file)
+  Dest { folder, lock, manifest }
 }
+
+// The result is none if no export has got as far as saving a manifest here.
+fn load(folder: io.Folder) -> Manifest? {
+  if not folder.exists(manifest_file) {
+    if folder.list_names().all(name => name == own_folder) { return none }
+    fail Unusable { reason: "{folder.name} isn't empty, and isn't an export" }
+  }
+
+  saved = folder.read(manifest_file)
+  json.decode_saved<Manifest>(saved) catch e {
+    fail Unusable {
+      reason: "{folder.name_of(manifest_file)} is damaged, or from a newer version: {e}",
+    }
+  }
+}
+
+// Finds which of the manifest's files are intact, and forgets what's gone. Returns the paths of all
+// else in the export's folders, which is hers.
+pub fn Dest.survey(edit self) -> List<Text> {
+  // Some disks change how an accent is written.
+  spellings =
+    Map.of(@manifest.files.keys() + @manifest.albums.keys(), path => (unicode.nfc(path), path))
+  var here = Manifest { ..@manifest, files: Map(), albums: Map() }
+  var hers = List<Text>(), waiting: List<Text> = [""]
+  while waiting.pop() is some(folder) {
+    for name in @folder.list_names(folder) {
+      listed = layout.join(folder, name)
+      path = spellings.get(unicode.nfc(listed)) else listed
+      if @manifest.albums.get(path) is some(album) and @folder.stat(path)?.kind == :folder {
+        here.albums[path] = album
+        waiting.push(path)
+      } else if @manifest.files.get(path) is some(written) {
+        here.files[path] = written  // She may yet undo an edit, or make it readable again.
+        if @has_bytes(path, written.original) { @intact[path] = written } else { hers.push(path) }
+      } else if path != own_folder {
+        hers.push(path)
+      }
+    }
+  }
+
+  @manifest = here
+  hers
+}
+
+fn Dest.has_bytes(self, path: Str, original: Original) -> Bool {
+  (home.examine(@folder, path) == original) catch _ { false }
+}
+
+pub fn Dest.holds(self, path: Str, original: Original) -> Bool {
+  @intact.get(path)?.original == original
+}
+
+// ## The manifest
+
+pub fn Dest.enter_file(edit self, path: Str, written: Written) { @manifest.files[path] = written }
+
+pub fn Dest.enter_album(edit self, path: Str, album: AlbumFolder) { @manifest.albums[path] = album }
+
+// For a file that was entered, and then couldn't be written.
+pub fn Dest.strike_out(edit self, path: Str) { _ = @manifest.files.swap_remove(path) }
+
+// A file that came back after a power cut would count as hers, so removals reach the disk first.
+pub fn Dest.save(self) {
+  @sync()
+  @folder.save(manifest_file, json.encode(@manifest))
+}
+
+pub fn Dest.sync(self) { @folder.sync_all(@manifest.albums.keys() + [""]) }
+
+// ## Writing and removing
 
 pub fn Dest.make_folder(self, path: Str) { @folder.make_folders(path, durable: false) }
 
-pub fn Dest.sync(self, folders: [Text]) { @folder.sync_all(folders) }
-
-// Copies a file from pictures/. Returns false, and leaves nothing, unless the copy is `original`.
-pub fn Dest.put_picture(self, path: Str, original: Original, from: Home, source: Str) -> Bool {
-  @put(path, original, add => from.read_picture(source, add))
+// Copies a file from pictures/, and returns its path. That's none, and nothing is left, unless the
+// copy has the right bytes.
+pub fn Dest.put_picture(edit self, path: Str, written: Written, from: Home, source: Str) -> Text? {
+  @put(path, written, add => from.read_picture(source, add))
 }
 
-pub fn Dest.put_text(self, path: Str, text: Str) {
-  if not @put(path, Original.of_text(text), add => add(text)) { fail @folder.error(path, :changed) }
+pub fn Dest.put_text(edit self, path: Str, written: Written, text: Str) {
+  _ = @put(path, written, add => add(text)) else fail @folder.error(path, :changed)
 }
 
 fn Dest.put(
-  self,
-  path: Str,
-  original: Original,
+  edit self,
+  planned: Str,
+  written: Written,
   fill: fn(fn([u8]) fails io.Error) fails io.Error,
-) -> Bool {
+) -> Text? {
   draft = @folder.create_new(draft_file, replacing: none)
   found = {
     fill(bytes => draft.add(bytes))
@@ -58,11 +147,38 @@ fn Dest.put(
   }
 
   draft.close()
-  if found != original {
+  if found != written.original {
     @folder.remove(draft_file)
-    return false
+    return none
   }
 
-  @folder.rename_new(draft_file, path, durable: false)
-  true
+  var path = copy planned
+  loop {
+    @folder.rename_new(draft_file, path, durable: false) catch io.Error { reason: :exists, .. } {
+      path = @enter_elsewhere(path, written)
+      continue
+    }
+
+    @intact[path] = written
+    return path
+  }
+}
+
+// She has taken the name since the survey.
+fn Dest.enter_elsewhere(edit self, taken_path: Str, written: Written) -> Text {
+  (folder, name) = layout.split(taken_path)
+  var taken = Names.of(@folder.list_names(folder) + [name])
+  path = layout.join(folder, taken.reserve(names.for_picture(written.wanted)))
+  @strike_out(taken_path)
+  @enter_file(path, written)
+  @save()
+  path
+}
+
+// Does nothing unless it's an intact file. That's checked again, since the survey can take hours.
+pub fn Dest.remove_file(edit self, path: Str) {
+  written = @intact.swap_remove(path) else return
+  if not @has_bytes(path, written.original) { return }
+  @folder.remove(path, durable: false)
+  @strike_out(path)
 }

@@ -4,8 +4,9 @@ import printf
 import ./captions
 import ./dest { Dest }
 import ./home { Home }
-import ./layout { Folder, Slot }
-import ./library { Library, Picture }
+import ./layout { Folder, Found, Slot }
+import ./library { Library }
+import ./manifest { AlbumFolder, Written }
 import ./original { Original }
 import ./problem { Problem }
 import ./selection
@@ -22,6 +23,8 @@ pub fn run(home_path: Path, dest_path: Path, album: Text?, with_removed: Bool) -
     dest.open,
     Dest.make_folder,
     Dest.put,
+    Dest.remove_file,
+    Dest.save,
     Dest.sync,
   ]
 
@@ -30,60 +33,116 @@ pub fn run(home_path: Path, dest_path: Path, album: Text?, with_removed: Bool) -
   library = local.load()
   chosen = selection.choose(library, album, with_removed)
   var sources = Sources(local, library)
-  out = dest.open(dest_path)
-  plan = layout.plan(library, chosen)
+  var out = dest.open(dest_path, chosen.album)
 
-  var count = 0, is_complete = true
-  for folder in plan {
-    if not folder.path.is_empty() { out.make_folder(folder.path) }
-    for gap in library.album(folder.album).gaps {
-      warn("{name_of(folder, library)} may lack something, since the last download {gap}")
-      is_complete = false
-    }
-
-    var rows = List<(Picture, Text?)>()
-    for slot in folder.slots {
-      picture = library.pictures[slot.picture]
-      if copy_picture(local, edit sources, out, slot, picture.original) is some(why) {
-        warn("{slot.path} is missing: {why}")
-        is_complete = false
-        rows.push((picture, none))
-      } else {
-        Console.print("Wrote {slot.path}")
-        count += 1
-        rows.push((picture, layout.split(slot.path).1))
-      }
-    }
-
-    out.put_text(folder.captions, captions.table_for_export(rows))
+  hers = out.survey()
+  found = Found {
+    intact: out.intact,
+    albums: out.manifest.albums,
+    staying: hers + out.intact.filter((_, written) => written.picture is not none).keys(),
   }
 
-  out.sync(plan.map(folder => folder.path))
+  var plan = layout.plan(library, chosen, found)
+  make_folders(edit out, plan)
+  count = copy_pictures(local, edit sources, edit out, edit plan)
+  write_captions(library, edit out, plan)
+
+  for folder in plan {
+    for gap in library.album(folder.album).gaps {
+      warn("{name_of(folder, library)} may lack something, since the last download {gap}")
+    }
+  }
+
+  is_complete = plan.all(folder => is_whole(folder, library, out))
   verdict = if is_complete { "complete" } else { "incomplete" }
   Console.print("Exported {count}. The export is {verdict}.")
   is_complete
 }
 
-// Returns why the picture is missing, if it is.
-fn copy_picture(
-  local: Home,
-  edit sources: Sources,
-  out: Dest,
-  slot: Slot,
-  original: Original,
-) -> Text? {
-  name = match sources.find(slot.picture, original) {
+fn is_whole(folder: Folder, library: Library, out: Dest) -> Bool {
+  library.album(folder.album).gaps.is_empty()
+    and folder.slots.all(slot => out.holds(slot.path, slot.original))
+}
+
+// First enters the folders in the manifest, with the pictures that will go in them.
+fn make_folders(edit out: Dest, plan: [Folder]) {
+  for folder in plan {
+    for slot in folder.slots { out.enter_file(slot.path, slot.written()) }
+    if folder.album is some(album) and not folder.path.is_empty() {
+      out.enter_album(folder.path, AlbumFolder { wanted: folder.wanted, album })
+    }
+  }
+
+  out.save()
+  for folder in plan[1..] { out.make_folder(folder.path) }
+}
+
+// Returns how many it put in place. A slot's path changes if she has taken it in the meantime.
+fn copy_pictures(local: Home, edit sources: Sources, edit out: Dest, edit plan: [Folder]) -> Int {
+  var count = 0
+  for edit folder in plan {
+    for edit slot in folder.slots {
+      if out.holds(slot.path, slot.original) { continue }
+      slot.path = copy_picture(local, edit sources, edit out, slot) catch Missing(missing) {
+        warn("{slot.path} is missing: {missing.why}")
+        out.strike_out(slot.path)
+        continue
+      }
+
+      Console.print("Wrote {slot.path}")
+      count += 1
+    }
+  }
+
+  count
+}
+
+data Missing { why: Text }
+
+fn copy_picture(local: Home, edit sources: Sources, edit out: Dest, slot: Slot) -> Text {
+  name = match sources.find(slot.picture, slot.original) {
     :intact(name) => name
-    :lost(why) => return why
+    :lost(why) => fail Missing { why }
   }
 
-  is_whole = out.put_picture(
-    slot.path, original, local, name,
-  ) catch io.Error { reason: :too_large, .. } {
-    return Problem.too_large.explanation()
+  path = out.put_picture(slot.path, slot.written(), local, name) catch io.Error(e) {
+    if e.reason is :too_large { fail Missing { why: Problem.too_large.explanation() } }
+    fail e
   }
 
-  if is_whole { none } else { sources.give_up_on(slot.picture, original, name) }
+  path else fail Missing { why: sources.give_up_on(slot.picture, slot.original, name) }
+}
+
+// The tables come last, since they say which pictures are missing, and have to be in the manifest
+// before they're written.
+fn write_captions(library: Library, edit out: Dest, plan: [Folder]) {
+  var tables = List<(Text, Written, Text)>()
+  for folder in plan {
+    text = captions.table_for_export(folder.slots.map(slot => {
+      file: Text? = if out.holds(slot.path, slot.original) {
+        layout.split(slot.path).1
+      } else {
+        none
+      }
+
+      (library.pictures[slot.picture], file)
+    }))
+
+    written = Written {
+      wanted: layout.captions_name,
+      original: Original.of_text(text),
+      picture: none,
+    }
+
+    if out.holds(folder.captions, written.original) { continue }
+    out.remove_file(folder.captions)
+    out.enter_file(folder.captions, written)
+    tables.push((folder.captions, written, text))
+  }
+
+  out.save()
+  for (path, written, text) in tables { out.put_text(path, written, text) }
+  out.sync()
 }
 
 fn name_of(folder: Folder, library: Library) -> Text {

@@ -3,7 +3,7 @@ import file_details
 import io
 import json
 import server/scenarios { CommandResult, main_host, remove_file, run_command, write_file }
-import ./exported { exported, files_below, has_folder, rows_in, tables }
+import ./exported { exported, files_below, has_folder, rows_in, tables, visible_files }
 import ./fake_service { hash }
 import ./main
 
@@ -362,5 +362,115 @@ test "a picture that's too large for the disk is missing, but a full disk stops 
     }
 
     expect notes() == 0 and files_below("out").all((_, text) => not text.contains("xxx"))
+  })
+}
+
+// ## Exporting again
+
+fn expect_export(stdout: [Str]) {
+  expect export_all() == CommandResult { stdout: stdout.join("\n") + "\n" }
+}
+
+// The ticket's second case.
+fn edit_the_export() {
+  expect export_all().exit_code == 0
+  write_file("out/Clients/Wedding/002 IMG_0.jpg", "ZERO")
+  write_file("out/Clients/Wedding/notes.txt", "Print 002 large")
+  expect_export(["Wrote Clients/Wedding/002 IMG_0 (2).jpg", "Exported 1. The export is complete."])
+}
+
+const her_files: List<Text> = [
+  "Clients/Wedding/002 IMG_0.jpg: ZERO",
+  "Clients/Wedding/notes.txt: Print 002 large",
+]
+
+test "what's already right is left, and what she has deleted is written again" {
+  with_copy((edit _) => {
+    expect export_all().exit_code == 0
+    before = files_below("out")
+    stats =
+      before.keys().filter(path => not path.starts_with(".")).map(path => (path, stat_of(path)))
+    expect_export(["Exported 0. The export is complete."])
+    expect stats.all(((path, stat)) => stat_of(path) == stat)
+
+    io.remove_tree("out/Best_ 2026")
+    remove_file("out/Clients/captions.csv")
+    expect_export(["Wrote Best_ 2026/001 IMG_0.jpg", "Exported 1. The export is complete."])
+    expect visible_files() == before.filter((path, _) => not path.starts_with("."))
+  })
+}
+
+fn stat_of(path: Str) -> io.Stat? { io.Folder.open_to_read("out").stat(path) }
+
+test "files that she has edited or added stay, and their names are taken" {
+  with_copy((edit _) => {
+    edit_the_export()
+    expect her_files.all(file => exported().has(file))
+    expect rows_in("Clients/Wedding/captions.csv")[1] == "2,002 IMG_0 (2).jpg,IMG_0.jpg,cap 0"
+    expect_export(["Exported 0. The export is complete."])
+  })
+}
+
+test "a table that she has edited stays, and the export's gets a number" {
+  with_copy((edit _) => {
+    expect export_all().exit_code == 0
+    write_file("out/captions.csv", "her own")
+    for _ in 0..2 { expect_export(["Exported 0. The export is complete."]) }
+    expect visible_files()["captions.csv"] == "her own" and tables().size == 6
+    expect rows_in("captions (2).csv") == ["1,001 me.jpg,me.jpg,Self-portrait"]
+  })
+}
+
+test "a link that she puts in place of a file or a folder isn't followed" {
+  with_copy((edit _) => {
+    expect export_all().exit_code == 0
+    io.rename("out/Best_ 2026", "moved")
+    file_details.make_symlink("../moved", "out/Best_ 2026")
+    remove_file("out/001 me.jpg")
+    file_details.make_symlink("../copy/pictures/me.jpg", "out/001 me.jpg")
+    expect_export([
+      "Wrote 001 me (2).jpg",
+      "Wrote Best_ 2026 (2)/001 IMG_0.jpg",
+      "Exported 2. The export is complete.",
+    ])
+    expect files_below("moved").size == 2
+  })
+}
+
+test "an album keeps its folder when its namesake moves past it or leaves" {
+  with_copy((edit record) => {
+    expect export_all().exit_code == 0
+    record.albums["c"].contents.albums = if each(false, true) { ["w2", "w1"] } else { ["w2"] }
+    record.save()
+    expect_export(["Exported 0. The export is complete."])
+    expect exported().has("Clients/Wedding (2)/001 IMG_0.jpg: four, retouched")
+  })
+}
+
+test "a file is still the export's if the disk has respelled its accent" {
+  with_copy((edit record) => {
+    record.pictures["t"].name = "\u{e9}.jpg"
+    record.save()
+    expect export_all().exit_code == 0
+
+    // Such a disk lists one spelling, and opens the file by either.
+    write_file("out/001 e\u{301}.jpg", "me")
+    expect_export(["Exported 0. The export is complete."])
+  })
+}
+
+test "an export of something else is refused, and so is one with no usable manifest" {
+  with_copy((edit _) => {
+    edit_the_export()
+    expect_refusal("--export out --album w1 copy", 3, "an export of the whole library")
+    expect run_command("--export one --album w1 copy").exit_code == 0
+    for options in ["", "--album w2 "] {
+      expect_refusal("--export one {options}copy", 3, "an export of the album with id w1")
+    }
+
+    write_file("out/.portfolio-export/manifest.json", "\{\}")
+    expect_refusal("--export out copy", 3, "is damaged")
+    remove_file("out/.portfolio-export/manifest.json")
+    expect_refusal("--export out copy", 3, "isn't an export")
   })
 }

@@ -1,22 +1,41 @@
 // Works out an export's folders, and the name of each file in them.
 import ./catalog { Id }
 import ./library { Library }
-import ./names { Names }
+import ./manifest { AlbumFolder, Written }
+import ./names { Names, SafeName }
+import ./original { Original }
 import ./selection { Selection }
+
+pub const captions_name = "captions.csv"
 
 // One folder of an export. Paths start at DEST, whose own is empty.
 pub data Folder {
   path: Text,
-  album: Id?,  // none for the top level
+  wanted: Text,  // the name that it would have if that were free
+  album: Id?,    // none for the top level
   captions: Text,
   slots: List<Slot>,
 }
 
 // A picture's place in a folder.
-pub data Slot { picture: Id, path: Text }
+pub data Slot { picture: Id, original: Original, wanted: Text, path: Text }
+
+// What's in DEST already, by path.
+pub data Found {
+  intact: Map<Text, Written> = Map(),
+  albums: Map<Text, AlbumFolder> = Map(),
+  staying: List<Text> = [],  // what may be neither replaced nor removed
+}
+
+// The same for one folder, by name. A folder inside it is staying if anything below that is.
+data Shelf {
+  intact: Map<(Text, Original), List<Text>> = Map(),  // by the name that was wanted, and the bytes
+  albums: Map<AlbumFolder, Text> = Map(),
+  staying: Set<Text> = Set(),
+}
 
 // A folder that's still to be laid out, and the albums on the way to it, including its own.
-data Pending { path: Text, route: List<Id> }
+data Pending { path: Text, wanted: Text, route: List<Id> }
 
 pub fn join(folder: Str, name: Str) -> Text {
   if folder.is_empty() { copy name } else { "{folder}/{name}" }
@@ -27,12 +46,18 @@ pub fn split(path: Str) -> (Str, Str) {
   if path.cut_last('/') is (folder, some(name)) { (folder, name) } else { ("", path) }
 }
 
+pub fn Slot.written(self) -> Written {
+  Written { wanted: @wanted, original: @original, picture: @picture }
+}
+
 // Each folder comes before those inside it, which are in their album's order.
-pub fn plan(library: Library, selection: Selection) -> List<Folder> {
+pub fn plan(library: Library, selection: Selection, found: Found) -> List<Folder> {
+  var shelves = shelves_in(found), folders = List<Folder>()
   route: List<Id> = if selection.album is some(id) { [id] } else { [] }
-  var folders = List<Folder>(), waiting: List<Pending> = [Pending { path: "", route }]
+  var waiting: List<Pending> = [Pending { path: "", wanted: "", route }]
   while waiting.pop() is some(next) {
-    (folder, children) = lay_out(library, selection, next)
+    (folder, children) =
+      lay_out(library, selection, next, shelves.swap_remove(next.path) else Shelf {})
     folders.push(folder)
     waiting += children.reversed()
   }
@@ -40,25 +65,76 @@ pub fn plan(library: Library, selection: Selection) -> List<Folder> {
   folders
 }
 
-fn lay_out(library: Library, selection: Selection, here: Pending) -> (Folder, List<Pending>) {
+fn shelves_in(found: Found) -> Map<Text, Shelf> {
+  var shelves = Map<Text, Shelf>()
+  for path, written in found.intact {
+    (folder, name) = split(path)
+    edit shelf = shelves.get_or_insert(folder, Shelf {})
+    shelf.intact.get_or_insert((written.wanted, written.original), []).push(name)
+  }
+
+  for path, album in found.albums {
+    (folder, name) = split(path)
+    shelves.get_or_insert(folder, Shelf {}).albums[album] = name
+  }
+
+  for path in found.staying {
+    var rest = path[..]
+    while not rest.is_empty() {
+      (folder, name) = split(rest)
+      shelves.get_or_insert(folder, Shelf {}).staying.add(name)
+      rest = folder
+    }
+  }
+
+  shelves
+}
+
+fn lay_out(
+  library: Library,
+  selection: Selection,
+  here: Pending,
+  shelf: Shelf,
+) -> (Folder, List<Pending>) {
   album = here.route.last()
   contents = selection.contents_of(library, library.album(album))
-  var taken = Names.of([])
-  captions = join(here.path, taken.reserve(names.for_picture("captions.csv")))
+  inside = Set.of(contents.albums.filter(id => not here.route.has(id)))
+    .map(id => AlbumFolder { wanted: names.for_folder(library.albums[id].title).text(), album: id })
+
+  // An album keeps the folder that it has.
+  var taken = Names.of(shelf.staying.keys() + inside.filter_map(child => shelf.albums.get(child)))
+  captions = join(here.path, taken.reserve(names.for_picture(captions_name)))
 
   var slots = List<Slot>()
   for at, id in contents.pictures {
-    name = names.for_picture(library.pictures[id].name)
-    wanted = name.with_position(at + 1, contents.pictures.size)
-    slots.push(Slot { picture: id, path: join(here.path, taken.reserve(wanted)) })
+    picture = library.pictures[id]
+    wanted = names.for_picture(picture.name).with_position(at + 1, contents.pictures.size)
+    path = join(here.path, shelf.name_for(wanted, picture.original, edit taken))
+    slots.push(Slot { picture: id, original: picture.original, wanted: wanted.text(), path })
   }
 
   var children = List<Pending>()
-  for id in Set.of(contents.albums) {
-    if here.route.has(id) { continue }
-    name = taken.reserve(names.for_folder(library.albums[id].title))
-    children.push(Pending { path: join(here.path, name), route: here.route + [id] })
+  for child in inside {
+    name = shelf.albums.get(child)
+      else taken.reserve(names.for_folder(library.albums[child.album].title))
+    children.push(Pending {
+      path: join(here.path, name),
+      wanted: child.wanted,
+      route: here.route + [child.album],
+    })
   }
 
-  (Folder { path: here.path, album, captions, slots }, children)
+  (Folder { path: here.path, wanted: here.wanted, album, captions, slots }, children)
+}
+
+// A file that's already right keeps its name. If that has a number, it only does so while the plain
+// name is taken, or the file has to stay anyway.
+fn Shelf.name_for(self, wanted: SafeName, original: Original, edit taken: Names) -> Text {
+  plain = wanted.text()
+  copies = @intact.get((plain, original)) else return taken.reserve(wanted)
+  name = copies.first_where(name => name == plain)
+    else copies.first_where(name => taken.has(plain) or @staying.has(name))
+    else return taken.reserve(wanted)
+  taken.hold([name])
+  name
 }

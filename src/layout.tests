@@ -14,7 +14,7 @@ fn paths_for(albums: [(Id, Text, List<Id>)]) -> List<Text> {
 
   var library = Library.new()
   library.merge(listing)
-  folders = plan(library, Selection { album: none, with_removed: false })
+  folders = plan(library, Selection { album: none, with_removed: false }, Found {})
   for folder in folders {
     expect folder.captions == join(folder.path, "captions.csv")
     expect folder.slots.map(slot => slot.path) == [join(folder.path, "001 a_.jpg")]

@@ -17,6 +17,8 @@ pub fn for_picture(name: Str) -> SafeName {
   SafeName { stem: safe_stem(name), extension: "" }
 }
 
+pub fn SafeName.text(self) -> Text { "{@stem}{@extension}" }
+
 // The name for a picture's later version, as in "IMG_1 (version 2).jpg".
 pub fn SafeName.with_version(self, version: Int) -> SafeName {
   if version == 1 { self } else { SafeName { ..self, stem: "{@stem} (version {version})" } }
@@ -89,7 +91,7 @@ pub fn Names.reserve(edit self, wanted: SafeName) -> Text {
   claim not (old self).has(result) and @has(result)
   claim every key in old @keys { @keys.has(key) }
 
-  var name = "{wanted.stem}{wanted.extension}"
+  var name = wanted.text()
   wanted_key = unicode.name_key(name)
   while @has(name) {
     edit clashes = @clashes.get_or_insert(wanted_key, 0)
