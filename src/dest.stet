@@ -91,8 +91,16 @@ pub fn Dest.survey(edit self) -> List<Text> {
   hers
 }
 
+// A file that's saved again as it's read doesn't count, nor does one that can't be read.
 fn Dest.has_bytes(self, path: Str, original: Original) -> Bool {
-  (home.examine(@folder, path) == original) catch _ { false }
+  {
+    stat = @folder.stat(path)
+    stat?.size == original.size
+      and home.examine(@folder, path) == original
+      and @folder.stat(path) == stat
+  } catch _ {
+    false
+  }
 }
 
 pub fn Dest.holds(self, path: Str, original: Original) -> Bool {
@@ -181,4 +189,9 @@ pub fn Dest.remove_file(edit self, path: Str) {
   if not @has_bytes(path, written.original) { return }
   @folder.remove(path, durable: false)
   @strike_out(path)
+}
+
+// Does nothing unless it's empty.
+pub fn Dest.remove_folder(edit self, path: Str) {
+  if @folder.remove_folder_if_empty(path, durable: false) { _ = @manifest.albums.swap_remove(path) }
 }

@@ -20,10 +20,12 @@ pub fn run(home_path: Path, dest_path: Path, album: Text?, with_removed: Bool) -
     io.Folder.open_to_edit,
     io.Folder.lock,
     Home.leave_damage_note,
+    Home.sync_pictures,
     dest.open,
     Dest.make_folder,
     Dest.put,
     Dest.remove_file,
+    Dest.remove_folder,
     Dest.save,
     Dest.sync,
   ]
@@ -36,13 +38,11 @@ pub fn run(home_path: Path, dest_path: Path, album: Text?, with_removed: Bool) -
   var out = dest.open(dest_path, chosen.album)
 
   hers = out.survey()
-  found = Found {
-    intact: out.intact,
-    albums: out.manifest.albums,
-    staying: hers + out.intact.filter((_, written) => written.picture is not none).keys(),
-  }
+  last_copies = find_last_copies(edit sources, out)
+  found = Found { intact: out.intact, albums: out.manifest.albums, staying: hers + last_copies }
 
   var plan = layout.plan(library, chosen, found)
+  remove_leftovers(local, edit sources, edit out, plan)
   make_folders(edit out, plan)
   count = copy_pictures(local, edit sources, edit out, edit plan)
   write_captions(library, edit out, plan)
@@ -62,6 +62,50 @@ pub fn run(home_path: Path, dest_path: Path, album: Text?, with_removed: Bool) -
 fn is_whole(folder: Folder, library: Library, out: Dest) -> Bool {
   library.album(folder.album).gaps.is_empty()
     and folder.slots.all(slot => out.holds(slot.path, slot.original))
+}
+
+// The exported pictures that the local copy no longer has intact.
+fn find_last_copies(edit sources: Sources, out: Dest) -> List<Text> {
+  var last_copies = List<Text>()
+  for path, written in out.intact {
+    if sources.find(written.picture else continue, written.original) is :lost(why) {
+      warn("{path} stays, since the local copy no longer has it intact: {why}")
+      last_copies.push(path)
+    }
+  }
+
+  last_copies
+}
+
+// This comes before any copying, so that the names and the room are free.
+fn remove_leftovers(local: Home, edit sources: Sources, edit out: Dest, plan: [Folder]) {
+  var needed = Set<Text>()
+  for folder in plan {
+    needed.add(folder.captions)
+    for slot in folder.slots {
+      if out.holds(slot.path, slot.original) { needed.add(slot.path) }
+    }
+  }
+
+  var leftovers = List<Text>(), other_copies = List<Text>()
+  for path, written in out.intact {
+    if needed.has(path) { continue }
+    if written.picture is some(id) {
+      :intact(name) = sources.find(id, written.original) else continue
+      other_copies.push(name)
+    }
+
+    leftovers.push(path)
+  }
+
+  local.sync_pictures(other_copies)  // She may only just have restored one.
+  for path in leftovers { out.remove_file(path) }
+
+  // In this order, a folder comes after those inside it.
+  planned = Set.of(plan.map(folder => folder.path))
+  for path in out.manifest.albums.keys().sorted().reversed() {
+    if not planned.has(path) { out.remove_folder(path) }
+  }
 }
 
 // First enters the folders in the manifest, with the pictures that will go in them.

@@ -2,7 +2,9 @@
 import file_details
 import io
 import json
-import server/scenarios { CommandResult, main_host, remove_file, run_command, write_file }
+import server/scenarios {
+  CommandResult, main_host, power_loss, remove_file, run_command, write_file,
+}
 import ./exported { exported, files_below, has_folder, rows_in, tables, visible_files }
 import ./fake_service { hash }
 import ./main
@@ -472,5 +474,148 @@ test "an export of something else is refused, and so is one with no usable manif
     expect_refusal("--export out copy", 3, "is damaged")
     remove_file("out/.portfolio-export/manifest.json")
     expect_refusal("--export out copy", 3, "isn't an export")
+  })
+}
+
+// ## What no longer belongs
+
+// The ticket's third case.
+fn reorder_and_rename(edit record: OldRecord) {
+  record.albums["w1"].contents.pictures = ["p1", "p0", "p2"]
+  record.albums["b"].title = "Prints"
+  record.save()
+}
+
+const reordered_export: List<Text> = [
+  "001 me.jpg: me",
+  "Clients/Wedding (2)/001 IMG_0.jpg: four, retouched",
+  "Clients/Wedding/001 IMG_1.jpg: one",
+  "Clients/Wedding/002 IMG_0 (2).jpg: zero",
+  "Clients/Wedding/002 IMG_0.jpg: ZERO",
+  "Clients/Wedding/003 IMG_2.jpg: two",
+  "Clients/Wedding/notes.txt: Print 002 large",
+  "Prints/001 IMG_0.jpg: zero",
+]
+
+test "what no longer belongs is removed, but for a picture that the local copy has lost" {
+  with_copy((edit record) => {
+    edit_the_export()
+    reorder_and_rename(edit record)
+    expect_export([
+      "Wrote Clients/Wedding/001 IMG_1.jpg",
+      "Wrote Clients/Wedding/003 IMG_2.jpg",
+      "Wrote Prints/001 IMG_0.jpg",
+      "Exported 3. The export is complete.",
+    ])
+    expect exported() == reordered_export and not has_folder("out/Best_ 2026")
+
+    record.albums["w1"].contents.pictures = ["p1", "p0"]
+    record.albums["w1"].former.pictures = ["p3", "p2"]
+    record.pictures["p2"].is_removed = true
+    record.save()
+    write_file("copy/pictures/IMG_2.jpg", "tw0")
+    for _ in 0..2 {
+      expect export_all() == CommandResult {
+        stdout: "Exported 0. The export is complete.\n",
+        stderr: "portfolio: Clients/Wedding/003 IMG_2.jpg stays, since the local copy no longer has "
+          + "it intact: pictures/IMG_2.jpg is changed\n",
+      }
+    }
+
+    expect exported() == reordered_export and rows_in("Clients/Wedding/captions.csv").size == 2
+    expect_refusal("--export out --album w1 copy", 3, "an export of the whole library")
+
+    write_file("copy/pictures/IMG_2.jpg", "two")
+    expect_export(["Exported 0. The export is complete."])
+    expect exported() == reordered_export.filter(file => not file.ends_with("two"))
+  })
+}
+
+test "a file that's already right isn't missing, though the local copy has lost it" {
+  with_copy((edit _) => {
+    edit_the_export()
+    remove_file("out/Clients/Wedding/002 IMG_0.jpg")
+    write_file("copy/pictures/IMG_0.jpg", "zer0")
+    run = export_all()
+    expect run.exit_code == 0 and run.stderr.lines().size == 2 and notes() == 1
+    expect rows_in("Clients/Wedding/captions.csv")[1] == "2,002 IMG_0 (2).jpg,IMG_0.jpg,cap 0"
+
+    write_file("copy/pictures/IMG_0.jpg", "zero")
+    expect_export(["Wrote Clients/Wedding/002 IMG_0.jpg", "Exported 1. The export is complete."])
+    expect exported() == whole_export + [her_files[1]]
+  })
+}
+
+test "a new version takes the earlier one's place, unless that's its last good copy" {
+  with_copy((edit record) => {
+    expect export_all().exit_code == 0
+    record.pictures["t"] = saved_picture("me.jpg", "", [("me.jpg", "me"), ("me 2.jpg", "new")])
+    record.save()
+    is_last = each(false, true)
+    if is_last { remove_file("copy/pictures/me.jpg") }
+    expect export_all().exit_code == 0
+    expect exported().filter(file => file.starts_with("001")).join(", ")
+      == if is_last { "001 me (2).jpg: new, 001 me.jpg: me" } else { "001 me.jpg: new" }
+  })
+}
+
+test "an album's old folder goes to a new namesake, unless she has put something in it" {
+  with_copy((edit record) => {
+    expect export_all().exit_code == 0
+    record.albums["again"] = record.albums["b"]
+    record.albums["again"].contents.albums.clear()
+    record.top.contents.albums = ["c", "again"]
+    record.save()
+    if each(false, true) {
+      return expect_export(["Exported 0. The export is complete."])
+    }
+
+    write_file("out/Best_ 2026/notes.txt", "her own")
+    expect_export(["Wrote Best_ 2026 (2)/001 IMG_0.jpg", "Exported 1. The export is complete."])
+    expect files_below("out/Best_ 2026").keys() == ["notes.txt"]
+
+    record.top.contents.albums = ["c", "b"]
+    record.save()
+    expect_export(["Wrote Best_ 2026/001 IMG_0.jpg", "Exported 1. The export is complete."])
+  })
+}
+
+test "a name that only changes case is changed, whether or not the disk ignores case" {
+  with_copy((edit record) => {
+    ignores_case = each(false, true)
+    main_host().edit_disk(disk => { disk.ignores_case = ignores_case })
+    expect export_all().exit_code == 0
+    record.pictures["t"].name = "ME.jpg"
+    record.albums["c"].title = "CLIENTS"
+    record.save()
+    expect export_all().exit_code == 0
+    expect exported()
+      == whole_export.map(file => file.replace("me.jpg", "ME.jpg").replace("Clients", "CLIENTS"))
+  })
+}
+
+test "an album's export keeps no trace of what has moved out of it" {
+  with_copy((edit record) => {
+    expect run_command("--export out --album c --removed copy").exit_code == 0
+    record.albums["c"].contents.albums = ["w1"]
+    record.top.contents.albums.push("w2")
+    record.save()
+    expect run_command("--export out --album c copy").exit_code == 0
+    for word in ["w2", "p4", "Wedding (2)", "p3", "IMG_3"] {
+      expect files_below("out").all((path, text) => not (path + text).contains(word))
+    }
+  })
+}
+
+test "a restored picture is safely on the disk before its last other copy is removed" {
+  with_copy((edit record) => {
+    expect export_all().exit_code == 0
+    record.top.contents.pictures.clear()
+    record.save()
+    io.remove("copy/pictures/me.jpg")
+    io.save("copy/pictures/me.jpg", "me", durable: false)
+    expect export_all().exit_code == 0
+    power_loss()
+    expect exported() == whole_export[1..] and files_below("copy/pictures").get("me.jpg") == "me"
   })
 }

@@ -202,6 +202,11 @@ pub fn Home.hold_picture_names(edit self, held: [Text]) { @picture_names.hold(he
 
 pub fn Home.sync_picture_names(self) { @folder.sync("pictures") }
 
+pub fn Home.sync_pictures(self, files: [Text]) {
+  if files.is_empty() { return }
+  @folder.sync_all(files.map(name => "pictures/{name}") + ["pictures"])
+}
+
 // The result is none if the file can't be read.
 pub fn Home.examine_picture(self, name: Str) -> Original? {
   examine(@folder, "pictures/{name}") catch _ { none }

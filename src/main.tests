@@ -1887,6 +1887,22 @@ test "an album's export is only held to its own listing, which its parent's fail
   })
 }
 
+test "damage that an export finds in a removed picture is reported by every later download" {
+  with_wedding(() => {
+    expect copy_home().exit_code == 0 and export_home().exit_code == 0
+    Peers.remove("p2")
+    expect copy_home().exit_code == 0
+    write_file("home/pictures/IMG_2.jpg", "??cture 2")
+    expect export_home().exit_code == 0 and read_file("out/Wedding/003 IMG_2.jpg") == "picture 2"
+    for _ in 0..2 {
+      expect copy_home().exit_code == 1
+      expect lost_files()[0].starts_with("pictures/IMG_2.jpg is changed")
+    }
+
+    expect export_home().stderr.contains("003 IMG_2.jpg stays")
+  })
+}
+
 test "a picture that an export found damaged is downloaded again, as after --verify" {
   with_wedding(() => {
     expect copy_home().exit_code == 0
