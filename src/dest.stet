@@ -91,16 +91,9 @@ pub fn Dest.survey(edit self) -> List<Text> {
   hers
 }
 
-// A file that's saved again as it's read doesn't count, nor does one that can't be read.
+// A file that can't be read doesn't count.
 fn Dest.has_bytes(self, path: Str, original: Original) -> Bool {
-  {
-    stat = @folder.stat(path)
-    stat?.size == original.size
-      and home.examine(@folder, path) == original
-      and @folder.stat(path) == stat
-  } catch _ {
-    false
-  }
+  (home.examine(@folder, path) == original) catch _ { false }
 }
 
 pub fn Dest.holds(self, path: Str, original: Original) -> Bool {
@@ -122,7 +115,7 @@ pub fn Dest.save(self) {
   @folder.save(manifest_file, json.encode(@manifest))
 }
 
-pub fn Dest.sync(self) { @folder.sync_all(@manifest.albums.keys() + [""]) }
+pub fn Dest.sync(self) { @folder.sync_all(@manifest.albums.keys() + ["", own_folder]) }
 
 // ## Writing and removing
 
@@ -160,35 +153,62 @@ fn Dest.put(
     return none
   }
 
+  path = @move_in(draft_file, planned, written)
+  if path != planned { @strike_out(planned) }
+  @intact[path] = written
+  path
+}
+
+// Moves a file out of the hidden folder, and returns its path. That has a number if she has taken
+// the name in the meantime.
+fn Dest.move_in(edit self, from: Str, planned: Str, written: Written) -> Text {
+  (folder, name) = layout.split(planned)
   var path = copy planned
   loop {
-    @folder.rename_new(draft_file, path, durable: false) catch io.Error { reason: :exists, .. } {
-      path = @enter_elsewhere(path, written)
+    @folder.rename_new(from, path, durable: false) catch io.Error { reason: :exists, .. } {
+      var taken = Names.of(@folder.list_names(folder) + [name])
+      path = layout.join(folder, taken.reserve(names.for_picture(written.wanted)))
+      @enter_file(path, written)
+      @save()
       continue
     }
 
-    @intact[path] = written
     return path
   }
 }
 
-// She has taken the name since the survey.
-fn Dest.enter_elsewhere(edit self, taken_path: Str, written: Written) -> Text {
-  (folder, name) = layout.split(taken_path)
-  var taken = Names.of(@folder.list_names(folder) + [name])
-  path = layout.join(folder, taken.reserve(names.for_picture(written.wanted)))
-  @strike_out(taken_path)
-  @enter_file(path, written)
-  @save()
-  path
-}
-
-// Does nothing unless it's an intact file. That's checked again, since the survey can take hours.
+// Does nothing unless it's an intact file. She may edit it at any moment, so it's moved out of her
+// way and then checked again.
 pub fn Dest.remove_file(edit self, path: Str) {
   written = @intact.swap_remove(path) else return
-  if not @has_bytes(path, written.original) { return }
-  @folder.remove(path, durable: false)
-  @strike_out(path)
+  aside = aside_path(path)
+  @folder.rename_new(path, aside, durable: false) catch io.Error { reason: :missing, .. } {
+    return @strike_out(path)
+  }
+
+  found = home.examine(@folder, aside) catch e {
+    _ = @move_in(aside, path, written)
+    fail e
+  }
+
+  if found == written.original {
+    @folder.remove(aside, durable: false)
+    @strike_out(path)
+  } else {
+    _ = @move_in(aside, path, written)
+  }
+}
+
+fn aside_path(path: Str) -> Text { "{own_folder}/{Original.of_text(path).sha256}" }
+
+// Undoes the moves of an export that was stopped in `remove_file`.
+pub fn Dest.put_back(edit self) {
+  here = Set.of(@folder.list_names(own_folder).map(name => layout.join(own_folder, name)))
+  for path, written in @manifest.files.filter((path, _) => here.has(aside_path(path))) {
+    folder = layout.split(path).0
+    if not folder.is_empty() { @make_folder(folder) }
+    _ = @move_in(aside_path(path), path, written)
+  }
 }
 
 // Does nothing unless it's empty.

@@ -24,6 +24,7 @@ pub fn run(home_path: Path, dest_path: Path, album: Text?, with_removed: Bool) -
     dest.open,
     Dest.make_folder,
     Dest.put,
+    Dest.put_back,
     Dest.remove_file,
     Dest.remove_folder,
     Dest.save,
@@ -37,6 +38,7 @@ pub fn run(home_path: Path, dest_path: Path, album: Text?, with_removed: Bool) -
   var sources = Sources(local, library)
   var out = dest.open(dest_path, chosen.album)
 
+  out.put_back()
   hers = out.survey()
   last_copies = find_last_copies(edit sources, out)
   found = Found { intact: out.intact, albums: out.manifest.albums, staying: hers + last_copies }

@@ -2,8 +2,10 @@
 import file_details
 import io
 import json
+import sim
+import tasks
 import server/scenarios {
-  CommandResult, main_host, power_loss, remove_file, run_command, write_file,
+  CommandResult, main_host, power_loss, read_file, remove_file, run_command, write_file,
 }
 import ./exported { exported, files_below, has_folder, rows_in, tables, visible_files }
 import ./fake_service { hash }
@@ -617,5 +619,160 @@ test "a restored picture is safely on the disk before its last other copy is rem
     expect export_all().exit_code == 0
     power_loss()
     expect exported() == whole_export[1..] and files_below("copy/pictures").get("me.jpg") == "me"
+  })
+}
+
+// ## Crashes, faults and races
+
+// Under faults, a file may get a number, since one that couldn't be read counts as hers.
+fn is_among(file: Str, expected: [Text]) -> Bool {
+  expected.any(
+    other => other.replace(" (2).", ".") == file.replace(" (2).", ".").replace(" (3).", ".")
+  )
+}
+
+// Once the library is empty, the next export has to remove all that any earlier one wrote.
+fn expect_only_these_outlast(edit record: OldRecord, staying: [Text]) {
+  record.top.contents = Ids {}
+  record.save()
+  expect export_all().exit_code == 0
+  expect exported() == staying and tables() == ["captions.csv"]
+  expect files_below("out/.portfolio-export").keys() == ["manifest.json"]
+}
+
+test "whatever stops a first export, only whole originals are in place, and the next finishes" {
+  set_time_limit(120s)
+  with_copy((edit record) => {
+    power_loss()
+    run = simulate(() => export_all())
+    if run.exit_code == 0 or each(false, true) { power_loss() }
+    expect exported().all(file => whole_export.has(file))
+    if run.exit_code == 0 { expect exported() == whole_export and tables().size == 5 }
+
+    count = 6 - exported().size
+    expect export_all().stdout.ends_with("Exported {count}. The export is complete.\n")
+    power_loss()
+    expect exported() == whole_export and tables().size == 5
+    expect_only_these_outlast(edit record, [])
+    expect not has_folder("out/Clients") and not has_folder("out/Best_ 2026")
+  })
+}
+
+test "whatever stops a later export, her files and a last good copy stay, and the next finishes" {
+  set_time_limit(120s)
+  with_copy((edit record) => {
+    edit_the_export()
+    earlier = exported()
+    record.top.contents.pictures.clear()
+    reorder_and_rename(edit record)
+    write_file("copy/pictures/me.jpg", "ME")
+    staying = [whole_export[0]] + her_files
+    power_loss()
+
+    run = simulate(() => export_all())
+    if run.exit_code == 0 { power_loss() }
+    expect staying.all(file => exported().has(file))
+    expect exported().all(file => is_among(file, earlier + reordered_export))
+    if run.exit_code == 0 {
+      expect reordered_export.all(file => exported().any(found => is_among(found, [file])))
+    }
+
+    expect export_all().exit_code == 0
+    power_loss()
+    expect exported() == reordered_export and tables().size == 5
+    expect rows_in("Clients/Wedding/captions.csv")[0] == "1,001 IMG_1.jpg,IMG_1.jpg,'=cap 1"
+    expect_only_these_outlast(edit record, staying)
+  })
+}
+
+test "of several exports at once, to one folder or from one, only one runs at a time" {
+  with_copy((edit _) => {
+    for path, text in files_below("copy") { write_file("twin/{path}", text) }
+    commands = ["--export out copy", "--export out twin", "--export other copy"]
+    runs = simulate(only: [], () => tasks.map_index(3, at => run_command(commands[at])))
+    expect runs.all(
+      run => run.exit_code == 0 or (run.exit_code == 3 and run.stderr.contains("another run"))
+    )
+
+    written = runs[..2].sum(run => run.stdout.count("Wrote"))
+    expect runs.any(run => run.exit_code == 0) and written == exported().size
+    if runs[..2].any(run => run.exit_code == 0) { expect exported() == whole_export }
+  })
+}
+
+// Runs the export of w1, and has her act before one of its file operations, each in turn.
+fn export_while_she(act: concurrent fn()) -> CommandResult {
+  operation = each(1..=max_operations)
+  (run, acted) = sim.pause_at_file_operation(
+    operation,
+    1m,
+    () => run_command("--export out --album w1 copy"),
+    _ => act(),
+  )
+  if operation == max_operations { expect acted is none }  // So no operation was left out.
+  if acted is none { act() }
+  run
+}
+
+const max_operations = 400
+
+fn with_reordered_album(scene: fn()) {
+  with_copy((edit record) => {
+    expect run_command("--export out --album w1 copy").exit_code == 0
+    record.albums["w1"].contents.pictures = ["p3"]
+    record.save()
+    scene()
+  })
+}
+
+test "a file that she adds during an export isn't overwritten, and the picture gets a number" {
+  with_reordered_album(() => {
+    run = export_while_she(() => if read_file("out/001 IMG_3.jpg") is none {
+      write_file("out/001 IMG_3.jpg", "hers")
+    })
+
+    expect run.exit_code == 0
+    name = if read_file("out/001 IMG_3.jpg") == "hers" {
+      "001 IMG_3 (2).jpg"
+    } else {
+      "001 IMG_3.jpg"
+    }
+
+    expect read_file("out/{name}") == "three" and run.stdout.starts_with("Wrote {name}\n")
+    expect rows_in("captions.csv") == ["1,{name},IMG_3.jpg,cap 3"]
+    expect run_command("--export out --album w1 copy").stdout.starts_with("Exported 0.")
+  })
+}
+
+test "a picture that's damaged during an export is either whole there, or missing" {
+  with_reordered_album(() => {
+    run = export_while_she(() => write_file("copy/pictures/IMG_3.jpg", "THREE"))
+    expect run.exit_code is 0 | 1 and notes() == run.exit_code
+    expect exported().join("") == if run.exit_code == 0 { "001 IMG_3.jpg: three" } else { "" }
+  })
+}
+
+test "a file that she edits at any point in an export isn't removed" {
+  with_reordered_album(() => {
+    run = export_while_she(() => write_file("out/002 IMG_0.jpg", "ZERO"))
+    expect run.exit_code == 0 and exported() == ["001 IMG_3.jpg: three", "002 IMG_0.jpg: ZERO"]
+  })
+}
+
+test "a file that a stopped export was about to remove is put back, in case it's needed" {
+  with_reordered_album(() => {
+    io.rename("out/002 IMG_0.jpg", "out/.portfolio-export/{hash("002 IMG_0.jpg")}")
+    is_edited = each(false, true)
+    write_file(
+      if is_edited {
+        "out/.portfolio-export/{hash("002 IMG_0.jpg")}"
+      } else {
+        "copy/pictures/IMG_0.jpg"
+      },
+      "ZERO",
+    )
+    expect run_command("--export out --album w1 copy").exit_code == 0
+    expect exported()
+      == ["001 IMG_3.jpg: three", "002 IMG_0.jpg: {if is_edited { "ZERO" } else { "zero" }}"]
   })
 }
