@@ -1,62 +1,18 @@
 // These tests run the real main with no settings and no service, on a simulated disk.
 import file_details
 import io
-import json
 import sim
 import tasks
 import server/scenarios {
   CommandResult, main_host, power_loss, read_file, remove_file, run_command, write_file,
 }
+import ./export_model { Event, ExportModel }
 import ./exported { exported, files_below, has_folder, rows_in, tables, visible_files }
 import ./fake_service { hash }
 import ./main
+import ./old_record { Ids, OldAlbum, OldRecord, saved_picture }
 
 with scenarios
-
-// A record as the release before exports wrote it.
-data OldRecord is json.Json {
-  top: OldAlbum,
-  albums: Map<Text, OldAlbum>,
-  pictures: Map<Text, OldPicture>,
-}
-
-data OldAlbum {
-  title: Text,
-  contents: Ids = Ids {},
-  former: Ids = Ids {},
-  is_removed: Bool = false,
-}
-
-data Ids { albums: List<Text> = [], pictures: List<Text> = [] }
-data OldFile { name: Text, original: Version }
-data Version { size: Int, sha256: Text }
-
-data OldPicture {
-  name: Text,
-  caption: Text,
-  original: Version,
-  files: List<OldFile>,
-  lost: List<OldFile> = [],
-  numbers: Map<Text, Int>,
-  is_removed: Bool = false,
-  outages: Int = 0,
-}
-
-// Saves each version's file, from its name and bytes. The last is the latest.
-fn saved_picture(name: Str, caption: Str, versions: [(Str, Str)]) -> OldPicture {
-  var files = List<OldFile>(), numbers = Map<Text, Int>()
-  for at, (file, bytes) in versions {
-    write_file("copy/pictures/{file}", bytes)
-    files.push(OldFile { name: file, original: Version { size: bytes.size, sha256: hash(bytes) } })
-    numbers[hash(bytes)] = at + 1
-  }
-
-  OldPicture { name, caption, original: files[files.size - 1].original, files, numbers }
-}
-
-fn OldRecord.save(self) {
-  write_file("copy/.portfolio/library.json", json.encode(self))
-}
 
 // The folder `copy` of the ticket's cases.
 fn with_copy(scene: fn(edit OldRecord)) {
@@ -774,5 +730,21 @@ test "a file that a stopped export was about to remove is put back, in case it's
     expect run_command("--export out --album w1 copy").exit_code == 0
     expect exported()
       == ["001 IMG_3.jpg: three", "002 IMG_0.jpg: {if is_edited { "ZERO" } else { "zero" }}"]
+  })
+}
+
+// ## Drawn histories
+
+test "whatever she and the service do between exports, each one follows the model" (
+  days: [[Event; 4]; 6],
+) {
+  set_time_limit(120s)
+  scenarios.run(main.main, autostart: false, () => {
+    var model = ExportModel.new()
+    model.expect_export()
+    for events in days {
+      for event in events { model.apply(event) }
+      model.expect_export()
+    }
   })
 }

@@ -1,5 +1,6 @@
 // Reads an export as the person who's handed it would. It calls none of the program's code.
 import csv
+import io
 import server/scenarios { main_host, read_file }
 
 // The text of every file below a folder, hidden or not, by its path there.
@@ -36,4 +37,10 @@ pub fn rows_in(path: Str) -> List<Text> {
   rows = csv.rows(text.strip_prefix("\u{feff}") else panic("a table has no byte-order mark"), ',')
   expect rows[0] == ["position", "file", "name", "caption"]
   rows[1..].map(row => row.join(","))
+}
+
+// The paths of the folders below one, but for hidden ones.
+pub fn folders_below(folder: Path) -> List<Text> {
+  entries = io.walk(folder, enter: _ => true).filter(entry => entry.stat.kind is :folder)
+  entries.map(entry => entry.name).filter(path => not path.starts_with("."))
 }
