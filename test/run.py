@@ -30,17 +30,39 @@ def finish(service, *arguments):
     print(f"{' '.join(arguments)}: {last_line} ({time.monotonic() - started:.1f} s)")
 
 
+def sha256_of(path):
+    digest = hashlib.sha256()
+    with open(path, "rb") as file:
+        while block := file.read(1 << 20):
+            digest.update(block)
+    return digest.hexdigest()
+
+
 def check_copy(service, folder):
     """Every picture has a file of its own, with its own bytes, and there are no others."""
     with open(f"{folder}/captions.csv", encoding="utf-8-sig", newline="") as table:
         rows = list(csv.DictReader(table))
     assert len(rows) == len(service.pictures) == len(os.listdir(f"{folder}/pictures"))
     for row in rows:
-        picture, digest = service.pictures[row["id"]], hashlib.sha256()
-        with open(f"{folder}/{row['file']}", "rb") as file:
-            while block := file.read(1 << 20):
-                digest.update(block)
-        assert digest.hexdigest() == picture.original["sha256"] and row["caption"] == picture.caption
+        picture = service.pictures[row["id"]]
+        assert sha256_of(f"{folder}/{row['file']}") == picture.original["sha256"] and row["caption"] == picture.caption
+
+
+def export(folder, expected):
+    """It's given no settings."""
+    started = time.monotonic()
+    command = [os.environ["PROGRAM"], "--export", f"{folder} out", folder]
+    last_line = subprocess.run(command, env={}, stdout=subprocess.PIPE, text=True, check=True).stdout.splitlines()[-1]
+    assert last_line == f"Exported {expected}. The export is complete.", last_line
+    print(f"--export {folder}: {last_line} ({time.monotonic() - started:.1f} s)")
+
+
+def check_export(service, folder, ids):
+    """The folder's files are its table and those pictures, which sort in that order."""
+    with open(f"{folder}/captions.csv", encoding="utf-8-sig", newline="") as table:
+        files = [row["file"] for row in csv.DictReader(table)]
+    assert files + ["captions.csv"] == sorted(entry.name for entry in os.scandir(folder) if entry.is_file())
+    assert [sha256_of(f"{folder}/{file}") for file in files] == [service.pictures[id].original["sha256"] for id in ids]
 
 
 def many_pictures(count):
@@ -58,6 +80,14 @@ def many_pictures(count):
         assert service.bytes_sent == sum(picture.size for picture in pictures.values())
     assert service.batches < count / 10
     check_copy(service, "many")
+
+    export("many", 2 * count)
+    export("many", 0)
+    ids.append(ids.pop(0))  # So each picture at the top level has a new position.
+    finish(service, "many")
+    export("many", count)
+    check_export(service, "many out", ids)
+    check_export(service, "many out/Trip (2)", albums["a100"][2])
 
 
 def large_picture(megabytes):
@@ -78,6 +108,10 @@ def large_picture(megabytes):
     assert service.batches > 2 and service.bytes_sent < picture.size * 1.25
     finish(service, "--verify", "large")
     check_copy(service, "large")
+
+    export("large", 1)
+    export("large", 0)
+    check_export(service, "large out", ["large"])
 
 
 count, megabytes = map(int, sys.argv[1:] or (2000, 200))
