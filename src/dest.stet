@@ -66,6 +66,14 @@ fn load(folder: io.Folder) -> Manifest? {
 // Finds which of the manifest's files are intact, and forgets what's gone. Returns the paths of all
 // else in the export's folders, which is hers.
 pub fn Dest.survey(edit self) -> List<Text> {
+  claim if succeeds {
+    every path, written in @intact {
+      (old @intact).has(path) or (old @manifest).files.get(path) == written
+    }
+  }
+
+  claim @holds_only_delivered(old self)
+
   // Some disks change how an accent is written.
   spellings =
     Map.of(@manifest.files.keys() + @manifest.albums.keys(), path => (unicode.nfc(path), path))
@@ -137,6 +145,18 @@ fn Dest.put(
   written: Written,
   fill: fn(fn([u8]) fails io.Error) fails io.Error,
 ) -> Text? {
+  // What's moved is the file that was just read back, and found to have the right size and
+  // checksum.
+  claim before io.Folder.rename_new(_, from, _, _, _) {
+    last home.examine(_, from) returned found
+      and found == written.original
+      and io.File.sync returned _
+  }
+
+  claim if succeeds and result is some(path) {
+    last io.Folder.rename_new(_, _, to, _, _) returned _ and to == path
+  }
+
   draft = @folder.create_new(draft_file, replacing: none)
   found = {
     fill(bytes => draft.add(bytes))
@@ -180,6 +200,11 @@ fn Dest.move_in(edit self, from: Str, planned: Str, written: Written) -> Text {
 // Does nothing unless it's an intact file. She may edit it at any moment, so it's moved out of her
 // way and then checked again.
 pub fn Dest.remove_file(edit self, path: Str) {
+  // What's deleted was just read, and found to have the bytes that an export wrote at `path`.
+  claim before io.Folder.remove(_, removed, _) {
+    last home.examine(_, removed) returned found and (old self).holds(path, found)
+  }
+
   written = @intact.swap_remove(path) else return
   aside = aside_path(path)
   @folder.rename_new(path, aside, durable: false) catch io.Error { reason: :missing, .. } {
@@ -214,4 +239,18 @@ pub fn Dest.put_back(edit self) {
 // Does nothing unless it's empty.
 pub fn Dest.remove_folder(edit self, path: Str) {
   if @folder.remove_folder_if_empty(path, durable: false) { _ = @manifest.albums.swap_remove(path) }
+}
+
+// The file was read and found to have those bytes, or else was put in place with them.
+pub spec fn was_delivered(path: Str, original: Original) -> Bool {
+  (any home.examine(_, examined) returned found { examined == path and found == original })
+    or any Dest.put(_, _, written, _) returned placed {
+      placed == path and written.original == original
+    }
+}
+
+pub spec fn Dest.holds_only_delivered(self, earlier: Dest) -> Bool {
+  every path, written in @intact {
+    earlier.holds(path, written.original) or was_delivered(path, written.original)
+  }
 }

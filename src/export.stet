@@ -10,7 +10,7 @@ import ./manifest { AlbumFolder, Written }
 import ./original { Original }
 import ./problem { Problem }
 import ./selection
-import ./sources { Sources }
+import ./sources { Sources, was_found }
 
 // Returns whether the export is complete.
 pub fn run(home_path: Path, dest_path: Path, album: Text?, with_removed: Bool) -> Bool {
@@ -19,8 +19,8 @@ pub fn run(home_path: Path, dest_path: Path, album: Text?, with_removed: Bool) -
     files.read,
     io.Folder.open_to_edit,
     io.Folder.lock,
+    io.Folder.sync_all,
     Home.leave_damage_note,
-    Home.sync_pictures,
     dest.open,
     Dest.make_folder,
     Dest.put,
@@ -28,8 +28,43 @@ pub fn run(home_path: Path, dest_path: Path, album: Text?, with_removed: Bool) -
     Dest.remove_file,
     Dest.remove_folder,
     Dest.save,
-    Dest.sync,
   ]
+
+  // Outside the two hidden folders, nothing is written to, replaced or deleted. Files only come and
+  // go by `rename_new`, which replaces nothing.
+  claim never uses files except [
+    files.read,
+    io.Folder.open_or_create,
+    io.Folder.open_to_edit,
+    io.Folder.lock,
+    io.Folder.make_folders,
+    io.Folder.sync_all,
+    io.Folder.save,
+    io.Folder.create_new,
+    io.Folder.rename_new,
+    io.Folder.remove,
+    io.Folder.remove_folder_if_empty,
+    io.File.add,
+    io.File.sync,
+    io.File.close,
+  ]
+
+  claim before io.Folder.save(_, path, _, _, _) {
+    path == ".portfolio-export/manifest.json" or path.starts_with(".portfolio/parts/")
+  }
+
+  claim before io.Folder.create_new(_, path, _, _, _) { path == ".portfolio-export/draft" }
+  claim before io.Folder.remove(_, path, _) { path.starts_with(".portfolio-export/") }
+
+  // What's put in place as a picture is its latest version.
+  claim before Dest.put_picture(_, _, written, _, _) {
+    last Home.load returned library and is_latest(written, library)
+  }
+
+  // An exported picture is only removed once the local copy has been found to have it.
+  claim before Dest.remove_file(out, path) { is_spare(out, path) }
+
+  claim if succeeds and result { has_delivered_all() }
 
   dest.check_apart(dest_path, home_path)
   local = home.open_recorded(home_path)
@@ -48,6 +83,8 @@ pub fn run(home_path: Path, dest_path: Path, album: Text?, with_removed: Bool) -
   make_folders(edit out, plan)
   count = copy_pictures(local, edit sources, edit out, edit plan)
   write_captions(library, edit out, plan)
+  prove layout.covers(plan, library, chosen)
+  prove every path, written in out.intact { dest.was_delivered(path, written.original) }
 
   for folder in plan {
     for gap in library.album(folder.album).gaps {
@@ -55,19 +92,23 @@ pub fn run(home_path: Path, dest_path: Path, album: Text?, with_removed: Bool) -
     }
   }
 
-  is_complete = plan.all(folder => is_whole(folder, library, out))
+  is_complete = is_whole(plan, library, out)
   verdict = if is_complete { "complete" } else { "incomplete" }
   Console.print("Exported {count}. The export is {verdict}.")
   is_complete
 }
 
-fn is_whole(folder: Folder, library: Library, out: Dest) -> Bool {
-  library.album(folder.album).gaps.is_empty()
-    and folder.slots.all(slot => out.holds(slot.path, slot.original))
+fn is_whole(plan: [Folder], library: Library, out: Dest) -> Bool {
+  plan.all(folder => {
+    library.album(folder.album).gaps.is_empty()
+      and folder.slots.all(slot => out.holds(slot.path, slot.original))
+  })
 }
 
 // The exported pictures that the local copy no longer has intact.
 fn find_last_copies(edit sources: Sources, out: Dest) -> List<Text> {
+  claim sources.trusts_only_found(old sources)
+
   var last_copies = List<Text>()
   for path, written in out.intact {
     if sources.find(written.picture else continue, written.original) is :lost(why) {
@@ -81,6 +122,14 @@ fn find_last_copies(edit sources: Sources, out: Dest) -> List<Text> {
 
 // This comes before any copying, so that the names and the room are free.
 fn remove_leftovers(local: Home, edit sources: Sources, edit out: Dest, plan: [Folder]) {
+  claim before Dest.remove_file(from, path) {
+    if from.intact.get(path) is some(written) and written.picture is not none {
+      (old sources).trusts(written.original) or was_found(written.original)
+    }
+  }
+
+  claim out.holds_only_delivered(old out)
+
   var needed = Set<Text>()
   for folder in plan {
     needed.add(folder.captions)
@@ -91,6 +140,13 @@ fn remove_leftovers(local: Home, edit sources: Sources, edit out: Dest, plan: [F
 
   var leftovers = List<Text>(), other_copies = List<Text>()
   for path, written in out.intact {
+    invariant sources.trusts_only_found(old sources)
+    invariant every leftover in leftovers {
+      if out.intact.get(leftover) is some(spare) and spare.picture is not none {
+        (old sources).trusts(spare.original) or was_found(spare.original)
+      }
+    }
+
     if needed.has(path) { continue }
     if written.picture is some(id) {
       :intact(name) = sources.find(id, written.original) else continue
@@ -101,7 +157,11 @@ fn remove_leftovers(local: Home, edit sources: Sources, edit out: Dest, plan: [F
   }
 
   local.sync_pictures(other_copies)  // She may only just have restored one.
-  for path in leftovers { out.remove_file(path) }
+  for path in leftovers {
+    invariant every kept, written in out.intact { (old out).intact.get(kept) == written }
+
+    out.remove_file(path)
+  }
 
   // In this order, a folder comes after those inside it.
   planned = Set.of(plan.map(folder => folder.path))
@@ -125,6 +185,10 @@ fn make_folders(edit out: Dest, plan: [Folder]) {
 
 // Returns how many it put in place. A slot's path changes if she has taken it in the meantime.
 fn copy_pictures(local: Home, edit sources: Sources, edit out: Dest, edit plan: [Folder]) -> Int {
+  claim out.holds_only_delivered(old out)
+  claim plan.size == (old plan).size
+    and every at, folder in plan { folder.has_same_pictures((old plan)[at]) }
+
   var count = 0
   for edit folder in plan {
     for edit slot in folder.slots {
@@ -162,6 +226,8 @@ fn copy_picture(local: Home, edit sources: Sources, edit out: Dest, slot: Slot) 
 // The tables come last, since they say which pictures are missing, and have to be in the manifest
 // before they're written.
 fn write_captions(library: Library, edit out: Dest, plan: [Folder]) {
+  claim out.holds_only_delivered(old out)
+
   var tables = List<(Text, Written, Text)>()
   for folder in plan {
     text = captions.table_for_export(folder.slots.map(slot => {
@@ -181,7 +247,7 @@ fn write_captions(library: Library, edit out: Dest, plan: [Folder]) {
     }
 
     if out.holds(folder.captions, written.original) { continue }
-    out.remove_file(folder.captions)
+    if out.intact.get(folder.captions)?.picture is none { out.remove_file(folder.captions) }
     out.enter_file(folder.captions, written)
     tables.push((folder.captions, written, text))
   }
@@ -198,4 +264,29 @@ fn name_of(folder: Folder, library: Library) -> Text {
 
 fn warn(message: Str) {
   io.print_error("portfolio: {printf.replace_control_chars(message)}")
+}
+
+// ## Terms for the claims
+
+spec fn is_latest(written: Written, library: Library) -> Bool {
+  written.picture is some(id) and library.pictures.get(id)?.original == written.original
+}
+
+spec fn is_spare(out: Dest, path: Str) -> Bool {
+  if out.intact.get(path) is some(written) and written.picture is not none {
+    was_found(written.original)
+  }
+}
+
+// The plan left out no album or picture, and the last download saw all that's in its albums. Each
+// of its pictures was found in place, or put there.
+pub spec fn has_delivered_all() -> Bool {
+  last Home.load returned library
+    and last selection.choose returned chosen
+    and any is_whole(plan, _, _) returned true {
+      layout.covers(plan, library, chosen) and every folder in plan {
+        library.album(folder.album).gaps.is_empty()
+          and every slot in folder.slots { dest.was_delivered(slot.path, slot.original) }
+      }
+    }
 }

@@ -52,10 +52,29 @@ pub fn Slot.written(self) -> Written {
 
 // Each folder comes before those inside it, which are in their album's order.
 pub fn plan(library: Library, selection: Selection, found: Found) -> List<Folder> {
+  claim covers(result, library, selection)
+
   var shelves = shelves_in(found), folders = List<Folder>()
   route: List<Id> = if selection.album is some(id) { [id] } else { [] }
   var waiting: List<Pending> = [Pending { path: "", wanted: "", route }]
   while waiting.pop() is some(next) {
+    invariant if folders.is_empty() {
+      waiting.size == 1 and waiting[0].route.last() == selection.album
+    } else {
+      folders[0].album == selection.album
+    }
+
+    invariant every folder in folders { is_filled(folder, library, selection) }
+    invariant every folder in folders {
+      every id in albums_in(folder, library, selection) {
+        has_folder(folders, id) or waiting.any(pending => pending.route.last() == id)
+      }
+    }
+
+    invariant every pending in waiting {
+      every id in pending.route { pending.route.last() == id or has_folder(folders, id) }
+    }
+
     (folder, children) =
       lay_out(library, selection, next, shelves.swap_remove(next.path) else Shelf {})
     folders.push(folder)
@@ -96,10 +115,22 @@ fn lay_out(
   here: Pending,
   shelf: Shelf,
 ) -> (Folder, List<Pending>) {
+  claim result.0.album == here.route.last() and is_filled(result.0, library, selection)
+  claim every id in albums_in(result.0, library, selection) {
+    here.route.has(id) or result.1.any(child => child.route.last() == id)
+  }
+
+  claim every child in result.1 {
+    child.route.last() is some(last)
+      and every id in child.route { id == last or here.route.has(id) }
+  }
+
   album = here.route.last()
   contents = selection.contents_of(library, library.album(album))
   inside = Set.of(contents.albums.filter(id => not here.route.has(id)))
+    .keys()
     .map(id => AlbumFolder { wanted: names.for_folder(library.albums[id].title).text(), album: id })
+  prove every id in contents.albums { here.route.has(id) or inside.any(child => child.album == id) }
 
   // An album keeps the folder that it has.
   var taken = Names.of(shelf.staying.keys() + inside.filter_map(child => shelf.albums.get(child)))
@@ -114,7 +145,10 @@ fn lay_out(
   }
 
   var children = List<Pending>()
-  for child in inside {
+  for at, child in inside {
+    invariant children.size == at
+      and every done in 0..at { children[done].route.last() == inside[done].album }
+
     name = shelf.albums.get(child)
       else taken.reserve(names.for_folder(library.albums[child.album].title))
     children.push(Pending {
@@ -137,4 +171,35 @@ fn Shelf.name_for(self, wanted: SafeName, original: Original, edit taken: Names)
     else return taken.reserve(wanted)
   taken.hold([name])
   name
+}
+
+// ## Terms for the claims
+
+// The chosen album comes first, no folder lacks a picture, and each album that's in one has a
+// folder.
+pub spec fn covers(folders: [Folder], library: Library, selection: Selection) -> Bool {
+  folders.size > 0 and folders[0].album == selection.album and every folder in folders {
+    is_filled(folder, library, selection)
+      and every id in albums_in(folder, library, selection) { has_folder(folders, id) }
+  }
+}
+
+// It has its album's pictures, in order and in their latest versions.
+spec fn is_filled(folder: Folder, library: Library, selection: Selection) -> Bool {
+  pictures = selection.contents_of(library, library.album(folder.album)).pictures
+  folder.slots.size == pictures.size and every at, slot in folder.slots {
+    slot.picture == pictures[at] and library.pictures.get(slot.picture)?.original == slot.original
+  }
+}
+
+spec fn albums_in(folder: Folder, library: Library, selection: Selection) -> [Id] {
+  selection.contents_of(library, library.album(folder.album)).albums
+}
+
+spec fn has_folder(folders: [Folder], id: Id) -> Bool { folders.any(folder => folder.album == id) }
+
+pub spec fn Folder.has_same_pictures(self, other: Folder) -> Bool {
+  @album == other.album and @slots.size == other.slots.size and every at, slot in @slots {
+    slot.picture == other.slots[at].picture and slot.original == other.slots[at].original
+  }
 }

@@ -217,7 +217,9 @@ fn run_export(options: Options, to: Path) -> u8 {
 }
 
 fn main() -> u8 {
-  claim if result == 0 { rules.has_saved_whole_copy() or export.run returned true }
+  claim if result == 0 {
+    rules.has_saved_whole_copy() or (not run called and export.has_delivered_all())
+  }
 
   options = cli.read<Options>("portfolio") catch e { return cli.report(e) }
   {

@@ -19,6 +19,10 @@ pub type Sources {
 }
 
 pub fn Sources.new(folder: Home, library: Library) -> Sources {
+  claim if succeeds {
+    every version: Original { not result.trusts(version) }
+  }
+
   sizes = folder.picture_sizes() catch io.Error { reason: :missing, .. } { Map() }
   recorded = library.file_names()
   var strays = Map<Int, List<Text>>()
@@ -30,6 +34,9 @@ pub fn Sources.new(folder: Home, library: Library) -> Sources {
 }
 
 pub fn Sources.find(edit self, id: Id, version: Original) -> Source {
+  claim @trusts_only_found(old self)
+  claim if succeeds and result is :intact(_) { (old self).trusts(version) or was_found(version) }
+
   if @answers.get((id, version)) is some(known) { return known }
   var source = @check_recorded(id, version)
   if source is :lost(_) and @recognize(version) is some(name) { source = :intact(name) }
@@ -74,9 +81,29 @@ fn Sources.note(self, name: Str, state: Str) -> Text {
 
 // A file may have been renamed or restored, or saved by a download that was then stopped.
 fn Sources.recognize(edit self, version: Original) -> Text? {
+  claim every found, _ in @recognized { (old @recognized).has(found) or was_found(found) }
+  claim result is none or @recognized.has(version)
+
   for name in @strays.swap_remove(version.size) else [] {
     @recognized[@folder.examine_picture(name) else continue] = name
   }
 
   @recognized.get(version)
+}
+
+// A file in pictures/ was read, and found to be that version.
+pub spec fn was_found(version: Original) -> Bool {
+  any Home.examine_picture(_, _) returned found { found == version }
+}
+
+// It may call that version intact without reading it again.
+pub spec fn Sources.trusts(self, version: Original) -> Bool {
+  @recognized.has(version)
+    or any key, source in @answers { key.1 == version and source is :intact(_) }
+}
+
+pub spec fn Sources.trusts_only_found(self, earlier: Sources) -> Bool {
+  every version: Original {
+    if @trusts(version) { earlier.trusts(version) or was_found(version) }
+  }
 }
