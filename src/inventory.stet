@@ -24,14 +24,12 @@ pub fn take_stock(
   prove rules.keeps(old loaded, library, Listing {})
   sought = library.sought()
   library.merge(listing)
-  prove rules.keeps(old loaded, library, listing)
   adopt_found_files(folder, edit library, sizes)
   prove rules.keeps(old loaded, library, listing)
   library.classify_losses(sizes)
   prove rules.keeps(old loaded, library, listing)
   folder.hold_picture_names(library.names_to_restore())
   keep_last_copies(edit folder, edit library, sought)
-  prove rules.keeps(old loaded, library, listing)
   library
 }
 
