@@ -1903,6 +1903,34 @@ test "damage that an export finds in a removed picture is reported by every late
   })
 }
 
+test "a file that the record has as lost is missing from an export until it's restored" {
+  with_removed_picture(() => {
+    remove_file("home/pictures/IMG_1.jpg")
+    expect copy_home().exit_code == 0
+    command = "--export out --removed home"
+    expect run_command(command).stderr.ends_with("is missing: pictures/IMG_1.jpg is absent\n")
+    write_file("home/pictures/IMG_1.jpg", "??cture 1")
+    expect run_command(command).stderr.ends_with("is missing: pictures/IMG_1.jpg is changed\n")
+    write_file("home/pictures/IMG_1.jpg", "picture 1")
+    expect run_command(command).exit_code == 0
+    expect read_file("out/Wedding/005 IMG_1.jpg") == "picture 1"
+  })
+}
+
+test "an export and a download that start together take turns, or say that the folder is busy" {
+  with_wedding(() => {
+    expect copy_home().exit_code == 0
+    Peers.upload(5, "w")
+    (download, exported) =
+      simulate(only: [], () => tasks.all(() => copy_home(), () => export_home()))
+    runs = [download, exported]
+    expect runs.any(run => run.exit_code == 0)
+    expect runs.all(
+      run => run.exit_code == 0 or (run.exit_code == 3 and run.stderr.contains("another run"))
+    )
+  })
+}
+
 test "a picture that an export found damaged is downloaded again, as after --verify" {
   with_wedding(() => {
     expect copy_home().exit_code == 0

@@ -2,7 +2,7 @@
 import io
 import ./catalog { Id }
 import ./home { Home }
-import ./library { Library }
+import ./library { Library, Loss }
 import ./original { Original }
 
 pub type Source = intact(name: Text) | lost(why: Text)
@@ -56,7 +56,8 @@ fn Sources.check_recorded(self, id: Id, version: Original) -> Source {
   file = picture.files.first_where(file => file.original == version) else {
     lost = picture.lost.first_where(lost => lost.file.original == version)
       else return :lost("it hasn't been downloaded")
-    return :lost("pictures/{lost.file.name} is {lost.loss}")
+    loss: Loss = if @sizes.has(lost.file.name) { :changed } else { :absent }
+    return :lost("pictures/{lost.file.name} is {loss}")
   }
 
   if not @sizes.has(file.name) { return :lost(@note(file.name, "is absent")) }
