@@ -41,7 +41,7 @@
   removed pictures, and earlier versions, are only reported. No download is given their names.
 - A damaged file is known by its name. If I rename it within pictures/, it counts as absent.
 - If --verify is stopped, the next run reads again any file that it had found damaged.
-- A picture's file that can't be read counts as changed, though only --verify reads it.
+- A picture's file that can't be read counts as changed, though a plain run doesn't read it.
   Any other unreadable file in pictures/ or albums/ counts as mine, even one of the album pages.
 - An unreadable index.html, captions.csv or report.txt is rewritten, and an unfinished download that
   has lost its permissions starts again. An unreadable record or folder stops the run, and so does a
@@ -108,9 +108,11 @@
 - A file in DEST is the export's if it has the path and the bytes that an export wrote, or was about
   to write when it was stopped. Any other is mine, as is a link or a file that can't be read. So if I
   edit a captions.csv, the export's becomes `captions (2).csv`.
+- A file is removed by way of the hidden folder. If the export is stopped just then, the next one
+  puts it back first.
 - A file that got a number goes back to its plain name once that's free, unless it's a last good copy.
 - A renamed or moved album gets a new folder, and so do the albums in it. If the old one still holds
   a file of mine or a last good copy, it stays, and no other album is given it.
 - DEST's hidden folder is .portfolio-export/. If its manifest.json is lost or damaged, DEST no longer
   counts as an export. A folder of the export's that can't be read or changed stops it with 3.
-- DEST may be exported to with --removed one time and without it the next.
+- --removed may differ from one export to the next. Without it, what it added no longer belongs.

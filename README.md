@@ -37,10 +37,35 @@ It exits with 0 if the copy is complete, and 1 if something is missing, an entry
 be read, or a removed picture's file is damaged. It exits with 2 for a wrong option or setting, and 3
 if it couldn't list the library or use the folder.
 
+## Exporting albums
+    tmp/main --export DEST [--album NAME] [--removed] FOLDER
+
+This copies the albums from FOLDER into real folders, and needs no settings or servers. DEST stands
+for the top level, or for the album with that id or exact title. Each folder has its pictures' latest
+versions, named as in `001 IMG_0.jpg`, and a captions.csv. `--removed` adds what each album's page
+shows under its later headings. An album in several others is copied into each.
+
+Every picture is checked against its checksum. One that's missing, changed or unreadable keeps its
+row, with no file, and standard error says why. The next download knows of that damage, as it would
+after `--verify`.
+
+Run it again to bring DEST up to date, also after a stop or a power cut. It removes what it wrote that
+no longer belongs, but keeps files that you added or edited, and any picture that FOLDER no longer has
+intact. An album keeps its folder while its title and parent are the same. DEST/.portfolio-export/
+records what the exports wrote, so leave it there if you'll export to that folder again.
+
+| Exit code | When |
+|-|-|
+| 0 | The export is complete |
+| 1 | A picture is missing, or the last download couldn't list one of these albums or read an entry in one |
+| 2 | The options don't go together, or no album has that name, or several do |
+| 3 | FOLDER has no usable record, either folder is in use or inside the other, DEST holds anything but an export of the same album, or a disk is full or fails |
+
 ## What's proved
 The numbers are those of the rules in NOTES.md. The proofs are about the *record*, which is the
 program's list of pictures and their files, and about what a run asks of the servers and the disk.
-They'd also hold of a program that never downloaded anything, so that it finishes is only tested.
+They'd also hold of a program that never downloaded or exported anything, so that it finishes is only
+tested. Exports have their own headings, and all before those is about downloads.
 
 **Each picture is downloaded once (1).**
 - A picture is never requested in a version that the record had for it when the downloads began, or
@@ -61,7 +86,7 @@ They'd also hold of a program that never downloaded anything, so that it finishe
   are right.
 
 **Nothing is overwritten (4).**
-- The program never writes to, replaces, moves or removes a file in pictures/. Outside albums/ and
+- A download never writes to, replaces, moves or removes a file in pictures/. Outside albums/ and
   .portfolio/, it only replaces or removes index.html, captions.csv and report.txt, and only moves
   captions.csv. So it never changes a file such as `captions (before recovery).csv`.
 - A name that's handed out differs from those already handed out or found in its folder, so no two
@@ -84,13 +109,13 @@ They'd also hold of a program that never downloaded anything, so that it finishe
 **A damaged file isn't forgotten (10).**
 - Every record that a run saves still knows each version that the loaded one had a file for, or had
   lost. It either has a file for that version, or lists it as lost.
-- `main` never returns 0 if the record that it saved last says that a removed picture's last version
+- A download never exits with 0 if the record that it saved last says that a removed picture's last version
   is changed.
 - Only tested: noticing the damage, telling absent from changed, that a stopped `--verify` passes on
   what it found, and that the report names the file.
 
 **An incomplete copy isn't called complete (6).**
-- `main` only returns 0 if this run's listing has no album that couldn't be listed and no entry that
+- A download only exits with 0 if this run's listing has no album that couldn't be listed and no entry that
   couldn't be read, and the record that this run saved last has a file for every picture in that
   listing. The file is recorded as the version that was listed, or one that the picture's link has
   named since.
@@ -109,6 +134,29 @@ They'd also hold of a program that never downloaded anything, so that it finishe
 **Batches.** A batch is the most pictures that fit its budget, out of those that the catalog allows,
 and at least one. Working out the budget from the speed is only tested.
 
+**An export only puts whole originals in place (11).**
+- A picture is written in the hidden folder, and only moved into place after it has been synced, read
+  back, and found to have the size and SHA-256 of a picture's latest version in the record. That check
+  runs on every copy.
+- Only tested: that this holds through a kill or a power cut, and that it's the right picture for its
+  name.
+
+**An export destroys nothing of yours, and no last good copy (12).**
+- Outside the two hidden folders, it never writes to, replaces or deletes a file. It only makes
+  folders, removes empty ones, and moves files to names that are free.
+- To remove a file, it moves it into its hidden folder. It only deletes it there if it then reads as
+  the bytes that the export has on record for that path.
+- It only removes a picture after it has read a file in pictures/ with that size and checksum.
+- Only tested: that the export's record has only what exports wrote, that any other file is moved
+  back, even after a stop, and that nothing changes in FOLDER but the notes of damage.
+
+**An incomplete export isn't called complete (13).**
+- An export only exits with 0 if it planned a folder for the chosen album and for each album below it,
+  with all of that album's pictures in order. Each of those was read at its path and found to be the
+  latest version, or was put there. And the record has no gap in the listing of any of those albums.
+- Only tested: that a download records those gaps, choosing the album, what `--removed` adds, that an
+  album has a folder in each of its parents, and that a picture isn't removed after it was found.
+
 ## What's only tested
 All of rule 7, about stopping and resuming, and that the other pictures come home despite a bad entry
 or an unreadable file (8). Also the versions' numbers, renewing links, retries, small disks, that the
@@ -122,7 +170,14 @@ token and links don't leak, and all that's in the pages, captions.csv and report
 - A second model has two pictures, whose files are damaged, made unreadable, taken out and restored
   while the service replaces, withholds and removes them. Unreadable files are only tried on the
   simulated disk.
+- For exports, also the names, the captions, the output, the refusals, that an album's export reveals
+  nothing else, and that damage reaches the next download. A first and a later export are tried with
+  each single fault, and a file is added, edited or damaged before each of an export's file
+  operations. A model with three albums and three pictures follows drawn changes to the library,
+  damage in FOLDER, and edits in DEST.
 - test/run.py runs the built program against the demo service. It has never met a real service.
 
 By hand, on the loopback address, 50,000 small pictures took 55 s, and a second run 1.2 s. A 5 GB
 file was killed halfway, and resumed.
+Exporting those pictures, each in two albums, took 19 s, and 2 s when nothing had changed. A 3 GB file
+took 10 s.
