@@ -1,9 +1,12 @@
 # Notes
 
 ## Open questions
-- **Should an export use its own good copy of a picture that FOLDER has lost?** It doesn't. If that
-  picture gets a new position, name or folder, its old file stays, but its new row has no file, and
-  the export is incomplete until I put the picture back in pictures/.
+- **Should pruning delete the earlier versions of a picture whose latest version isn't here intact?**
+  It doesn't, since they may be all that's left of it (rule 5). It names them and exits with 1. That
+  goes for a picture that was on the service at the last download too, as it may have left since.
+- **Should pruning delete an earlier version that I've renamed?** It doesn't, since a renamed file
+  looks just like a copy that I added (rule 14). It names it and exits with 1. But earlier releases
+  didn't record who named a file, so one that they recognized under my name for it is deleted.
 
 ## Rules that must always hold
 1. A picture that's in several of my albums is downloaded once, and not again on a later run.
@@ -19,6 +22,8 @@
 11. Wherever an export is stopped, each picture that it has put in place is my whole original.
 12. An export never destroys a file that I added or edited, or the last good copy of a picture.
 13. An export never calls itself complete while a picture is missing from it.
+14. Pruning never deletes a picture's latest version, or a file that I added or edited.
+15. Wherever pruning is stopped, running it again finishes the job.
 
 ## Other rules
 - A preview is never saved. Its picture is reported as missing, and asked for again on the next run.
@@ -35,8 +40,8 @@
 - A saved picture that's deleted or changes size is downloaded again, and the changed file is left
   alone. One that's renamed or put back in pictures/, under any name, is recognized by its checksum.
   If its new name isn't UTF-8, the links to it don't work.
-- Until a lost file's version is here again, every report names it as absent or changed, and the pages
-  and captions.csv don't offer it.
+- Until a lost file's version is here again or is pruned, every report names it as absent or changed,
+  and the pages and captions.csv don't offer it.
 - A changed file of a removed picture's last version makes the copy incomplete. Absent files of
   removed pictures, and earlier versions, are only reported. No download is given their names.
 - A damaged file is known by its name. If I rename it within pictures/, it counts as absent.
@@ -101,6 +106,10 @@
 - With --removed, a removed picture that was never downloaded makes the export incomplete.
 - A picture that's renamed or put back in pictures/ is recognized by its checksum. Another picture's
   file never stands in for it, even with the same bytes.
+- An export copies only from FOLDER. If FOLDER has lost a picture that gets a new position, name or
+  folder, its old file stays, but its new row has no file, and the export is incomplete.
+- A pruned version is removed from DEST like any earlier one, unless FOLDER has no version of that
+  picture intact. It's then the last good copy.
 - A picture that's too large for DEST's kind of disk is missing, and the rest go on.
 - Every export reads each of its pictures in FOLDER, even if DEST has it. Damage is noted in
   .portfolio/, and reaches the report with the next download. If the note can't be written, as in
@@ -116,3 +125,18 @@
 - DEST's hidden folder is .portfolio-export/. If its manifest.json is lost or damaged, DEST no longer
   counts as an export. A folder of the export's that can't be read or changed stops it with 3.
 - --removed may differ from one export to the next. Without it, what it added no longer belongs.
+
+## Other rules for pruning
+- An earlier version is any but the one that the service named last, even if it has gone back to an
+  older one, or has removed the picture.
+- A pruned version keeps its number, and is downloaded again if the service goes back to it. Its name
+  is free for any download. If I put it back in pictures/, it's a file that I added.
+- An earlier version that I've deleted counts as pruned, without being printed or counted. So does
+  one whose name now belongs to its picture's latest version, or to another file in the record.
+- Pruning reads each earlier version, and its picture's latest. Damage is noted as by an export.
+- An earlier version also stays if it's the only intact file with another picture's latest bytes.
+- Pruning rewrites the pages, but leaves captions.csv and report.txt.
+- A file is deleted by way of .portfolio/. If pruning is stopped just then, the next pruning puts it
+  back first, with a number if its name has been taken.
+- A file that can't be deleted is left, and the rest go on. If the record or a page can't be saved,
+  pruning stops with 3. On a full disk it deletes first, to make room.
