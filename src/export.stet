@@ -1,6 +1,5 @@
 // Copies the albums from the local copy into real folders.
 import io
-import printf
 import ./captions
 import ./dest { Dest }
 import ./home { Home }
@@ -9,6 +8,7 @@ import ./library { Library }
 import ./manifest { AlbumFolder, Written }
 import ./original { Original }
 import ./problem { Problem }
+import ./report { warn }
 import ./selection
 import ./sources { Sources, was_found }
 
@@ -260,10 +260,6 @@ fn write_captions(library: Library, edit out: Dest, plan: [Folder]) {
 fn name_of(folder: Folder, library: Library) -> Text {
   id = folder.album else return "the top level"
   if folder.path.is_empty() { library.albums[id].title } else { folder.path }
-}
-
-fn warn(message: Str) {
-  io.print_error("portfolio: {printf.replace_control_chars(message)}")
 }
 
 // ## Terms for the claims

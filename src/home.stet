@@ -219,6 +219,8 @@ pub fn Home.read_picture(self, name: Str, add: fn([u8]) fails io.Error) {
   while (file.next_at(edit at) catch _ { none }) is some(bytes) { add(bytes) }
 }
 
+pub fn Home.delete_picture(self, file: SavedFile) { @folder.remove("pictures/{file.name}") }
+
 fn note_path(note: Note, name: Str) -> Text {
   "{parts_folder}/{codec.hex(sha256.sha256(name))}.{note.name}"
 }

@@ -18,6 +18,7 @@ pub data Picture {
   original: Original,           // the latest version that the catalog has named
   files: List<SavedFile> = [],  // the versions that are here, including replaced ones
   lost: List<LostFile> = [],
+  pruned: List<Original> = [],           // the versions that she has cleared out
   numbers: Map<Checksum, Size> = Map(),  // of each version that has ever been here
   is_removed: Bool = false,
   outages: Size = 0,  // how many runs have given up on it because a server was down
@@ -30,6 +31,8 @@ pub data Album {
   is_removed: Bool = false,
   gaps: List<Text> = [],  // each reason why the last download may not have seen all that's in it
 }
+
+const garbled_gap = "couldn't read the entry"
 
 pub type Library {
   pub readonly top: Album = Album {},
@@ -64,6 +67,11 @@ pub fn Picture.earlier_files(self) -> List<SavedFile> {
   @files.filter(file => file.original != @original).sorted_by(file => @number_of(file.original))
 }
 
+// The files of all the other versions, whether they're here or lost.
+pub fn Picture.earlier_versions(self) -> List<SavedFile> {
+  (@files + @lost.map(lost => lost.file)).filter(file => file.original != @original)
+}
+
 pub fn Picture.file_name_for(self, version: Original) -> SafeName {
   names.for_picture(@name).with_version(@number_of(version))
 }
@@ -86,6 +94,13 @@ fn Picture.note_number(edit self, file: SavedFile) {
 pub fn Library.album(self, id: Id?) -> read Album {
   if id is some(known) { @albums[known] } else { @top }
 }
+
+// Whether the last download met an entry that it couldn't read.
+pub fn Library.had_garbled_entry(self) -> Bool {
+  @top.had_garbled_entry() or @albums.any((_, album) => album.had_garbled_entry())
+}
+
+fn Album.had_garbled_entry(self) -> Bool { @gaps.any(gap => gap.starts_with(garbled_gap)) }
 
 // What the album once held, and is known to have left the service, or else isn't known to have.
 pub fn Library.former_part(self, album: Album, is_removed: Bool) -> Contents {
@@ -250,7 +265,7 @@ fn Library.note_gaps(edit self, listing: Listing) {
 
   for entry in listing.garbled {
     edit album = if entry.album is some(id) { @albums[id] } else { @top }
-    album.gaps.push("couldn't read the entry for its {entry.description()}")
+    album.gaps.push("{garbled_gap} for its {entry.description()}")
   }
 }
 
@@ -302,6 +317,15 @@ pub fn Library.add_file(edit self, id: Id, file: SavedFile) {
   picture.files.push(file)
   picture.note_number(file)
   picture.lost.retain(lost => lost.file.original != file.original)
+  picture.pruned.retain(version => version != file.original)
+}
+
+// Records that an earlier version's file is gone for good. The version keeps its number.
+pub fn Library.prune(edit self, id: Id, file: SavedFile) {
+  edit picture = @pictures[id]
+  picture.files.retain(other => other != file)
+  picture.lost.retain(lost => lost.file != file)
+  picture.pruned.push_unique(file.original)
 }
 
 // Records that a file is no longer on the disk as it was saved. `classify_losses` says how.

@@ -1,9 +1,10 @@
 // portfolio [--verify] FOLDER
 // portfolio --export DEST [--album NAME] [--removed] FOLDER
+// portfolio --prune FOLDER
 //
 // Copies a photographer's library from a sharing service. CATALOG_URL says where its catalog is,
-// CATALOG_TOKEN is her token, and FILES_URL says where the files are. An export needs none of
-// those, since it only reads the copy.
+// CATALOG_TOKEN is her token, and FILES_URL says where the files are. Exporting and pruning need
+// none of those, since they only use the copy.
 import cli
 import io
 import system
@@ -14,37 +15,20 @@ import ./file_server { FileServer }
 import ./home
 import ./inventory
 import ./library { Library }
+import ./prune
 import ./publish
 import ./report { Troubles }
 import ./rules
 import ./selection
 
-// A download and an export each have their own claims about what they do to files.
-claim never uses files except [run, export.run]
+// A download, an export and a pruning each have their own claims about what they do to files.
+claim never uses files except [run, export.run, prune.run]
 
 // Bytes only reach a download by way of `receive`, which checks their version. `open_part` only
 // copies those that are there.
 claim never uses io.Folder.save_with except [home.Home.open_part]
 claim never uses io.File.write_at except [home.Part.add]
 claim never uses home.Part.add except [FileServer.receive]
-
-// `take_stock` keeps all that was loaded, but for files that the disk has lost, and nothing is
-// dropped after that. So a removed picture keeps its caption, and a saved one isn't wanted again.
-claim before inventory.take_stock(_, record, listing, _) {
-  last home.Home.load returned loaded
-    and identical(record, loaded)
-    and last catalog.Catalog.list returned listed
-    and identical(listing, listed)
-}
-
-claim before home.Home.save(_, record) {
-  last inventory.take_stock returned stock and record.builds_on(stock)
-}
-
-// If there was no record, the old captions are set aside before a new one hides that, and before
-// they're rewritten.
-claim before home.Home.save(_, _) { home.Home.set_captions_aside returned _ }
-claim before home.Home.save_summary(_, _, _) { home.Home.set_captions_aside returned _ }
 
 // A file only enters the record as the version that it was just read and found to be.
 claim before Library.add_file(_, _, file) {
@@ -66,10 +50,6 @@ claim before Downloader.fetch_all(_, _, record) {
     and identical(record, saved)
 }
 
-// `save_all` claims that a report of a complete copy comes after the pages, and nothing else writes
-// a report.
-claim never uses home.Home.save_summary except [publish.save_all]
-
 // The report and the last line of output judge the record that was just saved, and know of every
 // album that wasn't listed, and every entry that wasn't read.
 claim before report.verdict(record, troubles) {
@@ -87,8 +67,11 @@ data Options {
   export: cli.File?,  // download nothing, and copy the albums from FOLDER into real folders in DEST
   album: Text?,       // export only the album with this id or title
   removed: Bool,      // also export what has left the service
+  prune: Bool,        // download nothing, and delete the pictures' earlier versions from FOLDER
 }
-  where export is none or not verify, "--verify doesn't go with --export",
+  where not prune or (export is none and album is none and not verify and not removed),
+    "--prune doesn't go with any other option",
+    export is none or not verify, "--verify doesn't go with --export",
     export is not none or (album is none and not removed), "--album and --removed need --export"
 
 Options is cli.Cli {
@@ -154,6 +137,28 @@ fn run(options: Options) -> u8 {
   // leaves no sign that the folder's files are the program's.
   claim before io.Folder.make_folders(_, _, _, _) { catalog.Catalog.list returned _ }
 
+  // `take_stock` keeps all that was loaded, but for files that the disk has lost, and nothing is
+  // dropped after that. So a removed picture keeps its caption, and a saved one isn't wanted again.
+  claim before inventory.take_stock(_, record, listing, _) {
+    last home.Home.load returned loaded
+      and identical(record, loaded)
+      and last catalog.Catalog.list returned listed
+      and identical(listing, listed)
+  }
+
+  claim before home.Home.save(_, record) {
+    last inventory.take_stock returned stock and record.builds_on(stock)
+  }
+
+  // If there was no record, the old captions are set aside before a new one hides that, and before
+  // they're rewritten.
+  claim before home.Home.save(_, _) { home.Home.set_captions_aside returned _ }
+  claim before home.Home.save_summary(_, _, _) { home.Home.set_captions_aside returned _ }
+
+  // `save_all` claims that a report of a complete copy comes after the pages, and nothing else
+  // writes a report.
+  claim never uses home.Home.save_summary except [publish.save_all]
+
   service = catalog.from_settings() catch e { fail Failure.bad_setting("{e}") }
   server = file_server.from_settings() catch e { fail Failure.bad_setting("{e}") }
   copy_library(service, server, options) catch e {
@@ -216,6 +221,17 @@ fn run_export(options: Options, to: Path) -> u8 {
   if is_complete { 0 } else { 1 }
 }
 
+fn run_prune(options: Options) -> u8 {
+  is_finished = prune.run(options.folder.path()) catch e {
+    match e {
+      home.Unusable(unusable) => fail Failure.stopped(unusable.reason)
+      io.Error(disk) => fail Failure.stopped(disk.unquoted())
+    }
+  }
+
+  if is_finished { 0 } else { 1 }
+}
+
 fn main() -> u8 {
   claim if result == 0 {
     rules.has_saved_whole_copy() or (not run called and export.has_delivered_all())
@@ -223,7 +239,13 @@ fn main() -> u8 {
 
   options = cli.read<Options>("portfolio") catch e { return cli.report(e) }
   {
-    if options.export is some(to) { run_export(options, to.path()) } else { run(options) }
+    if options.prune {
+      run_prune(options)
+    } else if options.export is some(to) {
+      run_export(options, to.path())
+    } else {
+      run(options)
+    }
   } catch failure {
     match failure {
       :bad_setting(message) => io.report(2, "portfolio: {system.unquoted_line(message)}")

@@ -3,7 +3,6 @@ import markup
 import ./catalog { Contents, Id }
 import ./library { Album, Library, Picture }
 import ./names { Names }
-import ./report { Troubles }
 
 const style: Html = embed "style.html"
 const shown_by_browsers: List<Text> = ["jpg", "jpeg", "png", "gif", "webp", "avif"]
@@ -36,31 +35,32 @@ spec fn are_free(page_names: Map<Id, Text>, in_use: [Text]) -> Bool {
   }
 }
 
-pub fn front_page(library: Library, page_names: Map<Id, Text>, troubles: Troubles) -> Text {
-  Site { library, page_names, root: "./" }.page("Library", library.top, troubles)
+// `is_garbled` says that the catalog had an entry that couldn't be read.
+pub fn front_page(library: Library, page_names: Map<Id, Text>, is_garbled: Bool) -> Text {
+  Site { library, page_names, root: "./" }.page("Library", library.top, is_garbled)
 }
 
 pub fn album_page(
   library: Library,
   page_names: Map<Id, Text>,
   album: Album,
-  troubles: Troubles,
+  is_garbled: Bool,
 ) -> Text {
-  Site { library, page_names, root: "./../" }.page(title_of(album), album, troubles)
+  Site { library, page_names, root: "./../" }.page(title_of(album), album, is_garbled)
 }
 
 fn title_of(album: Album) -> Text {
   if album.title.is_blank() { "Untitled" } else { album.title }
 }
 
-fn Site.page(self, title: Str, album: Album, troubles: Troubles) -> Text {
+fn Site.page(self, title: Str, album: Album, is_garbled: Bool) -> Text {
   notice: Html = if album.is_removed {
     "<p class='notice'>This album is no longer on the service.</p>\n"
   } else {
     ""
   }
 
-  doubt: Html = if troubles.garbled.is_empty() {
+  doubt: Html = if not is_garbled {
     "<h2>Removed, or moved to an album that couldn't be listed</h2>"
   } else {
     "<h2>Not found in the catalog, which has entries that can't be read</h2>"

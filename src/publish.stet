@@ -23,12 +23,18 @@ pub fn save_all(folder: Home, library: Library, troubles: Troubles) {
   // Bad news goes first, in case the last report called the copy complete.
   if not report.is_complete(library, troubles) { folder.save_summary(:report, report_text) }
   folder.save_summary(:captions, captions.table_of(library))
-  write_indexes(folder, library, troubles)
+  write_indexes(folder, library, is_garbled: not troubles.garbled.is_empty())
   folder.sync_pages_and_summaries()
   folder.save_summary(:report, report_text)
 }
 
-fn write_indexes(folder: Home, library: Library, troubles: Troubles) {
+// Saves just the pages, for a run that hasn't listed the library.
+pub fn save_pages(folder: Home, library: Library) {
+  write_indexes(folder, library, library.had_garbled_entry())
+  folder.sync_pages_and_summaries()
+}
+
+fn write_indexes(folder: Home, library: Library, is_garbled: Bool) {
   // None of her own files in albums/ is overwritten or removed.
   claim before Home.save_page(_, name, _) {
     last Home.list_albums returned files
@@ -49,8 +55,8 @@ fn write_indexes(folder: Home, library: Library, troubles: Troubles) {
   }
 
   for id, album in library.albums {
-    folder.save_page(page_names[id], pages.album_page(library, page_names, album, troubles))
+    folder.save_page(page_names[id], pages.album_page(library, page_names, album, is_garbled))
   }
 
-  folder.save_summary(:front_page, pages.front_page(library, page_names, troubles))
+  folder.save_summary(:front_page, pages.front_page(library, page_names, is_garbled))
 }

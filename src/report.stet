@@ -1,4 +1,5 @@
 // Says what's missing from the copy, and why.
+import io
 import printf
 import ./catalog { Garbled, Id }
 import ./library { Library, LostFile, Picture }
@@ -121,4 +122,9 @@ fn albums_by_picture(library: Library) -> Map<Id, List<Text>> {
 fn section(heading: Str, lines: [Text]) -> Text {
   if lines.is_empty() { return "" }
   "\n{heading}:\n" + lines.map(line => "  {printf.replace_control_chars(line)}\n").join("")
+}
+
+// For an export or a pruning, which writes no report.
+pub fn warn(message: Str) {
+  io.print_error("portfolio: {printf.replace_control_chars(message)}")
 }

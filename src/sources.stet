@@ -2,16 +2,20 @@
 import io
 import ./catalog { Id }
 import ./home { Home }
-import ./library { Library, Loss }
+import ./library { Library, Loss, Picture, SavedFile }
 import ./original { Original }
 
 pub type Source = intact(name: Text) | lost(why: Text)
+
+// What has become of an earlier version's file.
+pub type Fate = intact | gone | stays(why: Text)
 
 // It remembers its answers, so that a picture in several albums is only checked once.
 pub type Sources {
   folder: read Home,
   library: read Library,
   sizes: Map<Text, Int?>,
+  recorded: Set<Text>,
   // the files that aren't in the record and haven't been read, by size
   strays: Map<Int, List<Text>>,
   recognized: Map<Original, Text> = Map(),  // those that have been read
@@ -30,7 +34,7 @@ pub fn Sources.new(folder: Home, library: Library) -> Sources {
     if not recorded.has(name) { strays.get_or_insert(size else continue, []).push(name) }
   }
 
-  Sources { folder, library, sizes, strays }
+  Sources { folder, library, sizes, recorded, strays }
 }
 
 pub fn Sources.find(edit self, id: Id, version: Original) -> Source {
@@ -49,6 +53,17 @@ pub fn Sources.give_up_on(edit self, id: Id, version: Original, name: Str) -> Te
   why = @note(name, "changed, or couldn't be read, as it was copied")
   @answers[(id, version)] = :lost(why)
   why
+}
+
+pub fn Sources.check_earlier(edit self, picture: Picture, file: SavedFile) -> Fate {
+  is_reused = not picture.files.has(file) and @recorded.has(file.name)
+  if is_reused or not @sizes.has(file.name) { return :gone }
+  match @folder.examine_picture(file.name) {
+    some(found) if found == file.original => :intact
+    some(found) if found == picture.original => :gone  // She has moved the latest over it.
+    some(_) => :stays(@note(file.name, "is changed"))
+    none => :stays(@note(file.name, "can't be read"))
+  }
 }
 
 fn Sources.check_recorded(self, id: Id, version: Original) -> Source {

@@ -1,0 +1,260 @@
+// These tests run the real main on a simulated disk. Only its downloads are given any settings.
+import file_details
+import io
+import server/scenarios {
+  CommandResult, Peers, main_host, peer_address, remove_file, run_command, write_file,
+}
+import ./exported { files_below }
+import ./fake_service { Flaw, Service }
+import ./main
+import ./visitor { files_in, page_at, read_report, text_of }
+
+with scenarios, Peers = Service.sample()
+
+fn download() -> CommandResult {
+  servers = "CATALOG_URL={peer_address("catalog")} FILES_URL={peer_address("files")}"
+  run_command("{servers} CATALOG_TOKEN=test-token home")
+}
+
+fn prune_home() -> CommandResult { run_command("--prune home") }
+
+// Gives these pictures new bytes on the service, and downloads them.
+fn retouch(versions: [(Str, Str)]) {
+  for (id, bytes) in versions { Peers.replace(id, bytes) }
+  expect download().exit_code == 0
+}
+
+// The copy of the ticket's first case.
+fn with_first_versions(scene: fn()) {
+  Peers.set_files_url(peer_address("files"))
+  scenarios.run(main.main, autostart: false, () => {
+    Peers.hold_wedding()
+    Peers.remove("p4")
+    retouch([("p0", "zero"), ("p1", "one"), ("p2", "two"), ("p3", "three")])
+    scene()
+  })
+}
+
+// Takes that copy on to the one of the later cases.
+fn retouch_twice() {
+  retouch([("p0", "zero, brighter"), ("p2", "two, cropped"), ("p3", "three, in black and white")])
+  Peers.remove("p2")
+  retouch([("p0", "zero, final"), ("p3", "three")])
+  write_file("home/pictures/IMG_1 (version 2).jpg", "my own edit of one")
+  _ = Peers.take_file_requests()
+}
+
+fn with_retouched(scene: fn()) {
+  with_first_versions(() => {
+    retouch_twice()
+    scene()
+  })
+}
+
+const earlier_names: List<Text> = [
+  "IMG_0 (version 2).jpg",
+  "IMG_0.jpg",
+  "IMG_2.jpg",
+  "IMG_3 (version 2).jpg",
+]
+
+const pruned_pictures: List<Text> = [
+  "IMG_0 (version 3).jpg: zero, final",
+  "IMG_1 (version 2).jpg: my own edit of one",
+  "IMG_1.jpg: one",
+  "IMG_2 (version 2).jpg: two, cropped",
+  "IMG_3.jpg: three",
+]
+
+// Each file in pictures/, as "name: contents".
+fn saved_pictures() -> List<Text> {
+  files_below("home/pictures").map((name, bytes) => "{name}: {bytes}")
+}
+
+fn output_for(deleted: [Text]) -> Text {
+  deleted.map(name => "Deleted pictures/{name}\n").join("") + "Pruned {deleted.size}.\n"
+}
+
+fn earlier_names_but(left: [Text]) -> List<Text> {
+  earlier_names.filter(name => not left.has(name))
+}
+
+fn offered_versions() -> List<Text> {
+  page = page_at("albums/Wedding.html")
+  (page.current.pictures + page.former.pictures).flat_map(tile => tile.earlier_versions)
+}
+
+fn lost_files() -> List<Text> {
+  read_report().sections.get("Files that aren't as they were saved:") else []
+}
+
+// The next download has nothing to fetch, and its report doesn't mention an earlier version.
+fn expect_all_forgotten() {
+  expect offered_versions().is_empty()
+  expect download().exit_code == 0 and Peers.take_file_requests().is_empty()
+  expect lost_files().is_empty() and offered_versions().is_empty()
+  expect not earlier_names.any(name => text_of("report.txt").contains("pictures/{name}"))
+}
+
+// ## Pruning
+
+test "earlier versions are deleted, and leave the pages at once and the report later" {
+  with_retouched(() => {
+    summaries = ["captions.csv", "report.txt"].map(path => (path, text_of(path)))
+    stdout = """
+      Deleted pictures/IMG_0 (version 2).jpg
+      Deleted pictures/IMG_0.jpg
+      Deleted pictures/IMG_2.jpg
+      Deleted pictures/IMG_3 (version 2).jpg
+      Pruned 4.
+
+      """
+    expect prune_home() == CommandResult { stdout } and saved_pictures() == pruned_pictures
+    expect page_at("albums/Wedding.html").former.pictures.map(tile => tile.paths())
+      == [["pictures/IMG_2 (version 2).jpg"]]
+    expect summaries.all(((path, text)) => text_of(path) == text)
+
+    expect prune_home() == CommandResult { stdout: "Pruned 0.\n" }
+    expect saved_pictures() == pruned_pictures
+    expect_all_forgotten()
+  })
+}
+
+test "later versions are numbered as before, and one that comes back is downloaded again" {
+  with_retouched(() => {
+    expect prune_home().exit_code == 0
+    retouch([("p3", "three, again"), ("p0", "zero, brighter")])
+    expect text_of("pictures/IMG_3 (version 3).jpg") == "three, again"
+    expect text_of("pictures/IMG_0 (version 2).jpg") == "zero, brighter"
+
+    // It's no longer pruned, so it's missed if it goes.
+    retouch([("p0", "zero, final")])
+    remove_file("home/pictures/IMG_0 (version 2).jpg")
+    expect download().exit_code == 0
+    expect lost_files() == ["pictures/IMG_0 (version 2).jpg is absent (id p0, an earlier version)"]
+  })
+}
+
+test "versions that she has deleted count as pruned, but aren't printed or counted" {
+  with_retouched(() => {
+    remove_file("home/pictures/IMG_0.jpg")
+    expect download().exit_code == 0 and lost_files().size == 1
+    remove_file("home/pictures/IMG_2.jpg")
+    deleted: List<Text> = ["IMG_0 (version 2).jpg", "IMG_3 (version 2).jpg"]
+    expect prune_home() == CommandResult { stdout: output_for(deleted) }
+    expect_all_forgotten()
+  })
+}
+
+test "a version is gone if she has moved the latest over it, which stays" {
+  with_retouched(() => {
+    io.rename("home/pictures/IMG_0 (version 3).jpg", "home/pictures/IMG_0.jpg")
+    if each(false, true) { expect download().exit_code == 0 }
+    expect prune_home() == CommandResult { stdout: output_for(earlier_names_but(["IMG_0.jpg"])) }
+    expect saved_pictures() == ["IMG_0.jpg: zero, final"] + pruned_pictures[1..]
+    expect download().exit_code == 0 and lost_files().is_empty()
+    expect Peers.take_file_requests().is_empty()
+  })
+}
+
+test "a version that she puts back is pruned, unless it already has been" {
+  with_retouched(() => {
+    remove_file("home/pictures/IMG_0.jpg")
+    expect download().exit_code == 0
+    write_file("home/pictures/IMG_0.jpg", "zero")
+    expect prune_home() == CommandResult { stdout: output_for(earlier_names) }
+
+    write_file("home/pictures/IMG_0.jpg", "zero")
+    expect_all_forgotten()
+    expect prune_home() == CommandResult { stdout: "Pruned 0.\n" }
+  })
+}
+
+test "the pages keep the heading that the last download gave to what it couldn't find" {
+  with_retouched(() => {
+    Peers.remove("p1")
+    if each(false, true) {
+      Peers.garble("w", "p0", Flaw { field: :name, value: none })
+    } else {
+      Peers.put_album("top", fake_service.FakeAlbum { title: "", albums: ["w", "best"] })
+      Peers.put_album("best", fake_service.FakeAlbum { title: "Best" })
+      Peers.break_album("best")
+    }
+
+    expect download().exit_code == 1
+    heading = page_at("albums/Wedding.html").unseen_heading
+    expect heading is not none and prune_home().exit_code == 0
+    expect page_at("albums/Wedding.html").unseen_heading == heading
+  })
+}
+
+// ## What's left
+
+test "a version that's edited or unreadable stays, and the rest go on" {
+  with_retouched(() => {
+    state = each("is changed", "can't be read")
+    if state == "is changed" {
+      write_file("home/pictures/IMG_0.jpg", each("ZERO", "zero, by hand", ""))
+    } else {
+      file_details.chmod("home/pictures/IMG_0.jpg", 0)
+    }
+
+    bytes = text_of("pictures/IMG_0.jpg")
+    stderr = "portfolio: an earlier version stays, since pictures/IMG_0.jpg {state}\n"
+    stdout = output_for(earlier_names_but(["IMG_0.jpg"]))
+    expect prune_home() == CommandResult { exit_code: 1, stdout, stderr }
+    expect download().exit_code == 0
+    expect lost_files() == ["pictures/IMG_0.jpg is changed (id p0, an earlier version)"]
+    expect prune_home() == CommandResult { exit_code: 1, stdout: "Pruned 0.\n", stderr }
+    expect text_of("pictures/IMG_0.jpg") == bytes
+  })
+}
+
+test "a version that can't be deleted stays on its page" {
+  with_retouched(() => {
+    file_details.chmod("home/pictures", 0x16d)
+    run = prune_home()
+    expect run.exit_code == 1 and run.stdout == "Pruned 0.\n"
+    expect earlier_names.all(name => run.stderr.contains("pictures/{name} stays"))
+    expect offered_versions().size == 4 and files_in("pictures").size == 9
+  })
+}
+
+// ## Refusals
+
+// Expects the command to exit with that code and message, and to change nothing.
+fn expect_refusal(command: Str, exit_code: Int, message: Str) {
+  disk_now = main_host().edit_disk(disk => (disk.files, disk.folders))
+  run = run_command(command)
+  expect run.exit_code == exit_code and run.stdout == "" and run.stderr.contains(message)
+  expect main_host().edit_disk(disk => (disk.files, disk.folders)) == disk_now
+}
+
+test "--prune goes with no other option" {
+  with_retouched(() => {
+    for options in [
+      "--verify",
+      "--export out",
+      "--album w",
+      "--removed",
+      "--export out --removed",
+    ] {
+      expect_refusal("--prune {options} home", 2, "--prune doesn't go with")
+    }
+  })
+}
+
+test "nothing is pruned in a folder that's in use, or has no usable record" {
+  with_retouched(() => {
+    {
+      _lock = io.lock("home/")
+      expect_refusal("--prune home", 3, "another run")
+    }
+
+    expect_refusal("--prune elsewhere", 3, "elsewhere")
+    write_file("home/.portfolio/library.json", "\{")
+    expect_refusal("--prune home", 3, "is damaged")
+    io.remove_tree("home/.portfolio")
+    expect_refusal("--prune home", 3, "no record")
+  })
+}
