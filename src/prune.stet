@@ -2,6 +2,7 @@
 import ./catalog { Id }
 import ./home { Home }
 import ./library { Library, SavedFile }
+import ./original { Original }
 import ./publish
 import ./report { warn }
 import ./sources { Sources }
@@ -17,9 +18,10 @@ pub fn run(path: Path) -> Bool {
 
   var sources = Sources(folder, library)
   (gone, intact) = look_over(edit sources, library)
-  for earlier in gone { library.prune(earlier.id, earlier.file) }
+  spare = find_spare(folder, edit sources, library, intact.sorted_by(earlier => earlier.file.name))
 
-  count = delete_all(folder, edit library, intact.sorted_by(earlier => earlier.file.name))
+  for earlier in gone { library.prune(earlier.id, earlier.file) }
+  count = delete_all(folder, edit library, spare)
   folder.save(library)
   publish.save_pages(folder, library)
   Console.print("Pruned {count}.")
@@ -40,6 +42,51 @@ fn look_over(edit sources: Sources, library: Library) -> (List<Earlier>, List<Ea
   }
 
   (gone, intact)
+}
+
+// Those that can go without taking the last of a picture with them.
+fn find_spare(
+  folder: Home,
+  edit sources: Sources,
+  library: Library,
+  intact: [Earlier],
+) -> List<Earlier> {
+  var by_latest = Map<Original, List<Id>>()
+  for id, picture in library.pictures { by_latest.get_or_insert(picture.original, []).push(id) }
+
+  var spare = List<Earlier>(), latest_files = List<Text>()
+  for earlier in intact {
+    // One picture's earlier version may have the same bytes as another's latest.
+    ids = [earlier.id] + (by_latest.get(earlier.file.original) else [])
+    found = find_latest(edit sources, library, ids, earlier.file.name) catch Needed(needed) {
+      warn("pictures/{earlier.file.name} stays, since {needed.why}")
+      continue
+    }
+
+    latest_files += found
+    spare.push(earlier)
+  }
+
+  folder.sync_pictures(latest_files)  // She may only just have restored one.
+  spare
+}
+
+data Needed { why: Text }
+
+// The files that hold these pictures' latest versions, none of which may be `leaving`.
+fn find_latest(edit sources: Sources, library: Library, ids: [Id], leaving: Str) -> List<Text> {
+  var files = List<Text>()
+  for id in ids {
+    picture = library.pictures[id]
+    latest = "the latest version of {picture.name} (id {id})"
+    match sources.find(id, picture.original) {
+      :intact(name) if name == leaving => fail Needed { why: "it's also {latest}" }
+      :intact(name) => files.push(name)
+      :lost(why) => fail Needed { why: "{latest} isn't here intact: {why}" }
+    }
+  }
+
+  files
 }
 
 // Returns how many files it deleted.

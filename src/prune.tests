@@ -2,7 +2,7 @@
 import file_details
 import io
 import server/scenarios {
-  CommandResult, Peers, main_host, peer_address, remove_file, run_command, write_file,
+  CommandResult, Peers, main_host, peer_address, power_loss, remove_file, run_command, write_file,
 }
 import ./exported { files_below }
 import ./fake_service { Flaw, Service }
@@ -217,6 +217,83 @@ test "a version that can't be deleted stays on its page" {
     expect run.exit_code == 1 and run.stdout == "Pruned 0.\n"
     expect earlier_names.all(name => run.stderr.contains("pictures/{name} stays"))
     expect offered_versions().size == 4 and files_in("pictures").size == 9
+  })
+}
+
+// ## A picture's last good copy
+
+test "a removed picture keeps its earlier version while its latest isn't intact" {
+  with_retouched(() => {
+    latest = "pictures/IMG_2 (version 2).jpg"
+    state = each("is absent", "is changed", "can't be read")
+    match state {
+      "is absent" => remove_file("home/{latest}")
+      "is changed" => write_file("home/{latest}", "two, CROPPED")
+      else => file_details.chmod("home/pictures/IMG_2 (version 2).jpg", 0)
+    }
+
+    expect prune_home() == CommandResult {
+      exit_code: 1,
+      stdout: output_for(earlier_names_but(["IMG_2.jpg"])),
+      stderr: "portfolio: pictures/IMG_2.jpg stays, since the latest version of IMG_2.jpg (id p2) "
+        + "isn't here intact: {latest} {state}\n",
+    }
+
+    expect text_of("pictures/IMG_2.jpg") == "two" and offered_versions() == ["pictures/IMG_2.jpg"]
+
+    // The damage isn't forgotten.
+    expect download().exit_code == if state == "is absent" { 0 } else { 1 }
+    expect lost_files().size == 1 and lost_files()[0].starts_with(latest)
+
+    write_file("home/pictures/restored.jpg", "two, cropped")
+    expect prune_home() == CommandResult { stdout: output_for(["IMG_2.jpg"]) }
+  })
+}
+
+test "a picture whose latest version was never downloaded keeps the one that was" {
+  with_retouched(() => {
+    Peers.replace("p1", "one, withheld")
+    Peers.set_quirk("p1", :preview_only)
+    expect download().exit_code == 1
+    if each(false, true) {
+      Peers.remove("p1")
+      expect download().exit_code == 0
+    }
+
+    run = prune_home()
+    expect run.exit_code == 1 and run.stdout == output_for(earlier_names)
+    expect run.stderr.starts_with("portfolio: pictures/IMG_1.jpg stays")
+    expect saved_pictures() == pruned_pictures
+  })
+}
+
+test "an earlier version stays if it's the only file with another picture's latest bytes" {
+  with_retouched(() => {
+    retouch([("p1", "zero")])
+    twin = "home/pictures/IMG_1 (version 2) (2).jpg"
+    remove_file(twin)
+    is_restored = each(false, true)
+    if is_restored {  // The file then passes for either picture's, so IMG_1.jpg can go at once.
+      remove_file("home/pictures/IMG_0.jpg")
+      Peers.set_quirk("p1", :preview_only)
+      expect download().exit_code == 1
+      write_file("home/pictures/IMG_0.jpg", "zero")
+    }
+
+    expect prune_home().exit_code == 1 and text_of("pictures/IMG_0.jpg") == "zero"
+    write_file(twin, "zero")
+    stdout = output_for(if is_restored { ["IMG_0.jpg"] } else { ["IMG_0.jpg", "IMG_1.jpg"] })
+    expect prune_home() == CommandResult { stdout }
+  })
+}
+
+test "a restored latest version is safely on the disk before an earlier one is deleted" {
+  with_retouched(() => {
+    io.remove("home/pictures/IMG_2 (version 2).jpg")
+    io.save("home/pictures/IMG_2 (version 2).jpg", "two, cropped", durable: false)
+    expect prune_home().exit_code == 0
+    power_loss()
+    expect saved_pictures() == pruned_pictures
   })
 }
 

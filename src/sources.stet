@@ -60,7 +60,10 @@ pub fn Sources.check_earlier(edit self, picture: Picture, file: SavedFile) -> Fa
   if is_reused or not @sizes.has(file.name) { return :gone }
   match @folder.examine_picture(file.name) {
     some(found) if found == file.original => :intact
-    some(found) if found == picture.original => :gone  // She has moved the latest over it.
+    some(found) if found == picture.original => {
+      @recognized[found] = file.name  // She has moved the latest over it.
+      :gone
+    }
     some(_) => :stays(@note(file.name, "is changed"))
     none => :stays(@note(file.name, "can't be read"))
   }
