@@ -94,13 +94,14 @@ fn adopt_found_files(
     file = SavedFile { name, original }
     owner = if ids.size > 1 { folder.noted_owner(name) } else { none }
     at = ids.find_where(id => id == owner)
-      else ids.find_where(id => library.pictures[id].lost.any(lost => lost.file == file))
+      else ids.find_where(id => library.pictures[id].lost.any(lost => lost.file.is_same_as(file)))
       else ids.find_where(id => just_lost.has(id))
       else ids.find_where(
         id => library.pictures[id].lost.any(lost => lost.file.original == original)
       )
       else 0
-    library.add_file(ids.remove(at), file)
+    id = ids.remove(at)
+    library.add_file(id, SavedFile { ..file, is_hers: library.pictures[id].is_her_name_for(file) })
   }
 
   folder.sync_picture_names()  // That run may have been stopped before it had done this, too.

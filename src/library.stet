@@ -5,8 +5,13 @@ import ./catalog { Contents, Id, Listing }
 import ./names { SafeName }
 import ./original { Checksum, Original }
 
-// A file in pictures/, and the original that it was found to be.
-pub data SavedFile { name: Text, original: Original }
+// A file in pictures/, and the original that it was found to be. It's hers if it was recognized
+// under a name that no download gave it, since she may then have added it.
+pub data SavedFile { name: Text, original: Original, is_hers: Bool = false }
+
+pub fn SavedFile.is_same_as(self, other: SavedFile) -> Bool {
+  @name == other.name and @original == other.original
+}
 
 // A file that's no longer as it was saved. It's remembered until that version is here again.
 pub data LostFile { file: SavedFile, loss: Loss }
@@ -74,6 +79,14 @@ pub fn Picture.earlier_versions(self) -> List<SavedFile> {
 
 pub fn Picture.file_name_for(self, version: Original) -> SafeName {
   names.for_picture(@name).with_version(@number_of(version))
+}
+
+// Whether she named a file that has just been recognized as one of its versions.
+pub fn Picture.is_her_name_for(self, file: SavedFile) -> Bool {
+  match @lost.first_where(lost => lost.file.original == file.original) {
+    some(lost) => lost.file.is_hers or not names.is_alike(lost.file.name, file.name)
+    none => not names.for_picture(@name).may_become(file.name)
+  }
 }
 
 // A version keeps its number, and a new one's follows the highest.

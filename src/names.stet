@@ -30,6 +30,16 @@ pub fn SafeName.version_in(self, file: Str) -> u32? {
   u32.of(try label.cut(')').0.parse_digits(10))
 }
 
+// Whether `with_version` and `Names.reserve` could make a file's name from this one.
+pub fn SafeName.may_become(self, file: Str) -> Bool {
+  wanted = @with_version(@version_in(file) else 1)
+  number = file.strip_prefix("{wanted.stem} (")?.strip_suffix("){wanted.extension}")
+  is_alike(file, wanted.text()) or number?.parse_digits(10) is not none
+}
+
+// Some disks change how an accent is written.
+pub fn is_alike(name: Str, other: Str) -> Bool { unicode.nfc(name) == unicode.nfc(other) }
+
 pub fn for_page(title: Str) -> SafeName { SafeName { stem: safe_stem(title), extension: ".html" } }
 
 pub fn for_folder(title: Str) -> SafeName { SafeName { stem: safe_stem(title), extension: "" } }

@@ -44,3 +44,20 @@ test "any name becomes one visible file in its folder" (name: Text) {
   expect not file.starts_with(".") and not file.ends_with(".") and not file.ends_with(" ")
   expect not file.bytes.any(byte => byte < 32 or "/\\:*?\"<>|".bytes.has(byte))
 }
+
+test "every name that a download may give is known for one" (name: Text, version: u8) {
+  wanted = for_picture(name)
+  var taken = Names.of([])
+  for _ in 0..3 {
+    expect wanted.may_become(taken.reserve(wanted.with_version(version)))
+  }
+}
+
+expect [
+  "IMG copy.jpg",
+  "IMG (copy).jpg",
+  "IMG (version 2) b.jpg",
+  "IMG.png",
+  "img.jpg",
+  "I.jpg",
+].all(file => not for_picture("IMG.jpg").may_become(file))

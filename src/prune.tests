@@ -220,6 +220,72 @@ test "a version that can't be deleted stays on its page" {
   })
 }
 
+// ## Files that she named
+
+test "her copy of an earlier version isn't deleted along with it, or later" {
+  with_retouched(() => {
+    write_file("home/pictures/A keeper.jpg", "zero")
+    expect prune_home() == CommandResult { stdout: output_for(earlier_names) }
+    expect_all_forgotten()
+    expect prune_home() == CommandResult { stdout: "Pruned 0.\n" }
+    expect saved_pictures() == ["A keeper.jpg: zero"] + pruned_pictures
+  })
+}
+
+test "a version that's under her name for it stays, whether or not a download has recognized it" {
+  with_retouched(() => {
+    name = each("Keeper.jpg", "IMG_0 (2).jpg")
+    io.rename("home/pictures/IMG_0.jpg", "home/pictures/{name}")
+    if each(false, true) { expect download().exit_code == 0 }
+    expect prune_home() == CommandResult {
+      exit_code: 1,
+      stdout: output_for(earlier_names_but(["IMG_0.jpg"])),
+      stderr: "portfolio: an earlier version stays, since pictures/{name} is a file that you "
+        + "renamed or added\n",
+    }
+
+    // It's still hers after it has been away.
+    for (from, to) in [("pictures/{name}", "away"), ("away", "pictures/{name}")] {
+      write_file("home/{to}", "zero")
+      remove_file("home/{from}")
+      expect download().exit_code == 0
+    }
+
+    expect prune_home().exit_code == 1 and text_of("pictures/{name}") == "zero"
+    remove_file("home/pictures/{name}")
+    expect prune_home() == CommandResult { stdout: "Pruned 0.\n" }
+  })
+}
+
+test "the copy that she made before editing a version stays, though it took that version's place" {
+  with_retouched(() => {
+    write_file("home/pictures/Untouched.jpg", "zero")
+    write_file("home/pictures/IMG_0.jpg", "zero, by hand")
+    expect download().exit_code == 0 and offered_versions().has("pictures/Untouched.jpg")
+    expect prune_home().stdout == output_for(earlier_names_but(["IMG_0.jpg"]))
+  })
+}
+
+test "a file that she added before its download stays, but one that a download saved doesn't" {
+  with_first_versions(() => {
+    write_file("home/pictures/From my camera.jpg", "one, raw")
+    remove_file("home/.portfolio/library.json")
+    retouch([("p1", "one, raw")])
+    retouch([("p0", "zero, brighter"), ("p1", "one, final")])
+    run = prune_home()
+    expect run.exit_code == 1 and run.stdout == output_for(["IMG_0.jpg"])
+    expect run.stderr.contains("From my camera.jpg")
+  })
+}
+
+test "a picture that's renamed on the service is pruned as any other" {
+  with_retouched(() => {
+    Peers.put_picture("p0", fake_service.FakePicture { name: "Rings.jpg", bytes: "zero, final" })
+    expect download().exit_code == 0
+    expect prune_home() == CommandResult { stdout: output_for(earlier_names) }
+  })
+}
+
 // ## A picture's last good copy
 
 test "a removed picture keeps its earlier version while its latest isn't intact" {

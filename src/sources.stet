@@ -57,16 +57,22 @@ pub fn Sources.give_up_on(edit self, id: Id, version: Original, name: Str) -> Te
 
 pub fn Sources.check_earlier(edit self, picture: Picture, file: SavedFile) -> Fate {
   is_reused = not picture.files.has(file) and @recorded.has(file.name)
-  if is_reused or not @sizes.has(file.name) { return :gone }
-  match @folder.examine_picture(file.name) {
-    some(found) if found == file.original => :intact
-    some(found) if found == picture.original => {
-      @recognized[found] = file.name  // She has moved the latest over it.
-      :gone
+  if @sizes.has(file.name) and not is_reused {
+    found = @folder.examine_picture(file.name) else return :stays(@note(file.name, "can't be read"))
+    if found == file.original {
+      return if file.is_hers { hers(file.name) } else { :intact }
     }
-    some(_) => :stays(@note(file.name, "is changed"))
-    none => :stays(@note(file.name, "can't be read"))
+
+    if found != picture.original { return :stays(@note(file.name, "is changed")) }
+    @recognized[found] = file.name  // She has moved the latest over it.
   }
+
+  if @recognize(file.original) is some(name) { hers(name) } else { :gone }
+}
+
+// There's no telling a renamed file from a copy that she has made to keep.
+fn hers(name: Str) -> Fate {
+  :stays("pictures/{name} is a file that you renamed or added")
 }
 
 fn Sources.check_recorded(self, id: Id, version: Original) -> Source {
