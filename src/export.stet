@@ -111,7 +111,7 @@ fn find_last_copies(edit sources: Sources, out: Dest) -> List<Text> {
 
   var last_copies = List<Text>()
   for path, written in out.intact {
-    if sources.find(written.picture else continue, written.original) is :lost(why) {
+    if sources.find_cover(written.picture else continue, written.original) is :lost(why) {
       warn("{path} stays, since the local copy no longer has it intact: {why}")
       last_copies.push(path)
     }
@@ -149,7 +149,7 @@ fn remove_leftovers(local: Home, edit sources: Sources, edit out: Dest, plan: [F
 
     if needed.has(path) { continue }
     if written.picture is some(id) {
-      :intact(name) = sources.find(id, written.original) else continue
+      :intact(name) = sources.find_cover(id, written.original) else continue
       other_copies.push(name)
     }
 

@@ -77,6 +77,11 @@ pub fn Picture.earlier_versions(self) -> List<SavedFile> {
   (@files + @lost.map(lost => lost.file)).filter(file => file.original != @original)
 }
 
+// A version that the service has gone back to is wanted again.
+pub fn Picture.is_pruned(self, version: Original) -> Bool {
+  version != @original and @pruned.has(version)
+}
+
 pub fn Picture.file_name_for(self, version: Original) -> SafeName {
   names.for_picture(@name).with_version(@number_of(version))
 }

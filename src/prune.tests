@@ -4,7 +4,7 @@ import io
 import server/scenarios {
   CommandResult, Peers, main_host, peer_address, power_loss, remove_file, run_command, write_file,
 }
-import ./exported { files_below }
+import ./exported { exported, files_below }
 import ./fake_service { Flaw, Service }
 import ./main
 import ./visitor { files_in, page_at, read_report, text_of }
@@ -360,6 +360,74 @@ test "a restored latest version is safely on the disk before an earlier one is d
     expect prune_home().exit_code == 0
     power_loss()
     expect saved_pictures() == pruned_pictures
+  })
+}
+
+// ## Exports after pruning
+
+fn export_wedding() -> CommandResult { run_command("--export out --album Wedding home") }
+
+const first_export: List<Text> = [
+  "001 IMG_0.jpg: zero",
+  "002 IMG_1.jpg: one",
+  "003 IMG_2.jpg: two",
+  "004 IMG_3.jpg: three",
+]
+
+// The ticket's first two cases.
+fn with_export_then_pruning(scene: fn()) {
+  with_first_versions(() => {
+    stdout = """
+      Wrote 001 IMG_0.jpg
+      Wrote 002 IMG_1.jpg
+      Wrote 003 IMG_2.jpg
+      Wrote 004 IMG_3.jpg
+      Exported 4. The export is complete.
+
+      """
+    expect export_wedding() == CommandResult { stdout } and exported() == first_export
+    retouch_twice()
+    if each(false, true) { remove_file("home/pictures/IMG_0.jpg") }
+    expect prune_home().exit_code == 0
+    scene()
+  })
+}
+
+test "a later export replaces a pruned version, as it does any earlier one" {
+  with_export_then_pruning(() => {
+    stdout = "Wrote 001 IMG_0.jpg\nWrote 003 IMG_3.jpg\nExported 2. The export is complete.\n"
+    expect export_wedding() == CommandResult { stdout }
+    expect exported()
+      == ["001 IMG_0.jpg: zero, final", "002 IMG_1.jpg: one", "003 IMG_3.jpg: three"]
+  })
+}
+
+test "an export keeps a pruned version while that's the picture's last good copy" {
+  with_export_then_pruning(() => {
+    write_file("home/pictures/IMG_0 (version 3).jpg", "zero, FINAL")
+    remove_file("home/pictures/IMG_2 (version 2).jpg")
+    run = export_wedding()
+    expect run.exit_code == 1 and first_export[..3].all(file => exported().has(file))
+    expect ["001 IMG_0.jpg", "003 IMG_2.jpg"].all(path => run.stderr.contains("{path} stays"))
+  })
+}
+
+test "an export removes a pruned version if a later one is here, though the latest isn't" {
+  with_export_then_pruning(() => {
+    Peers.replace("p0", "zero, withheld")
+    Peers.set_quirk("p0", :preview_only)
+    expect download().exit_code == 1 and export_wedding().exit_code == 1
+    expect exported() == ["002 IMG_1.jpg: one", "003 IMG_3.jpg: three"]
+  })
+}
+
+test "an export keeps a pruned version that the service has gone back to" {
+  with_export_then_pruning(() => {
+    Peers.replace("p0", "zero")
+    Peers.set_quirk("p0", :preview_only)
+    Peers.put_album("w", fake_service.FakeAlbum { title: "Wedding", pictures: ["p1", "p0"] })
+    expect download().exit_code == 1 and export_wedding().exit_code == 1
+    expect exported() == ["001 IMG_0.jpg: zero", "001 IMG_1.jpg: one"]
   })
 }
 

@@ -48,6 +48,21 @@ pub fn Sources.find(edit self, id: Id, version: Original) -> Source {
   source
 }
 
+// The file that makes an exported copy of that version spare. She no longer wants a pruned version,
+// so any other of its picture will do.
+pub fn Sources.find_cover(edit self, id: Id, version: Original) -> Source {
+  picture = @library.pictures.get(id) else return @find(id, version)
+  if not picture.is_pruned(version) { return @find(id, version) }
+
+  latest = @find(id, picture.original)
+  :lost(why) = latest else return latest
+  for file in picture.earlier_files() {
+    if @find(id, file.original) is :intact(name) { return :intact(name) }
+  }
+
+  :lost("it was pruned, and the latest version is missing: {why}")
+}
+
 // For a file that was found intact, but whose copy wasn't. Returns the reason to give.
 pub fn Sources.give_up_on(edit self, id: Id, version: Original, name: Str) -> Text {
   why = @note(name, "changed, or couldn't be read, as it was copied")
