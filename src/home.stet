@@ -11,6 +11,7 @@ import ./original { Original }
 
 const record_file = ".portfolio/library.json"
 const parts_folder = ".portfolio/parts"
+const aside_prefix = ".portfolio/pruning "  // and then the name that the file had in pictures/
 const recovery_file = "captions (before recovery).csv"
 
 // A note is a small file among the parts, which says something about a picture's file until the
@@ -219,8 +220,6 @@ pub fn Home.read_picture(self, name: Str, add: fn([u8]) fails io.Error) {
   while (file.next_at(edit at) catch _ { none }) is some(bytes) { add(bytes) }
 }
 
-pub fn Home.delete_picture(self, file: SavedFile) { @folder.remove("pictures/{file.name}") }
-
 fn note_path(note: Note, name: Str) -> Text {
   "{parts_folder}/{codec.hex(sha256.sha256(name))}.{note.name}"
 }
@@ -308,6 +307,59 @@ pub fn examine(folder: io.Folder, path: Str) -> Original {
 
   Original { size, sha256: codec.hex(hash.digest()) }
 }
+
+// ## Pruning
+
+pub type Deletion = deleted | absent | changed
+
+// She may edit the file at any moment, so it's moved out of her way and then checked again.
+pub fn Home.delete_picture(edit self, file: SavedFile) -> Deletion {
+  aside = "{aside_prefix}{file.name}"
+  @folder.rename_new("pictures/{file.name}", aside, durable: false) catch io.Error(e) {
+    if e.reason is :missing { return :absent }
+    fail e
+  }
+
+  {
+    if examine(@folder, aside) == file.original {
+      @folder.remove(aside, durable: false)
+      return :deleted
+    }
+  } catch e {
+    @move_back(file.name)
+    fail e
+  }
+
+  @move_back(file.name)
+  :changed
+}
+
+// Undoes the move of a run that was stopped in `delete_picture`.
+pub fn Home.put_back(edit self) {
+  for name in @folder.list_names(".portfolio") {
+    path = ".portfolio/{name}"
+    @move_back(path.strip_prefix(aside_prefix) else continue)
+  }
+}
+
+// The file gets a number if its name has been taken in the meantime.
+fn Home.move_back(edit self, had: Str) {
+  var name = copy had
+  loop {
+    @folder.rename_new(
+      "{aside_prefix}{had}",
+      "pictures/{name}",
+    ) catch io.Error { reason: :exists, .. } {
+      name = @picture_names.reserve(names.for_picture(had))
+      continue
+    }
+
+    return
+  }
+}
+
+// A file that came back after a power cut would count as hers, once the record had let it go.
+pub fn Home.sync_deletions(self) { @folder.sync_all(["pictures", ".portfolio"]) }
 
 // ## Indexes and summaries
 

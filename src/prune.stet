@@ -15,13 +15,15 @@ pub fn run(path: Path) -> Bool {
   var folder = home.open_recorded(path)
   var library = folder.load()
   folder.move_in()
+  folder.put_back()
 
   var sources = Sources(folder, library)
   (gone, intact) = look_over(edit sources, library)
   spare = find_spare(folder, edit sources, library, intact.sorted_by(earlier => earlier.file.name))
 
   for earlier in gone { library.prune(earlier.id, earlier.file) }
-  count = delete_all(folder, edit library, spare)
+  count = delete_all(edit folder, edit library, spare)
+  folder.sync_deletions()
   folder.save(library)
   publish.save_pages(folder, library)
   Console.print("Pruned {count}.")
@@ -90,18 +92,29 @@ fn find_latest(edit sources: Sources, library: Library, ids: [Id], leaving: Str)
 }
 
 // Returns how many files it deleted.
-fn delete_all(folder: Home, edit library: Library, spare: [Earlier]) -> Int {
+fn delete_all(edit folder: Home, edit library: Library, spare: [Earlier]) -> Int {
   var count = 0
   for earlier in spare {
     name = earlier.file.name
-    folder.delete_picture(earlier.file) catch e {
+    deletion = folder.delete_picture(earlier.file) catch e {
       warn("pictures/{name} stays, since it couldn't be deleted: {e.unquoted()}")
       continue
     }
 
-    Console.print("Deleted pictures/{name}")
+    match deletion {
+      :deleted => {
+        Console.print("Deleted pictures/{name}")
+        count += 1
+      }
+      :absent => {}
+      :changed => {
+        warn("an earlier version stays, since pictures/{name} is changed")
+        folder.note_damage(name)
+        continue
+      }
+    }
+
     library.prune(earlier.id, earlier.file)
-    count += 1
   }
 
   count

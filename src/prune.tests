@@ -1,6 +1,8 @@
 // These tests run the real main on a simulated disk. Only its downloads are given any settings.
 import file_details
 import io
+import sim
+import tasks
 import server/scenarios {
   CommandResult, Peers, main_host, peer_address, power_loss, remove_file, run_command, write_file,
 }
@@ -428,6 +430,86 @@ test "an export keeps a pruned version that the service has gone back to" {
     Peers.put_album("w", fake_service.FakeAlbum { title: "Wedding", pictures: ["p1", "p0"] })
     expect download().exit_code == 1 and export_wedding().exit_code == 1
     expect exported() == ["001 IMG_0.jpg: zero", "001 IMG_1.jpg: one"]
+  })
+}
+
+// ## Races
+
+const max_operations = 300
+
+// Prunes, and has her act before one of its file operations, each in turn.
+fn prune_while_she(act: concurrent fn()) -> CommandResult {
+  operation = each(1..=max_operations)
+  (run, acted) = sim.pause_at_file_operation(operation, 1m, () => prune_home(), _ => act())
+  if operation == max_operations { expect acted is none }  // So no operation was left out.
+  if acted is none { act() }
+  run
+}
+
+test "a file that she edits at any point in a pruning isn't deleted" {
+  set_time_limit(120s)
+  with_retouched(() => {
+    run = prune_while_she(() => write_file("home/pictures/IMG_0.jpg", "ZERO"))
+    expect saved_pictures().filter(file => file != "IMG_0.jpg: ZERO") == pruned_pictures
+    expect text_of("pictures/IMG_0.jpg") == "ZERO"
+    is_left = run.stderr.contains("IMG_0.jpg is changed")
+    expect run.exit_code == if is_left { 1 } else { 0 }
+    expect run.stdout
+      == output_for(if is_left { earlier_names_but(["IMG_0.jpg"]) } else { earlier_names })
+  })
+}
+
+test "a file that she deletes at any point in a pruning counts as pruned" {
+  set_time_limit(120s)
+  with_retouched(() => {
+    run = prune_while_she(() => io.remove("home/pictures/IMG_0.jpg"))
+
+    // If it went just as it was to be read, it couldn't be.
+    if run.stderr.contains("can't be read") {
+      expect prune_home().exit_code == 0
+    } else {
+      expect run.exit_code == 0
+    }
+
+    expect saved_pictures() == pruned_pictures
+    expect_all_forgotten()
+  })
+}
+
+test "a file that a stopped pruning was about to delete is put back, and judged again" {
+  with_retouched(() => {
+    aside = "home/.portfolio/pruning IMG_0.jpg"
+    io.rename("home/pictures/IMG_0.jpg", "home/.portfolio/pruning IMG_0.jpg")
+    if each(false, true) { expect download().exit_code == 0 }
+    if each(false, true) {
+      expect prune_home() == CommandResult { stdout: output_for(earlier_names) }
+    } else {
+      write_file(aside, "ZERO")
+      is_taken = each(false, true)
+      if is_taken { write_file("home/pictures/IMG_0.jpg", "her own") }
+      expect prune_home().exit_code == 1
+      expect saved_pictures().filter(file => not pruned_pictures.has(file)).join(", ")
+        == if is_taken { "IMG_0 (2).jpg: ZERO, IMG_0.jpg: her own" } else { "IMG_0.jpg: ZERO" }
+    }
+
+    expect files_below("home/.portfolio").keys().all(name => not name.starts_with("pruning"))
+  })
+}
+
+test "prunings, a download and an export that start together take turns, or say that it's busy" {
+  with_retouched(() => {
+    runs = simulate(only: [], () => tasks.map_index(4, at => match at {
+      0 => download()
+      1 => export_wedding()
+      else => prune_home()
+    }))
+
+    expect runs.any(run => run.exit_code == 0)
+    expect runs.all(
+      run => run.exit_code == 0 or (run.exit_code == 3 and run.stderr.contains("another run"))
+    )
+    expect (runs + [prune_home()]).sum(run => run.stdout.count("Deleted")) == 4
+    expect saved_pictures() == pruned_pictures
   })
 }
 
