@@ -139,4 +139,5 @@
 - A file is deleted by way of .portfolio/. If pruning is stopped just then, the next pruning puts it
   back first, with a number if its name has been taken.
 - A file that can't be deleted is left, and the rest go on. If the record or a page can't be saved,
-  pruning stops with 3. On a full disk it deletes first, to make room.
+  pruning stops with 3. On a full disk it deletes first, to make room, but leaves for its next run
+  any version that I have a copy of in pictures/.

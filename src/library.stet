@@ -23,7 +23,7 @@ pub data Picture {
   original: Original,           // the latest version that the catalog has named
   files: List<SavedFile> = [],  // the versions that are here, including replaced ones
   lost: List<LostFile> = [],
-  pruned: List<Original> = [],           // the versions that she has cleared out
+  pruned: List<Original> = [],           // the versions that pruning has deleted, or set out to
   numbers: Map<Checksum, Size> = Map(),  // of each version that has ever been here
   is_removed: Bool = false,
   outages: Size = 0,  // how many runs have given up on it because a server was down
@@ -146,7 +146,9 @@ pub fn Library.sought(self) -> Map<Original, List<Id>> {
     if picture.file() is none { sought.get_or_insert(picture.original, []).push(id) }
     for lost in picture.lost {
       version = lost.file.original
-      if version != picture.original { sought.get_or_insert(version, []).push(id) }
+      if version != picture.original and not picture.is_pruned(version) {
+        sought.get_or_insert(version, []).push(id)
+      }
     }
   }
 
@@ -338,12 +340,17 @@ pub fn Library.add_file(edit self, id: Id, file: SavedFile) {
   picture.pruned.retain(version => version != file.original)
 }
 
+// Records that an earlier version is no longer wanted, though its file may still be here.
+pub fn Library.mark_pruned(edit self, id: Id, version: Original) {
+  @pictures[id].pruned.push_unique(version)
+}
+
 // Records that an earlier version's file is gone for good. The version keeps its number.
 pub fn Library.prune(edit self, id: Id, file: SavedFile) {
   edit picture = @pictures[id]
   picture.files.retain(other => other != file)
   picture.lost.retain(lost => lost.file != file)
-  picture.pruned.push_unique(file.original)
+  @mark_pruned(id, file.original)
 }
 
 // Records that a file is no longer on the disk as it was saved. `classify_losses` says how.

@@ -1,4 +1,5 @@
 // Deletes the pictures' earlier versions from the local copy.
+import io
 import ./catalog { Id }
 import ./home { Home }
 import ./library { Library, SavedFile }
@@ -7,8 +8,8 @@ import ./publish
 import ./report { warn }
 import ./sources { Sources }
 
-// The file of one of a picture's earlier versions.
-data Earlier { id: Id, file: SavedFile }
+// The file of one of a picture's earlier versions, and whether one of hers has the same bytes.
+data Earlier { id: Id, file: SavedFile, has_copy: Bool = false }
 
 // Returns whether no earlier version is left.
 pub fn run(path: Path) -> Bool {
@@ -22,7 +23,8 @@ pub fn run(path: Path) -> Bool {
   spare = find_spare(folder, edit sources, library, intact.sorted_by(earlier => earlier.file.name))
 
   for earlier in gone { library.prune(earlier.id, earlier.file) }
-  count = delete_all(edit folder, edit library, spare)
+  leaving = save_intent(folder, edit library, spare)
+  count = delete_all(edit folder, edit library, leaving)
   folder.sync_deletions()
   folder.save(library)
   publish.save_pages(folder, library)
@@ -37,7 +39,7 @@ fn look_over(edit sources: Sources, library: Library) -> (List<Earlier>, List<Ea
     for file in picture.earlier_versions() {
       match sources.check_earlier(picture, file) {
         :gone => gone.push(Earlier { id, file })
-        :intact => intact.push(Earlier { id, file })
+        :intact(has_copy) => intact.push(Earlier { id, file, has_copy })
         :stays(why) => warn("an earlier version stays, since {why}")
       }
     }
@@ -89,6 +91,22 @@ fn find_latest(edit sources: Sources, library: Library, ids: [Id], leaving: Str)
   }
 
   files
+}
+
+// If the run is stopped, what it has deleted then isn't missed, and her copy of it isn't taken for
+// the same file renamed. Returns those that may go ahead, which on a full disk is all with no copy.
+fn save_intent(folder: Home, edit library: Library, spare: List<Earlier>) -> List<Earlier> {
+  if spare.is_empty() { return [] }
+  for earlier in spare { library.mark_pruned(earlier.id, earlier.file.original) }
+  folder.save(library) catch io.Error { reason: :full, .. } {
+    for earlier in spare.filter(earlier => earlier.has_copy) {
+      warn("pictures/{earlier.file.name} stays for the next run, since the disk was full")
+    }
+
+    return spare.filter(earlier => not earlier.has_copy)
+  }
+
+  spare
 }
 
 // Returns how many files it deleted.

@@ -4,7 +4,8 @@ import io
 import sim
 import tasks
 import server/scenarios {
-  CommandResult, Peers, main_host, peer_address, power_loss, remove_file, run_command, write_file,
+  CommandResult, Peers, main_host, peer_address, power_loss, remove_file, run_command,
+  start_command, wait_for, write_file,
 }
 import ./exported { exported, files_below }
 import ./fake_service { Flaw, Service }
@@ -81,8 +82,9 @@ fn earlier_names_but(left: [Text]) -> List<Text> {
   earlier_names.filter(name => not left.has(name))
 }
 
+// A page that a fault kept from being read counts as hers, so this follows the link to the album's.
 fn offered_versions() -> List<Text> {
-  page = page_at("albums/Wedding.html")
+  page = page_at(page_at("index.html").current.albums[0].path)
   (page.current.pictures + page.former.pictures).flat_map(tile => tile.earlier_versions)
 }
 
@@ -430,6 +432,82 @@ test "an export keeps a pruned version that the service has gone back to" {
     Peers.put_album("w", fake_service.FakeAlbum { title: "Wedding", pictures: ["p1", "p0"] })
     expect download().exit_code == 1 and export_wedding().exit_code == 1
     expect exported() == ["001 IMG_0.jpg: zero", "001 IMG_1.jpg: one"]
+  })
+}
+
+// ## Crashes and faults
+
+const her_files: List<Text> = ["A keeper.jpg: zero", "IMG_2.jpg: TWO"]
+
+test "whatever stops a pruning, her files and the latest versions stay, and the next finishes" {
+  set_time_limit(120s)
+  with_retouched(() => {
+    write_file("home/pictures/A keeper.jpg", "zero")
+    write_file("home/pictures/IMG_2.jpg", "TWO")
+    power_loss()
+    staying = (her_files + pruned_pictures).sorted()
+
+    run = simulate(() => prune_home())
+    expect run.exit_code != 0
+    if each(false, true) { power_loss() }
+    expect staying.all(file => saved_pictures().has(file))
+    if each(false, true) { expect download().exit_code == 0 }
+
+    left = earlier_names_but(["IMG_2.jpg"]).filter(name => {
+      files_in("pictures").has(name) or files_in(".portfolio").has("pruning {name}")
+    })
+
+    stderr = "portfolio: an earlier version stays, since pictures/IMG_2.jpg is changed\n"
+    expect prune_home() == CommandResult { exit_code: 1, stdout: output_for(left), stderr }
+    power_loss()
+    expect saved_pictures() == staying
+
+    remove_file("home/pictures/IMG_2.jpg")
+    expect prune_home() == CommandResult { stdout: "Pruned 0.\n" }
+    expect_all_forgotten()
+  })
+}
+
+test "whatever fails, a pruning that exits with 0 has finished for good" {
+  set_time_limit(120s)
+  with_retouched(() => {
+    power_loss()
+    run = simulate(() => prune_home())
+    if run.exit_code != 0 { expect prune_home().exit_code == 0 }
+    power_loss()
+    expect saved_pictures() == pruned_pictures
+    expect not files_in(".portfolio").any(name => name.starts_with("pruning"))
+    expect_all_forgotten()
+  })
+}
+
+test "what a stopped pruning has deleted isn't missed by a download or an export" {
+  with_first_versions(() => {
+    expect export_wedding().exit_code == 0
+    retouch_twice()
+    run = start_command("--prune home")
+    wait_for(1m, () => not files_in("pictures").has("IMG_2.jpg"))
+    run.signal(:kill)
+
+    expect export_wedding().stderr == "" and exported()[0] == "001 IMG_0.jpg: zero, final"
+    expect download().exit_code == 0 and lost_files().is_empty()
+  })
+}
+
+test "pruning makes room on a disk that's full" {
+  with_retouched(() => {
+    retouch([("p1", "x".repeat(50_000))])
+    retouch([("p1", "one")])
+    has_copy = each(false, true)
+    if has_copy { write_file("home/pictures/keeper.jpg", "zero") }
+    main_host().edit_disk(disk => { disk.free_bytes = 0 })
+    if has_copy {
+      run = prune_home()
+      expect run.exit_code == 1 and run.stderr.contains("IMG_0.jpg stays for the next run")
+    }
+
+    expect prune_home().exit_code == 0
+    expect saved_pictures().filter(file => file != "keeper.jpg: zero") == pruned_pictures
   })
 }
 

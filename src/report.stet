@@ -76,7 +76,12 @@ pub fn text(library: Library, troubles: Troubles, now: Moment) -> Text {
 
   var kept = List<Text>(), lacking = List<Text>(), lost_lines = List<Text>()
   for id, picture in library.pictures {
-    for lost in picture.lost { lost_lines.push(lost_line(id, picture, lost)) }
+    for lost in picture.lost {
+      // A pruning may have been stopped before it had taken the file out of the record.
+      if lost.loss is :absent and picture.is_pruned(lost.file.original) { continue }
+      lost_lines.push(lost_line(id, picture, lost))
+    }
+
     if not picture.is_removed { continue }
     for file in picture.files { kept.push("pictures/{file.name}") }
     if picture.file() is none { lacking.push("{picture.name} (id {id})") }

@@ -8,7 +8,7 @@ import ./original { Original }
 pub type Source = intact(name: Text) | lost(why: Text)
 
 // What has become of an earlier version's file.
-pub type Fate = intact | gone | stays(why: Text)
+pub type Fate = intact(has_copy: Bool) | gone | stays(why: Text)
 
 // It remembers its answers, so that a picture in several albums is only checked once.
 pub type Sources {
@@ -75,13 +75,15 @@ pub fn Sources.check_earlier(edit self, picture: Picture, file: SavedFile) -> Fa
   if @sizes.has(file.name) and not is_reused {
     found = @folder.examine_picture(file.name) else return :stays(@note(file.name, "can't be read"))
     if found == file.original {
-      return if file.is_hers { hers(file.name) } else { :intact }
+      if file.is_hers { return hers(file.name) }
+      return :intact(@recognize(found) is not none)
     }
 
     if found != picture.original { return :stays(@note(file.name, "is changed")) }
     @recognized[found] = file.name  // She has moved the latest over it.
   }
 
+  if picture.is_pruned(file.original) { return :gone }
   if @recognize(file.original) is some(name) { hers(name) } else { :gone }
 }
 
