@@ -1,7 +1,7 @@
 // Two pictures whose files she damages, takes away and restores, and a plain model of what each run
 // should make of that. It's written from NOTES.md, and calls none of the program's code.
 import file_details
-import server/scenarios { read_file, remove_file, write_file }
+import server/scenarios { CommandResult, read_file, remove_file, write_file }
 import ./fake_service { FakePicture }
 import ./model { Word }
 import ./visitor { caption_rows, files_in, page_at, read_report, text_of }
@@ -21,7 +21,15 @@ pub type Event =
   | restore(Pick, is_renamed: Bool)
 
 // No two versions have the same bytes, but they all have the same size.
-data Version { id: Text, bytes: Text, file: Text, is_lost: Bool = false, is_absent: Bool = false }
+data Version {
+  id: Text,
+  bytes: Text,
+  file: Text,
+  is_lost: Bool = false,
+  is_absent: Bool = false,
+  is_pruned: Bool = false,  // It's then lost and absent too, but isn't missed.
+  is_hers: Bool = false,    // She gave the file its name.
+}
 
 pub data FilesModel {
   pictures: Map<Text, FakePicture>,  // as the service has them
@@ -116,13 +124,19 @@ fn FilesModel.look_over(edit self, disk: Map<Text, Text>, verify: Bool) {
   for file, bytes in disk {
     if @is_in_use(file) or @locked.has(file) { continue }
     at = @versions.find_where(version => version.is_lost and version.bytes == bytes) else continue
-    @versions[at] = Version { id: @versions[at].id, bytes, file }
+    was = @versions[at]
+    is_listed = not @is_removed(was.id) and @pictures[was.id].bytes == bytes
+    if was.is_pruned and not @is_latest(was) and not is_listed { continue }
+    is_hers = if was.is_pruned { file.starts_with("Her") } else { was.is_hers or file != was.file }
+    @versions[at] = Version { id: was.id, bytes, file, is_hers }
   }
 
   // What has an absent file's name is a bad copy of it, unless it's another original.
   for at in 0..@versions.size {
     file = @versions[at].file
-    if disk.has(file) and not @is_in_use(file) { @versions[at].is_absent = false }
+    if disk.has(file) and not @is_in_use(file) and not @versions[at].is_pruned {
+      @versions[at].is_absent = false
+    }
   }
 }
 
@@ -135,7 +149,7 @@ fn FilesModel.expect_downloads(edit self, before: Map<Text, Text>) {
   expect new_files.values().sorted() == wanted.map(id => @latest[id])
 
   // A file that only she can bring back still has its name.
-  for version in @versions {
+  for version in @versions.filter(version => not version.is_pruned) {
     if @is_removed(version.id) or not @is_latest(version) { expect not new_files.has(version.file) }
   }
 
@@ -158,7 +172,7 @@ fn FilesModel.expect_downloads(edit self, before: Map<Text, Text>) {
 }
 
 fn FilesModel.expect_lost_files_named(self) {
-  lines = @versions.filter(version => version.is_lost).map(version => {
+  lines = @versions.filter(version => version.is_lost and not version.is_pruned).map(version => {
     state = if version.is_changed() { "changed" } else { "absent" }
     start = "pictures/{version.file} is {state} (id {version.id}"
     if not @is_latest(version) { return "{start}, an earlier version)" }
@@ -184,6 +198,50 @@ fn FilesModel.expect_only_good_files_offered(self) {
     )
     expect tile.earlier_versions == earlier.map(version => "pictures/{version.file}")
   }
+}
+
+// Checks a pruning that has just ended.
+pub fn FilesModel.expect_pruning(edit self, before: Map<Text, Text>, run: CommandResult) {
+  var deleted = List<Text>(), pruned = List<Int>(), left = 0
+  for at, version in @versions {
+    if version.is_pruned or @is_latest(version) { continue }
+    has_name = before.has(version.file) and not (version.is_lost and @is_in_use(version.file))
+    found = if @locked.has(version.file) { none } else { before.get(version.file) }
+    if not has_name or found == @latest[version.id] {
+      if @has_stray(before, version.bytes) { left += 1 } else { pruned.push(at) }
+    } else if found == version.bytes and not version.is_hers and @has_latest(before, version.id) {
+      deleted.push(version.file)
+      pruned.push(at)
+    } else {
+      left += 1
+    }
+  }
+
+  expect on_disk() == before.filter((file, _) => not deleted.has(file))
+  expect run.stdout
+    == deleted.sorted().map(file => "Deleted pictures/{file}\n").join("")
+      + "Pruned {deleted.size}.\n"
+  expect run.exit_code == min(left, 1) and run.stderr.lines().size == left
+
+  for at in pruned {
+    @versions[at] = Version { ..@versions[at], is_lost: true, is_absent: true, is_pruned: true }
+  }
+
+  @expect_only_good_files_offered()
+}
+
+// Whether a readable file that no version is using has those bytes.
+fn FilesModel.has_stray(self, disk: Map<Text, Text>, bytes: Str) -> Bool {
+  disk.any((file, found) => found == bytes and not @locked.has(file) and not @is_in_use(file))
+}
+
+// Whether a readable file has the picture's latest bytes, under a name that isn't another's.
+fn FilesModel.has_latest(self, disk: Map<Text, Text>, id: Str) -> Bool {
+  disk.any(
+    (file, found) => found == @latest[id]
+      and not @locked.has(file)
+      and not @versions.any(other => other.id != id and other.file == file and not other.is_lost)
+  )
 }
 
 fn FilesModel.is_latest(self, version: Version) -> Bool { @latest[version.id] == version.bytes }

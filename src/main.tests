@@ -1031,6 +1031,27 @@ test "whatever she does to the files, each run reports and offers them as the mo
   })
 }
 
+// The model doesn't follow the notes of damage that a pruning leaves, so a --verify comes next.
+test "whatever she does to the files, each pruning deletes and leaves them as the model does" (
+  visits: [(files_model.PictureId, library_model.Word, [Event; 2], Bool); 8],
+) {
+  set_time_limit(120s)
+  with_service(() => {
+    var model = FilesModel.new()
+    expect_run_like_files_model(edit model, verify: false)
+    for (id, word, events, prunes) in visits {
+      model.apply(:replace(id, word))
+      for event in events { model.apply(event) }
+      if prunes {
+        before = files_model.on_disk()
+        model.expect_pruning(before, run_command("--prune home"))
+      }
+
+      expect_run_like_files_model(edit model, verify: prunes)
+    }
+  })
+}
+
 fn expect_run_like_files_model(edit model: FilesModel, verify: Bool) {
   top = FakeAlbum { title: "", pictures: model.listed() }
   Peers.put_library(Map.of_pairs([("top", top)]), model.pictures, Set())
