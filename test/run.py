@@ -65,6 +65,22 @@ def check_export(service, folder, ids):
     assert [sha256_of(f"{folder}/{file}") for file in files] == [service.pictures[id].original["sha256"] for id in ids]
 
 
+def retouch_and_prune(service, folder):
+    """Replaces every picture, and clears out the versions that it had. Pruning is given no settings."""
+    earlier = sorted(os.listdir(f"{folder}/pictures"), key=str.encode)
+    for id, picture in service.pictures.items():
+        repeats = picture.size // len(picture.block)
+        service.pictures[id] = Picture(picture.name, picture.block[::-1], repeats, picture.caption)
+    finish(service, folder)
+
+    started = time.monotonic()
+    command = [os.environ["PROGRAM"], "--prune", folder]
+    lines = subprocess.run(command, env={}, stdout=subprocess.PIPE, text=True, check=True).stdout.splitlines()
+    assert lines == [f"Deleted pictures/{name}" for name in earlier] + [f"Pruned {len(earlier)}."]
+    print(f"--prune {folder}: {lines[-1]} ({time.monotonic() - started:.1f} s)")
+    check_copy(service, folder)
+
+
 def many_pictures(count):
     """A hundred names are shared among all the pictures, and each picture is in two albums."""
     pictures = {
@@ -89,6 +105,10 @@ def many_pictures(count):
     check_export(service, "many out", ids)
     check_export(service, "many out/Trip (2)", albums["a100"][2])
 
+    retouch_and_prune(service, "many")
+    export("many", 2 * count)
+    check_export(service, "many out", ids)
+
 
 def large_picture(megabytes):
     """It outlasts its links, and the first run is killed halfway."""
@@ -112,6 +132,9 @@ def large_picture(megabytes):
     export("large", 1)
     export("large", 0)
     check_export(service, "large out", ["large"])
+
+    service.bytes_per_second = None
+    retouch_and_prune(service, "large")
 
 
 count, megabytes = map(int, sys.argv[1:] or (2000, 200))
