@@ -10,7 +10,7 @@ import ./original { Original }
 import ./problem { Problem }
 import ./report { warn }
 import ./selection
-import ./sources { Sources, was_found }
+import ./sources { Sources, covers, was_found }
 
 // Returns whether the export is complete.
 pub fn run(home_path: Path, dest_path: Path, album: Text?, with_removed: Bool) -> Bool {
@@ -61,8 +61,11 @@ pub fn run(home_path: Path, dest_path: Path, album: Text?, with_removed: Bool) -
     last Home.load returned library and is_latest(written, library)
   }
 
-  // An exported picture is only removed once the local copy has been found to have it.
-  claim before Dest.remove_file(out, path) { is_spare(out, path) }
+  // An exported picture is only removed once the local copy has been found to have it, or
+  // another version of it if that one is pruned.
+  claim before Dest.remove_file(out, path) {
+    last Home.load returned library and is_spare(library, out, path)
+  }
 
   claim if succeeds and result { has_delivered_all() }
 
@@ -79,6 +82,11 @@ pub fn run(home_path: Path, dest_path: Path, album: Text?, with_removed: Bool) -
   found = Found { intact: out.intact, albums: out.manifest.albums, staying: hers + last_copies }
 
   var plan = layout.plan(library, chosen, found)
+  prove identical(sources.library, library)
+  prove every version: Original {
+    if sources.trusts(version) { was_found(version) }
+  }
+
   remove_leftovers(local, edit sources, edit out, plan)
   make_folders(edit out, plan)
   count = copy_pictures(local, edit sources, edit out, edit plan)
@@ -108,6 +116,7 @@ fn is_whole(plan: [Folder], library: Library, out: Dest) -> Bool {
 // The exported pictures that the local copy no longer has intact.
 fn find_last_copies(edit sources: Sources, out: Dest) -> List<Text> {
   claim sources.trusts_only_found(old sources)
+  claim identical(sources.library, (old sources).library)
 
   var last_copies = List<Text>()
   for path, written in out.intact {
@@ -123,9 +132,7 @@ fn find_last_copies(edit sources: Sources, out: Dest) -> List<Text> {
 // This comes before any copying, so that the names and the room are free.
 fn remove_leftovers(local: Home, edit sources: Sources, edit out: Dest, plan: [Folder]) {
   claim before Dest.remove_file(from, path) {
-    if from.intact.get(path) is some(written) and written.picture is not none {
-      (old sources).trusts(written.original) or was_found(written.original)
-    }
+    if from.intact.get(path) is some(written) { is_covered(old sources, written) }
   }
 
   claim out.holds_only_delivered(old out)
@@ -141,10 +148,9 @@ fn remove_leftovers(local: Home, edit sources: Sources, edit out: Dest, plan: [F
   var leftovers = List<Text>(), other_copies = List<Text>()
   for path, written in out.intact {
     invariant sources.trusts_only_found(old sources)
+    invariant identical(sources.library, (old sources).library)
     invariant every leftover in leftovers {
-      if out.intact.get(leftover) is some(spare) and spare.picture is not none {
-        (old sources).trusts(spare.original) or was_found(spare.original)
-      }
+      if out.intact.get(leftover) is some(spare) { is_covered(old sources, spare) }
     }
 
     if needed.has(path) { continue }
@@ -268,9 +274,21 @@ spec fn is_latest(written: Written, library: Library) -> Bool {
   written.picture is some(id) and library.pictures.get(id)?.original == written.original
 }
 
-spec fn is_spare(out: Dest, path: Str) -> Bool {
-  if out.intact.get(path) is some(written) and written.picture is not none {
-    was_found(written.original)
+spec fn is_spare(library: Library, out: Dest, path: Str) -> Bool {
+  if out.intact.get(path) is some(written) and written.picture is some(id) {
+    any cover: Original {
+      covers(library, id, written.original, cover) and was_found(cover)
+    }
+  }
+}
+
+// The same, for a step that's given what has been found so far.
+spec fn is_covered(found: Sources, written: Written) -> Bool {
+  if written.picture is some(id) {
+    any cover: Original {
+      covers(found.library, id, written.original, cover)
+        and (found.trusts(cover) or was_found(cover))
+    }
   }
 }
 

@@ -314,6 +314,15 @@ pub type Deletion = deleted | absent | changed
 
 // She may edit the file at any moment, so it's moved out of her way and then checked again.
 pub fn Home.delete_picture(edit self, file: SavedFile) -> Deletion {
+  // What's deleted was just read, and found to be the version that the file was saved as.
+  claim before io.Folder.remove(_, removed, _) {
+    last examine(_, removed) returned found and found == file.original
+  }
+
+  claim before io.Folder.rename_new(_, from, _, _, _) {
+    from == "pictures/{file.name}" or from == ".portfolio/pruning {file.name}"
+  }
+
   aside = "{aside_prefix}{file.name}"
   @folder.rename_new("pictures/{file.name}", aside, durable: false) catch io.Error(e) {
     if e.reason is :missing { return :absent }

@@ -342,6 +342,10 @@ pub fn Library.add_file(edit self, id: Id, file: SavedFile) {
 
 // Records that an earlier version is no longer wanted, though its file may still be here.
 pub fn Library.mark_pruned(edit self, id: Id, version: Original) {
+  claim every each_id, was in old @pictures {
+    @pictures.get(each_id) is some(now) and identical(now, Picture { ..was, pruned: now.pruned })
+  }
+
   @pictures[id].pruned.push_unique(version)
 }
 

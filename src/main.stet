@@ -234,7 +234,9 @@ fn run_prune(options: Options) -> u8 {
 
 fn main() -> u8 {
   claim if result == 0 {
-    rules.has_saved_whole_copy() or (not run called and export.has_delivered_all())
+    rules.has_saved_whole_copy()
+      or (not run called and not prune.run called and export.has_delivered_all())
+      or (not run called and not export.run called and prune.has_saved_only_latest())
   }
 
   options = cli.read<Options>("portfolio") catch e { return cli.report(e) }

@@ -2,18 +2,62 @@
 import io
 import ./catalog { Id }
 import ./home { Home }
-import ./library { Library, SavedFile }
+import ./library { Library, Picture, SavedFile }
 import ./original { Original }
 import ./publish
 import ./report { warn }
-import ./sources { Sources }
+import ./sources { Sources, was_found }
 
 // The file of one of a picture's earlier versions, and whether one of hers has the same bytes.
 data Earlier { id: Id, file: SavedFile, has_copy: Bool = false }
 
 // Returns whether no earlier version is left.
-pub fn run(path: Path) -> Bool {
-  var folder = home.open_recorded(path)
+pub fn run(home_path: Path) -> Bool {
+  // A file only leaves pictures/ by way of `delete_picture`, and only comes back by `rename_new`,
+  // which replaces nothing.
+  claim never uses files except [
+    files.read,
+    io.Folder.open_to_edit,
+    io.Folder.lock,
+    io.Folder.make_folders,
+    io.Folder.sync,
+    io.Folder.sync_all,
+    io.Folder.save,
+    io.Folder.remove,
+    io.Folder.rename_new,
+  ]
+
+  claim never uses io.Folder.rename_new except [Home.delete_picture, Home.put_back]
+  claim never uses io.Folder.remove except [Home.delete_picture, publish.save_pages]
+
+  // Outside .portfolio/, only the pages are replaced or removed.
+  claim before io.Folder.save(_, path, _, _, _) {
+    path.starts_with(".portfolio/")
+      or path == "index.html"
+      or (path.starts_with("albums/")
+        and last Home.list_albums returned files
+        and not files.others.any(name => path == "albums/{name}"))
+  }
+
+  claim before io.Folder.remove(_, path, _) {
+    path.starts_with(".portfolio/pruning ")
+      or path == "index.html"
+      or (last Home.list_albums returned files and files.pages.any(name => path == "albums/{name}"))
+  }
+
+  claim before Home.delete_picture(_, file) {
+    last Home.load returned loaded and any id, _ in loaded.pictures { is_spare(loaded, id, file) }
+  }
+
+  claim before Home.save(_, record) {
+    last Home.load returned loaded and keeps_latest(loaded, record)
+  }
+
+  // The record only lets go of a file that's gone.
+  claim before Library.prune(_, _, file) { was_gone(file) }
+  claim if succeeds and result { has_saved_only_latest() }
+
+  var folder = home.open_recorded(home_path)
   var library = folder.load()
   folder.move_in()
   folder.put_back()
@@ -22,8 +66,18 @@ pub fn run(path: Path) -> Bool {
   (gone, intact) = look_over(edit sources, library)
   spare = find_spare(folder, edit sources, library, intact.sorted_by(earlier => earlier.file.name))
 
-  for earlier in gone { library.prune(earlier.id, earlier.file) }
+  spec as_loaded = library
+  prove every earlier in spare { is_spare(as_loaded, earlier.id, earlier.file) }
+  for earlier in gone {
+    invariant keeps_latest(as_loaded, library)
+
+    library.prune(earlier.id, earlier.file)
+  }
+
   leaving = save_intent(folder, edit library, spare)
+  prove every earlier in leaving { is_spare(as_loaded, earlier.id, earlier.file) }
+  prove keeps_latest(as_loaded, library)
+  prove has_no_latest(leaving, library)
   count = delete_all(edit folder, edit library, leaving)
   folder.sync_deletions()
   folder.save(library)
@@ -34,6 +88,19 @@ pub fn run(path: Path) -> Bool {
 
 // The earlier versions that are gone already, and those that are as they were saved.
 fn look_over(edit sources: Sources, library: Library) -> (List<Earlier>, List<Earlier>) {
+  claim sources.trusts_only_found(old sources)
+  claim if succeeds {
+    every earlier in result.0 {
+      is_earlier(library, earlier.id, earlier.file) and was_gone(earlier.file)
+    }
+  }
+
+  claim if succeeds {
+    every earlier in result.1 {
+      is_earlier(library, earlier.id, earlier.file) and not earlier.file.is_hers
+    }
+  }
+
   var gone = List<Earlier>(), intact = List<Earlier>()
   for id, picture in library.pictures {
     for file in picture.earlier_versions() {
@@ -55,11 +122,22 @@ fn find_spare(
   library: Library,
   intact: [Earlier],
 ) -> List<Earlier> {
+  claim if succeeds {
+    every earlier in result {
+      intact.has(earlier) and is_backed(library, old sources, earlier.id)
+    }
+  }
+
   var by_latest = Map<Original, List<Id>>()
   for id, picture in library.pictures { by_latest.get_or_insert(picture.original, []).push(id) }
 
   var spare = List<Earlier>(), latest_files = List<Text>()
   for earlier in intact {
+    invariant sources.trusts_only_found(old sources)
+    invariant every chosen in spare {
+      intact.has(chosen) and is_backed(library, old sources, chosen.id)
+    }
+
     // One picture's earlier version may have the same bytes as another's latest.
     ids = [earlier.id] + (by_latest.get(earlier.file.original) else [])
     found = find_latest(edit sources, library, ids, earlier.file.name) catch Needed(needed) {
@@ -79,8 +157,16 @@ data Needed { why: Text }
 
 // The files that hold these pictures' latest versions, none of which may be `leaving`.
 fn find_latest(edit sources: Sources, library: Library, ids: [Id], leaving: Str) -> List<Text> {
+  claim sources.trusts_only_found(old sources)
+  claim if succeeds {
+    every id in ids { is_backed(library, old sources, id) }
+  }
+
   var files = List<Text>()
-  for id in ids {
+  for at, id in ids {
+    invariant sources.trusts_only_found(old sources)
+    invariant every done in ids[..at] { is_backed(library, old sources, done) }
+
     picture = library.pictures[id]
     latest = "the latest version of {picture.name} (id {id})"
     match sources.find(id, picture.original) {
@@ -96,8 +182,22 @@ fn find_latest(edit sources: Sources, library: Library, ids: [Id], leaving: Str)
 // If the run is stopped, what it has deleted then isn't missed, and her copy of it isn't taken for
 // the same file renamed. Returns those that may go ahead, which on a full disk is all with no copy.
 fn save_intent(folder: Home, edit library: Library, spare: List<Earlier>) -> List<Earlier> {
+  claim keeps_latest(old library, library)
+  claim before Home.save(_, record) { keeps_latest(old library, record) }
+  claim if succeeds {
+    every earlier in result { spare.has(earlier) }
+  }
+
   if spare.is_empty() { return [] }
-  for earlier in spare { library.mark_pruned(earlier.id, earlier.file.original) }
+  for earlier in spare {
+    invariant every id, was in (old library).pictures {
+      library.pictures.get(id) is some(now)
+        and identical(now, Picture { ..was, pruned: now.pruned })
+    }
+
+    library.mark_pruned(earlier.id, earlier.file.original)
+  }
+
   folder.save(library) catch io.Error { reason: :full, .. } {
     for earlier in spare.filter(earlier => earlier.has_copy) {
       warn("pictures/{earlier.file.name} stays for the next run, since the disk was full")
@@ -111,8 +211,12 @@ fn save_intent(folder: Home, edit library: Library, spare: List<Earlier>) -> Lis
 
 // Returns how many files it deleted.
 fn delete_all(edit folder: Home, edit library: Library, spare: [Earlier]) -> Int {
+  claim if has_no_latest(spare, old library) { keeps_latest(old library, library) }
+
   var count = 0
   for earlier in spare {
+    invariant if has_no_latest(spare, old library) { keeps_latest(old library, library) }
+
     name = earlier.file.name
     deletion = folder.delete_picture(earlier.file) catch e {
       warn("pictures/{name} stays, since it couldn't be deleted: {e.unquoted()}")
@@ -136,4 +240,61 @@ fn delete_all(edit folder: Home, edit library: Library, spare: [Earlier]) -> Int
   }
 
   count
+}
+
+// ## Terms for the claims
+
+// The record names that file for a version of the picture, and not for its latest.
+spec fn is_earlier(library: Library, id: Id, file: SavedFile) -> Bool {
+  library.pictures.get(id) is some(picture)
+    and file.original != picture.original
+    and (picture.files.has(file) or picture.lost.any(lost => lost.file == file))
+}
+
+// A download named it too, and a file in pictures/ has been read and found to be the latest
+// version.
+spec fn is_spare(library: Library, id: Id, file: SavedFile) -> Bool {
+  is_earlier(library, id, file)
+    and not file.is_hers
+    and library.pictures.get(id) is some(picture)
+    and was_found(picture.original)
+}
+
+// The picture's latest version has been found, or was already trusted.
+spec fn is_backed(library: Library, found: Sources, id: Id) -> Bool {
+  library.pictures.get(id) is some(picture)
+    and (found.trusts(picture.original) or was_found(picture.original))
+}
+
+spec fn has_no_latest(files: [Earlier], library: Library) -> Bool {
+  every earlier in files {
+    library.pictures.get(earlier.id)?.original != earlier.file.original
+  }
+}
+
+spec fn was_gone(file: SavedFile) -> Bool {
+  (any Sources.check_earlier(_, _, checked) returned :gone { checked == file })
+    or any Home.delete_picture(_, deleted) returned deletion {
+      deleted == file and deletion is not :changed
+    }
+}
+
+// Each picture has the same caption, latest version and numbers, and all it knew of that version.
+spec fn keeps_latest(loaded: Library, record: Library) -> Bool {
+  every id, was in loaded.pictures {
+    record.pictures.get(id) is some(now)
+      and now.caption == was.caption
+      and now.original == was.original
+      and identical(now.numbers, was.numbers)
+      and (every file in was.files { file.original != was.original or now.files.has(file) })
+      and every lost in was.lost { lost.file.original != was.original or now.lost.has(lost) }
+  }
+}
+
+// The record that was saved last has no earlier version, whether here or lost.
+pub spec fn has_saved_only_latest() -> Bool {
+  last Home.save(_, record) returned _ and every _, picture in record.pictures {
+    (every file in picture.files { file.original == picture.original })
+      and every lost in picture.lost { lost.file.original == picture.original }
+  }
 }

@@ -13,7 +13,7 @@ pub type Fate = intact(has_copy: Bool) | gone | stays(why: Text)
 // It remembers its answers, so that a picture in several albums is only checked once.
 pub type Sources {
   folder: read Home,
-  library: read Library,
+  pub readonly library: read Library,
   sizes: Map<Text, Int?>,
   recorded: Set<Text>,
   // the files that aren't in the record and haven't been read, by size
@@ -23,6 +23,7 @@ pub type Sources {
 }
 
 pub fn Sources.new(folder: Home, library: Library) -> Sources {
+  claim if succeeds { identical(result.library, library) }
   claim if succeeds {
     every version: Original { not result.trusts(version) }
   }
@@ -51,6 +52,14 @@ pub fn Sources.find(edit self, id: Id, version: Original) -> Source {
 // The file that makes an exported copy of that version spare. She no longer wants a pruned version,
 // so any other of its picture will do.
 pub fn Sources.find_cover(edit self, id: Id, version: Original) -> Source {
+  claim @trusts_only_found(old self)
+  claim identical(@library, old @library)
+  claim if succeeds and result is :intact(_) {
+    any cover: Original {
+      covers(@library, id, version, cover) and ((old self).trusts(cover) or was_found(cover))
+    }
+  }
+
   picture = @library.pictures.get(id) else return @find(id, version)
   if not picture.is_pruned(version) { return @find(id, version) }
 
@@ -71,6 +80,9 @@ pub fn Sources.give_up_on(edit self, id: Id, version: Original, name: Str) -> Te
 }
 
 pub fn Sources.check_earlier(edit self, picture: Picture, file: SavedFile) -> Fate {
+  claim @trusts_only_found(old self)
+  claim if succeeds and result is :intact(_) { not file.is_hers }
+
   is_reused = not picture.files.has(file) and @recorded.has(file.name)
   if @sizes.has(file.name) and not is_reused {
     found = @folder.examine_picture(file.name) else return :stays(@note(file.name, "can't be read"))
@@ -136,6 +148,15 @@ fn Sources.recognize(edit self, version: Original) -> Text? {
 // A file in pictures/ was read, and found to be that version.
 pub spec fn was_found(version: Original) -> Bool {
   any Home.examine_picture(_, _) returned found { found == version }
+}
+
+// It's that version, or else that one is pruned and it's one of the same picture's others.
+pub spec fn covers(library: Library, id: Id, version: Original, cover: Original) -> Bool {
+  cover == version
+    or (library.pictures.get(id) is some(picture)
+      and version != picture.original
+      and picture.pruned.has(version)
+      and (cover == picture.original or picture.files.any(file => file.original == cover)))
 }
 
 // It may call that version intact without reading it again.
