@@ -133,6 +133,8 @@
   is free for any download. If I put it back in pictures/, it's a file that I added.
 - An earlier version that I've deleted counts as pruned, without being printed or counted. So does
   one whose name now belongs to its picture's latest version, or to another file in the record.
+- A file counts as renamed or added if a download recognized it under another name than it had. If
+  the record has no name for it, that's any name that a download wouldn't give it today.
 - Pruning reads each earlier version, and its picture's latest. Damage is noted as by an export.
 - An earlier version also stays if it's the only intact file with another picture's latest bytes.
 - Pruning rewrites the pages, but leaves captions.csv and report.txt.

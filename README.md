@@ -51,7 +51,8 @@ after `--verify`.
 
 Run it again to bring DEST up to date, also after a stop or a power cut. It removes what it wrote that
 no longer belongs, but keeps files that you added or edited, and any picture that FOLDER no longer has
-intact. An album keeps its folder while its title and parent are the same. DEST/.portfolio-export/
+intact. A pruned version is removed too, unless FOLDER has no version of its picture intact.
+An album keeps its folder while its title and parent are the same. DEST/.portfolio-export/
 records what the exports wrote, so leave it there if you'll export to that folder again.
 
 | Exit code | When |
@@ -61,11 +62,31 @@ records what the exports wrote, so leave it there if you'll export to that folde
 | 2 | The options don't go together, or no album has that name, or several do |
 | 3 | FOLDER has no usable record, either folder is in use or inside the other, DEST holds anything but an export of the same album, or a disk is full or fails |
 
+## Pruning earlier versions
+    tmp/main --prune FOLDER
+
+This deletes from pictures/ every version but the one that the service named last, for removed
+pictures too, and needs no settings or servers. It prints each file that it deletes. The pages stop
+offering those at once, and report.txt is left until the next download. Versions that you've deleted
+by hand count as pruned, so reports stop listing them. The other files keep their names, and a pruned
+version is downloaded again if the service goes back to it. After a stop, just run it again.
+
+It leaves an earlier version, and says why on standard error, if you've edited or renamed it, if it
+can't be read or deleted, or if the picture's latest version isn't here intact. Delete that file
+yourself if you want it gone, and prune again.
+
+| Exit code | When |
+|-|-|
+| 0 | No earlier version is left |
+| 1 | It had to leave one |
+| 2 | It was given another option |
+| 3 | FOLDER has no usable record or is in use, and nothing was changed. Or else the disk failed, or the record or a page couldn't be saved |
+
 ## What's proved
 The numbers are those of the rules in NOTES.md. The proofs are about the *record*, which is the
 program's list of pictures and their files, and about what a run asks of the servers and the disk.
-They'd also hold of a program that never downloaded or exported anything, so that it finishes is only
-tested. Exports have their own headings, and all before those is about downloads.
+They'd also hold of a program that never downloaded, exported or deleted anything, so that it finishes
+is only tested. Exports and pruning have their own headings, and all before those is about downloads.
 
 **Each picture is downloaded once (1).**
 - A picture is never requested in a version that the record had for it when the downloads began, or
@@ -146,7 +167,8 @@ and at least one. Working out the budget from the speed is only tested.
   folders, removes empty ones, and moves files to names that are free.
 - To remove a file, it moves it into its hidden folder. It only deletes it there if it then reads as
   the bytes that the export has on record for that path.
-- It only removes a picture after it has read a file in pictures/ with that size and checksum.
+- It only removes a picture after it has read a file in pictures/ with that size and checksum. If the
+  record has that version as pruned, the file may be another version of the same picture.
 - Only tested: that the export's record has only what exports wrote, that any other file is moved
   back, even after a stop, and that nothing changes in FOLDER but the notes of damage.
 
@@ -157,8 +179,23 @@ and at least one. Working out the budget from the speed is only tested.
 - Only tested: that a download records those gaps, choosing the album, what `--removed` adds, that an
   album has a folder in each of its parents, and that a picture isn't removed after it was found.
 
+**Pruning deletes no latest version, and nothing of yours (14).**
+- It only deletes a file from pictures/ that the record names for an earlier version of a picture, and
+  doesn't mark as named by you. It has first read a file there with the size and checksum of that
+  picture's latest version.
+- It moves the file into .portfolio/, and only deletes it there if it then reads as that earlier
+  version. That check runs on every file.
+- Outside .portfolio/, it only replaces or removes the pages, and never captions.csv or report.txt.
+- Every record that it saves has each picture with the same caption, latest version and version
+  numbers, and with the latest version's file, or the loss of it.
+- It only exits with 0 if the record that it saved last has no file of an earlier version, whether here
+  or lost. It only drops one from the record after deleting it, or judging it to be gone.
+- Only tested: that judgment, that a download marks the files that you named, that an edited file is
+  moved back, that the latest version's file is a different one and is synced, and that a file stays
+  if it's the only one with another picture's latest bytes.
+
 ## What's only tested
-All of rule 7, about stopping and resuming, and that the other pictures come home despite a bad entry
+All of rules 7 and 15, about stopping and resuming, and that the other pictures come home despite a bad entry
 or an unreadable file (8). Also the versions' numbers, renewing links, retries, small disks, that the
 token and links don't leak, and all that's in the pages, captions.csv and report.txt.
 - The tests run the whole program against a fake service, and add kills, power cuts, disk errors and
@@ -175,9 +212,12 @@ token and links don't leak, and all that's in the pages, captions.csv and report
   each single fault, and a file is added, edited or damaged before each of an export's file
   operations. A model with three albums and three pictures follows drawn changes to the library,
   damage in FOLDER, and edits in DEST.
+- For pruning, also the output, the refusals, the pages, and what later downloads and exports make of
+  it. It's tried with each single fault, on a full disk, and with a file edited or deleted before each
+  of its file operations. The second model follows it through drawn histories.
 - test/run.py runs the built program against the demo service. It has never met a real service.
 
 By hand, on the loopback address, 50,000 small pictures took 55 s, and a second run 1.2 s. A 5 GB
 file was killed halfway, and resumed.
 Exporting those pictures, each in two albums, took 19 s, and 2 s when nothing had changed. A 3 GB file
-took 10 s.
+took 10 s. Pruning 50,000 earlier versions took 7 s, and one of 3 GB took 9 s.
