@@ -85,16 +85,18 @@ yourself if you want it gone, and prune again.
 ## What's proved
 The numbers are those of the rules in NOTES.md. The proofs are about the *record*, which is the
 program's list of pictures and their files, and about what a run asks of the servers and the disk.
-They'd also hold of a program that never downloaded, exported or deleted anything, so that it finishes
-is only tested. Exports and pruning have their own headings, and all before those is about downloads.
+Three things that they all rely on are only tested: that files are read and hashed correctly, that
+the record loads as it was saved, and that a run gets its work done. A program that never downloaded,
+exported or deleted anything would meet the proofs too.
 
+### Downloads
 **Each picture is downloaded once (1).**
 - A picture is never requested in a version that the record had for it when the downloads began, or
   again once this run has saved it, however many albums it's in.
 - The record only stops counting on a saved file if it was found to be absent, changed or unreadable.
 - No response from the file server makes an unfinished download shorter.
-- Only tested: that the record loads as it was saved, that a file which a stopped run didn't record
-  is found again, and that a broken transfer asks only for the bytes that it lacks.
+- Only tested: that a file which a stopped run didn't record is found again, and that a broken
+  transfer asks only for the bytes that it lacks.
 
 **Versions aren't joined, and only originals are kept (2, 3).**
 - No bytes are added to a download unless their response had the ETag that the link named. That link
@@ -102,9 +104,8 @@ is only tested. Exports and pruning have their own headings, and all before thos
 - A download is only moved into pictures/ after it has been read back, and found to have the size and
   SHA-256 that it was meant to have. That check runs on every download.
 - A file only enters the record as the version that it was read and found to be.
-- Only tested: that the lookup finds the right link, that bytes are written at the right place, that
-  a whole download which an earlier run left is copied unchanged, and that the reading and hashing
-  are right.
+- Only tested: that the lookup finds the right link, that bytes are written at the right place, and
+  that a whole download which an earlier run left is copied unchanged.
 
 **Nothing is overwritten (4).**
 - A download never writes to, replaces, moves or removes a file in pictures/. Outside albums/ and
@@ -152,9 +153,10 @@ is only tested. Exports and pruning have their own headings, and all before thos
 - Only tested: asking for the right page and reading each entry in it, that the record
   matches the disk, that the verdict is what's printed, and the rest of the report.
 
-**Batches.** A batch is the most pictures that fit its budget, out of those that the catalog allows,
-and at least one. Working out the budget from the speed is only tested.
+**Batches.** A batch of links is for as many of the next pictures as fit a budget of bytes, and for at
+least one. Working out that budget from the speed, and keeping to the catalog's limit, are only tested.
 
+### Exports
 **An export only puts whole originals in place (11).**
 - A picture is written in the hidden folder, and only moved into place after it has been synced, read
   back, and found to have the size and SHA-256 of a picture's latest version in the record. That check
@@ -167,8 +169,10 @@ and at least one. Working out the budget from the speed is only tested.
   folders, removes empty ones, and moves files to names that are free.
 - To remove a file, it moves it into its hidden folder. It only deletes it there if it then reads as
   the bytes that the export has on record for that path.
-- It only removes a picture after it has read a file in pictures/ with that size and checksum. If the
-  record has that version as pruned, the file may be another version of the same picture.
+- It only removes a picture after it has read a file in pictures/ with that size and checksum. For a
+  pruned version, another version of the same picture will do.
+- Not proved, and not always true: that a pruned version isn't the last good copy of a *different*
+  picture with the same bytes. An export removes it even then (REVIEWS.md, bug 2).
 - Only tested: that the export's record has only what exports wrote, that any other file is moved
   back, even after a stop, and that nothing changes in FOLDER but the notes of damage.
 
@@ -176,23 +180,30 @@ and at least one. Working out the budget from the speed is only tested.
 - An export only exits with 0 if it planned a folder for the chosen album and for each album below it,
   with all of that album's pictures in order. Each of those was read at its path and found to be the
   latest version, or was put there. And the record has no gap in the listing of any of those albums.
-- Only tested: that a download records those gaps, choosing the album, what `--removed` adds, that an
-  album has a folder in each of its parents, and that a picture isn't removed after it was found.
+- Only tested: that a download records those gaps, choosing the album, looking up what each album
+  holds with or without `--removed`, that an album has a folder in each of its parents, and that a
+  picture isn't removed after it was found.
 
+### Pruning
 **Pruning deletes no latest version, and nothing of yours (14).**
-- It only deletes a file from pictures/ that the record names for an earlier version of a picture, and
-  doesn't mark as named by you. It has first read a file there with the size and checksum of that
+- It only deletes a file from pictures/ if the record has it as an earlier version of a picture, and
+  doesn't mark it as yours. It has first read a file there with the size and checksum of that
   picture's latest version.
 - It moves the file into .portfolio/, and only deletes it there if it then reads as that earlier
   version. That check runs on every file.
 - Outside .portfolio/, it only replaces or removes the pages, and never captions.csv or report.txt.
-- Every record that it saves has each picture with the same caption, latest version and version
-  numbers, and with the latest version's file, or the loss of it.
-- It only exits with 0 if the record that it saved last has no file of an earlier version, whether here
-  or lost. It only drops one from the record after deleting it, or judging it to be gone.
-- Only tested: that judgment, that a download marks the files that you named, that an edited file is
-  moved back, that the latest version's file is a different one and is synced, and that a file stays
-  if it's the only one with another picture's latest bytes.
+- The record keeps each picture's caption, its version numbers, and all that it knew of the latest
+  version's file.
+- It only exits with 0 if no earlier version is left in the record. It only drops one from the record
+  after deleting it, or judging it to be gone. Files that the record doesn't know aren't covered, so
+  if the record was ever lost, earlier versions may be left in pictures/.
+- Only tested: judging that a file is gone, that an edited file is moved back, that the latest
+  version's file is safely on the disk first, and that a file stays if it's the only one with another
+  picture's latest bytes.
+- Not proved, and not always true: that the record marks every file of yours. A download goes by the
+  file's name. So if you edit a picture in pictures/ and upload it, or upload a file that you put
+  there under a name like the program's, pruning deletes it once it's an earlier version (REVIEWS.md,
+  bug 1).
 
 ## What's only tested
 All of rules 7 and 15, about stopping and resuming, and that the other pictures come home despite a bad entry
