@@ -14,10 +14,12 @@ import ./visitor { files_in, page_at, read_report, text_of }
 
 with scenarios, Peers = Service.sample()
 
-fn download() -> CommandResult {
+fn download_command() -> Text {
   servers = "CATALOG_URL={peer_address("catalog")} FILES_URL={peer_address("files")}"
-  run_command("{servers} CATALOG_TOKEN=test-token home")
+  "{servers} CATALOG_TOKEN=test-token home"
 }
+
+fn download() -> CommandResult { run_command(download_command()) }
 
 fn prune_home() -> CommandResult { run_command("--prune home") }
 
@@ -287,6 +289,76 @@ test "a picture that's renamed on the service is pruned as any other" {
     Peers.put_picture("p0", fake_service.FakePicture { name: "Rings.jpg", bytes: "zero, final" })
     expect download().exit_code == 0
     expect prune_home() == CommandResult { stdout: output_for(earlier_names) }
+  })
+}
+
+// ## Files of hers that the service has too
+
+// Expects a pruning to delete those files, and to leave that one as hers.
+fn expect_hers_left(name: Str, deleted: [Text] = []) {
+  bytes = text_of("pictures/{name}")
+  expect prune_home() == CommandResult {
+    exit_code: 1,
+    stdout: output_for(deleted),
+    stderr: "portfolio: an earlier version stays, since pictures/{name} is a file that you "
+      + "renamed or added\n",
+  }
+
+  expect text_of("pictures/{name}") == bytes
+}
+
+// The file server hangs after sending that many files. If the download asks for another, it's
+// killed, and the result is true.
+fn kill_download_after(files: Int) -> Bool {
+  Peers.hang_after(files)
+  run = start_command(download_command())
+  wait_for(5m, () => Peers.has_hung or run.exit_code() is not none)
+  Peers.hang_after(none)
+  if run.exit_code() is not none { return false }
+  run.signal(:kill)
+  true
+}
+
+test "a file that she edited stays, though she uploaded it as the picture's replacement" {
+  with_first_versions(() => {
+    write_file("home/pictures/IMG_0.jpg", "my retouch")
+    retouch([("p0", "my retouch")])
+    retouch([("p0", "zero, final")])
+    for _ in 0..2 { expect_hers_left("IMG_0.jpg") }
+  })
+}
+
+test "a file that she added stays, though it has the name that a download would have given it" {
+  with_first_versions(() => {
+    write_file("home/pictures/IMG_1 (version 2).jpg", "my own edit")
+    retouch([("p1", "my own edit")])
+    retouch([("p1", "one")])
+    expect_hers_left("IMG_1 (version 2).jpg")
+  })
+}
+
+test "a pruned version that she puts back stays, though the service goes back to it for a while" {
+  with_first_versions(() => {
+    retouch([("p0", "zero, final")])
+    expect prune_home() == CommandResult { stdout: output_for(["IMG_0.jpg"]) }
+    write_file("home/pictures/IMG_0.jpg", "zero")
+    retouch([("p0", "zero")])
+    retouch([("p0", "zero, final")])
+    expect_hers_left("IMG_0.jpg")
+  })
+}
+
+test "a file that a killed download saved is pruned, whatever name it got" {
+  with_first_versions(() => {
+    is_edited = each(false, true)
+    name: Text = if is_edited { "IMG_2 (2).jpg" } else { "IMG_2.jpg" }
+    remove_file("home/pictures/IMG_2.jpg")
+    if is_edited { write_file("home/pictures/IMG_2.jpg", "my crop") }
+    Peers.upload(5, "w")
+    expect kill_download_after(1) and text_of("pictures/{name}") == "two"
+    expect download().exit_code == 0
+    retouch([("p2", "two, final")])
+    expect prune_home() == CommandResult { stdout: output_for([name]) }
   })
 }
 
