@@ -28,7 +28,7 @@ data Version {
   is_lost: Bool = false,
   is_absent: Bool = false,
   is_pruned: Bool = false,  // It's then lost and absent too, but isn't missed.
-  is_hers: Bool = false,    // She gave the file its name.
+  is_hers: Bool = false,    // She renamed the file, or put it back after it was pruned.
 }
 
 pub data FilesModel {
@@ -127,7 +127,7 @@ fn FilesModel.look_over(edit self, disk: Map<Text, Text>, verify: Bool) {
     was = @versions[at]
     is_listed = not @is_removed(was.id) and @pictures[was.id].bytes == bytes
     if was.is_pruned and not @is_latest(was) and not is_listed { continue }
-    is_hers = if was.is_pruned { file.starts_with("Her") } else { was.is_hers or file != was.file }
+    is_hers = was.is_hers or was.is_pruned or file != was.file
     @versions[at] = Version { id: was.id, bytes, file, is_hers }
   }
 

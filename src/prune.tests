@@ -362,6 +362,88 @@ test "a file that a killed download saved is pruned, whatever name it got" {
   })
 }
 
+// With so few names and contents, her files often look just like a download's.
+type Take = one | uno | eins
+type Step = replace(Take) | write(Label, Take, uploads: Bool) | download | kill_download | prune
+
+table Label | file: Str {
+  first     | "IMG_1.jpg"
+  numbered  | "IMG_1 (2).jpg"
+  second    | "IMG_1 (version 2).jpg"
+  third     | "IMG_1 (version 3).jpg"
+}
+
+// Who wrote each file in pictures/, by its name and bytes.
+data Authors { hers: Set<(Text, Text)> = Set(), downloads: Set<(Text, Text)> = Set() }
+
+fn pictures_here() -> Set<(Text, Text)> {
+  Set.of(files_below("home/pictures").map((name, bytes) => (copy name, copy bytes)))
+}
+
+fn Authors.take_step(edit self, step: Step) {
+  before = pictures_here()
+  match step {
+    :replace(version) => Peers.replace("p1", version.name)
+    :write(label, version, uploads) => {
+      file = (copy label.file, copy version.name)
+      write_file("home/pictures/{file.0}", file.1)
+      if uploads { Peers.replace("p1", file.1) }
+
+      // To put a download's file back as it was is to restore it, until it has been pruned.
+      @hers.retain(other => other.0 != file.0)
+      if not @downloads.has(file) { @hers.add(file) }
+    }
+    :download => expect download().exit_code == 0
+    :kill_download => {
+      Peers.upload(5 + Peers.pictures.size, "w")
+      _ = kill_download_after(1)
+    }
+    :prune => expect prune_home().exit_code is 0 | 1
+  }
+
+  if step is not :write(_, _, _) { @downloads.add_all(pictures_here().difference(before)) }
+  if step is :prune {
+    @downloads = @downloads.difference(before.difference(pictures_here()))
+  }
+
+  expect pictures_here().has_all(@hers)
+}
+
+test "whatever she writes and uploads, pruning deletes the downloads' files and none of hers" (
+  steps: [Step; 12],
+) {
+  set_time_limit(120s)
+  with_first_versions(() => {
+    var authors = Authors { downloads: pictures_here() }, her_bytes = Set<Text>()
+    for step in steps {
+      authors.take_step(step)
+      if step is :write(_, version, _) { her_bytes.add(version.name) }
+    }
+
+    retouch([("p1", "final")])
+    authors.take_step(:prune)
+    expect pictures_here()
+      .all(((_, bytes)) => her_bytes.has(bytes) or Take.from_name(bytes) is none)
+  })
+}
+
+test "whatever stops a download, a file that she then adds under its name is never pruned" {
+  set_time_limit(120s)
+  with_first_versions(() => {
+    name = "IMG_1 (version 2).jpg"
+    Peers.replace("p1", "my own edit")
+    power_loss()
+    _ = simulate(() => download())
+    is_hers = not files_in("pictures").has(name)
+    if is_hers { write_file("home/pictures/{name}", "my own edit") }
+
+    expect download().exit_code == 0
+    retouch([("p1", "one")])
+    expect prune_home().exit_code == if is_hers { 1 } else { 0 }
+    expect files_in("pictures").has(name) == is_hers
+  })
+}
+
 // ## A picture's last good copy
 
 test "a removed picture keeps its earlier version while its latest isn't intact" {
