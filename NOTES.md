@@ -1,12 +1,7 @@
 # Notes
 
 ## Open questions
-- **Should pruning delete the earlier versions of a picture whose latest version isn't here intact?**
-  It doesn't, since they may be all that's left of it (rule 5). It names them and exits with 1. That
-  goes for a picture that was on the service at the last download too, as it may have left since.
-- **Should pruning delete an earlier version that I've renamed?** It doesn't, since a renamed file
-  looks just like a copy that I added (rule 14). It names it and exits with 1. But earlier releases
-  didn't record who named a file, so one that they recognized under my name for it is deleted.
+None.
 
 ## Rules that must always hold
 1. A picture that's in several of my albums is downloaded once, and not again on a later run.
@@ -133,8 +128,12 @@
   is free for any download. If I put it back in pictures/, it's a file that I added.
 - An earlier version that I've deleted counts as pruned, without being printed or counted. So does
   one whose name now belongs to its picture's latest version, or to another file in the record.
-- A file counts as renamed or added if a download recognized it under another name than it had. If
-  the record has no name for it, that's any name that a download wouldn't give it today.
+- A file that a download recognizes is mine, unless a stopped download saved it, or it's a download's
+  file that I've put back under its name before it was pruned. So a renamed file is mine too.
+- Only the first run to save a record after it's lost goes by the names. Whatever a later one
+  recognizes is mine.
+- A picture's earlier versions stay while its latest isn't here intact, even if it was on the service
+  at the last download.
 - Pruning reads each earlier version, and its picture's latest. Damage is noted as by an export.
 - An earlier version also stays if it's the only intact file with another picture's latest bytes.
 - Pruning rewrites the pages, but leaves captions.csv and report.txt.

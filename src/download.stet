@@ -62,6 +62,7 @@ pub fn Downloader.fetch_all(
     if outages_in_a_row > 0 { _ = tasks.sleep(problems[queue[at - 1].id].rest()) }
     if Clock.monotonic() - saved_at >= save_interval {
       folder.save(library)
+      folder.remove_notes()  // There's one for each picture, and some disks limit a folder's files.
       saved_at = Clock.monotonic()
     }
 

@@ -16,7 +16,7 @@ const recovery_file = "captions (before recovery).csv"
 
 // A note is a small file among the parts, which says something about a picture's file until the
 // record does.
-type Note = owner | damaged
+type Note = saved | owner | damaged
 
 // The files at the top of the copy, which every run rewrites.
 pub table Summary | path: Str {
@@ -31,6 +31,7 @@ pub type Home {
   lock: io.Lock,
   picture_names: Names,
   earlier_notes: Set<Text> = Set(),
+  pub readonly has_lost_record: Bool = false,
 }
 
 // Why the folder can't be used.
@@ -74,6 +75,10 @@ pub fn Home.move_in(edit self) {
   @folder.make_folders("pictures")
   @picture_names = Names.of(@folder.list_names("pictures"))
   @earlier_notes = Set.of(@note_paths())
+
+  // No summary is written until there's a record.
+  @has_lost_record =
+    not @folder.exists(record_file) and Summary.all.any(summary => @folder.exists(summary.path))
 }
 
 pub fn Home.load(self) -> Library {
@@ -87,6 +92,7 @@ pub fn Home.load(self) -> Library {
   }
 
   library.fill_in_numbers()
+  library.mark_her_edits()
   library
 }
 
@@ -230,6 +236,26 @@ fn Home.note_paths(self) -> List<Text> {
   @folder.list_names(parts_folder).filter(is_note).map(name => "{parts_folder}/{name}")
 }
 
+// It only vouches for those bytes under that name. Some disks change how an accent is written.
+fn saved_note_path(file: SavedFile) -> Text {
+  note_path(:saved, "{file.original.sha256} {unicode.nfc(file.name)}")
+}
+
+// Whether a download saved this file, and was stopped before it had recorded that.
+pub fn Home.has_noted_saving(self, file: SavedFile) -> Bool {
+  if not @earlier_notes.has(saved_note_path(file)) { return false }
+
+  // A whole part was never moved, unless a power cut has left it with both names.
+  part = @folder.stat(part_path(file.original)) else return true
+  part.size != file.original.size or @folder.stat("pictures/{file.name}")?.inode == part.inode
+}
+
+// Call this before pruning a file, so that no note is left to vouch for one that she puts back.
+pub fn Home.remove_saved_note(self, file: SavedFile) {
+  path = saved_note_path(file)
+  if @earlier_notes.has(path) { @folder.remove(path) }
+}
+
 // A checksum can't say which twin a file is for.
 pub fn Home.noted_owner(self, name: Str) -> Text? {
   note = @folder.read(note_path(:owner, name)) catch io.Error { reason: :missing | :denied, .. } {
@@ -288,12 +314,20 @@ pub fn Home.keep(edit self, take part: Part, wanted: SafeName, twin: Id?) -> Sav
   }
 
   file.close()
+  @folder.sync(parts_folder)  // If a note outlasted its part, that would seem to have been moved.
   loop {
     // The name may have been taken since the folder was listed.
-    name = @picture_names.reserve(wanted)
-    if twin is some(id) { @folder.save(note_path(:owner, name), id) }
-    @folder.rename_new(path, "pictures/{name}") catch io.Error { reason: :exists, .. } { continue }
-    return SavedFile { name, original }
+    saved = SavedFile { name: @picture_names.reserve(wanted), original }
+    if twin is some(id) { @folder.save(note_path(:owner, saved.name), id) }
+    @folder.open_to_write(saved_note_path(saved)).close()  // Its name says it all.
+    to = "pictures/{saved.name}"
+    @folder.rename_new(path, to, durable: false) catch io.Error { reason: :exists, .. } {
+      @folder.remove(saved_note_path(saved))
+      continue
+    }
+
+    @sync_picture_names()
+    return saved
   }
 }
 

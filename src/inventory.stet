@@ -1,7 +1,8 @@
 // Brings the record into line with what's really in pictures/.
 import ./catalog { Id, Listing }
 import ./home { Home }
-import ./library { Library, SavedFile }
+import ./library { Library, Picture, SavedFile }
+import ./names
 import ./original { Original }
 import ./rules
 
@@ -101,10 +102,21 @@ fn adopt_found_files(
       )
       else 0
     id = ids.remove(at)
-    library.add_file(id, SavedFile { ..file, is_hers: library.pictures[id].is_her_name_for(file) })
+    library.add_file(id, SavedFile { ..file, is_hers: is_hers(folder, library.pictures[id], file) })
   }
 
   folder.sync_picture_names()  // That run may have been stopped before it had done this, too.
+}
+
+// The service having a file's bytes doesn't show who wrote it, and nor does its name. That only
+// decides when there's nothing else to go by.
+fn is_hers(folder: Home, picture: Picture, file: SavedFile) -> Bool {
+  if folder.has_noted_saving(file) { return false }
+  if folder.has_lost_record {
+    return not names.for_picture(picture.name).may_become(file.name)
+  }
+
+  not picture.is_restored(file)
 }
 
 // A download may have been whole when its run stopped. If that version has since left the service,

@@ -6,7 +6,7 @@ import ./names { SafeName }
 import ./original { Checksum, Original }
 
 // A file in pictures/, and the original that it was found to be. It's hers if it was recognized
-// under a name that no download gave it, since she may then have added it.
+// there, and isn't known to be one that a download saved.
 pub data SavedFile { name: Text, original: Original, is_hers: Bool = false }
 
 pub fn SavedFile.is_same_as(self, other: SavedFile) -> Bool {
@@ -45,7 +45,7 @@ pub type Library {
   pub readonly pictures: Map<Id, Picture> = Map(),
 }
   // Only `add_file` gives a picture a file.
-  claim every method except [add_file] {
+  claim every method except [add_file, mark_her_edits] {
     every id, now in @pictures {
       every file in now.files { (old @pictures).get(id) is some(was) and was.files.has(file) }
     }
@@ -86,12 +86,13 @@ pub fn Picture.file_name_for(self, version: Original) -> SafeName {
   names.for_picture(@name).with_version(@number_of(version))
 }
 
-// Whether she named a file that has just been recognized as one of its versions.
-pub fn Picture.is_her_name_for(self, file: SavedFile) -> Bool {
-  match @lost.first_where(lost => lost.file.original == file.original) {
-    some(lost) => lost.file.is_hers or not names.is_alike(lost.file.name, file.name)
-    none => not names.for_picture(@name).may_become(file.name)
-  }
+// Whether it's a download's file that was lost, and is back as it was before it could be pruned.
+pub fn Picture.is_restored(self, file: SavedFile) -> Bool {
+  not @pruned.has(file.original) and @lost.any(lost => {
+    lost.file.original == file.original
+      and names.is_alike(lost.file.name, file.name)
+      and not lost.file.is_hers
+  })
 }
 
 // A version keeps its number, and a new one's follows the highest.
@@ -226,6 +227,24 @@ pub fn Library.fill_in_numbers(edit self) {
   for id in @pictures.keys() {
     edit picture = @pictures[id]
     for file in copy picture.files { picture.note_number(file) }
+  }
+}
+
+// Earlier releases took a file that she had edited and uploaded for a download's. It gives itself
+// away by having the name of the version that she edited.
+pub fn Library.mark_her_edits(edit self) {
+  claim every id, now in @pictures {
+    every file in now.files {
+      (old @pictures).get(id) is some(was) and was.files.any(had => had.is_same_as(file))
+    }
+  }
+
+  for id in @pictures.keys() {
+    edit picture = @pictures[id]
+    picture.files = picture.files.map(file => SavedFile {
+      ..file,
+      is_hers: file.is_hers or picture.lost.any(lost => lost.file.name == file.name),
+    })
   }
 }
 

@@ -28,7 +28,11 @@ pub fn run(home_path: Path) -> Bool {
   ]
 
   claim never uses io.Folder.rename_new except [Home.delete_picture, Home.put_back]
-  claim never uses io.Folder.remove except [Home.delete_picture, publish.save_pages]
+  claim never uses io.Folder.remove except [
+    Home.delete_picture,
+    Home.remove_saved_note,
+    publish.save_pages,
+  ]
 
   // Outside .portfolio/, only the pages are replaced or removed.
   claim before io.Folder.save(_, path, _, _, _) {
@@ -41,6 +45,7 @@ pub fn run(home_path: Path) -> Bool {
 
   claim before io.Folder.remove(_, path, _) {
     path.starts_with(".portfolio/pruning ")
+      or path.starts_with(".portfolio/parts/")
       or path == "index.html"
       or (last Home.list_albums returned files and files.pages.any(name => path == "albums/{name}"))
   }
@@ -65,6 +70,8 @@ pub fn run(home_path: Path) -> Bool {
   var sources = Sources(folder, library)
   (gone, intact) = look_over(edit sources, library)
   spare = find_spare(folder, edit sources, library, intact.sorted_by(earlier => earlier.file.name))
+
+  for earlier in gone + spare { folder.remove_saved_note(earlier.file) }
 
   spec as_loaded = library
   prove every earlier in spare { is_spare(as_loaded, earlier.id, earlier.file) }

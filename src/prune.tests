@@ -247,7 +247,7 @@ test "a version that's under her name for it stays, whether or not a download ha
       exit_code: 1,
       stdout: output_for(earlier_names_but(["IMG_0.jpg"])),
       stderr: "portfolio: an earlier version stays, since pictures/{name} is a file that you "
-        + "renamed or added\n",
+        + "edited, renamed or added\n",
     }
 
     // It's still hers after it has been away.
@@ -301,7 +301,7 @@ fn expect_hers_left(name: Str, deleted: [Text] = []) {
     exit_code: 1,
     stdout: output_for(deleted),
     stderr: "portfolio: an earlier version stays, since pictures/{name} is a file that you "
-      + "renamed or added\n",
+      + "edited, renamed or added\n",
   }
 
   expect text_of("pictures/{name}") == bytes
@@ -359,6 +359,49 @@ test "a file that a killed download saved is pruned, whatever name it got" {
     expect download().exit_code == 0
     retouch([("p2", "two, final")])
     expect prune_home() == CommandResult { stdout: output_for([name]) }
+  })
+}
+
+test "a pruned file that she puts back is hers, though no download has ended since it was saved" {
+  with_first_versions(() => {
+    Peers.upload(5, "w")
+    for bytes in ["zero, brighter", "zero"] {
+      Peers.replace("p0", bytes)
+      expect kill_download_after(if bytes == "zero" { 0 } else { 1 })
+    }
+
+    name = "IMG_0 (version 2).jpg"
+    expect prune_home() == CommandResult { stdout: output_for([name]) }
+    write_file("home/pictures/{name}", "zero, brighter")
+    retouch([("p0", "zero, brighter")])
+    retouch([("p0", "zero")])
+    expect_hers_left(name)
+  })
+}
+
+test "a file that's there before the first download is hers, but a lost record leaves it to the name" {
+  with_first_versions(() => {
+    remove_file("home/.portfolio/library.json")
+    is_first = each(false, true)
+    if is_first {
+      for name in ["index.html", "captions.csv", "report.txt"] { remove_file("home/{name}") }
+    }
+
+    expect download().exit_code == 0
+    retouch([("p0", "zero, final")])
+    if is_first { return expect_hers_left("IMG_0.jpg") }
+    expect prune_home() == CommandResult { stdout: output_for(["IMG_0.jpg"]) }
+  })
+}
+
+test "a file that she edited and uploaded stays, though an earlier release didn't mark it as hers" {
+  with_first_versions(() => {
+    write_file("home/pictures/IMG_0.jpg", "my retouch")
+    retouch([("p0", "my retouch")])
+    retouch([("p0", "zero, final")])
+    unmarked = text_of(".portfolio/library.json").replace(`"is_hers":true`, `"is_hers":false`)
+    write_file("home/.portfolio/library.json", unmarked)
+    for _ in 0..2 { expect_hers_left("IMG_0.jpg") }
   })
 }
 

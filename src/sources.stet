@@ -101,7 +101,7 @@ pub fn Sources.check_earlier(edit self, picture: Picture, file: SavedFile) -> Fa
 
 // There's no telling a renamed file from a copy that she has made to keep.
 fn hers(name: Str) -> Fate {
-  :stays("pictures/{name} is a file that you renamed or added")
+  :stays("pictures/{name} is a file that you edited, renamed or added")
 }
 
 fn Sources.check_recorded(self, id: Id, version: Original) -> Source {
