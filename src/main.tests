@@ -11,6 +11,7 @@ import server/scenarios {
   set_peer, set_peer_behavior, start_command, wait, wait_for, write_file,
 }
 import ./comparison
+import ./exported { exported, files_below, folders_below, rows_in }
 import ./fake_service { FakeAlbum, FakePicture, Field, Flaw, Quirk, Rush, Service, Transfer, hash }
 import ./files_model { Event, FilesModel }
 import ./model as library_model { Few, Model, World }
@@ -1942,9 +1943,9 @@ test "an export and a download that start together take turns, or say that the f
   with_wedding(() => {
     expect copy_home().exit_code == 0
     Peers.upload(5, "w")
-    (download, exported) =
+    (download, exporting) =
       simulate(only: [], () => tasks.all(() => copy_home(), () => export_home()))
-    runs = [download, exported]
+    runs = [download, exporting]
     expect runs.any(run => run.exit_code == 0)
     expect runs.all(
       run => run.exit_code == 0 or (run.exit_code == 3 and run.stderr.contains("another run"))
@@ -1959,5 +1960,113 @@ test "a picture that an export found damaged is downloaded again, as after --ver
     expect export_home().exit_code == 1
     power_loss()
     expect copy_home().exit_code == 0 and row_of("p1").path == "pictures/IMG_1 (2).jpg"
+  })
+}
+
+// ## An album's export, after things have moved
+
+// Wedding had Drafts, which had IMG_1, IMG_4 and Keepers. She has since moved IMG_1 and Keepers to
+// Private, and deleted Drafts. The scene makes the download that finds this.
+fn with_deleted_drafts(scene: fn()) {
+  with_wedding(() => {
+    Peers.put_album("top", FakeAlbum { title: "", albums: ["w", "private"] })
+    Peers.put_album("w", FakeAlbum { title: "Wedding", albums: ["drafts"], pictures: ["p0"] })
+    Peers.put_album("drafts", FakeAlbum {
+      title: "Drafts",
+      albums: ["kept"],
+      pictures: ["p1", "p4"],
+    })
+
+    Peers.put_album("kept", FakeAlbum { title: "Keepers", pictures: ["p2"] })
+    Peers.put_album("private", FakeAlbum { title: "Private" })
+    expect copy_home().exit_code == 0
+
+    Peers.put_album("w", FakeAlbum { title: "Wedding", pictures: ["p0"] })
+    Peers.put_album("private", FakeAlbum { title: "Private", albums: ["kept"], pictures: ["p1"] })
+    Peers.put_album("kept", FakeAlbum { title: "Other client", pictures: ["p2", "p3"] })
+    Peers.put_picture("p1", FakePicture {
+      name: "IMG_1.jpg",
+      bytes: "picture 1",
+      caption: "private note",
+    })
+
+    scene()
+  })
+}
+
+fn export_with_removed(album: Str) -> CommandResult {
+  run_command("--export out --album {album} --removed home")
+}
+
+fn expect_only_weddings_own() {
+  expect exported() == ["001 IMG_0.jpg: picture 0", "Drafts/001 IMG_4.jpg: picture 4"]
+  expect rows_in("Drafts/captions.csv") == ["1,001 IMG_4.jpg,IMG_4.jpg,cap 4"]
+  expect folders_below("out") == ["Drafts"]
+  for word in ["IMG_1", "IMG_2", "IMG_3", "p1", "kept", "Other client", "private note"] {
+    expect files_below("out").all((path, text) => not (path + text).contains(word))
+  }
+}
+
+test "a removed album leaves out what was found elsewhere, even if that has since been removed" {
+  with_deleted_drafts(() => {
+    expect copy_home().exit_code == 0
+    if each(false, true) {
+      Peers.put_album("private", FakeAlbum { title: "Private" })
+      expect copy_home().exit_code == 0
+    }
+
+    stdout =
+      "Wrote 001 IMG_0.jpg\nWrote Drafts/001 IMG_4.jpg\nExported 2. The export is complete.\n"
+    expect export_with_removed("Wedding") == CommandResult { stdout }
+    expect_only_weddings_own()
+  })
+}
+
+test "a later export takes back what has been found elsewhere" {
+  with_deleted_drafts(() => {
+    expect export_with_removed("Wedding").exit_code == 0 and exported().size == 4
+    expect copy_home().exit_code == 0
+    stdout = "Wrote Drafts/001 IMG_4.jpg\nExported 1. The export is complete.\n"
+    expect export_with_removed("Wedding") == CommandResult { stdout }
+    expect_only_weddings_own()
+  })
+}
+
+test "a removed album that she names keeps its own pictures, but not an album that has moved" {
+  with_deleted_drafts(() => {
+    expect copy_home().exit_code == 0 and export_with_removed("Drafts").exit_code == 0
+    expect exported() == ["001 IMG_1.jpg: picture 1", "002 IMG_4.jpg: picture 4"]
+    expect folders_below("out").is_empty()
+  })
+}
+
+test "the pages and the whole library's export still have all that a removed album held" {
+  with_deleted_drafts(() => {
+    expect copy_home().exit_code == 0
+    drafts = page_at("albums/Drafts.html").current
+    expect drafts.pictures.size == 2 and drafts.albums.size == 1
+    stdout = """
+      Wrote Wedding/001 IMG_0.jpg
+      Wrote Wedding/Drafts/001 IMG_1.jpg
+      Wrote Wedding/Drafts/002 IMG_4.jpg
+      Wrote Wedding/Drafts/Other client/001 IMG_2.jpg
+      Wrote Wedding/Drafts/Other client/002 IMG_3.jpg
+      Wrote Private/001 IMG_1.jpg
+      Wrote Private/Other client/001 IMG_2.jpg
+      Wrote Private/Other client/002 IMG_3.jpg
+      Exported 8. The export is complete.
+
+      """
+    expect run_command("--export out --removed home") == CommandResult { stdout }
+  })
+}
+
+test "while a listing has gaps, what went missing is added, but not what was found elsewhere" {
+  with_deleted_drafts(() => {
+    Peers.put_album("top", FakeAlbum { title: "", albums: ["w", "private", "broken"] })
+    Peers.put_album("broken", FakeAlbum { title: "Broken" })
+    Peers.break_album("broken")
+    expect copy_home().exit_code == 1 and export_with_removed("Wedding").exit_code == 1
+    expect_only_weddings_own()
   })
 }
