@@ -14,7 +14,7 @@ import ./comparison
 import ./exported { exported, files_below, folders_below, rows_in }
 import ./fake_service { FakeAlbum, FakePicture, Field, Flaw, Quirk, Rush, Service, Transfer, hash }
 import ./files_model { Event, FilesModel }
-import ./model as library_model { Few, Model, World }
+import ./model as library_model { AlbumId, Few, Model, Place, World }
 import ./visitor { Row, Tile, caption_rows, files_in, page_at, read_report, text_of }
 
 with scenarios, Peers = Service.sample()
@@ -2068,5 +2068,52 @@ test "while a listing has gaps, what went missing is added, but not what was fou
     Peers.break_album("broken")
     expect copy_home().exit_code == 1 and export_with_removed("Wedding").exit_code == 1
     expect_only_weddings_own()
+  })
+}
+
+// Only these changes bear on what's in an album's export.
+type Move =
+  | picture(library_model.PictureId, to: Place?, stays: Bool)
+  | album(AlbumId, to: Place?, stays: Bool)
+  | fail_to_list(AlbumId)
+
+fn Move.change(self) -> library_model.Change {
+  match self {
+    :picture(id, none, _) => :remove_picture(id)
+    :picture(id, some(to), stays) => if stays {
+      :add_picture(id, to)
+    } else {
+      :move_picture(id, to)
+    }
+    :album(id, none, _) => :remove_album(id)
+    :album(id, some(to), stays) => if stays { :add_album(id, to) } else { :move_album(id, to) }
+    :fail_to_list(id) => :fail_to_list(id)
+  }
+}
+
+// Each folder of the export in out/`album`, in the form of `Model.export_of`.
+fn folders_exported(album: Str) -> List<Text> {
+  files_below("out/{album}").keys().filter_map(path => {
+    folder = try path.strip_suffix("captions.csv")
+    rows = rows_in("{album}/{path}").map(row => copy row.split(',').list()[2..].join(","))
+    "{folder}: {rows.join("; ")}"
+  })
+}
+
+test "whatever moves, and whatever is removed, each album's export has just what the model's does" (
+  days: [[Move; 3]; 5],
+) {
+  set_time_limit(120s)
+  with_service(() => {
+    var world = World.new(), model = Model {}
+    expect_run_like_model(world, edit model)
+    for moves in days {
+      world.start_day(moves.map(move => move.change()))
+      expect_run_like_model(world, edit model)
+      for id in AlbumId.all {
+        expect run_command("--export out/{id} --album {id} --removed home").exit_code is 0 | 1
+        expect folders_exported(id.name).sorted() == model.export_of(id.name).sorted()
+      }
+    }
   })
 }

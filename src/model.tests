@@ -137,6 +137,7 @@ pub data ModelAlbum {
   listed: List<Text> = [],  // when it could last be listed
   former: List<Text> = [],
   is_removed: Bool = false,
+  moved: Set<Text> = Set(),  // what has been found elsewhere since it was last listed here
 }
 
 pub data ModelPicture {
@@ -191,11 +192,22 @@ pub fn Model.list(edit self, world: World) {
     }
   }
 
+  var arrivals = Set<Text>()
   for id in opened {
     listed = world.named_in(id).filter(inner => @albums.has(inner) or @pictures.has(inner))
     edit album = @albums[id]
+    arrivals.extend(listed.filter(inner => not album.listed.has(inner)))
     album.former += album.listed
     album.listed = listed
+    album.moved.retain(inner => not listed.has(inner))
+  }
+
+  // An album that only couldn't be listed may still share what was elsewhere all along.
+  in_place = @albums_below("top", [])
+  for id in @albums.keys().filter(id => not opened.has(id)) {
+    edit album = @albums[id]
+    elsewhere = if in_place.has(id) { arrivals } else { found }
+    album.moved.extend(album.listed.filter(inner => elsewhere.has(inner)))
   }
 
   // Nothing that was found is shown as gone. Nothing else is newly called removed either, if it
@@ -211,6 +223,30 @@ pub fn Model.list(edit self, world: World) {
     edit picture = @pictures[id]
     picture.is_removed = not found.has(id) and (picture.is_removed or has_seen_all)
   }
+}
+
+// The album, and all that the last listings lead to from it. `route` is the way to it.
+fn Model.albums_below(self, id: Str, route: List<Text>) -> List<Text> {
+  if route.has(id) or not @albums.has(id) { return [] }
+  @albums[id].listed.flat_map(inner => @albums_below(inner, route + [id])) + [id]
+}
+
+// Each folder of an album's export with --removed, as the titles that lead to it, and the name and
+// caption in each of its rows.
+pub fn Model.export_of(self, id: Str, route: List<Text> = []) -> List<Text> {
+  album = @albums[id]
+  held = album.listed
+    + album.former.filter(inner => not @has_left(inner))
+    + album.former.filter(inner => @has_left(inner))
+  keeps_pictures = route.is_empty() and album.is_removed
+  rows = held
+    .filter(inner => @pictures.has(inner) and (keeps_pictures or not album.moved.has(inner)))
+    .map(inner => "{@pictures[inner].name},{@pictures[inner].caption}")
+
+  way = route + [id]
+  inside = held.filter(inner => @albums.has(inner) and not way.has(inner) and not album.moved.has(inner))
+  path = way[1..].map(step => "{@albums[step].title}/").join("")
+  Set.of(inside).keys().flat_map(inner => @export_of(inner, way)) + ["{path}: {rows.join("; ")}"]
 }
 
 // The ids of the pictures that a run downloads, and whether it's then killed.
