@@ -1,7 +1,10 @@
 # Notes
 
 ## Open questions
-None.
+- **Should an album's export leave out what it can't be sure has stayed?** It does, to keep rule 16.
+  If a picture turns up in another album while its own can't be listed, it may have been moved or only
+  added. And earlier releases didn't record moves, so in their records a removed album leaves out all
+  that another album has, even if both lost it at once.
 
 ## Rules that must always hold
 1. A picture that's in several of my albums is downloaded once, and not again on a later run.
@@ -19,6 +22,7 @@ None.
 13. An export never calls itself complete while a picture is missing from it.
 14. Pruning never deletes a picture's latest version, or a file that I added or edited.
 15. Wherever pruning is stopped, running it again finishes the job.
+16. An album's export reveals nothing else of my library, but for README.md's exceptions.
 
 ## Other rules
 - A preview is never saved. Its picture is reported as missing, and asked for again on the next run.
@@ -99,6 +103,11 @@ None.
   couldn't be listed. A download that stops before it saves the record doesn't count as the last one,
   and a record from an earlier release counts as fully listed.
 - With --removed, a removed picture that was never downloaded makes the export incomplete.
+- With --album, an album that went missing during a gap in the listing leaves out what's found
+  elsewhere, as a removed one does. One that only couldn't be listed leaves out what has newly turned
+  up in another album. Either has it again once it's listed there.
+- Rule 12 comes before rule 16: what has moved elsewhere stays in DEST if it's a last good copy, or
+  I've edited it.
 - A picture that's renamed or put back in pictures/ is recognized by its checksum. Another picture's
   file never stands in for it, even with the same bytes.
 - An export copies only from FOLDER. If FOLDER has lost a picture that gets a new position, name or

@@ -215,6 +215,18 @@ test "with --removed, what's unaccounted for comes before what's removed, as on 
   })
 }
 
+test "with an earlier release's record, a removed album leaves out whatever another album has" {
+  with_copy((edit record) => {
+    record.top.former.albums.clear()
+    record.albums["w2"].former.albums = ["o"]
+    record.albums["o"].contents = Ids { albums: ["b"], pictures: ["p0", "p3", "p5"] }
+    record.save()
+    expect run_command("--export out --album w2 --removed copy").exit_code == 0
+    expect exported() == ["001 IMG_0.jpg: four, retouched", "Old/001 old.jpg: five"]
+    expect tables().size == 2
+  })
+}
+
 // ## What's missing
 
 // The files of the local copy, but for the notes of damage.

@@ -92,6 +92,7 @@ pub fn Home.load(self) -> Library {
   }
 
   library.fill_in_numbers()
+  library.fill_in_moves()
   library.mark_her_edits()
   library
 }

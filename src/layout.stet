@@ -126,7 +126,7 @@ fn lay_out(
   }
 
   album = here.route.last()
-  contents = selection.contents_of(library, library.album(album))
+  contents = selection.contents_of(library, album)
   inside = Set.of(contents.albums.filter(id => not here.route.has(id)))
     .keys()
     .map(id => AlbumFolder { wanted: names.for_folder(library.albums[id].title).text(), album: id })
@@ -186,14 +186,14 @@ pub spec fn covers(folders: [Folder], library: Library, selection: Selection) ->
 
 // It has its album's pictures, in order and in their latest versions.
 spec fn is_filled(folder: Folder, library: Library, selection: Selection) -> Bool {
-  pictures = selection.contents_of(library, library.album(folder.album)).pictures
+  pictures = selection.contents_of(library, folder.album).pictures
   folder.slots.size == pictures.size and every at, slot in folder.slots {
     slot.picture == pictures[at] and library.pictures.get(slot.picture)?.original == slot.original
   }
 }
 
 spec fn albums_in(folder: Folder, library: Library, selection: Selection) -> [Id] {
-  selection.contents_of(library, library.album(folder.album)).albums
+  selection.contents_of(library, folder.album).albums
 }
 
 spec fn has_folder(folders: [Folder], id: Id) -> Bool { folders.any(folder => folder.album == id) }

@@ -33,8 +33,35 @@ pub data Album {
   title: Text = "",
   contents: Contents = Contents {},
   former: Contents = Contents {},  // what it once held, and no listed album has now
+  moved: Ids = Ids {},             // those of both that were found elsewhere, and not here since
   is_removed: Bool = false,
   gaps: List<Text> = [],  // each reason why the last download may not have seen all that's in it
+}
+
+// Some albums and pictures, in no order.
+pub data Ids { albums: Set<Id> = Set(), pictures: Set<Id> = Set() }
+
+fn Ids.of(contents: Contents) -> Ids {
+  Ids { albums: Set.of(contents.albums), pictures: Set.of(contents.pictures) }
+}
+
+fn Ids.add_all(edit self, contents: Contents) {
+  @albums.extend(contents.albums)
+  @pictures.extend(contents.pictures)
+}
+
+fn Ids.among(self, contents: Contents) -> Contents {
+  Contents {
+    albums: contents.albums.filter(id => @albums.has(id)),
+    pictures: contents.pictures.filter(id => @pictures.has(id)),
+  }
+}
+
+pub fn Ids.taken_from(self, contents: Contents) -> Contents {
+  Contents {
+    albums: contents.albums.filter(id => not @albums.has(id)),
+    pictures: contents.pictures.filter(id => not @pictures.has(id)),
+  }
 }
 
 const garbled_gap = "couldn't read the entry"
@@ -43,6 +70,7 @@ pub type Library {
   pub readonly top: Album = Album {},
   pub readonly albums: Map<Id, Album> = Map(),
   pub readonly pictures: Map<Id, Picture> = Map(),
+  knows_moves: Bool = false,
 }
   // Only `add_file` gives a picture a file.
   claim every method except [add_file, mark_her_edits] {
@@ -53,7 +81,7 @@ pub type Library {
 
 pub Library is Json { is_saved = true }
 
-pub fn Library.new() -> Library { Library {} }
+pub fn Library.new() -> Library { Library { knows_moves: true } }
 
 // The file that holds the picture's latest version, if that's here.
 pub fn Picture.file(self) -> Text? {
@@ -248,6 +276,25 @@ pub fn Library.mark_her_edits(edit self) {
   }
 }
 
+// Earlier releases didn't record what had moved. Whatever is in a second album may have.
+pub fn Library.fill_in_moves(edit self) {
+  if @knows_moves { return }
+  var seen = Ids {}, shared = Ids {}
+  for album in @albums.values() + [@top] {
+    for contents in [album.contents, album.former] {
+      shared.add_all(seen.among(contents))
+      seen.add_all(contents)
+    }
+  }
+
+  in_place = @albums_in_place()
+  for id in @albums.keys() {
+    if not in_place.has(id) { @albums[id].note_moved(shared) }
+  }
+
+  @knows_moves = true
+}
+
 // Takes in what the catalog lists today.
 pub fn Library.merge(edit self, listing: Listing) {
   // No picture or file is forgotten, and a picture that isn't listed keeps its caption.
@@ -267,6 +314,7 @@ pub fn Library.merge(edit self, listing: Listing) {
     }
   }
 
+  arrivals = @arrivals_in(listing)
   @merge_pictures(listing)
   @top.relist(known_part(listing.top, @pictures), listing)
   for id, title in listing.titles {
@@ -287,7 +335,43 @@ pub fn Library.merge(edit self, listing: Listing) {
     for id in @pictures.keys() { @pictures[id].is_removed = not listing.pictures.has(id) }
   }
 
+  @note_moves(listing, arrivals)
   @note_gaps(listing)
+}
+
+// What's listed in an album, or at the top level, that didn't have it last time.
+fn Library.arrivals_in(self, listing: Listing) -> Ids {
+  var arrivals = Ids.of(Ids.of(@top.contents).taken_from(listing.top))
+  for id, contents in listing.contents {
+    arrivals.add_all(Ids.of(@albums.get(id)?.contents else Contents {}).taken_from(contents))
+  }
+
+  arrivals
+}
+
+// An album that wasn't read keeps its last listing, though some of that is now elsewhere. If it
+// only couldn't be listed, it may well still share what was elsewhere all along.
+fn Library.note_moves(edit self, listing: Listing, arrivals: Ids) {
+  found = Ids { albums: Set.of(listing.titles.keys()), pictures: Set.of(listing.pictures.keys()) }
+  in_place = @albums_in_place()
+  for id in @albums.keys() {
+    if listing.contents.has(id) { continue }
+    if in_place.has(id) { @albums[id].note_moved(arrivals) } else { @albums[id].note_moved(found) }
+  }
+}
+
+fn Album.note_moved(edit self, elsewhere: Ids) { @moved.add_all(elsewhere.among(@contents)) }
+
+// Those that the last listings lead to from the top level. The rest are removed, or went missing.
+fn Library.albums_in_place(self) -> Set<Id> {
+  var reached = Set<Id>(), waiting = copy @top.contents.albums
+  while waiting.pop() is some(id) {
+    if reached.has(id) or @albums[id].is_removed { continue }
+    reached.add(id)
+    waiting += @albums[id].contents.albums
+  }
+
+  reached
 }
 
 fn Library.note_gaps(edit self, listing: Listing) {
@@ -342,6 +426,8 @@ fn Album.relist(edit self, contents: Contents, listing: Listing) {
   @former.albums += @contents.albums
   @former.pictures += @contents.pictures
   @contents = contents
+  for id in contents.albums { _ = @moved.albums.swap_remove(id) }
+  for id in contents.pictures { _ = @moved.pictures.swap_remove(id) }
   @unmark_listed(listing)
 }
 

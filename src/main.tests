@@ -2071,6 +2071,29 @@ test "while a listing has gaps, what went missing is added, but not what was fou
   })
 }
 
+test "what an earlier release found elsewhere is still left out once it has been removed" {
+  with_deleted_drafts(() => {
+    expect copy_home().exit_code == 0
+    saved = text_of(".portfolio/library.json").replace(`,"knows_moves":true`, "")
+    pieces = saved.split_text(`,"moved":`).list()
+    write_file(record, pieces[0] + pieces[1..].filter_map(piece => piece.cut('}').1).join(""))
+    Peers.put_album("private", FakeAlbum { title: "Private" })
+    expect copy_home().exit_code == 0 and export_with_removed("Wedding").exit_code == 0
+    expect_only_weddings_own()
+  })
+}
+
+test "an album that can't be listed keeps what it shared, but not what has turned up elsewhere" {
+  with_service(() => {
+    expect copy_home().exit_code == 0
+    Peers.put_album("best", FakeAlbum { title: "Best", pictures: ["puffin", "geyser"] })
+    Peers.break_album(each("travel", "iceland"))
+    expect copy_home().exit_code == 1
+    expect run_command("--export out --album Iceland home").exit_code == 1
+    expect exported() == ["001 puffin.jpg: a puffin", "002 aurora.jpg: northern lights"]
+  })
+}
+
 // Only these changes bear on what's in an album's export.
 type Move =
   | picture(library_model.PictureId, to: Place?, stays: Bool)

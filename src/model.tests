@@ -202,14 +202,6 @@ pub fn Model.list(edit self, world: World) {
     album.moved.retain(inner => not listed.has(inner))
   }
 
-  // An album that only couldn't be listed may still share what was elsewhere all along.
-  in_place = @albums_below("top", [])
-  for id in @albums.keys().filter(id => not opened.has(id)) {
-    edit album = @albums[id]
-    elsewhere = if in_place.has(id) { arrivals } else { found }
-    album.moved.extend(album.listed.filter(inner => elsewhere.has(inner)))
-  }
-
   // Nothing that was found is shown as gone. Nothing else is newly called removed either, if it
   // could be in an album that wasn't listed, or behind an entry that can't be read.
   has_seen_all = @has_seen_all()
@@ -223,11 +215,19 @@ pub fn Model.list(edit self, world: World) {
     edit picture = @pictures[id]
     picture.is_removed = not found.has(id) and (picture.is_removed or has_seen_all)
   }
+
+  // An album that only couldn't be listed may still share what was elsewhere all along.
+  in_place = @albums_below("top", [])
+  for id in @albums.keys().filter(id => not opened.has(id)) {
+    edit album = @albums[id]
+    elsewhere = if in_place.has(id) { arrivals } else { found }
+    album.moved.extend(album.listed.filter(inner => elsewhere.has(inner)))
+  }
 }
 
 // The album, and all that the last listings lead to from it. `route` is the way to it.
 fn Model.albums_below(self, id: Str, route: List<Text>) -> List<Text> {
-  if route.has(id) or not @albums.has(id) { return [] }
+  if route.has(id) or not @albums.has(id) or @has_left(id) { return [] }
   @albums[id].listed.flat_map(inner => @albums_below(inner, route + [id])) + [id]
 }
 
@@ -244,7 +244,8 @@ pub fn Model.export_of(self, id: Str, route: List<Text> = []) -> List<Text> {
     .map(inner => "{@pictures[inner].name},{@pictures[inner].caption}")
 
   way = route + [id]
-  inside = held.filter(inner => @albums.has(inner) and not way.has(inner) and not album.moved.has(inner))
+  inside =
+    held.filter(inner => @albums.has(inner) and not way.has(inner) and not album.moved.has(inner))
   path = way[1..].map(step => "{@albums[step].title}/").join("")
   Set.of(inside).keys().flat_map(inner => @export_of(inner, way)) + ["{path}: {rows.join("; ")}"]
 }

@@ -46,8 +46,17 @@ fn parents_by_album(library: Library, albums: [Id]) -> Map<Id, List<Text>> {
 
 fn shown_albums(album: Album) -> List<Id> { album.contents.albums + album.former.albums }
 
-// What the album's folder holds, in the order of its page.
-pub fn Selection.contents_of(self, library: Library, album: Album) -> Contents {
+// What the album's folder holds, in the order of its page. One album's export leaves out what has
+// moved elsewhere, but for the pictures of a removed album that she named.
+pub fn Selection.contents_of(self, library: Library, id: Id?) -> Contents {
+  album = library.album(id)
+  shown = @part_of_page(library, album)
+  if @album is none { return shown }
+  own = album.moved.taken_from(shown)
+  if id == @album and album.is_removed { Contents { ..own, pictures: shown.pictures } } else { own }
+}
+
+fn Selection.part_of_page(self, library: Library, album: Album) -> Contents {
   if not @with_removed { return album.contents }
   unseen = library.former_part(album, is_removed: false)
   removed = library.former_part(album, is_removed: true)
