@@ -15,6 +15,7 @@ pub type Quirk =
   | cut_after(Int)
   | ignores_ranges_and_cuts
   | linked_to(Text)
+  | offered_as(json: Text)
   | sends(Text)
   | sends_with_no_length(Text)
   | other_etag
@@ -48,6 +49,10 @@ pub data Rush {
   retry_after: Int? = none,
 }
 
+// The catalog answers that many listing calls a minute, and that many for links. The rest get a 429
+// with no Retry-After.
+pub data Quota { listings: Int = 1000, links: Int = 1000 }
+
 // The album with the id "top" is the top level.
 pub shared data Service {
   albums: Map<Text, FakeAlbum> = Map(),
@@ -63,6 +68,9 @@ pub shared data Service {
   batches: List<Int> = [],         // how many links each batch asked for
   transfers: List<Transfer> = [],  // for the next requests, in turn
   rush: Rush? = none,
+  quota: Quota? = none,
+  answered: Map<(Bool, Int), Int> = Map(),  // by whether they were for links, and the minute
+  hiccups: List<Int?> = [],                 // the statuses that the catalog's next calls fail with
   resting_until: Map<Text, Int> = Map(),  // when each server's Retry-After ends, in milliseconds
   early_calls: Int = 0,
   files_until_hang: Int? = none,
@@ -124,6 +132,7 @@ pub Service is Peers {
   fn respond(edit self, request: PeerRequest) -> FakeResponse {
     if @busy_response(request) is some(response) { return response }
     if request.peer == "files" { return @file(request) }
+    if @refusal(request) is some(status) { return FakeResponse { status } }
     if request.header("authorization") != "Bearer test-token" {
       return FakeResponse { status: 401 }
     }
@@ -152,6 +161,8 @@ pub fn Service.set_speed(edit self, bytes_per_second: Int) { @bytes_per_second =
 
 pub fn Service.plan_transfers(edit self, transfers: List<Transfer>) { @transfers = transfers }
 pub fn Service.set_rush(edit self, rush: Rush) { @rush = rush }
+pub fn Service.set_quota(edit self, quota: Quota) { @quota = quota }
+pub fn Service.plan_hiccups(edit self, hiccups: List<Int?>) { @hiccups = hiccups }
 pub fn Service.take_file_requests(edit self) -> List<Text> { replace(edit @file_requests, []) }
 
 pub fn Service.put_library(
@@ -176,6 +187,15 @@ pub fn Service.fill(edit self, count: Int, size: Int) {
   }
 }
 
+// Replaces the library with `count` albums of one picture each.
+pub fn Service.fill_albums(edit self, count: Int) {
+  @albums["top"] = FakeAlbum { title: "", albums: List.filled_by(count, index => "a{index}") }
+  for index in 0..count {
+    @albums["a{index}"] = FakeAlbum { title: "Album {index}" }
+    @upload(index, "a{index}")
+  }
+}
+
 fn Service.busy_response(edit self, request: PeerRequest) -> FakeResponse? {
   if request.at.ms() < (@resting_until.get(request.peer) else 0) { @early_calls += 1 }
   edit rush = @rush else return none
@@ -191,6 +211,16 @@ fn Service.busy_response(edit self, request: PeerRequest) -> FakeResponse? {
 }
 
 // ## The catalog server
+
+fn Service.refusal(edit self, request: PeerRequest) -> Int? {
+  if not @hiccups.is_empty() and @hiccups.remove(0) is some(status) { return status }
+  quota = try @quota
+  is_for_links = request.route[1] == "links"
+  edit answered = @answered.get_or_insert((is_for_links, request.at.ms() / 60_000), 0)
+  if answered == (if is_for_links { quota.links } else { quota.listings }) { return 429 }
+  answered += 1
+  none
+}
 
 fn Service.page(self, id: Str, request: PeerRequest) -> FakeResponse {
   if @broken_albums.has(id) { return FakeResponse { status: 500 } }
@@ -267,6 +297,7 @@ fn Service.offer_json(self, id: Str, now: Moment) -> Text? {
     :preview_only => return `{"kind": "preview", "url": "https://previews.example/small.jpg"}`
     :gone => return `{"kind": "gone"}`
     :no_link => return none
+    :offered_as(offer) => return offer
     :linked_to(elsewhere) => elsewhere
     else => "{@files_url}/{id}?expires={now.ms() + @lifetime_seconds * 1000}"
   }

@@ -12,7 +12,9 @@ import server/scenarios {
 }
 import ./comparison
 import ./exported { exported, files_below, folders_below, rows_in }
-import ./fake_service { FakeAlbum, FakePicture, Field, Flaw, Quirk, Rush, Service, Transfer, hash }
+import ./fake_service {
+  FakeAlbum, FakePicture, Field, Flaw, Quirk, Quota, Rush, Service, Transfer, hash,
+}
 import ./files_model { Event, FilesModel }
 import ./model as library_model { AlbumId, Few, Model, Place, World }
 import ./visitor { Row, Tile, caption_rows, files_in, page_at, read_report, text_of }
@@ -630,6 +632,44 @@ test "a large file that a run gave up on is resumed by the next" {
     Peers.set_quirk("large", :usual)
     expect copy_home().exit_code == 0 and has_large("large.tif", "v1")
     expect Peers.bytes_sent == large_size
+  })
+}
+
+// ## A catalog that works, but not every time
+
+// The run's exit code, and how long it took.
+fn timed_copy() -> (Int?, Duration) {
+  started = Clock.monotonic()
+  exit_code = start_command("home").wait_for_exit(3h)
+  (exit_code, Clock.monotonic() - started)
+}
+
+test "a catalog that limits the calls in a minute is waited for" {
+  with_service(() => {
+    Peers.fill_albums(120)
+    Peers.set_quota(each(Quota { listings: 100 }, Quota { links: 20 }))
+    expect timed_copy().0 == 0 and files_in("pictures").size == 120
+  })
+}
+
+test "a catalog that fails every second call lists every album" {
+  with_service(() => {
+    Peers.fill_albums(120)
+    Peers.plan_hiccups(List.filled_by(400, at => if at % 2 == 1 { 503 } else { none }))
+    expect timed_copy().0 == 0 and files_in("pictures").size == 120
+  })
+}
+
+test "links that can't be read only hold back their own pictures" {
+  with_service(() => {
+    Peers.fill(count: 30, size: 3)
+    for index in 3..8 {
+      Peers.set_quirk("p{index}", :offered_as(`{"kind": "original"}`))
+    }
+
+    expect copy_home().exit_code == 1 and files_in("pictures").size == 25
+    expect read_report().sections["Missing pictures:"]
+      == List.filled_by(5, at => "p{at + 3}.jpg (id p{at + 3}): its link can't be read")
   })
 }
 
