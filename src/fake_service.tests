@@ -53,6 +53,9 @@ pub data Rush {
 // with no Retry-After.
 pub data Quota { listings: Int = 1000, links: Int = 1000 }
 
+// After that many calls, the catalog answers all with a 429 and no Retry-After, for that long.
+pub data Lockout { after: Int, lasts: Duration, refusals: List<Moment> = [] }
+
 // The album with the id "top" is the top level.
 pub shared data Service {
   albums: Map<Text, FakeAlbum> = Map(),
@@ -70,6 +73,7 @@ pub shared data Service {
   rush: Rush? = none,
   quota: Quota? = none,
   answered: Map<(Bool, Int), Int> = Map(),  // by whether they were for links, and the minute
+  lockout: Lockout? = none,
   hiccups: List<Int?> = [],                 // the statuses that the catalog's next calls fail with
   resting_until: Map<Text, Int> = Map(),  // when each server's Retry-After ends, in milliseconds
   early_calls: Int = 0,
@@ -162,6 +166,7 @@ pub fn Service.set_speed(edit self, bytes_per_second: Int) { @bytes_per_second =
 pub fn Service.plan_transfers(edit self, transfers: List<Transfer>) { @transfers = transfers }
 pub fn Service.set_rush(edit self, rush: Rush) { @rush = rush }
 pub fn Service.set_quota(edit self, quota: Quota) { @quota = quota }
+pub fn Service.set_lockout(edit self, lockout: Lockout) { @lockout = lockout }
 pub fn Service.plan_hiccups(edit self, hiccups: List<Int?>) { @hiccups = hiccups }
 pub fn Service.take_file_requests(edit self) -> List<Text> { replace(edit @file_requests, []) }
 
@@ -214,6 +219,14 @@ fn Service.busy_response(edit self, request: PeerRequest) -> FakeResponse? {
 
 fn Service.refusal(edit self, request: PeerRequest) -> Int? {
   if not @hiccups.is_empty() and @hiccups.remove(0) is some(status) { return status }
+  if edit @lockout is some(lockout) {
+    lockout.after -= 1
+    if lockout.after < 0 and request.at < (lockout.refusals.first() else request.at) + lockout.lasts {
+      lockout.refusals.push(request.at)
+      return 429
+    }
+  }
+
   quota = try @quota
   is_for_links = request.route[1] == "links"
   edit answered = @answered.get_or_insert((is_for_links, request.at.ms() / 60_000), 0)

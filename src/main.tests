@@ -13,7 +13,7 @@ import server/scenarios {
 import ./comparison
 import ./exported { exported, files_below, folders_below, rows_in }
 import ./fake_service {
-  FakeAlbum, FakePicture, Field, Flaw, Quirk, Quota, Rush, Service, Transfer, hash,
+  FakeAlbum, FakePicture, Field, Flaw, Lockout, Quirk, Quota, Rush, Service, Transfer, hash,
 }
 import ./files_model { Event, FilesModel }
 import ./model as library_model { AlbumId, Few, Model, Place, World }
@@ -637,18 +637,13 @@ test "a large file that a run gave up on is resumed by the next" {
 
 // ## A catalog that works, but not every time
 
-// The run's exit code, and how long it took.
-fn timed_copy() -> (Int?, Duration) {
-  started = Clock.monotonic()
-  exit_code = start_command("home").wait_for_exit(3h)
-  (exit_code, Clock.monotonic() - started)
-}
+fn copy_patiently() -> Int? { start_command("home").wait_for_exit(3h) }
 
 test "a catalog that limits the calls in a minute is waited for" {
   with_service(() => {
     Peers.fill_albums(120)
     Peers.set_quota(each(Quota { listings: 100 }, Quota { links: 20 }))
-    expect timed_copy().0 == 0 and files_in("pictures").size == 120
+    expect copy_patiently() == 0 and files_in("pictures").size == 120
   })
 }
 
@@ -656,7 +651,7 @@ test "a catalog that fails every second call lists every album" {
   with_service(() => {
     Peers.fill_albums(120)
     Peers.plan_hiccups(List.filled_by(400, at => if at % 2 == 1 { 503 } else { none }))
-    expect timed_copy().0 == 0 and files_in("pictures").size == 120
+    expect copy_patiently() == 0 and files_in("pictures").size == 120
   })
 }
 
@@ -670,6 +665,85 @@ test "links that can't be read only hold back their own pictures" {
     expect copy_home().exit_code == 1 and files_in("pictures").size == 25
     expect read_report().sections["Missing pictures:"]
       == List.filled_by(5, at => "p{at + 3}.jpg (id p{at + 3}): its link can't be read")
+  })
+}
+
+// What one call meets before it's answered: 429s, and up to four other failures among them.
+type Limits = Int where 0 <= it <= 8
+type Failures = List<(Limits, Busy)> where it.size <= 4
+type Busy = Int where 500 <= it <= 599
+
+test "whatever each call has had to overcome, every picture comes home in one run" (
+  calls: [(Failures, Limits); 8],
+) {
+  with_service(() => {
+    var hiccups = List<Int?>()
+    for (failures, last_limits) in calls {
+      for (limits, status) in failures {
+        hiccups.grow_by(limits, 429)
+        hiccups.push(status)
+      }
+
+      hiccups.grow_by(last_limits, 429)
+      hiccups.push(none)
+    }
+
+    Peers.plan_hiccups(hiccups)
+    expect copy_patiently() == 0 and saved_pictures() == sample_pictures
+  })
+}
+
+// The first eight calls list the library, and the rest are for links.
+test "whichever call meets the 429s, the catalog is down just when they've lasted two minutes" {
+  with_service(() => {
+    Peers.fill_albums(3)
+    for number in 3..12 { Peers.upload(number, "a2") }
+    (after, lasts) = (each(0..11), each(20s, 119s, 24h))
+    Peers.set_lockout(Lockout { after, lasts })
+    exit_code = copy_patiently()
+    refusals = Peers.lockout?.refusals else panic("there's no lockout")
+    expect 1 < refusals.size < 30
+    for at in 1..refusals.size { expect refusals[at] - refusals[at - 1] >= 500ms }
+    if lasts < 2m {
+      expect exit_code == 0 and files_in("pictures").size == 12
+    } else {
+      expect exit_code == if after < 8 { 3 } else { 1 }
+      expect 2m <= refusals[refusals.size - 1] - refusals[0] < 2m + 15s
+    }
+  })
+}
+
+test "links that had to be waited for aren't taken to be that old" {
+  with_service(() => {
+    Peers.fill(count: 6, size: 2)
+    Peers.set_lockout(Lockout { after: 4, lasts: 1m })
+    expect copy_patiently() == 0 and Peers.batches == [1, 5]
+  })
+}
+
+// Each is put in place of a good link, or of one of its fields.
+const unreadable_parts: List<Text> = ["null", "7", "[]", "\{\}", `"?"`, "\"a\tb\"", `"\r\n"`, "\{"]
+
+test "however a link is unreadable, and however many are, every other picture comes home" {
+  with_service(() => {
+    Peers.fill(count: 12, size: 3)
+    (field, part) = (each("", "kind", "url", "etag", "original"), each(unreadable_parts))
+    (first, end) = each((0, 7), (2, 9), (11, 12))
+    for index in first..end {
+      original = json.object().put("size", 3).put("sha256", hash("p{index}".pad_end(3))).finish()
+      fields = [
+        ("kind", `"original"`),
+        ("url", json.quote("{peer_address("files")}/unknown?expires=0")),
+        ("etag", `"v1"`),
+        ("original", original),
+      ].map(((name, value)) => "\"{name}\": {if name == field { part } else { value }}")
+      offer = if field.is_empty() { part } else { "\{{fields.join(", ")}\}" }
+      Peers.set_quirk("p{index}", :offered_as(offer))
+    }
+
+    expect copy_patiently() == 1
+    expect caption_rows().map(row => row.path is none)
+      == List.filled_by(12, index => first <= index < end)
   })
 }
 
