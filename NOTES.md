@@ -78,6 +78,11 @@
   failed requests in a row that get it no further, or after three starts that end in a replacement or
   the wrong bytes. Retry-After is obeyed for up to ten minutes, and also holds back the next picture
   or album.
+- Each call to the catalog has five tries of its own. A 429 that asks for no wait doesn't use one up.
+  It's tried again after pauses of 1 to 15 s, and once the catalog has answered nothing else for two
+  minutes, it counts as down, and later calls only ask once.
+- A picture whose link can't be read is reported as missing. If a whole batch can't be, its first
+  picture is asked for alone. Neither counts as a server being down.
 - A run stops downloading once five pictures in a row have failed because a server is down. The next
   run tries those last.
 - A download that was whole when its run stopped is copied afresh, which briefly takes twice its room.

@@ -4,9 +4,14 @@ import json { Json, RawJson }
 import tasks
 import web
 import ./original { Original }
-import ./pace { max_retry_after }
+import ./pace { max_lockout, max_retry_after }
 
-pub type Catalog { api: web.Client }
+// The program is locked out while all that it gets is 429s that don't say when to come back.
+pub type Catalog {
+  api: web.Client,
+  locked_out_since: MonotonicTime? = none,
+  pub readonly asked_at: MonotonicTime,  // when its latest request was sent
+}
 
 pub type Id = Text where not it.is_empty(), "can't be empty"
 
@@ -48,7 +53,13 @@ pub type Offer = original(Link) | preview | gone
 pub Offer is Json { tag = :member("kind") }
 
 pub type Positive = Int where it >= 1
-pub data Batch is Json { lifetime_seconds: Positive, max_batch: Positive, links: Map<Text, Offer> }
+
+// Each link is an Offer, which is read by itself, so that one can't spoil the batch.
+pub data Batch is Json {
+  lifetime_seconds: Positive,
+  max_batch: Positive,
+  links: Map<Text, RawJson>,
+}
 
 data ListedAlbum is Json { id: Id, title: Text }
 data Named is Json { id: Id }
@@ -60,27 +71,89 @@ type Entry<T> = readable(T) | garbled(Flaw)
 
 pub fn from_settings() -> Catalog {
   api = web.from_env(url: "CATALOG_URL", bearer: "CATALOG_TOKEN")
+  Catalog { api: web.Client { ..api, timeout: 30s }, asked_at: Clock.monotonic() }
+}
+
+// Each call has five tries of its own, whatever became of earlier calls.
+fn Catalog.call(
+  edit self,
+  path: Url,
+  method: Str = "GET",
+  body: web.Body = :empty,
+) -> web.Response {
+  request = web.Request {
+    method,
+    body,
+    effect: :reads,
+    headers: [("accept", "application/json")],
+    decompress: true,
+    truncate_body: true,          // A busy server's status counts, even if its body breaks off.
+    allow_close_delimited: true,  // JSON that's cut off doesn't parse.
+  }
+
   retry = web.Retry {
     max_attempts: 5,
     statuses: [u16(429)] + List.filled_by(100, offset => u16(500 + offset)),
     first_delay: 1s,
     max_delay: 30s,
     time_limit: 10m,
+    retry_truncated: true,
   }
 
-  Catalog { api: web.Client { ..api, timeout: 30s, retry } }
+  result =
+    web.with_retries(request, retry, () => @wait_out_lockout(path, request) else :canceled(none))
+  if @is_down() {
+    fail error.new(503, "the catalog has only answered with 429 for {max_lockout}")
+  }
+
+  response = result.require_success(request)
+  if response.truncated { fail error.new(502, "the response was too large") }
+  response
 }
 
-// How long to leave the catalog alone, once its client has given up on a call.
+// Sends the request until it gets anything but a 429 that asks for no wait. The result is none if
+// it gives up. Once it has, each later call only asks once, until the catalog is back.
+fn Catalog.wait_out_lockout(edit self, path: Url, request: web.Request) -> web.SendResult? {
+  loop {
+    if @locked_out_since is some(since) {
+      pause = pace.lockout_pause(Clock.monotonic() - since)
+      if tasks.sleep(pause) is not :woke { return none }
+    }
+
+    @asked_at = Clock.monotonic()
+    result = @api.send(path, request)
+    if not is_lockout(result) {
+      if result.status() is not none { @locked_out_since = none }
+      return result
+    }
+
+    @locked_out_since = @locked_out_since else Clock.monotonic()
+    if @is_down() { return none }
+  }
+}
+
+fn is_lockout(result: web.SendResult) -> Bool {
+  result is :response(response)
+    and response.status == 429
+    and (response.retry_after(Clock.now()) else 0s) == 0s
+}
+
+fn Catalog.is_down(self) -> Bool {
+  @locked_out_since is some(since) and @asked_at - since >= max_lockout
+}
+
+// How long to leave the catalog alone, once a call has failed.
 pub fn rest_after(failure: error.Error) -> Duration { min(failure.wait(), max_retry_after) }
 
-pub fn Catalog.links(self, pictures: [Id]) -> Batch {
-  @api.post_json<Batch>("/links", json.object().put("pictures", pictures).finish(), effect: :reads)
+// The result is none if the catalog gave an answer that can't be read.
+pub fn Catalog.links(edit self, pictures: [Id]) -> Batch? {
+  response = @call("/links", "POST", :json(json.object().put("pictures", pictures).finish()))
+  response.parse_json<Batch>() catch _ { none }
 }
 
 // Lists each album once, even if it's in several others or inside itself. One album's failure
 // doesn't hide the rest, so this only fails if the top level can't be listed.
-pub fn Catalog.list(self) -> Listing {
+pub fn Catalog.list(edit self) -> Listing {
   // The top level has been read, and each album that's named has been either read or reported.
   claim if succeeds { was_read(none) }
   claim if succeeds {
@@ -209,7 +282,7 @@ fn Listing.add_pictures(edit self, album: Id?, entries: [Entry<ListedPicture>]) 
 }
 
 // Every page of an album, or of the top level if `album` is none.
-fn Catalog.pages(self, album: Id?) -> List<Page> {
+fn Catalog.pages(edit self, album: Id?) -> List<Page> {
   claim if succeeds {
     result.size == Catalog.page.calls.size and result.last() is some(end) and end.next is none
   }
@@ -228,14 +301,15 @@ fn Catalog.pages(self, album: Id?) -> List<Page> {
   }
 }
 
-fn Catalog.page(self, album: Id?, cursor: Text?) -> Page {
-  raw = match (album, cursor) {
-    (none, none) => @api.get_json<RawPage>("/library")
-    (none, some(at)) => @api.get_json<RawPage>("/library?cursor={at}")
-    (some(id), none) => @api.get_json<RawPage>("/albums/{id}")
-    (some(id), some(at)) => @api.get_json<RawPage>("/albums/{id}?cursor={at}")
+fn Catalog.page(edit self, album: Id?, cursor: Text?) -> Page {
+  response = match (album, cursor) {
+    (none, none) => @call("/library")
+    (none, some(at)) => @call("/library?cursor={at}")
+    (some(id), none) => @call("/albums/{id}")
+    (some(id), some(at)) => @call("/albums/{id}?cursor={at}")
   }
 
+  raw = response.parse_json<RawPage>()
   Page {
     albums: raw.albums.map(entry => read_entry<ListedAlbum>(entry)),
     pictures: raw.pictures.map(entry => read_entry<ListedPicture>(entry)),

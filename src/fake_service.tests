@@ -74,7 +74,7 @@ pub shared data Service {
   quota: Quota? = none,
   answered: Map<(Bool, Int), Int> = Map(),  // by whether they were for links, and the minute
   lockout: Lockout? = none,
-  hiccups: List<Int?> = [],                 // the statuses that the catalog's next calls fail with
+  hiccups: List<Int?> = [],               // the statuses that the catalog's next calls fail with
   resting_until: Map<Text, Int> = Map(),  // when each server's Retry-After ends, in milliseconds
   early_calls: Int = 0,
   files_until_hang: Int? = none,
@@ -221,7 +221,8 @@ fn Service.refusal(edit self, request: PeerRequest) -> Int? {
   if not @hiccups.is_empty() and @hiccups.remove(0) is some(status) { return status }
   if edit @lockout is some(lockout) {
     lockout.after -= 1
-    if lockout.after < 0 and request.at < (lockout.refusals.first() else request.at) + lockout.lasts {
+    if lockout.after < 0
+        and request.at < (lockout.refusals.first() else request.at) + lockout.lasts {
       lockout.refusals.push(request.at)
       return 429
     }
@@ -295,13 +296,10 @@ fn Service.links(edit self, request: PeerRequest) -> FakeResponse {
     return FakeResponse { status: 400 }
   }
 
-  var links = json.object()
-  for id in asked.pictures {
-    if @offer_json(id, request.at) is some(offer) { links = links.raw(id, offer) }
-  }
-
-  terms = json.object().put("lifetime_seconds", @lifetime_seconds).put("max_batch", @max_batch)
-  FakeResponse { body: terms.object("links", links).finish() }
+  // An offer may not even be JSON.
+  links = asked.pictures.filter_map(id => "{json.quote(id)}: {try @offer_json(id, request.at)}")
+  terms = "\"lifetime_seconds\": {@lifetime_seconds}, \"max_batch\": {@max_batch}"
+  FakeResponse { body: "\{{terms}, \"links\": \{{links.join(", ")}\}\}" }
 }
 
 fn Service.offer_json(self, id: Str, now: Moment) -> Text? {

@@ -81,6 +81,7 @@ fn FileServer.open(self, link: Link, range: Str) -> web.Call {
 }
 
 fn problem_of(result: web.SendResult) -> Problem {
+  if result is :invalid(_) { return :unreadable_link }  // Its ETag can't be put in a request.
   :response(response) = result else return :files_down(result.describe(), 0s)
   if response.status < 500 and response.status is not 408 | 429 { return :refused(response.status) }
   :files_down(result.describe(), response.retry_after(Clock.now(), max_retry_after) else 0s)

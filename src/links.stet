@@ -1,6 +1,6 @@
 // Asks for download links just before they're needed, and holds the latest batch of them.
 import tasks
-import ./catalog { Batch, Catalog, Id, Link }
+import ./catalog { Batch, Catalog, Id, Link, Offer }
 import ./original { Original }
 import ./pace { Meter }
 import ./problem { Problem }
@@ -22,7 +22,8 @@ pub fn Links.first_of(edit self, queue: [Wanted], meter: Meter) -> Link {
   id = queue[0].id
   if not @has_fresh(id) { @renew(queue, meter) }
 
-  offer = @held?.batch.links.get(id) else fail Problem.no_link
+  raw = @held?.batch.links.get(id) else fail Problem.no_link
+  offer = raw.decode<Offer>() catch _ { fail Problem.unreadable_link }
   match offer {
     :original(link) => link
     :preview => fail Problem.preview_only
@@ -53,21 +54,27 @@ fn Links.has_fresh(self, id: Id) -> Bool {
 }
 
 fn Links.renew(edit self, queue: [Wanted], meter: Meter) {
-  claim if fails { fails Problem(:catalog_down(_, _)) }
+  claim if fails { fails Problem(:catalog_down(_, _) | :unreadable_link) }
 
   // Until the catalog has stated its terms, it's asked for one link.
   allowed = queue.first_items(@held?.batch.max_batch else 1)
   count = pace.batch_size(allowed.map(wanted => wanted.size), meter.batch_bytes(@lifetime()))
 
-  asked_at = Clock.monotonic()
-  batch = @catalog.links(allowed[..count].map(wanted => wanted.id)) catch e {
+  batch = @ask_for(allowed[..count]) catch problem {
     // Another picture may be what the catalog can't handle, or its terms may have changed.
     @held = none
-    rest = catalog.rest_after(e)
-    if count == 1 { fail Problem.catalog_down(e.operator_message(), rest) }
-    _ = tasks.sleep(rest)
+    if count == 1 { fail problem }
+    _ = tasks.sleep(problem.rest())
     return @renew(queue, meter)
   }
 
-  @held = Held { batch, asked_at }
+  @held = Held { batch, asked_at: @catalog.asked_at }
+}
+
+fn Links.ask_for(edit self, pictures: [Wanted]) -> Batch {
+  batch = @catalog.links(pictures.map(wanted => wanted.id)) catch e {
+    fail Problem.catalog_down(e.operator_message(), catalog.rest_after(e))
+  }
+
+  batch else fail Problem.unreadable_link
 }

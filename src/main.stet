@@ -159,9 +159,9 @@ fn run(options: Options) -> u8 {
   // writes a report.
   claim never uses home.Home.save_summary except [publish.save_all]
 
-  service = catalog.from_settings() catch e { fail Failure.bad_setting("{e}") }
+  var service = catalog.from_settings() catch e { fail Failure.bad_setting("{e}") }
   server = file_server.from_settings() catch e { fail Failure.bad_setting("{e}") }
-  copy_library(service, server, options) catch e {
+  copy_library(edit service, server, options) catch e {
     match e {
       Failure(failure) => fail failure
       home.Unusable(unusable) => fail Failure.stopped(unusable.reason)
@@ -170,7 +170,7 @@ fn run(options: Options) -> u8 {
   }
 }
 
-fn copy_library(service: catalog.Catalog, server: FileServer, options: Options) -> u8 {
+fn copy_library(edit service: catalog.Catalog, server: FileServer, options: Options) -> u8 {
   claim if succeeds and result == 0 { rules.has_saved_whole_copy() }
 
   var folder = home.open(options.folder.path())

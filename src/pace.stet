@@ -1,6 +1,7 @@
 // Measures the speed, and works out how much to ask for while links last.
 
 pub const max_retry_after = 10m
+pub const max_lockout = 2m
 const min_piece_bytes = 64 << 10
 
 // Each transfer halves the weight of those before it, so the speed follows a line that changes.
@@ -31,6 +32,12 @@ pub fn Meter.piece_bytes(self, lifetime: Duration) -> Size {
 
 // A link isn't used for a new request in the last quarter of its life.
 pub fn is_fresh(age: Duration, lifetime: Duration) -> Bool { age < lifetime * 3 / 4 }
+
+// The pauses grow with the time that the catalog has been refusing calls, and one ends as that's
+// up.
+pub fn lockout_pause(elapsed: Duration) -> Duration {
+  max(min(min(elapsed, 15s), max_lockout - elapsed), 1s)
+}
 
 // How many of the next pictures to ask links for: as many as fit in `budget`, and at least one.
 pub fn batch_size(sizes: [Size], budget: Size) -> Size {

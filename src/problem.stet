@@ -5,6 +5,7 @@ pub type Problem =
   | preview_only
   | gone
   | no_link
+  | unreadable_link
   | foreign_link
   | refused(status: u16)
   | replaced(by: Original)
@@ -24,8 +25,9 @@ pub fn Problem.remedy(self) -> Remedy {
     :files_down(_, retry_after) => :wait(retry_after)
     :replaced(_) => :start_over
     :not_the_original => :start_over  // A power cut may have damaged what was here.
-    :catalog_down(_, _) => :give_up   // Its client has already tried again.
-    :preview_only | :gone | :no_link | :foreign_link | :too_large | :not_tried => :give_up
+    :catalog_down(_, _) => :give_up   // The call has already been tried again.
+    :preview_only | :gone | :no_link | :unreadable_link | :foreign_link => :give_up
+    :too_large | :not_tried => :give_up
   }
 }
 
@@ -45,6 +47,7 @@ pub fn Problem.explanation(self) -> Text {
     :preview_only => "the service only offers a reduced preview"
     :gone => "it was removed from the service before it could be downloaded"
     :no_link => "the catalog issued no link for it"
+    :unreadable_link => "its link can't be read"
     :foreign_link => "its link doesn't lead to FILES_URL"
     :refused(status) => "the file server refused its link, with status {status}"
     :replaced(_) => "it was replaced while it was being downloaded"
