@@ -7,7 +7,7 @@ import server/scenarios {
   CommandResult, Peers, main_host, peer_address, power_loss, remove_file, run_command,
   start_command, wait_for, write_file,
 }
-import ./exported { exported, files_below }
+import ./exported { exported, files_below, rows_in }
 import ./fake_service { Flaw, Service }
 import ./main
 import ./visitor { files_in, page_at, read_report, text_of }
@@ -629,6 +629,52 @@ test "an export keeps a pruned version that the service has gone back to" {
     Peers.put_album("w", fake_service.FakeAlbum { title: "Wedding", pictures: ["p1", "p0"] })
     expect download().exit_code == 1 and export_wedding().exit_code == 1
     expect exported() == ["001 IMG_0.jpg: zero", "001 IMG_1.jpg: one"]
+  })
+}
+
+// ## Another picture's last good copy
+
+// IMG_0 was exported as "zero", and has been replaced. IMG_5 was downloaded with those bytes.
+fn with_twin_of_earlier(scene: fn()) {
+  with_first_versions(() => {
+    expect export_wedding().exit_code == 0
+    Peers.upload(5, "w")
+    retouch([("p5", "zero"), ("p0", "zero, final")])
+    scene()
+  })
+}
+
+test "an export keeps a pruned version that's the last good copy of another picture" {
+  with_twin_of_earlier(() => {
+    expect prune_home().exit_code == 0
+    Peers.remove("p5")
+    expect download().exit_code == 0
+    write_file("home/pictures/IMG_5.jpg", "ZERO")
+    if each(false, true) {
+      expect run_command("{download_command()} --verify").exit_code == 1
+    }
+
+    run = export_wedding()
+    expect run.exit_code == 0 and run.stderr.starts_with("portfolio: 001 IMG_0.jpg stays")
+    expect run.stdout == "Wrote 001 IMG_0 (2).jpg\nExported 1. The export is complete.\n"
+    expect exported() == ["001 IMG_0 (2).jpg: zero, final"] + first_export
+    expect rows_in("captions.csv")[0] == "1,001 IMG_0 (2).jpg,IMG_0.jpg,cap 0"
+
+    write_file("home/pictures/IMG_5.jpg", "zero")
+    expect export_wedding().stderr == ""
+    expect exported() == ["001 IMG_0.jpg: zero, final"] + first_export[1..]
+  })
+}
+
+test "pruning keeps a file that's all that's left of another picture, as its earlier version" {
+  with_twin_of_earlier(() => {
+    Peers.replace("p5", "five, withheld")
+    Peers.set_quirk("p5", :preview_only)
+    expect download().exit_code == 1
+    write_file("home/pictures/IMG_5.jpg", "ZERO")
+    run = prune_home()
+    expect run.stdout == "Pruned 0.\n" and run.stderr.contains("pictures/IMG_0.jpg stays")
+    expect text_of("pictures/IMG_0.jpg") == "zero"
   })
 }
 
