@@ -67,6 +67,11 @@ pub fn run(home_path: Path, dest_path: Path, album: Text?, with_removed: Bool) -
     last Home.load returned library and is_spare(library, out, path)
   }
 
+  // If it's any picture's latest version, the local copy has been found to have those very bytes.
+  claim before Dest.remove_file(out, path) {
+    last Home.load returned library and takes_no_latest(library, out, path)
+  }
+
   claim if succeeds and result { has_delivered_all() }
 
   dest.check_apart(dest_path, home_path)
@@ -282,7 +287,15 @@ spec fn is_spare(library: Library, out: Dest, path: Str) -> Bool {
   }
 }
 
-// The same, for a step that's given what has been found so far.
+spec fn takes_no_latest(library: Library, out: Dest, path: Str) -> Bool {
+  if out.intact.get(path) is some(written) and written.picture is not none {
+    every _, picture in library.pictures {
+      if picture.original == written.original { was_found(written.original) }
+    }
+  }
+}
+
+// Like `is_spare`, for a step that's given what has been found so far.
 spec fn is_covered(found: Sources, written: Written) -> Bool {
   if written.picture is some(id) {
     any cover: Original {

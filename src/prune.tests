@@ -678,6 +678,62 @@ test "pruning keeps a file that's all that's left of another picture, as its ear
   })
 }
 
+type Twin = p0 | p1
+type Upset = replace(Twin, Take, is_withheld: Bool) | remove(Twin) | damage(Pick) | export | prune
+type Pick = Int where 0 <= it <= 5
+
+// The bytes of every picture in the copy and the export.
+fn bytes_anywhere() -> Set<Text> {
+  Set.of(files_below("home/pictures").values() + files_below("out").values())
+}
+
+test "whichever pictures share their bytes, neither an export nor pruning takes the last of one" (
+  upsets: [Upset; 14],
+) {
+  set_time_limit(120s)
+  with_first_versions(() => {
+    retouch([("p0", "one"), ("p1", "uno")])
+    expect export_wedding().exit_code == 0
+    retouch([("p0", "uno"), ("p1", "one")])
+
+    var latest = Map.of_pairs([(Twin.p0, copy "uno"), (Twin.p1, copy "one")])
+    var saved = Map.of_pairs([
+      (Twin.p0, Set.of<Text>(["zero", "one", "uno"])),
+      (Twin.p1, Set.of<Text>(["one", "uno"])),
+    ])
+    for upset in upsets {
+      before = bytes_anywhere()
+      match upset {
+        :replace(id, version, is_withheld) => {
+          if Peers.pictures[id.name].quirk is :gone { continue }
+          Peers.replace(id.name, version.name)
+          Peers.set_quirk(id.name, if is_withheld { :preview_only } else { :usual })
+          _ = download()
+          latest[id] = version.name
+          if not is_withheld { saved[id].add(version.name) }
+        }
+        :remove(id) => {
+          Peers.remove(id.name)
+          _ = download()
+        }
+        :damage(pick) => {
+          names = files_in("pictures")
+          write_file("home/pictures/{names[pick % names.size]}", "bad")
+        }
+        :export => expect export_wedding().exit_code is 0 | 1
+        :prune => expect prune_home().exit_code is 0 | 1
+      }
+
+      if upset is :damage(_) { continue }
+      after = bytes_anywhere()
+      for id, versions in saved {
+        if before.has(latest[id]) { expect after.has(latest[id]) }
+        if before.has_any(versions) { expect after.has_any(versions) or after.has(latest[id]) }
+      }
+    }
+  })
+}
+
 // ## Crashes and faults
 
 const her_files: List<Text> = ["A keeper.jpg: zero", "IMG_2.jpg: TWO"]
