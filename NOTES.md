@@ -118,7 +118,8 @@
 - An export copies only from FOLDER. If FOLDER has lost a picture that gets a new position, name or
   folder, its old file stays, but its new row has no file, and the export is incomplete.
 - A pruned version is removed from DEST like any earlier one, unless FOLDER has no version of that
-  picture intact. It's then the last good copy.
+  picture intact. It's then the last good copy. It also stays if it would have, had it been exported
+  for another picture that has had the same bytes, unless FOLDER has those bytes intact.
 - A picture that's too large for DEST's kind of disk is missing, and the rest go on.
 - Every export reads each of its pictures in FOLDER, even if DEST has it. Damage is noted in
   .portfolio/, and reaches the report with the next download. If the note can't be written, as in
@@ -149,7 +150,8 @@
 - A picture's earlier versions stay while its latest isn't here intact, even if it was on the service
   at the last download.
 - Pruning reads each earlier version, and its picture's latest. Damage is noted as by an export.
-- An earlier version also stays if it's the only intact file with another picture's latest bytes.
+- An earlier version also stays if another picture has had the same bytes, and has neither those nor
+  its latest version here intact. If that picture's were pruned, any other version of it will do.
 - Pruning rewrites the pages, but leaves captions.csv and report.txt.
 - A file is deleted by way of .portfolio/. If pruning is stopped just then, the next pruning puts it
   back first, with a number if its name has been taken.

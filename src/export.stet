@@ -125,7 +125,7 @@ fn find_last_copies(edit sources: Sources, out: Dest) -> List<Text> {
 
   var last_copies = List<Text>()
   for path, written in out.intact {
-    if sources.find_cover(written.picture else continue, written.original) is :lost(why) {
+    if sources.judge_export(written.picture else continue, written.original) is :last_copy(why) {
       warn("{path} stays, since the local copy no longer has it intact: {why}")
       last_copies.push(path)
     }
@@ -160,8 +160,8 @@ fn remove_leftovers(local: Home, edit sources: Sources, edit out: Dest, plan: [F
 
     if needed.has(path) { continue }
     if written.picture is some(id) {
-      :intact(name) = sources.find_cover(id, written.original) else continue
-      other_copies.push(name)
+      :spare(names) = sources.judge_export(id, written.original) else continue
+      other_copies += names
     }
 
     leftovers.push(path)
@@ -295,14 +295,9 @@ spec fn takes_no_latest(library: Library, out: Dest, path: Str) -> Bool {
   }
 }
 
-// Like `is_spare`, for a step that's given what has been found so far.
+// Both of those, for a step that's given what has been found so far.
 spec fn is_covered(found: Sources, written: Written) -> Bool {
-  if written.picture is some(id) {
-    any cover: Original {
-      covers(found.library, id, written.original, cover)
-        and (found.trusts(cover) or was_found(cover))
-    }
-  }
+  if written.picture is some(id) { found.has_covered(id, written.original) }
 }
 
 // The plan left out no album or picture, and the last download saw all that's in its albums. Each

@@ -184,6 +184,25 @@ pub fn Library.sought(self) -> Map<Original, List<Id>> {
   sought
 }
 
+// For each version, the pictures that have it as their latest, or have ever had it here.
+pub fn Library.owners(self) -> Map<Original, Set<Id>> {
+  claim @is_indexed_by(result)
+
+  var owners = Map<Original, Set<Id>>()
+  for id, picture in @pictures {
+    for version in picture.earlier_versions().map(file => file.original) + picture.pruned {
+      owners.get_or_insert(version, Set()).add(id)
+    }
+  }
+
+  for id, picture in @pictures { owners.get_or_insert(picture.original, Set()).add(id) }
+  owners
+}
+
+pub spec fn Library.is_indexed_by(self, owners: Map<Original, Set<Id>>) -> Bool {
+  every id, picture in @pictures { owners.get(picture.original) is some(ids) and ids.has(id) }
+}
+
 // The names of the files that are as they were saved.
 pub fn Library.file_names(self) -> Set<Text> {
   var file_names = Set<Text>()

@@ -3,7 +3,6 @@ import io
 import ./catalog { Id }
 import ./home { Home }
 import ./library { Library, Picture, SavedFile }
-import ./original { Original }
 import ./publish
 import ./report { warn }
 import ./sources { Sources, was_found }
@@ -135,51 +134,52 @@ fn find_spare(
     }
   }
 
-  var by_latest = Map<Original, List<Id>>()
-  for id, picture in library.pictures { by_latest.get_or_insert(picture.original, []).push(id) }
-
-  var spare = List<Earlier>(), latest_files = List<Text>()
+  var spare = List<Earlier>(), backing = List<Text>()
   for earlier in intact {
     invariant sources.trusts_only_found(old sources)
     invariant every chosen in spare {
       intact.has(chosen) and is_backed(library, old sources, chosen.id)
     }
 
-    // One picture's earlier version may have the same bytes as another's latest.
-    ids = [earlier.id] + (by_latest.get(earlier.file.original) else [])
-    found = find_latest(edit sources, library, ids, earlier.file.name) catch Needed(needed) {
+    found = find_backing(edit sources, library, earlier) catch Needed(needed) {
       warn("pictures/{earlier.file.name} stays, since {needed.why}")
       continue
     }
 
-    latest_files += found
+    backing += found
     spare.push(earlier)
   }
 
-  folder.sync_pictures(latest_files)  // She may only just have restored one.
+  folder.sync_pictures(backing)  // She may only just have restored one.
   spare
 }
 
 data Needed { why: Text }
 
-// The files that hold these pictures' latest versions, none of which may be `leaving`.
-fn find_latest(edit sources: Sources, library: Library, ids: [Id], leaving: Str) -> List<Text> {
+// The files that let it go. Those are its picture's latest version, and for any other picture that
+// has had the same bytes, that one's latest or its own copy of them.
+fn find_backing(edit sources: Sources, library: Library, earlier: Earlier) -> List<Text> {
   claim sources.trusts_only_found(old sources)
-  claim if succeeds {
-    every id in ids { is_backed(library, old sources, id) }
-  }
+  claim if succeeds { is_backed(library, old sources, earlier.id) }
 
   var files = List<Text>()
-  for at, id in ids {
+  version = earlier.file.original
+  for at, id in [earlier.id] + sources.owners_of(version).filter(id => id != earlier.id) {
     invariant sources.trusts_only_found(old sources)
-    invariant every done in ids[..at] { is_backed(library, old sources, done) }
+    invariant at == 0 or is_backed(library, old sources, earlier.id)
 
     picture = library.pictures[id]
     latest = "the latest version of {picture.name} (id {id})"
     match sources.find(id, picture.original) {
-      :intact(name) if name == leaving => fail Needed { why: "it's also {latest}" }
+      :intact(name) if name == earlier.file.name => fail Needed { why: "it's also {latest}" }
       :intact(name) => files.push(name)
-      :lost(why) => fail Needed { why: "{latest} isn't here intact: {why}" }
+      :lost(why) => if at > 0
+          and sources.find_cover(id, version) is :intact(name)
+          and name != earlier.file.name {
+        files.push(name)
+      } else {
+        fail Needed { why: "{latest} isn't here intact: {why}" }
+      }
     }
   }
 

@@ -7,6 +7,9 @@ import ./original { Original }
 
 pub type Source = intact(name: Text) | lost(why: Text)
 
+// Whether an exported picture can go, and which files in pictures/ that relies on.
+pub type Cover = spare(names: List<Text>) | last_copy(why: Text)
+
 // What has become of an earlier version's file.
 pub type Fate = intact(has_copy: Bool) | gone | stays(why: Text)
 
@@ -16,11 +19,13 @@ pub type Sources {
   pub readonly library: read Library,
   sizes: Map<Text, Int?>,
   recorded: Set<Text>,
+  owners: Map<Original, Set<Id>>,
   // the files that aren't in the record and haven't been read, by size
   strays: Map<Int, List<Text>>,
   recognized: Map<Original, Text> = Map(),  // those that have been read
   answers: Map<(Id, Original), Source> = Map(),
 }
+  claim @library.is_indexed_by(@owners)
 
 pub fn Sources.new(folder: Home, library: Library) -> Sources {
   claim if succeeds { identical(result.library, library) }
@@ -35,7 +40,7 @@ pub fn Sources.new(folder: Home, library: Library) -> Sources {
     if not recorded.has(name) { strays.get_or_insert(size else continue, []).push(name) }
   }
 
-  Sources { folder, library, sizes, recorded, strays }
+  Sources { folder, library, sizes, recorded, owners: library.owners(), strays }
 }
 
 pub fn Sources.find(edit self, id: Id, version: Original) -> Source {
@@ -49,8 +54,44 @@ pub fn Sources.find(edit self, id: Id, version: Original) -> Source {
   source
 }
 
-// The file that makes an exported copy of that version spare. She no longer wants a pruned version,
-// so any other of its picture will do.
+// The pictures that have had these bytes, or that the service says have them now.
+pub fn Sources.owners_of(self, version: Original) -> List<Id> {
+  claim every id, picture in @library.pictures {
+    if picture.original == version { result.has(id) }
+  }
+
+  @owners.get(version)?.keys() else []
+}
+
+// A file is a copy of every picture that has had its bytes, whichever it was exported for. So it's
+// only spare if those bytes are here, or if none of those pictures needs them.
+pub fn Sources.judge_export(edit self, id: Id, version: Original) -> Cover {
+  claim @trusts_only_found(old self)
+  claim identical(@library, old @library)
+  claim if succeeds and result is :spare(_) { (old self).has_covered(id, version) }
+
+  own = match @find_cover(id, version) {
+    :intact(name) => name
+    :lost(why) => return :last_copy(why)
+  }
+
+  if @library.pictures.get(id)?.is_pruned(version) != true { return :spare([own]) }
+
+  var names: List<Text> = [own], need: Text? = none
+  for other in @owners_of(version) {
+    picture = @library.pictures[other]
+    match @find_cover(other, version) {
+      :intact(name) if picture.is_pruned(version) => names.push(name)
+      :intact(name) => return :spare([name])
+      :lost(why) => need = "it's also {picture.name} (id {other}), and {why}"
+    }
+  }
+
+  if need is some(why) { :last_copy(why) } else { :spare(names) }
+}
+
+// The file that lets this picture do without another copy of that version. She no longer wants a
+// pruned version, so any other of the picture will do.
 pub fn Sources.find_cover(edit self, id: Id, version: Original) -> Source {
   claim @trusts_only_found(old self)
   claim identical(@library, old @library)
@@ -157,6 +198,17 @@ pub spec fn covers(library: Library, id: Id, version: Original, cover: Original)
       and version != picture.original
       and picture.pruned.has(version)
       and (cover == picture.original or picture.files.any(file => file.original == cover)))
+}
+
+// The picture has a cover for that version, which is the version itself if that's any picture's
+// latest.
+pub spec fn Sources.has_covered(self, id: Id, version: Original) -> Bool {
+  (any cover: Original {
+    covers(@library, id, version, cover) and (@trusts(cover) or was_found(cover))
+  })
+    and every _, picture in @library.pictures {
+      if picture.original == version { @trusts(version) or was_found(version) }
+    }
 }
 
 // It may call that version intact without reading it again.
