@@ -987,6 +987,77 @@ test "a removed picture's damaged file makes the copy incomplete until it's rest
   })
 }
 
+// IMG_0 was replaced, but only a preview was on offer, and then it left the service.
+fn with_only_earlier_version(scene: fn()) {
+  with_wedding(() => {
+    expect copy_home().exit_code == 0
+    Peers.replace("p0", "withheld")
+    Peers.set_quirk("p0", :preview_only)
+    expect copy_home().exit_code == 1
+    Peers.remove("p0")
+    expect copy_home().exit_code == 0
+    scene()
+  })
+}
+
+test "a removed picture's row gives an earlier version if its last isn't here, but no export does" {
+  with_only_earlier_version(() => {
+    row = "pictures/IMG_0.jpg,IMG_0.jpg,cap 0,no,p0,{hash("picture 0")}"
+    expect text_of("captions.csv").lines().has(row)
+    expect run_command("--export out --removed home").exit_code == 1
+    expect rows_in("Wedding/captions.csv")[4] == "5,,IMG_0.jpg,cap 0"
+  })
+}
+
+test "damage to a removed picture's only version makes the copy incomplete until it's dealt with" {
+  with_only_earlier_version(() => {
+    write_file("home/pictures/IMG_0.jpg", "??cture 0")
+    for command in ["--verify home", "home"] {
+      run = run_command(command)
+      expect run.exit_code == 1 and row_of("p0").path is none and row_of("p0").sha256 == ""
+      expect run.stdout.ends_with(
+        "Downloaded 0. The copy is incomplete: 1 removed picture is damaged.\n"
+      )
+      expect lost_files() == [
+        "pictures/IMG_0.jpg is changed (id p0, an earlier version): restore it, or take it out of pictures/",
+      ]
+      expect run_command("--prune home").exit_code == 1
+    }
+
+    is_restored = each(false, true)
+    remove_file("home/pictures/IMG_0.jpg")
+    if is_restored { write_file("home/pictures/IMG_0.jpg", "picture 0") }
+    expect verify_home().exit_code == 0 and (row_of("p0").path is not none) == is_restored
+  })
+}
+
+test "pruning doesn't forget that another picture's file was moved over a picture's only version" {
+  with_only_earlier_version(() => {
+    remove_file("home/pictures/IMG_2.jpg")
+    write_file("home/pictures/IMG_0.jpg", "picture 2")
+    expect verify_home().exit_code == 1 and run_command("--prune home").exit_code == 1
+    expect copy_home().exit_code == 1
+  })
+}
+
+test "a picture's only version can be restored, though a pruning once set out to delete it" {
+  with_wedding(() => {
+    expect copy_home().exit_code == 0
+    Peers.replace("p0", "second")
+    expect copy_home().exit_code == 0
+    file_details.chmod("home/pictures", 0x16d)
+    expect run_command("--prune home").exit_code == 1
+    file_details.chmod("home/pictures", 0x1ed)
+
+    Peers.remove("p0")
+    remove_file("home/pictures/IMG_0 (version 2).jpg")
+    write_file("home/pictures/IMG_0.jpg", "bad")
+    expect copy_home().exit_code == 1
+    write_file("home/pictures/IMG_0.jpg", "picture 0")
+    expect copy_home().exit_code == 0 and row_of("p0").path == "pictures/IMG_0.jpg"
+  })
+}
+
 // It's killed as it reads the last picture.
 test "damage that --verify found is reported by the next run, though it was stopped" {
   with_removed_picture(() => {
