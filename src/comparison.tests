@@ -17,9 +17,17 @@ fn expect_captions(model: Model, rows: Map<Text, Row>) {
     row = rows[id]
     expect row.name == picture.name and row.caption == picture.caption
     expect row.on_service == if picture.is_removed { "no" } else { "yes" }
-    if picture.is_here() {
-      expect row.path is some(path) and text_of(path) == picture.latest
-      expect row.sha256 == hash(picture.latest)
+    best: Text? = if picture.is_here() {
+      picture.latest
+    } else if picture.is_removed {
+      picture.saved.last()
+    } else {
+      none
+    }
+
+    if best is some(bytes) {
+      expect row.path is some(path) and text_of(path) == bytes
+      expect row.sha256 == hash(bytes)
     } else {
       expect row.path is none and row.sha256.is_empty()
     }
@@ -77,7 +85,7 @@ fn Tour.look_over(edit self, shelf: Shelf, ids: [Text], model: Model, rows: Map<
   for at, id in pictures {
     (tile, picture) = (shelf.pictures[at], model.pictures[id])
     expect tile.name == picture.name and tile.caption == picture.caption
-    expect tile.path == rows[id].path
+    expect tile.path == if picture.is_here() { rows[id].path } else { none }
     expect tile.earlier_versions.map(path => text_of(path))
       == picture.saved.filter(bytes => bytes != picture.latest)
     for path in tile.paths() { expect @files.get_or_insert(path, id) == id }

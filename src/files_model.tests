@@ -2,7 +2,7 @@
 // should make of that. It's written from NOTES.md, and calls none of the program's code.
 import file_details
 import server/scenarios { CommandResult, read_file, remove_file, write_file }
-import ./fake_service { FakePicture }
+import ./fake_service { FakePicture, hash }
 import ./model { Word }
 import ./visitor { caption_rows, files_in, page_at, read_report, text_of }
 
@@ -104,12 +104,11 @@ pub fn FilesModel.expect_run(edit self, before: Map<Text, Text>, verify: Bool, e
   @expect_downloads(before)
 
   is_missing = @listed().any(id => @path_of_latest(id) is none)
-  is_damaged = @versions.any(
-    version => @is_removed(version.id) and @is_latest(version) and version.is_changed()
-  )
+  is_damaged = @versions.any(version => @needs_restoring(version))
   expect exit_code == if is_missing or is_damaged { 1 } else { 0 }
   expect (read_report().verdict == "The copy is complete.") == (exit_code == 0)
   @expect_lost_files_named()
+  @expect_best_files_in_rows()
   @expect_only_good_files_offered()
 }
 
@@ -175,9 +174,14 @@ fn FilesModel.expect_lost_files_named(self) {
   lines = @versions.filter(version => version.is_lost and not version.is_pruned).map(version => {
     state = if version.is_changed() { "changed" } else { "absent" }
     start = "pictures/{version.file} is {state} (id {version.id}"
-    if not @is_latest(version) { return "{start}, an earlier version)" }
+    advice = if @needs_restoring(version) {
+      ": restore it, or take it out of pictures/"
+    } else {
+      ""
+    }
+
+    if not @is_latest(version) { return "{start}, an earlier version){advice}" }
     if not @is_removed(version.id) { return "{start}, not yet downloaded again)" }
-    advice = if version.is_changed() { ": restore it, or take it out of pictures/" } else { "" }
     "{start}, removed from the service){advice}"
   })
 
@@ -185,16 +189,26 @@ fn FilesModel.expect_lost_files_named(self) {
   expect reported.sorted() == lines.sorted()
 }
 
+fn FilesModel.expect_best_files_in_rows(self) {
+  expect caption_rows().size == 2
+  for row in caption_rows() {
+    here = @versions.filter(version => version.id == row.id and not version.is_lost)
+    best = here.first_where(version => @is_latest(version))
+      else if @is_removed(row.id) { here.last() } else { none }
+    expect row.path == best.map(version => "pictures/{version.file}")
+    expect row.sha256 == (best.map(version => hash(version.bytes)) else "")
+  }
+}
+
 fn FilesModel.expect_only_good_files_offered(self) {
   page = page_at("index.html")
   tiles = Map.of(page.current.pictures + page.former.pictures, tile => (tile.caption, tile))
-  expect caption_rows().size == 2
-  for row in caption_rows() {
-    tile = tiles["of {row.id}"]
-    expect row.path == @path_of_latest(row.id) and tile.path == row.path
+  for id in @pictures.keys() {
+    tile = tiles["of {id}"]
+    expect tile.path == @path_of_latest(id)
 
     earlier = @versions.filter(
-      version => version.id == row.id and not version.is_lost and not @is_latest(version)
+      version => version.id == id and not version.is_lost and not @is_latest(version)
     )
     expect tile.earlier_versions == earlier.map(version => "pictures/{version.file}")
   }
@@ -207,7 +221,12 @@ pub fn FilesModel.expect_pruning(edit self, before: Map<Text, Text>, run: Comman
     if version.is_pruned or @is_latest(version) { continue }
     has_name = before.has(version.file) and not (version.is_lost and @is_in_use(version.file))
     found = if @locked.has(version.file) { none } else { before.get(version.file) }
-    if not has_name or found == @latest[version.id] {
+    if before.has(version.file)
+        and not has_name
+        and version.is_changed()
+        and @is_all_lost(version.id) {
+      left += 1
+    } else if not has_name or found == @latest[version.id] {
       if @has_stray(before, version.bytes) { left += 1 } else { pruned.push(at) }
     } else if found == version.bytes and not version.is_hers and @has_latest(before, version.id) {
       deleted.push(version.file)
@@ -248,6 +267,17 @@ fn FilesModel.is_latest(self, version: Version) -> Bool { @latest[version.id] ==
 
 fn FilesModel.is_in_use(self, file: Str) -> Bool {
   @versions.any(version => version.file == file and not version.is_lost)
+}
+
+// It's a changed file of a removed picture, and is its last version or else all that there is.
+fn FilesModel.needs_restoring(self, version: Version) -> Bool {
+  @is_removed(version.id)
+    and version.is_changed()
+    and (@is_latest(version) or @is_all_lost(version.id))
+}
+
+fn FilesModel.is_all_lost(self, id: Str) -> Bool {
+  @versions.all(version => version.id != id or version.is_lost)
 }
 
 fn Version.is_changed(self) -> Bool { @is_lost and not @is_absent }

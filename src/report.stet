@@ -4,6 +4,7 @@ import printf
 import ./catalog { Garbled, Id }
 import ./library { Library, LostFile, Picture }
 import ./problem { Problem }
+import ./rules
 
 // What went wrong in one run. A picture with no file is missing whether or not it's named here.
 pub data Troubles {
@@ -30,6 +31,8 @@ pub fn is_complete(library: Library, troubles: Troubles) -> Bool {
           picture.files.any(file => file.original == picture.original)
         }
       })
+
+  claim if result { rules.hides_no_loss(library) }
 
   troubles.unlisted.is_empty()
     and troubles.garbled.is_empty()

@@ -34,12 +34,20 @@ pub spec fn is_undamaged(record: Library) -> Bool {
   }
 }
 
+// If it has no good file at all for a picture, it knows of no damaged one.
+pub spec fn hides_no_loss(record: Library) -> Bool {
+  every _, picture in record.pictures {
+    picture.files.size > 0 or every lost in picture.lost { lost.loss is :absent }
+  }
+}
+
 // The record that this run saved last is whole, by this run's listing, and undamaged.
 pub spec fn has_saved_whole_copy() -> Bool {
   last Catalog.list returned listing
     and last Home.save(_, record) returned _
     and is_whole(record, listing)
     and is_undamaged(record)
+    and hides_no_loss(record)
 }
 
 // The disk was found to lack this file, or to have other bytes under its name, or unreadable ones.
