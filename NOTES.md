@@ -41,8 +41,9 @@
   If its new name isn't UTF-8, the links to it don't work.
 - Until a lost file's version is here again or is pruned, every report names it as absent or changed,
   and the pages and captions.csv don't offer it.
-- A changed file of a removed picture's last version makes the copy incomplete. Absent files of
-  removed pictures, and earlier versions, are only reported. No download is given their names.
+- A changed file of a removed picture's last version makes the copy incomplete, and so does any
+  changed file of one that has no version here intact. Other changed or absent files of removed
+  pictures and earlier versions are only reported. No download is given their names.
 - A damaged file is known by its name. If I rename it within pictures/, it counts as absent.
 - If --verify is stopped, the next run reads again any file that it had found damaged.
 - A picture's file that can't be read counts as changed, though a plain run doesn't read it.
@@ -142,7 +143,8 @@
 - A pruned version keeps its number, and is downloaded again if the service goes back to it. Its name
   is free for any download. If I put it back in pictures/, it's a file that I added.
 - An earlier version that I've deleted counts as pruned, without being printed or counted. So does
-  one whose name now belongs to its picture's latest version, or to another file in the record.
+  one whose name now belongs to its picture's latest version, or to another file in the record,
+  unless it's reported as changed and its picture has no other file.
 - A file that a download recognizes is mine, unless a stopped download saved it, or it's a download's
   file that I've put back under its name before it was pruned. So a renamed file is mine too.
 - Only the first run to save a record after it's lost goes by the names. Whatever a later one

@@ -3,18 +3,18 @@ import csv
 import ./library { Library, Picture }
 
 // It has a row for every picture that the service has ever listed. `file` and `sha256` are empty
-// for a picture whose original isn't here.
+// for a picture whose original isn't here, though a removed one falls back on an earlier version.
 pub fn table_of(library: Library) -> Text {
   var sheet = csv.Writer.for_people(',')
   sheet.write_row(["file", "name", "caption", "on_service", "id", "sha256"])
   for id, picture in library.pictures {
-    file = picture.file()
-    sheet.write_cell(if file is some(name) { "pictures/{name}" } else { "" })
+    best = picture.best_file()
+    sheet.write_cell(if best is some(file) { "pictures/{file.name}" } else { "" })
     sheet.write_cell(picture.name)
     sheet.write_cell(picture.caption)
     sheet.write_cell(if picture.is_removed { "no" } else { "yes" })
     sheet.write_cell(id)
-    sheet.write_cell(if file is none { "" } else { picture.original.sha256 })
+    sheet.write_cell(if best is some(file) { file.original.sha256 } else { "" })
     sheet.end_row()
   }
 

@@ -90,9 +90,17 @@ pub fn Picture.file(self) -> Text? {
 
 pub fn Picture.needs_download(self) -> Bool { not @is_removed and @file() is none }
 
-// Whether it has left the service, and the file of its last version has been changed.
-pub fn Picture.is_damaged(self) -> Bool {
-  @is_removed and @lost.any(lost => lost.file.original == @original and lost.loss is :changed)
+// Its latest version's file. For a removed picture without that, it's the highest-numbered one.
+pub fn Picture.best_file(self) -> SavedFile? {
+  if @files.first_where(file => file.original == @original) is some(latest) { return latest }
+  if @is_removed { @earlier_files().last() } else { none }
+}
+
+pub fn Picture.is_damaged(self) -> Bool { @lost.any(lost => @needs_restoring(lost)) }
+
+// Whether it has left the service, and this is a changed file that no other makes up for.
+pub fn Picture.needs_restoring(self, lost: LostFile) -> Bool {
+  @is_removed and lost.loss is :changed and (lost.file.original == @original or @files.is_empty())
 }
 
 // The files of the other versions that are here, oldest first.
@@ -175,9 +183,8 @@ pub fn Library.sought(self) -> Map<Original, List<Id>> {
     if picture.file() is none { sought.get_or_insert(picture.original, []).push(id) }
     for lost in picture.lost {
       version = lost.file.original
-      if version != picture.original and not picture.is_pruned(version) {
-        sought.get_or_insert(version, []).push(id)
-      }
+      is_wanted = not picture.is_pruned(version) or picture.files.is_empty()
+      if version != picture.original and is_wanted { sought.get_or_insert(version, []).push(id) }
     }
   }
 

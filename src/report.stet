@@ -25,7 +25,8 @@ pub fn is_complete(library: Library, troubles: Troubles) -> Bool {
       and every _, picture in library.pictures {
         if picture.is_removed {
           every lost in picture.lost {
-            lost.loss is :absent or lost.file.original != picture.original
+            lost.loss is :absent
+              or (lost.file.original != picture.original and picture.files.size > 0)
           }
         } else {
           picture.files.any(file => file.original == picture.original)
@@ -111,9 +112,14 @@ fn garbled_line(library: Library, entry: Garbled) -> Text {
 
 fn lost_line(id: Id, picture: Picture, lost: LostFile) -> Text {
   start = "pictures/{lost.file.name} is {lost.loss} (id {id}"
-  if lost.file.original != picture.original { return "{start}, an earlier version)" }
+  advice = if picture.needs_restoring(lost) {
+    ": restore it, or take it out of pictures/"
+  } else {
+    ""
+  }
+
+  if lost.file.original != picture.original { return "{start}, an earlier version){advice}" }
   if not picture.is_removed { return "{start}, not yet downloaded again)" }
-  advice = if picture.is_damaged() { ": restore it, or take it out of pictures/" } else { "" }
   "{start}, removed from the service){advice}"
 }
 

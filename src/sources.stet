@@ -2,7 +2,7 @@
 import io
 import ./catalog { Id }
 import ./home { Home }
-import ./library { Library, Loss, Picture, SavedFile }
+import ./library { Library, Loss, LostFile, Picture, SavedFile }
 import ./original { Original }
 
 pub type Source = intact(name: Text) | lost(why: Text)
@@ -125,6 +125,13 @@ pub fn Sources.check_earlier(edit self, picture: Picture, file: SavedFile) -> Fa
   claim if succeeds and result is :intact(_) { not file.is_hers }
 
   is_reused = not picture.files.has(file) and @recorded.has(file.name)
+
+  // If the record let go of a picture's only copy, she'd no longer be told that it's damaged.
+  is_only_copy = picture.files.is_empty() and picture.lost.has(LostFile { file, loss: :changed })
+  if @sizes.has(file.name) and is_reused and is_only_copy {
+    return :stays("pictures/{file.name} is changed")
+  }
+
   if @sizes.has(file.name) and not is_reused {
     found = @folder.examine_picture(file.name) else return :stays(@note(file.name, "can't be read"))
     if found == file.original {
