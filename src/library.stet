@@ -202,7 +202,14 @@ pub fn Library.owners(self) -> Map<Original, Set<Id>> {
     }
   }
 
-  for id, picture in @pictures { owners.get_or_insert(picture.original, Set()).add(id) }
+  for id, picture in @pictures {
+    invariant every done, had in @pictures {
+      _rest.has(done) or (owners.get(had.original) is some(ids) and ids.has(done))
+    }
+
+    owners.get_or_insert(picture.original, Set()).add(id)
+  }
+
   owners
 }
 

@@ -78,7 +78,12 @@ pub fn Sources.judge_export(edit self, id: Id, version: Original) -> Cover {
   if @library.pictures.get(id)?.is_pruned(version) != true { return :spare([own]) }
 
   var names: List<Text> = [own], need: Text? = none
-  for other in @owners_of(version) {
+  owners = @owners_of(version)
+  for at, other in owners {
+    invariant @trusts_only_found(old self) and identical(@library, old @library)
+    invariant need is not none
+      or every done in owners[..at] { @library.pictures.get(done)?.original != version }
+
     picture = @library.pictures[other]
     match @find_cover(other, version) {
       :intact(name) if picture.is_pruned(version) => names.push(name)
