@@ -14,13 +14,14 @@
 5. A picture that's removed from the service stays in my copy, with its caption.
 6. If anything is missing, I'm told what and why. A run never calls an incomplete copy complete.
 7. I can stop a run at any moment, or lose power, and the next run carries on from there.
-8. One bad entry or unreadable file never keeps another picture from coming home.
+8. One bad entry, or unreadable link or file, never keeps another picture from coming home.
 9. A removed picture's caption outlasts the loss of the record, wherever a run is stopped.
 10. Once a run finds my only copy of a picture damaged, I'm told until I've dealt with it.
 11. Wherever an export is stopped, each picture that it has put in place is my whole original.
 12. An export never destroys a file that I added or edited, or the last good copy of a picture.
 13. An export never calls itself complete while a picture is missing from it.
-14. Pruning never deletes a picture's latest version, or a file that I added or edited.
+14. Pruning never deletes a picture's latest version or last good copy, or a file that I added or
+    edited.
 15. Wherever pruning is stopped, running it again finishes the job.
 16. An album's export reveals nothing else of my library, but for README.md's exceptions.
 

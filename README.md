@@ -3,7 +3,8 @@
 service's short-lived links just in time, in batches sized from the measured speed, and renews them
 midway through large files. Stop it whenever you like. The next run carries on, and also picks up
 replaced originals and renamed albums. A power cut may restart the one download that was under way.
-API.md has the service's protocol.
+If the catalog limits its calls, the run waits, and only gives up after two minutes of 429s that don't
+say when to come back. API.md has the service's protocol.
 
 ## Running it
 Build it with `stet build`, which writes tmp/main. To try it on the demo service, which needs Python
@@ -28,14 +29,15 @@ If the service no longer has it, every report names its file until you restore i
 |-|-|
 | index.html, albums/ | A page for the library and for each album, with its albums, pictures and captions in order |
 | pictures/ | Each original, once |
-| captions.csv | Each picture's file, name, caption and checksum |
+| captions.csv | Each picture's file, name, caption and checksum. If a removed picture's last version isn't here, the file is the highest-numbered version that is |
 | captions (before recovery).csv | The captions as they were, if the record was ever lost |
 | report.txt | What's missing and why, which files are absent or changed, and what has been removed from the service |
 | .portfolio/ | The record of the library, and unfinished downloads |
 
 It exits with 0 if the copy is complete, and 1 if something is missing, an entry in the catalog can't
-be read, or a removed picture's file is damaged. It exits with 2 for a wrong option or setting, and 3
-if it couldn't list the library or use the folder.
+be read, or a removed picture is damaged. That's when its last version's file is changed, or any of
+its files is and none is intact. It exits with 2 for a wrong option or setting, and 3 if it couldn't
+list the library or use the folder.
 
 ## Exporting albums
     tmp/main --export DEST [--album NAME] [--removed] FOLDER
@@ -45,15 +47,24 @@ for the top level, or for the album with that id or exact title. Each folder has
 versions, named as in `001 IMG_0.jpg`, and a captions.csv. `--removed` adds what each album's page
 shows under its later headings. An album in several others is copied into each.
 
+With `--album`, a removed album leaves out whatever a download has since found elsewhere on the
+service, even if that was removed later. The export reveals nothing else of your library, with two
+exceptions:
+- A removed album that you name keeps all its own pictures, with their latest captions.
+- **While a listing has gaps, `--removed` still adds what went missing.** That may have been moved to
+  a private album that couldn't be listed, and the export can still exit with 0. So before you hand
+  one over, see that report.txt names no unlisted album or unreadable entry.
+
 Every picture is checked against its checksum. One that's missing, changed or unreadable keeps its
 row, with no file, and standard error says why. The next download knows of that damage, as it would
 after `--verify`.
 
-Run it again to bring DEST up to date, also after a stop or a power cut. It removes what it wrote that
-no longer belongs, but keeps files that you added or edited, and any picture that FOLDER no longer has
-intact. A pruned version is removed too, unless FOLDER has no version of its picture intact.
-An album keeps its folder while its title and parent are the same. DEST/.portfolio-export/
-records what the exports wrote, so leave it there if you'll export to that folder again.
+Run it again to bring DEST up to date, also after a stop or a power cut. It removes what it wrote
+that no longer belongs, but keeps files that you added or edited, and any picture that FOLDER no
+longer has intact, whichever picture the file was exported for. A pruned version is removed too,
+unless FOLDER has no version of its picture intact. An album keeps its folder while its title and
+parent are the same. DEST/.portfolio-export/ records what the exports wrote, so leave it there if
+you'll export to that folder again.
 
 | Exit code | When |
 |-|-|
@@ -71,9 +82,15 @@ offering those at once, and report.txt is left until the next download. Versions
 by hand count as pruned, so reports stop listing them. The other files keep their names, and a pruned
 version is downloaded again if the service goes back to it. After a stop, just run it again.
 
-It leaves an earlier version, and says why on standard error, if you've edited or renamed it, if it
-can't be read or deleted, or if the picture's latest version isn't here intact. Delete that file
-yourself if you want it gone, and prune again.
+It leaves an earlier version, and says why on standard error, if you've edited, renamed or added it,
+if it can't be read or deleted, if the picture's latest version isn't here intact, or if it's another
+picture's last good copy. Delete that file yourself if you want it gone, and prune again.
+
+A file that you edited or added stays yours, whatever its name, even once the service has the same
+bytes. **But where the program can't know who wrote a file, its name decides.** That's so after the
+record has been lost, and for files that an earlier release recognized. One that has a version's
+bytes, under a name that a download might have given it, is then pruned. The oldest releases didn't
+record renames either, so a version that they recognized under your name for it is pruned too.
 
 | Exit code | When |
 |-|-|
@@ -131,8 +148,8 @@ exported or deleted anything would meet the proofs too.
 **A damaged file isn't forgotten (10).**
 - Every record that a run saves still knows each version that the loaded one had a file for, or had
   lost. It either has a file for that version, or lists it as lost.
-- A download never exits with 0 if the record that it saved last says that a removed picture's last version
-  is changed.
+- A download never exits with 0 if the record that it saved last says that a removed picture's last
+  version is changed, or has a changed file and no good one for any picture.
 - Only tested: noticing the damage, telling absent from changed, that a stopped `--verify` passes on
   what it found, and that the report names the file.
 
@@ -147,7 +164,7 @@ exported or deleted anything would meet the proofs too.
 - The verdict is always worked out from the record that was saved last, and this listing's unlisted
   albums and unreadable entries. It's "The copy is complete." just when there are none of those, the
   record has the latest version of every picture that isn't marked as removed, and it doesn't say
-  that the last version of a removed one is changed.
+  that a removed one is damaged.
 - When that's the verdict, report.txt is only written after the steps that write captions.csv and the
   pages have succeeded.
 - Only tested: asking for the right page and reading each entry in it, that the record
@@ -171,18 +188,19 @@ least one. Working out that budget from the speed, and keeping to the catalog's 
   the bytes that the export has on record for that path.
 - It only removes a picture after it has read a file in pictures/ with that size and checksum. For a
   pruned version, another version of the same picture will do.
-- Not proved, and not always true: that a pruned version isn't the last good copy of a *different*
-  picture with the same bytes. An export removes it even then (REVIEWS.md, bug 2).
-- Only tested: that the export's record has only what exports wrote, that any other file is moved
-  back, even after a stop, and that nothing changes in FOLDER but the notes of damage.
+- If the file is the latest version of any picture in the record, only a file with those very bytes
+  will do.
+- Only tested: that a pruned version stays if it's all that's left of another picture that had it as
+  an earlier version, that the export's record has only what exports wrote, that any other file is
+  moved back, even after a stop, and that nothing changes in FOLDER but the notes of damage.
 
 **An incomplete export isn't called complete (13).**
 - An export only exits with 0 if it planned a folder for the chosen album and for each album below it,
   with all of that album's pictures in order. Each of those was read at its path and found to be the
   latest version, or was put there. And the record has no gap in the listing of any of those albums.
 - Only tested: that a download records those gaps, choosing the album, looking up what each album
-  holds with or without `--removed`, that an album has a folder in each of its parents, and that a
-  picture isn't removed after it was found.
+  holds with or without `--removed` and what has moved out of it, that an album has a folder in each
+  of its parents, and that a picture isn't removed after it was found.
 
 ### Pruning
 **Pruning deletes no latest version, and nothing of yours (14).**
@@ -198,17 +216,14 @@ least one. Working out that budget from the speed, and keeping to the catalog's 
   after deleting it, or judging it to be gone. Files that the record doesn't know aren't covered, so
   if the record was ever lost, earlier versions may be left in pictures/.
 - Only tested: judging that a file is gone, that an edited file is moved back, that the latest
-  version's file is safely on the disk first, and that a file stays if it's the only one with another
-  picture's latest bytes.
-- Not proved, and not always true: that the record marks every file of yours. A download goes by the
-  file's name. So if you edit a picture in pictures/ and upload it, or upload a file that you put
-  there under a name like the program's, pruning deletes it once it's an earlier version (REVIEWS.md,
-  bug 1).
+  version's file is safely on the disk first, that a file stays if it's another picture's last good
+  copy, and that the record marks the files that are yours, within the limit given above.
 
 ## What's only tested
-All of rules 7 and 15, about stopping and resuming, and that the other pictures come home despite a bad entry
-or an unreadable file (8). Also the versions' numbers, renewing links, retries, small disks, that the
-token and links don't leak, and all that's in the pages, captions.csv and report.txt.
+All of rules 7 and 15, about stopping and resuming, that the other pictures come home despite a bad
+entry, link or file (8), and that an album's export reveals nothing else (16). Also the versions'
+numbers, renewing links, retries and waiting out 429s, small disks, that the token and links don't
+leak, and all that's in the pages, captions.csv and report.txt.
 - The tests run the whole program against a fake service, and add kills, power cuts, disk errors and
   network faults. The large file's simulation tries about a quarter of its single faults.
 - Drawn days add, move, replace, withhold and remove pictures, nest, move, rename, reorder, remove and
@@ -218,17 +233,20 @@ token and links don't leak, and all that's in the pages, captions.csv and report
 - A second model has two pictures, whose files are damaged, made unreadable, taken out and restored
   while the service replaces, withholds and removes them. Unreadable files are only tried on the
   simulated disk.
-- For exports, also the names, the captions, the output, the refusals, that an album's export reveals
-  nothing else, and that damage reaches the next download. A first and a later export are tried with
-  each single fault, and a file is added, edited or damaged before each of an export's file
-  operations. A model with three albums and three pictures follows drawn changes to the library,
-  damage in FOLDER, and edits in DEST.
+- For exports, also the names, the captions, the output, the refusals, and that damage reaches the
+  next download. Each album's export is compared with the first model, as things move and are
+  removed. A first and a later export are tried with each single fault, and a file is added, edited
+  or damaged before each of an export's file operations. A model with three albums and three pictures
+  follows drawn changes to the library, damage in FOLDER, and edits in DEST.
 - For pruning, also the output, the refusals, the pages, and what later downloads and exports make of
   it. It's tried with each single fault, on a full disk, and with a file edited or deleted before each
-  of its file operations. The second model follows it through drawn histories.
+  of its file operations. The second model follows it through drawn histories. In others, you write
+  and upload files under the program's names, or two pictures trade the same bytes.
 - test/run.py runs the built program against the demo service. It has never met a real service.
+  slow/busy_catalog.py, which takes two minutes and is run by hand, has the catalog limit or fail its
+  calls.
 
-By hand, on the loopback address, 50,000 small pictures took 55 s, and a second run 1.2 s. A 5 GB
-file was killed halfway, and resumed.
+By hand, on the loopback address, 50,000 small pictures took about a minute, and a second run 1.2 s.
+A 5 GB file was killed halfway, and resumed.
 Exporting those pictures, each in two albums, took 19 s, and 2 s when nothing had changed. A 3 GB file
 took 10 s. Pruning 50,000 earlier versions took 7 s, and one of 3 GB took 9 s.

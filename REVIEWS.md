@@ -1,4 +1,5 @@
 # Reviews
+Bugs 1, 2, 4, 6, 7 and 8 have since been fixed, as have the second review's first and third gaps.
 
 ## 2027-01-09, after --prune was added
 I ran the built program against variations of demo/service.py, on a real disk. I tried odd names, ids
