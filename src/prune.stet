@@ -161,12 +161,22 @@ data Needed { why: Text }
 fn find_backing(edit sources: Sources, library: Library, earlier: Earlier) -> List<Text> {
   claim sources.trusts_only_found(old sources)
   claim if succeeds { is_backed(library, old sources, earlier.id) }
+  claim if succeeds {
+    every id in (old sources).owners_of(earlier.file.original) {
+      library.pictures.get(id)?.original != earlier.file.original
+        or is_backed(library, old sources, id)
+    }
+  }
 
   var files = List<Text>()
   version = earlier.file.original
-  for at, id in [earlier.id] + sources.owners_of(version).filter(id => id != earlier.id) {
+  ids = [earlier.id] + sources.owners_of(version).filter(id => id != earlier.id)
+  for at, id in ids {
     invariant sources.trusts_only_found(old sources)
     invariant at == 0 or is_backed(library, old sources, earlier.id)
+    invariant every done in ids[..at] {
+      library.pictures.get(done)?.original != version or is_backed(library, old sources, done)
+    }
 
     picture = library.pictures[id]
     latest = "the latest version of {picture.name} (id {id})"
@@ -174,6 +184,7 @@ fn find_backing(edit sources: Sources, library: Library, earlier: Earlier) -> Li
       :intact(name) if name == earlier.file.name => fail Needed { why: "it's also {latest}" }
       :intact(name) => files.push(name)
       :lost(why) => if at > 0
+          and picture.original != version
           and sources.find_cover(id, version) is :intact(name)
           and name != earlier.file.name {
         files.push(name)
