@@ -242,6 +242,15 @@ fn saved_note_path(file: SavedFile) -> Text {
   note_path(:saved, "{file.original.sha256} {unicode.nfc(file.name)}")
 }
 
+// The note's name says it all, so one that's already here will do, even if it may not be opened.
+fn Home.note_saving(self, file: SavedFile) {
+  note = @folder.open_to_write(saved_note_path(file)) catch io.Error { reason: :denied, .. } {
+    return
+  }
+
+  note.close()
+}
+
 // Whether a download saved this file, and was stopped before it had recorded that.
 pub fn Home.has_noted_saving(self, file: SavedFile) -> Bool {
   if not @earlier_notes.has(saved_note_path(file)) { return false }
@@ -320,7 +329,7 @@ pub fn Home.keep(edit self, take part: Part, wanted: SafeName, twin: Id?) -> Sav
     // The name may have been taken since the folder was listed.
     saved = SavedFile { name: @picture_names.reserve(wanted), original }
     if twin is some(id) { @folder.save(note_path(:owner, saved.name), id) }
-    @folder.open_to_write(saved_note_path(saved)).close()  // Its name says it all.
+    @note_saving(saved)
     to = "pictures/{saved.name}"
     @folder.rename_new(path, to, durable: false) catch io.Error { reason: :exists, .. } {
       @folder.remove(saved_note_path(saved))

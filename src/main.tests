@@ -1298,6 +1298,18 @@ test "whichever file but the record can't be read, the new picture comes home" {
   })
 }
 
+test "a stopped run's note that has lost its permissions doesn't stop its picture being saved again" {
+  with_wedding(() => {
+    expect run_until_hang(1) is none
+    remove_file("home/pictures/IMG_0.jpg")
+    for name in files_in(".portfolio/parts") {
+      file_details.chmod("home/.portfolio/parts/{name}", 0)
+    }
+
+    expect copy_home().exit_code == 0 and row_of("p0").path == "pictures/IMG_0.jpg"
+  })
+}
+
 // ## A small disk
 
 fn leave_free(bytes: Int) {
