@@ -1,11 +1,5 @@
 # Notes
 
-## Open questions
-- **Should an album's export leave out what it can't be sure has stayed?** It does, to keep rule 16.
-  If a picture turns up in another album while its own can't be listed, it may have been moved or only
-  added. And earlier releases didn't record moves, so in their records a removed album leaves out all
-  that another album has, even if both lost it at once.
-
 ## Rules that must always hold
 1. A picture that's in several of my albums is downloaded once, and not again on a later run.
 2. Pieces of different versions of a picture are never joined.
@@ -110,9 +104,11 @@
   couldn't be listed. A download that stops before it saves the record doesn't count as the last one,
   and a record from an earlier release counts as fully listed.
 - With --removed, a removed picture that was never downloaded makes the export incomplete.
-- With --album, an album that went missing during a gap in the listing leaves out what's found
-  elsewhere, as a removed one does. One that only couldn't be listed leaves out what has newly turned
-  up in another album. Either has it again once it's listed there.
+- With --album, an export leaves out what it can't be sure has stayed, until that's listed there
+  again. An album that went missing during a gap in the listing leaves out what's found elsewhere, as
+  a removed one does. One that only couldn't be listed leaves out what has newly turned up in another
+  album. In a record from before moves were recorded, a removed album leaves out all that another
+  album has.
 - Rule 12 comes before rule 16: what has moved elsewhere stays in DEST if it's a last good copy, or
   I've edited it.
 - A picture that's renamed or put back in pictures/ is recognized by its checksum. Another picture's
