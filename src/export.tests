@@ -6,11 +6,13 @@ import tasks
 import server/scenarios {
   CommandResult, main_host, power_loss, read_file, remove_file, run_command, write_file,
 }
-import ./export_model { Event, ExportModel }
-import ./exported { exported, files_below, has_folder, rows_in, tables, visible_files }
-import ./fake_service { hash }
+import ./tests/helpers/export_model { Event, ExportModel }
+import ./tests/helpers/exported {
+  exported, files_below, has_folder, rows_in, tables, visible_files,
+}
+import ./tests/helpers/fake_service { hash }
 import ./main
-import ./old_record { Ids, OldAlbum, OldRecord, saved_picture }
+import ./tests/helpers/old_record { Ids, OldAlbum, OldRecord, saved_picture }
 
 with scenarios
 

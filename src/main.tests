@@ -10,14 +10,14 @@ import server/scenarios {
   main_host, peer_address, power_loss, read_file, remove_file, run_command, set_disk_fault,
   set_peer, set_peer_behavior, start_command, wait, wait_for, write_file,
 }
-import ./comparison
-import ./exported { exported, files_below, folders_below, rows_in }
-import ./fake_service {
+import ./tests/helpers/comparison
+import ./tests/helpers/exported { exported, files_below, folders_below, rows_in }
+import ./tests/helpers/fake_service {
   FakeAlbum, FakePicture, Field, Flaw, Lockout, Quirk, Quota, Rush, Service, Transfer, hash,
 }
-import ./files_model { Event, FilesModel }
-import ./model as library_model { AlbumId, Few, Model, Place, World }
-import ./visitor { Row, Tile, caption_rows, files_in, page_at, read_report, text_of }
+import ./tests/helpers/files_model { Event, FilesModel }
+import ./tests/helpers/model as library_model { AlbumId, Few, Model, Place, World }
+import ./tests/helpers/visitor { Row, Tile, caption_rows, files_in, page_at, read_report, text_of }
 
 with scenarios, Peers = Service.sample()
 

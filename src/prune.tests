@@ -7,10 +7,10 @@ import server/scenarios {
   CommandResult, Peers, main_host, peer_address, power_loss, remove_file, run_command,
   start_command, wait_for, write_file,
 }
-import ./exported { exported, files_below, rows_in }
-import ./fake_service { Flaw, Service }
+import ./tests/helpers/exported { exported, files_below, rows_in }
+import ./tests/helpers/fake_service { Flaw, Service }
 import ./main
-import ./visitor { files_in, page_at, read_report, text_of }
+import ./tests/helpers/visitor { files_in, page_at, read_report, text_of }
 
 with scenarios, Peers = Service.sample()
 
