@@ -1,18 +1,18 @@
 // These tests run the real main with no settings and no service, on a simulated disk.
 import file_details
 import io
-import sim
 import tasks
 import server/scenarios {
   CommandResult, main_host, power_loss, read_file, remove_file, run_command, write_file,
 }
+import /src/main
 import ./tests/helpers/export_model { Event, ExportModel }
 import ./tests/helpers/exported {
   exported, files_below, has_folder, rows_in, tables, visible_files,
 }
 import ./tests/helpers/fake_service { hash }
-import ./main
 import ./tests/helpers/old_record { Ids, OldAlbum, OldRecord, saved_picture }
+import ./tests/helpers/runs { expect_refusal, run_while_she }
 
 with scenarios
 
@@ -67,14 +67,6 @@ const whole_export: List<Text> = [
   "Clients/Wedding/002 IMG_0.jpg: zero",
   "Clients/Wedding/003 IMG_1.jpg: one",
 ]
-
-// Expects the command to exit with that code and message, and to change nothing.
-fn expect_refusal(command: Str, exit_code: Int, message: Str) {
-  disk_now = main_host().edit_disk(disk => (disk.files, disk.folders))
-  run = run_command(command)
-  expect run.exit_code == exit_code and run.stdout == "" and run.stderr.contains(message)
-  expect main_host().edit_disk(disk => (disk.files, disk.folders)) == disk_now
-}
 
 // ## A first export
 
@@ -670,25 +662,12 @@ test "of several exports at once, to one folder or from one, only one runs at a 
   })
 }
 
-// Runs the export of w1, and has her act before one of its file operations, each in turn.
-fn export_while_she(act: concurrent fn()) -> CommandResult {
-  operation = each(1..=max_operations)
-  (run, acted) = sim.pause_at_file_operation(
-    operation,
-    1m,
-    () => run_command("--export out --album w1 copy"),
-    _ => act(),
-  )
-  if operation == max_operations { expect acted is none }  // So no operation was left out.
-  if acted is none { act() }
-  run
-}
-
+const export_album = "--export out --album w1 copy"
 const max_operations = 400
 
 fn with_reordered_album(scene: fn()) {
   with_copy((edit record) => {
-    expect run_command("--export out --album w1 copy").exit_code == 0
+    expect run_command(export_album).exit_code == 0
     record.albums["w1"].contents.pictures = ["p3"]
     record.save()
     scene()
@@ -697,9 +676,11 @@ fn with_reordered_album(scene: fn()) {
 
 test "a file that she adds during an export isn't overwritten, and the picture gets a number" {
   with_reordered_album(() => {
-    run = export_while_she(() => if read_file("out/001 IMG_3.jpg") is none {
-      write_file("out/001 IMG_3.jpg", "hers")
-    })
+    run = run_while_she(
+      export_album,
+      max_operations,
+      () => if read_file("out/001 IMG_3.jpg") is none { write_file("out/001 IMG_3.jpg", "hers") },
+    )
 
     expect run.exit_code == 0
     name = if read_file("out/001 IMG_3.jpg") == "hers" {
@@ -710,13 +691,17 @@ test "a file that she adds during an export isn't overwritten, and the picture g
 
     expect read_file("out/{name}") == "three" and run.stdout.starts_with("Wrote {name}\n")
     expect rows_in("captions.csv") == ["1,{name},IMG_3.jpg,cap 3"]
-    expect run_command("--export out --album w1 copy").stdout.starts_with("Exported 0.")
+    expect run_command(export_album).stdout.starts_with("Exported 0.")
   })
 }
 
 test "a picture that's damaged during an export is either whole there, or missing" {
   with_reordered_album(() => {
-    run = export_while_she(() => write_file("copy/pictures/IMG_3.jpg", "THREE"))
+    run = run_while_she(
+      export_album,
+      max_operations,
+      () => write_file("copy/pictures/IMG_3.jpg", "THREE"),
+    )
     expect run.exit_code is 0 | 1 and notes() == run.exit_code
     expect exported().join("") == if run.exit_code == 0 { "001 IMG_3.jpg: three" } else { "" }
   })
@@ -724,7 +709,7 @@ test "a picture that's damaged during an export is either whole there, or missin
 
 test "a file that she edits at any point in an export isn't removed" {
   with_reordered_album(() => {
-    run = export_while_she(() => write_file("out/002 IMG_0.jpg", "ZERO"))
+    run = run_while_she(export_album, max_operations, () => write_file("out/002 IMG_0.jpg", "ZERO"))
     expect run.exit_code == 0 and exported() == ["001 IMG_3.jpg: three", "002 IMG_0.jpg: ZERO"]
   })
 }
@@ -741,7 +726,7 @@ test "a file that a stopped export was about to remove is put back, in case it's
       },
       "ZERO",
     )
-    expect run_command("--export out --album w1 copy").exit_code == 0
+    expect run_command(export_album).exit_code == 0
     expect exported()
       == ["001 IMG_3.jpg: three", "002 IMG_0.jpg: {if is_edited { "ZERO" } else { "zero" }}"]
   })

@@ -8,7 +8,7 @@ import tasks
 import server/scenarios {
   Behavior, CommandResult, PeerResponse, Peers, checkpoint, count_writes_containing, last_as_reply,
   main_host, peer_address, power_loss, read_file, remove_file, run_command, set_disk_fault,
-  set_peer, set_peer_behavior, start_command, wait, wait_for, write_file,
+  set_peer, set_peer_behavior, start_command, wait, write_file,
 }
 import ./tests/helpers/comparison
 import ./tests/helpers/exported { exported, files_below, folders_below, rows_in }
@@ -17,26 +17,13 @@ import ./tests/helpers/fake_service {
 }
 import ./tests/helpers/files_model { Event, FilesModel }
 import ./tests/helpers/model as library_model { AlbumId, Few, Model, Place, World }
-import ./tests/helpers/visitor { Row, Tile, caption_rows, files_in, page_at, read_report, text_of }
+import ./tests/helpers/runs { copy_home, run_until_hang, verify_home, with_service }
+import ./tests/helpers/visitor {
+  Tile, caption_rows, files_in, lost_files, page_at, read_report, report_lines, row_of,
+  saved_pictures, text_of,
+}
 
 with scenarios, Peers = Service.sample()
-
-fn with_service(scene: fn()) {
-  Peers.set_files_url(peer_address("files"))
-  variables: [Str] = [
-    "CATALOG_URL={peer_address("catalog")}",
-    "CATALOG_TOKEN=test-token",
-    "FILES_URL={peer_address("files")}",
-  ]
-  scenarios.run(main, autostart: false, settings: variables, scene)
-}
-
-fn copy_home() -> CommandResult { run_command("home") }
-
-// Each file in pictures/, as "name: contents".
-fn saved_pictures() -> List<Text> {
-  files_in("pictures").map(name => "{name}: {text_of("pictures/{name}")}")
-}
 
 const sample_pictures: List<Text> = [
   "aurora.jpg: northern lights",
@@ -954,16 +941,6 @@ test "however often the record is lost, no caption is, and no table that was set
 
 // ## Files that can't be downloaded again
 
-fn verify_home() -> CommandResult { run_command("--verify home") }
-
-fn lost_files() -> List<Text> {
-  read_report().sections.get("Files that aren't as they were saved:") else []
-}
-
-fn row_of(id: Str) -> Row {
-  caption_rows().first_where(row => row.id == id) else panic("a picture has no row")
-}
-
 test "a removed picture's damaged file makes the copy incomplete until it's restored" {
   with_removed_picture(() => {
     write_file("home/pictures/IMG_1.jpg", "??cture 1")
@@ -1433,21 +1410,6 @@ test "whatever fails while a large original is replaced, each saved file is one 
   })
 }
 
-// The file server hangs after sending that many files. If the run asks for another, it's killed,
-// and the result is none.
-fn run_until_hang(files: Int?) -> CommandResult? {
-  Peers.hang_after(files)
-  run = start_command("home")
-  wait_for(5m, () => Peers.has_hung or run.exit_code() is not none)
-  Peers.hang_after(none)
-  exit_code = run.exit_code() else {
-    run.signal(:kill)
-    return none
-  }
-
-  CommandResult { exit_code, stdout: run.stdout(), stderr: run.stderr() }
-}
-
 test "a version that only a link named is found after a kill, even if it's then removed" {
   with_service(() => {
     Peers.set_quirk("puffin", :preview_only)
@@ -1807,14 +1769,6 @@ test "whatever a picture and its album are called, links lead to it, with its ca
 }
 
 // ## The report
-
-// The report, without the line that has its time.
-fn report_lines() -> List<Text> {
-  text_of("report.txt")
-    .lines()
-    .filter(line => not line.starts_with("Checked at 2027"))
-    .map(line => copy line)
-}
 
 test "a complete copy says so" {
   with_service(() => {

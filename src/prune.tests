@@ -1,38 +1,31 @@
 // These tests run the real main on a simulated disk. Only its downloads are given any settings.
 import file_details
 import io
-import sim
 import tasks
 import server/scenarios {
-  CommandResult, Peers, main_host, peer_address, power_loss, remove_file, run_command,
-  start_command, wait_for, write_file,
+  CommandResult, Peers, main_host, power_loss, remove_file, run_command, start_command, wait_for,
+  write_file,
 }
 import ./tests/helpers/exported { exported, files_below, rows_in }
 import ./tests/helpers/fake_service { Flaw, Service }
-import ./main
-import ./tests/helpers/visitor { files_in, page_at, read_report, text_of }
+import ./tests/helpers/runs {
+  copy_home, expect_refusal, run_until_hang, run_while_she, verify_home, without_settings,
+}
+import ./tests/helpers/visitor { files_in, lost_files, page_at, saved_pictures, text_of }
 
 with scenarios, Peers = Service.sample()
-
-fn download_command() -> Text {
-  servers = "CATALOG_URL={peer_address("catalog")} FILES_URL={peer_address("files")}"
-  "{servers} CATALOG_TOKEN=test-token home"
-}
-
-fn download() -> CommandResult { run_command(download_command()) }
 
 fn prune_home() -> CommandResult { run_command("--prune home") }
 
 // Gives these pictures new bytes on the service, and downloads them.
 fn retouch(versions: [(Str, Str)]) {
   for (id, bytes) in versions { Peers.replace(id, bytes) }
-  expect download().exit_code == 0
+  expect copy_home().exit_code == 0
 }
 
 // The copy of the ticket's first case.
 fn with_first_versions(scene: fn()) {
-  Peers.set_files_url(peer_address("files"))
-  scenarios.run(main.main, autostart: false, () => {
+  without_settings(() => {
     Peers.hold_wedding()
     Peers.remove("p4")
     retouch([("p0", "zero"), ("p1", "one"), ("p2", "two"), ("p3", "three")])
@@ -71,11 +64,6 @@ const pruned_pictures: List<Text> = [
   "IMG_3.jpg: three",
 ]
 
-// Each file in pictures/, as "name: contents".
-fn saved_pictures() -> List<Text> {
-  files_below("home/pictures").map((name, bytes) => "{name}: {bytes}")
-}
-
 fn output_for(deleted: [Text]) -> Text {
   deleted.map(name => "Deleted pictures/{name}\n").join("") + "Pruned {deleted.size}.\n"
 }
@@ -90,14 +78,10 @@ fn offered_versions() -> List<Text> {
   (page.current.pictures + page.former.pictures).flat_map(tile => tile.earlier_versions)
 }
 
-fn lost_files() -> List<Text> {
-  read_report().sections.get("Files that aren't as they were saved:") else []
-}
-
 // The next download has nothing to fetch, and its report doesn't mention an earlier version.
 fn expect_all_forgotten() {
   expect offered_versions().is_empty()
-  expect download().exit_code == 0 and Peers.take_file_requests().is_empty()
+  expect copy_home().exit_code == 0 and Peers.take_file_requests().is_empty()
   expect lost_files().is_empty() and offered_versions().is_empty()
   expect not earlier_names.any(name => text_of("report.txt").contains("pictures/{name}"))
 }
@@ -136,7 +120,7 @@ test "later versions are numbered as before, and one that comes back is download
     // It's no longer pruned, so it's missed if it goes.
     retouch([("p0", "zero, final")])
     remove_file("home/pictures/IMG_0 (version 2).jpg")
-    expect download().exit_code == 0
+    expect copy_home().exit_code == 0
     expect lost_files() == ["pictures/IMG_0 (version 2).jpg is absent (id p0, an earlier version)"]
   })
 }
@@ -144,7 +128,7 @@ test "later versions are numbered as before, and one that comes back is download
 test "versions that she has deleted count as pruned, but aren't printed or counted" {
   with_retouched(() => {
     remove_file("home/pictures/IMG_0.jpg")
-    expect download().exit_code == 0 and lost_files().size == 1
+    expect copy_home().exit_code == 0 and lost_files().size == 1
     remove_file("home/pictures/IMG_2.jpg")
     deleted: List<Text> = ["IMG_0 (version 2).jpg", "IMG_3 (version 2).jpg"]
     expect prune_home() == CommandResult { stdout: output_for(deleted) }
@@ -155,10 +139,10 @@ test "versions that she has deleted count as pruned, but aren't printed or count
 test "a version is gone if she has moved the latest over it, which stays" {
   with_retouched(() => {
     io.rename("home/pictures/IMG_0 (version 3).jpg", "home/pictures/IMG_0.jpg")
-    if each(false, true) { expect download().exit_code == 0 }
+    if each(false, true) { expect copy_home().exit_code == 0 }
     expect prune_home() == CommandResult { stdout: output_for(earlier_names_but(["IMG_0.jpg"])) }
     expect saved_pictures() == ["IMG_0.jpg: zero, final"] + pruned_pictures[1..]
-    expect download().exit_code == 0 and lost_files().is_empty()
+    expect copy_home().exit_code == 0 and lost_files().is_empty()
     expect Peers.take_file_requests().is_empty()
   })
 }
@@ -166,7 +150,7 @@ test "a version is gone if she has moved the latest over it, which stays" {
 test "a version that she puts back is pruned, unless it already has been" {
   with_retouched(() => {
     remove_file("home/pictures/IMG_0.jpg")
-    expect download().exit_code == 0
+    expect copy_home().exit_code == 0
     write_file("home/pictures/IMG_0.jpg", "zero")
     expect prune_home() == CommandResult { stdout: output_for(earlier_names) }
 
@@ -187,7 +171,7 @@ test "the pages keep the heading that the last download gave to what it couldn't
       Peers.break_album("best")
     }
 
-    expect download().exit_code == 1
+    expect copy_home().exit_code == 1
     heading = page_at("albums/Wedding.html").unseen_heading
     expect heading is not none and prune_home().exit_code == 0
     expect page_at("albums/Wedding.html").unseen_heading == heading
@@ -209,7 +193,7 @@ test "a version that's edited or unreadable stays, and the rest go on" {
     stderr = "portfolio: an earlier version stays, since pictures/IMG_0.jpg {state}\n"
     stdout = output_for(earlier_names_but(["IMG_0.jpg"]))
     expect prune_home() == CommandResult { exit_code: 1, stdout, stderr }
-    expect download().exit_code == 0
+    expect copy_home().exit_code == 0
     expect lost_files() == ["pictures/IMG_0.jpg is changed (id p0, an earlier version)"]
     expect prune_home() == CommandResult { exit_code: 1, stdout: "Pruned 0.\n", stderr }
     expect text_of("pictures/IMG_0.jpg") == bytes
@@ -242,7 +226,7 @@ test "a version that's under her name for it stays, whether or not a download ha
   with_retouched(() => {
     name = each("Keeper.jpg", "IMG_0 (2).jpg")
     io.rename("home/pictures/IMG_0.jpg", "home/pictures/{name}")
-    if each(false, true) { expect download().exit_code == 0 }
+    if each(false, true) { expect copy_home().exit_code == 0 }
     expect prune_home() == CommandResult {
       exit_code: 1,
       stdout: output_for(earlier_names_but(["IMG_0.jpg"])),
@@ -254,7 +238,7 @@ test "a version that's under her name for it stays, whether or not a download ha
     for (from, to) in [("pictures/{name}", "away"), ("away", "pictures/{name}")] {
       write_file("home/{to}", "zero")
       remove_file("home/{from}")
-      expect download().exit_code == 0
+      expect copy_home().exit_code == 0
     }
 
     expect prune_home().exit_code == 1 and text_of("pictures/{name}") == "zero"
@@ -267,7 +251,7 @@ test "the copy that she made before editing a version stays, though it took that
   with_retouched(() => {
     write_file("home/pictures/Untouched.jpg", "zero")
     write_file("home/pictures/IMG_0.jpg", "zero, by hand")
-    expect download().exit_code == 0 and offered_versions().has("pictures/Untouched.jpg")
+    expect copy_home().exit_code == 0 and offered_versions().has("pictures/Untouched.jpg")
     expect prune_home().stdout == output_for(earlier_names_but(["IMG_0.jpg"]))
   })
 }
@@ -287,7 +271,7 @@ test "a file that she added before its download stays, but one that a download s
 test "a picture that's renamed on the service is pruned as any other" {
   with_retouched(() => {
     Peers.put_picture("p0", fake_service.FakePicture { name: "Rings.jpg", bytes: "zero, final" })
-    expect download().exit_code == 0
+    expect copy_home().exit_code == 0
     expect prune_home() == CommandResult { stdout: output_for(earlier_names) }
   })
 }
@@ -305,18 +289,6 @@ fn expect_hers_left(name: Str, deleted: [Text] = []) {
   }
 
   expect text_of("pictures/{name}") == bytes
-}
-
-// The file server hangs after sending that many files. If the download asks for another, it's
-// killed, and the result is true.
-fn kill_download_after(files: Int) -> Bool {
-  Peers.hang_after(files)
-  run = start_command(download_command())
-  wait_for(5m, () => Peers.has_hung or run.exit_code() is not none)
-  Peers.hang_after(none)
-  if run.exit_code() is not none { return false }
-  run.signal(:kill)
-  true
 }
 
 test "a file that she edited stays, though she uploaded it as the picture's replacement" {
@@ -355,8 +327,8 @@ test "a file that a killed download saved is pruned, whatever name it got" {
     remove_file("home/pictures/IMG_2.jpg")
     if is_edited { write_file("home/pictures/IMG_2.jpg", "my crop") }
     Peers.upload(5, "w")
-    expect kill_download_after(1) and text_of("pictures/{name}") == "two"
-    expect download().exit_code == 0
+    expect run_until_hang(1) is none and text_of("pictures/{name}") == "two"
+    expect copy_home().exit_code == 0
     retouch([("p2", "two, final")])
     expect prune_home() == CommandResult { stdout: output_for([name]) }
   })
@@ -367,7 +339,7 @@ test "a pruned file that she puts back is hers, though no download has ended sin
     Peers.upload(5, "w")
     for bytes in ["zero, brighter", "zero"] {
       Peers.replace("p0", bytes)
-      expect kill_download_after(if bytes == "zero" { 0 } else { 1 })
+      expect run_until_hang(if bytes == "zero" { 0 } else { 1 }) is none
     }
 
     name = "IMG_0 (version 2).jpg"
@@ -387,7 +359,7 @@ test "a file that's there before the first download is hers, but a lost record l
       for name in ["index.html", "captions.csv", "report.txt"] { remove_file("home/{name}") }
     }
 
-    expect download().exit_code == 0
+    expect copy_home().exit_code == 0
     retouch([("p0", "zero, final")])
     if is_first { return expect_hers_left("IMG_0.jpg") }
     expect prune_home() == CommandResult { stdout: output_for(["IMG_0.jpg"]) }
@@ -436,10 +408,10 @@ fn Authors.take_step(edit self, step: Step) {
       @hers.retain(other => other.0 != file.0)
       if not @downloads.has(file) { @hers.add(file) }
     }
-    :download => expect download().exit_code == 0
+    :download => expect copy_home().exit_code == 0
     :kill_download => {
       Peers.upload(5 + Peers.pictures.size, "w")
-      _ = kill_download_after(1)
+      _ = run_until_hang(1)
     }
     :prune => expect prune_home().exit_code is 0 | 1
   }
@@ -476,11 +448,11 @@ test "whatever stops a download, a file that she then adds under its name is nev
     name = "IMG_1 (version 2).jpg"
     Peers.replace("p1", "my own edit")
     power_loss()
-    _ = simulate(() => download())
+    _ = simulate(() => copy_home())
     is_hers = not files_in("pictures").has(name)
     if is_hers { write_file("home/pictures/{name}", "my own edit") }
 
-    expect download().exit_code == 0
+    expect copy_home().exit_code == 0
     retouch([("p1", "one")])
     expect prune_home().exit_code == if is_hers { 1 } else { 0 }
     expect files_in("pictures").has(name) == is_hers
@@ -509,7 +481,7 @@ test "a removed picture keeps its earlier version while its latest isn't intact"
     expect text_of("pictures/IMG_2.jpg") == "two" and offered_versions() == ["pictures/IMG_2.jpg"]
 
     // The damage isn't forgotten.
-    expect download().exit_code == if state == "is absent" { 0 } else { 1 }
+    expect copy_home().exit_code == if state == "is absent" { 0 } else { 1 }
     expect lost_files().size == 1 and lost_files()[0].starts_with(latest)
 
     write_file("home/pictures/restored.jpg", "two, cropped")
@@ -521,10 +493,10 @@ test "a picture whose latest version was never downloaded keeps the one that was
   with_retouched(() => {
     Peers.replace("p1", "one, withheld")
     Peers.set_quirk("p1", :preview_only)
-    expect download().exit_code == 1
+    expect copy_home().exit_code == 1
     if each(false, true) {
       Peers.remove("p1")
-      expect download().exit_code == 0
+      expect copy_home().exit_code == 0
     }
 
     run = prune_home()
@@ -543,7 +515,7 @@ test "an earlier version stays if it's the only file with another picture's late
     if is_restored {  // The file then passes for either picture's, so IMG_1.jpg can go at once.
       remove_file("home/pictures/IMG_0.jpg")
       Peers.set_quirk("p1", :preview_only)
-      expect download().exit_code == 1
+      expect copy_home().exit_code == 1
       write_file("home/pictures/IMG_0.jpg", "zero")
     }
 
@@ -617,7 +589,7 @@ test "an export removes a pruned version if a later one is here, though the late
   with_export_then_pruning(() => {
     Peers.replace("p0", "zero, withheld")
     Peers.set_quirk("p0", :preview_only)
-    expect download().exit_code == 1 and export_wedding().exit_code == 1
+    expect copy_home().exit_code == 1 and export_wedding().exit_code == 1
     expect exported() == ["002 IMG_1.jpg: one", "003 IMG_3.jpg: three"]
   })
 }
@@ -627,7 +599,7 @@ test "an export keeps a pruned version that the service has gone back to" {
     Peers.replace("p0", "zero")
     Peers.set_quirk("p0", :preview_only)
     Peers.put_album("w", fake_service.FakeAlbum { title: "Wedding", pictures: ["p1", "p0"] })
-    expect download().exit_code == 1 and export_wedding().exit_code == 1
+    expect copy_home().exit_code == 1 and export_wedding().exit_code == 1
     expect exported() == ["001 IMG_0.jpg: zero", "001 IMG_1.jpg: one"]
   })
 }
@@ -648,11 +620,9 @@ test "an export keeps a pruned version that's the last good copy of another pict
   with_twin_of_earlier(() => {
     expect prune_home().exit_code == 0
     Peers.remove("p5")
-    expect download().exit_code == 0
+    expect copy_home().exit_code == 0
     write_file("home/pictures/IMG_5.jpg", "ZERO")
-    if each(false, true) {
-      expect run_command("{download_command()} --verify").exit_code == 1
-    }
+    if each(false, true) { expect verify_home().exit_code == 1 }
 
     run = export_wedding()
     expect run.exit_code == 0 and run.stderr.starts_with("portfolio: 001 IMG_0.jpg stays")
@@ -670,7 +640,7 @@ test "pruning keeps a file that's all that's left of another picture, as its ear
   with_twin_of_earlier(() => {
     Peers.replace("p5", "five, withheld")
     Peers.set_quirk("p5", :preview_only)
-    expect download().exit_code == 1
+    expect copy_home().exit_code == 1
     write_file("home/pictures/IMG_5.jpg", "ZERO")
     run = prune_home()
     expect run.stdout == "Pruned 0.\n" and run.stderr.contains("pictures/IMG_0.jpg stays")
@@ -708,13 +678,13 @@ test "whichever pictures share their bytes, neither an export nor pruning takes 
           if Peers.pictures[id.name].quirk is :gone { continue }
           Peers.replace(id.name, version.name)
           Peers.set_quirk(id.name, if is_withheld { :preview_only } else { :usual })
-          _ = download()
+          _ = copy_home()
           latest[id] = version.name
           if not is_withheld { saved[id].add(version.name) }
         }
         :remove(id) => {
           Peers.remove(id.name)
-          _ = download()
+          _ = copy_home()
         }
         :damage(pick) => {
           names = files_in("pictures")
@@ -750,7 +720,7 @@ test "whatever stops a pruning, her files and the latest versions stay, and the 
     expect run.exit_code != 0
     if each(false, true) { power_loss() }
     expect staying.all(file => saved_pictures().has(file))
-    if each(false, true) { expect download().exit_code == 0 }
+    if each(false, true) { expect copy_home().exit_code == 0 }
 
     left = earlier_names_but(["IMG_2.jpg"]).filter(name => {
       files_in("pictures").has(name) or files_in(".portfolio").has("pruning {name}")
@@ -789,7 +759,7 @@ test "what a stopped pruning has deleted isn't missed by a download or an export
     run.signal(:kill)
 
     expect export_wedding().stderr == "" and exported()[0] == "001 IMG_0.jpg: zero, final"
-    expect download().exit_code == 0 and lost_files().is_empty()
+    expect copy_home().exit_code == 0 and lost_files().is_empty()
   })
 }
 
@@ -814,19 +784,14 @@ test "pruning makes room on a disk that's full" {
 
 const max_operations = 300
 
-// Prunes, and has her act before one of its file operations, each in turn.
-fn prune_while_she(act: concurrent fn()) -> CommandResult {
-  operation = each(1..=max_operations)
-  (run, acted) = sim.pause_at_file_operation(operation, 1m, () => prune_home(), _ => act())
-  if operation == max_operations { expect acted is none }  // So no operation was left out.
-  if acted is none { act() }
-  run
-}
-
 test "a file that she edits at any point in a pruning isn't deleted" {
   set_time_limit(120s)
   with_retouched(() => {
-    run = prune_while_she(() => write_file("home/pictures/IMG_0.jpg", "ZERO"))
+    run = run_while_she(
+      "--prune home",
+      max_operations,
+      () => write_file("home/pictures/IMG_0.jpg", "ZERO"),
+    )
     expect saved_pictures().filter(file => file != "IMG_0.jpg: ZERO") == pruned_pictures
     expect text_of("pictures/IMG_0.jpg") == "ZERO"
     is_left = run.stderr.contains("IMG_0.jpg is changed")
@@ -839,7 +804,7 @@ test "a file that she edits at any point in a pruning isn't deleted" {
 test "a file that she deletes at any point in a pruning counts as pruned" {
   set_time_limit(120s)
   with_retouched(() => {
-    run = prune_while_she(() => io.remove("home/pictures/IMG_0.jpg"))
+    run = run_while_she("--prune home", max_operations, () => io.remove("home/pictures/IMG_0.jpg"))
 
     // If it went just as it was to be read, it couldn't be.
     if run.stderr.contains("can't be read") {
@@ -857,7 +822,7 @@ test "a file that a stopped pruning was about to delete is put back, and judged 
   with_retouched(() => {
     aside = "home/.portfolio/pruning IMG_0.jpg"
     io.rename("home/pictures/IMG_0.jpg", "home/.portfolio/pruning IMG_0.jpg")
-    if each(false, true) { expect download().exit_code == 0 }
+    if each(false, true) { expect copy_home().exit_code == 0 }
     if each(false, true) {
       expect prune_home() == CommandResult { stdout: output_for(earlier_names) }
     } else {
@@ -876,7 +841,7 @@ test "a file that a stopped pruning was about to delete is put back, and judged 
 test "prunings, a download and an export that start together take turns, or say that it's busy" {
   with_retouched(() => {
     runs = simulate(only: [], () => tasks.map_index(4, at => match at {
-      0 => download()
+      0 => copy_home()
       1 => export_wedding()
       else => prune_home()
     }))
@@ -891,14 +856,6 @@ test "prunings, a download and an export that start together take turns, or say 
 }
 
 // ## Refusals
-
-// Expects the command to exit with that code and message, and to change nothing.
-fn expect_refusal(command: Str, exit_code: Int, message: Str) {
-  disk_now = main_host().edit_disk(disk => (disk.files, disk.folders))
-  run = run_command(command)
-  expect run.exit_code == exit_code and run.stdout == "" and run.stderr.contains(message)
-  expect main_host().edit_disk(disk => (disk.files, disk.folders)) == disk_now
-}
 
 test "--prune goes with no other option" {
   with_retouched(() => {

@@ -31,6 +31,11 @@ pub fn files_in(folder: Str) -> List<Text> {
 
 pub fn text_of(path: Str) -> Text { read_file("home/{path}") else panic("a file is missing") }
 
+// Each file in pictures/, as "name: contents".
+pub fn saved_pictures() -> List<Text> {
+  files_in("pictures").map(name => "{name}: {text_of("pictures/{name}")}")
+}
+
 pub fn Tile.paths(self) -> List<Text> {
   if @path is some(latest) { @earlier_versions + [latest] } else { @earlier_versions }
 }
@@ -106,6 +111,10 @@ pub fn caption_rows() -> List<Row> {
   })
 }
 
+pub fn row_of(id: Str) -> Row {
+  caption_rows().first_where(row => row.id == id) else panic("a picture has no row")
+}
+
 pub fn read_report() -> Report {
   source = text_of("report.txt")
   paragraphs = source.split_text("\n\n").map(paragraph => paragraph.lines())
@@ -115,6 +124,18 @@ pub fn read_report() -> Report {
   }
 
   report
+}
+
+// The report, without the line that has its time.
+pub fn report_lines() -> List<Text> {
+  text_of("report.txt")
+    .lines()
+    .filter(line => not line.starts_with("Checked at 2027"))
+    .map(line => copy line)
+}
+
+pub fn lost_files() -> List<Text> {
+  read_report().sections.get("Files that aren't as they were saved:") else []
 }
 
 fn after(source: Str, mark: Str) -> Str { source.cut_text(mark).1 else panic("a page lacks a tag") }
