@@ -10,7 +10,7 @@ import server/scenarios {
   main_host, peer_address, power_loss, read_file, remove_file, run_command, set_disk_fault,
   set_peer, set_peer_behavior, start_command, wait, write_file,
 }
-import ./tests/helpers/comparison
+import ./tests/helpers/comparison { expect_run_like_model }
 import ./tests/helpers/exported { exported, files_below, folders_below, rows_in }
 import ./tests/helpers/fake_service {
   FakeAlbum, FakePicture, Field, Flaw, Lockout, Quirk, Quota, Rush, Service, Transfer, hash,
@@ -18,31 +18,16 @@ import ./tests/helpers/fake_service {
 import ./tests/helpers/files_model { Event, FilesModel }
 import ./tests/helpers/model as library_model { AlbumId, Few, Model, Place, World }
 import ./tests/helpers/runs { copy_home, run_until_hang, verify_home, with_service }
+import ./tests/helpers/scenes {
+  has_large, large_bytes, large_size, record_path, sample_pictures, wedding_tile,
+  with_large_picture, with_removed_picture, with_wedding,
+}
 import ./tests/helpers/visitor {
   Tile, caption_rows, files_in, lost_files, page_at, read_report, report_lines, row_of,
   saved_pictures, text_of,
 }
 
 with scenarios, Peers = Service.sample()
-
-const sample_pictures: List<Text> = [
-  "aurora.jpg: northern lights",
-  "cat.jpg: a cat",
-  "geyser.jpg: a geyser",
-  "puffin.jpg: a puffin",
-]
-
-fn with_wedding(scene: fn()) {
-  with_service(() => {
-    Peers.hold_wedding()
-    scene()
-  })
-}
-
-// How the page shows that picture of the wedding, if its file is as it was saved.
-fn wedding_tile(number: Int) -> Tile {
-  Tile { name: "IMG_{number}.jpg", caption: "cap {number}", path: "pictures/IMG_{number}.jpg" }
-}
 
 // ## Listing
 
@@ -388,27 +373,6 @@ test "a picture that makes its batch fail doesn't take the others with it" {
 }
 
 // ## Large files
-
-const large_size = 300_000
-
-// No two pieces of this are alike, in it or in another version.
-fn large_bytes(version: Str) -> Text {
-  List.filled_by(large_size / 1000, line => "{version} {line}".pad_end(1000)).join("")
-}
-
-// The library is just one picture, which takes longer to download than a link lasts.
-fn with_large_picture(scene: fn()) {
-  with_service(() => {
-    Peers.put_album("top", FakeAlbum { title: "", pictures: ["large"] })
-    Peers.put_picture("large", FakePicture { name: "large.tif", bytes: large_bytes("v1") })
-    Peers.set_speed(3000)
-    scene()
-  })
-}
-
-fn has_large(file: Str, version: Str) -> Bool {
-  read_file("home/pictures/{file}") == large_bytes(version)
-}
 
 test "a link is renewed midway through a large file" {
   with_large_picture(() => {
@@ -839,18 +803,7 @@ test "nothing is downloaded again after a file is renamed or the record is lost"
 
 // ## Losing the record
 
-const record = "home/.portfolio/library.json"
 const first_recovery = "captions (before recovery).csv"
-
-// The second picture of the wedding was saved, and has since left the service.
-fn with_removed_picture(scene: fn()) {
-  with_wedding(() => {
-    expect copy_home().exit_code == 0
-    Peers.remove("p1")
-    expect copy_home().exit_code == 0
-    scene()
-  })
-}
 
 // The tables that runs have set aside.
 fn recoveries() -> List<Text> {
@@ -862,19 +815,19 @@ fn recoveries() -> List<Text> {
 test "when a damaged record is deleted, the next run keeps the old captions" {
   with_removed_picture(() => {
     captions = text_of("captions.csv")
-    write_file(record, text_of(".portfolio/library.json")[..40])
+    write_file(record_path, text_of(".portfolio/library.json")[..40])
     stopped = copy_home()
     expect stopped.exit_code == 3 and stopped.stderr.contains("You can delete it")
     expect stopped.stderr.contains(first_recovery) and recoveries().is_empty()
 
-    remove_file(record)
+    remove_file(record_path)
     run = copy_home()
     expect run.exit_code == 0 and run.stdout.contains("Downloaded 0")
     expect text_of(first_recovery) == captions and captions.contains("cap 1")
     expect run.stdout.contains(first_recovery)
     expect copy_home().exit_code == 0 and recoveries() == [first_recovery]
 
-    remove_file(record)
+    remove_file(record_path)
     second = "captions (before recovery) (2).csv"
     expect copy_home().stdout.contains(second) and recoveries() == [second, first_recovery]
     expect text_of(first_recovery) == captions
@@ -886,7 +839,7 @@ test "whatever fails after the record is lost, the old captions are kept, once a
   with_removed_picture(() => {
     captions = text_of("captions.csv")
     write_file("home/Captions (before recovery).csv", "her own")
-    remove_file(record)
+    remove_file(record_path)
     power_loss()
     _ = simulate(() => copy_home())
     expect (recoveries() + ["captions.csv"]).any(name => read_file("home/{name}") == captions)
@@ -902,7 +855,7 @@ test "the old captions are kept even if they can't be read" {
   with_removed_picture(() => {
     captions = text_of("captions.csv")
     file_details.chmod("home/captions.csv", 0)
-    remove_file(record)
+    remove_file(record_path)
     expect copy_home().exit_code == 0 and text_of(first_recovery) == captions
   })
 }
@@ -919,8 +872,8 @@ test "however often the record is lost, no caption is, and no table that was set
     for at, mishap in history + [Mishap.lose_record, :run] {
       match mishap {
         :remove_picture => Peers.remove("p{at % 5}")
-        :lose_record => if read_file(record) is not none { remove_file(record) }
-        :damage_record => write_file(record, "\{")
+        :lose_record => if read_file(record_path) is not none { remove_file(record_path) }
+        :damage_record => write_file(record_path, "\{")
         :run => _ = copy_home()
         :run_refused => _ = run_command("CATALOG_TOKEN=wrong home")
         :run_killed => {
@@ -1146,7 +1099,7 @@ test "the numbers carry on from an earlier release's record" {
       .raw("original", originals[0])
       .raw_list("files", files)
     write_file(
-      record,
+      record_path,
       json.object().object("pictures", json.object().object("p0", picture)).finish(),
     )
 
@@ -1163,7 +1116,7 @@ test "the numbers carry on after the record is lost, whatever the picture is cal
       Peers.put_picture("p0", FakePicture { name: "{stem}.jpg", bytes: "take {number}" })
       label = if number == 1 { "" } else { " (version {number})" }
       expect copy_home().exit_code == 0 and row_of("p0").path == "pictures/{stem}{label}.jpg"
-      remove_file(record)
+      remove_file(record_path)
       expect copy_home().exit_code == 0
     }
   })
@@ -1255,7 +1208,7 @@ fn with_every_kind_of_file(scene: fn()) {
 test "whichever file but the record can't be read, the new picture comes home" {
   with_every_kind_of_file(() => {
     paths = main_host().edit_disk(disk => disk.files.keys()).sorted()
-    path = each(paths.filter(path => path != record))
+    path = each(paths.filter(path => path != record_path))
     (before, verify) = (read_file(path), each(false, true))
     is_hers = path.starts_with("home/pictures/") or path.starts_with("home/albums/")
 
@@ -1947,22 +1900,6 @@ fn expect_like_model(days: [List<library_model.Change>], first_killed_after: Few
   })
 }
 
-fn expect_run_like_model(world: World, edit model: Model) {
-  Peers.put_library(world.albums, world.pictures, world.broken_albums)
-  earlier = saved_pictures()
-  run = run_until_hang(world.files_until_hang)
-  model.list(world)
-  downloads = model.download(world)
-  expect Peers.take_file_requests() == downloads.ids
-  expect earlier.all(file => saved_pictures().has(file))
-  expect (run is none) == downloads.is_killed
-
-  finished = run else return
-  expect finished.exit_code == if model.is_complete() { 0 } else { 1 }
-  expect finished.stdout.ends_with("Downloaded {downloads.ids.size}. {comparison.verdict(model)}\n")
-  comparison.expect_copy_to_match(model, world)
-}
-
 test "as albums and pictures change, the pages, captions and report follow the model" (
   days: Days,
   first_killed_after: Few?,
@@ -2227,7 +2164,7 @@ test "what an earlier release found elsewhere is still left out once it has been
     expect copy_home().exit_code == 0
     saved = text_of(".portfolio/library.json").replace(`,"knows_moves":true`, "")
     pieces = saved.split_text(`,"moved":`).list()
-    write_file(record, pieces[0] + pieces[1..].filter_map(piece => piece.cut('}').1).join(""))
+    write_file(record_path, pieces[0] + pieces[1..].filter_map(piece => piece.cut('}').1).join(""))
     Peers.put_album("private", FakeAlbum { title: "Private" })
     expect copy_home().exit_code == 0 and export_with_removed("Wedding").exit_code == 0
     expect_only_weddings_own()

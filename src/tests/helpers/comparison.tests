@@ -1,7 +1,30 @@
 // Compares the copy on the disk with the model of it.
-import ./fake_service { hash }
+import server/scenarios { Peers }
+import ./fake_service { Service, hash }
 import ./model { Model, World }
-import ./visitor { Row, Shelf, caption_rows, files_in, page_at, read_report, text_of }
+import ./runs { run_until_hang }
+import ./visitor {
+  Row, Shelf, caption_rows, files_in, page_at, read_report, saved_pictures, text_of,
+}
+
+with scenarios, Peers = Service.sample()
+
+// Has the service offer that library, downloads it, and checks the run and the copy.
+pub fn expect_run_like_model(world: World, edit model: Model) {
+  Peers.put_library(world.albums, world.pictures, world.broken_albums)
+  earlier = saved_pictures()
+  run = run_until_hang(world.files_until_hang)
+  model.list(world)
+  downloads = model.download(world)
+  expect Peers.take_file_requests() == downloads.ids
+  expect earlier.all(file => saved_pictures().has(file))
+  expect (run is none) == downloads.is_killed
+
+  finished = run else return
+  expect finished.exit_code == if model.is_complete() { 0 } else { 1 }
+  expect finished.stdout.ends_with("Downloaded {downloads.ids.size}. {verdict(model)}\n")
+  expect_copy_to_match(model, world)
+}
 
 // A page that the run couldn't read counts as hers, so a run with faults may leave one behind.
 pub fn expect_copy_to_match(model: Model, world: World, had_faults: Bool = false) {
@@ -170,7 +193,7 @@ fn garbled_line(album: Str, id: Str, model: Model, world: World) -> Text {
   "{place}, {kind} {at + 1}{named}: \"{field}\": is needed"
 }
 
-pub fn verdict(model: Model) -> Text {
+fn verdict(model: Model) -> Text {
   if model.is_complete() { return "The copy is complete." }
   gaps = [
     (model.missing().size, "picture is missing", "pictures are missing"),
