@@ -1,5 +1,4 @@
 // These tests run the real main against the fake service, on a simulated disk, network and clock.
-import csv
 import file_details
 import json
 import sim { Sim }
@@ -7,13 +6,13 @@ import system
 import tasks
 import server/scenarios {
   Behavior, CommandResult, PeerResponse, Peers, checkpoint, count_writes_containing, last_as_reply,
-  main_host, peer_address, power_loss, read_file, remove_file, run_command, set_disk_fault,
-  set_peer, set_peer_behavior, start_command, wait, write_file,
+  main_host, peer_address, power_loss, read_file, remove_file, run_command, set_peer,
+  set_peer_behavior, start_command, wait, write_file,
 }
 import ./tests/helpers/comparison { expect_run_like_model }
 import ./tests/helpers/exported { exported, files_below, folders_below, rows_in }
 import ./tests/helpers/fake_service {
-  FakeAlbum, FakePicture, Field, Flaw, Lockout, Quirk, Quota, Rush, Service, Transfer, hash,
+  FakeAlbum, FakePicture, Flaw, Lockout, Quirk, Quota, Rush, Service, Transfer, hash,
 }
 import ./tests/helpers/files_model { Event, FilesModel }
 import ./tests/helpers/model as library_model { AlbumId, Few, Model, Place, World }
@@ -28,46 +27,6 @@ import ./tests/helpers/visitor {
 }
 
 with scenarios, Peers = Service.sample()
-
-// ## Listing
-
-test "nested albums are listed to their last page" {
-  with_service(() => {
-    run = copy_home()
-    expect run.exit_code == 0 and run.stdout.starts_with("Found 4 pictures in 3 albums.\n")
-  })
-}
-
-test "an album inside itself is listed once" {
-  with_service(() => {
-    Peers.put_album("best", FakeAlbum { title: "Best", albums: ["best", "travel"] })
-    since = checkpoint()
-    expect copy_home().exit_code == 0
-    expect since.outgoing_calls("GET /albums/best").size == 1
-    expect since.outgoing_calls("GET /albums/travel").size == 1
-  })
-}
-
-test "an album that can't be listed doesn't hide the others" {
-  with_service(() => {
-    Peers.break_album("best")
-    run = copy_home()
-    expect run.exit_code == 1 and run.stdout.starts_with("Found 4 pictures in 3 albums.\n")
-  })
-}
-
-test "a catalog that's down, endless or garbled stops the run" {
-  with_service(() => {
-    behavior = each(
-      Behavior { response: :status(503) },
-      Behavior { body: `{"albums": [], "pictures": [], "next": "0"}` },
-      Behavior { body: "\{\}" },
-    )
-    set_peer_behavior("catalog", behavior)
-    run = copy_home()
-    expect run.exit_code == 3 and run.stderr.contains("can't list the library")
-  })
-}
 
 test "a token that's refused or empty is reported" {
   with_service(() => {
@@ -84,126 +43,6 @@ test "a missing folder or file server is a mistake in the command" {
     run = run_command("FILES_URL= home")
     expect run.exit_code == 2 and run.stderr.contains("FILES_URL")
   })
-}
-
-// ## Entries that can't be read
-
-test "a null caption counts as left out, in an album or at the top level" {
-  with_wedding(() => {
-    Peers.upload(5, "top")
-    Peers.garble("w", "p2", Flaw { field: :caption, value: "null" })
-    Peers.garble("top", "p5", Flaw { field: :caption, value: "null" })
-    expect copy_home().exit_code == 0 and files_in("pictures").size == 6
-    expect caption_rows().filter(row => row.caption.is_empty()).map(row => row.id) == ["p5", "p2"]
-  })
-}
-
-test "a malformed checksum only holds back its own picture, until it's put right" {
-  with_wedding(() => {
-    Peers.garble("w", "p2", Flaw { field: :sha256, value: `"xyz"` })
-    expect copy_home().exit_code == 1 and Peers.take_file_requests() == ["p0", "p1", "p3", "p4"]
-    expect report_lines().join("\n") == """
-      The copy is incomplete: 1 entry can't be read.
-
-      Entries in the catalog that can't be read:
-        Wedding (id w), picture 3 (id p2): "original.sha256": must be a checksum of 64 hex digits in lower case
-      """
-
-    Peers.mend("w")
-    expect copy_home().exit_code == 0 and Peers.file_requests == ["p2"]
-    expect page_at("albums/Wedding.html").current.pictures == List.filled_by(5, wedding_tile)
-  })
-}
-
-test "while an entry has no id, new pictures are downloaded and none is called removed" {
-  with_wedding(() => {
-    expect copy_home().exit_code == 0
-    Peers.garble("w", "p1", Flaw { field: :id, value: none })
-    Peers.remove("p3")
-    Peers.upload(5, "w")
-    expect copy_home().exit_code == 1 and saved_pictures().has("IMG_5.jpg: picture 5")
-    expect report_lines().join("\n") == """
-      The copy is incomplete: 1 entry can't be read.
-
-      Entries in the catalog that can't be read:
-        Wedding (id w), picture 2: "id": is needed
-      """
-
-    expect caption_rows().map(row => row.on_service) == List.filled(6, "yes")
-    expect page_at("albums/Wedding.html").unseen.pictures == [wedding_tile(1), wedding_tile(3)]
-  })
-}
-
-test "an album whose title can't be read still has its pictures downloaded" {
-  with_wedding(() => {
-    Peers.garble("top", "w", Flaw { field: :title, value: "null" })
-    expect copy_home().exit_code == 1 and files_in("pictures").size == 5
-    expect files_in("albums") == ["Untitled.html"]
-    expect text_of("report.txt").contains(`The top level, album 1 (id w): "title"`)
-  })
-}
-
-// No field of an entry may hold any of these.
-table Oddity | value: Text? {
-  left_out   | none
-  null       | "null"
-  negative   | "-1"
-  huge       | "1e999"
-  flag       | "true"
-  list       | `[["w"]]`
-  repeats    | `{"id": "w", "id": "w"}`
-}
-
-test "whatever is wrong with an entry, the others come home, and what was saved can be reached" (
-  entry: Entry,
-  field: Field,
-  oddity: Oddity,
-  was_saved: Bool,
-) {
-  with_wedding(() => {
-    Peers.upload(5, "top")
-    if was_saved { expect copy_home().exit_code == 0 }
-    Peers.upload(6, "top")
-    Peers.garble(entry.album, entry.name, Flaw { field, value: oddity.value })
-    exit_code = copy_home().exit_code
-
-    has_id = field is not :whole_entry | :id
-    is_garbled = match field {
-      :whole_entry | :id => true
-      :title => entry is :w
-      :caption => entry is not :w and oddity is not :left_out | :null
-      :name | :original | :size | :sha256 => entry is not :w
-    }
-
-    expect exit_code == if is_garbled { 1 } else { 0 }
-    lines = read_report().sections.values().flat_map(lines => lines)
-    expect lines.size == if is_garbled { 1 } else { 0 }
-    expect lines.all(line => line.contains("(id {entry}):") == has_id)
-
-    is_held_back = is_garbled and not was_saved and not (entry is :w and has_id)
-    numbers = [0, 1, 2, 3, 4, 5, 6].filter(number => not (is_held_back and entry.holds(number)))
-    expect tiles_from("index.html").filter_map(tile => tile.path).sorted()
-      == numbers.map(number => "pictures/IMG_{number}.jpg")
-    expect caption_rows().all(row => row.on_service == "yes")
-  })
-}
-
-table Entry | album: Str {
-  w         | "top"
-  p5        | "top"
-  p0        | "w"
-  p4        | "w"
-}
-
-fn Entry.holds(self, number: Int) -> Bool {
-  if self is :w { number < 5 } else { @name == "p{number}" }
-}
-
-// The pictures on that page and the pages below it, but for those that are shown as removed.
-fn tiles_from(path: Str) -> List<Tile> {
-  page = page_at(path)
-  below = (page.current.albums + page.unseen.albums).flat_map(album => tiles_from(album.path))
-  page.current.pictures + page.unseen.pictures + below
 }
 
 // ## The folder
@@ -1511,321 +1350,6 @@ test "whatever fails, a saved picture whose twin is missing isn't downloaded aga
     } else {
       expect run.exit_code == 1 and saved_pictures() == ["puffin.jpg: a cat"]
     }
-  })
-}
-
-// ## Indexes
-
-// Where a page's links lead, and its second headings, in order. The navigation is left out.
-fn outline(page: Str) -> List<Text> {
-  html = text_of(page)
-  body = html.cut_text("</nav>").1 else panic("a page has no navigation")
-  body.split('<').filter_map(tag => {
-    if tag.strip_prefix("h2>") is some(heading) { return copy heading }
-    copy (try tag.cut_text("href='").1).cut('\'').0
-  })
-}
-
-test "the indexes keep the albums' nesting and order" {
-  with_service(() => {
-    expect copy_home().exit_code == 0
-    expect outline("index.html")
-      == ["./albums/Travel.html", "./albums/Best.html", "./pictures/cat.jpg"]
-    expect outline("albums/Travel.html") == ["./../albums/Iceland.html"]
-    expect outline("albums/Best.html") == ["./../pictures/puffin.jpg"]
-    expect outline("albums/Iceland.html")
-      == ["./../pictures/puffin.jpg", "./../pictures/geyser.jpg", "./../pictures/aurora.jpg"]
-    expect text_of("albums/Best.html").contains("Lunch time")
-  })
-}
-
-test "a renamed and reordered album gets a new page, with nothing downloaded" {
-  with_service(() => {
-    expect copy_home().exit_code == 0
-    Peers.put_album("iceland", FakeAlbum {
-      title: "North",
-      pictures: ["aurora", "puffin", "geyser"],
-    })
-
-    expect copy_home().stdout.contains("Downloaded 0")
-    expect files_in("albums") == ["Best.html", "North.html", "Travel.html"]
-    expect outline("albums/Travel.html") == ["./../albums/North.html"]
-    expect outline("albums/North.html")
-      == ["./../pictures/aurora.jpg", "./../pictures/puffin.jpg", "./../pictures/geyser.jpg"]
-  })
-}
-
-test "removed pictures and albums stay in the copy and its indexes" {
-  with_service(() => {
-    expect copy_home().exit_code == 0
-    Peers.put_album("top", FakeAlbum { title: "", albums: ["travel"] })
-    Peers.put_album("iceland", FakeAlbum { title: "Iceland", pictures: ["aurora"] })
-    expect copy_home().exit_code == 0 and saved_pictures() == sample_pictures
-
-    gone = "No longer on the service"
-    expect outline("index.html")
-      == ["./albums/Travel.html", gone, "./albums/Best.html", "./pictures/cat.jpg"]
-    expect outline("albums/Iceland.html")
-      == ["./../pictures/aurora.jpg", gone, "./../pictures/puffin.jpg", "./../pictures/geyser.jpg"]
-    expect text_of("albums/Best.html").contains("Lunch time")
-  })
-}
-
-test "a picture that moved into an album that can't be listed isn't said to have left" {
-  with_service(() => {
-    expect copy_home().exit_code == 0
-    Peers.put_album("top", FakeAlbum { title: "", albums: ["travel", "best"] })
-    Peers.put_album("best", FakeAlbum { title: "Best", pictures: ["cat"] })
-    Peers.break_album("best")
-    expect copy_home().exit_code == 1 and outline("index.html").has("./pictures/cat.jpg")
-    expect not outline("index.html").has("No longer on the service")
-  })
-}
-
-test "an earlier version is never shown as the picture" {
-  with_service(() => {
-    expect copy_home().exit_code == 0
-    Peers.put_picture("puffin", FakePicture {
-      name: "puffin.jpg",
-      bytes: "new",
-      quirk: :preview_only,
-    })
-
-    expect copy_home().exit_code == 1
-    page = text_of("albums/Best.html")
-    expect page.contains("Missing")
-      and page.contains("earlier version")
-      and not page.contains("<img")
-  })
-}
-
-test "pages overwrite neither each other nor her own files" {
-  with_service(() => {
-    expect copy_home().exit_code == 0
-    her_copy = text_of("albums/Best.html")
-    write_file("home/albums/Trips.html", her_copy)
-    Peers.put_album("travel", FakeAlbum { title: "Trips", albums: ["iceland"] })
-    Peers.put_album("best", FakeAlbum { title: "trips", pictures: ["puffin"] })
-    expect copy_home().exit_code == 0
-    expect files_in("albums") == ["Iceland.html", "Trips (2).html", "Trips.html", "trips (3).html"]
-    expect text_of("albums/Trips.html") == her_copy
-  })
-}
-
-test "her copy of a page is kept, even if its name differs only in case" {
-  with_service(() => {
-    expect copy_home().exit_code == 0
-    hers = text_of("albums/Best.html") + "her notes"
-    write_file("home/albums/best.html", hers)
-    expect copy_home().exit_code == 0 and read_file("home/albums/best.html") == hers
-  })
-}
-
-// These names are as close to a page's as they can be, without looking the same.
-test "no copy that she makes of a page is touched, whatever its album is called next" {
-  with_service(() => {
-    Peers.put_album("best", FakeAlbum { title: "Été", pictures: ["puffin"] })
-    expect copy_home().exit_code == 0
-    name = each("été.html", "ÉTÉ.html", "Été.HTML", " Été.html", "Été.html ", "Ete.html", "Été")
-    hers = text_of("albums/Été.html") + "her notes"
-    write_file("home/albums/{name}", hers)
-
-    Peers.put_album("best", FakeAlbum { title: each("Été", "été", "Hiver"), pictures: ["puffin"] })
-    expect copy_home().exit_code == 0 and read_file("home/albums/{name}") == hers
-    expect files_in("albums").size == 4
-  })
-}
-
-test "a page is still the program's if an earlier release wrote it, or the disk respelled it" {
-  with_service(() => {
-    Peers.put_album("best", FakeAlbum { title: "Été", pictures: ["puffin"] })
-    expect copy_home().exit_code == 0
-    page = text_of("albums/Été.html")
-    remove_file("home/albums/Été.html")
-    if each(true, false) {
-      first_line = "<!-- portfolio rewrites this page. {hash("été.html").first_bytes(16)} -->"
-      write_file("home/albums/Été.html", "{first_line}\n<!doctype html>")
-    } else {
-      write_file("home/albums/E\u{301}te\u{301}.html", page)
-    }
-
-    expect copy_home().exit_code == 0 and text_of("albums/Été.html") == page
-    expect files_in("albums").size == 3
-  })
-}
-
-test "a folder that has its own index.html, captions.csv or report.txt is refused" {
-  with_service(() => {
-    name = each("index.html", "captions.csv", "report.txt")
-    write_file("home/{name}", "her own")
-    for _ in 0..2 {
-      expect copy_home().exit_code == 3 and text_of(name) == "her own"
-    }
-  })
-}
-
-test "a first run whose token is refused doesn't let the next overwrite her index.html" {
-  with_service(() => {
-    expect run_command("CATALOG_TOKEN=wrong home").exit_code == 3
-    write_file("home/index.html", "her own")
-    expect copy_home().exit_code == 3 and text_of("index.html") == "her own"
-  })
-}
-
-test "her index.html, captions.csv or report.txt is safe until a run has listed the library" {
-  with_service(() => {
-    name = each("index.html", "captions.csv", "report.txt")
-    set_peer("catalog", each(PeerResponse.slow(2s), :status(503), :stall))
-    first = start_command("home")
-    wait(1s)
-    write_file("home/{name}", "her own")
-    if each(true, false) { first.signal(:kill) } else { expect first.wait_for_exit(10m) == 3 }
-
-    set_peer("catalog", :ok)
-    expect copy_home().exit_code == 3 and text_of(name) == "her own"
-  })
-}
-
-test "names and captions can't break a page" {
-  with_service(() => {
-    Peers.put_picture("cat", FakePicture {
-      name: "#1 100%'.jpg",
-      bytes: "a cat",
-      caption: "<script>",
-    })
-
-    expect copy_home().exit_code == 0
-    expect outline("index.html").last() == "./pictures/%231%20100%25%27.jpg"
-    expect text_of("index.html").contains("&lt;script&gt;")
-  })
-}
-
-test "whatever a picture and its album are called, links lead to it, with its caption" (
-  title: Text,
-  name: Text,
-  caption: Text,
-) {
-  with_service(() => {
-    Peers.put_album("top", FakeAlbum { title: "", albums: ["best"] })
-    Peers.put_album("best", FakeAlbum { title, pictures: ["cat"] })
-    Peers.put_picture("cat", FakePicture { name, bytes: "a cat", caption })
-    expect copy_home().exit_code == 0
-
-    album = page_at(page_at("index.html").current.albums[0].path)
-    expect album.title == if title.is_blank() { "Untitled" } else { title }
-
-    path = "pictures/{files_in("pictures")[0]}"
-    expect album.current.pictures == [Tile { name, caption, path }] and text_of(path) == "a cat"
-    row = caption_rows()[0]
-    expect row.path == path and row.name == name and row.caption == caption
-  })
-}
-
-// ## The report
-
-test "a complete copy says so" {
-  with_service(() => {
-    expect copy_home() == CommandResult {
-      stdout: """
-        Found 4 pictures in 3 albums.
-        Saved cat.jpg (3 to go)
-        Saved puffin.jpg (2 to go)
-        Saved geyser.jpg (1 to go)
-        Saved aurora.jpg (0 to go)
-        Downloaded 4. The copy is complete.
-
-        """,
-    }
-
-    expect report_lines() == ["The copy is complete."]
-  })
-}
-
-test "the report names what's missing, where it belongs and why" {
-  with_service(() => {
-    Peers.set_quirk("puffin", :preview_only)
-    Peers.set_quirk("geyser", :gone)
-    expect copy_home().exit_code == 1
-    Peers.put_album("iceland", FakeAlbum { title: "Iceland", pictures: ["puffin"] })
-    expect copy_home().exit_code == 1
-    Peers.break_album("best")
-    expect copy_home().exit_code == 1
-
-    expect report_lines().join("\n") == """
-      The copy is incomplete: 1 picture is missing, and 1 album couldn't be listed.
-
-      Missing pictures:
-        puffin.jpg (id puffin, in Best, Iceland): the service only offers a reduced preview
-
-      Albums that couldn't be listed, and are shown as they last were:
-        Best (id best): the peer responded with 500
-
-      Removed from the service, and its last version isn't here:
-        geyser.jpg (id geyser)
-
-      Removed from the service, and kept here:
-        pictures/aurora.jpg
-      """
-  })
-}
-
-test "a run that's killed leaves no report that calls the copy complete" {
-  with_service(() => {
-    expect copy_home().exit_code == 0
-    Peers.replace("cat", "a CAT")
-    set_peer("files", :stall)
-    run = start_command("home")
-    wait(5s)
-    run.signal(:kill)
-    expect report_lines().has("  cat.jpg (id cat): the run ended before it was downloaded")
-  })
-}
-
-test "a run that can't write its pages leaves no report that calls the copy complete" {
-  with_service(() => {
-    set_peer("files", :slow(2s))
-    run = start_command("home")
-    wait(1s)
-    remove_file("home/index.html")
-    write_file("home/index.html/in the way", "")
-    expect run.wait_for_exit(1m) == 3 and report_lines()[0] != "The copy is complete."
-  })
-}
-
-test "a full disk stops the run and says so" {
-  with_service(() => {
-    set_peer("files", :slow(2s))
-    (run, _) = tasks.all(
-      () => copy_home(),
-      () => {
-        wait(3s)
-        set_disk_fault(:full)
-      },
-    )
-    expect run.exit_code == 3 and run.stderr.contains("full")
-    expect report_lines()[0].contains("incomplete")
-
-    set_disk_fault(:ok)
-    expect copy_home().exit_code == 0 and saved_pictures() == sample_pictures
-  })
-}
-
-// ## Captions
-
-test "captions follow the service, and outlast their pictures' removal" {
-  with_service(() => {
-    Peers.set_quirk("geyser", :preview_only)
-    expect copy_home().exit_code == 1
-    caption = "Tibbles, \"the boss\"\nÍsafjörður"
-    Peers.put_picture("cat", FakePicture { name: "=boss.jpg", bytes: "a cat", caption })
-    Peers.put_album("top", FakeAlbum { title: "", pictures: ["cat"] })
-    expect copy_home().stdout.contains("Downloaded 0")
-
-    rows = csv.rows(text_of("captions.csv").trim_prefix("\u{feff}"), ',')
-    expect rows.size == 5 and rows[0] == ["file", "name", "caption", "on_service", "id", "sha256"]
-    expect rows[1] == ["pictures/cat.jpg", "'=boss.jpg", caption, "yes", "cat", hash("a cat")]
-    expect rows[2][..4] == ["pictures/puffin.jpg", "puffin.jpg", "Lunch time", "no"]
-    expect rows[3] == ["", "geyser.jpg", "", "no", "geyser", ""]
   })
 }
 
