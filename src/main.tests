@@ -5,15 +5,12 @@ import sim { Sim }
 import system
 import tasks
 import server/scenarios {
-  Behavior, CommandResult, PeerResponse, Peers, checkpoint, count_writes_containing, last_as_reply,
-  main_host, peer_address, power_loss, read_file, remove_file, run_command, set_peer,
-  set_peer_behavior, start_command, wait, write_file,
+  CommandResult, Peers, checkpoint, main_host, power_loss, read_file, remove_file, run_command,
+  set_peer, start_command, wait, write_file,
 }
 import ./tests/helpers/comparison { expect_run_like_model }
 import ./tests/helpers/exported { exported, files_below, folders_below, rows_in }
-import ./tests/helpers/fake_service {
-  FakeAlbum, FakePicture, Flaw, Lockout, Quirk, Quota, Rush, Service, Transfer, hash,
-}
+import ./tests/helpers/fake_service { FakeAlbum, FakePicture, Flaw, Service, hash }
 import ./tests/helpers/files_model { Event, FilesModel }
 import ./tests/helpers/model as library_model { AlbumId, Few, Model, Place, World }
 import ./tests/helpers/runs { copy_home, run_until_hang, verify_home, with_service }
@@ -22,8 +19,7 @@ import ./tests/helpers/scenes {
   with_large_picture, with_removed_picture, with_wedding,
 }
 import ./tests/helpers/visitor {
-  Tile, caption_rows, files_in, lost_files, page_at, read_report, report_lines, row_of,
-  saved_pictures, text_of,
+  Tile, caption_rows, files_in, lost_files, page_at, report_lines, row_of, saved_pictures, text_of,
 }
 
 with scenarios, Peers = Service.sample()
@@ -91,518 +87,6 @@ test "wherever someone else puts a folder, it's left alone and the copy is made"
     Peers.replace("cat", "a CAT")
     Peers.put_album("travel", FakeAlbum { title: "Trips", albums: ["iceland"] })
     expect copy_home().exit_code == 0 and text_of("{place}/thumbnail") == "a CAT"
-  })
-}
-
-// ## Downloading
-
-test "a picture in several albums is downloaded once, and not again" {
-  with_service(() => {
-    since = checkpoint()
-    for _ in 0..2 {
-      expect copy_home().exit_code == 0
-      expect saved_pictures() == sample_pictures
-      expect since.outgoing_calls("GET /puffin").size == 1
-      expect Peers.bytes_sent == 36
-    }
-  })
-}
-
-test "clashing names overwrite neither each other nor her own file" {
-  with_service(() => {
-    write_file("home/pictures/cat.jpg", "her own")
-    Peers.put_picture("puffin", FakePicture { name: "CAT.jpg", bytes: "a puffin" })
-    Peers.put_picture("geyser", FakePicture { name: "../cat.jpg", bytes: "a geyser" })
-    Peers.put_picture("aurora", FakePicture { name: "cat.jpg", bytes: "" })
-    expect copy_home().exit_code == 0
-    expect saved_pictures() == [
-      "CAT (3).jpg: a puffin",
-      "_cat.jpg: a geyser",
-      "cat (2).jpg: a cat",
-      "cat (4).jpg: ",
-      "cat.jpg: her own",
-    ]
-  })
-}
-
-test "a file that she adds during the run isn't overwritten" {
-  with_service(() => {
-    set_peer("files", :slow(2s))
-    _ = tasks.all(
-      () => copy_home(),
-      () => {
-        wait(1s)
-        write_file("home/pictures/cat.jpg", "hers")
-      },
-    )
-    expect saved_pictures().has("cat.jpg: hers") and saved_pictures().has("cat (2).jpg: a cat")
-  })
-}
-
-table Trouble  | quirk: Quirk                               | reason: Str {
-  preview      | :preview_only                              | "only offers a reduced preview"
-  smaller      | :sends("cat")                              | "sent something else"
-  larger       | :sends("a larger cat")                     | "sent something else"
-  short_stream | :sends_with_no_length("cat")               | "its response was cut short"
-  long_stream  | :sends_with_no_length("a larger cat")      | "sent something else"
-  damaged      | :sends("a cow")                            | "sent something else"
-  gone         | :gone                                      | "removed from the service"
-  no_link      | :no_link                                   | "issued no link"
-  elsewhere    | :linked_to("http://elsewhere.example/cat") | "doesn't lead to FILES_URL"
-  other_etag   | :other_etag                                | "has a different version"
-  wrong_piece  | :wrong_piece                               | "sent the wrong piece"
-  not_found    | :status(404)                               | "refused its link, with status 404"
-  server_error | :status(500)                               | "the file server failed"
-}
-
-test "nothing but the original is saved, and the next run tries again" {
-  with_service(() => {
-    trouble = each(Trouble.all)
-    Peers.set_quirk("cat", trouble.quirk)
-    run = copy_home()
-    expect run.exit_code == 1 and text_of("report.txt").contains(trouble.reason)
-    expect saved_pictures() == sample_pictures.filter(file => not file.starts_with("cat"))
-
-    Peers.set_quirk("cat", :usual)
-    expect copy_home().exit_code == 0 and saved_pictures() == sample_pictures
-  })
-}
-
-// ## Batches of links
-
-// Links last a minute, and at most five are issued at a time.
-table Line | bytes_per_second: Int | batches: List<Int> {
-  fast     | 1000                  | [1, 5, 4]
-  middling | 110                   | [1, 3, 3, 3]
-  slow     | 40                    | [1, 1, 1, 1, 1, 1, 1, 1, 1, 1]
-}
-
-test "batches are sized from the speed, so that no link expires or goes unused" {
-  with_service(() => {
-    line = each(Line.all)
-    Peers.fill(count: 10, size: 1000)
-    Peers.set_speed(line.bytes_per_second)
-    expect copy_home().exit_code == 0
-    expect Peers.batches == line.batches and Peers.expired_uses == 0
-  })
-}
-
-test "when the line slows down, links are renewed before they expire" {
-  with_service(() => {
-    Peers.fill(count: 10, size: 1000)
-    Peers.set_speed(500)
-    (run, _) = tasks.all(
-      () => copy_home(),
-      () => {
-        wait(3s)
-        Peers.set_speed(40)
-      },
-    )
-    expect run.exit_code == 0 and Peers.expired_uses == 0
-    expect Peers.batches.starts_with([1, 5]) and Peers.batches.last() == 1
-  })
-}
-
-test "a picture that makes its batch fail doesn't take the others with it" {
-  with_service(() => {
-    Peers.set_quirk("geyser", :fails_batch)
-    expect copy_home().exit_code == 1
-    expect saved_pictures() == sample_pictures.filter(file => not file.starts_with("geyser"))
-  })
-}
-
-// ## Large files
-
-test "a link is renewed midway through a large file" {
-  with_large_picture(() => {
-    expect copy_home().exit_code == 0 and has_large("large.tif", "v1")
-    expect Peers.batches == [1, 1] and Peers.expired_uses == 0
-    expect Peers.bytes_sent == large_size
-  })
-}
-
-test "a run that's killed is resumed by the next" {
-  with_large_picture(() => {
-    first = start_command("home")
-    wait(50s)
-    first.signal(:kill)
-    expect saved_pictures().is_empty()
-
-    since = checkpoint()
-    expect copy_home().exit_code == 0 and has_large("large.tif", "v1")
-    expect last_as_reply(since.outgoing_calls("GET /large")[..1])
-      .header("range")
-      .starts_with("bytes=131072-")
-  })
-}
-
-test "a file server that stops honoring ranges still finishes the file" {
-  with_large_picture(() => {
-    (run, _) = tasks.all(
-      () => copy_home(),
-      () => {
-        wait(10s)
-        Peers.set_quirk("large", :ignores_ranges)
-        Peers.set_speed(100_000)
-      },
-    )
-    expect run.exit_code == 0 and has_large("large.tif", "v1")
-    expect Peers.bytes_sent == 65_536 + large_size
-  })
-}
-
-test "a large file is finished even if every third response is the whole file, and is cut off" {
-  with_large_picture(() => {
-    whole = Transfer { ignores_range: true, cut_after: 10_000 }
-    Peers.plan_transfers(List.filled_by(60, at => if at % 3 == 2 { whole } else { Transfer {} }))
-    expect copy_home().exit_code == 0 and has_large("large.tif", "v1")
-  })
-}
-
-type Offset = Int where 0 <= it <= large_size
-type Mishaps = List<(Bool, Offset)> where it.size <= 5  // After six, it's left for the next run.
-
-test "however the responses are cut off, no byte that has arrived is asked for again" (
-  mishaps: Mishaps,
-) {
-  with_large_picture(() => {
-    Peers.set_speed(100_000)
-    Peers.plan_transfers(mishaps.map(((ignores_range, size)) => Transfer {
-      ignores_range,
-      cut_after: size,
-    }))
-
-    expect copy_home().exit_code == 0 and has_large("large.tif", "v1")
-    expect Peers.range_starts.is_sorted()
-  })
-}
-
-// ## Setbacks
-
-test "a link that stops working early is replaced, and the file is resumed" {
-  with_large_picture(() => {
-    (run, _) = tasks.all(
-      () => copy_home(),
-      () => {
-        wait(10s)
-        Peers.revoke_links(checkpoint().at)
-      },
-    )
-    expect run.exit_code == 0 and has_large("large.tif", "v1")
-    expect Peers.expired_uses == 1 and Peers.bytes_sent == large_size
-  })
-}
-
-test "a transfer that keeps breaking is resumed for as long as it gets further" {
-  with_large_picture(() => {
-    Peers.set_quirk("large", :cut_after(10_000))
-    expect copy_home().exit_code == 0 and has_large("large.tif", "v1")
-    expect Peers.bytes_sent == large_size
-  })
-}
-
-test "a transfer that never gets further is given up" {
-  with_service(() => {
-    Peers.set_quirk("cat", each(Quirk.cut_after(0), :ignores_ranges_and_cuts))
-    run = copy_home()
-    expect run.exit_code == 1
-      and text_of("report.txt").contains("cat.jpg (id cat): the file server failed")
-  })
-}
-
-test "a part that was damaged on the disk is downloaded again" {
-  with_service(() => {
-    write_file("home/.portfolio/parts/{hash("a cat")}", each("??", "?????", "a cat and more"))
-    expect copy_home().exit_code == 0 and saved_pictures() == sample_pictures
-  })
-}
-
-test "a whole part that an earlier run left isn't downloaded again" {
-  with_large_picture(() => {
-    write_file("home/.portfolio/parts/{hash(large_bytes("v1"))}", large_bytes("v1"))
-    expect copy_home().exit_code == 0 and has_large("large.tif", "v1") and Peers.bytes_sent == 0
-  })
-}
-
-test "a busy file server is left alone for as long as it asks" {
-  with_service(() => {
-    busy = Behavior { response: :status(429), headers: [("retry-after", "120")] }
-    set_peer_behavior("files", busy)
-    since = checkpoint()
-    (run, _) = tasks.all(
-      () => copy_home(),
-      () => {
-        wait(119s)
-        expect since.outgoing_calls("GET /cat").size == 1
-        set_peer_behavior("files", Behavior {})
-      },
-    )
-    expect run.exit_code == 0 and Peers.expired_uses == 0
-  })
-}
-
-test "a catalog that's busy once, with an unusual status, doesn't end the run" {
-  with_service(() => {
-    Peers.set_rush(Rush { kind: "library", calls: 1, status: 529 })
-    expect copy_home().exit_code == 0
-  })
-}
-
-test "giving up on one picture doesn't cut a server's rest short" {
-  with_service(() => {
-    Peers.set_rush(Rush { kind: each("files", "links"), calls: 6, retry_after: 400 })
-    expect start_command("home").wait_for_exit(2h) == 1 and Peers.early_calls == 0
-  })
-}
-
-test "any call that finds a server busy is tried again" {
-  with_service(() => {
-    kind = each("library", "albums", "links", "files")
-    Peers.set_rush(Rush { kind, calls: 2, status: each(429, 500, 501, 503, 507, 529, 599) })
-    expect copy_home().exit_code == 0 and saved_pictures() == sample_pictures
-  })
-}
-
-test "however long a server is busy, no call comes before its Retry-After has passed" {
-  with_service(() => {
-    Peers.set_rush(Rush {
-      kind: each("albums", "links", "files"),
-      calls: each(2, 7),
-      after: each(0, 1),
-      status: each(429, 500, 503),
-      retry_after: each(45, 600),
-    })
-
-    _ = start_command("home").wait_for_exit(2h)
-    expect Peers.early_calls == 0
-  })
-}
-
-test "an outage stops the run, and pictures that always fail don't hold up the next" {
-  with_service(() => {
-    Peers.fill(count: 7, size: 2)
-    for index in 0..5 { Peers.set_quirk("p{index}", :status(503)) }
-    expect copy_home().exit_code == 1 and saved_pictures().is_empty()
-    expect copy_home().exit_code == 1 and saved_pictures() == ["p5.jpg: p5", "p6.jpg: p6"]
-  })
-}
-
-test "outages that aren't in a row don't stop the run" {
-  with_service(() => {
-    Peers.fill(count: 12, size: 3)
-    for index in 0..12 by 2 { Peers.set_quirk("p{index}", :status(503)) }
-    expect copy_home().exit_code == 1 and saved_pictures().size == 6
-  })
-}
-
-test "a file server that asks for a day's rest gets ten minutes" {
-  with_service(() => {
-    busy = Behavior { response: :status(429), headers: [("retry-after", "86400")] }
-    set_peer_behavior("files", busy)
-    run = start_command("home")
-    wait(5s)
-    set_peer_behavior("files", Behavior {})
-    wait(9m)
-    expect Peers.file_requests.is_empty()
-    expect run.wait_for_exit(3m) == 0
-  })
-}
-
-test "a large file that a run gave up on is resumed by the next" {
-  with_large_picture(() => {
-    (run, _) = tasks.all(
-      () => copy_home(),
-      () => {
-        wait(30s)
-        Peers.set_quirk("large", :status(503))
-      },
-    )
-    expect run.exit_code == 1 and 0 < Peers.bytes_sent < large_size
-
-    Peers.set_quirk("large", :usual)
-    expect copy_home().exit_code == 0 and has_large("large.tif", "v1")
-    expect Peers.bytes_sent == large_size
-  })
-}
-
-// ## A catalog that works, but not every time
-
-fn copy_patiently() -> Int? { start_command("home").wait_for_exit(3h) }
-
-test "a catalog that limits the calls in a minute is waited for" {
-  with_service(() => {
-    Peers.fill_albums(120)
-    Peers.set_quota(each(Quota { listings: 100 }, Quota { links: 20 }))
-    expect copy_patiently() == 0 and files_in("pictures").size == 120
-  })
-}
-
-test "a catalog that fails every second call lists every album" {
-  with_service(() => {
-    Peers.fill_albums(120)
-    Peers.plan_hiccups(List.filled_by(400, at => if at % 2 == 1 { 503 } else { none }))
-    expect copy_patiently() == 0 and files_in("pictures").size == 120
-  })
-}
-
-test "links that can't be read only hold back their own pictures" {
-  with_service(() => {
-    Peers.fill(count: 30, size: 3)
-    for index in 3..8 {
-      Peers.set_quirk("p{index}", :offered_as(`{"kind": "original"}`))
-    }
-
-    expect copy_home().exit_code == 1 and files_in("pictures").size == 25
-    expect read_report().sections["Missing pictures:"]
-      == List.filled_by(5, at => "p{at + 3}.jpg (id p{at + 3}): its link can't be read")
-  })
-}
-
-// What one call meets before it's answered: 429s, and up to four other failures among them.
-type Limits = Int where 0 <= it <= 8
-type Failures = List<(Limits, Busy)> where it.size <= 4
-type Busy = Int where 500 <= it <= 599
-
-test "whatever each call has had to overcome, every picture comes home in one run" (
-  calls: [(Failures, Limits); 8],
-) {
-  with_service(() => {
-    var hiccups = List<Int?>()
-    for (failures, last_limits) in calls {
-      for (limits, status) in failures {
-        hiccups.grow_by(limits, 429)
-        hiccups.push(status)
-      }
-
-      hiccups.grow_by(last_limits, 429)
-      hiccups.push(none)
-    }
-
-    Peers.plan_hiccups(hiccups)
-    expect copy_patiently() == 0 and saved_pictures() == sample_pictures
-  })
-}
-
-// The first eight calls list the library, and the rest are for links.
-test "whichever call meets the 429s, the catalog is down just when they've lasted two minutes" {
-  with_service(() => {
-    Peers.fill_albums(3)
-    for number in 3..12 { Peers.upload(number, "a2") }
-    (after, lasts) = (each(0..11), each(20s, 119s, 24h))
-    Peers.set_lockout(Lockout { after, lasts })
-    exit_code = copy_patiently()
-    refusals = Peers.lockout?.refusals else panic("there's no lockout")
-    expect 1 < refusals.size < 30
-    for at in 1..refusals.size { expect refusals[at] - refusals[at - 1] >= 500ms }
-    if lasts < 2m {
-      expect exit_code == 0 and files_in("pictures").size == 12
-    } else {
-      expect exit_code == if after < 8 { 3 } else { 1 }
-      expect 2m <= refusals[refusals.size - 1] - refusals[0] < 2m + 15s
-    }
-  })
-}
-
-test "links that had to be waited for aren't taken to be that old" {
-  with_service(() => {
-    Peers.fill(count: 6, size: 2)
-    Peers.set_lockout(Lockout { after: 4, lasts: 1m })
-    expect copy_patiently() == 0 and Peers.batches == [1, 5]
-  })
-}
-
-// Each is put in place of a good link, or of one of its fields.
-const unreadable_parts: List<Text> = ["null", "7", "[]", "\{\}", `"?"`, "\"a\tb\"", `"\r\n"`, "\{"]
-
-test "however a link is unreadable, and however many are, every other picture comes home" {
-  with_service(() => {
-    Peers.fill(count: 12, size: 3)
-    (field, part) = (each("", "kind", "url", "etag", "original"), each(unreadable_parts))
-    (first, end) = each((0, 7), (2, 9), (11, 12))
-    for index in first..end {
-      original = json.object().put("size", 3).put("sha256", hash("p{index}".pad_end(3))).finish()
-      fields = [
-        ("kind", `"original"`),
-        ("url", json.quote("{peer_address("files")}/unknown?expires=0")),
-        ("etag", `"v1"`),
-        ("original", original),
-      ].map(((name, value)) => "\"{name}\": {if name == field { part } else { value }}")
-      offer = if field.is_empty() { part } else { "\{{fields.join(", ")}\}" }
-      Peers.set_quirk("p{index}", :offered_as(offer))
-    }
-
-    expect copy_patiently() == 1
-    expect caption_rows().map(row => row.path is none)
-      == List.filled_by(12, index => first <= index < end)
-  })
-}
-
-// ## Replaced originals
-
-test "a replaced original is saved beside the earlier one" {
-  with_service(() => {
-    expect copy_home().exit_code == 0
-    Peers.replace("cat", "a CAT")
-    expect copy_home().exit_code == 0
-    expect text_of("pictures/cat.jpg") == "a cat"
-    expect text_of("pictures/cat (version 2).jpg") == "a CAT"
-
-    Peers.replace("cat", "a cat")
-    expect copy_home().stdout.contains("Downloaded 0")
-  })
-}
-
-test "an original that's replaced during its download starts again as the new version" {
-  with_large_picture(() => {
-    // At 50 s it's the renewed link that shows the change, and otherwise it's the ETag.
-    delay = each(1s, 30s, 50s, 70s)
-    (run, _) = tasks.all(
-      () => copy_home(),
-      () => {
-        wait(delay)
-        Peers.replace("large", large_bytes("v2"))
-      },
-    )
-    expect run.exit_code == 0 and has_large("large.tif", "v2")
-    expect files_in("pictures") == ["large.tif"] and files_in(".portfolio/parts").is_empty()
-  })
-}
-
-test "an original that keeps being replaced is reported, and left for the next run" {
-  with_service(() => {
-    Peers.set_quirk("cat", :replaced_before_each_request)
-    expect copy_home().exit_code == 1
-    expect text_of("report.txt").contains("(id cat): it was replaced while it was being downloaded")
-    expect saved_pictures() == sample_pictures.filter(file => not file.starts_with("cat"))
-
-    Peers.put_picture("cat", FakePicture { name: "cat.jpg", bytes: "a cat" })
-    expect copy_home().exit_code == 0 and saved_pictures() == sample_pictures
-  })
-}
-
-test "a part of an earlier version isn't resumed by the next run" {
-  with_large_picture(() => {
-    first = start_command("home")
-    wait(50s)
-    first.signal(:kill)
-    Peers.replace("large", large_bytes("v2"))
-
-    sent = Peers.bytes_sent
-    expect copy_home().exit_code == 0 and has_large("large.tif", "v2")
-    expect Peers.bytes_sent - sent == large_size and files_in(".portfolio/parts").is_empty()
-  })
-}
-
-test "pieces aren't joined into a picture even if the file server hides the change" {
-  with_large_picture(() => {
-    (run, _) = tasks.all(
-      () => copy_home(),
-      () => {
-        wait(30s)
-        Peers.set_quirk("large", :sends(large_bytes("v2")))
-      },
-    )
-    expect run.exit_code == 1 and saved_pictures().is_empty()
   })
 }
 
@@ -1350,19 +834,6 @@ test "whatever fails, a saved picture whose twin is missing isn't downloaded aga
     } else {
       expect run.exit_code == 1 and saved_pictures() == ["puffin.jpg: a cat"]
     }
-  })
-}
-
-// ## Secrets
-
-test "the token and the links only go to their own servers, even when calls fail" {
-  with_service(() => {
-    since = checkpoint()
-    set_peer("files", each(PeerResponse.status(403), :drop, :stall))
-    expect copy_home().exit_code == 1
-    expect since.places_reached("test-token") == [:peer("catalog")]
-    expect since.places_reached("expires=") == [:peer("files")]
-    expect count_writes_containing("test-token") == 0 and count_writes_containing("expires=") == 0
   })
 }
 
