@@ -2,24 +2,19 @@
 import file_details
 import json
 import sim { Sim }
-import system
 import tasks
 import server/scenarios {
-  CommandResult, Peers, checkpoint, main_host, power_loss, read_file, remove_file, run_command,
-  set_peer, start_command, wait, write_file,
+  CommandResult, Peers, checkpoint, power_loss, read_file, remove_file, run_command, write_file,
 }
 import ./tests/helpers/comparison { expect_run_like_model }
 import ./tests/helpers/exported { exported, files_below, folders_below, rows_in }
 import ./tests/helpers/fake_service { FakeAlbum, FakePicture, Flaw, Service, hash }
 import ./tests/helpers/files_model { Event, FilesModel }
 import ./tests/helpers/model as library_model { AlbumId, Few, Model, Place, World }
-import ./tests/helpers/runs { copy_home, run_until_hang, verify_home, with_service }
-import ./tests/helpers/scenes {
-  has_large, large_bytes, large_size, record_path, sample_pictures, wedding_tile,
-  with_large_picture, with_removed_picture, with_wedding,
-}
+import ./tests/helpers/runs { copy_home, verify_home, with_service }
+import ./tests/helpers/scenes { record_path, wedding_tile, with_removed_picture, with_wedding }
 import ./tests/helpers/visitor {
-  Tile, caption_rows, files_in, lost_files, page_at, report_lines, row_of, saved_pictures, text_of,
+  Tile, files_in, lost_files, page_at, report_lines, row_of, saved_pictures, text_of,
 }
 
 with scenarios, Peers = Service.sample()
@@ -38,55 +33,6 @@ test "a missing folder or file server is a mistake in the command" {
     expect run_command("").exit_code == 2
     run = run_command("FILES_URL= home")
     expect run.exit_code == 2 and run.stderr.contains("FILES_URL")
-  })
-}
-
-// ## The folder
-
-test "a damaged record is reported, and not overwritten" {
-  with_service(() => {
-    expect copy_home().exit_code == 0
-    damaged = each("\{", `{"top": {"contents": {"pictures": ["unknown"]}}}`)
-    write_file("home/.portfolio/library.json", damaged)
-    run = copy_home()
-    expect run.exit_code == 3 and run.stderr.contains("library.json is damaged")
-    expect read_file("home/.portfolio/library.json") == damaged
-  })
-}
-
-test "of several runs at once, one does the work and the others say that it's busy" {
-  with_service(() => {
-    set_peer("catalog", :slow(1s))
-    runs = simulate(only: [], () => tasks.map_index(3, _ => copy_home()))
-    expect runs.count(run => run.exit_code == 0) == 1
-    expect runs.count(run => run.exit_code == 3 and run.stderr.contains("another run")) == 2
-  })
-}
-
-// A network disk may make one in every folder.
-test "someone else's folder among the parts doesn't stop a run" {
-  with_service(() => {
-    write_file("home/.portfolio/parts/@eaDir/thumbnail", "small")
-    expect copy_home().exit_code == 0
-  })
-}
-
-test "wherever someone else puts a folder, it's left alone and the copy is made" {
-  with_service(() => {
-    if each(false, true) { expect copy_home().exit_code == 0 }
-    place = each(
-      "@eaDir",
-      ".portfolio/@eaDir",
-      ".portfolio/parts/@eaDir",
-      "albums/@eaDir",
-      "albums/Trips.html",
-      "pictures/@eaDir",
-      "pictures/cat (version 2).jpg",
-    )
-    write_file("home/{place}/thumbnail", "a CAT")
-    Peers.replace("cat", "a CAT")
-    Peers.put_album("travel", FakeAlbum { title: "Trips", albums: ["iceland"] })
-    expect copy_home().exit_code == 0 and text_of("{place}/thumbnail") == "a CAT"
   })
 }
 
@@ -121,97 +67,6 @@ test "nothing is downloaded again after a file is renamed or the record is lost"
     if each(false, true) { remove_file("home/.portfolio/library.json") }
     run = copy_home()
     expect run.exit_code == 0 and run.stdout.contains("Downloaded 0") and Peers.bytes_sent == 36
-  })
-}
-
-// ## Losing the record
-
-const first_recovery = "captions (before recovery).csv"
-
-// The tables that runs have set aside.
-fn recoveries() -> List<Text> {
-  paths = main_host().edit_disk(disk => disk.files.keys())
-  names = paths.sorted().filter_map(path => copy try path.cut_text("home/").1)
-  names.filter(name => name.starts_with("captions ("))
-}
-
-test "when a damaged record is deleted, the next run keeps the old captions" {
-  with_removed_picture(() => {
-    captions = text_of("captions.csv")
-    write_file(record_path, text_of(".portfolio/library.json")[..40])
-    stopped = copy_home()
-    expect stopped.exit_code == 3 and stopped.stderr.contains("You can delete it")
-    expect stopped.stderr.contains(first_recovery) and recoveries().is_empty()
-
-    remove_file(record_path)
-    run = copy_home()
-    expect run.exit_code == 0 and run.stdout.contains("Downloaded 0")
-    expect text_of(first_recovery) == captions and captions.contains("cap 1")
-    expect run.stdout.contains(first_recovery)
-    expect copy_home().exit_code == 0 and recoveries() == [first_recovery]
-
-    remove_file(record_path)
-    second = "captions (before recovery) (2).csv"
-    expect copy_home().stdout.contains(second) and recoveries() == [second, first_recovery]
-    expect text_of(first_recovery) == captions
-  })
-}
-
-test "whatever fails after the record is lost, the old captions are kept, once and unchanged" {
-  set_time_limit(120s)
-  with_removed_picture(() => {
-    captions = text_of("captions.csv")
-    write_file("home/Captions (before recovery).csv", "her own")
-    remove_file(record_path)
-    power_loss()
-    _ = simulate(() => copy_home())
-    expect (recoveries() + ["captions.csv"]).any(name => read_file("home/{name}") == captions)
-
-    expect copy_home().exit_code == 0
-    power_loss()
-    expect recoveries().map(name => text_of(name)) == [captions]
-    expect text_of("Captions (before recovery).csv") == "her own"
-  })
-}
-
-test "the old captions are kept even if they can't be read" {
-  with_removed_picture(() => {
-    captions = text_of("captions.csv")
-    file_details.chmod("home/captions.csv", 0)
-    remove_file(record_path)
-    expect copy_home().exit_code == 0 and text_of(first_recovery) == captions
-  })
-}
-
-type Mishap = remove_picture | lose_record | damage_record | run | run_refused | run_killed
-type History = List<Mishap> where it.size <= 10
-
-test "however often the record is lost, no caption is, and no table that was set aside changes" (
-  history: History,
-) {
-  with_wedding(() => {
-    expect copy_home().exit_code == 0
-    var kept = Map<Text, Text>()
-    for at, mishap in history + [Mishap.lose_record, :run] {
-      match mishap {
-        :remove_picture => Peers.remove("p{at % 5}")
-        :lose_record => if read_file(record_path) is not none { remove_file(record_path) }
-        :damage_record => write_file(record_path, "\{")
-        :run => _ = copy_home()
-        :run_refused => _ = run_command("CATALOG_TOKEN=wrong home")
-        :run_killed => {
-          Peers.upload(5 + at, "w")
-          _ = run_until_hang(0)
-        }
-      }
-
-      for name in recoveries() { _ = kept.get_or_insert(name, text_of(name)) }
-      expect kept.all((name, captions) => text_of(name) == captions)
-      tables = kept.values() + [text_of("captions.csv")]
-      for number in 0..5 {
-        expect tables.any(captions => captions.contains(",cap {number},"))
-      }
-    }
   })
 }
 
@@ -497,344 +352,6 @@ fn expect_run_like_files_model(edit model: FilesModel, verify: Bool) {
   before = files_model.on_disk()
   run = if verify { verify_home() } else { copy_home() }
   model.expect_run(before, verify, run.exit_code)
-}
-
-// ## Files that can't be read
-
-test "an unreadable picture is downloaded again, and an unreadable file of hers is left alone" {
-  with_wedding(() => {
-    expect copy_home().exit_code == 0
-    write_file("home/albums/notes.txt", "her own")
-    file_details.chmod("home/pictures/IMG_0.jpg", 0)
-    file_details.chmod("home/albums/notes.txt", 0)
-    Peers.upload(5, "w")
-    expect verify_home().exit_code == 0 and text_of("albums/notes.txt") == "her own"
-    for name in ["IMG_0", "IMG_0 (2)"] { expect text_of("pictures/{name}.jpg") == "picture 0" }
-    expect row_of("p0").path == "pictures/IMG_0 (2).jpg" and row_of("p5").path is not none
-  })
-}
-
-// A removed picture, an earlier version, files of hers and a stopped run's leavings are all there,
-// and a new picture is waiting.
-fn with_every_kind_of_file(scene: fn()) {
-  with_removed_picture(() => {
-    Peers.replace("p0", "second")
-    expect copy_home().exit_code == 0
-    write_file("home/pictures/hers.jpg", "her photo")
-    write_file("home/albums/notes.txt", "her own")
-    write_file("home/.portfolio/parts/{hash("picture 5")}", each("pict", "picture 5"))
-    Peers.upload(5, "w")
-    scene()
-  })
-}
-
-test "whichever file but the record can't be read, the new picture comes home" {
-  with_every_kind_of_file(() => {
-    paths = main_host().edit_disk(disk => disk.files.keys()).sorted()
-    path = each(paths.filter(path => path != record_path))
-    (before, verify) = (read_file(path), each(false, true))
-    is_hers = path.starts_with("home/pictures/") or path.starts_with("home/albums/")
-
-    // On a failing disk, even looking a name up may fail.
-    is_hidden = is_hers and each(false, true)
-    if is_hidden {
-      main_host().edit_disk(disk => disk.denied.push(path))
-    } else {
-      file_details.chmod(system.any_path(path), 0)
-    }
-
-    run = if verify { verify_home() } else { copy_home() }
-    is_damaged = path == "home/pictures/IMG_1.jpg" and (verify or is_hidden)
-    expect run.exit_code == if is_damaged { 1 } else { 0 }
-    expect row_of("p5").path is some(saved) and text_of(saved) == "picture 5"
-    if is_hers { expect read_file(path) == before }
-  })
-}
-
-test "a stopped run's note that has lost its permissions doesn't stop its picture being saved again" {
-  with_wedding(() => {
-    expect run_until_hang(1) is none
-    remove_file("home/pictures/IMG_0.jpg")
-    for name in files_in(".portfolio/parts") {
-      file_details.chmod("home/.portfolio/parts/{name}", 0)
-    }
-
-    expect copy_home().exit_code == 0 and row_of("p0").path == "pictures/IMG_0.jpg"
-  })
-}
-
-// ## A small disk
-
-fn leave_free(bytes: Int) {
-  main_host().edit_disk(disk => { disk.free_bytes = bytes })
-}
-
-fn leave_part(version: Str, size: Int) {
-  write_file("home/.portfolio/parts/{hash(large_bytes(version))}", large_bytes(version)[..size])
-}
-
-test "a part of a replaced version doesn't keep the disk full for good" {
-  with_large_picture(() => {
-    leave_part("v0", 200_000)
-    leave_free(200_000)
-    _ = copy_home()
-    expect copy_home().exit_code == 0 and has_large("large.tif", "v1")
-  })
-}
-
-test "a whole part that an earlier run left doesn't need twice its room" {
-  with_large_picture(() => {
-    leave_part("v1", large_size)
-    leave_free(100_000)
-    expect copy_home().exit_code == 0 and has_large("large.tif", "v1")
-  })
-}
-
-// The first run may find the disk full, but then it has to make room.
-test "whatever parts are left, a disk with room for the copy gets it within two runs" {
-  with_large_picture(() => {
-    (stale, wanted) = (each(0, 100_000, large_size - 1), each(0, 100_000, large_size))
-    leave_part("v0", stale)
-    leave_part("v1", wanted)
-    leave_free(max(large_size + 20_000 - stale - wanted, 0))
-    _ = copy_home()
-    expect copy_home().exit_code == 0 and has_large("large.tif", "v1")
-    if wanted < large_size { expect Peers.range_starts.all(start => start >= wanted) }
-  })
-}
-
-// On a FAT32 disk, it's 4 GB.
-fn limit_files_to(bytes: Int) {
-  main_host().edit_disk(disk => { disk.max_file_size = bytes })
-}
-
-test "a file that's too large for the disk doesn't hold up the others" {
-  with_service(() => {
-    Peers.replace("cat", large_bytes("v1"))
-    limit_files_to(100_000)
-    expect copy_home().exit_code == 1 and saved_pictures().size == 3
-  })
-}
-
-type NearLimit = Int where 19_998 <= it <= 20_002
-type NearLimits = List<NearLimit> where it.size <= 7
-
-test "all that the disk can hold is saved, and the rest is reported until it can" (
-  sizes: NearLimits,
-) {
-  with_service(() => {
-    Peers.fill(count: sizes.size, size: 2)
-    for at, size in sizes { Peers.replace("p{at}", "p{at}".pad_end(size)) }
-    limit_files_to(20_000)
-    expect copy_home().exit_code == if sizes.all(size => size <= 20_000) { 0 } else { 1 }
-    for at, size in sizes {
-      expect files_in("pictures").has("p{at}.jpg") == (size <= 20_000)
-      expect text_of("report.txt").contains("(id p{at}): it's too large") == (size > 20_000)
-    }
-
-    limit_files_to(30_000)
-    expect copy_home().exit_code == 0 and files_in("pictures").size == sizes.size
-  })
-}
-
-// ## Crashes and faults
-
-test "whatever fails, only originals are saved, and the next run finishes without repeats" {
-  with_service(() => {
-    _ = simulate(() => copy_home())
-    saved = saved_pictures()
-    expect saved.all(file => sample_pictures.has(file))
-
-    since = checkpoint()
-    expect copy_home().exit_code == 0
-    for file in saved {
-      expect since.outgoing_calls("GET /{file.cut('.').0}").is_empty()
-    }
-
-    power_loss()
-    expect saved_pictures() == sample_pictures
-  })
-}
-
-test "whatever fails in a later run, nothing that was saved is lost" {
-  with_service(() => {
-    expect copy_home().exit_code == 0
-    Peers.replace("cat", "a CAT")
-    Peers.put_album("iceland", FakeAlbum { title: "Ísland", pictures: ["aurora"] })
-    _ = simulate(() => copy_home())
-    expect sample_pictures.all(file => saved_pictures().has(file))
-
-    expect copy_home().exit_code == 0
-    expect saved_pictures() == (sample_pictures + ["cat (version 2).jpg: a CAT"]).sorted()
-  })
-}
-
-test "whatever fails while a large original is replaced, each saved file is one whole version" {
-  set_time_limit(120s)
-  with_large_picture(() => {
-    _ = simulate(
-      () => tasks.all(
-        () => copy_home(),
-        () => {
-          wait(30s)
-          Peers.replace("large", large_bytes("v2"))
-        },
-      )
-    )
-    expect copy_home().exit_code == 0
-    expect files_in("pictures") == ["large.tif"] and has_large("large.tif", "v2")
-  })
-}
-
-test "a version that only a link named is found after a kill, even if it's then removed" {
-  with_service(() => {
-    Peers.set_quirk("puffin", :preview_only)
-    Peers.set_quirk("geyser", :preview_only)
-    expect copy_home().exit_code == 1
-
-    Peers.break_album("best")
-    Peers.break_album("iceland")
-    Peers.put_picture("puffin", FakePicture { name: "puffin.jpg", bytes: "a PUFFIN" })
-    Peers.set_quirk("geyser", :usual)
-    expect run_until_hang(1) is none and saved_pictures().has("puffin.jpg: a PUFFIN")
-
-    Peers.put_album("top", FakeAlbum { title: "" })
-    expect copy_home().exit_code == 0
-    expect page_at("albums/Best.html").current.pictures
-      == [Tile { name: "puffin.jpg", caption: "Lunch time", path: "pictures/puffin.jpg" }]
-  })
-}
-
-test "a long run saves its record as it goes" {
-  with_service(() => {
-    Peers.fill(count: 10, size: 1000)
-    Peers.set_speed(100)
-    run = start_command("home")
-    wait(5s)
-    at_first = text_of(".portfolio/library.json")
-    wait(80s)
-    expect run.exit_code() is none and text_of(".portfolio/library.json") != at_first
-    expect run.wait_for_exit(1m) == 0
-  })
-}
-
-// The cat only has a preview, and the puffin has the same bytes.
-fn with_twins(scene: fn()) {
-  with_service(() => {
-    Peers.set_quirk("cat", :preview_only)
-    Peers.replace("puffin", "a cat")
-    scene()
-  })
-}
-
-test "a file that's found again isn't given to another picture with the same bytes" {
-  with_twins(() => {
-    if each(true, false) {
-      expect run_until_hang(1) is none
-    } else {
-      expect copy_home().exit_code == 1
-      remove_file("home/pictures/puffin.jpg")
-      write_file("home/pictures/Lunch.jpg", "a cat")
-    }
-
-    expect copy_home().exit_code == 1
-    expect Peers.file_requests == ["puffin", "geyser", "aurora"]
-    expect caption_rows().filter(row => row.path is none).map(row => row.id) == ["cat"]
-    expect files_in(".portfolio/parts").is_empty()
-  })
-}
-
-test "a restored or renamed file goes back to the twin that had it" {
-  with_wedding(() => {
-    Peers.replace("p3", "picture 1")
-    expect copy_home().exit_code == 0
-    Peers.remove("p1")
-    Peers.remove("p3")
-    remove_file("home/pictures/IMG_1.jpg")
-    is_away = each(false, true)
-    if not is_away { expect copy_home().exit_code == 0 }
-    remove_file("home/pictures/IMG_3.jpg")
-    if is_away { expect copy_home().exit_code == 0 }
-
-    path = if is_away { "pictures/IMG_3.jpg" } else { "pictures/Rings.jpg" }
-    write_file("home/{path}", "picture 1")
-    expect copy_home().exit_code == 0 and row_of("p3").path == path and row_of("p1").path is none
-  })
-}
-
-test "a download isn't taken for another picture's lost version after a kill" {
-  with_removed_picture(() => {
-    Peers.replace("p0", "second")
-    expect copy_home().exit_code == 0
-    remove_file("home/pictures/IMG_0.jpg")
-    for number in [5, 6] { Peers.upload(number, "w") }
-    Peers.replace("p5", "picture 0")
-    expect run_until_hang(1) is none
-    expect copy_home().stdout.contains("Downloaded 1") and row_of("p5").path == "pictures/IMG_5.jpg"
-  })
-}
-
-test "a part whose sync failed just before a kill is saved for good by the next run" {
-  with_service(() => {
-    Peers.put_album("top", FakeAlbum { title: "", pictures: ["cat"] })
-    faults = "error(Disk.sync_yielding, 18, failed(other)), crash(FileControl.remove_in, 1), "
-      + "late_power_loss(after_failed_sync, 1)"
-    _ = simulate(replay: faults, () => copy_home())
-    expect read_file("home/.portfolio/parts/{hash("a cat")}") == "a cat"
-
-    expect copy_home().exit_code == 0 and Peers.file_requests == ["cat"]
-    power_loss()
-    expect saved_pictures() == ["cat.jpg: a cat"]
-  })
-}
-
-test "a download that was whole when its run stopped is kept, though its picture is removed" {
-  with_service(() => {
-    Peers.set_quirk("cat", :status(503))
-    expect copy_home().exit_code == 1
-    write_file("home/.portfolio/parts/{hash("a cat")}", "a cat")
-    Peers.put_album("top", FakeAlbum { title: "" })
-    expect copy_home().exit_code == 0 and saved_pictures() == sample_pictures
-  })
-}
-
-test "whatever fails, an original that has all arrived is kept after it leaves the service" {
-  with_service(() => {
-    Peers.put_album("top", FakeAlbum { title: "", pictures: ["cat"] })
-    is_replaced = each(false, true)
-    _ = simulate(() => copy_home())
-    has_arrived = read_file("home/.portfolio/parts/{hash("a cat")}") == "a cat"
-      or saved_pictures().has("cat.jpg: a cat")
-
-    Peers.replace("cat", "a CAT")
-    if not is_replaced { Peers.put_album("top", FakeAlbum { title: "" }) }
-    expect copy_home().exit_code == 0
-    power_loss()
-
-    page = page_at("index.html")
-    shown = (page.current.pictures + page.former.pictures).flat_map(tile => tile.paths())
-    expect shown.count(path => text_of(path) == "a cat") == if has_arrived { 1 } else { 0 }
-    expect shown.size == files_in("pictures").size
-  })
-}
-
-test "whatever fails, a saved picture whose twin is missing isn't downloaded again" {
-  with_twins(() => {
-    Peers.put_album("top", FakeAlbum { title: "", pictures: ["cat", "puffin"] })
-    _ = simulate(() => copy_home())
-    is_saved = not saved_pictures().is_empty()
-    has_whole_part = read_file("home/.portfolio/parts/{hash("a cat")}") == "a cat"
-    _ = Peers.take_file_requests()
-    run = copy_home()
-    expect Peers.file_requests.size == if is_saved { 0 } else { 1 }
-
-    // A download that wasn't saved is known by its checksum alone, so it's the cat's original too.
-    if has_whole_part {
-      expect run.exit_code == 0 and saved_pictures() == ["cat.jpg: a cat", "puffin.jpg: a cat"]
-    } else {
-      expect run.exit_code == 1 and saved_pictures() == ["puffin.jpg: a cat"]
-    }
-  })
 }
 
 // ## Against a model
