@@ -1,16 +1,14 @@
 // What an export learns from the last download, and what the next download learns from it.
 import tasks
 import server/scenarios {
-  CommandResult, Peers, checkpoint, power_loss, read_file, remove_file, run_command, write_file,
+  Peers, checkpoint, power_loss, read_file, remove_file, run_command, write_file,
 }
 import ./helpers/fake_service { Flaw, Service }
-import ./helpers/runs { copy_home, with_service }
+import ./helpers/runs { copy_home, export_home, with_service }
 import ./helpers/scenes { with_removed_picture, with_wedding }
 import ./helpers/visitor { lost_files, row_of }
 
 with scenarios, Peers = Service.sample()
-
-fn export_home() -> CommandResult { run_command("--export out home") }
 
 test "an export is incomplete if the last download couldn't list an album, or read an entry" {
   with_service(() => {

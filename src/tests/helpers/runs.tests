@@ -35,6 +35,10 @@ pub fn copy_home() -> CommandResult { run_command(download_command()) }
 
 pub fn verify_home() -> CommandResult { run_command("{download_command()} --verify") }
 
+pub fn export_home() -> CommandResult { run_command("--export out home") }
+
+pub fn prune_home() -> CommandResult { run_command("--prune home") }
+
 // The file server hangs after sending that many files. If the download asks for another, it's
 // killed, and the result is none.
 pub fn run_until_hang(files: Int?) -> CommandResult? {
