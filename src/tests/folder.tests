@@ -4,6 +4,7 @@ import system
 import tasks
 import server/scenarios { Peers, main_host, read_file, remove_file, set_peer, write_file }
 import ./helpers/fake_service { FakeAlbum, Service, hash }
+import ./helpers/permissions { no_access }
 import ./helpers/runs { copy_home, run_until_hang, verify_home, with_service }
 import ./helpers/scenes {
   has_large, large_bytes, large_size, record_path, with_large_picture, with_removed_picture,
@@ -68,8 +69,8 @@ test "an unreadable picture is downloaded again, and an unreadable file of hers 
   with_wedding(() => {
     expect copy_home().exit_code == 0
     write_file("home/albums/notes.txt", "her own")
-    file_details.chmod("home/pictures/IMG_0.jpg", 0)
-    file_details.chmod("home/albums/notes.txt", 0)
+    file_details.chmod("home/pictures/IMG_0.jpg", no_access)
+    file_details.chmod("home/albums/notes.txt", no_access)
     Peers.upload(5, "w")
     expect verify_home().exit_code == 0 and text_of("albums/notes.txt") == "her own"
     for name in ["IMG_0", "IMG_0 (2)"] { expect text_of("pictures/{name}.jpg") == "picture 0" }
@@ -103,7 +104,7 @@ test "whichever file but the record can't be read, the new picture comes home" {
     if is_hidden {
       main_host().edit_disk(disk => disk.denied.push(path))
     } else {
-      file_details.chmod(system.any_path(path), 0)
+      file_details.chmod(system.any_path(path), no_access)
     }
 
     run = if verify { verify_home() } else { copy_home() }
@@ -119,7 +120,7 @@ test "a stopped run's note that has lost its permissions doesn't stop its pictur
     expect run_until_hang(1) is none
     remove_file("home/pictures/IMG_0.jpg")
     for name in files_in(".portfolio/parts") {
-      file_details.chmod("home/.portfolio/parts/{name}", 0)
+      file_details.chmod("home/.portfolio/parts/{name}", no_access)
     }
 
     expect copy_home().exit_code == 0 and row_of("p0").path == "pictures/IMG_0.jpg"

@@ -179,6 +179,7 @@ test "a file that she edited and uploaded stays, though an earlier release didn'
   })
 }
 
+// With so few names and contents, her files often look just like a download's.
 type Step = replace(Take) | write(Label, Take, uploads: Bool) | download | kill_download | prune
 
 table Label | file: Str {

@@ -4,6 +4,7 @@ import io
 import server/scenarios { CommandResult, Peers, power_loss, remove_file, write_file }
 import ./helpers/exported { exported, files_below, rows_in }
 import ./helpers/fake_service { FakeAlbum, Service }
+import ./helpers/permissions { no_access }
 import ./helpers/retouched {
   Take, earlier_names, earlier_names_but, export_wedding, offered_versions, output_for,
   pruned_pictures, retouch, retouch_twice, with_first_versions, with_retouched,
@@ -22,7 +23,7 @@ test "a removed picture keeps its earlier version while its latest isn't intact"
     match state {
       "is absent" => remove_file("home/{latest}")
       "is changed" => write_file("home/{latest}", "two, CROPPED")
-      else => file_details.chmod("home/pictures/IMG_2 (version 2).jpg", 0)
+      else => file_details.chmod("home/pictures/IMG_2 (version 2).jpg", no_access)
     }
 
     expect prune_home() == CommandResult {
@@ -99,7 +100,7 @@ const first_export: List<Text> = [
   "004 IMG_3.jpg: three",
 ]
 
-// The ticket's first two cases.
+// The first versions were exported, and those that have since been replaced are pruned.
 fn with_export_then_pruning(scene: fn()) {
   with_first_versions(() => {
     stdout = """

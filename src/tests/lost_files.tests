@@ -4,6 +4,7 @@ import sim { Sim }
 import server/scenarios { Peers, power_loss, remove_file, run_command, write_file }
 import ./helpers/exported { rows_in }
 import ./helpers/fake_service { FakePicture, Service, hash }
+import ./helpers/permissions { read_only_folder, usual_folder }
 import ./helpers/runs { copy_home, verify_home, with_service }
 import ./helpers/scenes { wedding_tile, with_removed_picture, with_wedding }
 import ./helpers/visitor { Tile, files_in, lost_files, page_at, report_lines, row_of, text_of }
@@ -127,9 +128,9 @@ test "a picture's only version can be restored, though a pruning once set out to
     expect copy_home().exit_code == 0
     Peers.replace("p0", "second")
     expect copy_home().exit_code == 0
-    file_details.chmod("home/pictures", 0x16d)
+    file_details.chmod("home/pictures", read_only_folder)
     expect run_command("--prune home").exit_code == 1
-    file_details.chmod("home/pictures", 0x1ed)
+    file_details.chmod("home/pictures", usual_folder)
 
     Peers.remove("p0")
     remove_file("home/pictures/IMG_0 (version 2).jpg")

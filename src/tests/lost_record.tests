@@ -4,6 +4,7 @@ import server/scenarios {
   Peers, main_host, power_loss, read_file, remove_file, run_command, write_file,
 }
 import ./helpers/fake_service { Service }
+import ./helpers/permissions { no_access }
 import ./helpers/runs { copy_home, run_until_hang }
 import ./helpers/scenes { record_path, with_removed_picture, with_wedding }
 import ./helpers/visitor { text_of }
@@ -61,7 +62,7 @@ test "whatever fails after the record is lost, the old captions are kept, once a
 test "the old captions are kept even if they can't be read" {
   with_removed_picture(() => {
     captions = text_of("captions.csv")
-    file_details.chmod("home/captions.csv", 0)
+    file_details.chmod("home/captions.csv", no_access)
     remove_file(record_path)
     expect copy_home().exit_code == 0 and text_of(first_recovery) == captions
   })

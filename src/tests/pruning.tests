@@ -7,6 +7,7 @@ import server/scenarios {
 }
 import ./helpers/exported { exported, files_below }
 import ./helpers/fake_service { FakeAlbum, Flaw, Service }
+import ./helpers/permissions { no_access, read_only_folder }
 import ./helpers/retouched {
   earlier_names, earlier_names_but, expect_all_forgotten, export_wedding, offered_versions,
   output_for, pruned_pictures, retouch, retouch_twice, with_first_versions, with_retouched,
@@ -116,7 +117,7 @@ test "a version that's edited or unreadable stays, and the rest go on" {
     if state == "is changed" {
       write_file("home/pictures/IMG_0.jpg", each("ZERO", "zero, by hand", ""))
     } else {
-      file_details.chmod("home/pictures/IMG_0.jpg", 0)
+      file_details.chmod("home/pictures/IMG_0.jpg", no_access)
     }
 
     bytes = text_of("pictures/IMG_0.jpg")
@@ -132,7 +133,7 @@ test "a version that's edited or unreadable stays, and the rest go on" {
 
 test "a version that can't be deleted stays on its page" {
   with_retouched(() => {
-    file_details.chmod("home/pictures", 0x16d)
+    file_details.chmod("home/pictures", read_only_folder)
     run = prune_home()
     expect run.exit_code == 1 and run.stdout == "Pruned 0.\n"
     expect earlier_names.all(name => run.stderr.contains("pictures/{name} stays"))

@@ -27,7 +27,7 @@ test "a new version's number follows the highest, though an earlier version is a
 }
 
 // The files that an earlier release recorded for a picture, and the name of its next version.
-table OldRecord | files: List<Text>                                      | next: Str {
+table Numbering | files: List<Text>                                      | next: Str {
   whole         | ["IMG_0.jpg", "IMG_0 (version 2).jpg"]                 | "IMG_0 (version 3).jpg"
   with_a_gap    | ["IMG_0 (version 3).jpg"]                              | "IMG_0 (version 4).jpg"
   repeated      | ["IMG_0 (version 2).jpg", "IMG_0 (version 2) (2).jpg"] | "IMG_0 (version 3).jpg"
@@ -36,7 +36,7 @@ table OldRecord | files: List<Text>                                      | next:
 
 test "the numbers carry on from an earlier release's record" {
   with_wedding(() => {
-    case = each(OldRecord.all)
+    case = each(Numbering.all)
     for name in case.files { write_file("home/pictures/{name}", name) }
     originals = case.files.map(
       name => json.object().put("size", name.size).put("sha256", hash(name)).finish()

@@ -1,9 +1,9 @@
 // A small library that changes between exports, while she works in the export's folder, and what
-// each export has to do about it. It's written from the ticket, and calls none of the program's
-// code.
+// each export has to do about it. It's written from README.md and NOTES.md, and calls none of the
+// program's code.
 import server/scenarios { CommandResult, remove_file, run_command, write_file }
 import ./exported { folders_below, rows_in, visible_files }
-import ./old_record { Ids, OldAlbum, OldPicture, OldRecord, saved_picture }
+import ./old_record { OldContents, OldAlbum, OldPicture, OldRecord, saved_picture }
 
 pub type AlbumId = a | b | c
 pub type PictureId = p | q | r
@@ -113,7 +113,7 @@ pub fn ExportModel.apply(edit self, event: Event) {
 fn ExportModel.save_copy(self) {
   var albums = Map<Text, OldAlbum>(), pictures = Map<Text, OldPicture>()
   for id, album in @albums {
-    contents = Ids { albums: album.albums, pictures: [id] + album.pictures }
+    contents = OldContents { albums: album.albums, pictures: [id] + album.pictures }
     albums[id] = OldAlbum { title: album.title, contents }
   }
 

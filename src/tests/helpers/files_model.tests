@@ -4,6 +4,7 @@ import file_details
 import server/scenarios { CommandResult, read_file, remove_file, write_file }
 import ./fake_service { FakePicture, hash }
 import ./model { Word }
+import ./permissions { no_access, usual_file }
 import ./visitor { caption_rows, files_in, page_at, read_report, text_of }
 
 pub type PictureId = p | q
@@ -69,7 +70,8 @@ pub fn FilesModel.apply(edit self, event: Event) {
       file = @picked(pick).file
       if not on_disk().has(file) { return }
       if @locked.has(file) { _ = @locked.swap_remove(file) } else { @locked.add(file) }
-      file_details.chmod("home/pictures/{file}", if @locked.has(file) { 0 } else { 0x1a4 })
+      mode = if @locked.has(file) { no_access } else { usual_file }
+      file_details.chmod("home/pictures/{file}", mode)
     }
     :take_out(pick) => @take_out(@picked(pick).file)
     :restore(pick, is_renamed) => {

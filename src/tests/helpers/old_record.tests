@@ -11,12 +11,12 @@ pub data OldRecord is json.Json {
 
 pub data OldAlbum {
   title: Text,
-  contents: Ids = Ids {},
-  former: Ids = Ids {},
+  contents: OldContents = OldContents {},
+  former: OldContents = OldContents {},
   is_removed: Bool = false,
 }
 
-pub data Ids { albums: List<Text> = [], pictures: List<Text> = [] }
+pub data OldContents { albums: List<Text> = [], pictures: List<Text> = [] }
 pub data OldFile { name: Text, original: Version }
 pub data Version { size: Int, sha256: Text }
 

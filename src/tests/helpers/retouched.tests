@@ -12,7 +12,7 @@ pub fn retouch(versions: [(Str, Str)]) {
   expect copy_home().exit_code == 0
 }
 
-// The copy of the ticket's first case.
+// Wedding has IMG_0 to IMG_3, each downloaded in its first version.
 pub fn with_first_versions(scene: fn()) {
   without_settings(() => {
     Peers.hold_wedding()
@@ -22,7 +22,8 @@ pub fn with_first_versions(scene: fn()) {
   })
 }
 
-// Takes that copy on to the one of the later cases.
+// IMG_0 is replaced twice, IMG_2 is replaced and removed, and IMG_3 is replaced and goes back. She
+// adds a file that looks like a version of IMG_1.
 pub fn retouch_twice() {
   retouch([("p0", "zero, brighter"), ("p2", "two, cropped"), ("p3", "three, in black and white")])
   Peers.remove("p2")
@@ -77,5 +78,5 @@ pub fn expect_all_forgotten() {
 
 pub fn export_wedding() -> CommandResult { run_command("--export out --album Wedding home") }
 
-// With so few names and contents, her files often look just like a download's.
+// The bytes of a version in a drawn history. With so few, different files often have the same.
 pub type Take = one | uno | eins

@@ -1,4 +1,4 @@
-// These tests run the real main with no settings and no service, on a simulated disk.
+// Exports from a local copy that's written by hand in copy/, with no settings and no service.
 import file_details
 import io
 import tasks
@@ -6,39 +6,47 @@ import server/scenarios {
   CommandResult, main_host, power_loss, read_file, remove_file, run_command, write_file,
 }
 import /src/main
-import ./tests/helpers/export_model { Event, ExportModel }
-import ./tests/helpers/exported {
-  exported, files_below, has_folder, rows_in, tables, visible_files,
-}
-import ./tests/helpers/fake_service { hash }
-import ./tests/helpers/old_record { Ids, OldAlbum, OldRecord, saved_picture }
-import ./tests/helpers/runs { expect_refusal, run_while_she }
+import ./helpers/export_model { Event, ExportModel }
+import ./helpers/exported { exported, files_below, has_folder, rows_in, tables, visible_files }
+import ./helpers/fake_service { hash }
+import ./helpers/old_record { OldAlbum, OldContents, OldRecord, saved_picture }
+import ./helpers/permissions { no_access, read_only_folder }
+import ./helpers/runs { expect_refusal, run_while_she }
 
 with scenarios
 
-// The folder `copy` of the ticket's cases.
+// Two of its albums have the same title, one is inside itself, and one has been removed.
 fn with_copy(scene: fn(edit OldRecord)) {
   scenarios.run(main.main, autostart: false, () => {
     retouched = [("IMG_0 (2).jpg", "four"), ("IMG_0 (version 2).jpg", "four, retouched")]
     var record = OldRecord {
       top: OldAlbum {
         title: "",
-        contents: Ids { albums: ["c", "b"], pictures: ["t"] },
-        former: Ids { albums: ["o"] },
+        contents: OldContents { albums: ["c", "b"], pictures: ["t"] },
+        former: OldContents { albums: ["o"] },
       },
       albums: Map.of_pairs([
-        ("c", OldAlbum { title: "Clients", contents: Ids { albums: ["w1", "w2"] } }),
-        ("b", OldAlbum { title: "Best: 2026", contents: Ids { albums: ["b"], pictures: ["p0"] } }),
-        ("o", OldAlbum { title: "Old", contents: Ids { pictures: ["p5"] }, is_removed: true }),
+        ("c", OldAlbum { title: "Clients", contents: OldContents { albums: ["w1", "w2"] } }),
+        (
+          "b",
+          OldAlbum {
+            title: "Best: 2026",
+            contents: OldContents { albums: ["b"], pictures: ["p0"] },
+          },
+        ),
+        (
+          "o",
+          OldAlbum { title: "Old", contents: OldContents { pictures: ["p5"] }, is_removed: true },
+        ),
         (
           "w1",
           OldAlbum {
             title: "Wedding",
-            contents: Ids { pictures: ["p2", "p0", "p1"] },
-            former: Ids { pictures: ["p3"] },
+            contents: OldContents { pictures: ["p2", "p0", "p1"] },
+            former: OldContents { pictures: ["p3"] },
           },
         ),
-        ("w2", OldAlbum { title: "Wedding", contents: Ids { pictures: ["p4"] } }),
+        ("w2", OldAlbum { title: "Wedding", contents: OldContents { pictures: ["p4"] } }),
       ]),
       pictures: Map.of_pairs([
         ("t", saved_picture("me.jpg", "Self-portrait", [("me.jpg", "me")])),
@@ -213,7 +221,7 @@ test "with an earlier release's record, a removed album leaves out whatever anot
   with_copy((edit record) => {
     record.top.former.albums.clear()
     record.albums["w2"].former.albums = ["o"]
-    record.albums["o"].contents = Ids { albums: ["b"], pictures: ["p0", "p3", "p5"] }
+    record.albums["o"].contents = OldContents { albums: ["b"], pictures: ["p0", "p3", "p5"] }
     record.save()
     expect run_command("--export out --album w2 --removed copy").exit_code == 0
     expect exported() == ["001 IMG_0.jpg: four, retouched", "Old/001 old.jpg: five"]
@@ -236,7 +244,7 @@ test "a picture that's absent, changed or unreadable keeps its row, and the rest
     match state {
       "is absent" => remove_file("copy/pictures/IMG_0.jpg")
       "is changed" => write_file("copy/pictures/IMG_0.jpg", each("zer0", "zero!", ""))
-      else => file_details.chmod("copy/pictures/IMG_0.jpg", 0)
+      else => file_details.chmod("copy/pictures/IMG_0.jpg", no_access)
     }
 
     before = files_below("copy")
@@ -306,7 +314,7 @@ test "without pictures/, every picture is missing" {
 test "damage in a read-only copy doesn't hold back the other pictures" {
   with_copy((edit _) => {
     write_file("copy/pictures/me.jpg", "ME")
-    file_details.chmod("copy/.portfolio", 0x16d)
+    file_details.chmod("copy/.portfolio", read_only_folder)
     run = export_all()
     expect run.exit_code == 1 and run.stderr.contains("can't be noted")
     expect exported() == whole_export[1..]
@@ -337,7 +345,7 @@ fn expect_export(stdout: [Str]) {
   expect export_all() == CommandResult { stdout: stdout.join("\n") + "\n" }
 }
 
-// The ticket's second case.
+// She edits one exported picture, and adds a file of her own. The next export works around both.
 fn edit_the_export() {
   expect export_all().exit_code == 0
   write_file("out/Clients/Wedding/002 IMG_0.jpg", "ZERO")
@@ -443,7 +451,6 @@ test "an export of something else is refused, and so is one with no usable manif
 
 // ## What no longer belongs
 
-// The ticket's third case.
 fn reorder_and_rename(edit record: OldRecord) {
   record.albums["w1"].contents.pictures = ["p1", "p0", "p2"]
   record.albums["b"].title = "Prints"
@@ -595,7 +602,7 @@ fn is_among(file: Str, expected: [Text]) -> Bool {
 
 // Once the library is empty, the next export has to remove all that any earlier one wrote.
 fn expect_only_these_outlast(edit record: OldRecord, staying: [Text]) {
-  record.top.contents = Ids {}
+  record.top.contents = OldContents {}
   record.save()
   expect export_all().exit_code == 0
   expect exported() == staying and tables() == ["captions.csv"]
