@@ -1,4 +1,5 @@
-// Writes a local copy in copy/, with a record as the release before exports wrote it.
+// Writes a local copy in copy/, with a record as an earlier release wrote it. The optional fields
+// came with later releases, and are left out of the record unless they're given.
 import json
 import server/scenarios { write_file }
 import ./fake_service { hash }
@@ -7,6 +8,7 @@ pub data OldRecord is json.Json {
   top: OldAlbum,
   albums: Map<Text, OldAlbum>,
   pictures: Map<Text, OldPicture>,
+  knows_moves: Bool? = none,
 }
 
 pub data OldAlbum {
@@ -14,10 +16,13 @@ pub data OldAlbum {
   contents: OldContents = OldContents {},
   former: OldContents = OldContents {},
   is_removed: Bool = false,
+  gaps: List<Text>? = none,
+  moved: OldContents? = none,
 }
 
 pub data OldContents { albums: List<Text> = [], pictures: List<Text> = [] }
 pub data OldFile { name: Text, original: Version }
+pub data OldLoss { file: OldFile, loss: Text }
 pub data Version { size: Int, sha256: Text }
 
 pub data OldPicture {
@@ -25,7 +30,7 @@ pub data OldPicture {
   caption: Text,
   original: Version,
   files: List<OldFile>,
-  lost: List<OldFile> = [],
+  lost: List<OldLoss> = [],
   numbers: Map<Text, Int>,
   is_removed: Bool = false,
   outages: Int = 0,
