@@ -1,238 +1,173 @@
-// Downloads the originals that aren't here yet, one after another.
-import backoff { Backoff }
-import tasks
-import ./catalog { Catalog, Id }
+// Copies the library from the service into the local copy, or brings that copy up to date.
+import io
+import ./catalog { Catalog }
+import ./downloader { Downloader }
 import ./file_server { FileServer }
-import ./home { Home, Part }
-import ./library { Library, Picture, SavedFile }
-import ./links { Links, Wanted }
-import ./original { Original }
-import ./pace { Meter }
-import ./problem { Problem }
+import ./home { Home }
+import ./inventory
+import ./library { Library }
+import ./publish
+import ./report { Troubles }
 import ./rules
 
-const save_interval = 1m        // A later run has to read any picture that the saved record lacks.
-const max_outages_in_a_row = 5  // pictures, before the run stops
-const max_starts = 3            // of one picture, in one run
+// A setting is missing or wrong.
+pub data BadSetting { message: Text }
 
-// These count the requests in a row that get a download no further.
-const max_refusals = 3
-const max_failures = 6
+// Why not even the library's top level could be listed.
+pub data NoListing { reason: Text }
 
-pub type Downloader {
-  links: Links,
-  server: FileServer,
-  meter: Meter,
-  twins: Set<Original> = Set(),  // the versions that several pictures lack
-  pub readonly downloaded: Size = 0,
-}
+// Returns whether the copy is complete. With `verify`, every saved picture is read as well.
+pub fn run(home_path: Path, verify: Bool) -> Bool {
+  // Nothing in pictures/ is ever written to, replaced, moved or removed. A file only gets there by
+  // `rename_new`, which replaces nothing, and only moves a download or captions.csv.
+  claim never uses files except [
+    files.read,
+    io.Folder.open_or_create,
+    io.Folder.lock,
+    io.Folder.make_folders,
+    io.Folder.sync,
+    io.Folder.save,
+    io.Folder.save_with,
+    io.Folder.remove,
+    io.Folder.rename_new,
+    io.Folder.open_to_write,
+    io.File.write_at,
+    io.File.sync,
+    io.File.close,
+  ]
 
-pub fn Downloader.new(catalog: Catalog, server: FileServer) -> Downloader {
-  Downloader { links: Links(catalog), server, meter: Meter() }
-}
+  claim never uses io.Folder.rename_new except [Home.keep, Home.set_captions_aside]
 
-// One picture's problem doesn't stop the others, but a lasting outage or a failure of the disk
-// does.
-pub fn Downloader.fetch_all(
-  edit self,
-  edit folder: Home,
-  edit library: Library,
-) -> Map<Id, Problem> {
-  claim follows_links(old library, library)
-  claim library.builds_on(old library)
-  claim before Home.save(_, record) { record.builds_on(old library) }
-
-  // A download only starts for a version that the record lacks, and for a picture that hasn't been
-  // downloaded already.
-  claim before Downloader.fetch_version(_, queue, picture, _) {
-    not rules.holds(old library, queue[0].id, picture.original) and not was_downloaded(queue[0].id)
+  claim before io.Folder.rename_new(_, path, _, _, _) {
+    path.starts_with(".portfolio/parts/") or path == "captions.csv"
   }
 
-  var problems = Map<Id, Problem>(), outages_in_a_row = 0, saved_at = Clock.monotonic()
-  queue = queue_of(library)
-  @twins = twins_in(library)
-  for at, wanted in queue {
-    invariant only_fills_gaps(old library, library)
-    invariant knows_downloads(library)
-    invariant library.builds_on(old library)
+  claim before io.Folder.open_to_write(_, path, _, _, _) { path.starts_with(".portfolio/parts/") }
+  claim before io.Folder.save_with(_, path, _, _, _) { path.starts_with(".portfolio/parts/") }
 
-    if outages_in_a_row == max_outages_in_a_row { break }
-
-    // A server's Retry-After outlasts the picture that it was sent for.
-    if outages_in_a_row > 0 { _ = tasks.sleep(problems[queue[at - 1].id].rest()) }
-    if Clock.monotonic() - saved_at >= save_interval {
-      folder.save(library)
-      folder.remove_notes()  // There's one for each picture, and some disks limit a folder's files.
-      saved_at = Clock.monotonic()
-    }
-
-    @fetch(queue[at..], edit folder, edit library) catch Problem(problem) {
-      if problem.is_outage() { library.count_outage(wanted.id) }
-      outages_in_a_row = if problem.is_outage() { outages_in_a_row + 1 } else { 0 }
-      problems[wanted.id] = problem
-      continue
-    }
-
-    outages_in_a_row = 0
+  // Only the program's own files are replaced or removed. In albums/, those are its pages.
+  claim before io.Folder.save(_, path, _, _, _) {
+    path.starts_with(".portfolio/")
+      or path is "index.html" | "captions.csv" | "report.txt"
+      or (path.starts_with("albums/")
+        and last Home.list_albums returned files
+        and not files.others.any(name => path == "albums/{name}"))
   }
 
-  problems
-}
-
-// Pictures that have met outages go last. Otherwise a few that always make a server fail could stop
-// every run before it reached the rest.
-fn queue_of(library: Library) -> List<Wanted> {
-  waiting = library.pictures.filter_map((id, picture) => {
-    if picture.needs_download() { Wanted { id, size: picture.original.size } } else { none }
-  })
-
-  waiting.sorted_by(wanted => library.pictures[wanted.id].outages)
-}
-
-fn twins_in(library: Library) -> Set<Original> {
-  Set.of(library.sought().filter((_, ids) => ids.size > 1).keys())
-}
-
-// Downloads the first picture in `queue`.
-fn Downloader.fetch(edit self, queue: [Wanted], edit folder: Home, edit library: Library) {
-  claim follows_links(old library, library)
-  claim only_fills_gaps(old library, library)
-  claim knows_downloads(library)
-  claim library.builds_on(old library)
-  claim before Home.save(_, record) { record.builds_on(old library) }
-  claim before Downloader.fetch_version(_, asked, picture, _) {
-    asked == queue
-      and (old library).pictures[queue[0].id].needs_download()
-      and not rules.holds(old library, queue[0].id, picture.original)
-      and not Downloader.fetch_version returned _
+  claim before io.Folder.remove(_, path, _) {
+    path.starts_with(".portfolio/parts/")
+      or path is "index.html" | "captions.csv" | "report.txt"
+      or (last Home.list_albums returned files and files.pages.any(name => path == "albums/{name}"))
   }
 
-  id = queue[0].id
-  var starts = 0
-  while library.pictures[id].needs_download() {
-    invariant follows_links(old library, library)
-    invariant only_fills_gaps(old library, library)
-    invariant knows_downloads(library)
-    invariant library.builds_on(old library)
-    invariant every Downloader.fetch_version(_, asked, _, _) returned _ { asked == queue }
+  // Those paths all start at the top of the copy, since no other folder is opened.
+  claim never uses io.Folder.open_or_create except [home.open]
+  claim before io.Folder.open_or_create(_) { not io.Folder.open_or_create called }
+  claim never uses io.Folder.open_to_read
+  claim never uses io.Folder.open_to_edit except [io.Folder.open_or_create]
+  claim never uses io.Folder.subfolder
+  claim never uses io.Folder.with_parent
 
-    starts += 1
-    file = @fetch_version(queue, library.pictures[id], edit folder) catch Problem(problem) {
-      if problem is :replaced(original) {
-        library.replace_original(id, original)
-        folder.save(library)  // If this run is stopped, the next has to know which file to seek.
-        @twins = twins_in(library)
-      }
+  // Nothing is put in the folder until the library has been listed, so a run that fails before that
+  // leaves no sign that the folder's files are the program's.
+  claim before io.Folder.make_folders(_, _, _, _) { Catalog.list returned _ }
 
-      if problem.remedy() is not :start_over or starts == max_starts { fail problem }
-      continue
-    }
-
-    Console.print("Saved {file.name} ({(queue.size - 1).with_commas()} to go)")
-    library.add_file(id, file)
-    @downloaded += 1
-  }
-}
-
-fn Downloader.fetch_version(
-  edit self,
-  queue: [Wanted],
-  picture: Picture,
-  edit folder: Home,
-) -> SavedFile {
-  // Every request uses a link that was fetched for this picture, and that names this version. None
-  // comes after the download has been kept.
-  claim before FileServer.open(_, link, _) {
-    link.original == picture.original
-      and last Links.first_of(_, asked, _) returned given
-      and asked == queue
-      and given == link
-      and not Home.keep called
+  // `take_stock` keeps all that was loaded, but for files that the disk has lost, and nothing is
+  // dropped after that. So a removed picture keeps its caption, and a saved one isn't wanted again.
+  claim before inventory.take_stock(_, record, listing, _) {
+    last Home.load returned loaded
+      and identical(record, loaded)
+      and last Catalog.list returned listed
+      and identical(listing, listed)
   }
 
-  claim if succeeds { result.original == picture.original }
-  claim if fails Problem(:replaced(version)) { links.was_linked(queue[0].id, version) }
-
-  var part = folder.open_part(picture.original)
-  @fill(queue, edit part)
-  twin: Id? = if @twins.has(picture.original) { queue[0].id } else { none }
-  folder.keep(part, picture.file_name_for(picture.original), twin)
-    else fail Problem.not_the_original
-}
-
-// Keeps going for as long as it gets further, however often the transfer breaks.
-fn Downloader.fill(edit self, queue: [Wanted], edit part: Part) {
-  claim if fails Problem(:replaced(version)) { links.was_linked(queue[0].id, version) }
-
-  var pause = Backoff.new(max_attempts: max_failures, first_delay: 2s, max_delay: 1m)
-  var refusals = 0
-  while not part.is_full() {
-    had = part.size
-    setback = @fetch_piece(queue, edit part)
-    if part.size > had {
-      refusals = 0
-      pause.reset()
-    }
-
-    problem = setback else continue
-    match problem.remedy() {
-      :new_link => {
-        refusals += 1
-        if refusals == max_refusals { fail problem }
-        @links.discard()
-      }
-      :wait(at_least) => if not pause.wait(at_least) { fail problem }
-      :start_over | :give_up => fail problem
-    }
-  }
-}
-
-// Returns what went wrong with the transfer, if anything. It may have got further even so.
-fn Downloader.fetch_piece(edit self, queue: [Wanted], edit part: Part) -> Problem? {
-  claim if fails Problem(:replaced(version)) { links.was_linked(queue[0].id, version) }
-  claim if succeeds { result is not some(:replaced(_)) }
-
-  link = @links.first_of(queue, @meter)
-  if link.original != part.original { fail Problem.replaced(link.original) }
-
-  (had, started) = (part.size, Clock.monotonic())
-  var setback: Problem? = none
-  @server.receive(link, @meter.piece_bytes(@links.lifetime()), edit part) catch Problem(problem) {
-    setback = problem
+  claim before Home.save(_, record) {
+    last inventory.take_stock returned stock and record.builds_on(stock)
   }
 
-  if part.size > had { @meter.record(part.size - had, Clock.monotonic() - started) }
-  setback
-}
+  // If there was no record, the old captions are set aside before a new one hides that, and before
+  // they're rewritten.
+  claim before Home.save(_, _) { Home.set_captions_aside returned _ }
+  claim before Home.save_summary(_, _, _) { Home.set_captions_aside returned _ }
 
-// ## Terms for the claims
+  // `save_all` claims that a report of a complete copy comes after the pages, and nothing else
+  // writes a report.
+  claim never uses Home.save_summary except [publish.save_all]
 
-// A picture's latest version has only changed if one of its links named another.
-spec fn follows_links(was: Library, now: Library) -> Bool {
-  every id, earlier in was.pictures {
-    now.pictures.get(id) is some(later)
-      and (later.original == earlier.original or links.was_linked(id, later.original))
+  // Bytes only reach a download by way of `receive`, which checks their version. `open_part` only
+  // copies those that are there.
+  claim never uses io.Folder.save_with except [Home.open_part]
+  claim never uses io.File.write_at except [home.Part.add]
+  claim never uses home.Part.add except [FileServer.receive]
+
+  // A file only enters the record as the version that it was just read and found to be.
+  claim before Library.add_file(_, _, file) {
+    (last Home.keep returned kept and kept == file)
+      or (last Home.examine_picture(_, name) returned found
+        and name == file.name
+        and found == file.original)
   }
-}
 
-spec fn was_downloaded(id: Id) -> Bool {
-  any Downloader.fetch_version(_, queue, _, _) returned _ { queue.size > 0 and queue[0].id == id }
-}
+  // The file server is only asked for a picture by way of `fetch_all`, which downloads none that it
+  // has, and none twice. That's called once, with the record that was just saved.
+  claim never uses FileServer.open except [Downloader.fetch_version]
+  claim never uses Downloader.fetch_version except [Downloader.fetch_all]
 
-// Whatever has been downloaded is no longer wanted.
-spec fn knows_downloads(record: Library) -> Bool {
-  every Downloader.fetch_version(_, queue, _, _) returned _ {
-    queue.size > 0
-      and record.pictures.get(queue[0].id) is some(picture)
-      and not picture.needs_download()
+  claim before Downloader.fetch_all(_, _, record) {
+    not Downloader.fetch_all called
+      and last Home.save(_, saved) returned _
+      and identical(record, saved)
   }
+
+  // The report and the last line of output judge the record that was just saved, and know of every
+  // album that wasn't listed, and every entry that wasn't read.
+  claim before report.verdict(record, troubles) {
+    last Catalog.list returned listing
+      and identical(troubles.unlisted, listing.unlisted)
+      and identical(troubles.garbled, listing.garbled)
+      and last Home.save(_, saved) returned _
+      and identical(record, saved)
+  }
+
+  var service = catalog.from_settings() catch e { fail BadSetting { message: "{e}" } }
+  server = file_server.from_settings() catch e { fail BadSetting { message: "{e}" } }
+  copy_library(edit service, server, home_path, verify)
 }
 
-// No file has been forgotten, and no picture that wasn't wanted has changed.
-spec fn only_fills_gaps(was: Library, now: Library) -> Bool {
-  every id, earlier in was.pictures {
-    now.pictures.get(id) is some(later)
-      and later.files.starts_with(earlier.files)
-      and (earlier.needs_download() or later == earlier)
+fn copy_library(edit service: Catalog, server: FileServer, home_path: Path, verify: Bool) -> Bool {
+  claim if succeeds and result { rules.has_saved_whole_copy() }
+
+  var folder = home.open(home_path)
+  loaded = folder.load()
+  listing = service.list() catch e { fail NoListing { reason: e.operator_message() } }
+
+  folder.move_in()
+  var library = inventory.take_stock(edit folder, loaded, listing, verify)
+  if folder.set_captions_aside() is some(name) {
+    Console.print("There's no record of the library, so the old captions are kept in {name}")
   }
+
+  pictures = listing.pictures.size.with_noun("picture", "pictures")
+  Console.print("Found {pictures} in {listing.titles.size.with_noun("album", "albums")}.")
+
+  var troubles = Troubles { unlisted: listing.unlisted, garbled: listing.garbled }
+  var downloader = Downloader(service, server)
+  {
+    // If the downloads are cut short, no earlier run's report is left to call the copy complete.
+    publish.save_all(folder, library, troubles)
+    troubles.problems = downloader.fetch_all(edit folder, edit library)
+    publish.save_all(folder, library, troubles)
+  } catch io.Error(e) {
+    // Parts aren't cleared sooner, since a link may name a version that the listing didn't.
+    if e.reason is :full { folder.remove_stale_parts(library) }
+    fail e
+  }
+
+  folder.remove_stale_parts(library)
+  folder.remove_notes()
+
+  Console.print("Downloaded {downloader.downloaded}. {report.verdict(library, troubles)}")
+  if report.is_complete(library, troubles) { return true }
+  Log.line("portfolio: report.txt in the folder says what's missing, and why")
+  false
 }

@@ -1,5 +1,6 @@
-// The terms in which main.stet claims the rules of NOTES.md. They speak of what a run has read from
-// the catalog and saved in the folder, so no function can meet them with values of its own.
+// The terms in which a download's modules claim the rules of NOTES.md. They speak of what a run has
+// read from the catalog and saved in the folder, so no function can meet them with values of its
+// own. export.stet and prune.stet each end with their own terms.
 import ./catalog { Catalog, Id, Listing }
 import ./home { Home }
 import ./library { Library, SavedFile }
