@@ -4,4 +4,4 @@ stet 55 sha384:26ddffcae810c9e652173bd82c143449b901fbec22662ef3d37be99e9c436ea6b
 limits src/main.stet
   may connect to $CATALOG_URL with CATALOG_TOKEN, $FILES_URL
   may edit $1, $--export
-  only src/home, src/dest may use files
+  only src/home, src/dest, src/hashing may use files

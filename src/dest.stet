@@ -9,6 +9,7 @@ import ./layout
 import ./manifest { AlbumFolder, Manifest, Written }
 import ./names { Names }
 import ./original { Original }
+import ./hashing
 
 const own_folder = ".portfolio-export"
 const manifest_file = ".portfolio-export/manifest.json"
@@ -101,7 +102,7 @@ pub fn Dest.survey(edit self) -> List<Text> {
 
 // A file that can't be read doesn't count.
 fn Dest.has_bytes(self, path: Str, original: Original) -> Bool {
-  (home.examine(@folder, path) == original) catch _ { false }
+  (hashing.examine(@folder, path) == original) catch _ { false }
 }
 
 pub fn Dest.holds(self, path: Str, original: Original) -> Bool {
@@ -148,7 +149,7 @@ fn Dest.put(
   // What's moved is the file that was just read back, and found to have the right size and
   // checksum.
   claim before io.Folder.rename_new(_, from, _, _, _) {
-    last home.examine(_, from) returned found
+    last hashing.examine(_, from) returned found
       and found == written.original
       and io.File.sync returned _
   }
@@ -161,7 +162,7 @@ fn Dest.put(
   found = {
     fill(bytes => draft.add(bytes))
     draft.sync()
-    home.examine(@folder, draft_file)
+    hashing.examine(@folder, draft_file)
   } catch e {
     @folder.remove(draft_file)
     fail e
@@ -202,7 +203,7 @@ fn Dest.move_in(edit self, from: Str, planned: Str, written: Written) -> Text {
 pub fn Dest.remove_file(edit self, path: Str) {
   // What's deleted was just read, and found to have the bytes that an export wrote at `path`.
   claim before io.Folder.remove(_, removed, _) {
-    last home.examine(_, removed) returned found and (old self).holds(path, found)
+    last hashing.examine(_, removed) returned found and (old self).holds(path, found)
   }
 
   written = @intact.swap_remove(path) else return
@@ -211,7 +212,7 @@ pub fn Dest.remove_file(edit self, path: Str) {
     return @strike_out(path)
   }
 
-  found = home.examine(@folder, aside) catch e {
+  found = hashing.examine(@folder, aside) catch e {
     _ = @move_in(aside, path, written)
     fail e
   }
@@ -243,7 +244,7 @@ pub fn Dest.remove_folder(edit self, path: Str) {
 
 // The file was read and found to have those bytes, or else was put in place with them.
 pub spec fn was_delivered(path: Str, original: Original) -> Bool {
-  (any home.examine(_, examined) returned found { examined == path and found == original })
+  (any hashing.examine(_, examined) returned found { examined == path and found == original })
     or any Dest.put(_, _, written, _) returned placed {
       placed == path and written.original == original
     }

@@ -8,6 +8,8 @@ import ./catalog { Id }
 import ./library { Library, SavedFile }
 import ./names { Names, SafeName }
 import ./original { Original }
+import ./stamps
+import ./hashing
 
 const record_file = ".portfolio/library.json"
 const parts_folder = ".portfolio/parts"
@@ -217,7 +219,7 @@ pub fn Home.sync_pictures(self, files: [Text]) {
 
 // The result is none if the file can't be read.
 pub fn Home.examine_picture(self, name: Str) -> Original? {
-  examine(@folder, "pictures/{name}") catch _ { none }
+  hashing.examine(@folder, "pictures/{name}") catch _ { none }
 }
 
 // Passes on as much of the file as can be read, so the caller has to check what it got.
@@ -301,7 +303,7 @@ pub fn Home.keep(edit self, take part: Part, wanted: SafeName, twin: Id?) -> Sav
   // What's moved is the file that was just read, and found to have the original's size and
   // checksum.
   claim before io.Folder.rename_new(_, from, _, _, _) {
-    last examine(_, from) returned found and found == (old part).original
+    last hashing.examine(_, from) returned found and found == (old part).original
   }
 
   claim if succeeds and result is some(saved) { saved.original == (old part).original }
@@ -311,7 +313,7 @@ pub fn Home.keep(edit self, take part: Part, wanted: SafeName, twin: Id?) -> Sav
 
   Part { file, original, .. } = take part
   path = part_path(original)
-  found = examine(@folder, path)
+  found = hashing.examine(@folder, path)
   if found != original {
     @folder.remove(path)
     return none
@@ -341,17 +343,6 @@ pub fn Home.keep(edit self, take part: Part, wanted: SafeName, twin: Id?) -> Sav
   }
 }
 
-// The size and checksum of what's on the disk.
-pub fn examine(folder: io.Folder, path: Str) -> Original {
-  var hash = sha256.Sha256.new(), size = 0
-  folder.open(path).read_with(bytes => {
-    hash.add(bytes)
-    size += bytes.size
-  })
-
-  Original { size, sha256: codec.hex(hash.digest()) }
-}
-
 // ## Pruning
 
 pub type Deletion = deleted | absent | changed
@@ -360,7 +351,7 @@ pub type Deletion = deleted | absent | changed
 pub fn Home.delete_picture(edit self, file: SavedFile) -> Deletion {
   // What's deleted was just read, and found to be the version that the file was saved as.
   claim before io.Folder.remove(_, removed, _) {
-    last examine(_, removed) returned found and found == file.original
+    last hashing.examine(_, removed) returned found and found == file.original
   }
 
   claim before io.Folder.rename_new(_, from, _, _, _) {
@@ -374,7 +365,7 @@ pub fn Home.delete_picture(edit self, file: SavedFile) -> Deletion {
   }
 
   {
-    if examine(@folder, aside) == file.original {
+    if hashing.examine(@folder, aside) == file.original {
       @folder.remove(aside, durable: false)
       return :deleted
     }
@@ -420,17 +411,6 @@ pub fn Home.sync_deletions(self) { @folder.sync_all(["pictures", ".portfolio"]) 
 // all that can't be read.
 pub data AlbumFiles { pages: List<Text> = [], others: List<Text> = [] }
 
-// A page starts with lines that are made from its name, so a copy that someone has saved under
-// another name isn't taken for the program's own. Some disks change how an accent is written.
-fn stamp(name: Str) -> Text { "{loose_stamp(name)}<!-- {digest(unicode.nfc(name))} -->\n" }
-
-// Earlier releases only wrote this line, which ignores case.
-fn loose_stamp(name: Str) -> Text {
-  "<!-- portfolio rewrites this page. {digest(unicode.name_key(name))} -->\n"
-}
-
-fn digest(name: Str) -> Text { copy codec.hex(sha256.sha256(name)).first_bytes(16) }
-
 pub fn Home.list_albums(self) -> AlbumFiles {
   var files = AlbumFiles {}
   for name in @folder.list_names("albums") {
@@ -444,14 +424,12 @@ pub fn Home.list_albums(self) -> AlbumFiles {
 fn Home.is_stamped(self, name: Str) -> Bool {
   if @folder.stat("albums/{name}")?.kind != :file { return false }
   file = @folder.open("albums/{name}")
-  [stamp(name), "{loose_stamp(name)}<!doctype"].any(
-    mark => file.read_exact(0, mark.size) == copy mark.bytes
-  )
+  stamps.openings_of(name).any(opening => file.read_exact(0, opening.size) == copy opening.bytes)
 }
 
 // Most pages are the same from run to run, and reading one is much quicker than saving it.
 pub fn Home.save_page(self, name: Str, page: Str) {
-  (path, text) = ("albums/{name}", stamp(name) + page)
+  (path, text) = ("albums/{name}", stamps.for_page(name) + page)
   if (@folder.read(path) catch _ { [] }) != text.bytes { @folder.save(path, text) }
 }
 
