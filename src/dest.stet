@@ -174,7 +174,7 @@ fn Dest.put(
     return none
   }
 
-  path = @move_in(draft_file, planned, written)
+  path = @move_into_place(draft_file, planned, written)
   if path != planned { @strike_out(planned) }
   @intact[path] = written
   path
@@ -182,7 +182,7 @@ fn Dest.put(
 
 // Moves a file out of the hidden folder, and returns its path. That has a number if she has taken
 // the name in the meantime.
-fn Dest.move_in(edit self, from: Str, planned: Str, written: Written) -> Text {
+fn Dest.move_into_place(edit self, from: Str, planned: Str, written: Written) -> Text {
   (folder, name) = layout.split(planned)
   var path = copy planned
   loop {
@@ -213,7 +213,7 @@ pub fn Dest.remove_file(edit self, path: Str) {
   }
 
   found = hashing.examine(@folder, aside) catch e {
-    _ = @move_in(aside, path, written)
+    _ = @move_into_place(aside, path, written)
     fail e
   }
 
@@ -221,7 +221,7 @@ pub fn Dest.remove_file(edit self, path: Str) {
     @folder.remove(aside, durable: false)
     @strike_out(path)
   } else {
-    _ = @move_in(aside, path, written)
+    _ = @move_into_place(aside, path, written)
   }
 }
 
@@ -233,7 +233,7 @@ pub fn Dest.put_back(edit self) {
   for path, written in @manifest.files.filter((path, _) => here.has(aside_path(path))) {
     folder = layout.split(path).0
     if not folder.is_empty() { @make_folder(folder) }
-    _ = @move_in(aside_path(path), path, written)
+    _ = @move_into_place(aside_path(path), path, written)
   }
 }
 

@@ -141,7 +141,7 @@ fn copy_library(edit service: Catalog, server: FileServer, home_path: Path, veri
   loaded = folder.load()
   listing = service.list() catch e { fail NoListing { reason: e.operator_message() } }
 
-  folder.move_in()
+  folder.prepare()
   var library = inventory.take_stock(edit folder, loaded, listing, verify)
   if folder.set_captions_aside() is some(name) {
     Console.print("There's no record of the library, so the old captions are kept in {name}")

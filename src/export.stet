@@ -20,7 +20,7 @@ pub fn run(home_path: Path, dest_path: Path, album: Text?, with_removed: Bool) -
     io.Folder.open_to_edit,
     io.Folder.lock,
     io.Folder.sync_all,
-    Home.leave_damage_note,
+    Home.note_damage,
     dest.open,
     Dest.make_folder,
     Dest.put,

@@ -8,18 +8,19 @@ import json
 import sha256
 import unicode
 import ./catalog { Id }
+import ./hashing
 import ./library { Library, SavedFile }
 import ./names { Names, SafeName }
 import ./original { Original }
 import ./stamps
-import ./hashing
 
 // The folder is locked for as long as this is kept.
 pub type Home {
   folder: io.Folder,
   lock: io.Lock,
   picture_names: Names,
-  earlier_notes: Set<Text> = Set(),
+  is_prepared: Bool = false,
+  earlier_notes: Set<Text> = Set(),  // the paths of the notes that earlier runs left
   pub readonly has_lost_record: Bool = false,
 }
 
@@ -46,9 +47,9 @@ fn locked(take folder: io.Folder) -> Home {
   Home { folder, lock, picture_names: Names.of([]) }
 }
 
-// Call this just before the first write. Once .portfolio/ is there, the summaries' names are the
-// program's.
-pub fn Home.move_in(edit self) {
+// Makes the folders, and sees what's in them. A download or a pruning calls this just before its
+// first write, since once .portfolio/ is there, the summaries' names are the program's.
+pub fn Home.prepare(edit self) {
   if not @folder.exists(".portfolio") {
     for summary in Summary.all {
       if @folder.exists(summary.path) {
@@ -64,6 +65,7 @@ pub fn Home.move_in(edit self) {
   @folder.make_folders("pictures")
   @picture_names = Names.of(@folder.list_names("pictures"))
   @earlier_notes = Set.of(@note_paths())
+  @is_prepared = true
 
   // No summary is written until there's a record.
   @has_lost_record =

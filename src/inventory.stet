@@ -50,7 +50,7 @@ fn find_lost_files(folder: Home, edit library: Library, verify: Bool) -> Set<Id>
     for file in picture.files {
       if sizes.get(file.name) is not some(size) or size != file.original.size {
         lost.push((id, file))
-      } else if (verify or folder.has_noted_damage(file.name))
+      } else if (verify or folder.earlier_run_noted_damage(file.name))
           and folder.examine_picture(file.name) != file.original {
         folder.note_damage(file.name)
         lost.push((id, file))
@@ -111,7 +111,7 @@ fn adopt_found_files(
 // The service having a file's bytes doesn't show who wrote it, and nor does its name. That only
 // decides when there's nothing else to go by.
 fn is_hers(folder: Home, picture: Picture, file: SavedFile) -> Bool {
-  if folder.has_noted_saving(file) { return false }
+  if folder.earlier_run_noted_saving(file) { return false }
   if folder.has_lost_record {
     return not names.for_picture(picture.name).may_become(file.name)
   }

@@ -63,7 +63,7 @@ pub fn run(home_path: Path) -> Bool {
 
   var folder = home.open_recorded(home_path)
   var library = folder.load()
-  folder.move_in()
+  folder.prepare()
   folder.put_back()
 
   var sources = Sources(folder, library)

@@ -178,7 +178,7 @@ fn Sources.check_recorded(self, id: Id, version: Original) -> Source {
 // a disk that's read-only or failing, and its other pictures are still wanted.
 fn Sources.note(self, name: Str, state: Str) -> Text {
   why = "pictures/{name} {state}"
-  @folder.leave_damage_note(name) catch io.Error(e) {
+  @folder.note_damage(name) catch io.Error(e) {
     if e.reason is :full { fail e }
     return "{why}, and that can't be noted: {e.unquoted()}"
   }

@@ -1,5 +1,7 @@
 // A note is a small file among the parts, which says something about a picture's file until the
-// record does.
+// record does. So what a run has learned isn't lost if it's stopped, or doesn't save the record.
+// `earlier_notes` are those that were there at `prepare`. An export never calls that, and sees
+// none.
 part of home
 
 type Note = saved | owner | damaged
@@ -36,7 +38,7 @@ fn Home.note_saving(self, file: SavedFile) {
 }
 
 // Whether a download saved this file, and was stopped before it had recorded that.
-pub fn Home.has_noted_saving(self, file: SavedFile) -> Bool {
+pub fn Home.earlier_run_noted_saving(self, file: SavedFile) -> Bool {
   if not @earlier_notes.has(saved_note_path(file)) { return false }
 
   // A whole part was never moved, unless a power cut has left it with both names.
@@ -53,6 +55,8 @@ pub fn Home.remove_saved_note(self, file: SavedFile) {
 // ## Owner: which picture a download wrote it for
 
 // A checksum can't say which twin a file is for.
+fn Home.note_owner(self, name: Str, id: Id) { @folder.save(note_path(:owner, name), id) }
+
 pub fn Home.noted_owner(self, name: Str) -> Text? {
   note = @folder.read(note_path(:owner, name)) catch io.Error { reason: :missing | :denied, .. } {
     return none
@@ -65,15 +69,10 @@ pub fn Home.noted_owner(self, name: Str) -> Text? {
 
 // Reading every picture can take hours, so a run may well be stopped before it saves what it found.
 pub fn Home.note_damage(self, name: Str) {
-  if not @has_noted_damage(name) { @folder.save(note_path(:damaged, name), "") }
+  if not @is_prepared { @folder.make_folders(parts_folder) }
+  if not @earlier_run_noted_damage(name) { @folder.save(note_path(:damaged, name), "") }
 }
 
-// Like `note_damage`, for a run that hasn't moved in and won't save the record.
-pub fn Home.leave_damage_note(self, name: Str) {
-  @folder.make_folders(parts_folder)
-  @note_damage(name)
-}
-
-pub fn Home.has_noted_damage(self, name: Str) -> Bool {
+pub fn Home.earlier_run_noted_damage(self, name: Str) -> Bool {
   not @earlier_notes.is_empty() and @earlier_notes.has(note_path(:damaged, name))
 }

@@ -76,7 +76,7 @@ pub fn Home.keep(edit self, take part: Part, wanted: SafeName, twin: Id?) -> Sav
   loop {
     // The name may have been taken since the folder was listed.
     saved = SavedFile { name: @picture_names.reserve(wanted), original }
-    if twin is some(id) { @folder.save(note_path(:owner, saved.name), id) }
+    if twin is some(id) { @note_owner(saved.name, id) }
     @note_saving(saved)
     to = "pictures/{saved.name}"
     @folder.rename_new(path, to, durable: false) catch io.Error { reason: :exists, .. } {
