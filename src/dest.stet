@@ -4,12 +4,12 @@ import io
 import json
 import unicode
 import ./catalog { Id }
+import ./hashing
 import ./home { Home, Unusable }
 import ./layout
 import ./manifest { AlbumFolder, Manifest, Written }
 import ./names { Names }
 import ./original { Original }
-import ./hashing
 
 const own_folder = ".portfolio-export"
 const manifest_file = ".portfolio-export/manifest.json"

@@ -1,5 +1,7 @@
 // What the local copy knows of the library. It's saved between runs, and nothing ever leaves it
 // because the service has stopped listing it.
+part old_records
+
 import json { Json }
 import ./catalog { Contents, Id, Listing }
 import ./names { SafeName }
@@ -70,10 +72,10 @@ pub type Library {
   pub readonly top: Album = Album {},
   pub readonly albums: Map<Id, Album> = Map(),
   pub readonly pictures: Map<Id, Picture> = Map(),
-  knows_moves: Bool = false,
+  knows_moves: Bool = false,  // false if the record is from before `Album.moved` was kept
 }
   // Only `add_file` gives a picture a file.
-  claim every method except [add_file, mark_her_edits] {
+  claim every method except [add_file, repair] {
     every id, now in @pictures {
       every file in now.files { (old @pictures).get(id) is some(was) and was.files.has(file) }
     }
@@ -281,51 +283,6 @@ pub fn Library.is_consistent(self) -> Bool {
 fn Library.knows_all_in(self, album: Album) -> Bool {
   (album.contents.albums + album.former.albums).all(id => @albums.has(id))
     and (album.contents.pictures + album.former.pictures).all(id => @pictures.has(id))
-}
-
-// Earlier releases didn't record the versions' numbers.
-pub fn Library.fill_in_numbers(edit self) {
-  for id in @pictures.keys() {
-    edit picture = @pictures[id]
-    for file in copy picture.files { picture.note_number(file) }
-  }
-}
-
-// Earlier releases took a file that she had edited and uploaded for a download's. It gives itself
-// away by having the name of the version that she edited.
-pub fn Library.mark_her_edits(edit self) {
-  claim every id, now in @pictures {
-    every file in now.files {
-      (old @pictures).get(id) is some(was) and was.files.any(had => had.is_same_as(file))
-    }
-  }
-
-  for id in @pictures.keys() {
-    edit picture = @pictures[id]
-    picture.files = picture.files.map(file => SavedFile {
-      ..file,
-      is_hers: file.is_hers or picture.lost.any(lost => lost.file.name == file.name),
-    })
-  }
-}
-
-// Earlier releases didn't record what had moved. Whatever is in a second album may have.
-pub fn Library.fill_in_moves(edit self) {
-  if @knows_moves { return }
-  var seen = Ids {}, shared = Ids {}
-  for album in @albums.values() + [@top] {
-    for contents in [album.contents, album.former] {
-      shared.add_all(seen.among(contents))
-      seen.add_all(contents)
-    }
-  }
-
-  in_place = @albums_in_place()
-  for id in @albums.keys() {
-    if not in_place.has(id) { @albums[id].note_moved(shared) }
-  }
-
-  @knows_moves = true
 }
 
 // Takes in what the catalog lists today.

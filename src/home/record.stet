@@ -14,9 +14,7 @@ pub fn Home.load(self) -> Library {
     fail damaged_record("is damaged: an album names an unknown id")
   }
 
-  library.fill_in_numbers()
-  library.fill_in_moves()
-  library.mark_her_edits()
+  library.repair()
   library
 }
 

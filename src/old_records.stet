@@ -1,0 +1,53 @@
+// Repairs what earlier releases left out of the record, so that no other code has to know of them.
+part of library
+
+// Call this on each record that's loaded, once it's known to be consistent.
+pub fn Library.repair(edit self) {
+  // It gives no picture a file, though it may mark one as hers.
+  claim every id, now in @pictures {
+    every file in now.files {
+      (old @pictures).get(id) is some(was) and was.files.any(had => had.is_same_as(file))
+    }
+  }
+
+  @fill_in_moves()
+  for id in @pictures.keys() {
+    edit picture = @pictures[id]
+    picture.fill_in_numbers()
+    picture.mark_her_edits()
+  }
+}
+
+// Earlier releases didn't record the versions' numbers.
+fn Picture.fill_in_numbers(edit self) {
+  for file in copy @files { @note_number(file) }
+}
+
+// Earlier releases took a file that she had edited and uploaded for a download's. It gives itself
+// away by having the name of the version that she edited.
+fn Picture.mark_her_edits(edit self) {
+  @files = @files.map(file => SavedFile {
+    ..file,
+    is_hers: file.is_hers or @lost.any(lost => lost.file.name == file.name),
+  })
+}
+
+// Earlier releases didn't record what had moved. Whatever is in a second album may have. An empty
+// `moved` could also mean that nothing has, so `knows_moves` tells their records from later ones.
+fn Library.fill_in_moves(edit self) {
+  if @knows_moves { return }
+  var seen = Ids {}, shared = Ids {}
+  for album in @albums.values() + [@top] {
+    for contents in [album.contents, album.former] {
+      shared.add_all(seen.among(contents))
+      seen.add_all(contents)
+    }
+  }
+
+  in_place = @albums_in_place()
+  for id in @albums.keys() {
+    if not in_place.has(id) { @albums[id].note_moved(shared) }
+  }
+
+  @knows_moves = true
+}
