@@ -31,6 +31,32 @@ pub fn Garbled.description(self) -> Text {
 // The ids of what an album holds, or the top level, in the photographer's order.
 pub data Contents { albums: List<Id> = [], pictures: List<Id> = [] }
 
+// Some albums and pictures, in no order.
+pub data Ids { albums: Set<Id> = Set(), pictures: Set<Id> = Set() }
+
+pub fn Ids.of(contents: Contents) -> Ids {
+  Ids { albums: Set.of(contents.albums), pictures: Set.of(contents.pictures) }
+}
+
+pub fn Ids.add_all(edit self, contents: Contents) {
+  @albums.extend(contents.albums)
+  @pictures.extend(contents.pictures)
+}
+
+pub fn Contents.among(self, ids: Ids) -> Contents {
+  Contents {
+    albums: @albums.filter(id => ids.albums.has(id)),
+    pictures: @pictures.filter(id => ids.pictures.has(id)),
+  }
+}
+
+pub fn Contents.without(self, ids: Ids) -> Contents {
+  Contents {
+    albums: @albums.filter(id => not ids.albums.has(id)),
+    pictures: @pictures.filter(id => not ids.pictures.has(id)),
+  }
+}
+
 // The whole library. `contents` or else `unlisted` has an entry for each album in `titles`. A title
 // or a picture is none if only its id could be read.
 pub data Listing {

@@ -3,7 +3,7 @@
 part old_records
 
 import json { Json }
-import ./catalog { Contents, Id, Listing }
+import ./catalog { Contents, Id, Ids, Listing }
 import ./names { SafeName }
 import ./original { Checksum, Original }
 
@@ -35,35 +35,12 @@ pub data Album {
   title: Text = "",
   contents: Contents = Contents {},
   former: Contents = Contents {},  // what it once held, and no listed album has now
-  moved: Ids = Ids {},             // those of both that were found elsewhere, and not here since
+
+  // What's in `contents` or `former`, but has been found elsewhere since it was last listed here.
+  // The pages still show it, and an export of one album leaves it out.
+  moved: Ids = Ids {},
   is_removed: Bool = false,
   gaps: List<Text> = [],  // each reason why the last download may not have seen all that's in it
-}
-
-// Some albums and pictures, in no order.
-pub data Ids { albums: Set<Id> = Set(), pictures: Set<Id> = Set() }
-
-fn Ids.of(contents: Contents) -> Ids {
-  Ids { albums: Set.of(contents.albums), pictures: Set.of(contents.pictures) }
-}
-
-fn Ids.add_all(edit self, contents: Contents) {
-  @albums.extend(contents.albums)
-  @pictures.extend(contents.pictures)
-}
-
-fn Ids.among(self, contents: Contents) -> Contents {
-  Contents {
-    albums: contents.albums.filter(id => @albums.has(id)),
-    pictures: contents.pictures.filter(id => @pictures.has(id)),
-  }
-}
-
-pub fn Ids.taken_from(self, contents: Contents) -> Contents {
-  Contents {
-    albums: contents.albums.filter(id => not @albums.has(id)),
-    pictures: contents.pictures.filter(id => not @pictures.has(id)),
-  }
 }
 
 const garbled_gap = "couldn't read the entry"
@@ -86,15 +63,15 @@ pub Library is Json { is_saved = true }
 pub fn Library.new() -> Library { Library { knows_moves: true } }
 
 // The file that holds the picture's latest version, if that's here.
-pub fn Picture.file(self) -> Text? {
-  (try @files.first_where(file => file.original == @original)).name
+pub fn Picture.latest_file(self) -> read SavedFile? {
+  @files.first_where(file => file.original == @original)
 }
 
-pub fn Picture.needs_download(self) -> Bool { not @is_removed and @file() is none }
+pub fn Picture.needs_download(self) -> Bool { not @is_removed and @latest_file() is none }
 
 // Its latest version's file. For a removed picture without that, it's the highest-numbered one.
 pub fn Picture.best_file(self) -> SavedFile? {
-  if @files.first_where(file => file.original == @original) is some(latest) { return latest }
+  if @latest_file() is some(latest) { return latest }
   if @is_removed { @earlier_files().last() } else { none }
 }
 
@@ -182,7 +159,7 @@ pub fn Library.wanted_checksums(self) -> Set<Text> {
 pub fn Library.sought(self) -> Map<Original, List<Id>> {
   var sought = Map<Original, List<Id>>()
   for id, picture in @pictures {
-    if picture.file() is none { sought.get_or_insert(picture.original, []).push(id) }
+    if picture.latest_file() is none { sought.get_or_insert(picture.original, []).push(id) }
     for lost in picture.lost {
       version = lost.file.original
       is_wanted = not picture.is_pruned(version) or picture.files.is_empty()
@@ -331,9 +308,9 @@ pub fn Library.merge(edit self, listing: Listing) {
 
 // What's listed in an album, or at the top level, that didn't have it last time.
 fn Library.arrivals_in(self, listing: Listing) -> Ids {
-  var arrivals = Ids.of(Ids.of(@top.contents).taken_from(listing.top))
+  var arrivals = Ids.of(listing.top.without(Ids.of(@top.contents)))
   for id, contents in listing.contents {
-    arrivals.add_all(Ids.of(@albums.get(id)?.contents else Contents {}).taken_from(contents))
+    arrivals.add_all(contents.without(Ids.of(@albums.get(id)?.contents else Contents {})))
   }
 
   arrivals
@@ -350,7 +327,7 @@ fn Library.note_moves(edit self, listing: Listing, arrivals: Ids) {
   }
 }
 
-fn Album.note_moved(edit self, elsewhere: Ids) { @moved.add_all(elsewhere.among(@contents)) }
+fn Album.note_moved(edit self, elsewhere: Ids) { @moved.add_all(@contents.among(elsewhere)) }
 
 // Those that the last listings lead to from the top level. The rest are removed, or went missing.
 fn Library.albums_in_place(self) -> Set<Id> {

@@ -28,7 +28,7 @@ fn sample() -> Library {
 test "a removed picture stays in its album until it comes back" {
   var library = sample()
   for _ in 0..2 { library.merge(listing_of([("a", ["q"])])) }
-  expect library.pictures["p"].is_removed and library.pictures["p"].file() == "p.jpg"
+  expect library.pictures["p"].is_removed and library.pictures["p"].latest_file()?.name == "p.jpg"
   expect library.pictures["p"].caption == "of p"
   expect library.albums["a"].former.pictures == ["p"]
 

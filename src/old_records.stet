@@ -39,7 +39,7 @@ fn Library.fill_in_moves(edit self) {
   var seen = Ids {}, shared = Ids {}
   for album in @albums.values() + [@top] {
     for contents in [album.contents, album.former] {
-      shared.add_all(seen.among(contents))
+      shared.add_all(contents.among(seen))
       seen.add_all(contents)
     }
   }

@@ -113,7 +113,8 @@ fn Site.earlier_version(self, file: Str) -> Html {
 }
 
 fn Site.tile(self, picture: Picture) -> Html {
-  file = picture.file() else return "<span class='tile notice'>Missing: see the report</span>"
+  file = picture.latest_file()?.name
+    else return "<span class='tile notice'>Missing: see the report</span>"
   address: Href = "{@root}/pictures/{file}"
   if shown_by_browsers.has((file.cut_last('.').1 else "").lower_ascii()) {
     "<a href='{address}'><img loading='lazy' src='{address}' alt='{picture.name}'></a>"

@@ -88,7 +88,7 @@ pub fn text(library: Library, troubles: Troubles, now: Moment) -> Text {
 
     if not picture.is_removed { continue }
     for file in picture.files { kept.push("pictures/{file.name}") }
-    if picture.file() is none { lacking.push("{picture.name} (id {id})") }
+    if picture.latest_file() is none { lacking.push("{picture.name} (id {id})") }
   }
 
   "{verdict(library, troubles)}\nChecked at {now}.\n"

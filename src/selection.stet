@@ -52,7 +52,7 @@ pub fn Selection.contents_of(self, library: Library, id: Id?) -> Contents {
   album = library.album(id)
   shown = @part_of_page(library, album)
   if @album is none { return shown }
-  own = album.moved.taken_from(shown)
+  own = shown.without(album.moved)
   if id == @album and album.is_removed { Contents { ..own, pictures: shown.pictures } } else { own }
 }
 
