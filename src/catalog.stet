@@ -3,6 +3,7 @@ import error
 import json { Json, RawJson }
 import tasks
 import web
+import ./gaps { Gaps, Garbled }
 import ./original { Original }
 import ./pace { max_lockout, max_retry_after }
 
@@ -16,17 +17,6 @@ pub type Catalog {
 pub type Id = Text where not it.is_empty(), "can't be empty"
 
 pub data ListedPicture is Json { id: Id, name: Text, caption: Text?, original: Original }
-
-// An entry that can't be read. `album` is none at the top level, and `number` counts from 1 among
-// its albums or its pictures.
-pub data Garbled { album: Id?, kind: Kind, number: Int, flaw: Flaw }
-pub type Kind = album | picture
-pub data Flaw { id: Id?, reason: Text }
-
-pub fn Garbled.description(self) -> Text {
-  named = if @flaw.id is some(id) { " (id {id})" } else { "" }
-  "{@kind} {@number}{named}: {@flaw.reason}"
-}
 
 // The ids of what an album holds, or the top level, in the photographer's order.
 pub data Contents { albums: List<Id> = [], pictures: List<Id> = [] }
@@ -57,21 +47,17 @@ pub fn Contents.without(self, ids: Ids) -> Contents {
   }
 }
 
-// The whole library. `contents` or else `unlisted` has an entry for each album in `titles`. A title
-// or a picture is none if only its id could be read.
+// The whole library. `contents` or else `gaps.unlisted` has an entry for each album in `titles`. A
+// title or a picture is none if only its id could be read.
 pub data Listing {
   top: Contents = Contents {},
   titles: Map<Id, Text?> = Map(),
   contents: Map<Id, Contents> = Map(),
-  unlisted: Map<Id, Text> = Map(),  // why each of these albums couldn't be listed
   pictures: Map<Id, ListedPicture?> = Map(),
-  garbled: List<Garbled> = [],
+  gaps: Gaps = Gaps {},
 }
 
 pub spec fn Listing.describes(self, picture: Id) -> Bool { @pictures.get(picture) is some(some(_)) }
-
-// If it isn't, then what it doesn't name may still be on the service.
-pub fn Listing.is_full(self) -> Bool { @unlisted.is_empty() and @garbled.is_empty() }
 
 // A link to one version of a picture, which the file server calls `etag`.
 pub data Link { url: Text, etag: Text, original: Original }
@@ -94,6 +80,13 @@ data Named is Json { id: Id }
 data RawPage is Json { albums: List<RawJson>, pictures: List<RawJson>, next: Text? }
 data Page { albums: List<Entry<ListedAlbum>>, pictures: List<Entry<ListedPicture>>, next: Text? }
 type Entry<T> = readable(T) | garbled(Flaw)
+data Flaw { id: Id?, reason: Text }
+
+// `place` is the entry's number among the album's albums or its pictures, as in "picture 2".
+fn Flaw.found_at(self, album: Id?, place: Str) -> Garbled {
+  named = if @id is some(id) { " (id {id})" } else { "" }
+  Garbled { album, description: "{place}{named}: {@reason}" }
+}
 
 pub fn from_settings() -> Catalog {
   api = web.from_env(url: "CATALOG_URL", bearer: "CATALOG_TOKEN")
@@ -183,7 +176,7 @@ pub fn Catalog.list(edit self) -> Listing {
   // The top level has been read, and each album that's named has been either read or reported.
   claim if succeeds { was_read(none) }
   claim if succeeds {
-    every id, _ in result.titles { was_read(id) or result.unlisted.has(id) }
+    every id, _ in result.titles { was_read(id) or result.gaps.unlisted.has(id) }
   }
 
   // Nothing that the catalog named is left out.
@@ -195,13 +188,13 @@ pub fn Catalog.list(edit self) -> Listing {
   listing.top = listing.add(none, @pages(none), edit waiting)
   while waiting.pop_front() is some(id) {
     invariant every album, _ in listing.titles {
-      was_read(album) or listing.unlisted.has(album) or waiting.has(album)
+      was_read(album) or listing.gaps.unlisted.has(album) or waiting.has(album)
     }
 
     pages = @pages(id) catch e {
       _ = tasks.sleep(rest_after(e))
       _ = @page(none, none)  // If the catalog is down, don't wait for it at every album in turn.
-      listing.unlisted[id] = e.operator_message()
+      listing.gaps.unlisted[id] = e.operator_message()
       continue
     }
 
@@ -223,19 +216,19 @@ spec fn Listing.has_all_on(self, page: Page) -> Bool {
 spec fn Listing.has_album(self, entry: Entry<ListedAlbum>) -> Bool {
   match entry {
     :readable(album) => @titles.has(album.id)
-    :garbled(flaw) => not @garbled.is_empty() and (flaw.id is not some(id) or @titles.has(id))
+    :garbled(flaw) => not @gaps.garbled.is_empty() and (flaw.id is not some(id) or @titles.has(id))
   }
 }
 
 spec fn Listing.has_picture(self, entry: Entry<ListedPicture>) -> Bool {
   match entry {
     :readable(picture) => @describes(picture.id)
-    :garbled(_) => not @garbled.is_empty()
+    :garbled(_) => not @gaps.garbled.is_empty()
   }
 }
 
 spec fn Listing.includes(self, earlier: Listing) -> Bool {
-  @garbled.size >= earlier.garbled.size
+  @gaps.garbled.size >= earlier.gaps.garbled.size
     and (every id, _ in earlier.titles { @titles.has(id) })
     and every id, picture in earlier.pictures { picture is none or @describes(id) }
 }
@@ -272,7 +265,7 @@ fn Listing.add_albums(
     (id, title): (Id, Text?) = match entry {
       :readable(listed) => (listed.id, listed.title)
       :garbled(flaw) => {
-        @garbled.push(Garbled { album, kind: :album, number: at + 1, flaw })
+        @gaps.garbled.push(flaw.found_at(album, "album {at + 1}"))
         (flaw.id else continue, none)
       }
     }
@@ -296,7 +289,7 @@ fn Listing.add_pictures(edit self, album: Id?, entries: [Entry<ListedPicture>]) 
         ids.push(listed.id)
       }
       :garbled(flaw) => {
-        @garbled.push(Garbled { album, kind: :picture, number: at + 1, flaw })
+        @gaps.garbled.push(flaw.found_at(album, "picture {at + 1}"))
         id = flaw.id else continue
         if not @pictures.has(id) { @pictures[id] = none }
         ids.push(id)

@@ -7,7 +7,7 @@ import ./home { Home }
 import ./inventory
 import ./library { Library }
 import ./publish
-import ./report { Troubles }
+import ./report
 import ./rules
 
 // A setting is missing or wrong.
@@ -121,10 +121,9 @@ pub fn run(home_path: Path, verify: Bool) -> Bool {
 
   // The report and the last line of output judge the record that was just saved, and know of every
   // album that wasn't listed, and every entry that wasn't read.
-  claim before report.verdict(record, troubles) {
+  claim before report.verdict(record) {
     last Catalog.list returned listing
-      and identical(troubles.unlisted, listing.unlisted)
-      and identical(troubles.garbled, listing.garbled)
+      and record.has_gaps_of(listing)
       and last Home.save(_, saved) returned _
       and identical(record, saved)
   }
@@ -150,13 +149,12 @@ fn copy_library(edit service: Catalog, server: FileServer, home_path: Path, veri
   pictures = listing.pictures.size.with_noun("picture", "pictures")
   Console.print("Found {pictures} in {listing.titles.size.with_noun("album", "albums")}.")
 
-  var troubles = Troubles { unlisted: listing.unlisted, garbled: listing.garbled }
   var downloader = Downloader(service, server)
   {
     // If the downloads are cut short, no earlier run's report is left to call the copy complete.
-    publish.save_all(folder, library, troubles)
-    troubles.problems = downloader.fetch_all(edit folder, edit library)
-    publish.save_all(folder, library, troubles)
+    publish.save_all(folder, library, problems: Map())
+    problems = downloader.fetch_all(edit folder, edit library)
+    publish.save_all(folder, library, problems)
   } catch io.Error(e) {
     // Parts aren't cleared sooner, since a link may name a version that the listing didn't.
     if e.reason is :full { folder.remove_stale_parts(library) }
@@ -166,8 +164,8 @@ fn copy_library(edit service: Catalog, server: FileServer, home_path: Path, veri
   folder.remove_stale_parts(library)
   folder.remove_notes()
 
-  Console.print("Downloaded {downloader.downloaded}. {report.verdict(library, troubles)}")
-  if report.is_complete(library, troubles) { return true }
+  Console.print("Downloaded {downloader.downloaded}. {report.verdict(library)}")
+  if report.is_complete(library) { return true }
   Log.line("portfolio: report.txt in the folder says what's missing, and why")
   false
 }

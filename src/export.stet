@@ -1,6 +1,7 @@
 // Copies the albums from the local copy into real folders.
 import io
 import ./captions
+import ./catalog { Id }
 import ./dest { Dest }
 import ./home { Home }
 import ./layout { Folder, Found, Slot }
@@ -99,22 +100,22 @@ pub fn run(home_path: Path, dest_path: Path, album: Text?, with_removed: Bool) -
   prove layout.covers(plan, library, chosen)
   prove every path, written in out.intact { dest.was_delivered(path, written.original) }
 
+  gaps = library.gaps.by_album()
   for folder in plan {
-    for gap in library.album(folder.album).gaps {
+    for gap in gaps.get(folder.album) else [] {
       warn("{name_of(folder, library)} may lack something, since the last download {gap}")
     }
   }
 
-  is_complete = is_whole(plan, library, out)
+  is_complete = is_whole(plan, gaps, out)
   verdict = if is_complete { "complete" } else { "incomplete" }
   Console.print("Exported {count}. The export is {verdict}.")
   is_complete
 }
 
-fn is_whole(plan: [Folder], library: Library, out: Dest) -> Bool {
+fn is_whole(plan: [Folder], gaps: Map<Id?, List<Text>>, out: Dest) -> Bool {
   plan.all(folder => {
-    library.album(folder.album).gaps.is_empty()
-      and folder.slots.all(slot => out.holds(slot.path, slot.original))
+    not gaps.has(folder.album) and folder.slots.all(slot => out.holds(slot.path, slot.original))
   })
 }
 
@@ -307,7 +308,7 @@ pub spec fn has_delivered_all() -> Bool {
     and last selection.choose returned chosen
     and any is_whole(plan, _, _) returned true {
       layout.covers(plan, library, chosen) and every folder in plan {
-        library.album(folder.album).gaps.is_empty()
+        not library.gaps.has_any_in(folder.album)
           and every slot in folder.slots { dest.was_delivered(slot.path, slot.original) }
       }
     }

@@ -16,6 +16,7 @@ pub fn take_stock(
   claim if succeeds { rules.keeps(old loaded, result, listing) }
   claim if succeeds { result.remembers_all_in(old loaded) }
   claim if succeeds { result.wants_all_in(listing) }
+  claim if succeeds { result.has_gaps_of(listing) }
 
   // Files are sought both as the versions that the last run wanted, and as those listed now.
   var library = loaded

@@ -4,6 +4,7 @@ part old_records
 
 import json { Json }
 import ./catalog { Contents, Id, Ids, Listing }
+import ./gaps { Gaps, Garbled }
 import ./names { SafeName }
 import ./original { Checksum, Original }
 
@@ -40,16 +41,14 @@ pub data Album {
   // The pages still show it, and an export of one album leaves it out.
   moved: Ids = Ids {},
   is_removed: Bool = false,
-  gaps: List<Text> = [],  // each reason why the last download may not have seen all that's in it
 }
-
-const garbled_gap = "couldn't read the entry"
 
 pub type Library {
   pub readonly top: Album = Album {},
   pub readonly albums: Map<Id, Album> = Map(),
   pub readonly pictures: Map<Id, Picture> = Map(),
-  knows_moves: Bool = false,  // false if the record is from before `Album.moved` was kept
+  pub readonly gaps: Gaps = Gaps {},  // in the last download's listing
+  knows_moves: Bool = false,          // false if the record is from before `Album.moved` was kept
 }
   // Only `add_file` gives a picture a file.
   claim every method except [add_file, repair] {
@@ -58,7 +57,11 @@ pub type Library {
     }
   }
 
-pub Library is Json { is_saved = true }
+pub Library is Json {
+  is_saved = true
+  version = 2
+  fn upgrade(take old: LibraryV1) -> Library { from_version_1(old) }
+}
 
 pub fn Library.new() -> Library { Library { knows_moves: true } }
 
@@ -128,13 +131,6 @@ fn Picture.note_number(edit self, file: SavedFile) {
 pub fn Library.album(self, id: Id?) -> read Album {
   if id is some(known) { @albums[known] } else { @top }
 }
-
-// Whether the last download met an entry that it couldn't read.
-pub fn Library.had_garbled_entry(self) -> Bool {
-  @top.had_garbled_entry() or @albums.any((_, album) => album.had_garbled_entry())
-}
-
-fn Album.had_garbled_entry(self) -> Bool { @gaps.any(gap => gap.starts_with(garbled_gap)) }
 
 // What the album once held, and is known to have left the service, or else isn't known to have.
 pub fn Library.former_part(self, album: Album, is_removed: Bool) -> Contents {
@@ -252,6 +248,12 @@ pub spec fn Library.wants_all_in(self, listing: Listing) -> Bool {
   }
 }
 
+// It knows of just the albums that this listing couldn't list, and the entries it couldn't read.
+pub spec fn Library.has_gaps_of(self, listing: Listing) -> Bool {
+  identical(@gaps.unlisted, listing.gaps.unlisted)
+    and identical(@gaps.garbled, listing.gaps.garbled)
+}
+
 // Whether all that the albums name is in the record, as it is unless the saved file was damaged.
 pub fn Library.is_consistent(self) -> Bool {
   @knows_all_in(@top) and @albums.all((_, album) => @knows_all_in(album))
@@ -273,9 +275,10 @@ pub fn Library.merge(edit self, listing: Listing) {
   }
 
   claim @wants_all_in(listing)
+  claim @has_gaps_of(listing)
 
   // Nothing is newly called removed if it could be in an album or an entry that wasn't read.
-  claim if not listing.unlisted.is_empty() or not listing.garbled.is_empty() {
+  claim if not listing.gaps.unlisted.is_empty() or not listing.gaps.garbled.is_empty() {
     every id, now in @pictures {
       if now.is_removed { (old @pictures).get(id) is some(was) and was.is_removed }
     }
@@ -297,7 +300,7 @@ pub fn Library.merge(edit self, listing: Listing) {
   for id in @albums.keys() { @albums[id].unmark_listed(listing) }
 
   // What wasn't seen may be in an album that couldn't be listed, or an entry that can't be read.
-  if listing.is_full() {
+  if listing.gaps.is_empty() {
     for id in @albums.keys() { @albums[id].is_removed = not listing.titles.has(id) }
     for id in @pictures.keys() { @pictures[id].is_removed = not listing.pictures.has(id) }
   }
@@ -342,21 +345,8 @@ fn Library.albums_in_place(self) -> Set<Id> {
 }
 
 fn Library.note_gaps(edit self, listing: Listing) {
-  @top.gaps.clear()
-  for id in @albums.keys() {
-    edit album = @albums[id]
-    album.gaps.clear()
-    if listing.unlisted.get(id) is some(why) {
-      album.gaps.push("couldn't list it: {why}")
-    } else if not album.is_removed and not listing.titles.has(id) {
-      album.gaps.push("couldn't list it: it wasn't in the part of the catalog that could be read")
-    }
-  }
-
-  for entry in listing.garbled {
-    edit album = if entry.album is some(id) { @albums[id] } else { @top }
-    album.gaps.push("{garbled_gap} for its {entry.description()}")
-  }
+  unreached = @albums.keys().filter(id => not @albums[id].is_removed and not listing.titles.has(id))
+  @gaps = Gaps { ..listing.gaps, unreached: Set.of(unreached) }
 }
 
 fn Library.merge_pictures(edit self, listing: Listing) {

@@ -1,4 +1,4 @@
-import ./catalog { Flaw, Garbled, ListedPicture }
+import ./catalog { ListedPicture }
 
 fn version(digit: Str) -> Original { Original { size: 1, sha256: digit.repeat(64) } }
 
@@ -49,11 +49,12 @@ test "a removed album stays, and a moved picture is only in its new album" {
 test "an album that can't be listed is left as it was, with a gap until it can be" {
   var library = sample(), listing = listing_of([("a", [])])
   listing.contents.clear()
-  listing.unlisted["a"] = "it's broken"
+  listing.gaps.unlisted["a"] = "it's broken"
   library.merge(listing)
   var expected = sample()
-  expected.albums["a"].gaps = ["couldn't list it: it's broken"]
+  expected.gaps.unlisted["a"] = "it's broken"
   expect library == expected
+  expect library.gaps.by_album().values() == [["couldn't list it: it's broken"]]
 
   library.merge(listing_of([("a", ["p", "q"])]))
   expect library == sample()
@@ -61,18 +62,18 @@ test "an album that can't be listed is left as it was, with a gap until it can b
 
 test "an entry that can't be read is a gap in its own album, and in any that wasn't reached" {
   var library = sample(), listing = listing_of([("b", []), ("c", [])])
-  flaw = Flaw { id: none, reason: "no id" }
-  listing.garbled = [
-    Garbled { album: none, kind: :album, number: 1, flaw },
-    Garbled { album: "b", kind: :picture, number: 2, flaw },
+  listing.gaps.garbled = [
+    Garbled { album: none, description: "album 1: no id" },
+    Garbled { album: "b", description: "picture 2: no id" },
   ]
   library.merge(listing)
-  expect library.top.gaps == ["couldn't read the entry for its album 1: no id"]
-  expect library.albums["b"].gaps == ["couldn't read the entry for its picture 2: no id"]
-  expect library.albums["a"].gaps.size == 1 and library.albums["c"].gaps.is_empty()
+  gaps = library.gaps.by_album()
+  expect gaps[none] == ["couldn't read the entry for its album 1: no id"]
+  expect gaps["b"] == ["couldn't read the entry for its picture 2: no id"]
+  expect gaps["a"].size == 1 and not gaps.has("c")
 
   library.merge(listing_of([("b", [])]))
-  expect library.top.gaps.is_empty() and library.albums.all((_, album) => album.gaps.is_empty())
+  expect library.gaps == Gaps {}
 }
 
 test "a replaced picture needs downloading, unless that version is already here" {

@@ -1,5 +1,7 @@
-// Repairs what earlier releases left out of the record, so that no other code has to know of them.
+// Reads and repairs the records of earlier releases, so that no other code has to know of them.
 part of library
+
+// ## What they left out
 
 // Call this on each record that's loaded, once it's known to be consistent.
 pub fn Library.repair(edit self) {
@@ -50,4 +52,59 @@ fn Library.fill_in_moves(edit self) {
   }
 
   @knows_moves = true
+}
+
+// ## Version 1, in which each album had its gaps as sentences
+
+data LibraryV1 {
+  top: AlbumV1 = AlbumV1 {},
+  albums: Map<Id, AlbumV1> = Map(),
+  pictures: Map<Id, Picture> = Map(),
+  knows_moves: Bool = false,
+}
+
+pub LibraryV1 is Json
+
+data AlbumV1 {
+  title: Text = "",
+  contents: Contents = Contents {},
+  former: Contents = Contents {},
+  moved: Ids = Ids {},
+  is_removed: Bool = false,
+  gaps: List<Text> = [],
+}
+
+fn from_version_1(take saved: LibraryV1) -> Library {
+  var albums = Map<Id, Album>(), gaps = Gaps {}
+  add_old_gaps(edit gaps, none, saved.top.gaps)
+  for id, album in saved.albums {
+    add_old_gaps(edit gaps, id, album.gaps)
+    albums[id] = album.without_gaps()
+  }
+
+  top = saved.top.without_gaps()
+  Library { top, albums, pictures: take saved.pictures, gaps, knows_moves: saved.knows_moves }
+}
+
+fn AlbumV1.without_gaps(self) -> Album {
+  Album {
+    title: @title,
+    contents: @contents,
+    former: @former,
+    moved: @moved,
+    is_removed: @is_removed,
+  }
+}
+
+// Those releases only wrote these two sentences, so leave them as they are if a message is
+// reworded.
+fn add_old_gaps(edit gaps: Gaps, album: Id?, sentences: [Text]) {
+  for sentence in sentences {
+    if album is some(id) and sentence.strip_prefix("couldn't list it: ") is some(why) {
+      gaps.unlisted[id] = why
+    } else {
+      description = sentence.trim_prefix("couldn't read the entry for its ")
+      gaps.garbled.push(Garbled { album, description })
+    }
+  }
 }

@@ -35,32 +35,26 @@ spec fn are_free(page_names: Map<Id, Text>, in_use: [Text]) -> Bool {
   }
 }
 
-// `is_garbled` says that the catalog had an entry that couldn't be read.
-pub fn front_page(library: Library, page_names: Map<Id, Text>, is_garbled: Bool) -> Text {
-  Site { library, page_names, root: "./" }.page("Library", library.top, is_garbled)
+pub fn front_page(library: Library, page_names: Map<Id, Text>) -> Text {
+  Site { library, page_names, root: "./" }.page("Library", library.top)
 }
 
-pub fn album_page(
-  library: Library,
-  page_names: Map<Id, Text>,
-  album: Album,
-  is_garbled: Bool,
-) -> Text {
-  Site { library, page_names, root: "./../" }.page(title_of(album), album, is_garbled)
+pub fn album_page(library: Library, page_names: Map<Id, Text>, album: Album) -> Text {
+  Site { library, page_names, root: "./../" }.page(title_of(album), album)
 }
 
 fn title_of(album: Album) -> Text {
   if album.title.is_blank() { "Untitled" } else { album.title }
 }
 
-fn Site.page(self, title: Str, album: Album, is_garbled: Bool) -> Text {
+fn Site.page(self, title: Str, album: Album) -> Text {
   notice: Html = if album.is_removed {
     "<p class='notice'>This album is no longer on the service.</p>\n"
   } else {
     ""
   }
 
-  doubt: Html = if not is_garbled {
+  doubt: Html = if @library.gaps.garbled.is_empty() {
     "<h2>Removed, or moved to an album that couldn't be listed</h2>"
   } else {
     "<h2>Not found in the catalog, which has entries that can't be read</h2>"

@@ -1,27 +1,21 @@
 // Says what's missing from the copy, and why.
 import io
 import printf
-import ./catalog { Garbled, Id }
+import ./catalog { Id }
+import ./gaps { Garbled }
 import ./library { Library, LostFile, Picture }
 import ./problem { Problem }
 import ./rules
-
-// What went wrong in one run. A picture with no file is missing whether or not it's named here.
-pub data Troubles {
-  unlisted: Map<Id, Text> = Map(),  // why each of these albums couldn't be listed
-  garbled: List<Garbled> = [],
-  problems: Map<Id, Problem> = Map(),
-}
 
 // The pictures that are on the service, as far as is known, and whose originals aren't here.
 fn missing(library: Library) -> List<Id> {
   library.pictures.keys().filter(id => library.pictures[id].needs_download())
 }
 
-pub fn is_complete(library: Library, troubles: Troubles) -> Bool {
+pub fn is_complete(library: Library) -> Bool {
   claim result
-    == (troubles.unlisted.is_empty()
-      and troubles.garbled.is_empty()
+    == (library.gaps.unlisted.is_empty()
+      and library.gaps.garbled.is_empty()
       and every _, picture in library.pictures {
         if picture.is_removed {
           every lost in picture.lost {
@@ -35,48 +29,50 @@ pub fn is_complete(library: Library, troubles: Troubles) -> Bool {
 
   claim if result { rules.hides_no_loss(library) }
 
-  troubles.unlisted.is_empty()
-    and troubles.garbled.is_empty()
+  library.gaps.is_empty()
     and not library.pictures.any((_, picture) => picture.needs_download() or picture.is_damaged())
 }
 
-pub fn verdict(library: Library, troubles: Troubles) -> Text {
-  claim (result == "The copy is complete.") == is_complete(library, troubles)
+pub fn verdict(library: Library) -> Text {
+  claim (result == "The copy is complete.") == is_complete(library)
 
-  if is_complete(library, troubles) { return "The copy is complete." }
+  if is_complete(library) { return "The copy is complete." }
 
-  var gaps = List<Text>()
+  var faults = List<Text>()
   count = missing(library).size
   if count > 0 {
-    gaps.push(count.with_noun("picture is missing", "pictures are missing"))
+    faults.push(count.with_noun("picture is missing", "pictures are missing"))
   }
 
   damaged = library.pictures.count((_, picture) => picture.is_damaged())
   if damaged > 0 {
-    gaps.push(damaged.with_noun("removed picture is damaged", "removed pictures are damaged"))
+    faults.push(damaged.with_noun("removed picture is damaged", "removed pictures are damaged"))
   }
 
-  if not troubles.unlisted.is_empty() {
-    gaps.push("{troubles.unlisted.size.with_noun("album", "albums")} couldn't be listed")
+  gaps = library.gaps
+  if not gaps.unlisted.is_empty() {
+    faults.push("{gaps.unlisted.size.with_noun("album", "albums")} couldn't be listed")
   }
 
-  if not troubles.garbled.is_empty() {
-    gaps.push("{troubles.garbled.size.with_noun("entry", "entries")} can't be read")
+  if not gaps.garbled.is_empty() {
+    faults.push("{gaps.garbled.size.with_noun("entry", "entries")} can't be read")
   }
 
-  "The copy is incomplete: {gaps.join(", and ")}."
+  "The copy is incomplete: {faults.join(", and ")}."
 }
 
-pub fn text(library: Library, troubles: Troubles, now: Moment) -> Text {
+// A picture with no file is missing whether or not `problems` says why.
+pub fn text(library: Library, problems: Map<Id, Problem>, now: Moment) -> Text {
   places = albums_by_picture(library)
   missing_lines = missing(library).map(id => {
-    problem = troubles.problems.get(id) else Problem.not_tried
+    problem = problems.get(id) else Problem.not_tried
     albums = if places.get(id) is some(titles) { ", in {titles.join(", ")}" } else { "" }
     "{library.pictures[id].name} (id {id}{albums}): {problem.explanation()}"
   })
 
-  unlisted_lines = troubles.unlisted.map((id, why) => "{library.albums[id].title} (id {id}): {why}")
-  garbled_lines = troubles.garbled.map(entry => garbled_line(library, entry))
+  unlisted_lines =
+    library.gaps.unlisted.map((id, why) => "{library.albums[id].title} (id {id}): {why}")
+  garbled_lines = library.gaps.garbled.map(entry => garbled_line(library, entry))
 
   var kept = List<Text>(), lacking = List<Text>(), lost_lines = List<Text>()
   for id, picture in library.pictures {
@@ -91,7 +87,7 @@ pub fn text(library: Library, troubles: Troubles, now: Moment) -> Text {
     if picture.latest_file() is none { lacking.push("{picture.name} (id {id})") }
   }
 
-  "{verdict(library, troubles)}\nChecked at {now}.\n"
+  "{verdict(library)}\nChecked at {now}.\n"
     + section("Missing pictures", missing_lines)
     + section("Albums that couldn't be listed, and are shown as they last were", unlisted_lines)
     + section("Entries in the catalog that can't be read", garbled_lines)
@@ -107,7 +103,7 @@ fn garbled_line(library: Library, entry: Garbled) -> Text {
     "The top level"
   }
 
-  "{place}, {entry.description()}"
+  "{place}, {entry.description}"
 }
 
 fn lost_line(id: Id, picture: Picture, lost: LostFile) -> Text {

@@ -15,8 +15,8 @@ pub spec fn holds(record: Library, id: Id, version: Original) -> Bool {
 // The listing left out no album or entry, and the record has a file for each picture in it. That
 // file holds the version that was listed, or one that the picture's link has named since.
 pub spec fn is_whole(record: Library, listing: Listing) -> Bool {
-  listing.unlisted.is_empty()
-    and listing.garbled.is_empty()
+  listing.gaps.unlisted.is_empty()
+    and listing.gaps.garbled.is_empty()
     and every id, entry in listing.pictures {
       if entry is some(listed) {
         record.pictures.get(id) is some(picture)

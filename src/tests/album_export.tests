@@ -119,7 +119,10 @@ test "while a listing has gaps, what went missing is added, but not what was fou
 test "what an earlier release found elsewhere is still left out once it has been removed" {
   with_deleted_drafts(() => {
     expect copy_home().exit_code == 0
-    saved = text_of(".portfolio/library.json").replace(`,"knows_moves":true`, "")
+
+    // That release's record had no version or `moved`, and ended before the gaps.
+    today = text_of(".portfolio/library.json")
+    saved = today.replace(`"stet_version":2,`, "").cut_text(`,"gaps":`).0 + "\}"
     pieces = saved.split_text(`,"moved":`).list()
     write_file(record_path, pieces[0] + pieces[1..].filter_map(piece => piece.cut('}').1).join(""))
     Peers.put_album("private", FakeAlbum { title: "Private" })
