@@ -4,6 +4,7 @@ import ./captions
 import ./catalog { Id }
 import ./dest { Dest }
 import ./home { Home }
+import ./last_copy
 import ./layout { Folder, Found, Slot }
 import ./library { Library }
 import ./manifest { AlbumFolder, Written }
@@ -11,7 +12,7 @@ import ./original { Original }
 import ./problem { Problem }
 import ./report { warn }
 import ./selection
-import ./sources { Sources, covers, was_found }
+import ./sources { Sources, was_found }
 
 // Returns whether the export is complete.
 pub fn run(home_path: Path, dest_path: Path, album: Text?, with_removed: Bool) -> Bool {
@@ -65,7 +66,7 @@ pub fn run(home_path: Path, dest_path: Path, album: Text?, with_removed: Bool) -
   // An exported picture is only removed once the local copy has been found to have it, or
   // another version of it if that one is pruned.
   claim before Dest.remove_file(out, path) {
-    last Home.load returned library and is_spare(library, out, path)
+    last Home.load returned library and was_substitute_found(library, out, path)
   }
 
   // If it's any picture's latest version, the local copy has been found to have those very bytes.
@@ -97,7 +98,7 @@ pub fn run(home_path: Path, dest_path: Path, album: Text?, with_removed: Bool) -
   make_folders(edit out, plan)
   count = copy_pictures(local, edit sources, edit out, edit plan)
   write_captions(library, edit out, plan)
-  prove layout.covers(plan, library, chosen)
+  prove layout.omits_nothing(plan, library, chosen)
   prove every path, written in out.intact { dest.was_delivered(path, written.original) }
 
   gaps = library.gaps.by_album()
@@ -126,7 +127,8 @@ fn find_last_copies(edit sources: Sources, out: Dest) -> List<Text> {
 
   var last_copies = List<Text>()
   for path, written in out.intact {
-    if sources.judge_export(written.picture else continue, written.original) is :last_copy(why) {
+    id = written.picture else continue
+    if last_copy.judge_exported(edit sources, id, written.original) is :last_copy(why) {
       warn("{path} stays, since the local copy no longer has it intact: {why}")
       last_copies.push(path)
     }
@@ -138,7 +140,7 @@ fn find_last_copies(edit sources: Sources, out: Dest) -> List<Text> {
 // This comes before any copying, so that the names and the room are free.
 fn remove_leftovers(local: Home, edit sources: Sources, edit out: Dest, plan: [Folder]) {
   claim before Dest.remove_file(from, path) {
-    if from.intact.get(path) is some(written) { is_covered(old sources, written) }
+    if from.intact.get(path) is some(written) { may_remove(old sources, written) }
   }
 
   claim out.holds_only_delivered(old out)
@@ -151,24 +153,24 @@ fn remove_leftovers(local: Home, edit sources: Sources, edit out: Dest, plan: [F
     }
   }
 
-  var leftovers = List<Text>(), other_copies = List<Text>()
+  var leftovers = List<Text>(), substitutes = List<Text>()
   for path, written in out.intact {
     invariant sources.trusts_only_found(old sources)
     invariant identical(sources.library, (old sources).library)
     invariant every leftover in leftovers {
-      if out.intact.get(leftover) is some(spare) { is_covered(old sources, spare) }
+      if out.intact.get(leftover) is some(file) { may_remove(old sources, file) }
     }
 
     if needed.has(path) { continue }
     if written.picture is some(id) {
-      :spare(names) = sources.judge_export(id, written.original) else continue
-      other_copies += names
+      :can_go(names) = last_copy.judge_exported(edit sources, id, written.original) else continue
+      substitutes += names
     }
 
     leftovers.push(path)
   }
 
-  local.sync_pictures(other_copies)  // She may only just have restored one.
+  local.sync_pictures(substitutes)
   for path in leftovers {
     invariant every kept, written in out.intact { (old out).intact.get(kept) == written }
 
@@ -280,10 +282,10 @@ spec fn is_latest(written: Written, library: Library) -> Bool {
   written.picture is some(id) and library.pictures.get(id)?.original == written.original
 }
 
-spec fn is_spare(library: Library, out: Dest, path: Str) -> Bool {
+spec fn was_substitute_found(library: Library, out: Dest, path: Str) -> Bool {
   if out.intact.get(path) is some(written) and written.picture is some(id) {
-    any cover: Original {
-      covers(library, id, written.original, cover) and was_found(cover)
+    any other: Original {
+      last_copy.is_substitute(library, id, written.original, other) and was_found(other)
     }
   }
 }
@@ -297,8 +299,8 @@ spec fn takes_no_latest(library: Library, out: Dest, path: Str) -> Bool {
 }
 
 // Both of those, for a step that's given what has been found so far.
-spec fn is_covered(found: Sources, written: Written) -> Bool {
-  if written.picture is some(id) { found.has_covered(id, written.original) }
+spec fn may_remove(known: Sources, written: Written) -> Bool {
+  if written.picture is some(id) { last_copy.export_may_remove(known, id, written.original) }
 }
 
 // The plan left out no album or picture, and the last download saw all that's in its albums. Each
@@ -307,7 +309,7 @@ pub spec fn has_delivered_all() -> Bool {
   last Home.load returned library
     and last selection.choose returned chosen
     and any is_whole(plan, _, _) returned true {
-      layout.covers(plan, library, chosen) and every folder in plan {
+      layout.omits_nothing(plan, library, chosen) and every folder in plan {
         not library.gaps.has_any_in(folder.album)
           and every slot in folder.slots { dest.was_delivered(slot.path, slot.original) }
       }

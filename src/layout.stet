@@ -52,7 +52,7 @@ pub fn Slot.written(self) -> Written {
 
 // Each folder comes before those inside it, which are in their album's order.
 pub fn plan(library: Library, selection: Selection, found: Found) -> List<Folder> {
-  claim covers(result, library, selection)
+  claim omits_nothing(result, library, selection)
 
   var shelves = shelves_in(found), folders = List<Folder>()
   route: List<Id> = if selection.album is some(id) { [id] } else { [] }
@@ -177,7 +177,7 @@ fn Shelf.name_for(self, wanted: SafeName, original: Original, edit taken: Names)
 
 // The chosen album comes first, no folder lacks a picture, and each album that's in one has a
 // folder.
-pub spec fn covers(folders: [Folder], library: Library, selection: Selection) -> Bool {
+pub spec fn omits_nothing(folders: [Folder], library: Library, selection: Selection) -> Bool {
   folders.size > 0 and folders[0].album == selection.album and every folder in folders {
     is_filled(folder, library, selection)
       and every id in albums_in(folder, library, selection) { has_folder(folders, id) }

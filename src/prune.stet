@@ -2,6 +2,7 @@
 import io
 import ./catalog { Id }
 import ./home { Home }
+import ./last_copy { has_latest }
 import ./library { Library, Picture, SavedFile }
 import ./publish
 import ./report { warn }
@@ -50,7 +51,7 @@ pub fn run(home_path: Path) -> Bool {
   }
 
   claim before Home.delete_picture(_, file) {
-    last Home.load returned loaded and any id, _ in loaded.pictures { is_spare(loaded, id, file) }
+    last Home.load returned loaded and any id, _ in loaded.pictures { may_prune(loaded, id, file) }
   }
 
   claim before Home.save(_, record) {
@@ -68,22 +69,23 @@ pub fn run(home_path: Path) -> Bool {
 
   var sources = Sources(folder, library)
   (gone, intact) = look_over(edit sources, library)
-  spare = find_spare(folder, edit sources, library, intact.sorted_by(earlier => earlier.file.name))
+  prunable =
+    without_last_copies(folder, edit sources, intact.sorted_by(earlier => earlier.file.name))
 
-  for earlier in gone + spare { folder.remove_saved_note(earlier.file) }
+  for earlier in gone + prunable { folder.remove_saved_note(earlier.file) }
 
   spec as_loaded = library
-  prove every earlier in spare { is_spare(as_loaded, earlier.id, earlier.file) }
+  prove every earlier in prunable { may_prune(as_loaded, earlier.id, earlier.file) }
   for earlier in gone {
     invariant keeps_latest(as_loaded, library)
 
     library.prune(earlier.id, earlier.file)
   }
 
-  leaving = save_intent(folder, edit library, spare)
-  prove every earlier in leaving { is_spare(as_loaded, earlier.id, earlier.file) }
+  leaving = save_intent(folder, edit library, prunable)
+  prove every earlier in leaving { may_prune(as_loaded, earlier.id, earlier.file) }
   prove keeps_latest(as_loaded, library)
-  prove has_no_latest(leaving, library)
+  prove are_all_earlier(leaving, library)
   count = delete_all(edit folder, edit library, leaving)
   folder.sync_deletions()
   folder.save(library)
@@ -95,6 +97,7 @@ pub fn run(home_path: Path) -> Bool {
 // The earlier versions that are gone already, and those that are as they were saved.
 fn look_over(edit sources: Sources, library: Library) -> (List<Earlier>, List<Earlier>) {
   claim sources.trusts_only_found(old sources)
+  claim identical(sources.library, (old sources).library)
   claim if succeeds {
     every earlier in result.0 {
       is_earlier(library, earlier.id, earlier.file) and was_gone(earlier.file)
@@ -110,6 +113,11 @@ fn look_over(edit sources: Sources, library: Library) -> (List<Earlier>, List<Ea
   var gone = List<Earlier>(), intact = List<Earlier>()
   for id, picture in library.pictures {
     for file in picture.earlier_versions() {
+      if sources.is_name_reused(picture, file) and last_copy.is_damaged_last_copy(picture, file) {
+        warn("an earlier version stays, since pictures/{file.name} is changed")
+        continue
+      }
+
       match sources.check_earlier(picture, file) {
         :gone => gone.push(Earlier { id, file })
         :intact(has_copy) => intact.push(Earlier { id, file, has_copy })
@@ -121,93 +129,42 @@ fn look_over(edit sources: Sources, library: Library) -> (List<Earlier>, List<Ea
   (gone, intact)
 }
 
-// Those that can go without taking the last of a picture with them.
-fn find_spare(
-  folder: Home,
-  edit sources: Sources,
-  library: Library,
-  intact: [Earlier],
-) -> List<Earlier> {
+// Those that aren't any picture's last good copy.
+fn without_last_copies(folder: Home, edit sources: Sources, intact: [Earlier]) -> List<Earlier> {
   claim if succeeds {
-    every earlier in result {
-      intact.has(earlier) and is_backed(library, old sources, earlier.id)
-    }
+    every earlier in result { intact.has(earlier) and has_latest(old sources, earlier.id) }
   }
 
-  var spare = List<Earlier>(), backing = List<Text>()
+  var prunable = List<Earlier>(), substitutes = List<Text>()
   for earlier in intact {
     invariant sources.trusts_only_found(old sources)
-    invariant every chosen in spare {
-      intact.has(chosen) and is_backed(library, old sources, chosen.id)
-    }
+    invariant identical(sources.library, (old sources).library)
+    invariant every chosen in prunable { intact.has(chosen) and has_latest(old sources, chosen.id) }
 
-    found = find_backing(edit sources, library, earlier) catch Needed(needed) {
-      warn("pictures/{earlier.file.name} stays, since {needed.why}")
-      continue
-    }
-
-    backing += found
-    spare.push(earlier)
-  }
-
-  folder.sync_pictures(backing)  // She may only just have restored one.
-  spare
-}
-
-data Needed { why: Text }
-
-// The files that let it go. Those are its picture's latest version, and for any other picture that
-// has had the same bytes, that one's latest or its own copy of them.
-fn find_backing(edit sources: Sources, library: Library, earlier: Earlier) -> List<Text> {
-  claim sources.trusts_only_found(old sources)
-  claim if succeeds { is_backed(library, old sources, earlier.id) }
-  claim if succeeds {
-    every id in (old sources).owners_of(earlier.file.original) {
-      library.pictures.get(id)?.original != earlier.file.original
-        or is_backed(library, old sources, id)
-    }
-  }
-
-  var files = List<Text>()
-  version = earlier.file.original
-  ids = [earlier.id] + sources.owners_of(version).filter(id => id != earlier.id)
-  for at, id in ids {
-    invariant sources.trusts_only_found(old sources)
-    invariant at == 0 or is_backed(library, old sources, earlier.id)
-    invariant every done in ids[..at] {
-      library.pictures.get(done)?.original != version or is_backed(library, old sources, done)
-    }
-
-    picture = library.pictures[id]
-    latest = "the latest version of {picture.name} (id {id})"
-    match sources.find(id, picture.original) {
-      :intact(name) if name == earlier.file.name => fail Needed { why: "it's also {latest}" }
-      :intact(name) => files.push(name)
-      :lost(why) => if at > 0
-          and picture.original != version
-          and sources.find_cover(id, version) is :intact(name)
-          and name != earlier.file.name {
-        files.push(name)
-      } else {
-        fail Needed { why: "{latest} isn't here intact: {why}" }
+    match last_copy.judge_earlier(edit sources, earlier.id, earlier.file) {
+      :can_go(names) => {
+        substitutes += names
+        prunable.push(earlier)
       }
+      :last_copy(why) => warn("pictures/{earlier.file.name} stays, since {why}")
     }
   }
 
-  files
+  folder.sync_pictures(substitutes)
+  prunable
 }
 
 // If the run is stopped, what it has deleted then isn't missed, and her copy of it isn't taken for
 // the same file renamed. Returns those that may go ahead, which on a full disk is all with no copy.
-fn save_intent(folder: Home, edit library: Library, spare: List<Earlier>) -> List<Earlier> {
+fn save_intent(folder: Home, edit library: Library, prunable: List<Earlier>) -> List<Earlier> {
   claim keeps_latest(old library, library)
   claim before Home.save(_, record) { keeps_latest(old library, record) }
   claim if succeeds {
-    every earlier in result { spare.has(earlier) }
+    every earlier in result { prunable.has(earlier) }
   }
 
-  if spare.is_empty() { return [] }
-  for earlier in spare {
+  if prunable.is_empty() { return [] }
+  for earlier in prunable {
     invariant every id, was in (old library).pictures {
       library.pictures.get(id) is some(now)
         and identical(now, Picture { ..was, pruned: now.pruned })
@@ -217,23 +174,23 @@ fn save_intent(folder: Home, edit library: Library, spare: List<Earlier>) -> Lis
   }
 
   folder.save(library) catch io.Error { reason: :full, .. } {
-    for earlier in spare.filter(earlier => earlier.has_copy) {
+    for earlier in prunable.filter(earlier => earlier.has_copy) {
       warn("pictures/{earlier.file.name} stays for the next run, since the disk was full")
     }
 
-    return spare.filter(earlier => not earlier.has_copy)
+    return prunable.filter(earlier => not earlier.has_copy)
   }
 
-  spare
+  prunable
 }
 
 // Returns how many files it deleted.
-fn delete_all(edit folder: Home, edit library: Library, spare: [Earlier]) -> Int {
-  claim if has_no_latest(spare, old library) { keeps_latest(old library, library) }
+fn delete_all(edit folder: Home, edit library: Library, prunable: [Earlier]) -> Int {
+  claim if are_all_earlier(prunable, old library) { keeps_latest(old library, library) }
 
   var count = 0
-  for earlier in spare {
-    invariant if has_no_latest(spare, old library) { keeps_latest(old library, library) }
+  for earlier in prunable {
+    invariant if are_all_earlier(prunable, old library) { keeps_latest(old library, library) }
 
     name = earlier.file.name
     deletion = folder.delete_picture(earlier.file) catch e {
@@ -271,20 +228,14 @@ spec fn is_earlier(library: Library, id: Id, file: SavedFile) -> Bool {
 
 // A download named it too, and a file in pictures/ has been read and found to be the latest
 // version.
-spec fn is_spare(library: Library, id: Id, file: SavedFile) -> Bool {
+spec fn may_prune(library: Library, id: Id, file: SavedFile) -> Bool {
   is_earlier(library, id, file)
     and not file.is_hers
     and library.pictures.get(id) is some(picture)
     and was_found(picture.original)
 }
 
-// The picture's latest version has been found, or was already trusted.
-spec fn is_backed(library: Library, found: Sources, id: Id) -> Bool {
-  library.pictures.get(id) is some(picture)
-    and (found.trusts(picture.original) or was_found(picture.original))
-}
-
-spec fn has_no_latest(files: [Earlier], library: Library) -> Bool {
+spec fn are_all_earlier(files: [Earlier], library: Library) -> Bool {
   every earlier in files {
     library.pictures.get(earlier.id)?.original != earlier.file.original
   }

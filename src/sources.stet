@@ -2,13 +2,10 @@
 import io
 import ./catalog { Id }
 import ./home { Home }
-import ./library { Library, Loss, LostFile, Picture, SavedFile }
+import ./library { Library, Loss, Picture, SavedFile }
 import ./original { Original }
 
 pub type Source = intact(name: Text) | lost(why: Text)
-
-// Whether an exported picture can go, and which files in pictures/ that relies on.
-pub type Cover = spare(names: List<Text>) | last_copy(why: Text)
 
 // What has become of an earlier version's file.
 pub type Fate = intact(has_copy: Bool) | gone | stays(why: Text)
@@ -63,61 +60,6 @@ pub fn Sources.owners_of(self, version: Original) -> List<Id> {
   @owners.get(version)?.keys() else []
 }
 
-// A file is a copy of every picture that has had its bytes, whichever it was exported for. So it's
-// only spare if those bytes are here, or if none of those pictures needs them.
-pub fn Sources.judge_export(edit self, id: Id, version: Original) -> Cover {
-  claim @trusts_only_found(old self)
-  claim identical(@library, old @library)
-  claim if succeeds and result is :spare(_) { (old self).has_covered(id, version) }
-
-  own = match @find_cover(id, version) {
-    :intact(name) => name
-    :lost(why) => return :last_copy(why)
-  }
-
-  if @library.pictures.get(id)?.is_pruned(version) != true { return :spare([own]) }
-
-  var names: List<Text> = [own], need: Text? = none
-  owners = @owners_of(version)
-  for at, other in owners {
-    invariant @trusts_only_found(old self) and identical(@library, old @library)
-    invariant need is not none
-      or every done in owners[..at] { @library.pictures.get(done)?.original != version }
-
-    picture = @library.pictures[other]
-    match @find_cover(other, version) {
-      :intact(name) if picture.is_pruned(version) => names.push(name)
-      :intact(name) => return :spare([name])
-      :lost(why) => need = "it's also {picture.name} (id {other}), and {why}"
-    }
-  }
-
-  if need is some(why) { :last_copy(why) } else { :spare(names) }
-}
-
-// The file that lets this picture do without another copy of that version. She no longer wants a
-// pruned version, so any other of the picture will do.
-pub fn Sources.find_cover(edit self, id: Id, version: Original) -> Source {
-  claim @trusts_only_found(old self)
-  claim identical(@library, old @library)
-  claim if succeeds and result is :intact(_) {
-    any cover: Original {
-      covers(@library, id, version, cover) and ((old self).trusts(cover) or was_found(cover))
-    }
-  }
-
-  picture = @library.pictures.get(id) else return @find(id, version)
-  if not picture.is_pruned(version) { return @find(id, version) }
-
-  latest = @find(id, picture.original)
-  :lost(why) = latest else return latest
-  for file in picture.earlier_files() {
-    if @find(id, file.original) is :intact(name) { return :intact(name) }
-  }
-
-  :lost("it was pruned, and the latest version is missing: {why}")
-}
-
 // For a file that was found intact, but whose copy wasn't. Returns the reason to give.
 pub fn Sources.give_up_on(edit self, id: Id, version: Original, name: Str) -> Text {
   why = @note(name, "changed, or couldn't be read, as it was copied")
@@ -125,19 +67,17 @@ pub fn Sources.give_up_on(edit self, id: Id, version: Original, name: Str) -> Te
   why
 }
 
+// Whether the file is lost, and another of the record's is here under its name.
+pub fn Sources.is_name_reused(self, picture: Picture, file: SavedFile) -> Bool {
+  not picture.files.has(file) and @recorded.has(file.name) and @sizes.has(file.name)
+}
+
+// What's on the disk for one of the picture's earlier versions.
 pub fn Sources.check_earlier(edit self, picture: Picture, file: SavedFile) -> Fate {
   claim @trusts_only_found(old self)
   claim if succeeds and result is :intact(_) { not file.is_hers }
 
-  is_reused = not picture.files.has(file) and @recorded.has(file.name)
-
-  // If the record let go of a picture's only copy, she'd no longer be told that it's damaged.
-  is_only_copy = picture.files.is_empty() and picture.lost.has(LostFile { file, loss: :changed })
-  if @sizes.has(file.name) and is_reused and is_only_copy {
-    return :stays("pictures/{file.name} is changed")
-  }
-
-  if @sizes.has(file.name) and not is_reused {
+  if @sizes.has(file.name) and not @is_name_reused(picture, file) {
     found = @folder.examine_picture(file.name) else return :stays(@note(file.name, "can't be read"))
     if found == file.original {
       if file.is_hers { return hers(file.name) }
@@ -201,26 +141,6 @@ fn Sources.recognize(edit self, version: Original) -> Text? {
 // A file in pictures/ was read, and found to be that version.
 pub spec fn was_found(version: Original) -> Bool {
   any Home.examine_picture(_, _) returned found { found == version }
-}
-
-// It's that version, or else that one is pruned and it's one of the same picture's others.
-pub spec fn covers(library: Library, id: Id, version: Original, cover: Original) -> Bool {
-  cover == version
-    or (library.pictures.get(id) is some(picture)
-      and version != picture.original
-      and picture.pruned.has(version)
-      and (cover == picture.original or picture.files.any(file => file.original == cover)))
-}
-
-// The picture has a cover for that version, which is the version itself if that's any picture's
-// latest.
-pub spec fn Sources.has_covered(self, id: Id, version: Original) -> Bool {
-  (any cover: Original {
-    covers(@library, id, version, cover) and (@trusts(cover) or was_found(cover))
-  })
-    and every _, picture in @library.pictures {
-      if picture.original == version { @trusts(version) or was_found(version) }
-    }
 }
 
 // It may call that version intact without reading it again.
