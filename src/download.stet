@@ -161,6 +161,8 @@ fn copy_library(edit service: Catalog, server: FileServer, home_path: Path, veri
     fail e
   }
 
+  prove library.has_gaps_of(listing)
+  prove if report.is_complete(library) { rules.is_whole(library, listing) }
   folder.remove_stale_parts(library)
   folder.remove_notes()
 

@@ -83,8 +83,11 @@ pub fn run(home_path: Path, dest_path: Path, album: Text?, with_removed: Bool) -
   var sources = Sources(local, library)
   var out = dest.open(dest_path, chosen.album)
 
+  spec opened = out
+  prove opened.intact.is_empty()
   out.put_back()
   hers = out.survey()
+  prove out.holds_only_delivered(opened)
   last_copies = find_last_copies(edit sources, out)
   found = Found { intact: out.intact, albums: out.manifest.albums, staying: hers + last_copies }
 
@@ -95,9 +98,13 @@ pub fn run(home_path: Path, dest_path: Path, album: Text?, with_removed: Bool) -
   }
 
   remove_leftovers(local, edit sources, edit out, plan)
+  prove out.holds_only_delivered(opened)
   make_folders(edit out, plan)
+  prove out.holds_only_delivered(opened)
   count = copy_pictures(local, edit sources, edit out, edit plan)
+  prove out.holds_only_delivered(opened)
   write_captions(library, edit out, plan)
+  prove out.holds_only_delivered(opened)
   prove layout.omits_nothing(plan, library, chosen)
   prove every path, written in out.intact { dest.was_delivered(path, written.original) }
 

@@ -25,12 +25,24 @@ pub fn Gaps.by_album(self) -> Map<Id?, List<Text>> {
   }
 
   var failures = Map<Id?, List<Text>>()
-  for id, why in @unlisted { failures[id] = ["couldn't list it: {why}"] }
+  for id, why in @unlisted {
+    invariant every done, _ in @unlisted { _rest.has(done) or failures.has(done) }
+
+    failures[id] = ["couldn't list it: {why}"]
+  }
+
   for id in @unreached {
+    invariant every done, _ in @unlisted { failures.has(done) }
+    invariant every done in @unreached { _rest.has(done) or failures.has(done) }
+
     failures[id] = ["couldn't list it: it wasn't in the part of the catalog that could be read"]
   }
 
-  for entry in @garbled {
+  for at, entry in @garbled {
+    invariant every done, _ in @unlisted { failures.has(done) }
+    invariant every done in @unreached { failures.has(done) }
+    invariant every done in @garbled[..at] { failures.has(done.album) }
+
     failure = "couldn't read the entry for its {entry.description}"
     failures.get_or_insert(entry.album, []).push(failure)
   }
